@@ -1,0 +1,44 @@
+# Notes
+
+## Open questions
+The brief is silent on these. Each says what the app does today.
+
+- **Do limits outlast a second vote?** Yes. When a reopened decision is adopted again, every limit
+  accepted before still stands, even the one that was crossed. Otherwise a second vote would be a way
+  to remove a limit. Only measurements dated after the new adoption count.
+- **Who may reopen?** Anyone who voted against the decision in any of its votes, whoever's limit
+  was crossed. So a limit still has force after the person who named it has left.
+- **Does a measurement from the day of adoption count?** No. Measurements have a date and no time,
+  so it could have been taken before the vote closed. Days are Danish days.
+- **Can the lead adopt against the vote?** No: it takes more votes for than against, so a tie isn't
+  enough. There's no quorum. The lead can always turn a proposal down.
+
+## Rules that must always hold
+### Who may see and do what
+- A visitor sees nothing but the sign-in form. People join only by invitation.
+- Everyone on the team sees every decision, vote, limit and measurement. Votes aren't secret.
+- An engineer proposes, votes, adds measures and types in measurements, always in their own name.
+- A lead does all that, closes votes, and invites or disables engineers.
+- An admin does all that, and gives out roles.
+- Only leads and admins see people's email addresses.
+
+### Voting
+- Each person has one ballot in a vote. Only they can change it, and only while that vote is open.
+- Only a ballot against can have a condition.
+- Only its author can reword a proposal, and only before anyone has voted on it.
+- Only a lead closes a vote, and adopts only with more votes for than against.
+- A limit is accepted only at an adoption, and is exactly what its dissenter wrote.
+- Nobody, including the lead, can move or remove an accepted limit, or change what it measures.
+- A decision is never deleted, and the record of a closed vote never changes.
+
+### Measuring
+- A measurement can't be dated in the future.
+- A measurement is never edited or deleted. Only the person who typed it in can withdraw it, so the
+  lead can't hide one that's unwelcome.
+
+### Reopening
+- A decision is reopened only when a measurement dated after its latest adoption strictly crosses
+  one of its accepted limits. Reaching the limit isn't enough, and a withdrawn measurement doesn't
+  count.
+- Only one of its dissenters can reopen it, and then they always can.
+- Two people reopening together start only one new vote.
