@@ -1,0 +1,31 @@
+// Every decision that has been proposed, in a table to search and sort.
+import icons { Icon }
+import locale
+import extra/data_table { DataTable }
+import ../../src/decisions
+import ./layout { Shell }
+
+view DecisionsScreen() at "/" in Shell {
+  live rows = await Server.decisions.list()
+  live columns = [
+    data_table.column("title", "Decision", cell_class: "wrap"),
+    data_table.column("id", "No."),
+    data_table.column("author", "Proposed by", filter: true),
+    data_table.column("proposed_at", "Proposed"),
+  ]
+  live table = data_table.table(@rows, row => "{row.id}", @columns)
+
+  <title>"Decisions"</title>
+  <header>
+    <hgroup><h1>"Decisions"</h1><p>"Everything that the team has voted on."</p></hgroup>
+    <a class="button primary" href="/propose"><Icon name={icons.plus}/>"Propose a decision"</a>
+  </header>
+  <DataTable table={@table} label="Decisions" empty="Nothing has been proposed yet.">
+    view cell(row, field) {
+      match field {
+        "proposed_at" => "{locale.moment_date(row.proposed_at)}"
+        else => "{@table.cell_text(row, field)}"
+      }
+    }
+  </DataTable>
+}

@@ -1,0 +1,16 @@
+@import "stet/look";
+
+/* A North Sea blue, which leaves red for a limit that has been crossed. */
+@palette { color: #17608f; gray: cool }
+
+.account { display: flex; align-items: center; gap: 0.5rem; color: inherit; text-decoration: none }
+.short-form { max-width: 28rem }
+.long-form { max-width: 46rem }
+
+.sign-in { width: 100%; max-width: 24rem; margin-inline: auto }
+.signed-out { visibility: hidden }
+.sign-in-again { width: 26rem; border: 0; background: none; box-shadow: none }
+.sign-in-again[open] { display: grid; gap: 1rem }
+.sign-in-again > .row { order: -1 }
+.sign-in-again::backdrop { background: var(--background) }
+fieldset[name=code] { display: contents }

@@ -1,0 +1,54 @@
+import server/access_test { Customer }
+import server/scenarios { anonymous }
+import server/two_worlds
+import ./account { joined, signed_in }
+import ./main { play }
+import ./people { invited }
+
+// The team shares all of its data. This fails if a visitor can see any of it, or if anyone can use
+// what's for a higher role. It finds each export by itself.
+test "visitors are kept out, and each role is kept to its own routes" with scenarios {
+  set_time_limit(5m)
+  access_test.run(play, set_up_users, [:shared("/*")])
+}
+
+// The test above lets a `:shared` route send anything. This one plays a scene twice, changing only
+// a secret, and fails if any route then sends an outsider something different.
+test "only a lead can tell what a teammate's email address is" with scenarios {
+  set_time_limit(5m)
+  two_worlds.run(play, worlds => {
+    (admin, (bo, _)) = (signed_in("admin"), invited("bo"))
+    _ = worlds.secretly_either(
+      owner: admin,
+      outsiders: [bo, anonymous()],
+      () => admin.post_call(Server.people.invite("Ann", "ann@example.com", :engineer)),
+      () => admin.post_call(Server.people.invite("Ann", "amy@example.com", :engineer)),
+    )
+  })
+}
+
+// List what a lower role may use after `except`, so that a route that's added later is refused too.
+const only_for_admins = """
+  /_calls/people/* except /_calls/people/list /_calls/people/invite /_calls/people/withdraw
+  /_calls/people/set_disabled
+  """
+
+const for_the_team = """
+  /_calls/* except /_calls/account/join /_calls/account/sign_in /_calls/reset/* /_calls/session
+  /_calls/sign_out
+  """
+
+// This is called for each of two users, on one server. If the test can't make an export work, it
+// prints a line to add here, and a release waits for that.
+fn set_up_users(name: Str) -> Customer {
+  (user, signed_out, admin) = (joined(name), joined("old-{name}"), signed_in("admin"))
+  expect signed_out.post("/_calls/sign_out", "").status() == 204
+  ((lead, _), (leaver, leaver_id)) = (invited("lead-{name}", :lead), invited("left-{name}", :lead))
+  admin.send(Server.people.set_disabled(leaver_id, true))
+  Customer {
+    people: [user],
+    staff: [copy admin, copy lead],
+    staff_only: ["/_calls/people/*"],
+    refused: [(signed_out, for_the_team), (leaver, for_the_team), (lead, only_for_admins)],
+  }
+}

@@ -1,0 +1,9 @@
+// Putting a proposal to the team.
+part of state
+
+// Opens its first vote, and returns its number.
+pub fn State.propose(edit self, tx: Tx, take proposal: Proposal) -> Int {
+  id = @decisions.size() + 1
+  @decisions.insert(id, Decision { proposal, author_id: tx.user_id, proposed_at: tx.now })
+  id
+}

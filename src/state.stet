@@ -1,0 +1,30 @@
+// What the server saves. The tables are private to this module, so a query reads them only through
+// access.stet, and a mutation writes them only through changes/. Every write has to pass
+// rules.stet.
+part access, rules, changes/proposing
+
+import server/backend { User }
+import server/members
+import server/saved_state { Tx }
+import server/store
+import ./records { Decision, Proposal, UserName }
+import ./roles { Role }
+
+pub type State {
+  // By user id. Show these to others, and not email addresses.
+  pub names: store.Table<Text, UserName> = store.Table(),
+  decisions: store.Table<Int, Decision> = store.Table(),  // numbered from 1
+}
+
+pub State is store.Tables
+
+pub const database = saved_state.Database<State>.new()
+
+// Users sign in with an email address that they've shown is theirs. Their session is in a cookie.
+pub const store_options: saved_state.Options = saved_state.Options {
+  members: members.Options {
+    token_transport: :cookie,
+    names: :confirmed_emails,
+    top_role: Role.admin.rank(),  // so that an admin who leaves can be removed by another
+  },
+}
