@@ -1,8 +1,11 @@
 // The rows that the server saves. A form shows the message that follows each `where`.
 import time { Date }
+import ../share/values { Value }
 
 pub type UserName = Text
   where not it.is_blank() and it.char_count() <= 100, "Enter a name of up to 100 characters."
+
+pub type Remark = Text where it.char_count() <= 1_000, "Keep this to 1,000 characters."
 
 // ## Decisions
 
@@ -23,4 +26,28 @@ pub data Decision {
   proposed_at: Moment,
   vote: Int = 1,
   status: Status = :voting,
+}
+
+// ## Measurements
+
+pub type MeasureName = Text
+  where not it.is_blank() and it.char_count() <= 80, "Enter a name of up to 80 characters."
+
+pub type Unit = Text
+  where not it.is_blank() and it.char_count() <= 24, "Enter a unit of up to 24 characters."
+
+// Something that the team measures, such as shutdowns on row C, in shutdowns a week. Any number of
+// decisions can depend on one, so that each figure is only typed in once.
+pub data Measure { name: MeasureName, unit: Unit }
+
+pub data Withdrawal { at: Moment, reason: Remark }
+
+// One figure for a measure. `date` is the day that it's about, which may be long before it's typed.
+pub data Measurement {
+  date: Date,
+  value: Value,
+  note: Remark,
+  recorder_id: Text,
+  recorded_at: Moment,
+  withdrawal: Withdrawal? = none,
 }

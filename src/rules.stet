@@ -8,7 +8,8 @@ pub State is saved_state.Stored {
   staff_role = Role.lead.rank()  // The lowest rank for an export that takes `Staff`.
 
   fn rules(before: State, after: State, edit tx: Tx) {
-    State { names, decisions } = after  // A new table won't compile until it's listed here.
+    // A new table won't compile until it's listed here.
+    State { names, decisions, measures, measurements } = after
 
     only_own_name = names.all_changes(before.names, (id, _, _) => id == tx.user_id)
     tx.guard_rule("only a lead can set someone else's name", only_own_name or is_lead(tx.role))
@@ -21,5 +22,32 @@ pub State is saved_state.Stored {
     kept_authors =
       tx.keeps_rule("a decision is in its author's name, and is never deleted", has_true_author)
     proved require kept_authors
+
+    // To rename a measure or change its unit would move every limit that's set on it.
+    measures_stay = measures.all_old_rows(before.measures, _ => false)
+    kept_measures = tx.keeps_rule("a measure is never changed or removed", measures_stay)
+    proved require kept_measures
+
+    are_honest = measurements.all_changes(before.measurements, (_, old_row, new_row) => {
+      is_fair_entry(old_row, new_row, tx.user_id, calendar.day_of(tx.now))
+    })
+
+    kept_measurements = tx.keeps_rule(
+      "a measurement isn't from the future, and only its recorder can withdraw it",
+      are_honest,
+    )
+    proved require kept_measurements
   }
+}
+
+// A measurement is added in the caller's name, and all that can happen to it then is that they
+// withdraw it.
+fn is_fair_entry(old_row: Measurement?, new_row: Measurement?, user_id: Str, today: Date) -> Bool {
+  entry = new_row else return false
+  is_allowed = match old_row {
+    none => entry.date <= today
+    some(was) => was.withdrawal is none and was == Measurement { ..entry, withdrawal: none }
+  }
+
+  is_allowed and entry.recorder_id == user_id
 }

@@ -1,19 +1,26 @@
 // What the server saves. The tables are private to this module, so a query reads them only through
 // access.stet, and a mutation writes them only through changes/. Every write has to pass
 // rules.stet.
-part access, rules, changes/proposing
+part access, rules, changes/measuring, changes/proposing
 
+import calls
+import time { Date }
+import unicode
 import server/backend { User }
 import server/members
 import server/saved_state { Tx }
 import server/store
-import ./records { Decision, Proposal, UserName }
+import ../share/values { Value }
+import ./calendar
+import ./records { Decision, Measure, Measurement, Proposal, Remark, UserName, Withdrawal }
 import ./roles { Role }
 
 pub type State {
   // By user id. Show these to others, and not email addresses.
   pub names: store.Table<Text, UserName> = store.Table(),
-  decisions: store.Table<Int, Decision> = store.Table(),  // numbered from 1
+  decisions: store.Table<Int, Decision> = store.Table(),                // numbered from 1
+  measures: store.Table<Int, Measure> = store.Table(),                  // numbered from 1
+  measurements: store.Table<(Int, Text), Measurement> = store.Table(),  // by measure, and then id
 }
 
 pub State is store.Tables

@@ -7,9 +7,26 @@ fn proposed_by(author_id: Str) -> Decision {
   Decision { proposal, author_id, proposed_at: Moment.epoch() }
 }
 
-// Ann has proposed decision 1.
+fn march(day: Int) -> Date { Date.of(2027, 3, day) else panic("March has no such day") }
+
+// Every edit is made on 10 March.
+const now = march(10).start_of_day() + 12h
+
+const shutdowns = Measure { name: "Shutdowns on row C", unit: "a week" }
+
+fn measured(value: Value, day: Int = 9, recorder_id: Str = "ann") -> Measurement {
+  Measurement { date: march(day), value, note: "", recorder_id, recorded_at: now }
+}
+
+fn withdrawn(measurement: Measurement) -> Measurement {
+  Measurement { ..measurement, withdrawal: Withdrawal { at: now, reason: "A typo" } }
+}
+
+// Ann has proposed decision 1, and has typed in one measurement.
 fn during_vote() -> State {
   var sample = State {}
+  sample.measures.put(1, shutdowns)
+  sample.measurements.put((1, "first"), measured(3, day: 1))
   sample.decisions.put(1, proposed_by("ann"))
   sample
 }
@@ -17,7 +34,7 @@ fn during_vote() -> State {
 // Returns whether the rules let someone make this edit. Lea is the lead.
 fn is_allowed(before: State, user_id: Str, make_edit: fn(edit State)) -> Bool {
   role: Role = if user_id == "lea" { :lead } else { :engineer }
-  var after = copy before, tx = saved_state.fake_tx(user_id, Moment.epoch(), role.rank())
+  var after = copy before, tx = saved_state.fake_tx(user_id, now, role.rank())
   make_edit(edit after)
   saved_state.run_rules(before, after, edit tx)
   tx.broken_rule is none
@@ -33,4 +50,32 @@ test "a decision is in its author's name, and is never deleted" {
   expect not is_allowed(during_vote(), "bo", db => db.decisions.put(2, proposed_by("ann")))
   expect not is_allowed(during_vote(), "bo", db => db.decisions.put(1, proposed_by("bo")))
   expect not is_allowed(during_vote(), each("ann", "lea"), db => db.decisions.remove(1))
+}
+
+test "a measure is never changed or removed" {
+  expect is_allowed(during_vote(), "bo", db => db.measures.put(2, shutdowns))
+  monthly = Measure { ..shutdowns, unit: "a month" }
+  expect not is_allowed(during_vote(), "lea", db => db.measures.put(1, monthly))
+  expect not is_allowed(during_vote(), "lea", db => db.measures.remove(1))
+}
+
+test "a measurement is in its recorder's name, and isn't from the future" {
+  key: (Int, Text) = (1, "second")
+  expect is_allowed(during_vote(), "ann", db => db.measurements.put(key, measured(4, day: 10)))
+  expect not is_allowed(during_vote(), "ann", db => db.measurements.put(key, measured(4, day: 11)))
+  expect not is_allowed(during_vote(), "bo", db => db.measurements.put(key, measured(4, day: 10)))
+}
+
+test "all that can happen to a measurement is that its recorder withdraws it" {
+  key: (Int, Text) = (1, "first")
+  first = measured(3, day: 1)
+  expect is_allowed(during_vote(), "ann", db => db.measurements.put(key, withdrawn(first)))
+  expect not is_allowed(during_vote(), "lea", db => db.measurements.put(key, withdrawn(first)))
+  expect not is_allowed(during_vote(), "ann", db => db.measurements.remove(key))
+  edited = each(measured(6, day: 1), measured(3, day: 2), withdrawn(measured(6, day: 1)))
+  expect not is_allowed(during_vote(), "ann", db => db.measurements.put(key, edited))
+
+  var afterward = during_vote()
+  afterward.measurements.put(key, withdrawn(first))
+  expect not is_allowed(afterward, "ann", db => db.measurements.put(key, first))
 }

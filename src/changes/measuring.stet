@@ -1,0 +1,51 @@
+// Adding measures, and typing in their measurements.
+part of state
+
+// Returns its number.
+pub fn State.add_measure(edit self, take measure: Measure) -> Int {
+  name = unicode.name_key(measure.name)
+  if @measures.all().values().any(other => unicode.name_key(other.name) == name) {
+    fail calls.invalid("There's already a measure with that name.", field: "name")
+  }
+
+  id = @measures.size() + 1
+  @measures.insert(id, measure)
+  id
+}
+
+// A day can have several figures. If it couldn't, whoever typed first could shut out the others.
+pub fn State.record(
+  edit self,
+  edit tx: Tx,
+  measure_id: Int,
+  date: Date,
+  value: Value,
+  take note: Remark,
+) -> Text {
+  _ = @find_measure(measure_id)
+  if date > calendar.day_of(tx.now) {
+    fail calls.invalid("That day hasn't come yet in Denmark.", field: "date")
+  }
+
+  earlier = @measurements.all().under(measure_id).values()
+  if earlier.any(it => it.date == date and it.value == value and it.withdrawal is none) {
+    fail calls.invalid("That figure has already been typed in for that day.", field: "value")
+  }
+
+  id = tx.new_id()
+  measurement = Measurement { date, value, note, recorder_id: tx.user_id, recorded_at: tx.now }
+  @measurements.insert((measure_id, id), measurement)
+  id
+}
+
+pub fn State.withdraw(edit self, tx: Tx, measure_id: Int, id: Str, take reason: Remark) {
+  var measurement =
+    @measurements.get((measure_id, id)) else fail calls.not_found("There's no such measurement.")
+  refuse_if(withdrawing_refusal(measurement, tx.user_id))
+  if reason.is_blank() {
+    fail calls.invalid("Say what was wrong with it.", field: "reason")
+  }
+
+  measurement.withdrawal = Withdrawal { at: tx.now, reason }
+  @measurements.put((measure_id, id), measurement)
+}

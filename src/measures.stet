@@ -1,0 +1,86 @@
+// The things that the team measures, and the figures that engineers type in for them.
+import fields
+import time { Date }
+import server/backend { Now, Tx, User }
+import ../share/values { Value }
+import ./account { name_of }
+import ./calendar
+import ./records { Measure, MeasureName, Measurement, Remark, Unit }
+import ./state { State }
+
+pub data Point { key id: Text, date: Date, value: Value }
+
+pub data ListedMeasure { key id: Int, name: Text, unit: Text, latest: Point? }
+
+// `withdrawn_because` is none for a measurement that still counts.
+pub data LogEntry {
+  id: Text,
+  date: Date,
+  value: Value,
+  note: Text,
+  recorder: Text,
+  withdrawn_because: Text?,
+  may_withdraw: Bool,
+}
+
+pub Point is fields.Fields
+pub ListedMeasure is fields.Fields
+pub LogEntry is fields.Fields
+
+pub data MeasurePage { name: Text, unit: Text, log: List<LogEntry> }
+
+// The measurements that count, in order of date.
+pub fn points_of(user: User, db: State, measure_id: Int) -> List<Point> {
+  counted = db.measurements_of(user, measure_id).filter(((_, it)) => it.withdrawal is none)
+  counted.map(((id, it)) => Point { id, date: it.date, value: it.value })
+}
+
+export query list(user: User, db: State) -> List<ListedMeasure> {
+  db.all_measures(user).map(((id, measure)) => ListedMeasure {
+    id,
+    name: measure.name,
+    unit: measure.unit,
+    latest: points_of(user, db, id).last(),
+  })
+}
+
+export query one(user: User, db: State, id: Int) -> MeasurePage {
+  Measure { name, unit } = db.measure(user, id)
+  newest_first = db.measurements_of(user, id).reversed()
+  log = newest_first.map(((entry_id, measurement)) => log_entry(user, db, entry_id, measurement))
+  MeasurePage { name, unit, log }
+}
+
+fn log_entry(user: User, db: State, id: Str, measurement: Measurement) -> LogEntry {
+  LogEntry {
+    id,
+    date: measurement.date,
+    value: measurement.value,
+    note: measurement.note,
+    recorder: name_of(db, measurement.recorder_id),
+    withdrawn_because: measurement.withdrawal?.reason,
+    may_withdraw: state.withdrawing_refusal(measurement, user.id) is none,
+  }
+}
+
+export query today(_user: User, now: Now) -> Date { calendar.day_of(now) }
+
+export mutation add(edit db: State, name: MeasureName, unit: Unit) -> Int {
+  db.add_measure(Measure { name, unit })
+}
+
+export mutation record(
+  edit db: State,
+  edit tx: Tx,
+  measure_id: Int,
+  date: Date,
+  value: Value,
+  note: Remark,
+) -> Text {
+  db.record(edit tx, measure_id, date, value, note)
+}
+
+// This needs no `Seen`, since a measurement is never edited.
+export mutation withdraw(edit db: State, edit tx: Tx, measure_id: Int, id: Text, reason: Remark) {
+  db.withdraw(tx, measure_id, id, reason)
+}
