@@ -6,6 +6,9 @@
 .account { display: flex; align-items: center; gap: 0.5rem; color: inherit; text-decoration: none }
 .short-form { max-width: 28rem }
 .long-form { max-width: 46rem }
+.form-dialog { width: 30rem }
+.form-dialog[open] { display: grid; gap: 1rem }
+.unit { white-space: nowrap }
 
 .sign-in { width: 100%; max-width: 24rem; margin-inline: auto }
 .signed-out { visibility: hidden }

@@ -1,3 +1,4 @@
+import test_tabs { css }
 import server/scenarios { day, hour, wait }
 import ./main { play }
 import ./team { march, new_team, record, shutdowns }
@@ -58,5 +59,63 @@ test "two measures can't share a name, and a measurement needs one that exists" 
     expect team.bo.send(again) fails e and e.message.contains("already")
     expect team.bo.send(Server.measures.record(2, march(1), 4, "")) fails e
       and e.message == "There's no such measure."
+  })
+}
+
+// ## Through the page
+
+test "an engineer adds a measure, types in figures, and withdraws a typo" with test_tabs {
+  play(() => {
+    tab = new_team().bo.open_tab("/measures")
+    tab.click("New measure")
+    tab.type("What is measured", "Tower vibration")
+    tab.type("Unit", "m/s²")
+    tab.click("Add measure")
+    expect tab.is_visible("Nothing has been typed in yet.")
+    for (value, date) in [("12.5", "2027-03-01"), ("0.125", "2027-02-20")] {
+      tab.click("Record a measurement")
+      expect tab.value("Date") == "2027-03-01"
+      tab.type("Value", value)
+      tab.type("Date", date)
+      tab.click("Save measurement")
+    }
+
+    tab.click("Withdraw 12.5 on Mar 1, 2027")
+    tab.type("What was wrong with it", "A typo")
+    tab.click("Withdraw it")
+    expect tab.texts(css("tbody tr"))
+      == ["Mar 1, 2027 12.5 Bo Withdrawn: A typo", "Feb 20, 2027 0.125 Bo Withdraw"]
+
+    tab.click("Measures")
+    expect tab.texts(css("tbody tr")) == [
+      "Shutdowns on row C No figures yet Record",
+      "Tower vibration 0.125 m/s² Feb 20, 2027 Record",
+    ]
+  })
+}
+
+test "a future date is explained, and what was typed stays" with test_tabs {
+  play(() => {
+    tab = new_team().bo.open_tab("/measures")
+    tab.click("Record Shutdowns on row C")
+    tab.type("Value", "4")
+    tab.type("Date", "2027-03-02")
+    tab.click("Save measurement")
+    expect tab.is_visible("That day hasn't come yet in Denmark.") and tab.value("Value") == "4"
+  })
+}
+
+test "a measurement is saved once, whatever the network does" with test_tabs {
+  play(() => {
+    team = new_team()
+    tab = team.bo.open_tab("/measures/{shutdowns}")
+    tab.click("Record a measurement")
+    tab.type("Value", "4")
+    tab.set_network(each(:lost_request(1), :lost_reply(1), :repeat(5s)))
+    tab.click("Save measurement")
+    wait(45s)
+    expect tab.texts(css("tbody tr")) == ["Mar 1, 2027 4 Bo Withdraw"]
+    expect not tab.is_visible("Save measurement")
+    expect team.lea.open_tab("/measures/{shutdowns}").texts(css("tbody tr")) == ["Mar 1, 2027 4 Bo"]
   })
 }

@@ -3,6 +3,8 @@ import calls { CallError }
 import ./layout { Doorstep, Layout }
 import ./account_screen
 import ./decisions_screen
+import ./measure_screen
+import ./measures_screen
 import ./people_screen
 import ./propose_screen
 import ./reset_screens

@@ -2,6 +2,7 @@
 import avatar { Avatar }
 import icons { Icon }
 import router
+import widgets/toasts
 import ../../src/account
 import ./sign_in { SignInAgain }
 
@@ -36,6 +37,9 @@ pub view Shell(children: view()) in Layout {
         <a href="/" aria-current={if @section == "" { "page" }}>
           <Icon name={icons.scale}/>"Decisions"
         </a>
+        <a href="/measures" aria-current={if @section == "measures" { "page" }}>
+          <Icon name={icons.activity}/>"Measures"
+        </a>
         if @is_lead {
           <a href="/people" aria-current={if @section == "people" { "page" }}>
             <Icon name={icons.users}/>"People"
@@ -53,6 +57,7 @@ pub view Shell(children: view()) in Layout {
     </header>
     <main class="flow">children()</main>
   </div>
+  <toasts.ToastList/>
 }
 
 // An input and its label. If what's typed is refused, Stet puts the reason after the label, inside

@@ -1,0 +1,85 @@
+// The dialogs that add a measure, type in a measurement and withdraw one.
+import locale
+import widgets/toasts
+import ../../src/measures { LogEntry }
+import ./form_dialog { DialogButtons, FormDialog }
+import ./layout { Field }
+import ./wording
+
+// `on.add` is given the new measure's number.
+pub view NewMeasureDialog(on.add: Int, on.close) {
+  <FormDialog title="New measure" on.close={on.close()}>
+    <form
+      on.submit={
+        id = await Server.measures.add(form)
+        await on.add(id)
+      }
+    >
+      <Field
+        label="What is measured"
+        name="name"
+        placeholder="Shutdowns on row C"
+        required
+        autofocus
+      />
+      <Field label="Unit" name="unit" placeholder="a week, m/s, %" required/>
+      <p class="muted">"Neither can be changed later, since that would move the limits on it."</p>
+      <DialogButtons accept="Add measure" on.cancel={on.close()}/>
+    </form>
+  </FormDialog>
+}
+
+pub view RecordDialog(measure_id: Int, name: Str, unit: Str, on.close) {
+  live today = Server.measures.today()
+
+  <FormDialog title={name} on.close={on.close()}>
+    if @today is some(today) {
+      <form
+        on.submit={
+          _ = await Server.measures.record(measure_id, form)
+          toasts.show("The measurement is saved.", kind: :success)
+          await on.close()
+        }
+      >
+        <div>
+          <label>
+            "Value"
+            <span class="input">
+              <input name="value" aria-label="Value" autocomplete="off" required autofocus/>
+              <span class="muted unit">{unit}</span>
+            </span>
+          </label>
+        </div>
+        <div>
+          <label>
+            "Date"
+            <input name="date" aria-label="Date" type="date" value={today} required/>
+            <small>"For a period, such as a week, give its last day."</small>
+          </label>
+        </div>
+        <Field label="Source or note" name="note" placeholder="Optional" autocomplete="off"/>
+        <DialogButtons accept="Save measurement" on.cancel={on.close()}/>
+      </form>
+    } else {
+      <span class="spinner" role="status" aria-label="Loading"></span>
+    }
+  </FormDialog>
+}
+
+pub view WithdrawDialog(measure_id: Int, unit: Str, entry: LogEntry, on.close) {
+  <FormDialog title="Withdraw this measurement?" on.close={on.close()}>
+    <form
+      on.submit={
+        await Server.measures.withdraw(measure_id, entry.id, form)
+        await on.close()
+      }
+    >
+      <p>
+        <strong>"{wording.amount(entry.value, unit)} on {locale.date(entry.date)}"</strong>
+        " will stay in the log, but will no longer count against any limit."
+      </p>
+      <Field label="What was wrong with it" name="reason" autocomplete="off" required autofocus/>
+      <DialogButtons accept="Withdraw it" on.cancel={on.close()}/>
+    </form>
+  </FormDialog>
+}
