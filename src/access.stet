@@ -10,6 +10,17 @@ pub fn State.all_decisions(self, _reader: User) -> List<(Int, Decision)> {
   @decisions.all().reversed().to_list()
 }
 
+pub fn State.decision(self, _reader: User, id: Int) -> Decision { @find_decision(id) }
+
+// Gives each with its voter's id.
+pub fn State.ballots_in(self, _reader: User, id: Int, vote: Int) -> List<(Text, Ballot)> {
+  @ballots.all().under((id, vote)).map(row => (row.key().2, row.value()))
+}
+
+pub fn State.own_choice(self, reader: User, id: Int, vote: Int) -> Choice? {
+  @ballots.get((id, vote, reader.id))?.choice
+}
+
 pub fn State.all_measures(self, _reader: User) -> List<(Int, Measure)> { @measures.all().to_list() }
 
 pub fn State.measure(self, _reader: User, id: Int) -> Measure { @find_measure(id) }
@@ -18,6 +29,10 @@ pub fn State.measure(self, _reader: User, id: Int) -> Measure { @find_measure(id
 pub fn State.measurements_of(self, _reader: User, measure_id: Int) -> List<(Text, Measurement)> {
   rows = @measurements.all().under(measure_id).map(row => (row.key().1, row.value()))
   rows.sorted_by(((_, measurement)) => measurement.date)
+}
+
+fn State.find_decision(self, id: Int) -> Decision {
+  @decisions.get(id) else fail calls.not_found("There's no such decision.")
 }
 
 fn State.find_measure(self, id: Int) -> Measure {
@@ -30,6 +45,21 @@ fn State.find_measure(self, id: Int) -> Measure {
 
 // An admin can do all that a lead can.
 pub fn is_lead(rank: Int) -> Bool { rank >= Role.lead.rank() }
+
+pub fn State.rewording_refusal(self, id: Int, decision: Decision, user_id: Str) -> Str? {
+  // The rules call this too, so only this claim would notice a mistake in it.
+  claim (result is none)
+    == (decision.author_id == user_id
+      and decision.status is :voting
+      and @ballots.count_under(id) == 0)
+
+  if decision.author_id != user_id { return "Only its author can reword a proposal." }
+  if decision.status is not :voting or @ballots.count_under(id) > 0 {
+    return "This can't be reworded, since it has already been voted on."
+  }
+
+  none
+}
 
 // A lead gets no exception, since hiding a measurement would be a way round a limit.
 pub fn withdrawing_refusal(measurement: Measurement, user_id: Str) -> Str? {

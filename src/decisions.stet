@@ -1,13 +1,26 @@
-// Proposing decisions, and listing them.
+// Proposing decisions, and showing them.
+import calls { Edit }
 import fields
 import server/backend { Tx, User }
 import ./account { name_of }
-import ./records { Proposal }
+import ./records { Choice, Proposal, Status }
 import ./state { State }
+import ./votes { Question, ShownVote }
 
 pub data ListedDecision { id: Int, title: Text, author: Text, proposed_at: Moment }
 
 pub ListedDecision is fields.Fields
+
+// `votes` has the newest first, and `my_choice` is the reader's ballot in that one.
+pub data DecisionPage {
+  question: Question,
+  author: Text,
+  proposed_at: Moment,
+  status: Status,
+  votes: List<ShownVote>,
+  my_choice: Choice?,
+  may_reword: Bool,
+}
 
 export query list(user: User, db: State) -> List<ListedDecision> {
   db.all_decisions(user).map(((id, decision)) => ListedDecision {
@@ -18,6 +31,36 @@ export query list(user: User, db: State) -> List<ListedDecision> {
   })
 }
 
+export query one(user: User, db: State, id: Int) -> DecisionPage {
+  decision = db.decision(user, id)
+  var shown_votes = List<ShownVote>()
+  for number in reverse 1..=decision.vote {
+    shown_votes.push(votes.shown_vote(user, db, id, number))
+  }
+
+  DecisionPage {
+    question: votes.question(id, decision),
+    author: name_of(db, decision.author_id),
+    proposed_at: decision.proposed_at,
+    status: decision.status,
+    votes: shown_votes,
+    my_choice: db.own_choice(user, id, decision.vote),
+    may_reword: db.rewording_refusal(id, decision, user.id) is none,
+  }
+}
+
 export mutation propose(edit db: State, edit tx: Tx, proposal: Proposal) -> Int {
   db.propose(tx, proposal)
+}
+
+export mutation reword(
+  user: User,
+  edit db: State,
+  edit tx: Tx,
+  id: Int,
+  change: Edit<Proposal>,
+) -> Proposal {
+  proposal = change.over(db.decision(user, id).proposal)
+  db.reword(tx, id, proposal)
+  proposal
 }

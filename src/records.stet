@@ -1,5 +1,7 @@
 // The rows that the server saves. A form shows the message that follows each `where`.
 import time { Date }
+import ../share/conditions { Condition }
+import ../share/tally { Stance }
 import ../share/values { Value }
 
 pub type UserName = Text
@@ -27,6 +29,13 @@ pub data Decision {
   vote: Int = 1,
   status: Status = :voting,
 }
+
+// ## Votes
+
+pub data Choice { stance: Stance, reason: Remark, condition: Condition? }
+  where stance is :against or condition is none, "Only a vote against can have a condition."
+
+pub data Ballot { choice: Choice, cast_at: Moment }
 
 // ## Measurements
 

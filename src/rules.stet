@@ -9,7 +9,7 @@ pub State is saved_state.Stored {
 
   fn rules(before: State, after: State, edit tx: Tx) {
     // A new table won't compile until it's listed here.
-    State { names, decisions, measures, measurements } = after
+    State { names, decisions, ballots, measures, measurements } = after
 
     only_own_name = names.all_changes(before.names, (id, _, _) => id == tx.user_id)
     tx.guard_rule("only a lead can set someone else's name", only_own_name or is_lead(tx.role))
@@ -22,6 +22,23 @@ pub State is saved_state.Stored {
     kept_authors =
       tx.keeps_rule("a decision is in its author's name, and is never deleted", has_true_author)
     proved require kept_authors
+
+    wording_stays = decisions.all_changes(before.decisions, (id, old_row, new_row) => {
+      was = old_row else return true
+      new_row?.proposal == was.proposal or before.rewording_refusal(id, was, tx.user_id) is none
+    })
+
+    kept_wording =
+      tx.keeps_rule("only its author rewords a proposal, before any vote", wording_stays)
+    proved require kept_wording
+
+    own_open_ballots = ballots.all_changes(before.ballots, ((id, vote, voter_id), _, _) => {
+      voter_id == tx.user_id and before.is_open(id, vote) and after.is_open(id, vote)
+    })
+
+    kept_ballots =
+      tx.keeps_rule("only its voter changes a ballot, while its vote is open", own_open_ballots)
+    proved require kept_ballots
 
     // To rename a measure or change its unit would move every limit that's set on it.
     measures_stay = measures.all_old_rows(before.measures, _ => false)
@@ -38,6 +55,10 @@ pub State is saved_state.Stored {
     )
     proved require kept_measurements
   }
+}
+
+fn State.is_open(self, id: Int, vote: Int) -> Bool {
+  @decisions.get(id) is some(decision) and decision.status is :voting and decision.vote == vote
 }
 
 // A measurement is added in the caller's name, and all that can happen to it then is that they

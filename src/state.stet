@@ -1,7 +1,7 @@
 // What the server saves. The tables are private to this module, so a query reads them only through
 // access.stet, and a mutation writes them only through changes/. Every write has to pass
 // rules.stet.
-part access, rules, changes/measuring, changes/proposing
+part access, rules, changes/measuring, changes/proposing, changes/voting
 
 import calls
 import time { Date }
@@ -12,13 +12,19 @@ import server/saved_state { Tx }
 import server/store
 import ../share/values { Value }
 import ./calendar
-import ./records { Decision, Measure, Measurement, Proposal, Remark, UserName, Withdrawal }
+import ./records {
+  Ballot, Choice, Decision, Measure, Measurement, Proposal, Remark, UserName, Withdrawal,
+}
 import ./roles { Role }
+
+// A decision's number, the number of one of its votes, and a voter's id.
+pub type BallotKey = (Int, Int, Text)
 
 pub type State {
   // By user id. Show these to others, and not email addresses.
   pub names: store.Table<Text, UserName> = store.Table(),
-  decisions: store.Table<Int, Decision> = store.Table(),                // numbered from 1
+  decisions: store.Table<Int, Decision> = store.Table(),  // numbered from 1
+  ballots: store.Table<BallotKey, Ballot> = store.Table(),
   measures: store.Table<Int, Measure> = store.Table(),                  // numbered from 1
   measurements: store.Table<(Int, Text), Measurement> = store.Table(),  // by measure, and then id
 }

@@ -1,5 +1,7 @@
 // These tests break each rule in rules.stet on purpose. The mutations never do, so nothing else
 // would notice if a rule were weakened or removed.
+import ../share/conditions { Condition }
+import ./records { Status }
 
 const proposal = Proposal { title: "Raise the cut-out speed", background: "" }
 
@@ -22,13 +24,32 @@ fn withdrawn(measurement: Measurement) -> Measurement {
   Measurement { ..measurement, withdrawal: Withdrawal { at: now, reason: "A typo" } }
 }
 
-// Ann has proposed decision 1, and has typed in one measurement.
+const above_five = Condition { measure_id: 1, direction: :above, threshold: 5 }
+
+const in_favor = Ballot {
+  choice: Choice { stance: :in_favor, reason: "", condition: none },
+  cast_at: now,
+}
+
+fn against(condition: Condition?) -> Ballot {
+  Ballot { choice: Choice { stance: :against, reason: "", condition }, cast_at: now }
+}
+
+// Ann has proposed decision 1, and has typed in one measurement. She and Lea are for it, and Bo is
+// against, with a condition.
 fn during_vote() -> State {
   var sample = State {}
   sample.measures.put(1, shutdowns)
   sample.measurements.put((1, "first"), measured(3, day: 1))
   sample.decisions.put(1, proposed_by("ann"))
+  sample.ballots.put((1, 1, "ann"), in_favor)
+  sample.ballots.put((1, 1, "lea"), in_favor)
+  sample.ballots.put((1, 1, "bo"), against(above_five))
   sample
+}
+
+fn set_status(edit db: State, status: Status, vote: Int = 1) {
+  db.decisions.put(1, Decision { ..proposed_by("ann"), vote, status })
 }
 
 // Returns whether the rules let someone make this edit. Lea is the lead.
@@ -50,6 +71,30 @@ test "a decision is in its author's name, and is never deleted" {
   expect not is_allowed(during_vote(), "bo", db => db.decisions.put(2, proposed_by("ann")))
   expect not is_allowed(during_vote(), "bo", db => db.decisions.put(1, proposed_by("bo")))
   expect not is_allowed(during_vote(), each("ann", "lea"), db => db.decisions.remove(1))
+}
+
+test "only its author rewords a proposal, before any vote" {
+  var unvoted = State {}
+  unvoted.decisions.put(1, proposed_by("ann"))
+  reworded = Decision {
+    ..proposed_by("ann"),
+    proposal: Proposal { title: "Other", background: "" },
+  }
+
+  expect is_allowed(unvoted, "ann", db => db.decisions.put(1, reworded))
+  expect not is_allowed(unvoted, "lea", db => db.decisions.put(1, reworded))
+  expect not is_allowed(during_vote(), "ann", db => db.decisions.put(1, reworded))
+}
+
+test "only its voter changes a ballot, while its vote is open" {
+  expect is_allowed(during_vote(), "bo", db => db.ballots.put((1, 1, "bo"), in_favor))
+  expect not is_allowed(during_vote(), "lea", db => db.ballots.put((1, 1, "bo"), in_favor))
+  expect not is_allowed(during_vote(), "lea", db => db.ballots.remove((1, 1, "bo")))
+  expect not is_allowed(during_vote(), "bo", db => db.ballots.put((1, 2, "bo"), in_favor))
+
+  var closed = during_vote()
+  set_status(edit closed, each(Status.adopted(march(5)), Status.dropped))
+  expect not is_allowed(closed, "bo", db => db.ballots.put((1, 1, "bo"), in_favor))
 }
 
 test "a measure is never changed or removed" {

@@ -1,10 +1,15 @@
 // What the scenes share: a team, and short ways for its people to act. A scene starts on Monday
 // 1 March 2027, just after 10:00 in Denmark.
+import calls { Edit, Seen }
 import time { Date }
 import server/scenarios { TestClient }
+import ../share/conditions { Condition }
 import ../share/values { Value }
+import ./decisions { DecisionPage }
 import ./measures
 import ./people { invited }
+import ./records { Choice, Proposal }
+import ./votes
 
 pub data Team { lea: TestClient, ann: TestClient, bo: TestClient, cy: TestClient }
 
@@ -29,4 +34,28 @@ pub fn march(day: Int) -> Date { Date.of(2027, 3, day) else panic("March has no 
 // Types in a number of shutdowns for a day in March, and returns the measurement's id.
 pub fn record(person: TestClient, value: Value, day: Int) -> Text {
   person.send(Server.measures.record(shutdowns, march(day), value, ""))
+}
+
+pub fn propose(person: TestClient, title: Str = "Raise the cut-out speed") -> Int {
+  person.send(Server.decisions.propose(Proposal { title, background: "" }))
+}
+
+pub fn page_of(person: TestClient, id: Int) -> DecisionPage {
+  person.send(Server.decisions.one(id))
+}
+
+pub fn above(threshold: Value) -> Condition {
+  Condition { measure_id: shutdowns, direction: :above, threshold }
+}
+
+pub const in_favor = Choice { stance: :in_favor, reason: "", condition: none }
+
+pub fn against(condition: Condition? = none) -> Choice {
+  Choice { stance: :against, reason: "", condition }
+}
+
+// Votes from a screen that's up to date.
+pub fn vote(person: TestClient, id: Int, choice: Choice) {
+  page = page_of(person, id)
+  _ = person.send(Server.votes.cast(Seen.of(page.question), Edit.of(page.my_choice, choice)))
 }

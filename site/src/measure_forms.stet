@@ -34,6 +34,7 @@ pub view RecordDialog(measure_id: Int, name: Str, unit: Str, on.close) {
 
   <FormDialog title={name} on.close={on.close()}>
     if @today is some(today) {
+      // allow(unchecked-edit): this only adds a row, and today's date is a suggestion.
       <form
         on.submit={
           _ = await Server.measures.record(measure_id, form)

@@ -7,3 +7,9 @@ pub fn State.propose(edit self, tx: Tx, take proposal: Proposal) -> Int {
   @decisions.insert(id, Decision { proposal, author_id: tx.user_id, proposed_at: tx.now })
   id
 }
+
+pub fn State.reword(edit self, tx: Tx, id: Int, take proposal: Proposal) {
+  decision = @find_decision(id)
+  refuse_if(@rewording_refusal(id, decision, tx.user_id))
+  @decisions.put(id, Decision { ..decision, proposal })
+}

@@ -1,0 +1,16 @@
+// Counting a vote.
+
+pub type Stance = in_favor | against
+
+pub data Tally { in_favor: Int, against: Int }
+
+pub fn count(stances: [Stance]) -> Tally {
+  claim result.in_favor + result.against == stances.size
+
+  Tally {
+    in_favor: stances.count(stance => stance is :in_favor),
+    against: stances.count(stance => stance is :against),
+  }
+}
+
+expect count([:against, :in_favor, :against]) == Tally { in_favor: 1, against: 2 }
