@@ -3,6 +3,11 @@
 /* A North Sea blue, which leaves red for a limit that has been crossed. */
 @palette { color: #17608f; gray: cool }
 
+:root { --dissent: light-dark(#d98a12, #e3a53f) }
+
+/* What people have typed keeps its line breaks, and can't push the layout wider. */
+.written { white-space: pre-line; overflow-wrap: anywhere }
+
 .account { display: flex; align-items: center; gap: 0.5rem; color: inherit; text-decoration: none }
 .short-form { max-width: 28rem }
 .long-form { max-width: 46rem }

@@ -13,6 +13,8 @@ test "proposals are numbered, and listed newest first" with test_tabs {
       tab.click("Propose a decision")
       tab.type("Proposal", title)
       tab.click("Open the vote")
+      expect tab.texts(css("h1")) == [title]
+      tab.click("Decisions")
     }
 
     expect tab.texts(css("tbody tr"))

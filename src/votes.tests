@@ -1,4 +1,6 @@
-import server/scenarios
+import test_tabs { css, open_blank_tab }
+import server/scenarios { becomes_true }
+import ./account { sign_in_by_form }
 import ./main { play }
 import ./team { above, against, in_favor, new_team, page_of, propose, vote }
 import ./decisions
@@ -55,5 +57,91 @@ test "a condition needs a measure that exists" {
     condition = Condition { measure_id: 2, direction: :above, threshold: 5 }
     expect vote(team.bo, propose(team.ann), against(condition)) fails e
       and e.message == "There's no such measure."
+  })
+}
+
+// ## Through the page
+
+test "a dissenter names a new measure and a limit, and the others see it" with test_tabs {
+  play(() => {
+    team = new_team()
+    id = propose(team.ann)
+    vote(team.ann, id, in_favor)
+    vote(team.lea, id, in_favor)
+    (bo, cy) = (team.bo.open_tab("/decisions/{id}"), team.cy.open_tab("/decisions/{id}"))
+    bo.click("Against")
+    bo.type("Why (optional)", "It costs output.")
+    bo.click("Attach a condition")
+    bo.click("Add a new measure")
+    bo.type("What is measured", "Availability")
+    bo.type("Unit", "%")
+    bo.click("Add measure")
+    bo.type("Direction", "below")
+    bo.type("Limit", "96.5")
+    bo.click("Cast my vote")
+    expect becomes_true(2s, () => cy.is_visible("2 for, 1 against"))
+    expect cy.texts(css(".ballots > li > div"))
+      == ["Ann For", "Bo Against It costs output. Availability: less than 96.5 %", "Lea For"]
+  })
+}
+
+test "a dissenter who changes sides loses their condition" with test_tabs {
+  play(() => {
+    team = new_team()
+    id = propose(team.ann)
+    vote(team.bo, id, against(above(5)))
+    tab = team.bo.open_tab("/decisions/{id}")
+    tab.click("Change my vote")
+    expect tab.is_checked("Against") and tab.value("Limit") == "5"
+    tab.click("For")
+    tab.click("Cast my vote")
+    expect tab.is_visible("1 for, 0 against") and tab.is_visible("You voted for")
+    expect page_of(team.bo, id).my_choice == in_favor
+  })
+}
+
+test "a ballot with no side, or half a condition, isn't counted" with test_tabs {
+  play(() => {
+    team = new_team()
+    tab = team.bo.open_tab("/decisions/{propose(team.ann)}")
+    tab.click("Cast my vote")
+    expect tab.is_visible("Choose for or against.")
+    tab.click("Against")
+    tab.click("Attach a condition")
+    tab.type("Limit", "five")
+    tab.click("Cast my vote")
+    expect tab.count(css(".field-error")) == 3 and tab.is_visible("0 for, 0 against")
+  })
+}
+
+test "a Danish decimal comma is understood, and an unclear number is refused" with test_tabs {
+  play(() => {
+    team = new_team()
+    id = propose(team.ann)
+    vote(team.bo, id, against(above(5)))
+    tab = open_blank_tab()
+    tab.set_language("da")
+    tab.visit("/decisions/{id}")
+    sign_in_by_form(tab, "bo", "a-password")
+    tab.click("Change my vote")
+    tab.type("Limit", "1.500")
+    tab.click("Cast my vote")
+    expect tab.has_text(css(".field-error"), "That could be two numbers.")
+    tab.type("Limit", "12,5")
+    tab.click("Cast my vote")
+    expect page_of(team.bo, id).my_choice == against(above(12.5))
+  })
+}
+
+test "only its author is offered Reword" with test_tabs {
+  play(() => {
+    team = new_team()
+    address: Text = "/decisions/{propose(team.ann)}"
+    expect not team.lea.open_tab(address).is_visible("Reword")
+    tab = team.ann.open_tab(address)
+    tab.click("Reword")
+    tab.type("Proposal", "Lower the cut-out speed")
+    tab.click("Save")
+    expect tab.texts(css("h1")) == ["Lower the cut-out speed"]
   })
 }

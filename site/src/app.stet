@@ -2,6 +2,7 @@
 import calls { CallError }
 import ./layout { Doorstep, Layout }
 import ./account_screen
+import ./decision_screen
 import ./decisions_screen
 import ./measure_screen
 import ./measures_screen

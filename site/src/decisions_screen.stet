@@ -23,6 +23,7 @@ view DecisionsScreen() at "/" in Shell {
   <DataTable table={@table} label="Decisions" empty="Nothing has been proposed yet.">
     view cell(row, field) {
       match field {
+        "title" => <a class="row-link" href="/decisions/{row.id}">{row.title}</a>
         "proposed_at" => "{locale.moment_date(row.proposed_at)}"
         else => "{@table.cell_text(row, field)}"
       }

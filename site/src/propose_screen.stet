@@ -18,9 +18,9 @@ view ProposeScreen() at "/propose" in Shell {
     edits={edit @draft}
     key={1}
     on.submit={
-      _ = await Server.decisions.propose(form)
+      id = await Server.decisions.propose(form)
       form.reset()
-      router.push("/")
+      router.push("/decisions/{id}")
     }
   >
     <ProposalFields proposal={edit @draft}/>

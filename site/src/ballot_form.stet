@@ -1,0 +1,134 @@
+// The form in which someone votes, and a dissenter says what would change their mind.
+import calls
+import editing { Draft }
+import ../../share/conditions { Condition }
+import ../../src/measures { ListedMeasure }
+import ../../src/records { Choice }
+import ../../src/votes { Question }
+import ./measure_forms { NewMeasureDialog }
+
+// Shows the form until they've voted, and after that if they ask to change their vote.
+pub view YourVote(question: Question, saved: Choice?, choices: List<ListedMeasure>) {
+  var is_changing = false
+
+  if saved is some(choice) and not @is_changing {
+    <div class="card stack">
+      <h3 role="status">
+        if choice.stance is :against { "You voted against" } else { "You voted for" }
+      </h3>
+      <p class="muted">"You can change your mind until the lead closes the vote."</p>
+      <button on.click={@is_changing = true}>"Change my vote"</button>
+    </div>
+  } else {
+    <BallotForm
+      question={question}
+      saved={saved}
+      choices={choices}
+      on.close={@is_changing = false}
+    />
+  }
+}
+
+view BallotForm(question: Question, saved: Choice?, choices: List<ListedMeasure>, on.close) {
+  live asked = calls.deciding_on(question)
+  var draft = Draft.of(saved).preset((edit new) => shorten_limit(edit new, saved))
+  var is_adding_measure = false
+
+  <form
+    class="card"
+    aria-label="Your vote"
+    edits={edit @draft}
+    key={question.vote}
+    on.submit={
+      await Server.votes.cast(@asked.seen, form)
+      await on.close()
+    }
+  >
+    <fieldset class="stances">
+      <legend>"Your vote"</legend>
+      <label>
+        <input
+          type="radio"
+          value="in_favor"
+          checked={edit @draft.stance}
+          on.change={@draft.condition.switch(false)}
+        />
+        "For"
+      </label>
+      <label><input type="radio" value="against" checked={edit @draft.stance}/>"Against"</label>
+    </fieldset>
+    <div>
+      <label>"Why (optional)" <textarea rows="2" value={edit @draft.reason}></textarea></label>
+    </div>
+    if @draft.stance.value() is some(:against) {
+      <label>
+        <input type="checkbox" role="switch" checked={edit @draft.condition}/>
+        "Attach a condition"
+      </label>
+      if @draft.condition.is_on() {
+        <ConditionFields
+          condition={edit @draft.condition}
+          choices={choices}
+          on.new_measure={@is_adding_measure = true}
+        />
+      } else {
+        <p class="muted">"Name the measurement that should bring this back to a vote."</p>
+      }
+    }
+    <footer>
+      if saved is not none {
+        <button type="button" on.click={on.close()}>"Cancel"</button>
+      }
+      <button class="primary">"Cast my vote"</button>
+    </footer>
+  </form>
+  if @is_adding_measure {
+    <NewMeasureDialog
+      on.add={
+        @draft.condition.measure_id.set(value)
+        @is_adding_measure = false
+      }
+      on.close={@is_adding_measure = false}
+    />
+  }
+}
+
+// A field would show a limit of 5 as 5.000, which a Dane reads as five thousand.
+fn shorten_limit(edit draft: Draft<Choice?>, saved: Choice?) {
+  condition = saved?.condition else return
+  editing.enter(edit draft.condition.threshold, condition.threshold.text().without_trailing_zeros())
+}
+
+view ConditionFields(
+  edit condition: Draft<Condition?>,
+  choices: List<ListedMeasure>,
+  on.new_measure,
+) {
+  live chosen = choices.first_where(measure => @condition.measure_id.value() == measure.id)
+
+  <div>
+    <label>
+      "Vote again if"
+      <select value={edit @condition.measure_id} required>
+        <option value="">"Choose a measure"</option>
+        for measure in choices { <option value={measure.id}>{measure.name}</option> }
+      </select>
+    </label>
+    <button type="button" class="link" on.click={on.new_measure()}>"Add a new measure"</button>
+  </div>
+  <div class="comparison">
+    <div>
+      <select aria-label="Direction" value={edit @condition.direction} required>
+        <option value="">"is…"</option>
+        <option value="above">"is more than"</option>
+        <option value="below">"is less than"</option>
+      </select>
+    </div>
+    <div>
+      <span class="input">
+        <input aria-label="Limit" value={edit @condition.threshold} autocomplete="off" required/>
+        <span class="muted unit">{@chosen?.unit else ""}</span>
+      </span>
+    </div>
+  </div>
+}

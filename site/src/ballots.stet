@@ -1,0 +1,55 @@
+// How a vote stands, and what each person said.
+import avatar { Avatar }
+import icons { Icon }
+import ../../share/tally { Tally }
+import ../../src/votes { ShownBallot, ShownVote }
+import ./wording
+
+pub view TallyBar(tally: Tally) {
+  <div class="tally">
+    <span class="number">"{tally.in_favor} for, {tally.against} against"</span>
+    <div class="bar" aria-hidden="true">
+      if tally.in_favor > 0 {
+        <span class="in-favor" style.flex-grow="{tally.in_favor}"></span>
+      }
+      if tally.against > 0 {
+        <span class="against" style.flex-grow="{tally.against}"></span>
+      }
+    </div>
+  </div>
+}
+
+pub view Ballots(vote: ShownVote) {
+  <TallyBar tally={vote.tally}/>
+  if vote.ballots.is_empty() {
+    <p class="empty">"Nobody has voted."</p>
+  } else {
+    <ul class="ballots">
+      for ballot in vote.ballots { <BallotRow ballot={ballot}/> }
+    </ul>
+  }
+}
+
+view BallotRow(ballot: ShownBallot) {
+  <li>
+    <Avatar name={ballot.voter}/>
+    <div>
+      <p class="row">
+        <strong>{ballot.voter}</strong>
+        match ballot.stance {
+          :in_favor => <span class="badge primary">"For"</span>
+          :against => <span class="badge warning">"Against"</span>
+        }
+      </p>
+      if not ballot.reason.is_blank() { <p class="written">{ballot.reason}</p> }
+      if ballot.named is some(named) {
+        <p class="condition">
+          <Icon name={icons.flag}/>
+          <span>
+            "{named.measure}: " <strong>{wording.limit(named.condition, named.unit)}</strong>
+          </span>
+        </p>
+      }
+    </div>
+  </li>
+}

@@ -1,0 +1,76 @@
+// One decision: its proposal and its votes.
+import editing { Draft }
+import icons { Icon }
+import locale
+import ../../src/decisions { DecisionPage }
+import ../../src/measures { ListedMeasure }
+import ../../src/votes { Question, ShownVote }
+import ./ballot_form { YourVote }
+import ./ballots { Ballots }
+import ./form_dialog { DialogButtons, FormDialog }
+import ./layout { Shell }
+import ./propose_screen { ProposalFields }
+
+view DecisionScreen(id: Int) at "/decisions/{id}" in Shell {
+  live page = await Server.decisions.one(id)
+  live all_measures = await Server.measures.list()
+
+  <title>{@page.question.proposal.title}</title>
+  <Heading page={@page}/>
+  if @page.status is :voting and @page.votes.first() is some(vote) {
+    <OpenVote page={@page} vote={vote} choices={@all_measures} key={vote.number}/>
+  }
+}
+
+view Heading(page: DecisionPage) {
+  live proposal = page.question.proposal
+  var is_rewording = false
+
+  <header>
+    <hgroup>
+      <h1>{@proposal.title}</h1>
+      <p>
+        "Decision {page.question.id}, proposed by {page.author} on {locale.moment_date(page.proposed_at)}"
+      </p>
+    </hgroup>
+    if page.may_reword {
+      <button on.click={@is_rewording = true}><Icon name={icons.pencil}/>"Reword"</button>
+    }
+  </header>
+  if not @proposal.background.is_blank() {
+    <p class="written background">{@proposal.background}</p>
+  }
+  if @is_rewording {
+    <RewordDialog question={page.question} on.close={@is_rewording = false}/>
+  }
+}
+
+view RewordDialog(question: Question, on.close) {
+  var draft = Draft.of(question.proposal)
+
+  <FormDialog title="Reword the proposal" on.close={on.close()}>
+    <form
+      edits={edit @draft}
+      key={question.id}
+      on.submit={
+        await Server.decisions.reword(question.id, form)
+        await on.close()
+      }
+    >
+      <ProposalFields proposal={edit @draft}/>
+      <DialogButtons accept="Save" on.cancel={on.close()}/>
+    </form>
+  </FormDialog>
+}
+
+view OpenVote(page: DecisionPage, vote: ShownVote, choices: List<ListedMeasure>) {
+  <section class="open-vote">
+    <div class="stack">
+      <h2>"The vote is open"</h2>
+      <Ballots vote={vote}/>
+    </div>
+    <div class="stack">
+      <YourVote question={page.question} saved={page.my_choice} choices={choices}/>
+    </div>
+  </section>
+}
