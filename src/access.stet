@@ -21,6 +21,15 @@ pub fn State.own_choice(self, reader: User, id: Int, vote: Int) -> Choice? {
   @ballots.get((id, vote, reader.id))?.choice
 }
 
+pub fn State.verdict(self, _reader: User, id: Int, vote: Int) -> Verdict? {
+  @verdicts.get((id, vote))
+}
+
+// Gives the limits that were accepted in any of a decision's votes, the earliest vote's first.
+pub fn State.limits_on(self, _reader: User, id: Int) -> List<(BallotKey, Limit)> {
+  @limits.all().under(id).to_list()
+}
+
 pub fn State.all_measures(self, _reader: User) -> List<(Int, Measure)> { @measures.all().to_list() }
 
 pub fn State.measure(self, _reader: User, id: Int) -> Measure { @find_measure(id) }
@@ -45,6 +54,10 @@ fn State.find_measure(self, id: Int) -> Measure {
 
 // An admin can do all that a lead can.
 pub fn is_lead(rank: Int) -> Bool { rank >= Role.lead.rank() }
+
+pub fn closing_refusal(rank: Int) -> Str? {
+  if is_lead(rank) { none } else { "Only a lead can close a vote." }
+}
 
 pub fn State.rewording_refusal(self, id: Int, decision: Decision, user_id: Str) -> Str? {
   // The rules call this too, so only this claim would notice a mistake in it.

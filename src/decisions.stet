@@ -20,6 +20,7 @@ pub data DecisionPage {
   votes: List<ShownVote>,
   my_choice: Choice?,
   may_reword: Bool,
+  may_close: Bool,
 }
 
 export query list(user: User, db: State) -> List<ListedDecision> {
@@ -46,6 +47,7 @@ export query one(user: User, db: State, id: Int) -> DecisionPage {
     votes: shown_votes,
     my_choice: db.own_choice(user, id, decision.vote),
     may_reword: db.rewording_refusal(id, decision, user.id) is none,
+    may_close: state.closing_refusal(user.role) is none,
   }
 }
 

@@ -37,6 +37,12 @@ pub data Choice { stance: Stance, reason: Remark, condition: Condition? }
 
 pub data Ballot { choice: Choice, cast_at: Moment }
 
+// How a lead closed a vote.
+pub data Verdict { is_adopted: Bool, lead_id: Text, at: Moment, note: Remark }
+
+// A condition that the lead accepted. It's saved under the key of the ballot that it came from.
+pub data Limit { condition: Condition }
+
 // ## Measurements
 
 pub type MeasureName = Text

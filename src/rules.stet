@@ -1,5 +1,6 @@
 // The rules that every change has to follow, whichever mutation or job makes it. Each is checked on
-// every write, and `stet prove` shows that nothing in the program can break it.
+// every write, and `stet prove` shows that nothing in the program can break those with a
+// `proved require`.
 part of state
 
 pub State is saved_state.Stored {
@@ -9,7 +10,7 @@ pub State is saved_state.Stored {
 
   fn rules(before: State, after: State, edit tx: Tx) {
     // A new table won't compile until it's listed here.
-    State { names, decisions, ballots, measures, measurements } = after
+    State { names, decisions, ballots, verdicts, limits, measures, measurements } = after
 
     only_own_name = names.all_changes(before.names, (id, _, _) => id == tx.user_id)
     tx.guard_rule("only a lead can set someone else's name", only_own_name or is_lead(tx.role))
@@ -40,6 +41,46 @@ pub State is saved_state.Stored {
       tx.keeps_rule("only its voter changes a ballot, while its vote is open", own_open_ballots)
     proved require kept_ballots
 
+    moves_fairly = decisions.all_changes(before.decisions, (id, old_row, new_row) => {
+      decision = new_row else return false
+      was = old_row else return decision.vote == 1 and decision.status is :voting
+      before.is_fair_step(tx, id, was, decision)
+    })
+
+    kept_steps =
+      tx.keeps_rule("only a lead closes a vote, and adopts only with a majority", moves_fairly)
+    proved require kept_steps
+
+    true_verdicts = verdicts.all_changes(before.verdicts, ((id, vote), old_row, new_row) => {
+      verdict = new_row else return false
+      old_row is none
+        and verdict.lead_id == tx.user_id
+        and before.is_open(id, vote)
+        and not after.is_open(id, vote)
+        and verdict.is_adopted == after.is_adopted(id)
+    })
+
+    kept_verdicts =
+      tx.keeps_rule("a verdict says how its vote closed, and never changes", true_verdicts)
+    proved require kept_verdicts
+
+    limits_stay = limits.all_old_rows(before.limits, _ => false)
+    kept_limits = tx.keeps_rule("nobody can move or remove an accepted limit", limits_stay)
+    proved require kept_limits
+
+    are_as_written = limits.all_changes(
+      before.limits,
+      ((id, vote, dissenter_id), old_row, new_row) => {
+        if old_row is not none { return true }
+        before.ballots.get((id, vote, dissenter_id))?.choice.condition == new_row?.condition
+          and before.is_open(id, vote)
+          and after.is_adopted(id)
+      },
+    )
+    kept_conditions =
+      tx.keeps_rule("a limit is accepted at an adoption, as its dissenter wrote it", are_as_written)
+    proved require kept_conditions
+
     // To rename a measure or change its unit would move every limit that's set on it.
     measures_stay = measures.all_old_rows(before.measures, _ => false)
     kept_measures = tx.keeps_rule("a measure is never changed or removed", measures_stay)
@@ -59,6 +100,19 @@ pub State is saved_state.Stored {
 
 fn State.is_open(self, id: Int, vote: Int) -> Bool {
   @decisions.get(id) is some(decision) and decision.status is :voting and decision.vote == vote
+}
+
+fn State.is_adopted(self, id: Int) -> Bool { @decisions.get(id)?.status is some(:adopted(_)) }
+
+// Whether a decision may go from one status to another, in the State that it starts from.
+fn State.is_fair_step(self, tx: Tx, id: Int, was: Decision, decision: Decision) -> Bool {
+  if decision.vote != was.vote { return false }
+  match (was.status, decision.status) {
+    (:voting, :adopted(day)) =>
+      is_lead(tx.role) and @tally(id, was.vote).is_carried() and day == calendar.day_of(tx.now)
+    (:voting, :dropped) => is_lead(tx.role)
+    else => decision.status == was.status
+  }
 }
 
 // A measurement is added in the caller's name, and all that can happen to it then is that they

@@ -1,7 +1,7 @@
 // What the server saves. The tables are private to this module, so a query reads them only through
 // access.stet, and a mutation writes them only through changes/. Every write has to pass
 // rules.stet.
-part access, rules, changes/measuring, changes/proposing, changes/voting
+part access, rules, changes/closing, changes/measuring, changes/proposing, changes/voting
 
 import calls
 import time { Date }
@@ -10,10 +10,12 @@ import server/backend { User }
 import server/members
 import server/saved_state { Tx }
 import server/store
+import ../share/tally { Tally }
 import ../share/values { Value }
 import ./calendar
 import ./records {
-  Ballot, Choice, Decision, Measure, Measurement, Proposal, Remark, UserName, Withdrawal,
+  Ballot, Choice, Decision, Limit, Measure, Measurement, Proposal, Remark, UserName, Verdict,
+  Withdrawal,
 }
 import ./roles { Role }
 
@@ -25,6 +27,8 @@ pub type State {
   pub names: store.Table<Text, UserName> = store.Table(),
   decisions: store.Table<Int, Decision> = store.Table(),  // numbered from 1
   ballots: store.Table<BallotKey, Ballot> = store.Table(),
+  verdicts: store.Table<(Int, Int), Verdict> = store.Table(),  // by decision, and then vote
+  limits: store.Table<BallotKey, Limit> = store.Table(),
   measures: store.Table<Int, Measure> = store.Table(),                  // numbered from 1
   measurements: store.Table<(Int, Text), Measurement> = store.Table(),  // by measure, and then id
 }

@@ -52,6 +52,23 @@ fn set_status(edit db: State, status: Status, vote: Int = 1) {
   db.decisions.put(1, Decision { ..proposed_by("ann"), vote, status })
 }
 
+fn accept(edit db: State, dissenter_id: Str, condition: Condition, vote: Int = 1) {
+  db.limits.put((1, vote, dissenter_id), Limit { condition })
+}
+
+fn give_verdict(edit db: State, is_adopted: Bool, lead_id: Str = "lea") {
+  db.verdicts.put((1, 1), Verdict { is_adopted, lead_id, at: now, note: "" })
+}
+
+// Lea adopted decision 1 on 5 March, and accepted Bo's condition.
+fn after_adoption() -> State {
+  var sample = during_vote()
+  set_status(edit sample, :adopted(march(5)))
+  give_verdict(edit sample, is_adopted: true)
+  accept(edit sample, "bo", above_five)
+  sample
+}
+
 // Returns whether the rules let someone make this edit. Lea is the lead.
 fn is_allowed(before: State, user_id: Str, make_edit: fn(edit State)) -> Bool {
   role: Role = if user_id == "lea" { :lead } else { :engineer }
@@ -95,6 +112,68 @@ test "only its voter changes a ballot, while its vote is open" {
   var closed = during_vote()
   set_status(edit closed, each(Status.adopted(march(5)), Status.dropped))
   expect not is_allowed(closed, "bo", db => db.ballots.put((1, 1, "bo"), in_favor))
+}
+
+test "only a lead closes a vote" {
+  closed = each(Status.adopted(march(10)), Status.dropped)
+  expect is_allowed(during_vote(), "lea", db => set_status(edit db, closed))
+  expect not is_allowed(during_vote(), "ann", db => set_status(edit db, closed))
+  unvoted = Decision { ..proposed_by("lea"), status: closed }
+  expect not is_allowed(during_vote(), "lea", db => db.decisions.put(2, unvoted))
+}
+
+test "a tie isn't enough to adopt" {
+  var tied = during_vote()
+  tied.ballots.put((1, 1, "cy"), against(none))
+  expect not is_allowed(tied, "lea", db => set_status(edit db, :adopted(march(10))))
+}
+
+test "the day of adoption can't be chosen or moved, and the lead can't undo an adoption" {
+  other_day = Status.adopted(march(each(9, 11)))
+  expect not is_allowed(during_vote(), "lea", db => set_status(edit db, other_day))
+  status = each(Status.adopted(march(10)), Status.dropped, Status.voting)
+  expect not is_allowed(after_adoption(), "lea", db => set_status(edit db, status))
+}
+
+test "a verdict says how its vote closed, and never changes" {
+  (is_adopted, lead_id) = (each(true, false), each("lea", "ann"))
+  is_true = not is_adopted and lead_id == "lea"
+  expect is_true == is_allowed(during_vote(), "lea", db => {
+    set_status(edit db, :dropped)
+    give_verdict(edit db, is_adopted, lead_id)
+  })
+
+  expect not is_allowed(during_vote(), "lea", db => give_verdict(edit db, is_adopted))
+  expect not is_allowed(after_adoption(), "lea", db => give_verdict(edit db, is_adopted: false))
+  expect not is_allowed(after_adoption(), "lea", db => db.verdicts.remove((1, 1)))
+}
+
+test "nobody can move or remove an accepted limit" {
+  person = each("lea", "bo")
+  moved = each(
+    Condition { ..above_five, threshold: 6 },
+    Condition { ..above_five, direction: :below },
+    Condition { ..above_five, measure_id: 2 },
+  )
+
+  expect not is_allowed(after_adoption(), person, db => accept(edit db, "bo", moved))
+  expect not is_allowed(after_adoption(), person, db => db.limits.remove((1, 1, "bo")))
+}
+
+test "a limit is accepted at an adoption, as its dissenter wrote it" {
+  (person, threshold) = (each("bo", "ann"), each(Value(5), Value(6)))
+  expect (person == "bo" and threshold == 5) == is_allowed(during_vote(), "lea", db => {
+    set_status(edit db, :adopted(march(10)))
+    accept(edit db, person, Condition { ..above_five, threshold })
+  })
+
+  var declined = after_adoption()
+  declined.limits.remove((1, 1, "bo"))
+  expect not is_allowed(
+    each(during_vote(), declined),
+    "lea",
+    db => accept(edit db, "bo", above_five),
+  )
 }
 
 test "a measure is never changed or removed" {

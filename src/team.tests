@@ -9,7 +9,7 @@ import ./decisions { DecisionPage }
 import ./measures
 import ./people { invited }
 import ./records { Choice, Proposal }
-import ./votes
+import ./votes { Standing }
 
 pub data Team { lea: TestClient, ann: TestClient, bo: TestClient, cy: TestClient }
 
@@ -58,4 +58,27 @@ pub fn against(condition: Condition? = none) -> Choice {
 pub fn vote(person: TestClient, id: Int, choice: Choice) {
   page = page_of(person, id)
   _ = person.send(Server.votes.cast(Seen.of(page.question), Edit.of(page.my_choice, choice)))
+}
+
+// What a lead sees as they close the vote.
+pub fn standing(person: TestClient, id: Int) -> Standing {
+  page = page_of(person, id)
+  Standing { question: page.question, ballots: page.votes[0].ballots }
+}
+
+// Adopts a decision, and accepts the conditions of the dissenters with these names.
+pub fn adopt(person: TestClient, id: Int, accepting: [Str] = []) {
+  seen = standing(person, id)
+  accepted = seen.ballots.filter(it => accepting.has(it.voter)).map(it => it.voter_id)
+  person.send(Server.votes.adopt(Seen.of(seen), Set.of(accepted), ""))
+}
+
+// Ann proposes a decision, and she and Lea are for it. Bo is against, and wants a new vote if there
+// are more than five shutdowns in a week.
+pub fn disputed(team: Team, title: Str = "Raise the cut-out speed") -> Int {
+  id = propose(team.ann, title)
+  vote(team.ann, id, in_favor)
+  vote(team.lea, id, in_favor)
+  vote(team.bo, id, against(above(5)))
+  id
 }

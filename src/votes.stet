@@ -1,10 +1,12 @@
 // The votes on a decision.
 import calls { Edit, Seen }
+import time { Date }
 import server/backend { Tx, User }
 import ../share/conditions { Condition }
 import ../share/tally { Stance, Tally }
 import ./account { name_of }
-import ./records { Ballot, Choice, Decision, Measure, Proposal }
+import ./calendar
+import ./records { Choice, Decision, Measure, Proposal, Remark }
 import ./state { State }
 
 // What a voter is asked. A ballot comes with this, so that one from a screen that's out of date
@@ -19,28 +21,52 @@ pub data ShownBallot {
   stance: Stance,
   reason: Text,
   named: NamedCondition?,
+  is_accepted: Bool,
 }
 
-pub data ShownVote { key number: Int, tally: Tally, ballots: List<ShownBallot> }
+pub data ShownVerdict { is_adopted: Bool, lead: Text, day: Date, note: Text }
+
+// `verdict` is none while it's open.
+pub data ShownVote {
+  key number: Int,
+  tally: Tally,
+  ballots: List<ShownBallot>,
+  verdict: ShownVerdict?,
+}
+
+// All that a lead goes by in closing a vote. If a ballot has changed since they saw it, they're
+// asked to look again, so they never accept a limit unread.
+pub data Standing { question: Question, ballots: List<ShownBallot> }
 
 pub fn question(id: Int, decision: Decision) -> Question {
   Question { id, vote: decision.vote, proposal: decision.proposal }
 }
 
 pub fn shown_vote(user: User, db: State, id: Int, number: Int) -> ShownVote {
-  cast_ballots = db.ballots_in(user, id, number)
-  ballots = cast_ballots.map(((voter_id, ballot)) => shown_ballot(user, db, voter_id, ballot))
-  ShownVote {
-    number,
-    tally: tally.count(ballots.map(ballot => ballot.stance)),
-    ballots: ballots.sorted_by(ballot => ballot.voter[..]),
-  }
+  ballots = shown_ballots(user, db, id, number)
+  verdict = db.verdict(user, id, number).map(saved => ShownVerdict {
+    is_adopted: saved.is_adopted,
+    lead: name_of(db, saved.lead_id),
+    day: calendar.day_of(saved.at),
+    note: saved.note,
+  })
+
+  ShownVote { number, tally: tally.count(ballots.map(ballot => ballot.stance)), ballots, verdict }
 }
 
-fn shown_ballot(user: User, db: State, voter_id: Str, ballot: Ballot) -> ShownBallot {
-  Choice { stance, reason, condition } = ballot.choice
-  named = condition.map(it => named_condition(user, db, it))
-  ShownBallot { voter_id, voter: name_of(db, voter_id), stance, reason, named }
+// Gives them in order of name.
+fn shown_ballots(user: User, db: State, id: Int, vote: Int) -> List<ShownBallot> {
+  limits = db.limits_on(user, id)
+  ballots = db.ballots_in(user, id, vote).map(((voter_id, ballot)) => ShownBallot {
+    voter_id,
+    voter: name_of(db, voter_id),
+    stance: ballot.choice.stance,
+    reason: ballot.choice.reason,
+    named: ballot.choice.condition.map(condition => named_condition(user, db, condition)),
+    is_accepted: limits.any(((key, _)) => key == (id, vote, voter_id)),
+  })
+
+  ballots.sorted_by(ballot => ballot.voter[..])
 }
 
 pub fn named_condition(user: User, db: State, condition: Condition) -> NamedCondition {
@@ -63,4 +89,38 @@ export mutation cast(
     else fail calls.invalid("Choose for or against.")
   db.cast(tx, id, choice)
   choice
+}
+
+export mutation adopt(
+  user: User,
+  edit db: State,
+  edit tx: Tx,
+  seen: Seen<Standing>,
+  accepted: Set<Text>,
+  note: Remark,
+) {
+  check_current(user, db, seen)
+  db.adopt(tx, seen.value.question.id, accepted, note)
+}
+
+export mutation drop_decision(
+  user: User,
+  edit db: State,
+  edit tx: Tx,
+  seen: Seen<Standing>,
+  note: Remark,
+) {
+  check_current(user, db, seen)
+  db.drop_decision(tx, seen.value.question.id, note)
+}
+
+fn check_current(user: User, db: State, seen: Seen<Standing>) {
+  id = seen.value.question.id
+  decision = db.decision(user, id)
+  if decision.status is not :voting { return }  // The change refuses this, in plainer words.
+  ballots = shown_ballots(user, db, id, decision.vote)
+  seen.check_unchanged(
+    Standing { question: question(id, decision), ballots },
+    message: "The vote has changed since you saw it. Look at it again before you close it.",
+  )
 }

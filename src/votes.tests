@@ -2,7 +2,9 @@ import test_tabs { css, open_blank_tab }
 import server/scenarios { becomes_true }
 import ./account { sign_in_by_form }
 import ./main { play }
-import ./team { above, against, in_favor, new_team, page_of, propose, vote }
+import ./team {
+  above, adopt, against, disputed, in_favor, march, new_team, page_of, propose, standing, vote,
+}
 import ./decisions
 
 with scenarios
@@ -57,6 +59,49 @@ test "a condition needs a measure that exists" {
     condition = Condition { measure_id: 2, direction: :above, threshold: 5 }
     expect vote(team.bo, propose(team.ann), against(condition)) fails e
       and e.message == "There's no such measure."
+  })
+}
+
+// ## Closing
+
+test "only a lead closes a vote, and then nobody can vote or close it again" {
+  play(() => {
+    team = new_team()
+    id = disputed(team)
+    dropping = Server.votes.drop_decision(Seen.of(standing(team.lea, id)), "")
+    expect not page_of(team.ann, id).may_close
+    expect adopt(team.ann, id) fails e and e.message == "Only a lead can close a vote."
+    expect team.ann.send(dropping) fails e and e.message == "Only a lead can close a vote."
+
+    adopt(team.lea, id, ["Bo"])
+    expect page_of(team.cy, id).status == :adopted(march(1))
+    closed = "This vote has already been closed."
+    expect vote(team.bo, id, against(above(4))) fails e and e.message == closed
+    expect adopt(team.lea, id) fails e and e.message == closed
+    expect team.lea.send(dropping) fails e and e.message == closed
+  })
+}
+
+test "the lead can't adopt on a tie, or accept a condition that nobody attached" {
+  play(() => {
+    team = new_team()
+    id = disputed(team)
+    expect adopt(team.lea, id, ["Ann", "Bo"]) fails e
+      and e.message.starts_with("You can only accept")
+    vote(team.cy, id, against())
+    expect adopt(team.lea, id) fails e and e.message.starts_with("It takes more votes for")
+    expect page_of(team.lea, id).votes[0].ballots.all(ballot => not ballot.is_accepted)
+  })
+}
+
+test "the lead never accepts a limit that changed after they read it" {
+  play(() => {
+    team = new_team()
+    id = disputed(team)
+    seen = standing(team.lea, id)
+    vote(team.bo, id, against(above(0)))
+    adopting = Server.votes.adopt(Seen.of(seen), Set.of([seen.ballots[1].voter_id]), "")
+    expect team.lea.send(adopting) fails e and e.message.starts_with("The vote has changed")
   })
 }
 

@@ -1,0 +1,35 @@
+// How a lead closes a vote.
+part of state
+
+// `accepted` has the ids of the dissenters whose conditions become limits. The limits are copied
+// from their ballots, so the lead has no way to adjust one.
+pub fn State.adopt(edit self, tx: Tx, id: Int, accepted: Set<Text>, take note: Remark) {
+  refuse_if(closing_refusal(tx.role))
+  decision = @decision_being_voted_on(id)
+  if not @tally(id, decision.vote).is_carried() {
+    fail calls.invalid("It takes more votes for than against to adopt this.")
+  }
+
+  for dissenter_id in accepted {
+    condition = @ballots.get((id, decision.vote, dissenter_id))?.choice.condition
+      else fail calls.invalid("You can only accept a condition that a dissenter has attached.")
+    @limits.insert((id, decision.vote, dissenter_id), Limit { condition })
+  }
+
+  verdict = Verdict { is_adopted: true, lead_id: tx.user_id, at: tx.now, note }
+  @verdicts.insert((id, decision.vote), verdict)
+  @decisions.put(id, Decision { ..decision, status: :adopted(calendar.day_of(tx.now)) })
+}
+
+// Turns down a proposal, or overturns a decision that was reopened.
+pub fn State.drop_decision(edit self, tx: Tx, id: Int, take note: Remark) {
+  refuse_if(closing_refusal(tx.role))
+  decision = @decision_being_voted_on(id)
+  verdict = Verdict { is_adopted: false, lead_id: tx.user_id, at: tx.now, note }
+  @verdicts.insert((id, decision.vote), verdict)
+  @decisions.put(id, Decision { ..decision, status: :dropped })
+}
+
+fn State.tally(self, id: Int, vote: Int) -> Tally {
+  tally.count(@ballots.all().under((id, vote)).values().map(ballot => ballot.choice.stance))
+}
