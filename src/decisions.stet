@@ -1,13 +1,16 @@
 // Proposing decisions, and showing them.
 import calls { Edit }
 import fields
+import time { Date }
 import server/backend { Tx, User }
 import ./account { name_of }
-import ./records { Choice, Proposal, Status }
+import ./calendar
+import ./records { Choice, Proposal }
+import ./stage { Stage, stage_of }
 import ./state { State }
 import ./votes { Question, ShownVote }
 
-pub data ListedDecision { id: Int, title: Text, author: Text, proposed_at: Moment }
+pub data ListedDecision { id: Int, title: Text, stage: Stage, author: Text, proposed_on: Date }
 
 pub ListedDecision is fields.Fields
 
@@ -15,8 +18,8 @@ pub ListedDecision is fields.Fields
 pub data DecisionPage {
   question: Question,
   author: Text,
-  proposed_at: Moment,
-  status: Status,
+  proposed_on: Date,
+  stage: Stage,
   votes: List<ShownVote>,
   my_choice: Choice?,
   may_reword: Bool,
@@ -27,8 +30,9 @@ export query list(user: User, db: State) -> List<ListedDecision> {
   db.all_decisions(user).map(((id, decision)) => ListedDecision {
     id,
     title: decision.proposal.title,
+    stage: stage_of(decision),
     author: name_of(db, decision.author_id),
-    proposed_at: decision.proposed_at,
+    proposed_on: calendar.day_of(decision.proposed_at),
   })
 }
 
@@ -42,8 +46,8 @@ export query one(user: User, db: State, id: Int) -> DecisionPage {
   DecisionPage {
     question: votes.question(id, decision),
     author: name_of(db, decision.author_id),
-    proposed_at: decision.proposed_at,
-    status: decision.status,
+    proposed_on: calendar.day_of(decision.proposed_at),
+    stage: stage_of(decision),
     votes: shown_votes,
     my_choice: db.own_choice(user, id, decision.vote),
     may_reword: db.rewording_refusal(id, decision, user.id) is none,

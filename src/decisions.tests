@@ -17,8 +17,10 @@ test "proposals are numbered, and listed newest first" with test_tabs {
       tab.click("Decisions")
     }
 
-    expect tab.texts(css("tbody tr"))
-      == ["Slow the yaw 2 ann Mar 1, 2027", "Raise the cut-out speed 1 ann Mar 1, 2027"]
+    expect tab.texts(css("tbody tr")) == [
+      "Slow the yaw 2 Voting ann Mar 1, 2027",
+      "Raise the cut-out speed 1 Voting ann Mar 1, 2027",
+    ]
   })
 }
 

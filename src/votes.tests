@@ -1,6 +1,6 @@
 import test_tabs { css, open_blank_tab }
-import server/scenarios { becomes_true }
-import ./account { sign_in_by_form }
+import server/scenarios { becomes_true, wait }
+import ./account { sign_in_by_form, signed_in }
 import ./main { play }
 import ./team {
   above, adopt, against, disputed, in_favor, march, new_team, page_of, propose, standing, vote,
@@ -74,7 +74,7 @@ test "only a lead closes a vote, and then nobody can vote or close it again" {
     expect team.ann.send(dropping) fails e and e.message == "Only a lead can close a vote."
 
     adopt(team.lea, id, ["Bo"])
-    expect page_of(team.cy, id).status == :adopted(march(1))
+    expect page_of(team.cy, id).votes[0].verdict?.day == march(1)
     closed = "This vote has already been closed."
     expect vote(team.bo, id, against(above(4))) fails e and e.message == closed
     expect adopt(team.lea, id) fails e and e.message == closed
@@ -188,5 +188,58 @@ test "only its author is offered Reword" with test_tabs {
     tab.type("Proposal", "Lower the cut-out speed")
     tab.click("Save")
     expect tab.texts(css("h1")) == ["Lower the cut-out speed"]
+  })
+}
+
+test "the lead accepts one condition and declines another, and the record shows both"
+    with test_tabs {
+  play(() => {
+    team = new_team()
+    id = disputed(team)
+    vote(team.cy, id, against(above(2)))
+    (lea, bo) = (team.lea.open_tab("/decisions/{id}"), team.bo.open_tab("/decisions/{id}"))
+    expect lea.is_disabled("Adopt") and not bo.is_visible("Close the vote")
+    vote(signed_in("admin"), id, in_favor)
+    wait(2s)
+    lea.click("Adopt")
+    lea.click("Cy: Shutdowns on row C, more than 2 a week")
+    lea.type("Note for the record (optional)", "Two is what we have today.")
+    lea.click("Adopt and lock the limits")
+
+    expect becomes_true(2s, () => bo.is_visible("Adopted by Lea"))
+    expect bo.is_visible("In force") and bo.is_visible("Two is what we have today.")
+    expect not bo.is_visible("Change my vote") and bo.is_visible("3 for, 2 against")
+    expect bo.texts(css(".condition")) == [
+      "Shutdowns on row C: more than 5 a week Accepted",
+      "Shutdowns on row C: more than 2 a week Not accepted",
+    ]
+  })
+}
+
+test "a limit that changes while the lead's dialog is open stops the first press" with test_tabs {
+  play(() => {
+    team = new_team()
+    id = disputed(team)
+    tab = team.lea.open_tab("/decisions/{id}")
+    tab.click("Adopt")
+    vote(team.bo, id, against(above(0)))
+    wait(2s)
+    tab.click("Adopt and lock the limits")
+    expect tab.has_text(css("dialog"), "has changed since")
+    expect page_of(team.lea, id).stage is :first_vote
+    tab.click("Adopt and lock the limits")
+    expect tab.texts(css(".condition")) == ["Shutdowns on row C: more than 0 a week Accepted"]
+  })
+}
+
+test "a proposal that's turned down stays on the record" with test_tabs {
+  play(() => {
+    team = new_team()
+    tab = team.lea.open_tab("/decisions/{disputed(team)}")
+    tab.click("Turn down")
+    tab.click("Close it for good")
+    expect tab.is_visible("Turned down by Lea")
+    tab.click("Decisions")
+    expect tab.texts(css("tbody tr")) == ["Raise the cut-out speed 1 Turned down Ann Mar 1, 2027"]
   })
 }

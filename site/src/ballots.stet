@@ -7,7 +7,7 @@ import ./wording
 
 pub view TallyBar(tally: Tally) {
   <div class="tally">
-    <span class="number">"{tally.in_favor} for, {tally.against} against"</span>
+    <span class="number">{wording.tally(tally)}</span>
     <div class="bar" aria-hidden="true">
       if tally.in_favor > 0 {
         <span class="in-favor" style.flex-grow="{tally.in_favor}"></span>
@@ -25,12 +25,14 @@ pub view Ballots(vote: ShownVote) {
     <p class="empty">"Nobody has voted."</p>
   } else {
     <ul class="ballots">
-      for ballot in vote.ballots { <BallotRow ballot={ballot}/> }
+      for ballot in vote.ballots {
+        <BallotRow ballot={ballot} is_adopted={vote.verdict?.is_adopted == true}/>
+      }
     </ul>
   }
 }
 
-view BallotRow(ballot: ShownBallot) {
+view BallotRow(ballot: ShownBallot, is_adopted: Bool) {
   <li>
     <Avatar name={ballot.voter}/>
     <div>
@@ -46,8 +48,13 @@ view BallotRow(ballot: ShownBallot) {
         <p class="condition">
           <Icon name={icons.flag}/>
           <span>
-            "{named.measure}: " <strong>{wording.limit(named.condition, named.unit)}</strong>
+            "{named.measure}: " <strong>{wording.limit(named)}</strong>
           </span>
+          if ballot.is_accepted {
+            <span class="badge success">"Accepted"</span>
+          } else if is_adopted {
+            <span class="badge">"Not accepted"</span>
+          }
         </p>
       }
     </div>

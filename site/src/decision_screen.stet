@@ -7,9 +7,12 @@ import ../../src/measures { ListedMeasure }
 import ../../src/votes { Question, ShownVote }
 import ./ballot_form { YourVote }
 import ./ballots { Ballots }
+import ./closing { ClosingCard }
 import ./form_dialog { DialogButtons, FormDialog }
+import ./history { History }
 import ./layout { Shell }
 import ./propose_screen { ProposalFields }
+import ./stage_badge { StageBadge }
 
 view DecisionScreen(id: Int) at "/decisions/{id}" in Shell {
   live page = await Server.decisions.one(id)
@@ -17,9 +20,10 @@ view DecisionScreen(id: Int) at "/decisions/{id}" in Shell {
 
   <title>{@page.question.proposal.title}</title>
   <Heading page={@page}/>
-  if @page.status is :voting and @page.votes.first() is some(vote) {
+  if @page.votes.first_where(vote => vote.verdict is none) is some(vote) {
     <OpenVote page={@page} vote={vote} choices={@all_measures} key={vote.number}/>
   }
+  if @page.votes.any(vote => vote.verdict is not none) { <History votes={@page.votes}/> }
 }
 
 view Heading(page: DecisionPage) {
@@ -29,8 +33,9 @@ view Heading(page: DecisionPage) {
   <header>
     <hgroup>
       <h1>{@proposal.title}</h1>
-      <p>
-        "Decision {page.question.id}, proposed by {page.author} on {locale.moment_date(page.proposed_at)}"
+      <p class="row">
+        <StageBadge stage={page.stage}/>
+        "Decision {page.question.id}, proposed by {page.author} on {locale.date(page.proposed_on)}"
       </p>
     </hgroup>
     if page.may_reword {
@@ -71,6 +76,7 @@ view OpenVote(page: DecisionPage, vote: ShownVote, choices: List<ListedMeasure>)
     </div>
     <div class="stack">
       <YourVote question={page.question} saved={page.my_choice} choices={choices}/>
+      if page.may_close { <ClosingCard question={page.question} vote={vote}/> }
     </div>
   </section>
 }

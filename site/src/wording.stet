@@ -1,13 +1,19 @@
 // How figures are put into words, so that every screen says them in the same way.
 import locale
-import ../../share/conditions { Condition }
+import ../../share/tally { Tally }
 import ../../share/values { Value }
+import ../../src/votes { NamedCondition }
 
 // As in "5 a week" or "12.5 m/s".
 pub fn amount(value: Value, unit: Str) -> Text { "{locale.number(value)} {unit}" }
 
 // As in "more than 5 a week".
-pub fn limit(condition: Condition, unit: Str) -> Text {
-  side = if condition.direction is :above { "more than" } else { "less than" }
-  "{side} {amount(condition.threshold, unit)}"
+pub fn limit(named: NamedCondition) -> Text {
+  side = if named.condition.direction is :above { "more than" } else { "less than" }
+  "{side} {amount(named.condition.threshold, named.unit)}"
 }
+
+// As in "Shutdowns on row C, more than 5 a week".
+pub fn condition(named: NamedCondition) -> Text { "{named.measure}, {limit(named)}" }
+
+pub fn tally(counted: Tally) -> Text { "{counted.in_favor} for, {counted.against} against" }
