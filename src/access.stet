@@ -30,9 +30,22 @@ pub fn State.limits_on(self, _reader: User, id: Int) -> List<(BallotKey, Limit)>
   @limits.all().under(id).to_list()
 }
 
+pub fn State.reopening(self, _reader: User, id: Int, vote: Int) -> Reopening? {
+  @reopenings.get((id, vote))
+}
+
+// The ids of those who voted against a decision in any of its votes.
+pub fn State.dissenters(self, _reader: User, id: Int) -> Set<Text> {
+  Set.of(@ballots.all().under(id).keys().map(key => key.2).filter(it => @has_dissented(id, it)))
+}
+
 pub fn State.all_measures(self, _reader: User) -> List<(Int, Measure)> { @measures.all().to_list() }
 
 pub fn State.measure(self, _reader: User, id: Int) -> Measure { @find_measure(id) }
+
+pub fn State.measurement(self, _reader: User, measure_id: Int, id: Str) -> Measurement? {
+  @measurements.get((measure_id, id))
+}
 
 // Gives them in order of date, each with its id, and includes those that were withdrawn.
 pub fn State.measurements_of(self, _reader: User, measure_id: Int) -> List<(Text, Measurement)> {
@@ -57,6 +70,25 @@ pub fn is_lead(rank: Int) -> Bool { rank >= Role.lead.rank() }
 
 pub fn closing_refusal(rank: Int) -> Str? {
   if is_lead(rank) { none } else { "Only a lead can close a vote." }
+}
+
+pub fn State.reopening_refusal(self, id: Int, user_id: Str) -> Str? {
+  if @has_dissented(id, user_id) { return none }
+  "Only someone who voted against this decision can reopen it."
+}
+
+fn State.has_dissented(self, id: Int, user_id: Str) -> Bool {
+  // The rules call this too, so only this claim would notice a mistake in it.
+  claim result == any vote in 1..=(@decisions.row(id)?.vote else 0) {
+    @ballots.row((id, vote, user_id))?.choice.stance == :against
+  }
+
+  decision = @decisions.get(id) else return false
+  for vote in 1..=decision.vote {
+    if @ballots.get((id, vote, user_id))?.choice.stance == :against { return true }
+  }
+
+  false
 }
 
 pub fn State.rewording_refusal(self, id: Int, decision: Decision, user_id: Str) -> Str? {

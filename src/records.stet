@@ -43,6 +43,11 @@ pub data Verdict { is_adopted: Bool, lead_id: Text, at: Moment, note: Remark }
 // A condition that the lead accepted. It's saved under the key of the ballot that it came from.
 pub data Limit { condition: Condition }
 
+// Which limit was crossed, by the vote and the dissenter that it came from, and by what.
+pub data Grounds { vote: Int, dissenter_id: Text, measurement_id: Text }
+
+pub data Reopening { grounds: Grounds, reopener_id: Text, at: Moment, note: Remark }
+
 // ## Measurements
 
 pub type MeasureName = Text

@@ -10,7 +10,8 @@ pub State is saved_state.Stored {
 
   fn rules(before: State, after: State, edit tx: Tx) {
     // A new table won't compile until it's listed here.
-    State { names, decisions, ballots, verdicts, limits, measures, measurements } = after
+    State { names, decisions, ballots, verdicts, limits, reopenings, measures, measurements } =
+      after
 
     only_own_name = names.all_changes(before.names, (id, _, _) => id == tx.user_id)
     tx.guard_rule("only a lead can set someone else's name", only_own_name or is_lead(tx.role))
@@ -81,6 +82,30 @@ pub State is saved_state.Stored {
       tx.keeps_rule("a limit is accepted at an adoption, as its dissenter wrote it", are_as_written)
     proved require kept_conditions
 
+    reopens_fairly = decisions.all_changes(before.decisions, (id, old_row, new_row) => {
+      (some(was), some(decision)) = (old_row, new_row) else return true
+      decision.vote == was.vote
+        or (decision.vote == was.vote + 1
+          and decision.status is :voting
+          and before.has_dissented(id, tx.user_id)
+          and reopenings.get((id, decision.vote)) is some(reopening)
+          and before.are_good_grounds(id, reopening.grounds))
+    })
+
+    kept_grounds = tx.keeps_rule("a new vote takes a dissenter and a crossed limit", reopens_fairly)
+    proved require kept_grounds
+
+    true_reopenings = reopenings.all_changes(before.reopenings, ((id, vote), old_row, new_row) => {
+      old_row is none
+        and new_row?.reopener_id == tx.user_id
+        and before.is_adopted(id)
+        and after.is_open(id, vote)
+    })
+
+    kept_reopenings =
+      tx.keeps_rule("a reopening says who did it, and never changes", true_reopenings)
+    proved require kept_reopenings
+
     // To rename a measure or change its unit would move every limit that's set on it.
     measures_stay = measures.all_old_rows(before.measures, _ => false)
     kept_measures = tx.keeps_rule("a measure is never changed or removed", measures_stay)
@@ -106,13 +131,28 @@ fn State.is_adopted(self, id: Int) -> Bool { @decisions.get(id)?.status is some(
 
 // Whether a decision may go from one status to another, in the State that it starts from.
 fn State.is_fair_step(self, tx: Tx, id: Int, was: Decision, decision: Decision) -> Bool {
-  if decision.vote != was.vote { return false }
+  if decision.vote != was.vote { return true }  // A new vote has a rule of its own.
   match (was.status, decision.status) {
     (:voting, :adopted(day)) =>
       is_lead(tx.role) and @tally(id, was.vote).is_carried() and day == calendar.day_of(tx.now)
     (:voting, :dropped) => is_lead(tx.role)
     else => decision.status == was.status
   }
+}
+
+// Whether a decision is in force, and a measurement dated after its adoption strictly crosses one
+// of its limits. This doesn't call `Condition.judge`, so that one slip can't change both.
+fn State.are_good_grounds(self, id: Int, grounds: Grounds) -> Bool {
+  some(:adopted(adopted_on)) = @decisions.get(id)?.status else return false
+  limit = @limits.get((id, grounds.vote, grounds.dissenter_id)) else return false
+  measurement =
+    @measurements.get((limit.condition.measure_id, grounds.measurement_id)) else return false
+  is_past_limit = match limit.condition.direction {
+    :above => measurement.value > limit.condition.threshold
+    :below => measurement.value < limit.condition.threshold
+  }
+
+  is_past_limit and measurement.date > adopted_on and measurement.withdrawal is none
 }
 
 // A measurement is added in the caller's name, and all that can happen to it then is that they

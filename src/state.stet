@@ -1,7 +1,13 @@
 // What the server saves. The tables are private to this module, so a query reads them only through
 // access.stet, and a mutation writes them only through changes/. Every write has to pass
 // rules.stet.
-part access, rules, changes/closing, changes/measuring, changes/proposing, changes/voting
+part access
+part rules
+part changes/closing
+part changes/measuring
+part changes/proposing
+part changes/reopening
+part changes/voting
 
 import calls
 import time { Date }
@@ -14,8 +20,8 @@ import ../share/tally { Tally }
 import ../share/values { Value }
 import ./calendar
 import ./records {
-  Ballot, Choice, Decision, Limit, Measure, Measurement, Proposal, Remark, UserName, Verdict,
-  Withdrawal,
+  Ballot, Choice, Decision, Grounds, Limit, Measure, Measurement, Proposal, Remark, Reopening,
+  UserName, Verdict, Withdrawal,
 }
 import ./roles { Role }
 
@@ -29,7 +35,8 @@ pub type State {
   ballots: store.Table<BallotKey, Ballot> = store.Table(),
   verdicts: store.Table<(Int, Int), Verdict> = store.Table(),  // by decision, and then vote
   limits: store.Table<BallotKey, Limit> = store.Table(),
-  measures: store.Table<Int, Measure> = store.Table(),                  // numbered from 1
+  reopenings: store.Table<(Int, Int), Reopening> = store.Table(),  // by decision, and then new vote
+  measures: store.Table<Int, Measure> = store.Table(),  // numbered from 1
   measurements: store.Table<(Int, Text), Measurement> = store.Table(),  // by measure, and then id
 }
 

@@ -69,6 +69,19 @@ fn after_adoption() -> State {
   sample
 }
 
+// Opens a new vote, on the grounds that a measurement named "news" crosses someone's limit.
+fn force_reopening(edit db: State, reopener_id: Str, whose_limit: Str = "bo", vote: Int = 2) {
+  grounds = Grounds { vote: 1, dissenter_id: whose_limit, measurement_id: "news" }
+  db.reopenings.put((1, vote), Reopening { grounds, reopener_id, at: now, note: "" })
+  set_status(edit db, :voting, vote)
+}
+
+fn with_news(news: Measurement, measure_id: Int = 1) -> State {
+  var sample = after_adoption()
+  sample.measurements.put((measure_id, "news"), news)
+  sample
+}
+
 // Returns whether the rules let someone make this edit. Lea is the lead.
 fn is_allowed(before: State, user_id: Str, make_edit: fn(edit State)) -> Bool {
   role: Role = if user_id == "lea" { :lead } else { :engineer }
@@ -174,6 +187,44 @@ test "a limit is accepted at an adoption, as its dissenter wrote it" {
     "lea",
     db => accept(edit db, "bo", above_five),
   )
+}
+
+test "a new vote takes a measurement that's dated after adoption, and strictly crosses a limit" {
+  expect is_allowed(with_news(measured(5.001, day: 6)), "bo", db => force_reopening(edit db, "bo"))
+  before = each(
+    after_adoption(),
+    with_news(measured(5)),
+    with_news(measured(4)),
+    with_news(measured(6, day: 5)),
+    with_news(withdrawn(measured(6))),
+    with_news(measured(6), measure_id: 2),
+  )
+
+  expect not is_allowed(before, "bo", db => force_reopening(edit db, "bo"))
+}
+
+test "a lower limit is crossed only from above" {
+  value = each(Value(4), Value(5), Value(6))
+  var before = with_news(measured(value))
+  accept(edit before, "bo", Condition { ..above_five, direction: :below })
+  expect (value == 4) == is_allowed(before, "bo", db => force_reopening(edit db, "bo"))
+}
+
+test "a new vote takes a dissenter and an accepted limit, and says who called it" {
+  var crossed = with_news(measured(6))
+  crossed.ballots.put((1, 1, "cy"), against(above_five))
+  expect is_allowed(crossed, "cy", db => force_reopening(edit db, "cy"))
+  expect not is_allowed(crossed, "cy", db => force_reopening(edit db, "cy", whose_limit: "cy"))
+  expect not is_allowed(crossed, "cy", db => force_reopening(edit db, "bo"))
+  expect not is_allowed(crossed, "cy", db => set_status(edit db, :voting, vote: 2))
+  expect not is_allowed(crossed, "lea", db => force_reopening(edit db, "lea"))
+}
+
+test "a decision that has been reopened can't be reopened again, or lose its grounds" {
+  var reopened = with_news(measured(6))
+  force_reopening(edit reopened, "bo")
+  expect not is_allowed(reopened, "bo", db => force_reopening(edit db, "bo", vote: 3))
+  expect not is_allowed(reopened, "bo", db => db.reopenings.remove((1, 2)))
 }
 
 test "a measure is never changed or removed" {
