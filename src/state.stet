@@ -3,6 +3,8 @@
 // rules.stet.
 part access
 part rules
+part rules/limit_rules
+part rules/vote_rules
 part changes/closing
 part changes/measuring
 part changes/proposing

@@ -60,11 +60,15 @@ fn give_verdict(edit db: State, is_adopted: Bool, lead_id: Str = "lea") {
   db.verdicts.put((1, 1), Verdict { is_adopted, lead_id, at: now, note: "" })
 }
 
+fn close(edit db: State, status: Status, lead_id: Str = "lea") {
+  set_status(edit db, status)
+  give_verdict(edit db, is_adopted: status is :adopted(_), lead_id)
+}
+
 // Lea adopted decision 1 on 5 March, and accepted Bo's condition.
 fn after_adoption() -> State {
   var sample = during_vote()
-  set_status(edit sample, :adopted(march(5)))
-  give_verdict(edit sample, is_adopted: true)
+  close(edit sample, :adopted(march(5)))
   accept(edit sample, "bo", above_five)
   sample
 }
@@ -127,10 +131,11 @@ test "only its voter changes a ballot, while its vote is open" {
   expect not is_allowed(closed, "bo", db => db.ballots.put((1, 1, "bo"), in_favor))
 }
 
-test "only a lead closes a vote" {
+test "only a lead closes a vote, and always with a verdict" {
   closed = each(Status.adopted(march(10)), Status.dropped)
-  expect is_allowed(during_vote(), "lea", db => set_status(edit db, closed))
-  expect not is_allowed(during_vote(), "ann", db => set_status(edit db, closed))
+  expect is_allowed(during_vote(), "lea", db => close(edit db, closed))
+  expect not is_allowed(during_vote(), "ann", db => close(edit db, closed, lead_id: "ann"))
+  expect not is_allowed(during_vote(), "lea", db => set_status(edit db, closed))
   unvoted = Decision { ..proposed_by("lea"), status: closed }
   expect not is_allowed(during_vote(), "lea", db => db.decisions.put(2, unvoted))
 }
@@ -138,12 +143,12 @@ test "only a lead closes a vote" {
 test "a tie isn't enough to adopt" {
   var tied = during_vote()
   tied.ballots.put((1, 1, "cy"), against(none))
-  expect not is_allowed(tied, "lea", db => set_status(edit db, :adopted(march(10))))
+  expect not is_allowed(tied, "lea", db => close(edit db, :adopted(march(10))))
 }
 
 test "the day of adoption can't be chosen or moved, and the lead can't undo an adoption" {
   other_day = Status.adopted(march(each(9, 11)))
-  expect not is_allowed(during_vote(), "lea", db => set_status(edit db, other_day))
+  expect not is_allowed(during_vote(), "lea", db => close(edit db, other_day))
   status = each(Status.adopted(march(10)), Status.dropped, Status.voting)
   expect not is_allowed(after_adoption(), "lea", db => set_status(edit db, status))
 }
@@ -176,7 +181,7 @@ test "nobody can move or remove an accepted limit" {
 test "a limit is accepted at an adoption, as its dissenter wrote it" {
   (person, threshold) = (each("bo", "ann"), each(Value(5), Value(6)))
   expect (person == "bo" and threshold == 5) == is_allowed(during_vote(), "lea", db => {
-    set_status(edit db, :adopted(march(10)))
+    close(edit db, :adopted(march(10)))
     accept(edit db, person, Condition { ..above_five, threshold })
   })
 
