@@ -27,7 +27,7 @@ pub Point is fields.Fields
 pub ListedMeasure is fields.Fields
 pub LogEntry is fields.Fields
 
-pub data MeasurePage { name: Text, unit: Text, log: List<LogEntry> }
+pub data MeasurePage { name: Text, unit: Text, points: List<Point>, log: List<LogEntry> }
 
 // The measurements that count, in order of date.
 pub fn points_of(user: User, db: State, measure_id: Int) -> List<Point> {
@@ -48,7 +48,7 @@ export query one(user: User, db: State, id: Int) -> MeasurePage {
   Measure { name, unit } = db.measure(user, id)
   newest_first = db.measurements_of(user, id).reversed()
   log = newest_first.map(((entry_id, measurement)) => log_entry(user, db, entry_id, measurement))
-  MeasurePage { name, unit, log }
+  MeasurePage { name, unit, points: points_of(user, db, id), log }
 }
 
 fn log_entry(user: User, db: State, id: Str, measurement: Measurement) -> LogEntry {

@@ -1,7 +1,7 @@
 import test_tabs { css }
 import server/scenarios { day, hour, wait }
 import ./main { play }
-import ./team { march, new_team, record, shutdowns }
+import ./team { dots, march, new_team, record, shutdowns }
 
 with scenarios
 
@@ -117,5 +117,22 @@ test "a measurement is saved once, whatever the network does" with test_tabs {
     expect tab.texts(css("tbody tr")) == ["Mar 1, 2027 4 Bo Withdraw"]
     expect not tab.is_visible("Save measurement")
     expect team.lea.open_tab("/measures/{shutdowns}").texts(css("tbody tr")) == ["Mar 1, 2027 4 Bo"]
+  })
+}
+
+test "the chart has a dot for each figure that counts, in order of date" with test_tabs {
+  play(() => {
+    team = new_team()
+    wait(10 * day)
+    for (value, date) in [(7, 11), (2, 1), (4, 6)] { _ = record(team.ann, Value(value), date) }
+    team.bo.send(Server.measures.withdraw(shutdowns, record(team.bo, 70, 4), "A typo"))
+    tab = team.cy.open_tab("/measures/{shutdowns}")
+    expect tab.texts(css(".value-tick")) == ["0", "2", "4", "6", "8"]
+    expect tab.texts(css(".date-tick")) == ["Mar 1", "Mar 5", "Mar 9"]
+    expect dots(tab) == [
+      "2 a week on Mar 1, 2027 at 4.00%, 75.00%",
+      "4 a week on Mar 6, 2027 at 50.00%, 50.00%",
+      "7 a week on Mar 11, 2027 at 96.00%, 12.50%",
+    ]
   })
 }

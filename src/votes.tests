@@ -3,7 +3,8 @@ import server/scenarios { becomes_true, wait }
 import ./account { sign_in_by_form, signed_in }
 import ./main { play }
 import ./team {
-  above, adopt, against, disputed, in_favor, march, new_team, page_of, propose, standing, vote,
+  above, adopt, against, disputed, dots, in_favor, march, new_team, page_of, propose, record,
+  standing, vote,
 }
 import ./decisions
 
@@ -135,9 +136,12 @@ test "a dissenter who changes sides loses their condition" with test_tabs {
     team = new_team()
     id = propose(team.ann)
     vote(team.bo, id, against(above(5)))
+    _ = record(team.ann, 3, day: 1)
     tab = team.bo.open_tab("/decisions/{id}")
     tab.click("Change my vote")
     expect tab.is_checked("Against") and tab.value("Limit") == "5"
+    expect dots(tab) == ["3 a week on Mar 1, 2027 at 4.00%, 75.00%"]
+    expect tab.attribute(css(".limit"), "y1") == "25.00%"  // The axis goes from 2 to 6.
     tab.click("For")
     tab.click("Cast my vote")
     expect tab.is_visible("1 for, 0 against") and tab.is_visible("You voted for")

@@ -5,6 +5,7 @@ import ../../share/conditions { Condition }
 import ../../src/measures { ListedMeasure }
 import ../../src/records { Choice }
 import ../../src/votes { Question }
+import ./chart { Chart }
 import ./measure_forms { NewMeasureDialog }
 
 // Shows the form until they've voted, and after that if they ask to change their vote.
@@ -131,4 +132,21 @@ view ConditionFields(
       </span>
     </div>
   </div>
+  if @chosen is some(measure) {
+    <Preview measure_id={measure.id} limit={@condition.value() else none}/>
+  }
+}
+
+// Recent figures help a dissenter to choose a limit that means something.
+view Preview(measure_id: Int, limit: Condition?) {
+  live measure = Server.measures.one(measure_id)
+
+  if @measure is some(measure) {
+    <Chart
+      points={measure.points[max(0, measure.points.size - 12)..]}
+      unit={measure.unit}
+      limit={limit}
+      is_small={true}
+    />
+  }
 }

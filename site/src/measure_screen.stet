@@ -3,6 +3,7 @@ import icons { Icon }
 import locale
 import extra/data_table
 import ../../src/measures { LogEntry }
+import ./chart { Chart }
 import ./layout { Shell }
 import ./measure_forms { RecordDialog, WithdrawDialog }
 
@@ -17,6 +18,7 @@ view MeasureScreen(id: Int) at "/measures/{id}" in Shell {
       <Icon name={icons.plus}/>"Record a measurement"
     </button>
   </header>
+  <Chart points={@measure.points} unit={@measure.unit}/>
   <section>
     <h2>"Log"</h2>
     <MeasureLog measure_id={id} unit={@measure.unit} entries={@measure.log}/>

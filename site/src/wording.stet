@@ -2,10 +2,16 @@
 import locale
 import ../../share/tally { Tally }
 import ../../share/values { Value }
+import ../../src/measures { Point }
 import ../../src/votes { NamedCondition }
 
 // As in "5 a week" or "12.5 m/s".
 pub fn amount(value: Value, unit: Str) -> Text { "{locale.number(value)} {unit}" }
+
+// As in "7 a week on Mar 8, 2027".
+pub fn measurement(point: Point, unit: Str) -> Text {
+  "{amount(point.value, unit)} on {locale.date(point.date)}"
+}
 
 // As in "more than 5 a week".
 pub fn limit(named: NamedCondition) -> Text {

@@ -1,0 +1,25 @@
+/* The labels are drawn outside the picture, in this padding. */
+.chart { height: 16rem; padding: 1.5rem 2.5rem 1.75rem; font-size: 0.75rem }
+.chart.is-small { height: 11rem }
+
+svg { display: block; width: 100%; height: 100%; overflow: visible }
+text { fill: var(--muted-foreground); font-variant-numeric: tabular-nums }
+.grid { stroke: var(--border) }
+.adoption { stroke: var(--muted-foreground); stroke-dasharray: 2 3 }
+
+.zone { fill: var(--destructive); opacity: 0.08 }
+.limit { stroke: var(--destructive); stroke-width: 1.5; stroke-dasharray: 6 3 }
+.limit-label { fill: var(--destructive); font-weight: 600 }
+
+polyline {
+  fill: none;
+  stroke: var(--primary-text);
+  stroke-width: 1.5;
+  stroke-linejoin: round;
+  opacity: 0.55;
+  vector-effect: non-scaling-stroke;
+}
+
+circle { fill: var(--primary-text); stroke: var(--card); stroke-width: 1.5 }
+circle.too_early { fill: var(--card); stroke: var(--muted-foreground) }
+circle.crossed { fill: var(--destructive) }

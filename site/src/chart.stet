@@ -1,0 +1,95 @@
+// A measure's figures over time, against a limit if there is one.
+import locale
+import time { Date }
+import ../../share/conditions { Condition, Finding }
+import ../../src/measures { Point }
+import ./axes { DateAxis, ValueAxis }
+import ./wording
+
+// Without `adopted_on` the limit is only proposed, so no dot is marked as crossing it.
+pub view Chart(
+  points: List<Point>,
+  unit: Str,
+  limit: Condition? = none,
+  adopted_on: Date? = none,
+  is_small: Bool = false,
+) {
+  live values =
+    ValueAxis.around(points.map(it => it.value) + [limit?.threshold].filter_map(it => it))
+  live dates = DateAxis.over(points.map(it => it.date) + [adopted_on].filter_map(it => it))
+  live label_width = @values.ticks().map(tick => locale.number(tick).size).max() else 1
+
+  if @dates is some(dates) {
+    <div class="chart" class.is-small={is_small} style.padding-left="{@label_width + 1}ch">
+      <svg role="img" aria-label="Chart of {points.size.with_noun("measurement", "measurements")}">
+        <Grid values={@values} dates={dates}/>
+        if limit is some(condition) {
+          <LimitLine limit={condition} adopted_on={adopted_on} values={@values} dates={dates}/>
+        }
+        <svg viewBox="0 0 100 100" preserveAspectRatio="none">
+          <polyline
+            points={points.map(it => "{dates.x(it.date)},{@values.y(it.value)}").join(" ")}
+          />
+        </svg>
+        for point in points {
+          finding = finding_of(point, limit, adopted_on)
+          <circle
+            class={finding.name}
+            cx="{dates.x(point.date).to_fixed(2)}%"
+            cy="{@values.y(point.value).to_fixed(2)}%"
+            r={if finding is :crossed { "6" } else { "4" }}
+            data-tip="{wording.measurement(point, unit)}{remark(finding)}"
+          />
+        }
+      </svg>
+    </div>
+  }
+}
+
+fn finding_of(point: Point, limit: Condition?, adopted_on: Date?) -> Finding {
+  (some(condition), some(day)) = (limit, adopted_on) else return :within
+  condition.judge(day, point.date, point.value)
+}
+
+table remark(finding: Finding) -> Str {
+  :too_early => ", too early to count"
+  :within    => ""
+  :at_limit  => ", at the limit"
+  :crossed   => ", past the limit"
+}
+
+view Grid(values: ValueAxis, dates: DateAxis) {
+  for i, tick in values.ticks() key i {
+    y = values.y(tick)
+    <line class="grid" x1="0" x2="100%" y1="{y}%" y2="{y}%"/>
+    <text class="value-tick" x="-6" y="{y}%" dy="0.35em" text-anchor="end">
+      {locale.number(tick)}
+    </text>
+  }
+  for i, date in dates.ticks() key i {
+    <text class="date-tick" x="{dates.x(date)}%" y="100%" dy="1.5em" text-anchor="middle">
+      {locale.date(date, if dates.days > 300 { :short } else { :month_and_day })}
+    </text>
+  }
+}
+
+// The shaded corner is where a measurement has to land to reopen the decision.
+view LimitLine(limit: Condition, adopted_on: Date?, values: ValueAxis, dates: DateAxis) {
+  y = values.y(limit.threshold)
+  x = adopted_on.map(day => dates.x_at_end_of(day)) else 0.0
+  is_upper = limit.direction is :above
+
+  <rect
+    class="zone"
+    x="{x.to_fixed(2)}%"
+    width="{(100.0 - x).to_fixed(2)}%"
+    y="{(if is_upper { 0.0 } else { y }).to_fixed(2)}%"
+    height="{(if is_upper { y } else { 100.0 - y }).to_fixed(2)}%"
+  />
+  <line class="limit" x1="{x}%" x2="100%" y1="{y.to_fixed(2)}%" y2="{y.to_fixed(2)}%"/>
+  <text class="limit-label" x="100%" dx="6" y="{y}%" dy="0.35em">"Limit"</text>
+  if adopted_on is not none {
+    <line class="adoption" x1="{x}%" x2="{x}%" y1="0" y2="100%"/>
+    <text x="{x}%" y="0" dy="-0.6em" text-anchor="middle">"Adopted"</text>
+  }
+}
