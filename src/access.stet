@@ -34,6 +34,16 @@ pub fn State.reopening(self, _reader: User, id: Int, vote: Int) -> Reopening? {
   @reopenings.get((id, vote))
 }
 
+// The limit and the measurement that `grounds` name.
+pub fn State.evidence_for(
+  self,
+  _reader: User,
+  id: Int,
+  grounds: Grounds,
+) -> (Condition, Measurement) {
+  @find_evidence(id, grounds)
+}
+
 // The ids of those who voted against a decision in any of its votes.
 pub fn State.dissenters(self, _reader: User, id: Int) -> Set<Text> {
   Set.of(@ballots.all().under(id).keys().map(key => key.2).filter(it => @has_dissented(id, it)))
@@ -42,10 +52,6 @@ pub fn State.dissenters(self, _reader: User, id: Int) -> Set<Text> {
 pub fn State.all_measures(self, _reader: User) -> List<(Int, Measure)> { @measures.all().to_list() }
 
 pub fn State.measure(self, _reader: User, id: Int) -> Measure { @find_measure(id) }
-
-pub fn State.measurement(self, _reader: User, measure_id: Int, id: Str) -> Measurement? {
-  @measurements.get((measure_id, id))
-}
 
 // Gives them in order of date, each with its id, and includes those that were withdrawn.
 pub fn State.measurements_of(self, _reader: User, measure_id: Int) -> List<(Text, Measurement)> {
@@ -59,6 +65,14 @@ fn State.find_decision(self, id: Int) -> Decision {
 
 fn State.find_measure(self, id: Int) -> Measure {
   @measures.get(id) else fail calls.not_found("There's no such measure.")
+}
+
+fn State.find_evidence(self, id: Int, grounds: Grounds) -> (Condition, Measurement) {
+  condition = @limits.get((id, grounds.vote, grounds.dissenter_id))?.condition
+    else fail calls.invalid("That isn't one of this decision's accepted limits.")
+  measurement = @measurements.get((condition.measure_id, grounds.measurement_id))
+    else fail calls.invalid("That isn't a measurement of what this limit is about.")
+  (condition, measurement)
 }
 
 // ## Acting

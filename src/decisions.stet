@@ -5,6 +5,7 @@ import time { Date }
 import server/backend { Tx, User }
 import ./account { name_of }
 import ./calendar
+import ./limits { Watchlist }
 import ./records { Choice, Proposal }
 import ./stage { Stage, stage_of }
 import ./state { State }
@@ -20,17 +21,19 @@ pub data DecisionPage {
   author: Text,
   proposed_on: Date,
   stage: Stage,
+  watchlist: Watchlist?,
   votes: List<ShownVote>,
   my_choice: Choice?,
   may_reword: Bool,
   may_close: Bool,
+  may_reopen: Bool,
 }
 
 export query list(user: User, db: State) -> List<ListedDecision> {
   db.all_decisions(user).map(((id, decision)) => ListedDecision {
     id,
     title: decision.proposal.title,
-    stage: stage_of(decision),
+    stage: stage_of(decision, limits.watchlist(user, db, id, decision)),
     author: name_of(db, decision.author_id),
     proposed_on: calendar.day_of(decision.proposed_at),
   })
@@ -38,6 +41,8 @@ export query list(user: User, db: State) -> List<ListedDecision> {
 
 export query one(user: User, db: State, id: Int) -> DecisionPage {
   decision = db.decision(user, id)
+  watchlist = limits.watchlist(user, db, id, decision)
+  stage = stage_of(decision, watchlist)
   var shown_votes = List<ShownVote>()
   for number in reverse 1..=decision.vote {
     shown_votes.push(votes.shown_vote(user, db, id, number))
@@ -47,11 +52,13 @@ export query one(user: User, db: State, id: Int) -> DecisionPage {
     question: votes.question(id, decision),
     author: name_of(db, decision.author_id),
     proposed_on: calendar.day_of(decision.proposed_at),
-    stage: stage_of(decision),
+    stage,
+    watchlist,
     votes: shown_votes,
     my_choice: db.own_choice(user, id, decision.vote),
     may_reword: db.rewording_refusal(id, decision, user.id) is none,
     may_close: state.closing_refusal(user.role) is none,
+    may_reopen: stage is :reopenable and db.reopening_refusal(id, user.id) is none,
   }
 }
 

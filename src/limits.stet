@@ -1,7 +1,78 @@
 // The limits that a decision was adopted with, and reopening it once one is crossed.
-import server/backend { Tx }
-import ./records { Grounds, Remark }
+import time { Date }
+import server/backend { Tx, User }
+import ../share/conditions { Condition }
+import ./account { name_of }
+import ./calendar
+import ./measures { Point, points_of }
+import ./records { Decision, Grounds, Remark }
 import ./state { State }
+import ./votes { NamedCondition, named_condition }
+
+// One accepted limit, with the measurements to chart against it. `crossing` is the latest that
+// crosses it.
+pub data Watch {
+  vote: Int,
+  dissenter_id: Text,
+  dissenter: Text,
+  named: NamedCondition,
+  points: List<Point>,
+  crossing: Point?,
+}
+
+// A decision's limits since its latest adoption. Those that have been crossed come first.
+pub data Watchlist { adopted_on: Date, watches: List<Watch>, dissenters: List<Text> }
+
+pub fn Watchlist.is_crossed(self) -> Bool { @watches.any(watch => watch.crossing is not none) }
+
+// It's none for a decision that hasn't been adopted, or that has been overturned.
+pub fn watchlist(user: User, db: State, id: Int, decision: Decision) -> Watchlist? {
+  adopted_on = match decision.status {
+    :adopted(day) => day
+    :voting => calendar.day_of((try db.verdict(user, id, decision.vote - 1)).at)
+    :dropped => return none
+  }
+
+  watches = db.limits_on(user, id).map((((_, vote, dissenter_id), limit)) => {
+    points = points_of(user, db, limit.condition.measure_id)
+    Watch {
+      vote,
+      dissenter_id,
+      dissenter: name_of(db, dissenter_id),
+      named: named_condition(user, db, limit.condition),
+      points: worth_charting(points, adopted_on),
+      crossing: latest_crossing(limit.condition, adopted_on, points),
+    }
+  })
+
+  var dissenters = List<Text>()
+  for dissenter_id in db.dissenters(user, id) { dissenters.push(name_of(db, dissenter_id)) }
+
+  Watchlist {
+    adopted_on,
+    watches: watches.sorted_by(watch => watch.crossing is none),
+    dissenters: dissenters.sorted(),
+  }
+}
+
+fn latest_crossing(limit: Condition, adopted_on: Date, points: [Point]) -> Point? {
+  // No crossing is overlooked, and none is made up.
+  claim (result is none)
+    == every it in points { limit.judge(adopted_on, it.date, it.value) is not :crossed }
+  claim if result is some(it) {
+    points.has(it) and limit.judge(adopted_on, it.date, it.value) is :crossed
+  }
+
+  points.last_where(point => limit.judge(adopted_on, point.date, point.value) is :crossed)
+}
+
+// A chart has this many figures from before the adoption, to show what was normal then.
+const baseline_size = 6
+
+fn worth_charting(points: [Point], adopted_on: Date) -> List<Point> {
+  earlier = points.count(point => point.date <= adopted_on)
+  copy points[max(0, earlier - baseline_size)..]
+}
 
 // This needs no `Seen`. A limit never changes, and grounds from an old screen are judged afresh.
 export mutation reopen(edit db: State, edit tx: Tx, id: Int, grounds: Grounds, note: Remark) {

@@ -1,12 +1,13 @@
 import calls { ExportCall }
 import tasks
-import server/scenarios { TestClient, day, kill, start, wait }
+import test_tabs { BrowserTab, css }
+import server/scenarios { TestClient, becomes_true, day, kill, start, wait }
 import ../share/values { Value }
 import ./account { signed_in }
 import ./main { play }
 import ./team {
-  Team, above, adopt, against, disputed, in_favor, march, new_team, page_of, record, shutdowns,
-  vote,
+  Team, above, adopt, against, disputed, dots, in_favor, march, new_team, page_of, record,
+  shutdowns, vote,
 }
 import ./measures
 
@@ -116,5 +117,118 @@ test "a second adoption keeps the limits, but only newer measurements count agai
     wait(day)
     team.bo.send(reopening(team, record(team.ann, 6, day: 9)))
     expect page_of(team.ann, 1).votes.size == 3
+  })
+}
+
+// ## Through the page
+
+test "the chart and its summary follow the measurements, until a dissenter reopens" with test_tabs {
+  play(() => {
+    team = a_week_after_adoption()
+    _ = record(team.ann, 7, day: 1)
+    (ann, bo) = (team.ann.open_tab("/decisions/1"), team.bo.open_tab("/decisions/1"))
+    expect bo.texts(css(".watch hgroup")) == ["Shutdowns on row C Bo's limit: more than 5 a week"]
+    expect bo.texts(css(".summary")) == ["Nothing measured after Mar 1, 2027"]
+    for (value, date, summary) in [
+      ("2", "2027-03-02", "Holding: 2 a week on Mar 2, 2027"),
+      ("5", "2027-03-08", "At the limit: 5 a week on Mar 8, 2027"),
+      ("6", "2027-03-05", "Crossed: 6 a week on Mar 5, 2027 Latest: 5 a week on Mar 8, 2027"),
+    ] {
+      expect bo.is_visible("In force") and not bo.is_visible("Reopen")
+      ann.click("Record Shutdowns on row C")
+      ann.type("Value", value)
+      ann.type("Date", date)
+      ann.click("Save measurement")
+      expect becomes_true(2s, () => bo.texts(css(".summary")) == [summary])
+    }
+
+    // The axes go from 0 to 8, and over the 7 days from 1 March.
+    expect dots(bo) == [
+      "7 a week on Mar 1, 2027, too early to count at 4.00%, 12.50%",
+      "2 a week on Mar 2, 2027 at 17.14%, 75.00%",
+      "6 a week on Mar 5, 2027, past the limit at 56.57%, 25.00%",
+      "5 a week on Mar 8, 2027, at the limit at 96.00%, 37.50%",
+    ]
+    expect bo.count(css("circle.crossed")) == 1 and bo.attribute(css(".limit"), "y1") == "37.50%"
+    expect zone(bo) == "10.57% 0.00% 89.43% 37.50%"
+    expect ann.is_visible("A limit has been crossed. Bo or Cy may reopen this decision.")
+    expect not ann.is_visible("Reopen")
+
+    wait(1s)
+    bo.click("Reopen")
+    bo.type("Message to the team (optional)", "As I feared.")
+    bo.click("Start a new vote")
+    expect becomes_true(2s, () => ann.is_visible("Should we keep this decision?"))
+    expect ann.texts(css(".reopening")) == [
+      "Reopened by Bo on Mar 8, 2027 Shutdowns on row C came to 6 a week on Mar 5, 2027, which is more than 5 a week. “As I feared.”",
+    ]
+    expect ann.is_visible("Cast my vote") and not bo.is_visible("Reopen")
+  })
+}
+
+// The left, top, width and height of the chart's shaded corner.
+fn zone(tab: BrowserTab) -> Text {
+  ["x", "y", "width", "height"].map(name => tab.attribute(css(".zone"), name) else "").join(" ")
+}
+
+test "a lower limit is shaded below, and a crossed limit is shown first" with test_tabs {
+  play(() => {
+    team = new_team()
+    id = disputed(team)
+    availability = team.cy.send(Server.measures.add("Availability", "%"))
+    vote(team.cy, id, against(Condition {
+      measure_id: availability,
+      direction: :below,
+      threshold: 96,
+    }))
+
+    vote(signed_in("admin"), id, in_favor)
+    adopt(team.lea, id, ["Bo", "Cy"])
+    wait(day)
+    _ = team.cy.send(Server.measures.record(availability, march(2), 95, ""))
+    tab = team.cy.open_tab("/decisions/1")
+    expect tab.texts(css(".summary"))
+      == ["Crossed: 95 % on Mar 2, 2027", "Nothing measured after Mar 1, 2027"]
+    shaded = css(".is-crossed .zone")
+    expect tab.attribute(shaded, "y") == "33.33%" and tab.attribute(shaded, "height") == "66.67%"
+  })
+}
+
+test "of two dissenters who press together, the slower is told, and sees the one new vote"
+    with test_tabs {
+  play(() => {
+    team = a_week_after_adoption()
+    _ = record(team.ann, 6, day: 8)
+    (bo, cy) = (team.bo.open_tab("/decisions/1"), team.cy.open_tab("/decisions/1"))
+    for tab in [bo, cy] { tab.click("Reopen") }
+    cy.set_network(:late_request(2s))
+    for tab in [cy, bo] { tab.click("Start a new vote") }
+    wait(10s)
+    expect cy.has_text(css("body"), "A vote on this is already open")
+    expect cy.is_visible("Reopened by Bo on Mar 8, 2027") and page_of(team.ann, 1).votes.size == 2
+  })
+}
+
+test "a withdrawn measurement takes Reopen away, but doesn't stop a vote that has begun"
+    with test_tabs {
+  play(() => {
+    team = a_week_after_adoption()
+    typo = record(team.ann, 60, day: 8)
+    tab = team.bo.open_tab("/decisions/1")
+    expect tab.is_visible("Reopen")
+    team.ann.send(Server.measures.withdraw(shutdowns, typo, "A typo"))
+    expect becomes_true(2s, () => tab.is_visible("In force") and not tab.is_visible("Reopen"))
+
+    doubtful = record(team.ann, 6, day: 8)
+    team.bo.send(reopening(team, doubtful))
+    team.ann.send(Server.measures.withdraw(shutdowns, doubtful, "Wrong row"))
+    lea = team.lea.open_tab("/decisions/1")
+    expect lea.has_text(css(".reopening"), "That measurement has since been withdrawn.")
+    lea.click("Overturn")
+    lea.click("Close it for good")
+    expect lea.texts(css(".closed-vote h3")) == ["Overturned by Lea", "Adopted by Lea"]
+    expect lea.is_visible("Overturned") and lea.count(css(".watch")) == 0
+    expect refusal(team.bo, reopening(team, record(team.ann, 9, day: 8)))
+      == "This decision isn't in force, so there's nothing to reopen."
   })
 }

@@ -18,6 +18,7 @@ import server/backend { User }
 import server/members
 import server/saved_state { Tx }
 import server/store
+import ../share/conditions { Condition }
 import ../share/tally { Tally }
 import ../share/values { Value }
 import ./calendar

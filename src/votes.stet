@@ -6,7 +6,8 @@ import ../share/conditions { Condition }
 import ../share/tally { Stance, Tally }
 import ./account { name_of }
 import ./calendar
-import ./records { Choice, Decision, Measure, Proposal, Remark }
+import ./measures { Point }
+import ./records { Choice, Decision, Measure, Proposal, Remark, Reopening }
 import ./state { State }
 
 // What a voter is asked. A ballot comes with this, so that one from a screen that's out of date
@@ -26,9 +27,19 @@ pub data ShownBallot {
 
 pub data ShownVerdict { is_adopted: Bool, lead: Text, day: Date, note: Text }
 
-// `verdict` is none while it's open.
+pub data ShownReopening {
+  reopener: Text,
+  day: Date,
+  note: Text,
+  limit: NamedCondition,
+  evidence: Point,
+  is_withdrawn: Bool,
+}
+
+// `reopening` is none for the first vote, and `verdict` is none while it's open.
 pub data ShownVote {
   key number: Int,
+  reopening: ShownReopening?,
   tally: Tally,
   ballots: List<ShownBallot>,
   verdict: ShownVerdict?,
@@ -51,7 +62,29 @@ pub fn shown_vote(user: User, db: State, id: Int, number: Int) -> ShownVote {
     note: saved.note,
   })
 
-  ShownVote { number, tally: tally.count(ballots.map(ballot => ballot.stance)), ballots, verdict }
+  ShownVote {
+    number,
+    reopening: db.reopening(user, id, number).map(saved => shown_reopening(user, db, id, saved)),
+    tally: tally.count(ballots.map(ballot => ballot.stance)),
+    ballots,
+    verdict,
+  }
+}
+
+fn shown_reopening(user: User, db: State, id: Int, reopening: Reopening) -> ShownReopening {
+  (limit, measurement) = db.evidence_for(user, id, reopening.grounds)
+  ShownReopening {
+    reopener: name_of(db, reopening.reopener_id),
+    day: calendar.day_of(reopening.at),
+    note: reopening.note,
+    limit: named_condition(user, db, limit),
+    evidence: Point {
+      id: reopening.grounds.measurement_id,
+      date: measurement.date,
+      value: measurement.value,
+    },
+    is_withdrawn: measurement.withdrawal is not none,
+  }
 }
 
 // Gives them in order of name.

@@ -28,3 +28,5 @@
 }
 
 .condition > span:first-of-type { flex: 1 }
+
+.reopening { display: grid; gap: 0.25rem; padding-inline-start: 1rem; border-inline-start: 3px solid var(--destructive) }

@@ -1,8 +1,9 @@
 // How a vote stands, and what each person said.
 import avatar { Avatar }
 import icons { Icon }
+import locale
 import ../../share/tally { Tally }
-import ../../src/votes { ShownBallot, ShownVote }
+import ../../src/votes { ShownBallot, ShownReopening, ShownVote }
 import ./wording
 
 pub view TallyBar(tally: Tally) {
@@ -19,7 +20,20 @@ pub view TallyBar(tally: Tally) {
   </div>
 }
 
+// Who called a new vote, and on what evidence.
+view ReopeningNote(reopening: ShownReopening) {
+  <div class="reopening">
+    <strong>"Reopened by {reopening.reopener} on {locale.date(reopening.day)}"</strong>
+    <p>
+      {wording.crossing(reopening.limit, reopening.evidence)}
+      if reopening.is_withdrawn { <em>" That measurement has since been withdrawn."</em> }
+    </p>
+    if not reopening.note.is_blank() { <p class="written">"“{reopening.note}”"</p> }
+  </div>
+}
+
 pub view Ballots(vote: ShownVote) {
+  if vote.reopening is some(reopening) { <ReopeningNote reopening={reopening}/> }
   <TallyBar tally={vote.tally}/>
   if vote.ballots.is_empty() {
     <p class="empty">"Nobody has voted."</p>

@@ -1,4 +1,4 @@
-// One decision: its proposal and its votes.
+// One decision: its proposal, its limits and its votes.
 import editing { Draft }
 import icons { Icon }
 import locale
@@ -11,8 +11,10 @@ import ./closing { ClosingCard }
 import ./form_dialog { DialogButtons, FormDialog }
 import ./history { History }
 import ./layout { Shell }
+import ./limits_section { LimitsSection }
 import ./propose_screen { ProposalFields }
 import ./stage_badge { StageBadge }
+import ./wording
 
 view DecisionScreen(id: Int) at "/decisions/{id}" in Shell {
   live page = await Server.decisions.one(id)
@@ -20,8 +22,17 @@ view DecisionScreen(id: Int) at "/decisions/{id}" in Shell {
 
   <title>{@page.question.proposal.title}</title>
   <Heading page={@page}/>
+  if @page.stage is :reopenable and @page.watchlist is some(watchlist) {
+    <p class="alert danger" role="status">
+      <Icon name={icons.triangle_alert}/>
+      "A limit has been crossed. {wording.who_may_reopen(watchlist.dissenters)}"
+    </p>
+  }
   if @page.votes.first_where(vote => vote.verdict is none) is some(vote) {
     <OpenVote page={@page} vote={vote} choices={@all_measures} key={vote.number}/>
+  }
+  if @page.watchlist is some(watchlist) {
+    <LimitsSection id={id} watchlist={watchlist} may_reopen={@page.may_reopen}/>
   }
   if @page.votes.any(vote => vote.verdict is not none) { <History votes={@page.votes}/> }
 }
@@ -71,7 +82,9 @@ view RewordDialog(question: Question, on.close) {
 view OpenVote(page: DecisionPage, vote: ShownVote, choices: List<ListedMeasure>) {
   <section class="open-vote">
     <div class="stack">
-      <h2>"The vote is open"</h2>
+      <h2>
+        if vote.number == 1 { "Should we adopt this?" } else { "Should we keep this decision?" }
+      </h2>
       <Ballots vote={vote}/>
     </div>
     <div class="stack">

@@ -1,6 +1,7 @@
 import ../../src/stage { Stage }
 
 pub table stage_label(stage: Stage) -> Str {
+  :reopenable  => "May be reopened"
   :first_vote  => "Voting"
   :new_vote    => "Reopened"
   :in_force    => "In force"
@@ -9,6 +10,7 @@ pub table stage_label(stage: Stage) -> Str {
 }
 
 table tone(stage: Stage) -> Literal {
+  :reopenable                 => "danger"
   :first_vote                 => "primary"
   :new_vote                   => "warning"
   :in_force                   => "success"

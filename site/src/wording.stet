@@ -23,3 +23,12 @@ pub fn limit(named: NamedCondition) -> Text {
 pub fn condition(named: NamedCondition) -> Text { "{named.measure}, {limit(named)}" }
 
 pub fn tally(counted: Tally) -> Text { "{counted.in_favor} for, {counted.against} against" }
+
+pub fn crossing(named: NamedCondition, evidence: Point) -> Text {
+  "{named.measure} came to {measurement(evidence, named.unit)}, which is {limit(named)}."
+}
+
+// As in "Bo or Cy may reopen this decision."
+pub fn who_may_reopen(dissenters: [Text]) -> Text {
+  "{locale.list(dissenters, :disjunction)} may reopen this decision."
+}

@@ -22,10 +22,7 @@ pub fn State.reopen(edit self, tx: Tx, id: Int, take grounds: Grounds, take note
 }
 
 fn State.check_grounds(self, id: Int, adopted_on: Date, grounds: Grounds) {
-  condition = @limits.get((id, grounds.vote, grounds.dissenter_id))?.condition
-    else fail calls.invalid("That isn't one of this decision's accepted limits.")
-  measurement = @measurements.get((condition.measure_id, grounds.measurement_id))
-    else fail calls.invalid("That isn't a measurement of what this limit is about.")
+  (condition, measurement) = @find_evidence(id, grounds)
   if measurement.withdrawal is not none {
     fail calls.invalid("That measurement has been withdrawn.")
   }

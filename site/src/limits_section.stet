@@ -1,0 +1,63 @@
+// A decision's accepted limits, and the dialog in which a dissenter reopens it.
+import icons { Icon }
+import locale
+import ../../src/limits { Watch, Watchlist }
+import ../../src/measures { Point }
+import ../../src/records { Grounds }
+import ./form_dialog { DialogButtons, FormDialog }
+import ./watch_card { WatchCard }
+import ./wording
+
+pub view LimitsSection(id: Int, watchlist: Watchlist, may_reopen: Bool) {
+  <section>
+    <hgroup>
+      <h2>"What would change our minds"</h2>
+      <p>"Measurements count if they're dated after {locale.date(watchlist.adopted_on)}."</p>
+    </hgroup>
+    if watchlist.watches.is_empty() {
+      <p class="empty">"No limit was accepted, so this decision can't be reopened."</p>
+    }
+    <Watches id={id} watchlist={watchlist} may_reopen={may_reopen}/>
+  </section>
+}
+
+pub view Watches(id: Int, watchlist: Watchlist, may_reopen: Bool, is_small: Bool = false) {
+  <div class="watches">
+    for watch in watchlist.watches key (watch.vote, watch.dissenter_id) {
+      <WatchCard watch={watch} adopted_on={watchlist.adopted_on} is_small={is_small}>
+        if may_reopen and watch.crossing is some(crossing) {
+          <ReopenButton id={id} watch={watch} crossing={crossing}/>
+        }
+      </WatchCard>
+    }
+  </div>
+}
+
+// Once the decision is reopened, by anyone, this is no longer drawn and its dialog goes too.
+view ReopenButton(id: Int, watch: Watch, crossing: Point) {
+  live grounds = Grounds {
+    vote: watch.vote,
+    dissenter_id: watch.dissenter_id,
+    measurement_id: crossing.id,
+  }
+
+  var is_asking = false
+
+  <button class="primary" on.click={@is_asking = true}>
+    <Icon name={icons.rotate_ccw}/>"Reopen"
+  </button>
+  if @is_asking {
+    <FormDialog title="Reopen this decision" on.close={@is_asking = false}>
+      <form on.submit={await Server.limits.reopen(id, @grounds, form)}>
+        <p>{wording.crossing(watch.named, crossing)}</p>
+        <p class="muted">
+          "Everyone votes afresh. The decision stands until the lead closes the new vote."
+        </p>
+        <div>
+          <label>"Message to the team (optional)" <textarea name="note" rows="2"></textarea></label>
+        </div>
+        <DialogButtons accept="Start a new vote" on.cancel={@is_asking = false}/>
+      </form>
+    </FormDialog>
+  }
+}

@@ -1,0 +1,64 @@
+// One accepted limit: what it is, how the measurements compare with it, and its chart.
+import icons { Icon }
+import locale
+import time { Date }
+import ../../src/limits { Watch }
+import ./chart { Chart }
+import ./measure_forms { RecordDialog }
+import ./wording
+
+// `children` are drawn beside the button that records a measurement.
+pub view WatchCard(watch: Watch, adopted_on: Date, is_small: Bool = false, children: view()) {
+  live named = watch.named
+  var is_recording = false
+
+  <article class="card watch" class.is-crossed={watch.crossing is not none}>
+    <hgroup>
+      <h3><a href="/measures/{@named.condition.measure_id}">{@named.measure}</a></h3>
+      <p><Icon name={icons.lock}/>"{watch.dissenter}'s limit: {wording.limit(@named)}"</p>
+    </hgroup>
+    <Chart
+      points={watch.points}
+      unit={@named.unit}
+      limit={@named.condition}
+      adopted_on={adopted_on}
+      is_small={is_small}
+    />
+    <Summary watch={watch} adopted_on={adopted_on}/>
+    <div class="row">
+      children()
+      <button aria-label="Record {@named.measure}" on.click={@is_recording = true}>
+        <Icon name={icons.plus}/>"Record"
+      </button>
+    </div>
+  </article>
+  if @is_recording {
+    <RecordDialog
+      measure_id={@named.condition.measure_id}
+      name={@named.measure}
+      unit={@named.unit}
+      on.close={@is_recording = false}
+    />
+  }
+}
+
+view Summary(watch: Watch, adopted_on: Date) {
+  unit = watch.named.unit
+
+  <div class="summary">
+    if watch.crossing is some(crossing) {
+      <p class="status danger">"Crossed: {wording.measurement(crossing, unit)}"</p>
+      if watch.points.last() is some(latest) and latest != crossing {
+        <p class="muted">"Latest: {wording.measurement(latest, unit)}"</p>
+      }
+    } else if watch.points.last() is some(latest) and latest.date > adopted_on {
+      if latest.value == watch.named.condition.threshold {
+        <p class="status warning">"At the limit: {wording.measurement(latest, unit)}"</p>
+      } else {
+        <p class="status success">"Holding: {wording.measurement(latest, unit)}"</p>
+      }
+    } else {
+      <p class="status">"Nothing measured after {locale.date(adopted_on)}"</p>
+    }
+  </div>
+}
