@@ -8,6 +8,12 @@
 /* What people have typed keeps its line breaks, and can't push the layout wider. */
 .written { white-space: pre-line; overflow-wrap: anywhere }
 
+.watches {
+  display: grid;
+  grid-template-columns: repeat(auto-fit, minmax(min(24rem, 100%), 1fr));
+  gap: 1rem;
+}
+
 .account { display: flex; align-items: center; gap: 0.5rem; color: inherit; text-decoration: none }
 .short-form { max-width: 28rem }
 .long-form { max-width: 46rem }

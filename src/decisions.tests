@@ -7,7 +7,7 @@ with scenarios
 
 test "proposals are numbered, and listed newest first" with test_tabs {
   play(() => {
-    tab = joined("ann").open_tab("/")
+    tab = joined("ann").open_tab("/decisions")
     expect tab.is_visible("Nothing has been proposed yet.")
     for title in ["Raise the cut-out speed", "Slow the yaw"] {
       tab.click("Propose a decision")

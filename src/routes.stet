@@ -6,6 +6,7 @@ import ./account_mail
 import ./decisions
 import ./limits
 import ./measures
+import ./overview
 import ./people
 import ./reset
 import ./state { database }
@@ -24,6 +25,7 @@ pub fn add(edit router: backend.Router) {
   decisions.add_routes(edit router)
   limits.add_routes(edit router)
   measures.add_routes(edit router)
+  overview.add_routes(edit router)
   people.add_routes(edit router)
   reset.add_routes(edit router)
   votes.add_routes(edit router)

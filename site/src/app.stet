@@ -6,6 +6,7 @@ import ./decision_screen
 import ./decisions_screen
 import ./measure_screen
 import ./measures_screen
+import ./overview_screen
 import ./people_screen
 import ./propose_screen
 import ./reset_screens
@@ -20,7 +21,7 @@ view ErrorPage(error: CallError) at else in Layout {
   } else {
     <main class="flow narrow">
       <h1>{error.message}</h1>
-      <a href="/">"Go to the first page"</a>
+      <a href="/">"Go to the overview"</a>
     </main>
   }
 }

@@ -7,7 +7,7 @@ import ../../src/stage { Stage }
 import ./layout { Shell }
 import ./stage_badge { StageBadge, stage_label }
 
-view DecisionsScreen() at "/" in Shell {
+view DecisionsScreen() at "/decisions" in Shell {
   live rows = await Server.decisions.list()
   live stages =
     Stage.all.map(stage => FilterOption { value: stage.name, label: stage_label(stage) })

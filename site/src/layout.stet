@@ -26,7 +26,6 @@ pub view Doorstep(children: view()) in Layout { <main class="flow narrow">childr
 pub view Shell(children: view()) in Layout {
   live name = await Server.account.my_name()
   live is_lead = await Server.account.is_lead()
-  live section = Text(router.segments().first() else "")
 
   // Shows what the rest of the team does meanwhile.
   task live { await Server.follow_changes() }
@@ -35,16 +34,11 @@ pub view Shell(children: view()) in Layout {
     <header>
       <a class="brand" href="/"><Icon name={icons.wind}/>"What Would Change Our Minds"</a>
       <nav>
-        <a href="/" aria-current={if @section == "" { "page" }}>
-          <Icon name={icons.scale}/>"Decisions"
-        </a>
-        <a href="/measures" aria-current={if @section == "measures" { "page" }}>
-          <Icon name={icons.activity}/>"Measures"
-        </a>
+        <NavLink section=""><Icon name={icons.gauge}/>"Overview"</NavLink>
+        <NavLink section="decisions"><Icon name={icons.scale}/>"Decisions"</NavLink>
+        <NavLink section="measures"><Icon name={icons.activity}/>"Measures"</NavLink>
         if @is_lead {
-          <a href="/people" aria-current={if @section == "people" { "page" }}>
-            <Icon name={icons.users}/>"People"
-          </a>
+          <NavLink section="people"><Icon name={icons.users}/>"People"</NavLink>
         }
       </nav>
       <div class="row">
@@ -60,6 +54,16 @@ pub view Shell(children: view()) in Layout {
   </div>
   <toasts.ToastList/>
   <tooltips.Tooltips/>
+}
+
+// `section` is the first part of its screens' addresses.
+view NavLink(section: Str, children: view()) {
+  is_current = (router.segments().first() else "") == section
+  address: Href = if section.is_empty() { "/" } else { "/{section}" }
+
+  <a href={address} aria-current={if is_current { "page" }}>
+    children()
+  </a>
 }
 
 // An input and its label. If what's typed is refused, Stet puts the reason after the label, inside

@@ -17,24 +17,20 @@ pub view LimitsSection(id: Int, watchlist: Watchlist, may_reopen: Bool) {
     if watchlist.watches.is_empty() {
       <p class="empty">"No limit was accepted, so this decision can't be reopened."</p>
     }
-    <Watches id={id} watchlist={watchlist} may_reopen={may_reopen}/>
+    <div class="watches">
+      for watch in watchlist.watches key (watch.vote, watch.dissenter_id) {
+        <WatchCard watch={watch} adopted_on={watchlist.adopted_on}>
+          if may_reopen and watch.crossing is some(crossing) {
+            <ReopenButton id={id} watch={watch} crossing={crossing}/>
+          }
+        </WatchCard>
+      }
+    </div>
   </section>
 }
 
-pub view Watches(id: Int, watchlist: Watchlist, may_reopen: Bool, is_small: Bool = false) {
-  <div class="watches">
-    for watch in watchlist.watches key (watch.vote, watch.dissenter_id) {
-      <WatchCard watch={watch} adopted_on={watchlist.adopted_on} is_small={is_small}>
-        if may_reopen and watch.crossing is some(crossing) {
-          <ReopenButton id={id} watch={watch} crossing={crossing}/>
-        }
-      </WatchCard>
-    }
-  </div>
-}
-
 // Once the decision is reopened, by anyone, this is no longer drawn and its dialog goes too.
-view ReopenButton(id: Int, watch: Watch, crossing: Point) {
+pub view ReopenButton(id: Int, watch: Watch, crossing: Point) {
   live grounds = Grounds {
     vote: watch.vote,
     dissenter_id: watch.dissenter_id,

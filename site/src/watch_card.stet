@@ -7,12 +7,19 @@ import ./chart { Chart }
 import ./measure_forms { RecordDialog }
 import ./wording
 
-// `children` are drawn beside the button that records a measurement.
-pub view WatchCard(watch: Watch, adopted_on: Date, is_small: Bool = false, children: view()) {
+// `above` is drawn at the top, and `children` beside the button that records a measurement.
+pub view WatchCard(
+  watch: Watch,
+  adopted_on: Date,
+  is_small: Bool = false,
+  above: view(),
+  children: view(),
+) {
   live named = watch.named
   var is_recording = false
 
   <article class="card watch" class.is-crossed={watch.crossing is not none}>
+    above()
     <hgroup>
       <h3><a href="/measures/{@named.condition.measure_id}">{@named.measure}</a></h3>
       <p><Icon name={icons.lock}/>"{watch.dissenter}'s limit: {wording.limit(@named)}"</p>

@@ -1,0 +1,112 @@
+// The first screen: which decisions may be reopened, which votes are open, and which limits hold.
+import icons { Icon }
+import ../../src/limits { Watch }
+import ../../src/overview { InForce, OpenVote }
+import ./ballots { TallyBar }
+import ./layout { Shell }
+import ./limits_section { ReopenButton }
+import ./stage_badge { StageBadge }
+import ./watch_card { WatchCard }
+import ./wording
+
+view OverviewScreen() at "/" in Shell {
+  live overview = await Server.overview.get()
+  live reopenable =
+    @overview.in_force.filter(decision => decision.watchlist.watches.any(is_crossed))
+  live holding =
+    @overview.in_force.sum(decision => decision.watchlist.watches.count(it => not is_crossed(it)))
+
+  <title>"Overview"</title>
+  <header>
+    <hgroup>
+      <h1>"Overview"</h1><p>"What we've decided, and whether the evidence still agrees."</p>
+    </hgroup>
+    <a class="button" href="/propose"><Icon name={icons.plus}/>"Propose a decision"</a>
+  </header>
+  <dl class="stats">
+    <div>
+      <dt>"May be reopened"</dt>
+      <dd class.danger={not @reopenable.is_empty()}>"{@reopenable.size}"</dd>
+    </div>
+    <div>
+      <dt>"Waiting for your vote"</dt>
+      <dd>"{@overview.open_votes.count(vote => not vote.has_voted)}"</dd>
+    </div>
+    <div><dt>"In force"</dt><dd>"{@overview.in_force.size}"</dd></div>
+    <div><dt>"Limits holding"</dt><dd>"{@holding}"</dd></div>
+  </dl>
+  if not @reopenable.is_empty() {
+    <section>
+      <h2>"May be reopened"</h2>
+      for decision in @reopenable { <Reopenable decision={decision}/> }
+    </section>
+  }
+  <section>
+    <h2>"Open votes"</h2>
+    if @overview.open_votes.is_empty() {
+      <p class="empty">"No vote is open. Anyone on the team can propose a decision."</p>
+    } else {
+      <ul class="list">
+        for vote in @overview.open_votes { <OpenVoteRow vote={vote}/> }
+      </ul>
+    }
+  </section>
+  <section>
+    <h2>"Limits holding"</h2>
+    if @holding == 0 {
+      <p class="empty">"When the lead accepts a dissenter's condition, it's charted here."</p>
+    }
+    <div class="watches holding">
+      for decision in @overview.in_force { <Holding decision={decision}/> }
+    </div>
+  </section>
+}
+
+fn is_crossed(watch: Watch) -> Bool { watch.crossing is not none }
+
+view Reopenable(decision: InForce) {
+  <div class="reopenable">
+    <hgroup>
+      <h3><a href="/decisions/{decision.id}">{decision.title}</a></h3>
+      <p>{wording.who_may_reopen(decision.watchlist.dissenters)}</p>
+    </hgroup>
+    <div class="watches">
+      for watch in decision.watchlist.watches key (watch.vote, watch.dissenter_id) {
+        crossing = watch.crossing else continue
+        <WatchCard watch={watch} adopted_on={decision.watchlist.adopted_on} is_small={true}>
+          if decision.may_reopen {
+            <ReopenButton id={decision.id} watch={watch} crossing={crossing}/>
+          }
+        </WatchCard>
+      }
+    </div>
+  </div>
+}
+
+view OpenVoteRow(vote: OpenVote) {
+  <li class="open-vote">
+    <div class="row">
+      <a href="/decisions/{vote.id}">{vote.title}</a>
+      if vote.stage is :new_vote { <StageBadge stage={vote.stage}/> }
+    </div>
+    <TallyBar tally={vote.tally}/>
+    if vote.has_voted {
+      <span class="status success">"You voted"</span>
+    } else {
+      <a class="button small" href="/decisions/{vote.id}" aria-label="Vote on {vote.title}">
+        "Vote"
+      </a>
+    }
+  </li>
+}
+
+view Holding(decision: InForce) {
+  for watch in decision.watchlist.watches key (watch.vote, watch.dissenter_id) {
+    if is_crossed(watch) { continue }
+    <WatchCard watch={watch} adopted_on={decision.watchlist.adopted_on} is_small={true}>
+      view above() {
+        <a class="decision" href="/decisions/{decision.id}">{decision.title}</a>
+      }
+    </WatchCard>
+  }
+}

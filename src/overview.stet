@@ -1,0 +1,53 @@
+// What needs the team's attention: crossed limits, open votes and the limits that still hold.
+import server/backend { User }
+import ../share/tally { Tally }
+import ./limits { Watchlist }
+import ./records { Decision }
+import ./stage { Stage, stage_of }
+import ./state { State }
+import ./votes
+
+pub data OpenVote { key id: Int, title: Text, stage: Stage, tally: Tally, has_voted: Bool }
+
+pub data InForce { key id: Int, title: Text, watchlist: Watchlist, may_reopen: Bool }
+
+// Each list has the newest decision first.
+pub data Overview { open_votes: List<OpenVote> = [], in_force: List<InForce> = [] }
+
+// A small chart has room for this many measurements.
+const max_points = 26
+
+export query get(user: User, db: State) -> Overview {
+  var overview = Overview {}
+  for (id, decision) in db.all_decisions(user) {
+    match decision.status {
+      :voting => overview.open_votes.push(open_vote(user, db, id, decision))
+      :adopted(_) => overview.in_force.push(in_force(user, db, id, decision))
+      :dropped => {}
+    }
+  }
+
+  overview
+}
+
+fn open_vote(user: User, db: State, id: Int, decision: Decision) -> OpenVote {
+  OpenVote {
+    id,
+    title: decision.proposal.title,
+    stage: stage_of(decision, none),
+    tally: votes.shown_vote(user, db, id, decision.vote).tally,
+    has_voted: db.own_choice(user, id, decision.vote) is not none,
+  }
+}
+
+fn in_force(user: User, db: State, id: Int, decision: Decision) -> InForce {
+  var watchlist = limits.watchlist(user, db, id, decision) else panic("it has been adopted")
+  for edit watch in watchlist.watches {
+    // A crossing is never left off its chart, however old it is.
+    crossing_at = watch.points.find_where(point => watch.crossing == point) else watch.points.size
+    watch.points.remove_range(0, min(max(0, watch.points.size - max_points), crossing_at))
+  }
+
+  may_reopen = watchlist.is_crossed() and db.reopening_refusal(id, user.id) is none
+  InForce { id, title: decision.proposal.title, watchlist, may_reopen }
+}

@@ -1,0 +1,86 @@
+import calls { Seen }
+import test_tabs { css }
+import server/scenarios { day, wait }
+import ./account { signed_in }
+import ./main { play }
+import ./team {
+  Team, above, adopt, against, disputed, in_favor, new_team, propose, record, standing, vote,
+}
+
+with scenarios
+
+// Makes a decision at each stage. There were six shutdowns on 2 March.
+fn busy_team() -> Team {
+  team = new_team()
+  crossed = disputed(team, "Crossed")
+  vote(team.cy, crossed, against(above(9)))
+  vote(signed_in("admin"), crossed, in_favor)
+  adopt(team.lea, crossed, ["Bo", "Cy"])
+
+  holding = disputed(team, "Holding")
+  vote(team.bo, holding, against(above(6)))
+  adopt(team.lea, holding, ["Bo"])
+  adopt(team.lea, disputed(team, "No limits"))
+
+  dropped = disputed(team, "Dropped")
+  team.lea.send(Server.votes.drop_decision(Seen.of(standing(team.lea, dropped)), ""))
+  _ = disputed(team, "Open")
+  _ = propose(team.cy, "Fresh")
+
+  wait(day)
+  _ = record(team.ann, 6, day: 2)
+  team
+}
+
+test "the overview sorts decisions by what they need, for each person" with test_tabs {
+  play(() => {
+    team = busy_team()
+    ann = team.ann.open_tab("/")
+    expect ann.texts(css(".stats > div"))
+      == ["May be reopened 1", "Waiting for your vote 1", "In force 3", "Limits holding 2"]
+    expect ann.texts(css(".reopenable > hgroup")) == ["Crossed Bo or Cy may reopen this decision."]
+    expect ann.texts(css(".reopenable .summary")) == ["Crossed: 6 a week on Mar 2, 2027"]
+    expect ann.texts(css(".open-vote"))
+      == ["Fresh 0 for, 0 against Vote", "Open 2 for, 1 against You voted"]
+    expect ann.texts(css(".holding .decision, .holding hgroup p, .holding .summary")) == [
+      "Holding",
+      "Bo's limit: more than 6 a week",
+      "At the limit: 6 a week on Mar 2, 2027",
+      "Crossed",
+      "Cy's limit: more than 9 a week",
+      "Holding: 6 a week on Mar 2, 2027",
+    ]
+    expect not ann.is_visible("Reopen")
+
+    cy = team.cy.open_tab("/")
+    cy.click("Reopen")
+    cy.click("Start a new vote")
+    expect cy.texts(css(".open-vote")).last() == "Crossed Reopened 0 for, 0 against Vote"
+    expect cy.texts(css(".stats dd")) == ["0", "3", "2", "1"]
+  })
+}
+
+test "the list of decisions gives each one's stage" with test_tabs {
+  play(() => {
+    expect busy_team().bo.open_tab("/decisions").texts(css("tbody .badge"))
+      == ["Voting", "Voting", "Turned down", "In force", "In force", "May be reopened"]
+  })
+}
+
+test "a new team's overview says what to do" with test_tabs {
+  play(() => {
+    tab = signed_in("admin").open_tab("/")
+    expect tab.texts(css(".stats dd")) == ["0", "0", "0", "0"]
+    expect tab.is_visible("No vote is open. Anyone on the team can propose a decision.")
+  })
+}
+
+test "a small chart has the latest 26 figures, or goes back as far as the crossing" {
+  play(() => {
+    team = busy_team()
+    wait(28 * day)
+    for date in 3..=30 { _ = record(team.ann, 1, day: date) }
+    crossed = team.bo.send(Server.overview.get()).in_force.last() else panic("it's in force")
+    expect crossed.watchlist.watches.map(watch => watch.points[0].date.day) == [2, 5]
+  })
+}
