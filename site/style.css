@@ -14,11 +14,24 @@
   gap: 1rem;
 }
 
+.shell > header {
+  --background: #0d2b40;
+  --accent: #1c4561;
+  --muted: #1c4561;
+  --muted-foreground: #aec3d2;
+  border: 0;
+  background: var(--background);
+  color: var(--foreground);
+}
+
+main > section > h2, main > section > * > h2 { font-size: 1.25rem }
+main > section > h2 { margin-block-end: 1rem }
+
 .account { display: flex; align-items: center; gap: 0.5rem; color: inherit; text-decoration: none }
 .short-form { max-width: 28rem }
 .long-form { max-width: 46rem }
-.form-dialog { width: 30rem }
-.form-dialog[open] { display: grid; gap: 1rem }
+.form-dialog { width: 32rem }
+.form-dialog form > p { margin: 0 }
 .unit { white-space: nowrap }
 
 .sign-in { width: 100%; max-width: 24rem; margin-inline: auto }

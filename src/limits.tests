@@ -127,7 +127,8 @@ test "the chart and its summary follow the measurements, until a dissenter reope
     team = a_week_after_adoption()
     _ = record(team.ann, 7, day: 1)
     (ann, bo) = (team.ann.open_tab("/decisions/1"), team.bo.open_tab("/decisions/1"))
-    expect bo.texts(css(".watch hgroup")) == ["Shutdowns on row C Bo's limit: more than 5 a week"]
+    expect bo.texts(css(".watch hgroup"))
+      == ["Shutdowns on row C Bo's condition: more than 5 a week"]
     expect bo.texts(css(".summary")) == ["Nothing measured after Mar 1, 2027"]
     for (value, date, summary) in [
       ("2", "2027-03-02", "Holding: 2 a week on Mar 2, 2027"),

@@ -44,10 +44,10 @@ test "the overview sorts decisions by what they need, for each person" with test
       == ["Fresh 0 for, 0 against Vote", "Open 2 for, 1 against You voted"]
     expect ann.texts(css(".holding .decision, .holding hgroup p, .holding .summary")) == [
       "Holding",
-      "Bo's limit: more than 6 a week",
+      "Bo's condition: more than 6 a week",
       "At the limit: 6 a week on Mar 2, 2027",
       "Crossed",
-      "Cy's limit: more than 9 a week",
+      "Cy's condition: more than 9 a week",
       "Holding: 6 a week on Mar 2, 2027",
     ]
     expect not ann.is_visible("Reopen")

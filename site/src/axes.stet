@@ -11,7 +11,8 @@ pub type ValueAxis { low: Int, high: Int, step: Int }
 pub fn ValueAxis.around(values: [Value]) -> ValueAxis {
   (least, most) = ((values.min() else 0).units, (values.max() else 0).units)
   are_whole = values.all(value => value.units % 1_000 == 0)
-  step = round_step(at_least: max((most - least).ceil_div(4), if are_whole { 1_000 } else { 1 }))
+  spread = if most > least { most - least } else { most.abs() / 2 }
+  step = round_step(at_least: max(spread.ceil_div(4), if are_whole { 1_000 } else { 1 }))
   low = if least == 0 { 0 } else { (least - 1).floor_div(step) * step }
   ValueAxis { low, high: (most + 1).ceil_div(step) * step, step }
 }

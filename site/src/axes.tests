@@ -5,6 +5,7 @@ fn ticks_around(values: [Value]) -> Text {
 expect ticks_around([2, 5, 7]) == "0 2 4 6 8"
 expect ticks_around([0, 1]) == "0 1 2"
 expect ticks_around([5]) == "4 5 6"
+expect ticks_around([1_200]) == "1000 1200 1400"
 expect ticks_around([96.5, 98.1]) == "96 96.5 97 97.5 98 98.5"
 expect ticks_around([-12, 30]) == "-20 0 20 40"
 

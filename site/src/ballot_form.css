@@ -5,3 +5,4 @@
 
 .comparison { display: grid; grid-template-columns: auto 1fr; gap: 0.5rem }
 .comparison input { width: 100%; min-width: 3rem }
+.link { margin-top: 0.375rem }

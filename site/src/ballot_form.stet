@@ -54,9 +54,12 @@ view BallotForm(question: Question, saved: Choice?, choices: List<ListedMeasure>
           checked={edit @draft.stance}
           on.change={@draft.condition.switch(false)}
         />
-        "For"
+        if question.vote == 1 { "For" } else { "For keeping it" }
       </label>
-      <label><input type="radio" value="against" checked={edit @draft.stance}/>"Against"</label>
+      <label>
+        <input type="radio" value="against" checked={edit @draft.stance}/>
+        "Against"
+      </label>
     </fieldset>
     <div>
       <label>"Why (optional)" <textarea rows="2" value={edit @draft.reason}></textarea></label>

@@ -16,7 +16,9 @@
 
 .ballots { display: grid; gap: 1rem; margin: 0; padding: 0; list-style: none }
 .ballots > li { display: flex; align-items: start; gap: 0.75rem }
-.ballots > li > div { display: grid; flex: 1; gap: 0.375rem; min-width: 0; padding-top: 0.25rem }
+.ballots > li > div { display: grid; flex: 1; gap: 0.375rem; min-width: 0; padding-top: 0.3rem }
+
+.ballots p, .reopening p { max-width: none; margin: 0 }
 
 .condition {
   display: flex;

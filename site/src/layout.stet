@@ -31,7 +31,7 @@ pub view Shell(children: view()) in Layout {
   task live { await Server.follow_changes() }
 
   <div class="shell">
-    <header>
+    <header class="dark">
       <a class="brand" href="/"><Icon name={icons.wind}/>"What Would Change Our Minds"</a>
       <nav>
         <NavLink section=""><Icon name={icons.gauge}/>"Overview"</NavLink>

@@ -39,7 +39,7 @@ pub view ReopenButton(id: Int, watch: Watch, crossing: Point) {
 
   var is_asking = false
 
-  <button class="primary" on.click={@is_asking = true}>
+  <button class="primary small" on.click={@is_asking = true}>
     <Icon name={icons.rotate_ccw}/>"Reopen"
   </button>
   if @is_asking {

@@ -1,12 +1,12 @@
 .reopenable { display: grid; align-items: start; gap: 0.75rem 3rem }
-.reopenable h3 { font-size: 1.25rem; line-height: 1.3 }
+.reopenable h3 { font-size: 1.125rem; line-height: 1.3 }
 
 .list > .open-vote { display: grid; grid-template-columns: 1fr 6rem; gap: 0.5rem 2rem }
 .open-vote > .row { grid-column: 1 / -1; font-weight: 500 }
 .open-vote > :last-child { justify-self: end }
 
 .holding { grid-template-columns: repeat(auto-fill, minmax(min(20rem, 100%), 1fr)) }
-.decision { padding-bottom: 0.75rem; border-bottom: 1px solid var(--border); font-weight: 500 }
+.decision { margin-bottom: 0.25rem; padding-bottom: 0.75rem; border-bottom: 1px solid var(--border); font-weight: 500 }
 
 h3 a, .open-vote > .row > a, .decision { text-decoration: none }
 h3 a:hover, .open-vote > .row > a:hover, .decision:hover { text-decoration: underline }

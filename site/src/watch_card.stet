@@ -22,7 +22,7 @@ pub view WatchCard(
     above()
     <hgroup>
       <h3><a href="/measures/{@named.condition.measure_id}">{@named.measure}</a></h3>
-      <p><Icon name={icons.lock}/>"{watch.dissenter}'s limit: {wording.limit(@named)}"</p>
+      <p><Icon name={icons.lock}/>"{watch.dissenter}'s condition: {wording.limit(@named)}"</p>
     </hgroup>
     <Chart
       points={watch.points}
@@ -31,12 +31,12 @@ pub view WatchCard(
       adopted_on={adopted_on}
       is_small={is_small}
     />
-    <Summary watch={watch} adopted_on={adopted_on}/>
     <div class="row">
-      children()
-      <button aria-label="Record {@named.measure}" on.click={@is_recording = true}>
-        <Icon name={icons.plus}/>"Record"
+      <Summary watch={watch} adopted_on={adopted_on}/>
+      <button class="small" aria-label="Record {@named.measure}" on.click={@is_recording = true}>
+        "Record"
       </button>
+      children()
     </div>
   </article>
   if @is_recording {
