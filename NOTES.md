@@ -8,6 +8,9 @@ The brief is silent on these. Each says what the app does today.
   to remove a limit. Only measurements dated after the new adoption count.
 - **Who may reopen?** Anyone who voted against the decision in any of its votes, whoever's limit
   was crossed. So a limit still has force after the person who named it has left.
+- **What if all of a decision's dissenters have left?** Then nobody can reopen it, though the
+  overview still shows the crossing, and anyone can make a new proposal. A lead could bring that
+  about by disabling their accounts, which the app doesn't try to prevent.
 - **Does a measurement from the day of adoption count?** No. Measurements have a date and no time,
   so it could have been taken before the vote closed. Days are Danish days.
 - **Can the lead adopt against the vote?** No: it takes more votes for than against, so a tie isn't

@@ -21,7 +21,7 @@ pub data Watch {
 }
 
 // A decision's limits since its latest adoption. Those that have been crossed come first.
-pub data Watchlist { adopted_on: Date, watches: List<Watch>, dissenters: List<Text> }
+pub data Watchlist { adopted_on: Date, watches: List<Watch>, dissenter_ids: Set<Text> }
 
 pub fn Watchlist.is_crossed(self) -> Bool { @watches.any(watch => watch.crossing is not none) }
 
@@ -45,13 +45,10 @@ pub fn watchlist(user: User, db: State, id: Int, decision: Decision) -> Watchlis
     }
   })
 
-  var dissenters = List<Text>()
-  for dissenter_id in db.dissenters(user, id) { dissenters.push(name_of(db, dissenter_id)) }
-
   Watchlist {
     adopted_on,
     watches: watches.sorted_by(watch => watch.crossing is none),
-    dissenters: dissenters.sorted(),
+    dissenter_ids: db.dissenters(user, id),
   }
 }
 

@@ -9,6 +9,7 @@ import ./measures
 import ./overview
 import ./people
 import ./reset
+import ./roster
 import ./state { database }
 import ./votes
 
@@ -28,6 +29,7 @@ pub fn add(edit router: backend.Router) {
   overview.add_routes(edit router)
   people.add_routes(edit router)
   reset.add_routes(edit router)
+  roster.add_routes(edit router)
   votes.add_routes(edit router)
   backend.add_sign_out(edit router, database)
   router.background(() => account_mail.send_codes(database))

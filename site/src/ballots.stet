@@ -35,9 +35,7 @@ view ReopeningNote(reopening: ShownReopening) {
 pub view Ballots(vote: ShownVote) {
   if vote.reopening is some(reopening) { <ReopeningNote reopening={reopening}/> }
   <TallyBar tally={vote.tally}/>
-  if vote.ballots.is_empty() {
-    <p class="empty">"Nobody has voted."</p>
-  } else {
+  if not vote.ballots.is_empty() {
     <ul class="ballots">
       for ballot in vote.ballots {
         <BallotRow ballot={ballot} is_adopted={vote.verdict?.is_adopted == true}/>

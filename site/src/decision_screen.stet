@@ -4,6 +4,7 @@ import icons { Icon }
 import locale
 import ../../src/decisions { DecisionPage }
 import ../../src/measures { ListedMeasure }
+import ../../src/roster { Teammate }
 import ../../src/votes { Question, ShownVote }
 import ./ballot_form { YourVote }
 import ./ballots { Ballots }
@@ -19,17 +20,18 @@ import ./wording
 view DecisionScreen(id: Int) at "/decisions/{id}" in Shell {
   live page = await Server.decisions.one(id)
   live all_measures = await Server.measures.list()
+  live team = await Server.roster.teammates()
 
   <title>{@page.question.proposal.title}</title>
   <Heading page={@page}/>
   if @page.stage is :reopenable and @page.watchlist is some(watchlist) {
     <p class="alert danger" role="status">
       <Icon name={icons.triangle_alert}/>
-      "A limit has been crossed. {wording.who_may_reopen(watchlist.dissenters)}"
+      "A limit has been crossed. {wording.who_may_reopen(watchlist.dissenter_ids, @team)}"
     </p>
   }
   if @page.votes.first_where(vote => vote.verdict is none) is some(vote) {
-    <OpenVote page={@page} vote={vote} choices={@all_measures} key={vote.number}/>
+    <OpenVote page={@page} vote={vote} team={@team} choices={@all_measures} key={vote.number}/>
   }
   if @page.watchlist is some(watchlist) {
     <LimitsSection id={id} watchlist={watchlist} may_reopen={@page.may_reopen}/>
@@ -79,13 +81,19 @@ view RewordDialog(question: Question, on.close) {
   </FormDialog>
 }
 
-view OpenVote(page: DecisionPage, vote: ShownVote, choices: List<ListedMeasure>) {
+view OpenVote(
+  page: DecisionPage,
+  vote: ShownVote,
+  team: List<Teammate>,
+  choices: List<ListedMeasure>,
+) {
   <section class="open-vote">
     <div class="stack">
       <h2>
         if vote.number == 1 { "Should we adopt this?" } else { "Should we keep this decision?" }
       </h2>
       <Ballots vote={vote}/>
+      <p class="muted missing">{wording.who_is_missing(vote, team)}</p>
     </div>
     <div class="stack">
       <YourVote question={page.question} saved={page.my_choice} choices={choices}/>

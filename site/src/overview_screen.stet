@@ -2,6 +2,7 @@
 import icons { Icon }
 import ../../src/limits { Watch }
 import ../../src/overview { InForce, OpenVote }
+import ../../src/roster { Teammate }
 import ./ballots { TallyBar }
 import ./layout { Shell }
 import ./limits_section { ReopenButton }
@@ -11,6 +12,7 @@ import ./wording
 
 view OverviewScreen() at "/" in Shell {
   live overview = await Server.overview.get()
+  live team = await Server.roster.teammates()
   live reopenable =
     @overview.in_force.filter(decision => decision.watchlist.watches.any(is_crossed))
   live holding =
@@ -38,7 +40,7 @@ view OverviewScreen() at "/" in Shell {
   if not @reopenable.is_empty() {
     <section>
       <h2>"May be reopened"</h2>
-      for decision in @reopenable { <Reopenable decision={decision}/> }
+      for decision in @reopenable { <Reopenable decision={decision} team={@team}/> }
     </section>
   }
   <section>
@@ -64,11 +66,11 @@ view OverviewScreen() at "/" in Shell {
 
 fn is_crossed(watch: Watch) -> Bool { watch.crossing is not none }
 
-view Reopenable(decision: InForce) {
+view Reopenable(decision: InForce, team: List<Teammate>) {
   <div class="reopenable">
     <hgroup>
       <h3><a href="/decisions/{decision.id}">{decision.title}</a></h3>
-      <p>{wording.who_may_reopen(decision.watchlist.dissenters)}</p>
+      <p>{wording.who_may_reopen(decision.watchlist.dissenter_ids, team)}</p>
     </hgroup>
     <div class="watches">
       for watch in decision.watchlist.watches key (watch.vote, watch.dissenter_id) {

@@ -3,7 +3,8 @@ import locale
 import ../../share/tally { Tally }
 import ../../share/values { Value }
 import ../../src/measures { Point }
-import ../../src/votes { NamedCondition }
+import ../../src/roster { Teammate }
+import ../../src/votes { NamedCondition, ShownVote }
 
 // As in "5 a week" or "12.5 m/s".
 pub fn amount(value: Value, unit: Str) -> Text { "{locale.number(value)} {unit}" }
@@ -28,7 +29,23 @@ pub fn crossing(named: NamedCondition, evidence: Point) -> Text {
   "{named.measure} came to {measurement(evidence, named.unit)}, which is {limit(named)}."
 }
 
-// As in "Bo or Cy may reopen this decision."
-pub fn who_may_reopen(dissenters: [Text]) -> Text {
-  "{locale.list(dissenters, :disjunction)} may reopen this decision."
+// As in "Bo or Cy may reopen this decision." It leaves out those who have left the team.
+pub fn who_may_reopen(dissenter_ids: Set<Text>, team: [Teammate]) -> Text {
+  names = team.filter(it => dissenter_ids.has(it.id)).map(it => it.name)
+  if names.is_empty() {
+    return "Its dissenters have all left, so it would take a new proposal."
+  }
+
+  "{locale.list(names, :disjunction)} may reopen this decision."
+}
+
+// As in "Cy and Di haven't voted yet."
+pub fn who_is_missing(vote: ShownVote, team: [Teammate]) -> Text {
+  missing = team.filter(teammate => not vote.ballots.any(ballot => ballot.voter_id == teammate.id))
+  names = locale.list(missing.map(teammate => teammate.name))
+  match missing.size {
+    0 => "Everyone has voted."
+    1 => "{names} hasn't voted yet."
+    else => "{names} haven't voted yet."
+  }
 }

@@ -1,0 +1,35 @@
+import test_tabs { css }
+import server/scenarios { becomes_true, day, wait }
+import ./account { signed_in }
+import ./main { play }
+import ./people { id_of }
+import ./team { adopt, disputed, in_favor, new_team, record, vote }
+
+with scenarios, test_tabs
+
+test "an open vote names who is missing, but nobody who has left or is only invited" {
+  play(() => {
+    team = new_team()
+    id = disputed(team)
+    team.lea.send(Server.people.invite("Di", "di@example.com", :engineer))
+    tab = team.lea.open_tab("/decisions/{id}")
+    expect tab.texts(css(".missing")) == ["Admin and Cy haven't voted yet."]
+    team.lea.send(Server.people.set_disabled(id_of(team.lea, "Cy"), true))
+    expect becomes_true(5s, () => tab.is_visible("Admin hasn't voted yet."))
+    vote(signed_in("admin"), id, in_favor)
+    expect becomes_true(5s, () => tab.is_visible("Everyone has voted."))
+  })
+}
+
+test "a limit is still watched after its dissenter has left" {
+  play(() => {
+    team = new_team()
+    adopt(team.lea, disputed(team), ["Bo"])
+    team.lea.send(Server.people.set_disabled(id_of(team.lea, "Bo"), true))
+    wait(day)
+    _ = record(team.ann, 6, day: 2)
+    tab = team.ann.open_tab("/")
+    expect tab.is_visible("Its dissenters have all left, so it would take a new proposal.")
+    expect tab.is_visible("Crossed: 6 a week on Mar 2, 2027")
+  })
+}
