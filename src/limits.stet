@@ -6,6 +6,7 @@ import ./account { name_of }
 import ./calendar
 import ./measures { Point, points_of }
 import ./records { Decision, Grounds, Remark }
+import ./stage { Stage, stage_of }
 import ./state { State }
 import ./votes { NamedCondition, named_condition }
 
@@ -69,6 +70,39 @@ const baseline_size = 6
 fn worth_charting(points: [Point], adopted_on: Date) -> List<Point> {
   earlier = points.count(point => point.date <= adopted_on)
   copy points[max(0, earlier - baseline_size)..]
+}
+
+// A limit as its measure's screen lists it.
+pub data LimitInUse {
+  decision_id: Int,
+  title: Text,
+  stage: Stage,
+  named: NamedCondition,
+  crossing: Point?,
+}
+
+// Every limit on a measure, other than those of overturned decisions.
+pub fn limits_in_use(user: User, db: State, measure_id: Int) -> List<LimitInUse> {
+  var found = List<LimitInUse>()
+  for (id, decision) in db.all_decisions(user) {
+    if not db.limits_on(user, id).any(((_, it)) => it.condition.measure_id == measure_id) {
+      continue
+    }
+
+    watched = watchlist(user, db, id, decision) else continue
+    for watch in watched.watches {
+      if watch.named.condition.measure_id != measure_id { continue }
+      found.push(LimitInUse {
+        decision_id: id,
+        title: decision.proposal.title,
+        stage: stage_of(decision, watched),
+        named: watch.named,
+        crossing: watch.crossing,
+      })
+    }
+  }
+
+  found
 }
 
 // This needs no `Seen`. A limit never changes, and grounds from an old screen are judged afresh.

@@ -5,6 +5,7 @@ import server/backend { Now, Tx, User }
 import ../share/values { Value }
 import ./account { name_of }
 import ./calendar
+import ./limits { LimitInUse, limits_in_use }
 import ./records { Measure, MeasureName, Measurement, Remark, Unit }
 import ./state { State }
 
@@ -27,7 +28,13 @@ pub Point is fields.Fields
 pub ListedMeasure is fields.Fields
 pub LogEntry is fields.Fields
 
-pub data MeasurePage { name: Text, unit: Text, points: List<Point>, log: List<LogEntry> }
+pub data MeasurePage {
+  name: Text,
+  unit: Text,
+  points: List<Point>,
+  limits: List<LimitInUse>,
+  log: List<LogEntry>,
+}
 
 // The measurements that count, in order of date.
 pub fn points_of(user: User, db: State, measure_id: Int) -> List<Point> {
@@ -48,7 +55,13 @@ export query one(user: User, db: State, id: Int) -> MeasurePage {
   Measure { name, unit } = db.measure(user, id)
   newest_first = db.measurements_of(user, id).reversed()
   log = newest_first.map(((entry_id, measurement)) => log_entry(user, db, entry_id, measurement))
-  MeasurePage { name, unit, points: points_of(user, db, id), log }
+  MeasurePage {
+    name,
+    unit,
+    points: points_of(user, db, id),
+    limits: limits_in_use(user, db, id),
+    log,
+  }
 }
 
 fn log_entry(user: User, db: State, id: Str, measurement: Measurement) -> LogEntry {

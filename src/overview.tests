@@ -6,6 +6,7 @@ import ./main { play }
 import ./team {
   Team, above, adopt, against, disputed, in_favor, new_team, propose, record, standing, vote,
 }
+import ./measures
 
 with scenarios
 
@@ -64,6 +65,20 @@ test "the list of decisions gives each one's stage" with test_tabs {
   play(() => {
     expect busy_team().bo.open_tab("/decisions").texts(css("tbody .badge"))
       == ["Voting", "Voting", "Turned down", "In force", "In force", "May be reopened"]
+  })
+}
+
+test "a measure lists the limits on it, and no other measure's" with test_tabs {
+  play(() => {
+    team = busy_team()
+    tab = team.bo.open_tab("/measures/1")
+    expect tab.texts(css(".list > li")) == [
+      "Holding Vote again if more than 6 a week. In force",
+      "Crossed Vote again if more than 5 a week. Crossed on Mar 2, 2027. May be reopened",
+      "Crossed Vote again if more than 9 a week. May be reopened",
+    ]
+    tab.visit("/measures/{team.bo.send(Server.measures.add("Wind", "m/s"))}")
+    expect not tab.is_visible("Decisions that depend on this")
   })
 }
 

@@ -2,10 +2,13 @@
 import icons { Icon }
 import locale
 import extra/data_table
+import ../../src/limits { LimitInUse }
 import ../../src/measures { LogEntry }
 import ./chart { Chart }
 import ./layout { Shell }
 import ./measure_forms { RecordDialog, WithdrawDialog }
+import ./stage_badge { StageBadge }
+import ./wording
 
 view MeasureScreen(id: Int) at "/measures/{id}" in Shell {
   live measure = await Server.measures.one(id)
@@ -19,6 +22,14 @@ view MeasureScreen(id: Int) at "/measures/{id}" in Shell {
     </button>
   </header>
   <Chart points={@measure.points} unit={@measure.unit}/>
+  if not @measure.limits.is_empty() {
+    <section>
+      <h2>"Decisions that depend on this"</h2>
+      <ul class="list">
+        for i, limit in @measure.limits key i { <LimitRow limit={limit}/> }
+      </ul>
+    </section>
+  }
   <section>
     <h2>"Log"</h2>
     <MeasureLog measure_id={id} unit={@measure.unit} entries={@measure.log}/>
@@ -31,6 +42,19 @@ view MeasureScreen(id: Int) at "/measures/{id}" in Shell {
       on.close={@is_recording = false}
     />
   }
+}
+
+view LimitRow(limit: LimitInUse) {
+  <li>
+    <div>
+      <a href="/decisions/{limit.decision_id}">{limit.title}</a>
+      <small>
+        "Vote again if {wording.limit(limit.named)}."
+        if limit.crossing is some(crossing) { " Crossed on {locale.date(crossing.date)}." }
+      </small>
+    </div>
+    <StageBadge stage={limit.stage}/>
+  </li>
 }
 
 view MeasureLog(measure_id: Int, unit: Str, entries: List<LogEntry>) {
