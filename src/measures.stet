@@ -4,6 +4,7 @@ import time { Date }
 import server/backend { Now, Tx, User }
 import ../share/values { Value }
 import ./account { name_of }
+import ./alerts
 import ./calendar
 import ./limits { LimitInUse, limits_in_use }
 import ./records { Measure, MeasureName, Measurement, Remark, Unit }
@@ -83,6 +84,7 @@ export mutation add(edit db: State, name: MeasureName, unit: Unit) -> Int {
 }
 
 export mutation record(
+  user: User,
   edit db: State,
   edit tx: Tx,
   measure_id: Int,
@@ -90,7 +92,10 @@ export mutation record(
   value: Value,
   note: Remark,
 ) -> Text {
-  db.record(edit tx, measure_id, date, value, note)
+  earlier = limits_in_use(user, db, measure_id)
+  id = db.record(edit tx, measure_id, date, value, note)
+  alerts.announce_crossings(user, db, edit tx, measure_id, earlier)
+  id
 }
 
 // This needs no `Seen`, since a measurement is never edited.

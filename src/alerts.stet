@@ -1,0 +1,83 @@
+// Mail that tells dissenters when they may reopen a decision. Months may have passed since the
+// vote, and they may not be looking.
+import json { Json }
+import smtp
+import server/backend { Tx, User }
+import server/jobs
+import server/mail
+import ./account_mail
+import ./limits { LimitInUse, limits_in_use }
+import ./mail_settings { Mailer }
+import ./state { database, State }
+
+data Alert { recipient_id: Text, decision_id: Int, news: Text }
+
+Alert is Json { is_saved = true }
+
+data Alerts {}
+
+Alerts is jobs.Queue {
+  name = "alerts"
+  Value = Alert
+}
+
+// Call this in the change that adds a measurement, with the limits on its measure as they were
+// before. A decision that could already be reopened isn't announced again.
+pub fn announce_crossings(
+  user: User,
+  db: State,
+  edit tx: Tx,
+  measure_id: Int,
+  earlier: [LimitInUse],
+) {
+  var announced = Set.of(earlier.filter(it => it.stage is :reopenable).map(it => it.decision_id))
+  for limit in limits_in_use(user, db, measure_id) {
+    news = news_of(limit) else continue
+    if announced.has(limit.decision_id) { continue }
+    announced.add(limit.decision_id)
+    for recipient_id in db.dissenters(user, limit.decision_id) {
+      Alerts {}.add(edit tx, recipient_id, Alert {
+        recipient_id,
+        decision_id: limit.decision_id,
+        news,
+      })
+    }
+  }
+}
+
+// It's none unless this limit lets its decision be reopened.
+fn news_of(limit: LimitInUse) -> Text? {
+  if limit.stage is not :reopenable { return none }
+  crossing = try limit.crossing
+  named = limit.named
+  (value, threshold) = (crossing.value.text(), named.condition.threshold.text())
+  """
+    You voted against “{limit.title}”, and one of its limits has now been crossed.
+
+    {named.measure} came to {value.without_trailing_zeros()} {named.unit} on {crossing.date}.
+    The limit is {threshold.without_trailing_zeros()} {named.unit}.
+    """
+}
+
+// Runs until the server stops. account_mail.stet logs what's wrong with the settings.
+pub fn send_all() {
+  (mailer, site_url) = account_mail.read_settings() catch _ { return }
+  Alerts {}.run_calls(database, :one_peer, job => send(mailer, site_url, job))
+}
+
+// If this fails, it's called again later.
+fn send(mailer: Mailer, site_url: Href, job: jobs.Job<Alert>) {
+  alert = job.value
+  member = database.members().get(alert.recipient_id) else return
+  if member.disabled { return }
+  address = smtp.Address.parse_international(member.name) else return
+  link: Href = "{site_url}/decisions/{alert.decision_id}"
+  message = smtp.Mail {
+    sender: smtp.Mailbox { name: "", address: mailer.sender },
+    to: [smtp.Mailbox { name: "", address }],
+    subject: "You may reopen decision {alert.decision_id}",
+    text: "{alert.news}\n\nSee the chart, and call a new vote if you want one:\n{link}\n",
+  }
+
+  jobs.require_sent(mail.try_send_smtp(mailer.relay, job.idempotency_key, message))
+}

@@ -1,0 +1,51 @@
+import server/scenarios { Checkpoint, checkpoint, day, wait }
+import ./account { signed_in }
+import ./main { play }
+import ./people { id_of }
+import ./team { Team, above, adopt, against, disputed, in_favor, new_team, record, vote }
+
+with scenarios
+
+// Bo's limit is five shutdowns and Cy's is six. It's the day after adoption.
+fn watching_team() -> Team {
+  team = new_team()
+  id = disputed(team)
+  vote(team.cy, id, against(above(6)))
+  vote(signed_in("admin"), id, in_favor)
+  adopt(team.lea, id, ["Bo", "Cy"])
+  wait(day)
+  team
+}
+
+// How many mails Ann, Bo and Cy have each been sent.
+fn mail_counts(since: Checkpoint) -> List<Int> {
+  wait(1m)
+  ["ann", "bo", "cy"].map(name => Int(since.outgoing_calls("MAIL {name}@example.com").size))
+}
+
+test "each dissenter is mailed once, when a decision can first be reopened" {
+  play(() => {
+    team = watching_team()
+    since = checkpoint()
+    _ = record(team.ann, 5, day: 2)
+    _ = record(team.ann, 9, day: 1)
+    expect mail_counts(since) == [0, 0, 0]
+    _ = record(team.ann, 7.5, day: 2)
+    _ = record(team.ann, 8, day: 2)
+    expect mail_counts(since) == [0, 1, 1]
+
+    mail = copy since.outgoing_calls("MAIL bo@example.com")[0].body
+    expect mail.contains("Shutdowns on row C came to 7.5 a week on 2027-03-02.")
+    expect mail.contains("https://app.example/decisions/1")
+  })
+}
+
+test "a dissenter who has left isn't mailed" {
+  play(() => {
+    team = watching_team()
+    team.lea.send(Server.people.set_disabled(id_of(team.lea, "Bo"), true))
+    since = checkpoint()
+    _ = record(team.ann, 6, day: 2)
+    expect mail_counts(since) == [0, 0, 1]
+  })
+}
