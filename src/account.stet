@@ -1,5 +1,6 @@
 // Joining, signing in, and a user's own account.
-import calls
+import calls { Edit }
+import unicode
 import server/backend { Password, Session, User }
 import ../share/joining { anyone_may_join }
 import ./account_mail
@@ -11,7 +12,29 @@ pub type UserName = records.UserName
 
 pub fn name_of(db: State, user_id: Str) -> Text { db.names.get(user_id) else "" }
 
-export query my_name(user: User, db: State) -> Text { name_of(db, user.id) }
+// A ballot shows only a name, so no two people may share one.
+pub fn set_name(edit db: State, user_id: Str, name: UserName) {
+  wanted = unicode.name_key(name)
+  if db.names.all()
+      .to_list()
+      .any(((id, other)) => id != user_id and unicode.name_key(other) == wanted) {
+    fail calls.invalid("Someone on the team already has that name.", field: "name")
+  }
+
+  db.names.put(user_id, name)
+}
+
+export query my_name(user: User, db: State) -> UserName { own_name(user, db) }
+
+export mutation rename(user: User, edit db: State, name: Edit<UserName>) -> UserName {
+  new_name = name.over(own_name(user, db))
+  set_name(edit db, user.id, new_name)
+  new_name
+}
+
+fn own_name(user: User, db: State) -> UserName {
+  db.names.get(user.id) else panic("every account is given a name")
+}
 
 export query is_lead(user: User) -> Bool { state.is_lead(user.role) }
 export query is_admin(user: User) -> Bool { user.role >= Role.admin.rank() }
