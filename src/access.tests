@@ -34,7 +34,7 @@ const only_for_admins = """
   """
 
 const for_the_team = """
-  /_calls/* except /_calls/account/join /_calls/account/sign_in /_calls/reset/* /_calls/session
+  /_calls/* except /_calls/account/sign_in /_calls/reset/* /_calls/session
   /_calls/sign_out
   """
 
