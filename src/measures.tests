@@ -16,6 +16,14 @@ test "a measurement can be dated today in Denmark, but no later" {
   })
 }
 
+test "a year with two digits is taken for a slip" {
+  play(() => {
+    slip = Date.of(27, 3, 1) else panic("that's a date")
+    expect new_team().ann.send(Server.measures.record(shutdowns, slip, 4, "")) fails e
+      and e.message == "That's too long ago. Check the year."
+  })
+}
+
 test "a day can have two figures, but not the same one twice" {
   play(() => {
     team = new_team()

@@ -27,6 +27,9 @@ pub fn State.record(
     fail calls.invalid("That day hasn't come yet in Denmark.", field: "date")
   }
 
+  // A date field takes "27" for the year 27, which would flatten every chart of this measure.
+  if date.year < 1970 { fail calls.invalid("That's too long ago. Check the year.", field: "date") }
+
   earlier = @measurements.all().under(measure_id).values()
   if earlier.any(it => it.date == date and it.value == value and it.withdrawal is none) {
     fail calls.invalid("That figure has already been typed in for that day.", field: "value")
