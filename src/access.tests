@@ -1,9 +1,15 @@
+import calls { Seen }
 import server/access_test { Customer }
-import server/scenarios { anonymous }
+import server/scenarios { TestClient, anonymous, day, wait }
 import server/two_worlds
+import ../share/conditions { Condition }
 import ./account { joined, signed_in }
 import ./main { play }
 import ./people { invited }
+import ./team { adopt, against, in_favor, page_of, propose, standing, vote }
+import ./votes
+import ./measures
+import ./limits
 
 // The team shares all of its data. This fails if a visitor can see any of it, or if anyone can use
 // what's for a higher role. It finds each export by itself.
@@ -24,6 +30,12 @@ test "only a lead can tell what a teammate's email address is" with scenarios {
       () => admin.post_call(Server.people.invite("Ann", "ann@example.com", :engineer)),
       () => admin.post_call(Server.people.invite("Ann", "amy@example.com", :engineer)),
     )
+
+    id = propose(bo)
+    vote(bo, id, in_favor)
+    expect adopt(bo, id) fails e and e.kind is :forbidden
+    dropping = Server.votes.drop_decision(Seen.of(standing(bo, id)), "")
+    expect bo.send(dropping) fails e and e.kind is :forbidden
   })
 }
 
@@ -34,8 +46,7 @@ const only_for_admins = """
   """
 
 const for_the_team = """
-  /_calls/* except /_calls/account/sign_in /_calls/reset/* /_calls/session
-  /_calls/sign_out
+  /_calls/* except /_calls/account/sign_in /_calls/reset/* /_calls/session /_calls/sign_out
   """
 
 // This is called for each of two users, on one server. If the test can't make an export work, it
@@ -45,10 +56,29 @@ fn set_up_users(name: Str) -> Customer {
   expect signed_out.post("/_calls/sign_out", "").status() == 204
   ((lead, _), (leaver, leaver_id)) = (invited("lead-{name}", :lead), invited("left-{name}", :lead))
   admin.send(Server.people.set_disabled(leaver_id, true))
+  go_through_a_decision(name, user, lead, admin)
   Customer {
     people: [user],
     staff: [copy admin, copy lead],
     staff_only: ["/_calls/people/*"],
     refused: [(signed_out, for_the_team), (leaver, for_the_team), (lead, only_for_admins)],
   }
+}
+
+// This gives each route something to show or change, and a request that works.
+fn go_through_a_decision(name: Str, engineer: TestClient, lead: TestClient, admin: TestClient) {
+  measure_id = engineer.send(Server.measures.add("Shutdowns for {name}", "a week"))
+  id = propose(engineer, "A proposal by {name}")
+  for supporter in [lead, admin] { vote(supporter, id, in_favor) }
+  vote(engineer, id, against(Condition { measure_id, direction: :above, threshold: 2 }))
+  adopt(lead, id, [name])
+
+  wait(day)
+  today = engineer.send(Server.measures.today())
+  measurement_id = engineer.send(Server.measures.record(measure_id, today, 3, "From {name}"))
+  dissenter_id = page_of(engineer, id).watchlist?.watches[0].dissenter_id else panic("it's adopted")
+  engineer.send(Server.limits.reopen(id, Grounds { vote: 1, dissenter_id, measurement_id }, ""))
+  engineer.send(Server.measures.withdraw(measure_id, measurement_id, "A typo"))
+  lead.send(Server.votes.drop_decision(Seen.of(standing(lead, id)), ""))
+  _ = propose(engineer, "Another by {name}")
 }

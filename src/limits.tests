@@ -10,6 +10,7 @@ import ./team {
   shutdowns, vote,
 }
 import ./measures
+import ./overview
 
 with scenarios
 
@@ -117,6 +118,25 @@ test "a second adoption keeps the limits, but only newer measurements count agai
     wait(day)
     team.bo.send(reopening(team, record(team.ann, 6, day: 9)))
     expect page_of(team.ann, 1).votes.size == 3
+  })
+}
+
+// The pages work out whether a decision may be reopened apart from the code that reopens it. This
+// compares both with the brief, on each side of the limit and of the day of adoption.
+test "Reopen is offered exactly when the server would allow it" {
+  play(() => {
+    team = a_week_after_adoption()
+    (value, date, is_withdrawn) =
+      (each(Value(4.999), Value(5), Value(5.001)), each(1, 2), each(false, true))
+    id = record(team.ann, value, date)
+    if is_withdrawn {
+      team.ann.send(Server.measures.withdraw(shutdowns, id, "A typo"))
+    }
+
+    should_reopen = value == 5.001 and date == 2 and not is_withdrawn
+    expect page_of(team.bo, 1).may_reopen == should_reopen
+    expect team.bo.send(Server.overview.get()).in_force[0].may_reopen == should_reopen
+    expect (team.bo.send(reopening(team, id)) fails _) == not should_reopen
   })
 }
 

@@ -28,7 +28,9 @@ pub fn State.record(
   }
 
   // A date field takes "27" for the year 27, which would flatten every chart of this measure.
-  if date.year < 1970 { fail calls.invalid("That's too long ago. Check the year.", field: "date") }
+  if date.year < 1970 {
+    fail calls.invalid("That's too long ago. Check the year.", field: "date")
+  }
 
   earlier = @measurements.all().under(measure_id).values()
   if earlier.any(it => it.date == date and it.value == value and it.withdrawal is none) {
