@@ -3,6 +3,7 @@ import ./account { signed_in }
 import ./main { play }
 import ./people { id_of }
 import ./team { Team, above, adopt, against, disputed, in_favor, new_team, record, vote }
+import ./records
 
 with scenarios
 
@@ -47,5 +48,18 @@ test "a dissenter who has left isn't mailed" {
     since = checkpoint()
     _ = record(team.ann, 6, day: 2)
     expect mail_counts(since) == [0, 0, 1]
+  })
+}
+
+test "nobody is mailed while a new vote is open" {
+  play(() => {
+    team = watching_team()
+    measurement_id = record(team.ann, 6, day: 2)
+    grounds = records.Grounds { vote: 1, dissenter_id: id_of(team.lea, "Bo"), measurement_id }
+    team.bo.send(Server.limits.reopen(1, grounds, ""))
+    wait(1m)
+    since = checkpoint()
+    _ = record(team.ann, 7, day: 2)
+    expect mail_counts(since) == [0, 0, 0]
   })
 }

@@ -110,6 +110,9 @@ test "a second adoption keeps the limits, but only newer measurements count agai
     team = a_week_after_adoption()
     old_news = reopening(team, record(team.ann, 6, day: 8))
     team.bo.send(old_news)
+
+    // Old ballots don't count.
+    expect adopt(team.lea, 1) fails e and e.message.starts_with("It takes more")
     for person in [team.ann, team.bo] { vote(person, 1, in_favor) }
     adopt(team.lea, 1)
     expect refusal(team.cy, old_news)
@@ -137,6 +140,17 @@ test "Reopen is offered exactly when the server would allow it" {
     expect page_of(team.bo, 1).may_reopen == should_reopen
     expect team.bo.send(Server.overview.get()).in_force[0].may_reopen == should_reopen
     expect (team.bo.send(reopening(team, id)) fails _) == not should_reopen
+  })
+}
+
+test "a chart has six figures from before the adoption, and names the latest crossing" {
+  play(() => {
+    team = a_week_after_adoption()
+    for value in 10..=17 { _ = record(team.ann, Value(value), day: 1) }
+    for date in [5, 2] { _ = record(team.ann, 6, date) }
+    watch = page_of(team.bo, 1).watchlist?.watches[0] else panic("it's adopted")
+    expect watch.points.map(point => point.value) == [12, 13, 14, 15, 16, 17, 6, 6]
+    expect watch.crossing?.date == march(5)
   })
 }
 
@@ -212,6 +226,9 @@ test "a lower limit is shaded below, and a crossed limit is shown first" with te
       == ["Crossed: 95 % on Mar 2, 2027", "Nothing measured after Mar 1, 2027"]
     shaded = css(".is-crossed .zone")
     expect tab.attribute(shaded, "y") == "33.33%" and tab.attribute(shaded, "height") == "66.67%"
+    tab.click("Availability")
+    expect tab.texts(css(".list small"))
+      == ["Vote again if less than 96 %. Crossed on Mar 2, 2027."]
   })
 }
 
@@ -251,5 +268,37 @@ test "a withdrawn measurement takes Reopen away, but doesn't stop a vote that ha
     expect lea.is_visible("Overturned") and lea.count(css(".watch")) == 0
     expect refusal(team.bo, reopening(team, record(team.ann, 9, day: 8)))
       == "This decision isn't in force, so there's nothing to reopen."
+  })
+}
+
+test "each of three votes keeps its own record, and the charts go by the latest adoption"
+    with test_tabs {
+  play(() => {
+    team = a_week_after_adoption()
+    team.bo.send(reopening(team, record(team.ann, 6, day: 8)))
+    for person in [team.ann, team.lea, signed_in("admin")] { vote(person, 1, in_favor) }
+    vote(team.bo, 1, against(above(3)))
+    vote(team.cy, 1, against(above(8)))
+    adopt(team.lea, 1, ["Cy"])
+    wait(day)
+    team.cy.send(reopening(team, record(team.ann, 7, day: 9)))
+
+    tab = team.ann.open_tab("/decisions/1")
+    expect tab.is_visible("Measurements count if they're dated after Mar 8, 2027.")
+    expect tab.texts(css(".watch hgroup p, .summary")) == [
+      "Bo's condition: more than 5 a week",
+      "Crossed: 7 a week on Mar 9, 2027",
+      "Cy's condition: more than 8 a week",
+      "Holding: 7 a week on Mar 9, 2027",
+    ]
+    expect tab.count(css("circle.crossed")) == 1
+    expect tab.texts(css(".closed-vote hgroup")) == [
+      "Adopted again by Lea Vote 2, closed on Mar 8, 2027",
+      "Adopted by Lea Vote 1, closed on Mar 1, 2027",
+    ]
+    expect tab.texts(css(".condition strong, .condition .badge")) == [
+      "more than 3 a week", "Not accepted", "more than 8 a week", "Accepted",
+      "more than 5 a week", "Accepted", "more than 2 a week", "Not accepted",
+    ]
   })
 }

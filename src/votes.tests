@@ -126,6 +126,8 @@ test "a dissenter names a new measure and a limit, and the others see it" with t
     bo.type("Limit", "96.5")
     bo.click("Cast my vote")
     expect becomes_true(2s, () => cy.is_visible("2 for, 1 against"))
+    expect cy.attribute(css(".bar .in-favor"), "style")?.contains("flex-grow: 2") == true
+    expect cy.attribute(css(".bar .against"), "style")?.contains("flex-grow: 1") == true
     expect cy.texts(css(".ballots > li > div"))
       == ["Ann For", "Bo Against It costs output. Availability: less than 96.5 %", "Lea For"]
   })
