@@ -16,20 +16,24 @@
 
 .shell > header {
   --background: #0d2b40;
-  --accent: #1c4561;
-  --muted: #1c4561;
   --muted-foreground: #aec3d2;
   border: 0;
   background: var(--background);
   color: var(--foreground);
 }
 
+@media (min-width: 48rem) {
+  .shell > header nav a:is([aria-current], :hover) { background: #1c4561 }
+}
+
+h1, h2, h3 { overflow-wrap: anywhere }
 main > section > h2, main > section > * > h2 { font-size: 1.25rem }
 main > section > h2 { margin-block-end: 1rem }
 
 .account { display: flex; align-items: center; gap: 0.5rem; color: inherit; text-decoration: none }
 .short-form { max-width: 28rem }
 .long-form { max-width: 46rem }
+.long-form textarea { min-height: 10rem }
 .form-dialog { width: 32rem }
 .form-dialog form > p { margin: 0 }
 .unit { white-space: nowrap }

@@ -56,8 +56,24 @@ test "the overview sorts decisions by what they need, for each person" with test
     cy = team.cy.open_tab("/")
     cy.click("Reopen")
     cy.click("Start a new vote")
+    expect cy.is_visible("Should we keep this decision?")
+    cy.click("Overview")
     expect cy.texts(css(".open-vote")).last() == "Crossed Reopened 0 for, 0 against Vote"
     expect cy.texts(css(".stats dd")) == ["0", "3", "2", "1"]
+  })
+}
+
+test "a figure that's typed in on the overview moves its decision up at once" with test_tabs {
+  play(() => {
+    team = new_team()
+    adopt(team.lea, disputed(team), ["Bo"])
+    wait(day)
+    tab = team.ann.open_tab("/")
+    tab.click("Record Shutdowns on row C")
+    tab.type("Value", "6")
+    tab.click("Save measurement")
+    expect tab.is_visible("The measurement is saved.") and tab.count(css("dialog")) == 0
+    expect tab.is_visible("Bo may reopen this decision.")
   })
 }
 

@@ -1,6 +1,7 @@
 // A decision's accepted limits, and the dialog in which a dissenter reopens it.
 import icons { Icon }
 import locale
+import router
 import ../../src/limits { Watch, Watchlist }
 import ../../src/measures { Point }
 import ../../src/records { Grounds }
@@ -44,7 +45,12 @@ pub view ReopenButton(id: Int, watch: Watch, crossing: Point) {
   </button>
   if @is_asking {
     <FormDialog title="Reopen this decision" on.close={@is_asking = false}>
-      <form on.submit={await Server.limits.reopen(id, @grounds, form)}>
+      <form
+        on.submit={
+          await Server.limits.reopen(id, @grounds, form)
+          router.push("/decisions/{id}")
+        }
+      >
         <p>{wording.crossing(watch.named, crossing)}</p>
         <p class="muted">
           "Everyone votes afresh. The decision stands until the lead closes the new vote."

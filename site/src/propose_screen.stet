@@ -40,7 +40,6 @@ pub view ProposalFields(edit proposal: Draft<Proposal>) {
     <label>
       "Background"
       <textarea
-        rows="6"
         value={edit @proposal.background}
         placeholder="Why now, what we expect to gain, and what we don't know yet"
       ></textarea>
