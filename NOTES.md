@@ -45,3 +45,21 @@ The brief is silent on these. Each says what the app does today.
   count.
 - Only one of its dissenters can reopen it, and then they always can.
 - Two people reopening together start only one new vote.
+
+## Other rules that people will notice
+- A dissenter attaches at most one condition in each vote, and needn't attach any.
+- A measure is shared, so one figure counts for every decision that has a limit on it.
+- A figure for a period, such as a week, is dated by its last day, even if it began before adoption.
+- Figures have up to three decimals, lie between minus and plus a billion, and are dated 1970 or
+  later. A day can have several, but not the same one twice.
+- Better figures after a crossing don't take away the right to reopen.
+- A withdrawal needs a reason, and stays in the log. It doesn't stop a vote that has already begun.
+- A new vote starts with no ballots, and asks whether to keep the decision. The decision stands
+  meanwhile, but the overview lists it as an open vote.
+- Turning down or overturning a decision is final.
+- If a ballot changes while a lead is closing the vote, they're asked to look again.
+- Dissenters are mailed when a decision becomes one that they may reopen, and not at each further
+  crossing.
+- A limit's chart has the last six figures from before the latest adoption, and all since. On the
+  overview it has only the latest 26, unless it has to go further back to show the crossing.
+- Someone who leaves keeps their ballots, even in a vote that's still open.

@@ -1,9 +1,50 @@
 # What Would Change Our Minds
 
-A web app for a team that has to decide before the evidence is complete. NOTES.md has its rules.
+A web app for an engineering team that has to decide before the evidence is complete. Engineers vote on a proposal, and dissenters name the measurement that would change their minds, such as more than five shutdowns in a week. The lead adopts the decision and accepts conditions, which become limits that nobody can move. Engineers type in measurements, and the app charts them against each limit. When one is crossed, the dissenters get an email and may call a new vote.
 
-    stet run --watch    # serves it at http://127.0.0.1:8081, and prints the mail that it would send
-    stet test           # checks the code and runs its tests
+NOTES.md has the rules, and the questions that the brief left open.
+
+## Trying it
+It's written in Stet, and its tests and `stet run` need Node 22.15 or later.
+
+    ADMIN_EMAIL=you@example.com ADMIN_PASSWORD=… stet run --watch
+
+Open http://127.0.0.1:8081 and sign in. Invite the team under People, where you also choose its lead. `stet run` prints each invitation's link in place of mailing it. An admin can do all that a lead can, and can demote or disable any other admin.
+
+    stet prove    # proves the rules
+    stet test     # runs the tests
+
+## What's proved
+These hold for every change that the server can make, and are also checked on every write (src/rules.stet). The proofs take the store's word that it saves changes one at a time.
+
+- An accepted limit is never moved or removed, and its measure is never renamed or given another unit.
+- A limit is added only as its decision is adopted, and is just what was on its dissenter's ballot.
+- A new vote starts only if someone who voted against the decision names a measurement that hasn't been withdrawn, is dated after the latest adoption, and strictly crosses one of its accepted limits.
+- A new vote starts only on a decision that's in force, so a second reopening can't start another while the first is open.
+- Only a lead or an admin closes a vote, adoption takes more votes for than against, and it's dated the day that it's made. Counting the ballots is only tested.
+- Only its voter changes a ballot, and only while that vote is open. A verdict or a reopening is never changed, and a decision is never deleted.
+- Only its author rewords a proposal, and only before anyone has voted.
+- A measurement is in its recorder's name and isn't dated in the future. It's never edited or deleted, and only they can withdraw it.
+
+Working out which day it is in Denmark, which two of those depend on, is only tested.
+
+Two more things are proved of single functions. `State.reopen` never refuses a dissenter who has such grounds. And the search that marks a decision "May be reopened" neither overlooks a crossing nor makes one up, among the measurements that it's given. Gathering those is only tested.
+
+## What's only tested
+- That visitors and people who have left see nothing, and that only leads and admins see email addresses. The team's decisions and measurements are in tables that code can only read on behalf of a signed-in user.
+- Everything on the page, including the totals and where each dot and limit is drawn.
+- Two people reopening at once, screens that are out of date, lost replies, crashes and restarts.
+- The mail to dissenters, and that no two people or measures share a name.
+
+With 150 decisions, 300 limits and 15,000 measurements, the server took about 25 ms to answer for the overview and used 25 MB, in one run by hand.
+
+## Finding your way
+- src/records.stet and src/state.stet have the saved data. src/rules/ spells out the rules, src/access.stet says who may do what, and src/changes/ has the writes.
+- The other files in src/ export what the page calls, and their .tests files play scenes with several people.
+- share/conditions.stet decides whether a measurement crosses a limit, for both the server and the charts.
+- site/src/ is the page, which starts in app.stet.
+
+The page uses Stet's look, data tables, dialogs, menus, toasts, tooltips, icons and avatars. Stet has no part for charts, so site/src/chart.stet draws them. It leaves out two parts that might have fitted. A measure is picked with a plain select and not the combobox, since a team has few enough to read through. The charts aren't in extra/zoomable, which would enlarge their labels along with their dots.
 
 ## Putting it online
 Stet's pages are experimental, and `stet doc KNOWN.pages` lists their known bugs.
@@ -12,5 +53,5 @@ For a hosting service, run `stet release --verify --target x86_64-linux-gnu` and
 - HOST=0.0.0.0 serves other machines, and PORT is 8080 by default. HOSTS lists the names that people call it by, separated by commas, such as notes.example.com or a router's nas.lan or nas.fritz.box. The server refuses any other, apart from an address or a local name such as localhost.
 - STET_BEHIND_PROXY=https says that a proxy in front of it handles TLS. With no proxy, as on a local network, set it to `none`. Passwords and cookies then travel unencrypted.
 - DATA is the folder that it saves in, which has to be on a disk that lasts. After the first start, set DATA_THERE=1, so that it won't start empty if that disk is missing. Back it up with `out/backup --from FOLDER --to NEW_FOLDER`, and never with cp.
-- ADMIN_EMAIL and ADMIN_PASSWORD add an admin. Use an address that's yours, since its mail can reset the password. If no admin can sign in, a new address adds another.
-- SMTP is the mail relay's HOST:PORT, and SMTP_LOGIN is user:password@HOST if it needs a login. MAIL_FROM is the sender's address, and SITE_URL is where a mail's links lead.
+- ADMIN_EMAIL and ADMIN_PASSWORD add an admin. Set them at the first start, since everyone else is invited. Use an address that's yours, since its mail can reset the password. If no admin can sign in, a new address adds another.
+- SMTP is the mail relay's HOST:PORT, and SMTP_LOGIN is user:password@HOST if it needs a login. MAIL_FROM is the sender's address, and SITE_URL is where a mail's links lead. Without these the server runs, but nobody can be invited or alerted.
