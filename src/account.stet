@@ -14,9 +14,8 @@ pub fn name_of(db: State, user_id: Str) -> Text { db.names.get(user_id) else "" 
 // A ballot shows only a name, so no two people may share one.
 pub fn set_name(edit db: State, user_id: Str, name: UserName) {
   wanted = unicode.name_key(name)
-  if db.names.all()
-      .to_list()
-      .any(((id, other)) => id != user_id and unicode.name_key(other) == wanted) {
+  everyone = db.names.all().to_list()
+  if everyone.any(((id, other)) => id != user_id and unicode.name_key(other) == wanted) {
     fail calls.invalid("Someone on the team already has that name.", field: "name")
   }
 

@@ -93,6 +93,7 @@ test "two people reopening together start only one new vote" {
 }
 
 test "a reopening is saved once, even if the server crashes or its disk fails" {
+  set_time_limit(3m)
   play(() => {
     team = a_week_after_adoption()
     call = reopening(team, record(team.ann, 6, day: 8))

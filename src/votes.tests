@@ -109,6 +109,7 @@ test "the lead never accepts a limit that changed after they read it" {
 // ## Through the page
 
 test "a dissenter names a new measure and a limit, and the others see it" with test_tabs {
+  set_time_limit(2m)  // Reading the tally's bar needs Chromium.
   play(() => {
     team = new_team()
     id = propose(team.ann)
