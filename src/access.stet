@@ -14,7 +14,11 @@ pub fn State.decision(self, _reader: User, id: Int) -> Decision { @find_decision
 
 // Gives each with its voter's id.
 pub fn State.ballots_in(self, _reader: User, id: Int, vote: Int) -> List<(Text, Ballot)> {
-  @ballots.all().under((id, vote)).map(row => (row.key().2, row.value()))
+  claim every stance: Stance {
+    result.count(((_, ballot)) => ballot.choice.stance == stance) == @ballots_cast(id, vote, stance)
+  }
+
+  @find_ballots(id, vote).map(((key, ballot)) => (key.2, ballot))
 }
 
 pub fn State.own_choice(self, reader: User, id: Int, vote: Int) -> Choice? {
@@ -61,6 +65,21 @@ pub fn State.measurements_of(self, _reader: User, measure_id: Int) -> List<(Text
 
 fn State.find_decision(self, id: Int) -> Decision {
   @decisions.get(id) else fail calls.not_found("There's no such decision.")
+}
+
+fn State.find_ballots(self, id: Int, vote: Int) -> List<(BallotKey, Ballot)> {
+  spec in_vote = @ballots.entries().filter(((key, _)) => key.0 == id and key.1 == vote)
+  claim identical(result, in_vote)
+
+  rows = @ballots.all().under((id, vote)).to_list()
+  prove every row in rows {
+    @ballots.entries().has(row) and row.0.0 == id and row.0.1 == vote
+  }
+
+  prove every row in rows { in_vote.has(row) }
+  prove every row in in_vote { rows.has(row) }
+  proof same_members_sorted(rows, in_vote, (a, b) => a.0 < b.0)
+  rows
 }
 
 fn State.find_measure(self, id: Int) -> Measure {

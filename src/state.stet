@@ -2,6 +2,7 @@
 // access.stet, and a mutation writes them only through changes/. Every write has to pass
 // rules.stet.
 part access
+part meanings
 part rules
 part rules/limit_rules
 part rules/vote_rules
@@ -19,7 +20,7 @@ import server/members
 import server/saved_state { Tx }
 import server/store
 import ../share/conditions { Condition }
-import ../share/tally { Tally }
+import ../share/tally { Stance, Tally }
 import ../share/values { Value }
 import ./calendar
 import ./records {

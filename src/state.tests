@@ -145,6 +145,22 @@ test "a tie isn't enough to adopt" {
   expect not is_allowed(tied, "lea", db => close(edit db, :adopted(march(10))))
 }
 
+test "only a vote's own ballots count toward its majority" {
+  (vote, is_carried) = (each(1, 2, 3, 4), each(false, true))
+  var before = State {}
+  set_status(edit before, :voting, vote)
+  for (id, number) in [(1, 1), (1, 2), (1, 3), (1, 4), (2, vote)] {
+    // Every other vote goes the other way.
+    is_for = is_carried == (id == 1 and number == vote)
+    before.ballots.put((id, number, "ann"), if is_for { in_favor } else { against(none) })
+  }
+
+  expect is_carried == is_allowed(before, "lea", db => {
+    set_status(edit db, :adopted(march(10)), vote)
+    db.verdicts.put((1, vote), Verdict { is_adopted: true, lead_id: "lea", at: now, note: "" })
+  })
+}
+
 test "the day of adoption can't be chosen or moved, and the lead can't undo an adoption" {
   other_day = Status.adopted(march(each(9, 11)))
   expect not is_allowed(during_vote(), "lea", db => close(edit db, other_day))

@@ -54,6 +54,12 @@ pub fn question(id: Int, decision: Decision) -> Question {
 }
 
 pub fn shown_vote(user: User, db: State, id: Int, number: Int) -> ShownVote {
+  // The page goes by this count in offering Adopt.
+  claim if succeeds {
+    result.tally.in_favor == db.ballots_cast(id, number, :in_favor)
+      and result.tally.against == db.ballots_cast(id, number, :against)
+  }
+
   ballots = shown_ballots(user, db, id, number)
   verdict = db.verdict(user, id, number).map(saved => ShownVerdict {
     is_adopted: saved.is_adopted,

@@ -31,5 +31,9 @@ pub fn State.drop_decision(edit self, tx: Tx, id: Int, take note: Remark) {
 }
 
 fn State.tally(self, id: Int, vote: Int) -> Tally {
-  tally.count(@ballots.all().under((id, vote)).values().map(ballot => ballot.choice.stance))
+  // The rules call this too, so only this claim would notice a mistake in it.
+  claim result.in_favor == @ballots_cast(id, vote, :in_favor)
+  claim result.against == @ballots_cast(id, vote, :against)
+
+  tally.count(@find_ballots(id, vote).map(((_, ballot)) => ballot.choice.stance))
 }
