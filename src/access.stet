@@ -14,6 +14,12 @@ pub fn State.decision(self, _reader: User, id: Int) -> Decision { @find_decision
 
 // Gives each with its voter's id.
 pub fn State.ballots_in(self, _reader: User, id: Int, vote: Int) -> List<(Text, Ballot)> {
+  claim every voter_id: Text {
+    if @choice_at((id, vote, voter_id)) is some(choice) {
+      any (listed_id, ballot) in result { listed_id == voter_id and ballot.choice == choice }
+    }
+  }
+
   claim every stance: Stance {
     result.count(((_, ballot)) => ballot.choice.stance == stance) == @ballots_cast(id, vote, stance)
   }

@@ -25,7 +25,7 @@ import ../share/values { Value }
 import ./calendar
 import ./records {
   Ballot, Choice, Decision, Grounds, Limit, Measure, Measurement, Proposal, Remark, Reopening,
-  UserName, Verdict, Withdrawal,
+  Status, UserName, Verdict, Withdrawal,
 }
 import ./roles { Role }
 

@@ -1,6 +1,5 @@
 // These tests break each rule in rules.stet on purpose. The mutations never do, so nothing else
 // would notice if a rule were weakened or removed.
-import ./records { Status }
 
 const proposal = Proposal { title: "Raise the cut-out speed", background: "" }
 

@@ -95,6 +95,14 @@ fn shown_reopening(user: User, db: State, id: Int, reopening: Reopening) -> Show
 
 // Gives them in order of name.
 fn shown_ballots(user: User, db: State, id: Int, vote: Int) -> List<ShownBallot> {
+  claim if succeeds {
+    every voter_id: Text {
+      if db.choice_at((id, vote, voter_id)) is some(choice) {
+        shows_condition(result, voter_id, choice.condition)
+      }
+    }
+  }
+
   limits = db.limits_on(user, id)
   ballots = db.ballots_in(user, id, vote).map(((voter_id, ballot)) => ShownBallot {
     voter_id,
@@ -106,6 +114,12 @@ fn shown_ballots(user: User, db: State, id: Int, vote: Int) -> List<ShownBallot>
   })
 
   ballots.sorted_by(ballot => ballot.voter[..])
+}
+
+spec fn shows_condition(ballots: [ShownBallot], voter_id: Text, condition: Condition?) -> Bool {
+  any shown in ballots {
+    shown.voter_id == voter_id and shown.named?.condition == condition
+  }
 }
 
 pub fn named_condition(user: User, db: State, condition: Condition) -> NamedCondition {
@@ -138,6 +152,18 @@ export mutation adopt(
   accepted: Set<Text>,
   note: Remark,
 ) {
+  spec id = seen.value.question.id
+  claim if check_current returned _ { succeeds == old db.may_adopt(tx.role, id, accepted) }
+  claim if succeeds { db.has_added_limits(old db, id, accepted) }
+
+  // The lead is never bound by a limit that they haven't read.
+  claim if succeeds {
+    every dissenter_id in accepted {
+      limit = db.limit_at((id, seen.value.question.vote, dissenter_id))
+      shows_condition(seen.value.ballots, dissenter_id, limit)
+    }
+  }
+
   check_current(user, db, seen)
   db.adopt(tx, seen.value.question.id, accepted, note)
 }
@@ -149,11 +175,23 @@ export mutation drop_decision(
   seen: Seen<Standing>,
   note: Remark,
 ) {
+  spec id = seen.value.question.id
+  claim if check_current returned _ { succeeds == old db.may_close(tx.role, id) }
+  claim if succeeds { db.status_of(id) == :dropped }
+
   check_current(user, db, seen)
   db.drop_decision(tx, seen.value.question.id, note)
 }
 
 fn check_current(user: User, db: State, seen: Seen<Standing>) {
+  // A screen that's up to date is never turned away.
+  spec asked = seen.value.question
+  claim if db.decision(user, asked.id) returns current and asked == question(asked.id, current) {
+    if shown_ballots(user, db, asked.id, asked.vote) returns shown and shown == seen.value.ballots {
+      succeeds
+    }
+  }
+
   id = seen.value.question.id
   decision = db.decision(user, id)
   if decision.status is not :voting { return }  // The change refuses this, in plainer words.

@@ -1,6 +1,6 @@
 import test_tabs { css, open_blank_tab }
 import server/scenarios { becomes_true, wait }
-import ./account { sign_in_by_form, signed_in }
+import ./account { joined, sign_in_by_form, signed_in }
 import ./main { play }
 import ./team {
   above, adopt, against, disputed, dots, in_favor, march, new_team, page_of, propose, record,
@@ -219,6 +219,24 @@ test "the lead accepts one condition and declines another, and the record shows 
     expect bo.texts(css(".condition")) == [
       "Shutdowns on row C: more than 5 a week Accepted",
       "Shutdowns on row C: more than 2 a week Not accepted",
+    ]
+  })
+}
+
+test "every condition that the lead leaves ticked becomes a limit" with test_tabs {
+  play(() => {
+    team = new_team()
+    id = disputed(team)
+    vote(team.cy, id, against(above(6)))
+    vote(joined("Di"), id, against(above(7)))
+    for supporter in [signed_in("admin"), joined("Ed")] { vote(supporter, id, in_favor) }
+    tab = team.lea.open_tab("/decisions/{id}")
+    tab.click("Adopt")
+    tab.click("Adopt and lock the limits")
+    expect tab.texts(css(".watch hgroup p")) == [
+      "Bo's condition: more than 5 a week",
+      "Cy's condition: more than 6 a week",
+      "Di's condition: more than 7 a week",
     ]
   })
 }

@@ -4,6 +4,10 @@ part of state
 // `accepted` has the ids of the dissenters whose conditions become limits. The limits are copied
 // from their ballots, so the lead has no way to adjust one.
 pub fn State.adopt(edit self, tx: Tx, id: Int, accepted: Set<Text>, take note: Remark) {
+  claim succeeds == old @may_adopt(tx.role, id, accepted)
+  claim if succeeds { @status_of(id) == :adopted(calendar.day_of(tx.now)) }
+  claim if succeeds { @has_added_limits(old self, id, accepted) }
+
   refuse_if(closing_refusal(tx.role))
   decision = @decision_being_voted_on(id)
   if not @tally(id, decision.vote).is_carried() {
@@ -11,6 +15,12 @@ pub fn State.adopt(edit self, tx: Tx, id: Int, accepted: Set<Text>, take note: R
   }
 
   for dissenter_id in accepted {
+    invariant every key: BallotKey {
+      is_done =
+        key.0 == id and key.1 == decision.vote and accepted.has(key.2) and not _rest.has(key.2)
+      @limit_at(key) == if is_done { @choice_at(key)?.condition } else { (old self).limit_at(key) }
+    }
+
     condition = @ballots.get((id, decision.vote, dissenter_id))?.choice.condition
       else fail calls.invalid("You can only accept a condition that a dissenter has attached.")
     @limits.insert((id, decision.vote, dissenter_id), Limit { condition })
@@ -23,6 +33,9 @@ pub fn State.adopt(edit self, tx: Tx, id: Int, accepted: Set<Text>, take note: R
 
 // Turns down a proposal, or overturns a decision that was reopened.
 pub fn State.drop_decision(edit self, tx: Tx, id: Int, take note: Remark) {
+  claim succeeds == old @may_close(tx.role, id)
+  claim if succeeds { @status_of(id) == :dropped }
+
   refuse_if(closing_refusal(tx.role))
   decision = @decision_being_voted_on(id)
   verdict = Verdict { is_adopted: false, lead_id: tx.user_id, at: tx.now, note }
