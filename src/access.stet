@@ -65,8 +65,7 @@ pub fn State.measure(self, _reader: User, id: Int) -> Measure { @find_measure(id
 
 // Gives them in order of date, each with its id, and includes those that were withdrawn.
 pub fn State.measurements_of(self, _reader: User, measure_id: Int) -> List<(Text, Measurement)> {
-  rows = @measurements.all().under(measure_id).map(row => (row.key().1, row.value()))
-  rows.sorted_by(((_, measurement)) => measurement.date)
+  @find_measurements(measure_id).sorted_by(((_, measurement)) => measurement.date)
 }
 
 fn State.find_decision(self, id: Int) -> Decision {
@@ -90,6 +89,15 @@ fn State.find_ballots(self, id: Int, vote: Int) -> List<(BallotKey, Ballot)> {
 
 fn State.find_measure(self, id: Int) -> Measure {
   @measures.get(id) else fail calls.not_found("There's no such measure.")
+}
+
+fn State.find_measurements(self, measure_id: Int) -> List<(Text, Measurement)> {
+  claim every (id, measurement) in result { @measurement_at(measure_id, id) == measurement }
+  claim every id: Text {
+    if @measurement_at(measure_id, id) is some(it) { result.has((id, it)) }
+  }
+
+  @measurements.all().under(measure_id).to_list().map(((key, measurement)) => (key.1, measurement))
 }
 
 fn State.find_evidence(self, id: Int, grounds: Grounds) -> (Condition, Measurement) {

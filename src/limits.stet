@@ -107,5 +107,10 @@ pub fn limits_in_use(user: User, db: State, measure_id: Int) -> List<LimitInUse>
 
 // This needs no `Seen`. A limit never changes, and grounds from an old screen are judged afresh.
 export mutation reopen(edit db: State, edit tx: Tx, id: Int, grounds: Grounds, note: Remark) {
+  claim succeeds == old db.may_reopen(tx.user_id, id, grounds)
+  claim if succeeds {
+    db.status_of(id) == :voting and db.latest_vote(id) == old db.latest_vote(id) + 1
+  }
+
   db.reopen(tx, id, grounds, note)
 }

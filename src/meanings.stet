@@ -14,9 +14,23 @@ pub spec fn State.latest_vote(self, id: Int) -> Int { @decisions.row(id)?.vote e
 
 pub spec fn State.status_of(self, id: Int) -> Status? { @decisions.row(id)?.status }
 
+pub spec fn State.proposal_of(self, id: Int) -> Proposal? { @decisions.row(id)?.proposal }
+
 pub spec fn State.choice_at(self, key: BallotKey) -> Choice? { @ballots.row(key)?.choice }
 
 pub spec fn State.limit_at(self, key: BallotKey) -> Condition? { @limits.row(key)?.condition }
+
+pub spec fn State.measurement_at(self, measure_id: Int, id: Text) -> Measurement? {
+  @measurements.row((measure_id, id))
+}
+
+// Whether this figure is saved under this id, and hasn't been withdrawn.
+pub spec fn State.has_figure(self, measure_id: Int, id: Text, date: Date, value: Value) -> Bool {
+  @measurement_at(measure_id, id) is some(it)
+    and it.date == date
+    and it.value == value
+    and it.withdrawal is none
+}
 
 // The conditions of these dissenters in a decision's open vote have all become limits, and the
 // limits are otherwise as they were.
@@ -30,6 +44,11 @@ pub spec fn State.has_added_limits(self, was: State, id: Int, accepted: Set<Text
 // ## Valid requests
 // The rules would all hold on a server that refused everything, so these say what it has to accept.
 
+pub spec fn State.may_cast(self, id: Int, choice: Choice) -> Bool {
+  @status_of(id) == :voting
+    and if choice.condition is some(condition) { @measures.row(condition.measure_id) is not none }
+}
+
 pub spec fn State.may_close(self, rank: Int, id: Int) -> Bool {
   rank >= Role.lead.rank() and @status_of(id) == :voting
 }
@@ -41,4 +60,29 @@ pub spec fn State.may_adopt(self, rank: Int, id: Int, accepted: Set<Text>) -> Bo
     and every dissenter_id in accepted {
       @choice_at((id, vote, dissenter_id))?.condition is not none
     }
+}
+
+pub spec fn State.may_record(self, now: Moment, measure_id: Int, date: Date, value: Value) -> Bool {
+  is_repeat = any id: Text { @has_figure(measure_id, id, date, value) }
+  @measures.row(measure_id) is not none
+    and date.year >= 1970
+    and date <= calendar.day_of(now)
+    and not is_repeat
+}
+
+pub spec fn State.may_withdraw(
+  self,
+  user_id: Text,
+  measure_id: Int,
+  id: Text,
+  reason: Remark,
+) -> Bool {
+  @measurement_at(measure_id, id) is some(it)
+    and it.recorder_id == user_id
+    and it.withdrawal is none
+    and not reason.is_blank()
+}
+
+pub spec fn State.may_reopen(self, user_id: Text, id: Int, grounds: Grounds) -> Bool {
+  @has_dissented(id, user_id) and @are_good_grounds(id, grounds)
 }

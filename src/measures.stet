@@ -92,6 +92,8 @@ export mutation record(
   value: Value,
   note: Remark,
 ) -> Text {
+  claim if succeeds { db.has_figure(measure_id, result, date, value) }
+
   earlier = limits_in_use(user, db, measure_id)
   id = db.record(edit tx, measure_id, date, value, note)
   alerts.announce_crossings(user, db, edit tx, measure_id, earlier)
@@ -100,5 +102,7 @@ export mutation record(
 
 // This needs no `Seen`, since a measurement is never edited.
 export mutation withdraw(edit db: State, edit tx: Tx, measure_id: Int, id: Text, reason: Remark) {
+  claim succeeds == old db.may_withdraw(tx.user_id, measure_id, id, reason)
+
   db.withdraw(tx, measure_id, id, reason)
 }

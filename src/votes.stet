@@ -53,6 +53,10 @@ pub fn question(id: Int, decision: Decision) -> Question {
   Question { id, vote: decision.vote, proposal: decision.proposal }
 }
 
+spec fn is_current(db: State, asked: Question) -> Bool {
+  db.latest_vote(asked.id) == asked.vote and db.proposal_of(asked.id) == asked.proposal
+}
+
 pub fn shown_vote(user: User, db: State, id: Int, number: Int) -> ShownVote {
   // The page goes by this count in offering Adopt.
   claim if succeeds {
@@ -135,6 +139,13 @@ export mutation cast(
   seen: Seen<Question>,
   change: Edit<Choice?>,
 ) -> Choice? {
+  spec asked = seen.value
+  claim if change.over((old db).choice_at((asked.id, asked.vote, user.id))) returns some(sent) {
+    // A ballot is saved as it was sent, and only in the vote and on the words that its voter saw.
+    succeeds == (is_current(old db, asked) and old db.may_cast(asked.id, sent))
+      and if succeeds { db.choice_at((asked.id, asked.vote, tx.user_id)) == sent }
+  }
+
   id = seen.value.id
   decision = db.decision(user, id)
   seen.check_unchanged(question(id, decision))
@@ -186,7 +197,7 @@ export mutation drop_decision(
 fn check_current(user: User, db: State, seen: Seen<Standing>) {
   // A screen that's up to date is never turned away.
   spec asked = seen.value.question
-  claim if db.decision(user, asked.id) returns current and asked == question(asked.id, current) {
+  claim if is_current(db, asked) {
     if shown_ballots(user, db, asked.id, asked.vote) returns shown and shown == seen.value.ballots {
       succeeds
     }

@@ -3,6 +3,13 @@ part of state
 
 // Returns its number.
 pub fn State.add_measure(edit self, take measure: Measure) -> Int {
+  spec wanted = unicode.name_key(old measure.name)
+  claim fails == any id: Int {
+    old @measures.row(id) is some(other) and unicode.name_key(other.name) == wanted
+  }
+
+  claim if succeeds { @measures.row(result) == old measure }
+
   name = unicode.name_key(measure.name)
   if @measures.all().values().any(other => unicode.name_key(other.name) == name) {
     fail calls.invalid("There's already a measure with that name.", field: "name")
@@ -22,6 +29,9 @@ pub fn State.record(
   value: Value,
   take note: Remark,
 ) -> Text {
+  claim succeeds == old @may_record(tx.now, measure_id, date, value)
+  claim if succeeds { @has_figure(measure_id, result, date, value) }
+
   _ = @find_measure(measure_id)
   if date > calendar.day_of(tx.now) {
     fail calls.invalid("That day hasn't come yet in Denmark.", field: "date")
@@ -32,8 +42,8 @@ pub fn State.record(
     fail calls.invalid("That's too long ago. Check the year.", field: "date")
   }
 
-  earlier = @measurements.all().under(measure_id).values()
-  if earlier.any(it => it.date == date and it.value == value and it.withdrawal is none) {
+  earlier = @find_measurements(measure_id)
+  if earlier.any(((_, it)) => it.date == date and it.value == value and it.withdrawal is none) {
     fail calls.invalid("That figure has already been typed in for that day.", field: "value")
   }
 
@@ -44,6 +54,9 @@ pub fn State.record(
 }
 
 pub fn State.withdraw(edit self, tx: Tx, measure_id: Int, id: Str, take reason: Remark) {
+  claim succeeds == old @may_withdraw(tx.user_id, measure_id, id, reason)
+  claim if succeeds { @measurement_at(measure_id, id)?.withdrawal is not none }
+
   var measurement =
     @measurements.get((measure_id, id)) else fail calls.not_found("There's no such measurement.")
   refuse_if(withdrawing_refusal(measurement, tx.user_id))
