@@ -7,6 +7,11 @@ part of state
 
 // Gives the newest first, each with its number.
 pub fn State.all_decisions(self, _reader: User) -> List<(Int, Decision)> {
+  claim every (id, decision) in result { @decision_at(id) == decision }
+  claim every id: Int {
+    if @decision_at(id) is some(it) { result.has((id, it)) }
+  }
+
   @decisions.all().reversed().to_list()
 }
 
@@ -37,6 +42,11 @@ pub fn State.verdict(self, _reader: User, id: Int, vote: Int) -> Verdict? {
 
 // Gives the limits that were accepted in any of a decision's votes, the earliest vote's first.
 pub fn State.limits_on(self, _reader: User, id: Int) -> List<(BallotKey, Limit)> {
+  claim every (key, limit) in result { key.0 == id and @limit_at(key) == limit.condition }
+  claim every key: BallotKey {
+    if key.0 == id and @limits.row(key) is some(it) { result.has((key, it)) }
+  }
+
   @limits.all().under(id).to_list()
 }
 
@@ -56,7 +66,19 @@ pub fn State.evidence_for(
 
 // The ids of those who voted against a decision in any of its votes.
 pub fn State.dissenters(self, _reader: User, id: Int) -> Set<Text> {
-  Set.of(@ballots.all().under(id).keys().map(key => key.2).filter(it => @has_dissented(id, it)))
+  claim every user_id: Text { result.has(user_id) == @is_dissenter(id, user_id) }
+
+  keys = @ballots.all().under(id).keys()
+  prove every key: BallotKey {
+    if key.0 == id and @choice_at(key) is not none { keys.has(key) }
+  }
+
+  voters = keys.map(key => key.2)
+  prove every user_id: Text {
+    if @is_dissenter(id, user_id) { voters.has(user_id) }
+  }
+
+  Set.of(voters.filter(it => @has_dissented(id, it)))
 }
 
 pub fn State.all_measures(self, _reader: User) -> List<(Int, Measure)> { @measures.all().to_list() }
@@ -65,6 +87,13 @@ pub fn State.measure(self, _reader: User, id: Int) -> Measure { @find_measure(id
 
 // Gives them in order of date, each with its id, and includes those that were withdrawn.
 pub fn State.measurements_of(self, _reader: User, measure_id: Int) -> List<(Text, Measurement)> {
+  claim every (id, measurement) in result { @measurement_at(measure_id, id) == measurement }
+  claim every id: Text {
+    if @measurement_at(measure_id, id) is some(it) { result.has((id, it)) }
+  }
+
+  claim every i in 1..result.size { result[i - 1].1.date <= result[i].1.date }
+
   @find_measurements(measure_id).sorted_by(((_, measurement)) => measurement.date)
 }
 

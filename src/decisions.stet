@@ -30,16 +30,36 @@ pub data DecisionPage {
 }
 
 export query list(user: User, db: State) -> List<ListedDecision> {
-  db.all_decisions(user).map(((id, decision)) => ListedDecision {
-    id,
-    title: decision.proposal.title,
-    stage: stage_of(decision, limits.watchlist(user, db, id, decision)),
-    author: name_of(db, decision.author_id),
-    proposed_on: calendar.day_of(decision.proposed_at),
-  })
+  claim if succeeds {
+    every id: Int {
+      db.is_reopenable(id) == any it in result { it.id == id and it.stage is :reopenable }
+    }
+  }
+
+  var listed = List<ListedDecision>()
+  for (id, decision) in db.all_decisions(user) {
+    listed.push(ListedDecision {
+      id,
+      title: decision.proposal.title,
+      stage: stage_of(decision, limits.watchlist(user, db, id, decision)),
+      author: name_of(db, decision.author_id),
+      proposed_on: calendar.day_of(decision.proposed_at),
+    })
+  }
+
+  listed
 }
 
 export query one(user: User, db: State, id: Int) -> DecisionPage {
+  claim if succeeds { (result.stage is :reopenable) == db.is_reopenable(id) }
+  claim if succeeds {
+    result.may_reopen == (db.is_reopenable(id) and db.is_dissenter(id, user.id))
+  }
+
+  claim if succeeds and db.status_of(id) is some(:adopted(day)) {
+    result.watchlist is some(it) and it.adopted_on == day and it.is_true_to(db, id)
+  }
+
   decision = db.decision(user, id)
   watchlist = limits.watchlist(user, db, id, decision)
   stage = stage_of(decision, watchlist)

@@ -7,7 +7,7 @@ import ./calendar
 import ./measures { Point, points_of }
 import ./records { Decision, Grounds, Remark }
 import ./stage { Stage, stage_of }
-import ./state { State }
+import ./state { BallotKey, State }
 import ./votes { NamedCondition, named_condition }
 
 // One accepted limit, with the measurements to chart against it. `crossing` is the latest that
@@ -26,30 +26,69 @@ pub data Watchlist { adopted_on: Date, watches: List<Watch>, dissenter_ids: Set<
 
 pub fn Watchlist.is_crossed(self) -> Bool { @watches.any(watch => watch.crossing is not none) }
 
+// Whether it has each of the decision's saved limits and no other, and is right about every one.
+pub spec fn Watchlist.is_true_to(self, db: State, id: Int) -> Bool {
+  is_right = every watch in @watches {
+    db.limit_at((id, watch.vote, watch.dissenter_id)) == watch.named.condition
+      and is_true_crossing(db, watch.named.condition, @adopted_on, watch.crossing)
+  }
+
+  is_whole = every key: BallotKey {
+    if key.0 == id and db.limit_at(key) is not none {
+      any watch in @watches { watch.vote == key.1 and watch.dissenter_id == key.2 }
+    }
+  }
+
+  is_right and is_whole
+}
+
+spec fn is_true_crossing(db: State, limit: Condition, adopted_on: Date, crossing: Point?) -> Bool {
+  match crossing {
+    some(point) => db.is_crossed_by(limit, adopted_on, point.id)
+      and db.has_figure(limit.measure_id, point.id, point.date, point.value)
+    none => not db.is_crossed(limit, adopted_on)
+  }
+}
+
 // It's none for a decision that hasn't been adopted, or that has been overturned.
 pub fn watchlist(user: User, db: State, id: Int, decision: Decision) -> Watchlist? {
+  claim if succeeds and decision.status is :adopted(day) { result?.adopted_on == day }
+  claim if succeeds and result is some(it) { it.is_true_to(db, id) }
+  claim if succeeds and result is some(it) {
+    it.is_crossed() == db.has_crossed_limit(id, it.adopted_on)
+  }
+
   adopted_on = match decision.status {
     :adopted(day) => day
     :voting => calendar.day_of((try db.verdict(user, id, decision.vote - 1)).at)
     :dropped => return none
   }
 
-  watches = db.limits_on(user, id).map((((_, vote, dissenter_id), limit)) => {
-    points = points_of(user, db, limit.condition.measure_id)
-    Watch {
-      vote,
-      dissenter_id,
-      dissenter: name_of(db, dissenter_id),
-      named: named_condition(user, db, limit.condition),
-      points: worth_charting(points, adopted_on),
-      crossing: latest_crossing(limit.condition, adopted_on, points),
-    }
-  })
-
+  watches = db.limits_on(user, id)
+    .map(((key, limit)) => watch_of(user, db, key, limit.condition, adopted_on))
   Watchlist {
     adopted_on,
     watches: watches.sorted_by(watch => watch.crossing is none),
     dissenter_ids: db.dissenters(user, id),
+  }
+}
+
+fn watch_of(user: User, db: State, key: BallotKey, limit: Condition, adopted_on: Date) -> Watch {
+  claim if succeeds {
+    result.vote == key.1 and result.dissenter_id == key.2 and result.named.condition == limit
+  }
+
+  claim if succeeds { is_true_crossing(db, limit, adopted_on, result.crossing) }
+
+  (_, vote, dissenter_id) = key
+  points = points_of(user, db, limit.measure_id)
+  Watch {
+    vote,
+    dissenter_id,
+    dissenter: name_of(db, dissenter_id),
+    named: named_condition(user, db, limit),
+    points: worth_charting(points, adopted_on),
+    crossing: latest_crossing(limit, adopted_on, points),
   }
 }
 
@@ -113,4 +152,25 @@ export mutation reopen(edit db: State, edit tx: Tx, id: Int, grounds: Grounds, n
   }
 
   db.reopen(tx, id, grounds, note)
+}
+
+// Reopen is never a dead end: the grounds that the page sends for a crossing are accepted.
+pub proof fn a_shown_crossing_reopens(db: State, id: Int, shown: Watchlist, user_id: Text) {
+  require shown.is_true_to(db, id) and db.status_of(id) == :adopted(shown.adopted_on)
+  require db.is_dissenter(id, user_id)
+  claim every watch in shown.watches {
+    if watch.crossing is some(point) {
+      db.may_reopen(user_id, id, Grounds {
+        vote: watch.vote,
+        dissenter_id: watch.dissenter_id,
+        measurement_id: point.id,
+      })
+    }
+  }
+}
+
+// And Reopen is never hidden from someone whom the server would let reopen.
+pub proof fn what_reopens_is_shown(db: State, id: Int, user_id: Text, grounds: Grounds) {
+  require db.may_reopen(user_id, id, grounds)
+  claim db.is_reopenable(id) and db.is_dissenter(id, user_id)
 }

@@ -144,6 +144,22 @@ test "Reopen is offered exactly when the server would allow it" {
   })
 }
 
+test "a figure below zero crosses a limit like any other" with test_tabs {
+  play(() => {
+    team = new_team()
+    id = disputed(team)
+    vote(team.bo, id, against(Condition { ..above(-0.5), direction: :below }))
+    adopt(team.lea, id, ["Bo"])
+    wait(day)
+    _ = record(team.ann, -0.501, day: 2)
+    tab = team.bo.open_tab(each("/", "/decisions/1"))
+    expect tab.texts(css(".summary")) == ["Crossed: -0.501 a week on Mar 2, 2027"]
+    tab.click("Reopen")
+    tab.click("Start a new vote")
+    expect page_of(team.ann, id).stage is :new_vote
+  })
+}
+
 test "a chart has six figures from before the adoption, and names the latest crossing" {
   play(() => {
     team = a_week_after_adoption()

@@ -9,6 +9,8 @@ pub spec fn State.ballots_cast(self, id: Int, vote: Int, stance: Stance) -> Int 
   })
 }
 
+pub spec fn State.decision_at(self, id: Int) -> Decision? { @decisions.row(id) }
+
 // The number of a decision's vote that's open, or that was closed last.
 pub spec fn State.latest_vote(self, id: Int) -> Int { @decisions.row(id)?.vote else 0 }
 
@@ -39,6 +41,43 @@ pub spec fn State.has_added_limits(self, was: State, id: Int, accepted: Set<Text
     is_accepted = key.0 == id and key.1 == was.latest_vote(id) and accepted.has(key.2)
     @limit_at(key) == if is_accepted { was.choice_at(key)?.condition } else { was.limit_at(key) }
   }
+}
+
+// ## Reopening
+
+pub spec fn State.is_dissenter(self, id: Int, user_id: Text) -> Bool {
+  any vote in 1..=@latest_vote(id) { @choice_at((id, vote, user_id))?.stance == :against }
+}
+
+// Whether a measurement that's dated after this day, and still counts, strictly crosses a
+// condition.
+pub spec fn State.is_crossed_by(
+  self,
+  condition: Condition,
+  adopted_on: Date,
+  measurement_id: Text,
+) -> Bool {
+  @measurement_at(condition.measure_id, measurement_id) is some(it)
+    and it.withdrawal is none
+    and it.date > adopted_on
+    and match condition.direction {
+      :above => it.value > condition.threshold
+      :below => it.value < condition.threshold
+    }
+}
+
+pub spec fn State.is_crossed(self, condition: Condition, adopted_on: Date) -> Bool {
+  any measurement_id: Text { @is_crossed_by(condition, adopted_on, measurement_id) }
+}
+
+pub spec fn State.has_crossed_limit(self, id: Int, adopted_on: Date) -> Bool {
+  any key: BallotKey {
+    key.0 == id and @limit_at(key) is some(condition) and @is_crossed(condition, adopted_on)
+  }
+}
+
+pub spec fn State.is_reopenable(self, id: Int) -> Bool {
+  @status_of(id) is some(:adopted(day)) and @has_crossed_limit(id, day)
 }
 
 // ## Valid requests

@@ -39,6 +39,13 @@ pub data MeasurePage {
 
 // The measurements that count, in order of date.
 pub fn points_of(user: User, db: State, measure_id: Int) -> List<Point> {
+  claim every point in result { db.has_figure(measure_id, point.id, point.date, point.value) }
+  claim every id: Text {
+    if db.measurement_at(measure_id, id) is some(it) and it.withdrawal is none {
+      result.has(Point { id, date: it.date, value: it.value })
+    }
+  }
+
   counted = db.measurements_of(user, measure_id).filter(((_, it)) => it.withdrawal is none)
   counted.map(((id, it)) => Point { id, date: it.date, value: it.value })
 }

@@ -11,6 +11,12 @@ pub data OpenVote { key id: Int, title: Text, stage: Stage, tally: Tally, has_vo
 
 pub data InForce { key id: Int, title: Text, watchlist: Watchlist, may_reopen: Bool }
 
+spec fn InForce.is_true_to(self, db: State, reader: User) -> Bool {
+  db.status_of(@id) == :adopted(@watchlist.adopted_on)
+    and @watchlist.is_true_to(db, @id)
+    and @may_reopen == (db.is_reopenable(@id) and db.is_dissenter(@id, reader.id))
+}
+
 // Each list has the newest decision first.
 pub data Overview { open_votes: List<OpenVote> = [], in_force: List<InForce> = [] }
 
@@ -18,6 +24,18 @@ pub data Overview { open_votes: List<OpenVote> = [], in_force: List<InForce> = [
 const max_points = 26
 
 export query get(user: User, db: State) -> Overview {
+  claim if succeeds {
+    every it in result.in_force { it.is_true_to(db, user) }
+  }
+
+  claim if succeeds {
+    every id: Int {
+      if db.status_of(id) is some(:adopted(_)) {
+        any it in result.in_force { it.id == id }
+      }
+    }
+  }
+
   var overview = Overview {}
   for (id, decision) in db.all_decisions(user) {
     match decision.status {
@@ -41,6 +59,9 @@ fn open_vote(user: User, db: State, id: Int, decision: Decision) -> OpenVote {
 }
 
 fn in_force(user: User, db: State, id: Int, decision: Decision) -> InForce {
+  proved require db.decision_at(id) == decision and decision.status is :adopted(_)
+  claim if succeeds { result.id == id and result.is_true_to(db, user) }
+
   var watchlist = limits.watchlist(user, db, id, decision) else panic("it has been adopted")
   for edit watch in watchlist.watches {
     // A crossing is never left off its chart, however old it is.
