@@ -30,19 +30,73 @@ pub fn announce_crossings(
   measure_id: Int,
   earlier: [LimitInUse],
 ) {
-  var announced = Set.of(earlier.filter(it => it.stage is :reopenable).map(it => it.decision_id))
-  for limit in limits_in_use(user, db, measure_id) {
-    news = news_of(limit) else continue
-    if announced.has(limit.decision_id) { continue }
-    announced.add(limit.decision_id)
-    for recipient_id in db.dissenters(user, limit.decision_id) {
-      Alerts {}.add(edit tx, recipient_id, Alert {
-        recipient_id,
-        decision_id: limit.decision_id,
-        news,
-      })
+  claim before tell_dissenters(_, _, _, id, _) {
+    db.is_reopenable(id) and not was_reopenable(earlier, id)
+  }
+
+  claim if succeeds {
+    every id: Int {
+      if db.is_reopenable_by(id, measure_id) and not was_reopenable(earlier, id) {
+        tell_dissenters(_, _, _, id, _) called
+      }
     }
   }
+
+  fresh = fresh_news(earlier, limits_in_use(user, db, measure_id))
+  prove every id: Int {
+    if db.is_reopenable_by(id, measure_id) and not was_reopenable(earlier, id) { fresh.has(id) }
+  }
+
+  for id, news in fresh {
+    invariant every done, _ in fresh { _rest.has(done) or tell_dissenters(_, _, _, done, _) called }
+
+    tell_dissenters(user, db, edit tx, id, news)
+  }
+}
+
+fn tell_dissenters(user: User, db: State, edit tx: Tx, id: Int, news: Text) {
+  claim before queue(_, recipient_id, decision_id, _) {
+    decision_id == id and db.is_dissenter(id, recipient_id)
+  }
+
+  claim every recipient_id: Text {
+    if db.is_dissenter(id, recipient_id) { queue(_, recipient_id, id, _) called }
+  }
+
+  recipients = db.dissenters(user, id)
+  for recipient_id in recipients {
+    invariant every done in recipients { _rest.has(done) or queue(_, done, id, _) called }
+
+    queue(edit tx, recipient_id, id, news)
+  }
+}
+
+fn queue(edit tx: Tx, recipient_id: Text, decision_id: Int, news: Text) {
+  Alerts {}.add(edit tx, recipient_id, Alert { recipient_id, decision_id, news })
+}
+
+// By decision, so that one with two crossed limits is announced once.
+fn fresh_news(earlier: [LimitInUse], latest: [LimitInUse]) -> Map<Int, Text> {
+  claim every id: Int {
+    result.has(id)
+      == (not was_reopenable(earlier, id) and any it in latest {
+        it.decision_id == id and it.stage is :reopenable and it.crossing is not none
+      })
+  }
+
+  var fresh = Map<Int, Text>()
+  for limit in latest {
+    news = news_of(limit) else continue
+    if not fresh.has(limit.decision_id) and not was_reopenable(earlier, limit.decision_id) {
+      fresh[limit.decision_id] = news
+    }
+  }
+
+  fresh
+}
+
+fn was_reopenable(earlier: [LimitInUse], id: Int) -> Bool {
+  earlier.any(it => it.decision_id == id and it.stage is :reopenable)
 }
 
 // It's none unless this limit lets its decision be reopened.

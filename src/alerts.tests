@@ -1,8 +1,10 @@
 import server/scenarios { Checkpoint, checkpoint, day, wait }
+import ../share/conditions { Condition }
 import ./account { signed_in }
 import ./main { play }
 import ./people { id_of }
-import ./team { Team, above, adopt, against, disputed, in_favor, new_team, record, vote }
+import ./team { Team, above, adopt, against, disputed, in_favor, new_team, record, shutdowns, vote }
+import ./measures
 import ./records
 
 with scenarios
@@ -38,6 +40,24 @@ test "each dissenter is mailed once, when a decision can first be reopened" {
     mail = copy since.outgoing_calls("MAIL bo@example.com")[0].body
     expect mail.contains("Shutdowns on row C came to 7.5 a week on 2027-03-02.")
     expect mail.contains("https://app.example/decisions/1")
+  })
+}
+
+test "a crossing below zero is mailed, and so is a new crossing once the first is withdrawn" {
+  play(() => {
+    team = new_team()
+    id = disputed(team)
+    vote(team.bo, id, against(Condition { ..above(-1), direction: :below }))
+    adopt(team.lea, id, ["Bo"])
+    wait(day)
+    since = checkpoint()
+    typo = record(team.ann, -20, day: 2)
+    expect mail_counts(since) == [0, 1, 0]
+    team.ann.send(Server.measures.withdraw(shutdowns, typo, "A typo"))
+    _ = record(team.ann, -2, day: 2)
+    expect mail_counts(since) == [0, 2, 0]
+    mail = copy since.outgoing_calls("MAIL bo@example.com")[1].body
+    expect mail.contains("came to -2 a week") and mail.contains("The limit is -1 a week.")
   })
 }
 

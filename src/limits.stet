@@ -122,26 +122,68 @@ pub data LimitInUse {
 
 // Every limit on a measure, other than those of overturned decisions.
 pub fn limits_in_use(user: User, db: State, measure_id: Int) -> List<LimitInUse> {
-  var found = List<LimitInUse>()
-  for (id, decision) in db.all_decisions(user) {
-    if not db.limits_on(user, id).any(((_, it)) => it.condition.measure_id == measure_id) {
-      continue
-    }
+  claim if succeeds { have_true_stages(result, db) }
+  claim if succeeds {
+    every id: Int { has_limits_of(result, db, id, measure_id) }
+  }
 
-    watched = watchlist(user, db, id, decision) else continue
-    for watch in watched.watches {
-      if watch.named.condition.measure_id != measure_id { continue }
-      found.push(LimitInUse {
-        decision_id: id,
-        title: decision.proposal.title,
-        stage: stage_of(decision, watched),
-        named: watch.named,
-        crossing: watch.crossing,
-      })
-    }
+  var found = List<LimitInUse>()
+  decisions = db.all_decisions(user)
+  for at, (id, decision) in decisions {
+    invariant every (done, _) in decisions[..at] { has_limits_of(found, db, done, measure_id) }
+
+    found.append(decisions_limits_on(user, db, id, decision, measure_id))
   }
 
   found
+}
+
+fn decisions_limits_on(
+  user: User,
+  db: State,
+  id: Int,
+  decision: Decision,
+  measure_id: Int,
+) -> List<LimitInUse> {
+  proved require db.decision_at(id) == decision
+  claim if succeeds {
+    have_true_stages(result, db) and has_limits_of(result, db, id, measure_id)
+  }
+
+  if not db.limits_on(user, id).any(((_, it)) => it.condition.measure_id == measure_id) {
+    return []
+  }
+
+  watched = watchlist(user, db, id, decision) else return []
+  stage = stage_of(decision, watched)
+  on_measure = watched.watches.filter(watch => watch.named.condition.measure_id == measure_id)
+  on_measure.map(watch => LimitInUse {
+    decision_id: id,
+    title: decision.proposal.title,
+    stage,
+    named: watch.named,
+    crossing: watch.crossing,
+  })
+}
+
+pub spec fn have_true_stages(listed: [LimitInUse], db: State) -> Bool {
+  every it in listed {
+    (it.stage is :reopenable) == db.is_reopenable(it.decision_id)
+  }
+}
+
+// Whether it has each limit that a decision in force has on this measure, and any crossing of it.
+pub spec fn has_limits_of(listed: [LimitInUse], db: State, id: Int, measure_id: Int) -> Bool {
+  every key: BallotKey {
+    if key.0 == id
+        and db.status_of(id) is some(:adopted(day))
+        and db.limit_at(key) is some(limit)
+        and limit.measure_id == measure_id {
+      any it in listed {
+        it.decision_id == id and is_true_crossing(db, limit, day, it.crossing)
+      }
+    }
+  }
 }
 
 // This needs no `Seen`. A limit never changes, and grounds from an old screen are judged afresh.

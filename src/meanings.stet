@@ -43,6 +43,12 @@ pub spec fn State.has_added_limits(self, was: State, id: Int, accepted: Set<Text
   }
 }
 
+pub spec fn State.differs_only_in_measure(self, was: State, measure_id: Int) -> Bool {
+  identical(self, State { ..was, measurements: @measurements }) and every key: (Int, Text) {
+    key.0 == measure_id or @measurements.row(key) == was.measurements.row(key)
+  }
+}
+
 // ## Reopening
 
 pub spec fn State.is_dissenter(self, id: Int, user_id: Text) -> Bool {
@@ -78,6 +84,15 @@ pub spec fn State.has_crossed_limit(self, id: Int, adopted_on: Date) -> Bool {
 
 pub spec fn State.is_reopenable(self, id: Int) -> Bool {
   @status_of(id) is some(:adopted(day)) and @has_crossed_limit(id, day)
+}
+
+pub spec fn State.is_reopenable_by(self, id: Int, measure_id: Int) -> Bool {
+  @status_of(id) is some(:adopted(day)) and any key: BallotKey {
+    key.0 == id
+      and @limit_at(key) is some(limit)
+      and limit.measure_id == measure_id
+      and @is_crossed(limit, day)
+  }
 }
 
 // ## Valid requests

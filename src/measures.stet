@@ -101,6 +101,15 @@ export mutation record(
 ) -> Text {
   claim if succeeds { db.has_figure(measure_id, result, date, value) }
 
+  // No decision becomes one that may be reopened without its dissenters' being told.
+  claim if succeeds {
+    every id: Int {
+      if db.is_reopenable(id) and not (old db).is_reopenable(id) {
+        alerts.tell_dissenters(_, _, _, id, _) called
+      }
+    }
+  }
+
   earlier = limits_in_use(user, db, measure_id)
   id = db.record(edit tx, measure_id, date, value, note)
   alerts.announce_crossings(user, db, edit tx, measure_id, earlier)

@@ -31,6 +31,7 @@ pub fn State.record(
 ) -> Text {
   claim succeeds == old @may_record(tx.now, measure_id, date, value)
   claim if succeeds { @has_figure(measure_id, result, date, value) }
+  claim if succeeds { @differs_only_in_measure(old self, measure_id) }
 
   _ = @find_measure(measure_id)
   if date > calendar.day_of(tx.now) {
