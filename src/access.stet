@@ -19,6 +19,7 @@ pub fn State.decision(self, _reader: User, id: Int) -> Decision { @find_decision
 
 // Gives each with its voter's id.
 pub fn State.ballots_in(self, _reader: User, id: Int, vote: Int) -> List<(Text, Ballot)> {
+  claim every (voter_id, ballot) in result { @choice_at((id, vote, voter_id)) == ballot.choice }
   claim every voter_id: Text {
     if @choice_at((id, vote, voter_id)) is some(choice) {
       any (listed_id, ballot) in result { listed_id == voter_id and ballot.choice == choice }

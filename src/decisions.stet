@@ -30,6 +30,7 @@ pub data DecisionPage {
 }
 
 export query list(user: User, db: State) -> List<ListedDecision> {
+  claim if db.is_sound() { succeeds }
   claim if succeeds {
     every id: Int {
       db.is_reopenable(id) == any it in result { it.id == id and it.stage is :reopenable }
@@ -51,6 +52,7 @@ export query list(user: User, db: State) -> List<ListedDecision> {
 }
 
 export query one(user: User, db: State, id: Int) -> DecisionPage {
+  claim if db.is_sound() { succeeds == (db.decision_at(id) is not none) }
   claim if succeeds { (result.stage is :reopenable) == db.is_reopenable(id) }
   claim if succeeds {
     result.may_reopen == (db.is_reopenable(id) and db.is_dissenter(id, user.id))

@@ -52,6 +52,7 @@ spec fn is_true_crossing(db: State, limit: Condition, adopted_on: Date, crossing
 
 // It's none for a decision that hasn't been adopted, or that has been overturned.
 pub fn watchlist(user: User, db: State, id: Int, decision: Decision) -> Watchlist? {
+  claim if db.is_sound() { succeeds }
   claim if succeeds and decision.status is :adopted(day) { result?.adopted_on == day }
   claim if succeeds and result is some(it) { it.is_true_to(db, id) }
   claim if succeeds and result is some(it) {
@@ -122,6 +123,7 @@ pub data LimitInUse {
 
 // Every limit on a measure, other than those of overturned decisions.
 pub fn limits_in_use(user: User, db: State, measure_id: Int) -> List<LimitInUse> {
+  claim if db.is_sound() { succeeds }
   claim if succeeds { have_true_stages(result, db) }
   claim if succeeds {
     every id: Int { has_limits_of(result, db, id, measure_id) }

@@ -99,6 +99,10 @@ export mutation record(
   value: Value,
   note: Remark,
 ) -> Text {
+  claim if old db.is_sound() {
+    succeeds == old db.may_record(tx.now, measure_id, date, value)
+  }
+
   claim if succeeds { db.has_figure(measure_id, result, date, value) }
 
   // No decision becomes one that may be reopened without its dissenters' being told.

@@ -24,6 +24,7 @@ pub data Overview { open_votes: List<OpenVote> = [], in_force: List<InForce> = [
 const max_points = 26
 
 export query get(user: User, db: State) -> Overview {
+  claim if db.is_sound() { succeeds }
   claim if succeeds {
     every it in result.in_force { it.is_true_to(db, user) }
   }
@@ -60,6 +61,7 @@ fn open_vote(user: User, db: State, id: Int, decision: Decision) -> OpenVote {
 
 fn in_force(user: User, db: State, id: Int, decision: Decision) -> InForce {
   proved require db.decision_at(id) == decision and decision.status is :adopted(_)
+  claim if db.is_sound() { succeeds }
   claim if succeeds { result.id == id and result.is_true_to(db, user) }
 
   var watchlist = limits.watchlist(user, db, id, decision) else panic("it has been adopted")

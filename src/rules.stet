@@ -90,5 +90,19 @@ pub State is saved_state.Stored {
       has_true_verdicts(before, after, tx),
     )
     proved require kept_verdicts
+
+    if not tx.skips_proof {
+      proved require if before.is_sound() { after.is_sound() }
+    }
+  }
+
+  // A start checks these too, so they hold of rows that another release saved.
+  fn invariants(before: State, after: State, edit checks: saved_state.Checks) {
+    checks.guard_rule(
+      "a condition's measure and a reopening's grounds exist",
+      names_known_rows(before, after),
+    )
+    checks.guard_rule("what other rows may name is kept", keeps_named_rows(before, after))
+    proved require if before.is_sound() and checks.have_passed() { after.is_sound() }
   }
 }

@@ -5,6 +5,7 @@ part access
 part meanings
 part rules
 part rules/limit_rules
+part rules/reference_rules
 part rules/vote_rules
 part changes/closing
 part changes/measuring

@@ -273,3 +273,22 @@ test "all that can happen to a measurement is that its recorder withdraws it" {
   afterward.measurements.put(key, withdrawn(first))
   expect not is_allowed(afterward, "ann", db => db.measurements.put(key, first))
 }
+
+test "a condition's measure and a reopening's grounds exist" {
+  measure_id = each(1, 2)
+  ballot = against(Condition { ..above_five, measure_id })
+  expect (measure_id == 1)
+    == is_allowed(during_vote(), "cy", db => db.ballots.put((1, 1, "cy"), ballot))
+
+  // A start checks every row, by going from an empty State to the saved one.
+  var saved = with_news(measured(6))
+  force_reopening(edit saved, "bo")
+  expect names_known_rows(State {}, saved)
+  match each(0, 1, 2) {
+    0 => saved.measurements.remove((1, "news"))
+    1 => saved.limits.remove((1, 1, "bo"))
+    else => accept(edit saved, "cy", Condition { ..above_five, measure_id: 2 })
+  }
+
+  expect not names_known_rows(State {}, saved)
+}

@@ -58,6 +58,8 @@ spec fn is_current(db: State, asked: Question) -> Bool {
 }
 
 pub fn shown_vote(user: User, db: State, id: Int, number: Int) -> ShownVote {
+  claim if db.is_sound() { succeeds }
+
   // The page goes by this count in offering Adopt.
   claim if succeeds {
     result.tally.in_favor == db.ballots_cast(id, number, :in_favor)
@@ -99,6 +101,7 @@ fn shown_reopening(user: User, db: State, id: Int, reopening: Reopening) -> Show
 
 // Gives them in order of name.
 fn shown_ballots(user: User, db: State, id: Int, vote: Int) -> List<ShownBallot> {
+  claim if db.is_sound() { succeeds }
   claim if succeeds {
     every voter_id: Text {
       if db.choice_at((id, vote, voter_id)) is some(choice) {
