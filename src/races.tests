@@ -1,0 +1,153 @@
+// Two people's calls that touch the same rows, sent together. Whichever is saved first, the other
+// has to be judged by what it left.
+import calls { Edit, ExportCall, Seen }
+import tasks
+import server/scenarios { TestClient, checkpoint, day, wait }
+import ../share/values { Value }
+import ./account { signed_in }
+import ./decisions
+import ./limits
+import ./main { play }
+import ./measures
+import ./people { id_of }
+import ./records { Grounds, Proposal }
+import ./team {
+  above, adopt, against, disputed, in_favor, march, new_team, page_of, propose, record, shutdowns,
+  standing,
+}
+import ./votes
+
+with scenarios
+
+const saved = "It was saved."
+
+// Returns `saved`, or else why the call was refused.
+fn answer<T: Owned>(person: TestClient, call: ExportCall<T>) -> Text {
+  _ = person.send(call) catch error { return error.message }
+  saved
+}
+
+// A scene is only run in a few orders, so each call is also held back in turn. That way both
+// endings are sure to be tried.
+fn race(first: fn() -> Text, second: fn() -> Text) -> (Text, Text) {
+  held_back = each(none, some(0), some(1))
+  answers = simulate(only: [], () => tasks.map_index(2, i => {
+    if held_back == i { wait(1s) }
+    if i == 0 { first() } else { second() }
+  }))
+
+  (answers[0], answers[1])
+}
+
+test "a reopening that races a withdrawal never rests on a measurement that was already withdrawn" {
+  play(() => {
+    team = new_team()
+    id = disputed(team)
+    adopt(team.lea, id, ["Bo"])
+    wait(day)
+    measurement_id = record(team.ann, 60, day: 2)
+    grounds = Grounds { vote: 1, dissenter_id: id_of(team.lea, "Bo"), measurement_id }
+    (reopening, withdrawing) = race(
+      () => answer(team.bo, Server.limits.reopen(id, grounds, "")),
+      () => answer(team.ann, Server.measures.withdraw(shutdowns, measurement_id, "A typo")),
+    )
+
+    page = page_of(team.bo, id)
+    expect withdrawing == saved and not page.may_reopen
+    if reopening == saved {
+      expect page.stage is :new_vote and page.votes.size == 2
+      expect page.votes[0].reopening?.is_withdrawn == true
+    } else {
+      expect reopening == "That measurement has been withdrawn."
+      expect page.stage is :in_force and page.votes.size == 1
+    }
+  })
+}
+
+test "an adoption that races a changed ballot locks what the lead read, or nothing" {
+  play(() => {
+    team = new_team()
+    id = disputed(team)
+    (voter, was, now) =
+      each((team.bo, against(above(5)), against(above(0))), (team.ann, in_favor, against()))
+    seen = standing(team.lea, id)
+    accepted = Set.of([id_of(team.lea, "Bo")])
+    (adopting, voting) = race(
+      () => answer(team.lea, Server.votes.adopt(Seen.of(seen), accepted, "")),
+      () => answer(voter, Server.votes.cast(Seen.of(seen.question), Edit.of(was, now))),
+    )
+
+    page = page_of(voter, id)
+    if adopting == saved {
+      expect voting == "This vote has already been closed."
+      expect page.stage is :in_force and page.my_choice == was
+      expect page.watchlist?.watches.map(watch => watch.named.condition) == [above(5)]
+    } else {
+      expect adopting.starts_with("The vote has changed") and voting == saved
+      expect page.stage is :first_vote and page.my_choice == now
+      expect page.votes[0].ballots.all(ballot => not ballot.is_accepted)
+    }
+  })
+}
+
+test "of two leads who close a vote together, only one does" {
+  play(() => {
+    (team, admin) = (new_team(), signed_in("admin"))
+    id = disputed(team)
+    seen = Seen.of(standing(team.lea, id))
+    accepted = Set.of([id_of(team.lea, "Bo")])
+    answers = race(
+      () => answer(team.lea, Server.votes.adopt(seen, accepted, "")),
+      () => answer(admin, Server.votes.drop_decision(seen, "")),
+    )
+
+    (page, closed) = (page_of(team.bo, id), "This vote has already been closed.")
+    if page.stage is :in_force {
+      expect answers == (saved, closed) and page.votes[0].verdict?.lead == "Lea"
+    } else {
+      expect answers == (closed, saved) and page.votes[0].verdict?.lead == "Admin"
+      expect page.stage is :turned_down and page.votes[0].ballots.all(it => not it.is_accepted)
+    }
+  })
+}
+
+test "a first ballot that races a rewording never lands on other words" {
+  play(() => {
+    team = new_team()
+    id = propose(team.ann)
+    asked = page_of(team.bo, id).question
+    reworded = Proposal { title: "Remove the cut-out", background: "" }
+    (voting, rewording) = race(
+      () => answer(team.bo, Server.votes.cast(Seen.of(asked), Edit.of(none, in_favor))),
+      () => answer(team.ann, Server.decisions.reword(id, Edit.of(asked.proposal, reworded))),
+    )
+
+    page = page_of(team.bo, id)
+    if voting == saved {
+      expect rewording.contains("already been voted on")
+      expect page.question == asked and page.my_choice == in_favor
+    } else {
+      expect rewording == saved and voting.contains("changed")
+      expect page.question.proposal == reworded and page.my_choice is none
+    }
+  })
+}
+
+test "two crossings that are typed in together send one mail, and one figure is saved once" {
+  play(() => {
+    team = new_team()
+    adopt(team.lea, disputed(team), ["Bo"])
+    wait(day)
+    (since, other) = (checkpoint(), each(Value(6), Value(7)))
+    (anns, cys) = race(
+      () => answer(team.ann, Server.measures.record(shutdowns, march(2), 6, "")),
+      () => answer(team.cy, Server.measures.record(shutdowns, march(2), other, "")),
+    )
+
+    repeat = "That figure has already been typed in for that day."
+    expect [anns, cys].sorted() == [saved, if other == 6 { repeat } else { saved }]
+    expect team.bo.send(Server.measures.one(shutdowns)).log.size == if other == 6 { 1 } else { 2 }
+    wait(1m)
+    expect since.outgoing_calls("MAIL bo@example.com").size == 1
+  })
+}
