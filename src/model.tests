@@ -1,0 +1,325 @@
+// Plays long random stories on the server and on a plain model of NOTES.md, and compares them after
+// every step. The model calls none of the program's logic, so that one slip can't change both.
+import calls { Seen }
+import random
+import server/scenarios { TestClient, checkpoint, day, kill, start, wait }
+import ../share/conditions { Condition }
+import ../share/tally { Tally }
+import ../share/values { Value }
+import ./decisions
+import ./limits
+import ./main { play }
+import ./measures
+import ./overview
+import ./people { id_of }
+import ./records { Choice, Grounds }
+import ./stage { Stage }
+import ./team { against, in_favor, march, new_team, page_of, propose, standing, vote }
+import ./votes
+
+with scenarios
+
+// ## The model
+
+type Person = lea | ann | bo | cy  // Lea is the lead.
+
+// `day` is a day in March.
+data Figure {
+  id: Text,
+  measure_id: Int,
+  day: Int,
+  value: Value,
+  recorder: Person,
+  counts: Bool = true,
+}
+
+data Accepted { vote: Int, dissenter: Person, condition: Condition }
+
+type Phase = open | adopted(Int) | dropped
+
+data Case { votes: List<Map<Person, Choice>>, phase: Phase = :open, limits: List<Accepted> = [] }
+
+// `mails` has a name for each mail that should have been sent.
+data Model {
+  today: Int = 1,
+  cases: List<Case> = [],
+  figures: List<Figure> = [],
+  mails: List<Person> = [],
+}
+
+fn count_of(ballots: Map<Person, Choice>) -> Tally {
+  yes = ballots.count((_, choice) => choice.stance is :in_favor)
+  Tally { in_favor: yes, against: ballots.size - yes }
+}
+
+fn Case.has_dissenter(self, person: Person) -> Bool {
+  @votes.any(ballots => ballots.get(person)?.stance == :against)
+}
+
+fn Case.has_conditions(self) -> Bool {
+  @votes.any(ballots => ballots.any((_, choice) => choice.condition is not none))
+}
+
+// Whether it could still be voted on, now or later.
+fn Case.is_alive(self) -> Bool {
+  @phase is :open or (@phase is :adopted(_) and not @limits.is_empty())
+}
+
+fn Case.is_crossed(self, limit: Condition, figure: Figure) -> Bool {
+  :adopted(adopted_on) = @phase else return false
+  excess = (figure.value - limit.threshold) * if limit.direction is :above { 1 } else { -1 }
+  figure.counts and figure.measure_id == limit.measure_id and figure.day > adopted_on and excess > 0
+}
+
+fn Model.is_reopenable(self, case: Case) -> Bool {
+  case.limits.any(limit => @figures.any(figure => case.is_crossed(limit.condition, figure)))
+}
+
+fn Model.stage(self, case: Case) -> Stage {
+  match case.phase {
+    :open => if case.votes.size == 1 { :first_vote } else { :new_vote }
+    :adopted(_) => if @is_reopenable(case) { :reopenable } else { :in_force }
+    :dropped => if case.votes.size == 1 { :turned_down } else { :overturned }
+  }
+}
+
+// ## The steps
+// Each asks the server for something, and expects it to work just when the model allows it.
+
+data Story { clients: List<TestClient>, ids: List<Text>, rng: random.Rng, model: Model = Model {} }
+
+fn Story.pick<T: Copy + Owned>(edit self, choices: [T]) -> T {
+  copy choices[@rng.below(choices.size)]
+}
+
+// So few values make ties common.
+fn Story.pick_value(edit self) -> Value { @pick([Value(-1), Value(-0.001), Value(0), Value(1)]) }
+
+fn Story.propose(edit self, person: Person) {
+  expect propose(@clients[Int(person)]) == @model.cases.size + 1
+  @model.cases.push(Case { votes: [Map()] })
+}
+
+fn Story.vote(edit self, person: Person, id: Int) {
+  condition = Condition {
+    measure_id: @pick([1, 2]),
+    direction: @pick([:above, :below]),
+    threshold: @pick([Value(-0.001), Value(0)]),
+  }
+
+  choice = @pick([
+    in_favor,
+    in_favor,
+    in_favor,
+    in_favor,
+    against(),
+    against(condition),
+    against(condition),
+  ])
+  edit case = @model.cases[id - 1]
+  is_allowed = case.phase is :open
+  expect (vote(@clients[Int(person)], id, choice) succeeds) == is_allowed
+  if is_allowed { case.votes[case.votes.size - 1][person] = choice }
+}
+
+fn Story.adopt(edit self, person: Person, id: Int) {
+  ballots = copy @model.cases[id - 1].votes.last() else panic("it has a vote")
+  var chosen = List<Person>()
+  for voter in Person.all {
+    has_condition = ballots.get(voter)?.condition is not none
+    if @rng.below(20) < if has_condition { 17 } else { 1 } { chosen.push(voter) }
+  }
+
+  edit case = @model.cases[id - 1]
+  is_allowed = person is :lea
+    and case.phase is :open
+    and count_of(ballots).in_favor > count_of(ballots).against
+    and chosen.all(voter => ballots.get(voter)?.condition is not none)
+  (client, accepted) = (@clients[Int(person)], Set.of(chosen.map(voter => copy @ids[Int(voter)])))
+  expect (client.send(Server.votes.adopt(Seen.of(standing(client, id)), accepted, "")) succeeds)
+    == is_allowed
+  if not is_allowed { return }
+  case.phase = :adopted(@model.today)
+  for dissenter in chosen {
+    condition = ballots.get(dissenter)?.condition else panic("it was allowed")
+    case.limits.push(Accepted { vote: case.votes.size, dissenter, condition })
+  }
+}
+
+fn Story.drop(edit self, person: Person, id: Int) {
+  client = @clients[Int(person)]
+  is_allowed = person is :lea and @model.cases[id - 1].phase is :open
+  expect (client.send(Server.votes.drop_decision(Seen.of(standing(client, id)), "")) succeeds)
+    == is_allowed
+  if is_allowed { @model.cases[id - 1].phase = :dropped }
+}
+
+fn Story.record(edit self, person: Person) {
+  (measure_id, value) = (@pick([1, 2]), @pick_value())
+  date = max(1, @model.today + @pick([-1, 0, 0, 0, 1]))
+  is_allowed = date <= @model.today
+    and not @model.figures.any(
+      it => it.counts and (it.measure_id, it.day, it.value) == (measure_id, date, value)
+    )
+  id = @clients[Int(person)].send(
+    Server.measures.record(measure_id, march(date), value, "")
+  ) catch _ {
+    expect not is_allowed
+    return
+  }
+
+  expect is_allowed
+  quiet = @model.cases.filter(case => not @model.is_reopenable(case))
+  @model.figures.push(Figure { id, measure_id, day: date, value, recorder: person })
+  for case in quiet {
+    if @model.is_reopenable(case) {
+      @model.mails.append(Person.all.filter(it => case.has_dissenter(it)))
+    }
+  }
+}
+
+// The place of one of the last few, since those are the likeliest to matter.
+fn Story.pick_figure(edit self) -> Int? {
+  size = @model.figures.size
+  if size == 0 { none } else { size - 1 - @rng.below(min(size, 4)) }
+}
+
+fn Story.withdraw(edit self, person: Person) {
+  at = @pick_figure() else return
+  edit figure = @model.figures[at]
+  is_allowed = figure.counts and figure.recorder == person
+  call = Server.measures.withdraw(figure.measure_id, figure.id, "A typo")
+  expect (@clients[Int(person)].send(call) succeeds) == is_allowed
+  if is_allowed { figure.counts = false }
+}
+
+fn Story.reopen(edit self, person: Person, id: Int) {
+  at = @pick_figure() else return
+  (figure, accepted) = (copy @model.figures[at], copy @model.cases[id - 1].limits)
+  if accepted.is_empty() { return }
+  limit = @pick(accepted)
+  edit case = @model.cases[id - 1]
+  is_allowed = case.has_dissenter(person) and case.is_crossed(limit.condition, figure)
+  grounds = Grounds {
+    vote: limit.vote,
+    dissenter_id: @ids[Int(limit.dissenter)],
+    measurement_id: figure.id,
+  }
+
+  expect (@clients[Int(person)].send(Server.limits.reopen(id, grounds, "")) succeeds) == is_allowed
+  if not is_allowed { return }
+  case.votes.push(Map())
+  case.phase = :open
+}
+
+// Mostly the oldest that's alive.
+fn Story.pick_decision(edit self) -> Int {
+  size = @model.cases.size
+  if @rng.below(8) == 0 { return 1 + @rng.below(size) }
+  1 + (@model.cases.find_where(case => case.is_alive()) else size - 1)
+}
+
+type Step = propose | vote | adopt | drop | record | withdraw | reopen | sleep | restart
+
+// Most steps suit the decision's phase, so that a story gets as far as its later votes.
+fn Story.take_step(edit self, person: Person, id: Int) {
+  case = copy @model.cases[id - 1]
+  suited: List<Step> = match case.phase {
+    :open if not case.has_conditions() => [:vote]
+    :open => [:vote, :vote, :adopt]
+    _ if not case.is_alive() => [:propose]
+    _ if @model.is_reopenable(case) => [:reopen, :reopen, :reopen, :reopen, :withdraw]
+    else => [:record, :record, :record, :record, :reopen, :sleep]
+  }
+
+  is_stray = @rng.below(8) == 0
+  match if is_stray { @pick(Step.all) } else { @pick(suited) } {
+    :propose => @propose(person)
+    :vote => @vote(person, id)
+    :adopt => @adopt(if is_stray { person } else { :lea }, id)
+    :drop => @drop(person, id)
+    :record => @record(person)
+    :withdraw => @withdraw(person)
+    :reopen => @reopen(person, id)
+    :sleep => if @model.today < 25 {
+      wait(day)
+      @model.today += 1
+    }
+    :restart => {
+      wait(10s)  // A mail that's cut off by a crash may be sent twice.
+      kill()
+      start([])
+    }
+  }
+}
+
+// ## The comparison
+
+fn Story.compare(self, person: Person, id: Int) {
+  (client, case) = (@clients[Int(person)], @model.cases[id - 1])
+  page = page_of(client, id)
+  expect page.stage == @model.stage(case)
+  expect page.may_reopen == (@model.is_reopenable(case) and case.has_dissenter(person))
+  expect page.votes.reversed().map(it => it.tally) == case.votes.map(count_of)
+  expect page.my_choice == case.votes.last()?.get(person)
+
+  watches = copy page.watchlist?.watches else []
+  expect watches.size == if case.phase is :dropped { 0 } else { case.limits.size }
+  for watch in watches {
+    limit = case.limits.first_where(
+      it => (it.vote, @ids[Int(it.dissenter)]) == (watch.vote, watch.dissenter_id)
+    )
+    expect limit?.condition == watch.named.condition
+    if case.phase is :open { continue }
+    crossings = @model.figures.filter(it => case.is_crossed(watch.named.condition, it))
+    expect watch.crossing?.date == crossings.map(it => march(it.day)).max()
+  }
+
+  expect client.send(Server.decisions.list()).reversed().map(it => it.stage)
+    == @model.cases.map(it => @model.stage(it))
+  in_force = @model.cases.filter(it => it.phase is :adopted(_))
+  expect client.send(Server.overview.get()).in_force.reversed().map(it => it.may_reopen)
+    == in_force.map(it => @model.is_reopenable(it) and it.has_dissenter(person))
+}
+
+// Returns the model as the story left it.
+fn play_story(seed: Int) -> Model {
+  team = new_team()
+  _ = team.ann.send(Server.measures.add("Yaw error", "degrees"))
+  var story = Story {
+    clients: [team.lea, team.ann, team.bo, team.cy],
+    ids: ["Lea", "Ann", "Bo", "Cy"].map(name => id_of(team.lea, name)),
+    rng: random.new(seed),
+  }
+
+  since = checkpoint()
+  story.propose(:ann)
+  for _ in 0..300 {
+    (person, id) = (story.pick(Person.all), story.pick_decision())
+    story.take_step(person, id)
+    story.compare(story.pick(Person.all), id)
+  }
+
+  wait(1m)
+  for person in Person.all {
+    expect since.outgoing_calls("MAIL {person.name}@example.com").size
+      == story.model.mails.count(it => it == person)
+  }
+
+  story.model
+}
+
+// A story takes about a second. Try more seeds after a change to the rules.
+test "the server agrees with a plain model" {
+  set_time_limit(3m)
+  play(() => { _ = play_story(each(4..=30)) })
+}
+
+// If the stories stopped at first votes, the test above would pass and show very little.
+test "these stories get as far as a fourth vote, and send mail" {
+  set_time_limit(3m)
+  play(() => {
+    model = play_story(each(1, 2, 3))
+    expect model.cases.any(case => case.votes.size >= 4) and not model.mails.is_empty()
+  })
+}
