@@ -1,15 +1,16 @@
 import calls { Seen }
 import server/access_test { Customer }
-import server/scenarios { TestClient, anonymous, day, wait }
+import server/scenarios { TestClient, anonymous, as_user, checkpoint, day, wait }
 import server/two_worlds
 import ../share/conditions { Condition }
-import ./account { joined, signed_in }
+import ./account { joined, mailed_code, signed_in }
 import ./main { play }
 import ./people { invited }
 import ./team { adopt, against, in_favor, page_of, propose, standing, vote }
 import ./votes
 import ./measures
 import ./limits
+import ./reset
 
 // The team shares all of its data. This fails if a visitor can see any of it, or if anyone can use
 // what's for a higher role. It finds each export by itself.
@@ -36,6 +37,37 @@ test "only a lead can tell what a teammate's email address is" with scenarios {
     expect adopt(bo, id) fails e and e.kind is :forbidden
     dropping = Server.votes.drop_decision(Seen.of(standing(bo, id)), "")
     expect bo.send(dropping) fails e and e.kind is :forbidden
+  })
+}
+
+// Someone who is only invited is on no screen of an engineer's, so this one joins and takes part.
+test "an engineer can't tell the address of a teammate who votes, measures and reopens"
+    with scenarios {
+  set_time_limit(5m)
+
+  // The search would sign in with Ann's own password, so the scene tries a wrong one instead.
+  two_worlds.run(play, except: ["POST /_calls/account/sign_in"], worlds => {
+    (admin, (bo, _)) = (signed_in("admin"), invited("bo"))
+    since = checkpoint()
+    _ = worlds.secretly_either(
+      owner: admin,
+      outsiders: [bo, anonymous()],
+      () => admin.post_call(Server.people.invite("Ann", "ann@example.com", :engineer)),
+      () => admin.post_call(Server.people.invite("Ann", "amy@example.com", :engineer)),
+    )
+
+    wait(1m)
+    login: Text = if since.outgoing_calls("MAIL ann@example.com").is_empty() {
+      "amy"
+    } else {
+      "ann"
+    }
+
+    anonymous().send(Server.reset.set_password(mailed_code(login, since), "a-password"))
+    signing_in = Server.account.sign_in("{login}@example.com", "a-password")
+    ann = as_user("Ann").with_login(anonymous().post_call(signing_in))
+    go_through_a_decision("Ann", ann, admin, bo)
+    _ = bo.post_call(Server.account.sign_in("ann@example.com", "a-wrong-one"))
   })
 }
 
@@ -66,10 +98,10 @@ fn set_up_users(name: Str) -> Customer {
 }
 
 // This gives each route something to show or change, and a request that works.
-fn go_through_a_decision(name: Str, engineer: TestClient, lead: TestClient, admin: TestClient) {
+fn go_through_a_decision(name: Str, engineer: TestClient, lead: TestClient, other: TestClient) {
   measure_id = engineer.send(Server.measures.add("Shutdowns for {name}", "a week"))
   id = propose(engineer, "A proposal by {name}")
-  for supporter in [lead, admin] { vote(supporter, id, in_favor) }
+  for supporter in [lead, other] { vote(supporter, id, in_favor) }
   vote(engineer, id, against(Condition { measure_id, direction: :above, threshold: 2 }))
   adopt(lead, id, [name])
 

@@ -60,3 +60,33 @@ test "an admin can disable another, even the first, but not themselves" with sce
     expect ann.send(Server.people.set_disabled(ann_id, true)) fails e and e.kind is :forbidden
   })
 }
+
+// Either would take away or change the name that's shown on their ballots.
+test "someone who has joined can't be invited again, or have their invitation withdrawn"
+    with scenarios {
+  play(() => {
+    ((lea, _), (bo, bo_id)) = (invited("Lea", :lead), invited("Bo"))
+    expect lea.send(Server.people.invite("Not Bo", "bo@example.com", :engineer)) fails _
+    expect lea.send(Server.people.withdraw(bo_id)) fails _
+    expect bo.send(Server.account.my_name()) == "Bo"
+  })
+}
+
+test "a lead invites and disables an engineer, but can't take over an admin's invitation"
+    with scenarios {
+  play(() => {
+    lea = invited("Lea", :lead).0
+    signed_in("admin").send(Server.people.invite("Di", "di@example.com", :admin))
+    expect lea.send(Server.people.invite("Di", "di@example.com", :engineer)) fails e
+      and e.kind is :forbidden
+    expect lea.send(Server.people.withdraw(id_of(lea, "Di"))) fails e and e.kind is :forbidden
+
+    lea.send(Server.people.invite("Bo", "bo@example.com", :engineer))
+    lea.send(Server.people.withdraw(id_of(lea, "Bo")))
+    lea.send(Server.people.set_disabled(invited("Bo").1, true))
+    listed = lea.send(Server.people.list()).map(it => (it.name, it.role, it.is_disabled))
+    expect listed.has(("Di", :admin, false))
+      and listed.has(("Bo", :engineer, true))
+      and listed.size == 4
+  })
+}
