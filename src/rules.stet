@@ -1,6 +1,6 @@
 // The rules that every change has to follow, whichever mutation or job makes it. Each is checked on
-// every write, and `stet prove` shows that nothing in the program can break those that have a
-// `proved require`. They're spelled out in rules/.
+// every write, and `stet prove` shows that nothing in the program can break it. They're spelled out
+// in rules/.
 part of state
 
 pub State is saved_state.Stored {
@@ -22,7 +22,9 @@ pub State is saved_state.Stored {
     } = after
 
     only_own_name = names.all_changes(before.names, (id, _, _) => id == tx.user_id)
-    tx.guard_rule("only a lead can set someone else's name", only_own_name or is_lead(tx.role))
+    kept_names =
+      tx.keeps_rule("only a lead can set someone else's name", only_own_name or is_lead(tx.role))
+    proved require kept_names
 
     kept_limits = tx.keeps_rule(
       "nobody can move or remove an accepted limit",

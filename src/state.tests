@@ -180,6 +180,20 @@ test "a verdict says how its vote closed, and never changes" {
   expect not is_allowed(after_adoption(), "lea", db => db.verdicts.remove((1, 1)))
 }
 
+// While a later vote is open, the charts take the day of adoption from the verdict.
+test "a verdict or a reopening can't be given another time" {
+  at = each(now - 24h, now, now + 24h)
+  expect (at == now) == is_allowed(during_vote(), "lea", db => {
+    close(edit db, :adopted(march(10)))
+    _ = db.verdicts.update((1, 1), verdict => { verdict.at = at })
+  })
+
+  expect (at == now) == is_allowed(with_news(measured(6)), "bo", db => {
+    force_reopening(edit db, "bo")
+    _ = db.reopenings.update((1, 2), reopening => { reopening.at = at })
+  })
+}
+
 test "nobody can move or remove an accepted limit" {
   person = each("lea", "bo")
   moved = each(

@@ -41,6 +41,7 @@ fn has_true_reopenings(before: State, after: State, tx: Tx) -> Bool {
   after.reopenings.all_changes(before.reopenings, ((id, vote), old_row, new_row) => {
     old_row is none
       and new_row?.reopener_id == tx.user_id
+      and new_row?.at == tx.now
       and before.is_adopted(id)
       and after.is_open(id, vote)
   })

@@ -42,6 +42,7 @@ fn has_true_verdicts(before: State, after: State, tx: Tx) -> Bool {
     verdict = new_row else return false
     old_row is none
       and verdict.lead_id == tx.user_id
+      and verdict.at == tx.now
       and before.is_open(id, vote)
       and not after.is_open(id, vote)
       and verdict.is_adopted == after.is_adopted(id)
