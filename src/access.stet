@@ -107,6 +107,8 @@ fn State.find_ballots(self, id: Int, vote: Int) -> List<(BallotKey, Ballot)> {
   claim identical(result, in_vote)
 
   rows = @ballots.all().under((id, vote)).to_list()
+
+  // The two lists have the same rows, and both are in the order of their keys.
   prove every row in rows {
     @ballots.entries().has(row) and row.0.0 == id and row.0.1 == vote
   }
@@ -127,7 +129,7 @@ fn State.find_measurements(self, measure_id: Int) -> List<(Text, Measurement)> {
     if @measurement_at(measure_id, id) is some(it) { result.has((id, it)) }
   }
 
-  @measurements.all().under(measure_id).to_list().map(((key, measurement)) => (key.1, measurement))
+  @measurements.all().under(measure_id).map(row => (row.key().1, row.value()))
 }
 
 fn State.find_evidence(self, id: Int, grounds: Grounds) -> (Condition, Measurement) {

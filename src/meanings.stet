@@ -43,6 +43,7 @@ pub spec fn State.has_added_limits(self, was: State, id: Int, accepted: Set<Text
   }
 }
 
+// Nothing has changed but one measure's measurements.
 pub spec fn State.differs_only_in_measure(self, was: State, measure_id: Int) -> Bool {
   identical(self, State { ..was, measurements: @measurements }) and every key: (Int, Text) {
     key.0 == measure_id or @measurements.row(key) == was.measurements.row(key)
@@ -86,6 +87,7 @@ pub spec fn State.is_reopenable(self, id: Int) -> Bool {
   @status_of(id) is some(:adopted(day)) and @has_crossed_limit(id, day)
 }
 
+// Whether a limit on this measure is enough to make it so.
 pub spec fn State.is_reopenable_by(self, id: Int, measure_id: Int) -> Bool {
   @status_of(id) is some(:adopted(day)) and any key: BallotKey {
     key.0 == id
@@ -137,6 +139,7 @@ pub spec fn State.may_withdraw(
     and not reason.is_blank()
 }
 
+// The grounds are the rule's own. Two lemmas in limits.stet tie them to `is_reopenable`.
 pub spec fn State.may_reopen(self, user_id: Text, id: Int, grounds: Grounds) -> Bool {
-  @has_dissented(id, user_id) and @are_good_grounds(id, grounds)
+  @is_dissenter(id, user_id) and @are_good_grounds(id, grounds)
 }
