@@ -30,6 +30,7 @@ pub fn announce_crossings(
   measure_id: Int,
   earlier: [LimitInUse],
 ) {
+  claim never uses queue except [tell_dissenters]
   claim before tell_dissenters(_, _, _, id, _) {
     db.is_reopenable(id) and not was_reopenable(earlier, id)
   }

@@ -62,6 +62,10 @@ export query one(user: User, db: State, id: Int) -> DecisionPage {
     result.watchlist is some(it) and it.adopted_on == day and it.is_true_to(db, id)
   }
 
+  claim if succeeds {
+    every it in result.votes { db.is_tally_of(id, it.number, it.tally) }
+  }
+
   decision = db.decision(user, id)
   watchlist = limits.watchlist(user, db, id, decision)
   stage = stage_of(decision, watchlist)

@@ -9,6 +9,11 @@ pub spec fn State.ballots_cast(self, id: Int, vote: Int, stance: Stance) -> Int 
   })
 }
 
+pub spec fn State.is_tally_of(self, id: Int, vote: Int, counted: Tally) -> Bool {
+  counted.in_favor == @ballots_cast(id, vote, :in_favor)
+    and counted.against == @ballots_cast(id, vote, :against)
+}
+
 pub spec fn State.decision_at(self, id: Int) -> Decision? { @decisions.row(id) }
 
 // The number of a decision's vote that's open, or that was closed last.

@@ -37,6 +37,10 @@ export query get(user: User, db: State) -> Overview {
     }
   }
 
+  claim if succeeds {
+    every it in result.open_votes { db.is_tally_of(it.id, db.latest_vote(it.id), it.tally) }
+  }
+
   var overview = Overview {}
   for (id, decision) in db.all_decisions(user) {
     match decision.status {

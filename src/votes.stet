@@ -62,8 +62,7 @@ pub fn shown_vote(user: User, db: State, id: Int, number: Int) -> ShownVote {
 
   // The page goes by this count in offering Adopt.
   claim if succeeds {
-    result.tally.in_favor == db.ballots_cast(id, number, :in_favor)
-      and result.tally.against == db.ballots_cast(id, number, :against)
+    result.number == number and db.is_tally_of(id, number, result.tally)
   }
 
   ballots = shown_ballots(user, db, id, number)

@@ -45,8 +45,7 @@ pub fn State.drop_decision(edit self, tx: Tx, id: Int, take note: Remark) {
 
 fn State.tally(self, id: Int, vote: Int) -> Tally {
   // The rules call this too, so only this claim would notice a mistake in it.
-  claim result.in_favor == @ballots_cast(id, vote, :in_favor)
-  claim result.against == @ballots_cast(id, vote, :against)
+  claim @is_tally_of(id, vote, result)
 
   tally.count(@find_ballots(id, vote).map(((_, ballot)) => ballot.choice.stance))
 }
