@@ -27,10 +27,11 @@ The brief is silent on these. Each says what the app does today.
 
 ### Voting
 - Each person has one ballot in a vote. Only they can change it, and only while that vote is open.
-- Only a ballot against can have a condition.
+- Only a ballot against can have a condition, and it's on a measure that exists.
 - Only its author can reword a proposal, and only before anyone has voted on it.
 - Only a lead closes a vote, and adopts only with more votes for than against.
 - A limit is accepted only at an adoption, and is exactly what its dissenter wrote.
+- Every condition that the lead accepts becomes a limit.
 - Nobody, including the lead, can move or remove an accepted limit, or change what it measures.
 - A decision is never deleted, and the record of a closed vote never changes.
 
@@ -44,6 +45,7 @@ The brief is silent on these. Each says what the app does today.
   one of its accepted limits. Reaching the limit isn't enough, and a withdrawn measurement doesn't
   count.
 - Only one of its dissenters can reopen it, and then they always can.
+- The screens say "May be reopened" exactly when such a measurement is saved.
 - Two people reopening together start only one new vote.
 
 ## Other rules that people will notice

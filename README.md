@@ -15,31 +15,55 @@ Open http://127.0.0.1:8081 and sign in. Invite the team under People, where you 
     stet test     # runs the tests
 
 ## What's proved
-These hold for every change that the server can make, and are also checked on every write (src/rules.stet). The proofs take the store's word that it saves changes one at a time.
+### What can never be saved
+These hold for every change that the server can make, and are also checked on every write (src/rules.stet).
 
 - An accepted limit is never moved or removed, and its measure is never renamed or given another unit.
 - A limit is added only as its decision is adopted, and is just what was on its dissenter's ballot.
 - A new vote starts only if someone who voted against the decision names a measurement that hasn't been withdrawn, is dated after the latest adoption, and strictly crosses one of its accepted limits.
 - A new vote starts only on a decision that's in force, so a second reopening can't start another while the first is open.
-- Only a lead or an admin closes a vote, adoption takes more votes for than against, and it's dated the day that it's made. Counting the ballots is only tested.
-- Only its voter changes a ballot, and only while that vote is open. A verdict or a reopening is never changed, and a decision is never deleted.
+- Only a lead or an admin closes a vote. Adoption takes more ballots for than against in that very vote, and is dated the day that it's made.
+- Only its voter changes a ballot, and only while that vote is open. A verdict or a reopening has its true author and time and is never changed, and a decision is never deleted.
 - Only its author rewords a proposal, and only before anyone has voted.
 - A measurement is in its recorder's name and isn't dated in the future. It's never edited or deleted, and only they can withdraw it.
+- Only a lead or an admin sets someone else's name.
+- A condition's measure exists, and so do the limit and the measurement that a reopening names. This one is also checked of the saved rows when a new release starts.
 
-Working out which day it is in Denmark, which two of those depend on, is only tested.
+### What's accepted
+A server that refused everything would keep those rules. So these are proved of today's calls, in terms that src/meanings.stet defines from the saved rows.
 
-Two more things are proved of single functions. `State.reopen` never refuses a dissenter who has such grounds. And the search that marks a decision "May be reopened" neither overlooks a crossing nor makes one up, among the measurements that it's given. Gathering those is only tested.
+- A valid ballot from a screen that's up to date is accepted, and saved as it was sent, in the vote and on the words that its voter saw.
+- A lead whose screen is up to date can turn down any open vote, and adopt any that has a majority. Every condition that they accept becomes a limit, no other does, and each is one that their screen had.
+- A valid measurement is accepted and saved as it was sent, and its recorder can withdraw it by giving a reason.
+- A dissenter with good grounds is never refused a reopening.
+- The changes behind proposing, rewording and adding a measure accept a valid request too, and the last refuses a name that's taken. The calls that lead to those three are only tested.
+
+### What people are told
+- The server's answers for the overview, the list of decisions and a decision's page say that a decision may be reopened exactly when the saved measurements make it so. The overview and the page offer Reopen to its dissenters and to nobody else. None of the three is refused, except for a decision that doesn't exist.
+- For a decision in force, the overview and its page have each accepted limit, with a saved measurement that crosses it if there is one. The server accepts that crossing as grounds.
+- Each count of votes for and against in those answers is that of the vote's saved ballots.
+- When a measurement makes a decision one that may be reopened, a mail is queued for each of its dissenters. No such mail is queued for anyone else, or about a decision that can't be reopened.
+
+### Where the proofs stop
+- They take the store's word that it reads rows rightly and saves changes one at a time, and the server library's word for who is calling and what their role is.
+- The last two lists say nothing of a call that panics, or that's turned away before it reaches this code, as for a full disk. They end at the server's answer and at the one-line function that queues a mail.
+- The code and the claims share the function that says which day it is in Denmark. It's only tested, at every midnight from 2026 to 2099.
+- Apart from the last, the rules about saving are about changes, and aren't checked of rows that another release saved.
 
 ## What's only tested
-- That visitors and people who have left see nothing, and that only leads and admins see email addresses. The team's decisions and measurements are in tables that code can only read on behalf of a signed-in user.
-- Everything on the page, including the totals and where each dot and limit is drawn.
-- Two people reopening at once, screens that are out of date, lost replies, crashes and restarts.
-- The mail to dissenters, and that no two people or measures share a name.
+- That visitors and people who have left see nothing, that only leads and admins see email addresses, and who may invite, disable or give a role. The team's decisions and measurements are in tables that code can only read on behalf of a signed-in user.
+- Everything on the page, including the totals and where each dot and limit is drawn. So are which figures a chart gets, which crossing it names, and the charts while a new vote is open.
+- The words and the delivery of the mail, and that a crossing is only announced once.
+- That no two people share a name.
+- Lost replies, crashes, restarts and screens that are out of date.
+- Calls that race: two reopenings, a reopening and a withdrawal, an adoption and a changed ballot, two leads closing, a ballot and a rewording, and two measurements. Each pair is run in only a few task orders.
+
+src/model.tests also plays 30 random stories of 300 steps on the server and on a plain model of the rules, and compares them after each step.
 
 With 150 decisions, 300 limits and 15,000 measurements, the server took about 25 ms to answer for the overview and used 25 MB, in one run by hand.
 
 ## Finding your way
-- src/records.stet and src/state.stet have the saved data. src/rules/ spells out the rules, src/access.stet says who may do what, and src/changes/ has the writes.
+- src/records.stet and src/state.stet have the saved data. src/rules/ spells out the rules, src/meanings.stet defines the claims' terms, src/access.stet says who may do what, and src/changes/ has the writes.
 - The other files in src/ export what the page calls, and their .tests files play scenes with several people.
 - share/conditions.stet decides whether a measurement crosses a limit, for both the server and the charts.
 - site/src/ is the page, which starts in app.stet.
