@@ -1,5 +1,5 @@
 import test_tabs { open_tab }
-import server/scenarios { TestClient, anonymous, checkpoint }
+import server/scenarios { TestClient, anonymous, checkpoint, start }
 import ./account { mailed_code, signed_in }
 import ./main { play }
 import ./people
@@ -58,6 +58,15 @@ test "an admin can disable another, even the first, but not themselves" with sce
     ann.send(Server.people.set_disabled(id_of(ann, "Admin"), true))
     expect first.send(Server.people.list()) fails e and e.kind is :signed_out
     expect ann.send(Server.people.set_disabled(ann_id, true)) fails e and e.kind is :forbidden
+  })
+}
+
+test "each admin that ADMIN_EMAIL adds has a name of their own" with scenarios {
+  play(() => {
+    signed_in("admin").send(Server.people.invite("admin 2", "ann@example.com", :engineer))
+    for login in ["second", "third"] { start(["ADMIN_EMAIL={login}@example.com"]) }
+    expect signed_in("third").send(Server.people.list()).map(it => it.name)
+      == ["Admin", "admin 2", "Admin 3", "Admin 4"]
   })
 }
 
