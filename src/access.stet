@@ -185,6 +185,20 @@ pub fn State.rewording_refusal(self, id: Int, decision: Decision, user_id: Str) 
   none
 }
 
+pub fn State.is_name_taken(self, name: Str, other_than: Str) -> Bool {
+  // The rules call this too, so only this claim would notice a mistake in it.
+  claim result == any id: Text {
+    id != other_than
+      and @names.row(id) is some(other)
+      and unicode.name_key(other) == unicode.name_key(name)
+  }
+
+  wanted = unicode.name_key(name)
+  everyone = @names.all().to_list()
+  prove every (id, other) in everyone { @names.row(id) is some(it) and identical(it, other) }
+  everyone.any(((id, other)) => id != other_than and unicode.name_key(other) == wanted)
+}
+
 // A lead gets no exception, since hiding a measurement would be a way round a limit.
 pub fn withdrawing_refusal(measurement: Measurement, user_id: Str) -> Str? {
   if measurement.recorder_id != user_id {

@@ -1,7 +1,6 @@
 // Signing in, and a user's own account. Nobody can make an account for themselves, since each one
 // has a vote. people.stet has the invitations.
 import calls { Edit }
-import unicode
 import server/backend { Password, Session, User }
 import ./records
 import ./roles { Role }
@@ -13,9 +12,7 @@ pub fn name_of(db: State, user_id: Str) -> Text { db.names.get(user_id) else "" 
 
 // A ballot shows only a name, so no two people may share one.
 pub fn set_name(edit db: State, user_id: Str, name: UserName) {
-  wanted = unicode.name_key(name)
-  everyone = db.names.all().to_list()
-  if everyone.any(((id, other)) => id != user_id and unicode.name_key(other) == wanted) {
+  if db.is_name_taken(name, other_than: user_id) {
     fail calls.invalid("Someone on the team already has that name.", field: "name")
   }
 

@@ -26,6 +26,16 @@ pub State is saved_state.Stored {
       tx.keeps_rule("only a lead can set someone else's name", only_own_name or is_lead(tx.role))
     proved require kept_names
 
+    // A ballot or a verdict shows only a name.
+    kept_names_apart = tx.keeps_rule(
+      "nobody is given a name that someone else has",
+      names.all_changes(before.names, (id, _, row) => {
+        name = row else return true
+        not after.is_name_taken(name, other_than: id)
+      }),
+    )
+    proved require kept_names_apart
+
     kept_limits = tx.keeps_rule(
       "nobody can move or remove an accepted limit",
       limits.all_old_rows(before.limits, _ => false),

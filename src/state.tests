@@ -98,6 +98,17 @@ test "only a lead can set someone else's name" {
   expect not is_allowed(State {}, "bo", db => db.names.put("ann", "Ann"))
 }
 
+test "nobody is given a name that someone else has" {
+  var before = State {}
+  before.names.put("ann", "Ann")
+  expect is_allowed(before, "ann", db => db.names.put("ann", "ANN"))
+  expect not is_allowed(before, "lea", db => db.names.put("bo", "ANN"))
+
+  // Two people who already share a name don't stop anyone from choosing another.
+  before.names.put("bo", "Ann")
+  expect is_allowed(before, "bo", db => db.names.put("bo", "Bo"))
+}
+
 test "a decision is in its author's name, and is never deleted" {
   expect is_allowed(during_vote(), "bo", db => db.decisions.put(2, proposed_by("bo")))
   expect not is_allowed(during_vote(), "bo", db => db.decisions.put(2, proposed_by("ann")))
