@@ -24,6 +24,7 @@ The brief is silent on these. Each says what the app does today.
 - A lead does all that, closes votes, and invites or disables engineers.
 - An admin does all that, and gives out roles.
 - Only leads and admins see people's email addresses.
+- Nobody is given a name that someone else has, since a ballot shows only a name.
 
 ### Voting
 - Each person has one ballot in a vote. Only they can change it, and only while that vote is open.
@@ -65,3 +66,4 @@ The brief is silent on these. Each says what the app does today.
 - A limit's chart has the last six figures from before the latest adoption, and all since. On the
   overview it has only the latest 26, unless it has to go further back to show the crossing.
 - Someone who leaves keeps their ballots, even in a vote that's still open.
+- An admin whom ADMIN_EMAIL adds is called Admin, or if that's taken, Admin 2 and so on.

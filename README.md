@@ -26,7 +26,7 @@ These hold for every change that the server can make, and are also checked on ev
 - Only its voter changes a ballot, and only while that vote is open. A verdict or a reopening has its true author and time and is never changed, and a decision is never deleted.
 - Only its author rewords a proposal, and only before anyone has voted.
 - A measurement is in its recorder's name and isn't dated in the future. It's never edited or deleted, and only they can withdraw it.
-- Only a lead or an admin sets someone else's name.
+- Only a lead or an admin sets someone else's name, and nobody is given a name that someone else has.
 - A condition's measure exists, and so do the limit and the measurement that a reopening names. This one is also checked of the saved rows when a new release starts.
 
 ### What's accepted
@@ -54,7 +54,6 @@ A server that refused everything would keep those rules. So these are proved of 
 - That visitors and people who have left see nothing, that only leads and admins see email addresses, and who may invite, disable or give a role. The team's decisions and measurements are in tables that code can only read on behalf of a signed-in user.
 - Everything on the page, including the totals and where each dot and limit is drawn. So are which figures a chart gets, which crossing it names, and the charts while a new vote is open.
 - The words and the delivery of the mail, and that a crossing is only announced once.
-- That no two people share a name.
 - Lost replies, crashes, restarts and screens that are out of date.
 - Calls that race: two reopenings, a reopening and a withdrawal, an adoption and a changed ballot, two leads closing, a ballot and a rewording, and two measurements. Each pair is run in only a few task orders.
 

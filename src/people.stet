@@ -22,8 +22,19 @@ pub fn add_first_admin() {
     "ADMIN_PASSWORD",
     database,
     Role.admin.rank(),
-    (draft, admin) => { draft.state.names.insert(admin.id, "Admin") },
+    (draft, admin) => name_admin(edit draft.state, admin.id),
   )
+}
+
+// The first is "Admin", and any that are added later are "Admin 2" and so on.
+fn name_admin(edit db: State, id: Str) {
+  var name: UserName = "Admin", number = 1
+  while db.is_name_taken(name, other_than: id) {
+    number += 1
+    name = "Admin {number}"
+  }
+
+  db.names.put(id, name)
 }
 
 pub data Person {
