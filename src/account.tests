@@ -56,6 +56,14 @@ test "someone can change their name, but not to a teammate's" with scenarios, te
   })
 }
 
+test "an invisible character doesn't let someone take a teammate's name" with scenarios {
+  play(() => {
+    (_, cy) = (joined("Bo"), joined("Cy"))
+    expect cy.send(Server.account.rename(Edit.of("Cy", "Bo\u{200b}"))) fails e
+      and e.message == "Someone on the team already has that name."
+  })
+}
+
 test "nobody gets in without the link that was mailed to them" with scenarios {
   play(() => {
     signed_in("admin").send(Server.people.invite("Bo", "bo@example.com", :engineer))

@@ -70,6 +70,13 @@ test "two measures can't share a name, and a measurement needs one that exists" 
   })
 }
 
+test "a second space doesn't make a new measure" {
+  play(() => {
+    expect new_team().bo.send(Server.measures.add("Shutdowns on  row C", "a week")) fails e
+      and e.message == "There's already a measure with that name."
+  })
+}
+
 // ## Through the page
 
 test "an engineer adds a measure, types in figures, and withdraws a typo" with test_tabs {
