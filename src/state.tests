@@ -1,6 +1,8 @@
 // These tests break each rule in rules.stet on purpose. The mutations never do, so nothing else
 // would notice if a rule were weakened or removed.
 
+pub fn empty_state() -> State { State {} }
+
 const proposal = Proposal { title: "Raise the cut-out speed", background: "" }
 
 fn proposed_by(author_id: Str) -> Decision {
