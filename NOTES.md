@@ -67,3 +67,5 @@ The brief is silent on these. Each says what the app does today.
   overview it has only the latest 26, unless it has to go further back to show the crossing.
 - Someone who leaves keeps their ballots, even in a vote that's still open.
 - An admin whom ADMIN_EMAIL adds is called Admin, or if that's taken, Admin 2 and so on.
+- Two people, or two measures, have the same name if it differs only in case, spacing or invisible
+  characters. Letters that look alike, such as a Latin and a Cyrillic o, count as different.

@@ -48,6 +48,7 @@ A server that refused everything would keep those rules. So these are proved of 
 - They take the store's word that it reads rows rightly and saves changes one at a time, and the server library's word for who is calling and what their role is.
 - The last two lists say nothing of a call that panics, or that's turned away before it reaches this code, as for a full disk. They end at the server's answer and at the one-line function that queues a mail.
 - The code and the claims share the function that says which day it is in Denmark. It's only tested, at every midnight from 2026 to 2099.
+- They also share the function that says whether two names are the same, which is tested on drawn spellings.
 - Apart from the last, the rules about saving are about changes, and aren't checked of rows that another release saved.
 
 ## What's only tested

@@ -190,13 +190,13 @@ pub fn State.is_name_taken(self, name: Str, other_than: Str) -> Bool {
   claim result == any id: Text {
     id != other_than
       and @names.row(id) is some(other)
-      and unicode.name_key(other) == unicode.name_key(name)
+      and key_of(other) == key_of(name)
   }
 
-  wanted = unicode.name_key(name)
+  wanted = key_of(name)
   everyone = @names.all().to_list()
   prove every (id, other) in everyone { @names.row(id) is some(it) and identical(it, other) }
-  everyone.any(((id, other)) => id != other_than and unicode.name_key(other) == wanted)
+  everyone.any(((id, other)) => id != other_than and key_of(other) == wanted)
 }
 
 // A lead gets no exception, since hiding a measurement would be a way round a limit.

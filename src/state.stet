@@ -15,7 +15,6 @@ part changes/voting
 
 import calls
 import time { Date }
-import unicode
 import server/backend { User }
 import server/members
 import server/saved_state { Tx }
@@ -24,6 +23,7 @@ import ../share/conditions { Condition }
 import ../share/tally { Stance, Tally }
 import ../share/values { Value }
 import ./calendar
+import ./names { key_of }
 import ./records {
   Ballot, Choice, Decision, Grounds, Limit, Measure, Measurement, Proposal, Remark, Reopening,
   Status, UserName, Verdict, Withdrawal,

@@ -3,15 +3,15 @@ part of state
 
 // Returns its number.
 pub fn State.add_measure(edit self, take measure: Measure) -> Int {
-  spec wanted = unicode.name_key(old measure.name)
+  spec wanted = key_of(old measure.name)
   claim fails == any id: Int {
-    old @measures.row(id) is some(other) and unicode.name_key(other.name) == wanted
+    old @measures.row(id) is some(other) and key_of(other.name) == wanted
   }
 
   claim if succeeds { @measures.row(result) == old measure }
 
-  name = unicode.name_key(measure.name)
-  if @measures.all().values().any(other => unicode.name_key(other.name) == name) {
+  name = key_of(measure.name)
+  if @measures.all().values().any(other => key_of(other.name) == name) {
     fail calls.invalid("There's already a measure with that name.", field: "name")
   }
 
