@@ -1,4 +1,4 @@
-import server/scenarios { Checkpoint, checkpoint, day, wait }
+import server/scenarios { Checkpoint, checkpoint, day, set_peer, wait }
 import ../share/conditions { Condition }
 import ./account { signed_in }
 import ./main { play }
@@ -80,6 +80,21 @@ test "nobody is mailed while a new vote is open" {
     wait(1m)
     since = checkpoint()
     _ = record(team.ann, 7, day: 2)
+    expect mail_counts(since) == [0, 0, 0]
+  })
+}
+
+// ## When the relay fails
+
+test "a typo that's withdrawn while the relay is down is never mailed" {
+  play(() => {
+    team = watching_team()
+    set_peer("smtp", :down)
+    team.ann.send(Server.measures.withdraw(shutdowns, record(team.ann, 60, day: 2), "A typo"))
+    wait(day)
+    since = checkpoint()
+    set_peer("smtp", :ok)
+    wait(1h)
     expect mail_counts(since) == [0, 0, 0]
   })
 }
