@@ -1,11 +1,16 @@
-import server/scenarios { Checkpoint, checkpoint, day, set_peer, wait }
+import calls { Seen }
+import server/scenarios { Checkpoint, TestClient, checkpoint, day, set_peer, wait }
 import ../share/conditions { Condition }
 import ./account { signed_in }
 import ./main { play }
 import ./people { id_of }
-import ./team { Team, above, adopt, against, disputed, in_favor, new_team, record, shutdowns, vote }
+import ./team {
+  Team, above, adopt, against, disputed, in_favor, new_team, page_of, record, shutdowns, standing,
+  vote,
+}
 import ./measures
 import ./records
+import ./votes
 
 with scenarios
 
@@ -96,5 +101,52 @@ test "a typo that's withdrawn while the relay is down is never mailed" {
     set_peer("smtp", :ok)
     wait(1h)
     expect mail_counts(since) == [0, 0, 0]
+  })
+}
+
+type Meanwhile = nothing | withdrawn | outlasted | reopened | adopted_again | overturned | disabled
+
+// Crosses Bo's limit, and then has this happen.
+fn cross_and_then(team: Team, meanwhile: Meanwhile) {
+  measurement_id = record(team.ann, 6, day: 2)
+  if meanwhile is :outlasted { _ = record(team.ann, 7, day: 2) }
+  if meanwhile is :withdrawn | :outlasted {
+    team.ann.send(Server.measures.withdraw(shutdowns, measurement_id, "A typo"))
+  }
+
+  if meanwhile is :reopened | :adopted_again | :overturned {
+    grounds = records.Grounds { vote: 1, dissenter_id: id_of(team.lea, "Bo"), measurement_id }
+    team.cy.send(Server.limits.reopen(1, grounds, ""))
+    vote(team.ann, 1, in_favor)
+  }
+
+  match meanwhile {
+    :adopted_again => adopt(team.lea, 1)
+    :overturned => team.lea.send(Server.votes.drop_decision(Seen.of(standing(team.lea, 1)), ""))
+    :disabled => team.lea.send(Server.people.set_disabled(id_of(team.lea, "Bo"), true))
+    else => {}
+  }
+}
+
+fn is_offered_reopen(person: TestClient) -> Bool {
+  page = page_of(person, 1) catch error {
+    expect error.kind is :signed_out
+    return false
+  }
+
+  page.may_reopen
+}
+
+test "once the relay is back, just those who are offered Reopen are mailed" {
+  play(() => {
+    team = watching_team()
+    set_peer("smtp", :down)
+    cross_and_then(team, Meanwhile.all[each(0..Meanwhile.all.size)])
+    wait(day)
+    since = checkpoint()
+    set_peer("smtp", :ok)
+    wait(1h)
+    offered = [team.ann, team.bo, team.cy].map(is_offered_reopen)
+    expect mail_counts(since) == offered.map(it => if it { 1 } else { 0 })
   })
 }
