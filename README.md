@@ -52,9 +52,9 @@ A server that refused everything would keep those rules. So these are proved of 
 - Apart from the last, the rules about saving are about changes, and aren't checked of rows that another release saved.
 
 ## What's only tested
-- That visitors and people who have left see nothing, that only leads and admins see email addresses, and who may invite, disable or give a role. The team's decisions and measurements are in tables that code can only read on behalf of a signed-in user.
+- That visitors and people who have left see nothing, that only leads and admins see email addresses, and who may invite, disable or give a role. The team's decisions and measurements are in tables that code can only read on behalf of a signed-in user, apart from asking whether a decision may be reopened.
 - Everything on the page, including the totals and where each dot and limit is drawn. So are which figures a chart gets, which crossing it names, and the charts while a new vote is open.
-- The words and the delivery of the mail, and that a crossing is only announced once.
+- The words and the delivery of the mail, that one which is no longer true is dropped, and that a crossing is only announced once.
 - Lost replies, crashes, restarts and screens that are out of date.
 - Calls that race: two reopenings, a reopening and a withdrawal, an adoption and a changed ballot, two leads closing, a ballot and a rewording, and two measurements. Each pair is run in only a few task orders.
 

@@ -98,6 +98,17 @@ pub fn State.measurements_of(self, _reader: User, measure_id: Int) -> List<(Text
   @find_measurements(measure_id).sorted_by(((_, measurement)) => measurement.date)
 }
 
+// This takes no `User`, since it's for the job that sends mail. All that it gives away is yes or no.
+pub fn State.has_grounds_to_reopen(self, id: Int) -> Bool {
+  claim result == @is_reopenable(id)
+
+  @limits.all().under(id).to_list().any((((_, vote, dissenter_id), limit)) => {
+    @find_measurements(limit.condition.measure_id).any(((measurement_id, _)) => {
+      @are_good_grounds(id, Grounds { vote, dissenter_id, measurement_id })
+    })
+  })
+}
+
 fn State.find_decision(self, id: Int) -> Decision {
   @decisions.get(id) else fail calls.not_found("There's no such decision.")
 }

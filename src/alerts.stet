@@ -123,6 +123,9 @@ pub fn send_all() {
 // If this fails, it's called again later.
 fn send(mailer: Mailer, site_url: Href, job: jobs.Job<Alert>) {
   alert = job.value
+
+  // It may have waited for days. If the decision can be reopened again later, that queues another.
+  if not database.state().has_grounds_to_reopen(alert.decision_id) { return }
   member = database.members().get(alert.recipient_id) else return
   if member.disabled { return }
   address = smtp.Address.parse_international(member.name) else return
