@@ -104,6 +104,19 @@ test "a typo that's withdrawn while the relay is down is never mailed" {
   })
 }
 
+test "a crossing is still mailed after the relay has been down over Easter" {
+  play(() => {
+    team = watching_team()
+    set_peer("smtp", :down)
+    _ = record(team.ann, 6, day: 2)
+    wait(5 * day)
+    since = checkpoint()
+    set_peer("smtp", :ok)
+    wait(1h)
+    expect mail_counts(since) == [0, 1, 1]
+  })
+}
+
 type Meanwhile = nothing | withdrawn | outlasted | reopened | adopted_again | overturned | disabled
 
 // Crosses Bo's limit, and then has this happen.
