@@ -1,5 +1,5 @@
 import calls { Seen }
-import server/scenarios { Checkpoint, TestClient, checkpoint, day, set_peer, wait }
+import server/scenarios { Checkpoint, PeerResponse, TestClient, checkpoint, day, set_peer, wait }
 import ../share/conditions { Condition }
 import ./account { signed_in }
 import ./main { play }
@@ -110,6 +110,21 @@ test "a crossing is still mailed after the relay has been down over Easter" {
     set_peer("smtp", :down)
     _ = record(team.ann, 6, day: 2)
     wait(5 * day)
+    since = checkpoint()
+    set_peer("smtp", :ok)
+    wait(1h)
+    expect mail_counts(since) == [0, 1, 1]
+  })
+}
+
+// 451 asks for another try. 552 and 554 don't, but may only mean a full mailbox or a wrong setting.
+test "a crossing is mailed once, however the relay has failed and for however long" {
+  set_time_limit(3m)
+  play(() => {
+    team = watching_team()
+    set_peer("smtp", each(PeerResponse.down, :status(451), :status(552), :status(554)))
+    _ = record(team.ann, 6, day: 2)
+    wait(each(1h, 4 * day, 40 * day))
     since = checkpoint()
     set_peer("smtp", :ok)
     wait(1h)
