@@ -62,8 +62,8 @@ The brief is silent on these. Each says what the app does today.
 - Turning down or overturning a decision is final.
 - If a ballot changes while a lead is closing the vote, they're asked to look again.
 - Dissenters are mailed when a decision becomes one that they may reopen, and not at each further
-  crossing. A mail that has had to wait is dropped if the decision can no longer be reopened.
-  Otherwise it names the figure that first crossed.
+  crossing. A mail that the relay doesn't take is tried again until it does, the decision can no
+  longer be reopened, or its dissenter is disabled. It names the figure that first crossed.
 - A limit's chart has the last six figures from before the latest adoption, and all since. On the
   overview it has only the latest 26, unless it has to go further back to show the crossing.
 - Someone who leaves keeps their ballots, even in a vote that's still open.

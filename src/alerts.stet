@@ -117,7 +117,10 @@ fn news_of(limit: LimitInUse) -> Text? {
 // Runs until the server stops. account_mail.stet logs what's wrong with the settings.
 pub fn send_all() {
   (mailer, site_url) = account_mail.read_settings() catch _ { return }
-  Alerts {}.run_calls(database, :one_peer, job => send(mailer, site_url, job))
+
+  // A crossing is only announced once, so its mail is tried for as long as it's true.
+  options = jobs.Options { give_up: :not_ever }
+  Alerts {}.run_calls(database, :one_peer, job => send(mailer, site_url, job), options: options)
 }
 
 // If this fails, it's called again later.
