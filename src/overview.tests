@@ -77,6 +77,20 @@ test "a figure that's typed in on the overview moves its decision up at once" wi
   })
 }
 
+test "a teammate's crossing doesn't close the dialog that someone is typing in" with test_tabs {
+  play(() => {
+    team = new_team()
+    adopt(team.lea, disputed(team), ["Bo"])
+    wait(day)
+    tab = team.ann.open_tab("/")
+    tab.click("Record Shutdowns on row C")
+    tab.type("Value", "3")
+    _ = record(team.cy, 9, day: 2)
+    wait(3s)
+    expect tab.is_visible("Save measurement") and tab.value("Value") == "3"
+  })
+}
+
 test "the list of decisions gives each one's stage" with test_tabs {
   play(() => {
     expect busy_team().bo.open_tab("/decisions").texts(css("tbody .badge"))
