@@ -1,7 +1,11 @@
+import calls { Seen }
 import test_tabs { css }
 import server/scenarios { day, hour, wait }
 import ./main { play }
-import ./team { dots, march, new_team, record, shutdowns }
+import ./people { id_of }
+import ./records { Grounds }
+import ./team { Team, adopt, disputed, dots, march, new_team, record, shutdowns, standing }
+import ./votes
 
 with scenarios
 
@@ -132,6 +136,44 @@ test "a measurement is saved once, whatever the network does" with test_tabs {
     expect tab.texts(css("tbody tr")) == ["Mar 1, 2027 4 Bo Withdraw"]
     expect not tab.is_visible("Save measurement")
     expect team.lea.open_tab("/measures/{shutdowns}").texts(css("tbody tr")) == ["Mar 1, 2027 4 Bo"]
+  })
+}
+
+// Takes decision 1 through one more step of its life, from its adoption to its being overturned.
+fn move_on(team: Team, step: Int) {
+  match step {
+    0 => _ = record(team.cy, 9, day: 2)
+    1 => {
+      measurement_id = copy team.bo.send(Server.measures.one(shutdowns)).points[0].id
+      grounds = Grounds { vote: 1, dissenter_id: id_of(team.lea, "Bo"), measurement_id }
+      team.bo.send(Server.limits.reopen(1, grounds, ""))
+    }
+    else => team.lea.send(Server.votes.drop_decision(Seen.of(standing(team.lea, 1)), ""))
+  }
+}
+
+test "a half-typed figure can be saved on any screen, whatever the team does meanwhile"
+    with test_tabs {
+  play(() => {
+    team = new_team()
+    adopt(team.lea, disputed(team), ["Bo"])
+    wait(day)
+    (address, steps_before) = (each("/", "/decisions/1", "/measures", "/measures/1"), each(0, 1))
+    for step in 0..steps_before { move_on(team, step) }
+    tab = team.ann.open_tab(address)
+    tab.click(
+      if address == "/measures/1" { "Record a measurement" } else { "Record Shutdowns on row C" }
+    )
+    tab.type("Value", "3")
+    for step in steps_before..3 {
+      move_on(team, step)
+      wait(3s)
+      expect tab.is_visible("Save measurement")
+    }
+
+    tab.click("Save measurement")
+    expect team.bo.send(Server.measures.one(shutdowns)).points.map(it => it.value) == [9, 3]
+    expect tab.count(css("dialog")) == 0
   })
 }
 
