@@ -5,7 +5,7 @@ import locale
 import ../../src/decisions { DecisionPage }
 import ../../src/measures { ListedMeasure }
 import ../../src/roster { Teammate }
-import ../../src/votes { Question, ShownVote }
+import ../../src/votes { NamedCondition, Question, ShownVote }
 import ./ballot_form { YourVote }
 import ./ballots { Ballots }
 import ./closing { ClosingCard }
@@ -13,6 +13,7 @@ import ./form_dialog { DialogButtons, FormDialog }
 import ./history { History }
 import ./layout { Shell }
 import ./limits_section { LimitsSection }
+import ./measure_forms { RecordDialog }
 import ./propose_screen { ProposalFields }
 import ./stage_badge { StageBadge }
 import ./wording
@@ -21,6 +22,7 @@ view DecisionScreen(id: Int) at "/decisions/{id}" in Shell {
   live page = await Server.decisions.one(id)
   live all_measures = await Server.measures.list()
   live team = await Server.roster.teammates()
+  var recording: NamedCondition? = none
 
   <title>{@page.question.proposal.title}</title>
   <Heading page={@page}/>
@@ -34,9 +36,22 @@ view DecisionScreen(id: Int) at "/decisions/{id}" in Shell {
     <OpenVote page={@page} vote={vote} team={@team} choices={@all_measures} key={vote.number}/>
   }
   if @page.watchlist is some(watchlist) {
-    <LimitsSection id={id} watchlist={watchlist} may_reopen={@page.may_reopen}/>
+    <LimitsSection
+      id={id}
+      watchlist={watchlist}
+      may_reopen={@page.may_reopen}
+      on.record={@recording = value}
+    />
   }
   if @page.votes.any(vote => vote.verdict is not none) { <History votes={@page.votes}/> }
+  if @recording is some(named) {
+    <RecordDialog
+      measure_id={named.condition.measure_id}
+      name={named.measure}
+      unit={named.unit}
+      on.close={@recording = none}
+    />
+  }
 }
 
 view Heading(page: DecisionPage) {

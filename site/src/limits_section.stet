@@ -5,11 +5,12 @@ import router
 import ../../src/limits { Watch, Watchlist }
 import ../../src/measures { Point }
 import ../../src/records { Grounds }
+import ../../src/votes { NamedCondition }
 import ./form_dialog { DialogButtons, FormDialog }
 import ./watch_card { WatchCard }
 import ./wording
 
-pub view LimitsSection(id: Int, watchlist: Watchlist, may_reopen: Bool) {
+pub view LimitsSection(id: Int, watchlist: Watchlist, may_reopen: Bool, on.record: NamedCondition) {
   <section>
     <hgroup>
       <h2>"What would change our minds"</h2>
@@ -20,7 +21,11 @@ pub view LimitsSection(id: Int, watchlist: Watchlist, may_reopen: Bool) {
     }
     <div class="watches">
       for watch in watchlist.watches key (watch.vote, watch.dissenter_id) {
-        <WatchCard watch={watch} adopted_on={watchlist.adopted_on}>
+        <WatchCard
+          watch={watch}
+          adopted_on={watchlist.adopted_on}
+          on.record={on.record(watch.named)}
+        >
           if may_reopen and watch.crossing is some(crossing) {
             <ReopenButton id={id} watch={watch} crossing={crossing}/>
           }

@@ -3,9 +3,11 @@ import icons { Icon }
 import ../../src/limits { Watch }
 import ../../src/overview { InForce, OpenVote }
 import ../../src/roster { Teammate }
+import ../../src/votes { NamedCondition }
 import ./ballots { TallyBar }
 import ./layout { Shell }
 import ./limits_section { ReopenButton }
+import ./measure_forms { RecordDialog }
 import ./stage_badge { StageBadge }
 import ./watch_card { WatchCard }
 import ./wording
@@ -17,6 +19,7 @@ view OverviewScreen() at "/" in Shell {
     @overview.in_force.filter(decision => decision.watchlist.watches.any(is_crossed))
   live holding =
     @overview.in_force.sum(decision => decision.watchlist.watches.count(it => not is_crossed(it)))
+  var recording: NamedCondition? = none
 
   <title>"Overview"</title>
   <header>
@@ -40,7 +43,9 @@ view OverviewScreen() at "/" in Shell {
   if not @reopenable.is_empty() {
     <section>
       <h2>"May be reopened"</h2>
-      for decision in @reopenable { <Reopenable decision={decision} team={@team}/> }
+      for decision in @reopenable {
+        <Reopenable decision={decision} team={@team} on.record={@recording = value}/>
+      }
     </section>
   }
   <section>
@@ -59,14 +64,24 @@ view OverviewScreen() at "/" in Shell {
       <p class="empty">"When the lead accepts a dissenter's condition, it's charted here."</p>
     }
     <div class="watches holding">
-      for decision in @overview.in_force { <Holding decision={decision}/> }
+      for decision in @overview.in_force {
+        <Holding decision={decision} on.record={@recording = value}/>
+      }
     </div>
   </section>
+  if @recording is some(named) {
+    <RecordDialog
+      measure_id={named.condition.measure_id}
+      name={named.measure}
+      unit={named.unit}
+      on.close={@recording = none}
+    />
+  }
 }
 
 fn is_crossed(watch: Watch) -> Bool { watch.crossing is not none }
 
-view Reopenable(decision: InForce, team: List<Teammate>) {
+view Reopenable(decision: InForce, team: List<Teammate>, on.record: NamedCondition) {
   <div class="reopenable">
     <hgroup>
       <h3><a href="/decisions/{decision.id}">{decision.title}</a></h3>
@@ -75,7 +90,12 @@ view Reopenable(decision: InForce, team: List<Teammate>) {
     <div class="watches">
       for watch in decision.watchlist.watches key (watch.vote, watch.dissenter_id) {
         crossing = watch.crossing else continue
-        <WatchCard watch={watch} adopted_on={decision.watchlist.adopted_on} is_small={true}>
+        <WatchCard
+          watch={watch}
+          adopted_on={decision.watchlist.adopted_on}
+          is_small={true}
+          on.record={on.record(watch.named)}
+        >
           if decision.may_reopen {
             <ReopenButton id={decision.id} watch={watch} crossing={crossing}/>
           }
@@ -102,10 +122,15 @@ view OpenVoteRow(vote: OpenVote) {
   </li>
 }
 
-view Holding(decision: InForce) {
+view Holding(decision: InForce, on.record: NamedCondition) {
   for watch in decision.watchlist.watches key (watch.vote, watch.dissenter_id) {
     if is_crossed(watch) { continue }
-    <WatchCard watch={watch} adopted_on={decision.watchlist.adopted_on} is_small={true}>
+    <WatchCard
+      watch={watch}
+      adopted_on={decision.watchlist.adopted_on}
+      is_small={true}
+      on.record={on.record(watch.named)}
+    >
       view above() {
         <a class="decision" href="/decisions/{decision.id}">{decision.title}</a>
       }

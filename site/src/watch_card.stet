@@ -4,19 +4,19 @@ import locale
 import time { Date }
 import ../../src/limits { Watch }
 import ./chart { Chart }
-import ./measure_forms { RecordDialog }
 import ./wording
 
-// `above` is drawn at the top, and `children` beside the button that records a measurement.
+// `above` is drawn at the top, and `children` beside the button that records a measurement. The
+// screen draws that button's dialog, since what a teammate does can take this card away.
 pub view WatchCard(
   watch: Watch,
   adopted_on: Date,
   is_small: Bool = false,
+  on.record,
   above: view(),
   children: view(),
 ) {
   live named = watch.named
-  var is_recording = false
 
   <article class="card watch" class.is-crossed={watch.crossing is not none}>
     above()
@@ -33,20 +33,12 @@ pub view WatchCard(
     />
     <div class="row">
       <Summary watch={watch} adopted_on={adopted_on}/>
-      <button class="small" aria-label="Record {@named.measure}" on.click={@is_recording = true}>
+      <button class="small" aria-label="Record {@named.measure}" on.click={on.record()}>
         "Record"
       </button>
       children()
     </div>
   </article>
-  if @is_recording {
-    <RecordDialog
-      measure_id={@named.condition.measure_id}
-      name={@named.measure}
-      unit={@named.unit}
-      on.close={@is_recording = false}
-    />
-  }
 }
 
 view Summary(watch: Watch, adopted_on: Date) {
