@@ -1,8 +1,14 @@
 // What people type can be one long word, such as a signal's name. These need Chromium's layout.
+import calls { Edit }
 import test_tabs { css }
-import server/scenarios
+import server/scenarios { day, wait }
+import ../share/conditions { Condition }
+import ../share/values { Value }
+import ./account
 import ./main { play }
-import ./team { adopt, disputed, new_team }
+import ./measures
+import ./records { Choice }
+import ./team { adopt, against, disputed, march, new_team, vote }
 
 with scenarios, test_tabs
 
@@ -16,5 +22,36 @@ test "a title with a long word stays in its card" {
     tab = team.bo.open_tab("/")
     tab.resize(360, 800)
     expect not tab.overflows_horizontally(css("html"))
+  })
+}
+
+test "every screen fits a phone, with each text as long and as wide as it can be" {
+  set_time_limit(3m)
+  play(() => {
+    team = new_team()
+    measure_id = team.ann.send(Server.measures.add("W".repeat(80), "W".repeat(24)))
+    _ = team.bo.send(Server.account.rename(Edit.of("Bo", "W".repeat(100))))
+
+    // The first will be crossed, the second will hold, and the third stays open.
+    for threshold in 1..=3 {
+      id = disputed(team, "W".repeat(140))
+      condition = Condition { measure_id, direction: :above, threshold: Value(threshold) }
+      vote(team.bo, id, Choice { ..against(condition), reason: "W".repeat(1_000) })
+      if threshold < 3 { adopt(team.lea, id, ["W".repeat(100)]) }
+    }
+
+    wait(day)
+    _ = team.bo.send(Server.measures.record(measure_id, march(2), 2, "W".repeat(1_000)))
+    tab = team.lea.open_tab("/")
+    tab.resize(360, 800)
+    addresses: List<Text> = [
+      "/", "/decisions", "/decisions/1", "/decisions/3", "/measures", "/measures/2", "/people",
+    ]
+    too_wide = addresses.filter(address => {
+      tab.visit(address)
+      tab.overflows_horizontally(css("html"))
+    })
+
+    expect too_wide == []
   })
 }
