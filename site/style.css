@@ -26,7 +26,9 @@
   .shell > header nav a:is([aria-current], :hover) { background: #1c4561 }
 }
 
-h1, h2, h3 { overflow-wrap: anywhere }
+/* A name or a title may be one long word. */
+h1, h2, h3, p, .watch, .open-vote { overflow-wrap: anywhere }
+
 main > section > h2, main > section > * > h2 { font-size: 1.25rem }
 main > section > h2 { margin-block-end: 1rem }
 
