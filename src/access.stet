@@ -98,7 +98,8 @@ pub fn State.measurements_of(self, _reader: User, measure_id: Int) -> List<(Text
   @find_measurements(measure_id).sorted_by(((_, measurement)) => measurement.date)
 }
 
-// This takes no `User`, since it's for the job that sends mail. All that it gives away is yes or no.
+// This takes no `User`, since it's for the job that sends mail. All that it gives away is yes or
+// no.
 pub fn State.has_grounds_to_reopen(self, id: Int) -> Bool {
   claim result == @is_reopenable(id)
 
@@ -199,9 +200,7 @@ pub fn State.rewording_refusal(self, id: Int, decision: Decision, user_id: Str) 
 pub fn State.is_name_taken(self, name: Str, other_than: Str) -> Bool {
   // The rules call this too, so only this claim would notice a mistake in it.
   claim result == any id: Text {
-    id != other_than
-      and @names.row(id) is some(other)
-      and key_of(other) == key_of(name)
+    id != other_than and @names.row(id) is some(other) and key_of(other) == key_of(name)
   }
 
   wanted = key_of(name)

@@ -57,6 +57,13 @@ spec fn is_current(db: State, asked: Question) -> Bool {
   db.latest_vote(asked.id) == asked.vote and db.proposal_of(asked.id) == asked.proposal
 }
 
+// Whether a lead's screen has the vote and the ballots that they'd be shown now.
+spec fn is_up_to_date(user: User, db: State, seen: Standing) -> Bool {
+  is_current(db, seen.question)
+    and shown_ballots(user, db, seen.question.id, seen.question.vote) returns shown
+    and shown == seen.ballots
+}
+
 pub fn shown_vote(user: User, db: State, id: Int, number: Int) -> ShownVote {
   claim if db.is_sound() { succeeds }
 
@@ -166,7 +173,9 @@ export mutation adopt(
   note: Remark,
 ) {
   spec id = seen.value.question.id
-  claim if check_current returned _ { succeeds == old db.may_adopt(tx.role, id, accepted) }
+  claim succeeds
+    == (is_up_to_date(user, old db, seen.value) and old db.may_adopt(tx.role, id, accepted))
+  claim if succeeds { db.status_of(id) == :adopted(calendar.day_of(tx.now)) }
   claim if succeeds { db.has_added_limits(old db, id, accepted) }
 
   // The lead is never bound by a limit that they haven't read.
@@ -189,7 +198,7 @@ export mutation drop_decision(
   note: Remark,
 ) {
   spec id = seen.value.question.id
-  claim if check_current returned _ { succeeds == old db.may_close(tx.role, id) }
+  claim succeeds == (is_up_to_date(user, old db, seen.value) and old db.may_close(tx.role, id))
   claim if succeeds { db.status_of(id) == :dropped }
 
   check_current(user, db, seen)
@@ -197,12 +206,9 @@ export mutation drop_decision(
 }
 
 fn check_current(user: User, db: State, seen: Seen<Standing>) {
-  // A screen that's up to date is never turned away.
-  spec asked = seen.value.question
-  claim if is_current(db, asked) {
-    if shown_ballots(user, db, asked.id, asked.vote) returns shown and shown == seen.value.ballots {
-      succeeds
-    }
+  claim if is_up_to_date(user, db, seen.value) { succeeds }
+  claim if succeeds and db.status_of(seen.value.question.id) == :voting {
+    is_up_to_date(user, db, seen.value)
   }
 
   id = seen.value.question.id
