@@ -104,6 +104,7 @@ export mutation record(
   }
 
   claim if succeeds { db.has_figure(measure_id, result, date, value) }
+  claim if succeeds { db.measurement_at(measure_id, result)?.note == note }
 
   // No decision becomes one that may be reopened without its dissenters' being told.
   claim if succeeds {
@@ -123,6 +124,9 @@ export mutation record(
 // This needs no `Seen`, since a measurement is never edited.
 export mutation withdraw(edit db: State, edit tx: Tx, measure_id: Int, id: Text, reason: Remark) {
   claim succeeds == old db.may_withdraw(tx.user_id, measure_id, id, reason)
+  claim if succeeds {
+    db.measurement_at(measure_id, id)?.withdrawal?.reason == reason
+  }
 
   db.withdraw(tx, measure_id, id, reason)
 }

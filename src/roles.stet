@@ -11,6 +11,9 @@ pub table Role.rank(self) -> Int {
   :admin    => 5
 }
 
+// The rules go by rank, so they'd all still hold if an engineer had a lead's.
+claim Role.engineer.rank() < Role.lead.rank() < Role.admin.rank()
+
 pub fn with_rank(rank: Int) -> Role {
   Role.all.filter(role => role.rank() <= rank).max_by(role => role.rank()) else :engineer
 }

@@ -31,6 +31,7 @@ pub fn State.record(
 ) -> Text {
   claim succeeds == old @may_record(tx.now, measure_id, date, value)
   claim if succeeds { @has_figure(measure_id, result, date, value) }
+  claim if succeeds { @measurement_at(measure_id, result)?.note == old note }
   claim if succeeds { @differs_only_in_measure(old self, measure_id) }
 
   _ = @find_measure(measure_id)
@@ -56,7 +57,9 @@ pub fn State.record(
 
 pub fn State.withdraw(edit self, tx: Tx, measure_id: Int, id: Str, take reason: Remark) {
   claim succeeds == old @may_withdraw(tx.user_id, measure_id, id, reason)
-  claim if succeeds { @measurement_at(measure_id, id)?.withdrawal is not none }
+  claim if succeeds {
+    @measurement_at(measure_id, id)?.withdrawal?.reason == old reason
+  }
 
   var measurement =
     @measurements.get((measure_id, id)) else fail calls.not_found("There's no such measurement.")
