@@ -3,18 +3,41 @@
 ## Open questions
 The brief is silent on these. Each says what the app does today.
 
+### Settle these before a release
+Each lets a lead blunt a limit or a vote, though the limit itself stays as it was.
+
+- **Can the lead close a reopened vote before anyone else has voted?** Yes. There's no quorum and no
+  shortest time, so their own ballot adopts it again, 1 to 0. Every crossing so far then stops
+  counting, and the dissenters need a new one. The alternative is a quorum, or a few days in which
+  a vote can't be closed.
+- **Can the lead overturn a decision that the team has voted to keep?** Yes, and they can turn down
+  any proposal. It's final, and its limits are no longer watched. The alternative is to make it
+  take a majority, as adopting does.
+- **What if all of a decision's dissenters have left?** Then nobody can reopen it, though the
+  overview still shows the crossing, and anyone can make a new proposal. A lead can bring that
+  about by disabling their accounts. The alternative is to let anyone reopen it then.
+- **Should a lead decide who has a vote?** They do. A lead can invite more addresses of their own,
+  and vote from each, even in a vote that's already open. The alternative is to leave inviting and
+  disabling to admins.
+- **Can two people type in the same figure for one day?** No, the second is refused. So a lead who
+  types in a crossing first can withdraw it later, and it doesn't count until someone types it in
+  again. The log shows the withdrawal. The alternative is to refuse only someone's own repeat.
+
+### Others
 - **Do limits outlast a second vote?** Yes. When a reopened decision is adopted again, every limit
   accepted before still stands, even the one that was crossed. Otherwise a second vote would be a way
   to remove a limit. Only measurements dated after the new adoption count.
 - **Who may reopen?** Anyone who voted against the decision in any of its votes, whoever's limit
   was crossed. So a limit still has force after the person who named it has left.
-- **What if all of a decision's dissenters have left?** Then nobody can reopen it, though the
-  overview still shows the crossing, and anyone can make a new proposal. A lead could bring that
-  about by disabling their accounts, which the app doesn't try to prevent.
 - **Does a measurement from the day of adoption count?** No. Measurements have a date and no time,
   so it could have been taken before the vote closed. Days are Danish days.
 - **Can the lead adopt against the vote?** No: it takes more votes for than against, so a tie isn't
-  enough. There's no quorum. The lead can always turn a proposal down.
+  enough.
+- **Who corrects the typo of someone who has left?** Nobody can, so a false crossing stands until
+  the decision is adopted again. The alternative is to let an admin withdraw it.
+- **Should figures be written in the Danish way?** They're in English, like the rest of the page, so
+  a limit of 1500 is shown as 1,500, which a Dane may read as one and a half. A field refuses such
+  an entry as unclear. The alternative is to use Danish numbers and dates throughout.
 
 ## Rules that must always hold
 ### Who may see and do what
@@ -39,7 +62,7 @@ The brief is silent on these. Each says what the app does today.
 ### Measuring
 - A measurement can't be dated in the future.
 - A measurement is never edited or deleted. Only the person who typed it in can withdraw it, so the
-  lead can't hide one that's unwelcome.
+  lead can't hide someone else's.
 
 ### Reopening
 - A decision is reopened only when a measurement dated after its latest adoption strictly crosses

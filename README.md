@@ -2,7 +2,7 @@
 
 A web app for an engineering team that has to decide before the evidence is complete. Engineers vote on a proposal, and dissenters name the measurement that would change their minds, such as more than five shutdowns in a week. The lead adopts the decision and accepts conditions, which become limits that nobody can move. Engineers type in measurements, and the app charts them against each limit. When one is crossed, the dissenters get an email and may call a new vote.
 
-NOTES.md has the rules, and the questions that the brief left open.
+NOTES.md has the rules, and the questions that the brief left open. Settle its first five before a release.
 
 ## Trying it
 It's written in Stet, and its tests and `stet run` need Node 22.15 or later.
@@ -33,7 +33,7 @@ These hold for every change that the server can make, and are also checked on ev
 A server that refused everything would keep those rules. So these are proved of today's calls, in terms that src/meanings.stet defines from the saved rows.
 
 - A valid ballot from a screen that's up to date is accepted, and saved as it was sent, in the vote and on the words that its voter saw.
-- A lead whose screen is up to date can turn down any open vote, and adopt any that has a majority. Every condition that they accept becomes a limit, no other does, and each is one that their screen had.
+- A lead whose screen is up to date can turn down any open vote, and adopt any that has a majority. No vote is closed from a screen that's out of date. Every condition that they accept becomes a limit, no other does, and each is one that their screen had.
 - A valid measurement is accepted and saved as it was sent, and its recorder can withdraw it by giving a reason.
 - A dissenter with good grounds is never refused a reopening.
 - The changes behind proposing, rewording and adding a measure accept a valid request too, and the last refuses a name that's taken. The calls that lead to those three are only tested.
@@ -47,6 +47,7 @@ A server that refused everything would keep those rules. So these are proved of 
 ### Where the proofs stop
 - They take the store's word that it reads rows rightly and saves changes one at a time, and the server library's word for who is calling and what their role is.
 - The last two lists say nothing of a call that panics, or that's turned away before it reaches this code, as for a full disk. They end at the server's answer and at the one-line function that queues a mail.
+- A lead's screen counts as up to date if it has the ballots that the server would list now. The conditions and the counts in that list are proved, and its names and reasons are only tested.
 - The code and the claims share the function that says which day it is in Denmark. It's only tested, at every midnight from 2026 to 2099.
 - They also share the function that says whether two names are the same, which is tested on drawn spellings.
 - Apart from the last, the rules about saving are about changes, and aren't checked of rows that another release saved.
@@ -55,12 +56,12 @@ A server that refused everything would keep those rules. So these are proved of 
 - That visitors and people who have left see nothing, that only leads and admins see email addresses, and who may invite, disable or give a role. The team's decisions and measurements are in tables that code can only read on behalf of a signed-in user, apart from asking whether a decision may be reopened.
 - Everything on the page, including the totals and where each dot and limit is drawn. So are which figures a chart gets, which crossing it names, and the charts while a new vote is open.
 - The words and the delivery of the mail, that one which is no longer true is dropped, and that a crossing is only announced once.
-- Lost replies, crashes, restarts and screens that are out of date.
+- Lost replies, crashes, restarts and a ballot that would undo a newer one.
 - Calls that race: two reopenings, a reopening and a withdrawal, an adoption and a changed ballot, two leads closing, a ballot and a rewording, and two measurements. Each pair is run in only a few task orders.
 
 src/model.tests also plays 30 random stories of 300 steps on the server and on a plain model of the rules, and compares them after each step.
 
-With 150 decisions, 300 limits and 15,000 measurements, the server took about 25 ms to answer for the overview and used 25 MB, in one run by hand.
+With 150 decisions, 300 limits and 15,000 measurements, the server took about 25 ms to answer for the overview and used 25 MB, in one run by hand. That time grows with a measure's figures times the limits on it, and nothing caps either. With all 300 limits on one measure, typing in a figure took 0.13 s when it had 1,800, and 4 s when it had 10,000 with the longest notes. Other writes wait meanwhile, and a request is stopped after 10 s.
 
 ## Finding your way
 - src/records.stet and src/state.stet have the saved data. src/rules/ spells out the rules, src/meanings.stet defines the claims' terms, src/access.stet says who may do what, and src/changes/ has the writes.
