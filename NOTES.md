@@ -1,43 +1,7 @@
 # Notes
 
 ## Open questions
-The brief is silent on these. Each says what the app does today.
-
-### Settle these before a release
-Each lets a lead blunt a limit or a vote, though the limit itself stays as it was.
-
-- **Can the lead close a reopened vote before anyone else has voted?** Yes. There's no quorum and no
-  shortest time, so their own ballot adopts it again, 1 to 0. Every crossing so far then stops
-  counting, and the dissenters need a new one. The alternative is a quorum, or a few days in which
-  a vote can't be closed.
-- **Can the lead overturn a decision that the team has voted to keep?** Yes, and they can turn down
-  any proposal. It's final, and its limits are no longer watched. The alternative is to make it
-  take a majority, as adopting does.
-- **What if all of a decision's dissenters have left?** Then nobody can reopen it, though the
-  overview still shows the crossing, and anyone can make a new proposal. A lead can bring that
-  about by disabling their accounts. The alternative is to let anyone reopen it then.
-- **Should a lead decide who has a vote?** They do. A lead can invite more addresses of their own,
-  and vote from each, even in a vote that's already open. The alternative is to leave inviting and
-  disabling to admins.
-- **Can two people type in the same figure for one day?** No, the second is refused. So a lead who
-  types in a crossing first can withdraw it later, and it doesn't count until someone types it in
-  again. The log shows the withdrawal. The alternative is to refuse only someone's own repeat.
-
-### Others
-- **Do limits outlast a second vote?** Yes. When a reopened decision is adopted again, every limit
-  accepted before still stands, even the one that was crossed. Otherwise a second vote would be a way
-  to remove a limit. Only measurements dated after the new adoption count.
-- **Who may reopen?** Anyone who voted against the decision in any of its votes, whoever's limit
-  was crossed. So a limit still has force after the person who named it has left.
-- **Does a measurement from the day of adoption count?** No. Measurements have a date and no time,
-  so it could have been taken before the vote closed. Days are Danish days.
-- **Can the lead adopt against the vote?** No: it takes more votes for than against, so a tie isn't
-  enough.
-- **Who corrects the typo of someone who has left?** Nobody can, so a false crossing stands until
-  the decision is adopted again. The alternative is to let an admin withdraw it.
-- **Should figures be written in the Danish way?** They're in English, like the rest of the page, so
-  a limit of 1500 is shown as 1,500, which a Dane may read as one and a half. A field refuses such
-  an entry as unclear. The alternative is to use Danish numbers and dates throughout.
+None.
 
 ## Rules that must always hold
 ### Who may see and do what
@@ -54,39 +18,61 @@ Each lets a lead blunt a limit or a vote, though the limit itself stays as it wa
 - Only a ballot against can have a condition, and it's on a measure that exists.
 - Only its author can reword a proposal, and only before anyone has voted on it.
 - Only a lead closes a vote, and adopts only with more votes for than against.
+- Nobody, not even an admin, closes a reopened vote before its wait is over. That's when everyone
+  with a ballot in any earlier vote on the decision has one in this vote, even someone who has left,
+  or when the third Danish day after the day of the reopening begins. A first vote has no wait.
+- No decision is overturned while more are for it than against. A tie allows it, even at 0 to 0, and
+  a new proposal can be turned down whatever its count.
 - A limit is accepted only at an adoption, and is exactly what its dissenter wrote.
 - Every condition that the lead accepts becomes a limit.
 - Nobody, including the lead, can move or remove an accepted limit, or change what it measures.
+  Limits outlast a second vote, even the one that was crossed.
 - A decision is never deleted, and the record of a closed vote never changes.
 
 ### Measuring
 - A measurement can't be dated in the future.
 - A measurement is never edited or deleted. Only the person who typed it in can withdraw it, so the
-  lead can't hide someone else's.
+  lead can't hide someone else's, and nobody can withdraw a leaver's.
 
 ### Reopening
 - A decision is reopened only when a measurement dated after its latest adoption strictly crosses
-  one of its accepted limits. Reaching the limit isn't enough, and a withdrawn measurement doesn't
-  count.
-- Only one of its dissenters can reopen it, and then they always can.
+  one of its accepted limits. Reaching the limit isn't enough. A withdrawn measurement doesn't
+  count, and nor does one from the day of adoption. Days are Danish days.
+- Its dissenters are those who voted against it in any of its votes, and any of them can then reopen
+  it, whoever's limit was crossed. Reopening doesn't make someone a dissenter.
+- While all of its dissenters are disabled, anyone on the team can reopen it on the same grounds.
+  While one remains, only a dissenter can.
 - The screens say "May be reopened" exactly when such a measurement is saved.
 - Two people reopening together start only one new vote.
 
+### Figures
+- Any figure that the app shows can be typed into a field as it's written, and gives the same number.
+
 ## Other rules that people will notice
+- Leads decide who has a vote, by inviting and disabling engineers, even while a vote is open. Every
+  ballot is shown with its name.
 - A dissenter attaches at most one condition in each vote, and needn't attach any.
 - A measure is shared, so one figure counts for every decision that has a limit on it.
 - A figure for a period, such as a week, is dated by its last day, even if it began before adoption.
 - Figures have up to three decimals, lie between minus and plus a billion, and are dated 1970 or
-  later. A day can have several, but not the same one twice.
+  later. A day can have several, but not the same one twice, whoever types it in.
+- Nothing caps the number of figures or limits.
+- A figure or a limit is written in one way, in any browser and in mail: with no thousands separator,
+  a point before any decimals, and no trailing zeros. But one with three decimals whose whole part
+  isn't 0 gets a fourth, as in 1.1250.
 - Better figures after a crossing don't take away the right to reopen.
 - A withdrawal needs a reason, and stays in the log. It doesn't stop a vote that has already begun.
 - A new vote starts with no ballots, and asks whether to keep the decision. The decision stands
   meanwhile, but the overview lists it as an open vote.
+- While a vote waits, the closing buttons are off, and its page tells everyone whose ballots it
+  waits for, and from which date it can be closed without them.
+- If a dissenter is enabled again, a vote that someone else began meanwhile goes on.
 - Turning down or overturning a decision is final.
 - If a ballot changes while a lead is closing the vote, they're asked to look again.
 - Dissenters are mailed when a decision becomes one that they may reopen, and not at each further
   crossing. A mail that the relay doesn't take is tried again until it does, the decision can no
-  longer be reopened, or its dissenter is disabled. It names the figure that first crossed.
+  longer be reopened, or its dissenter is disabled. It names the figure that first crossed. Nobody
+  else is mailed, even if the dissenters have all left.
 - A limit's chart has the last six figures from before the latest adoption, and all since. On the
   overview it has only the latest 26, unless it has to go further back to show the crossing.
 - Someone who leaves keeps their ballots, even in a vote that's still open.

@@ -2,7 +2,7 @@
 
 A web app for an engineering team that has to decide before the evidence is complete. Engineers vote on a proposal, and dissenters name the measurement that would change their minds, such as more than five shutdowns in a week. The lead adopts the decision and accepts conditions, which become limits that nobody can move. Engineers type in measurements, and the app charts them against each limit. When one is crossed, the dissenters get an email and may call a new vote.
 
-NOTES.md has the rules, and the questions that the brief left open. Settle its first five before a release.
+NOTES.md has the rules.
 
 ## Trying it
 It's written in Stet, and its tests and `stet run` need Node 22.15 or later.
