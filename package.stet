@@ -13,7 +13,7 @@ limits src/main.stet
 // The sites that the page may load from or send to. It checks each address against this as it runs (stet doc NEEDS, Pages).
 limits site
   may connect to self
-  // It writes 1500 as 1,500, which a Dane reads as one and a half.
+  // It writes 1500 as 1,500, which a Dane reads as one and a half. Use values.written.
   nobody may use locale.number
 
 ui site/

@@ -5,6 +5,7 @@ import smtp
 import server/backend { Tx, User }
 import server/jobs
 import server/mail
+import ../share/values { written }
 import ./account_mail
 import ./limits { LimitInUse, limits_in_use }
 import ./mail_settings { Mailer }
@@ -105,12 +106,11 @@ fn news_of(limit: LimitInUse) -> Text? {
   if limit.stage is not :reopenable { return none }
   crossing = try limit.crossing
   named = limit.named
-  (value, threshold) = (crossing.value.text(), named.condition.threshold.text())
   """
     You voted against “{limit.title}”, and one of its limits has now been crossed.
 
-    {named.measure} came to {value.without_trailing_zeros()} {named.unit} on {crossing.date}.
-    The limit is {threshold.without_trailing_zeros()} {named.unit}.
+    {named.measure} came to {written(crossing.value)} {named.unit} on {crossing.date}.
+    The limit is {written(named.condition.threshold)} {named.unit}.
     """
 }
 

@@ -1,7 +1,7 @@
 // A figure has to read the same to a Dane as to anyone else, wherever it's shown.
 import random
 import test_tabs { BrowserTab, css, open_blank_tab }
-import server/scenarios { checkpoint, day, wait }
+import server/scenarios { checkpoint, day, move_clock, wait }
 import ../share/values { Thousandths }
 import ./account { sign_in_by_form }
 import ./main { play }
@@ -87,9 +87,7 @@ fn expect_shown_as_typed(language: Str, limit: Text, measured: Text) {
   expect figures_in(lea.texts(css("dialog"))[0]) == Set.of([limit])
   lea.click("Adopt and lock the limits")
   lea.close()
-  tab.hide()
-  wait(day)
-  tab.show()
+  move_clock(day)  // Waiting a day is slow while a tab is open.
 
   (since, both) = (checkpoint(), Set.of([limit, measured]))
   type_in(tab, shutdowns, measured)
@@ -187,5 +185,16 @@ test "a limit that its dissenter changes in another tab doesn't come back as 8.0
     expect tab.value("Limit") == kept
     tab.click("Cast my vote")
     expect page_of(team.bo, id).my_choice?.condition?.threshold == number_in(kept)
+  })
+}
+
+test "a limit isn't respelled while it's being typed" {
+  play(() => {
+    tab = bos_tab("da", "/decisions/{disputed(new_team())}")
+    tab.click("Change my vote")
+    for typed in ["1.0", "1,05", "1234.567"] {
+      tab.type("Limit", typed)
+      expect tab.value("Limit") == typed
+    }
   })
 }

@@ -2,7 +2,7 @@
 import fields
 import time { Date }
 import server/backend { Now, Tx, User }
-import ../share/values { Value }
+import ../share/values { Value, written }
 import ./account { name_of }
 import ./alerts
 import ./calendar
@@ -12,7 +12,8 @@ import ./state { State }
 
 pub data Point { key id: Text, date: Date, value: Value }
 
-pub data ListedMeasure { key id: Int, name: Text, unit: Text, latest: Point? }
+// `figure` is the latest value as it's written, so that a search finds what the list shows.
+pub data ListedMeasure { key id: Int, name: Text, unit: Text, latest: Point?, figure: Text? }
 
 // `withdrawn_because` is none for a measurement that still counts.
 pub data LogEntry {
@@ -51,11 +52,10 @@ pub fn points_of(user: User, db: State, measure_id: Int) -> List<Point> {
 }
 
 export query list(user: User, db: State) -> List<ListedMeasure> {
-  db.all_measures(user).map(((id, measure)) => ListedMeasure {
-    id,
-    name: measure.name,
-    unit: measure.unit,
-    latest: points_of(user, db, id).last(),
+  db.all_measures(user).map(((id, measure)) => {
+    latest = copy points_of(user, db, id).last()
+    figure = latest.map(point => written(point.value))
+    ListedMeasure { id, name: measure.name, unit: measure.unit, latest, figure }
   })
 }
 

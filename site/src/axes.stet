@@ -24,8 +24,11 @@ fn round_step(at_least: Int) -> Int {
   [power, 2 * power].first_where(step => step >= at_least) else (5 * power)
 }
 
-pub fn ValueAxis.ticks(self) -> List<Thousandths> {
-  List.filled_by((@high - @low) / @step + 1, i => Thousandths.units(@low + i * @step))
+// It leaves out any that's past a billion, since no field would take that figure.
+pub fn ValueAxis.ticks(self) -> List<Value> {
+  List
+    .filled_by((@high - @low) / @step + 1, i => Thousandths.units(@low + i * @step))
+    .filter_map(tick => Value.of(tick))
 }
 
 pub fn ValueAxis.y(self, value: Thousandths) -> F64 {

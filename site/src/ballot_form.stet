@@ -2,6 +2,7 @@
 import calls
 import editing { Draft }
 import ../../share/conditions { Condition }
+import ../../share/values { Value, written }
 import ../../src/measures { ListedMeasure }
 import ../../src/records { Choice }
 import ../../src/votes { Question }
@@ -32,7 +33,7 @@ pub view YourVote(question: Question, saved: Choice?, choices: List<ListedMeasur
 
 view BallotForm(question: Question, saved: Choice?, choices: List<ListedMeasure>, on.close) {
   live asked = calls.deciding_on(question)
-  var draft = Draft.of(saved).preset((edit new) => shorten_limit(edit new, saved))
+  var draft = Draft.of(saved).preset((edit new) => write_limit(edit new, saved))
   var is_adding_measure = false
 
   <form
@@ -98,9 +99,9 @@ view BallotForm(question: Question, saved: Choice?, choices: List<ListedMeasure>
 }
 
 // A field would show a limit of 5 as 5.000, which a Dane reads as five thousand.
-fn shorten_limit(edit draft: Draft<Choice?>, saved: Choice?) {
+fn write_limit(edit draft: Draft<Choice?>, saved: Choice?) {
   condition = saved?.condition else return
-  editing.enter(edit draft.condition.threshold, condition.threshold.text().without_trailing_zeros())
+  editing.enter(edit draft.condition.threshold, written(condition.threshold))
 }
 
 view ConditionFields(
@@ -128,16 +129,41 @@ view ConditionFields(
         <option value="below">"is less than"</option>
       </select>
     </div>
-    <div>
-      <span class="input">
-        <input aria-label="Limit" value={edit @condition.threshold} autocomplete="off" required/>
-        <span class="muted unit">{@chosen?.unit else ""}</span>
-      </span>
-    </div>
+    <LimitField limit={edit @condition.threshold} unit={@chosen?.unit else ""}/>
   </div>
   if @chosen is some(measure) {
     <Preview measure_id={measure.id} limit={@condition.value() else none}/>
   }
+}
+
+// If the saved limit changes meanwhile, as from another tab, the form would quote 8 as "8.000", and
+// "Use theirs" would put that in the field.
+view LimitField(edit limit: Draft<Value>, unit: Str) {
+  var typed = ""
+
+  task rewrite {
+    restart on @limit
+
+    value = @limit.value() else return
+    if @limit.text() != @typed and @limit.text() != written(value) {
+      editing.enter(edit @limit, written(value))
+    }
+  }
+
+  <div>
+    <span class="input">
+      <input
+        aria-label="Limit"
+        value={edit @limit}
+        on.input={@typed = @limit.text()}
+        autocomplete="off"
+        required
+      />
+      <span class="muted unit">{unit}</span>
+    </span>
+    // A message that goes here quotes nothing. One about a bad entry has to go to the field itself.
+    if @limit.value() is not none { <span form-part={edit @limit}></span> }
+  </div>
 }
 
 // Recent figures help a dissenter to choose a limit that means something.

@@ -2,6 +2,7 @@
 import locale
 import time { Date }
 import ../../share/conditions { Condition, Finding }
+import ../../share/values { written }
 import ../../src/measures { Point }
 import ./axes { DateAxis, ValueAxis }
 import ./wording
@@ -17,7 +18,7 @@ pub view Chart(
   live values =
     ValueAxis.around(points.map(it => it.value) + [limit?.threshold].filter_map(it => it))
   live dates = DateAxis.over(points.map(it => it.date) + [adopted_on].filter_map(it => it))
-  live label_width = @values.ticks().map(tick => locale.number(tick).size).max() else 1
+  live label_width = @values.ticks().map(tick => written(tick).size).max() else 1
 
   if @dates is some(dates) {
     <div class="chart" class.is-small={is_small} style.padding-left="{@label_width + 1}ch">
@@ -62,9 +63,7 @@ view Grid(values: ValueAxis, dates: DateAxis) {
   for i, tick in values.ticks() key i {
     y = values.y(tick)
     <line class="grid" x1="0" x2="100%" y1="{y}%" y2="{y}%"/>
-    <text class="value-tick" x="-6" y="{y}%" dy="0.35em" text-anchor="end">
-      {locale.number(tick)}
-    </text>
+    <text class="value-tick" x="-6" y="{y}%" dy="0.35em" text-anchor="end">{written(tick)}</text>
   }
   for i, date in dates.ticks() key i {
     <text class="date-tick" x="{dates.x(date)}%" y="100%" dy="1.5em" text-anchor="middle">

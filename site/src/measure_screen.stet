@@ -2,6 +2,7 @@
 import icons { Icon }
 import locale
 import extra/data_table
+import ../../share/values { written }
 import ../../src/limits { LimitInUse }
 import ../../src/measures { LogEntry }
 import ./chart { Chart }
@@ -85,7 +86,7 @@ view MeasureLog(measure_id: Int, unit: Str, entries: List<LogEntry>) {
 }
 
 view LogCell(entry: LogEntry, field: Str, on.withdraw) {
-  value = locale.number(entry.value)
+  value = written(entry.value)
   date = locale.date(entry.date)
 
   match field {

@@ -12,7 +12,7 @@ view MeasuresScreen() at "/measures" in Shell {
   live rows = await Server.measures.list()
   live columns = [
     data_table.column("name", "Measure", cell_class: "wrap"),
-    data_table.column("latest.value", "Latest", sortable: false),
+    data_table.column("latest.value", "Latest", sortable: false, also_shows: ["figure"]),
     data_table.column("latest.date", "Dated"),
     data_table.actions_column("Record", width: 120),
   ]

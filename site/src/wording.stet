@@ -1,13 +1,13 @@
 // How figures are put into words, so that every screen says them in the same way.
 import locale
 import ../../share/tally { Tally }
-import ../../share/values { Value }
+import ../../share/values { Value, written }
 import ../../src/measures { Point }
 import ../../src/roster { Teammate }
 import ../../src/votes { NamedCondition, ShownVote }
 
 // As in "5 a week" or "12.5 m/s".
-pub fn amount(value: Value, unit: Str) -> Text { "{locale.number(value)} {unit}" }
+pub fn amount(value: Value, unit: Str) -> Text { "{written(value)} {unit}" }
 
 // As in "7 a week on Mar 8, 2027".
 pub fn measurement(point: Point, unit: Str) -> Text {
