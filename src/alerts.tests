@@ -145,7 +145,7 @@ fn cross_and_then(team: Team, meanwhile: Meanwhile) {
   if meanwhile is :reopened | :adopted_again | :overturned {
     grounds = records.Grounds { vote: 1, dissenter_id: id_of(team.lea, "Bo"), measurement_id }
     team.cy.send(Server.limits.reopen(1, grounds, ""))
-    vote(team.ann, 1, in_favor)
+    vote(team.ann, 1, if meanwhile is :overturned { against() } else { in_favor })
   }
 
   match meanwhile {

@@ -114,6 +114,14 @@ pub spec fn State.may_close(self, rank: Int, id: Int) -> Bool {
   rank >= Role.lead.rank() and @status_of(id) == :voting
 }
 
+pub spec fn State.may_drop(self, rank: Int, id: Int) -> Bool {
+  vote = @latest_vote(id)
+  @may_close(rank, id)
+    and if vote > 1 {
+      @ballots_cast(id, vote, :in_favor) <= @ballots_cast(id, vote, :against)
+    }
+}
+
 pub spec fn State.may_adopt(self, rank: Int, id: Int, accepted: Set<Text>) -> Bool {
   vote = @latest_vote(id)
   @may_close(rank, id)

@@ -147,8 +147,11 @@ fn Story.adopt(edit self, person: Person, id: Int) {
 }
 
 fn Story.drop(edit self, person: Person, id: Int) {
-  client = @clients[Int(person)]
-  is_allowed = person is :lea and @model.cases[id - 1].phase is :open
+  (client, case) = (@clients[Int(person)], copy @model.cases[id - 1])
+  counted = count_of(case.votes[case.votes.size - 1])
+  is_allowed = person is :lea
+    and case.phase is :open
+    and (case.votes.size == 1 or counted.against >= counted.in_favor)
   expect (client.send(Server.votes.drop_decision(Seen.of(standing(client, id)), "")) succeeds)
     == is_allowed
   if is_allowed { @model.cases[id - 1].phase = :dropped }

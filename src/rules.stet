@@ -97,6 +97,12 @@ pub State is saved_state.Stored {
     )
     proved require kept_closing
 
+    kept_majorities = tx.keeps_rule(
+      "no decision is overturned while more are for it than against",
+      overturns_fairly(before, after),
+    )
+    proved require kept_majorities
+
     kept_verdicts = tx.keeps_rule(
       "a verdict says how its vote closed, and never changes",
       has_true_verdicts(before, after, tx),

@@ -173,6 +173,18 @@ test "only a vote's own ballots count toward its majority" {
   })
 }
 
+test "no decision is overturned while more are for it than against" {
+  (vote, supporters, opponents) = (each(1, 2, 3), each(0, 1, 2), each(0, 1, 2))
+  var before = State {}
+  set_status(edit before, :voting, vote)
+  for i in 0..supporters { before.ballots.put((1, vote, "for {i}"), in_favor) }
+  for i in 0..opponents { before.ballots.put((1, vote, "against {i}"), against(none)) }
+  expect (vote == 1 or supporters <= opponents) == is_allowed(before, "lea", db => {
+    set_status(edit db, :dropped, vote)
+    db.verdicts.put((1, vote), Verdict { is_adopted: false, lead_id: "lea", at: now, note: "" })
+  })
+}
+
 test "the day of adoption can't be chosen or moved, and the lead can't undo an adoption" {
   other_day = Status.adopted(march(each(9, 11)))
   expect not is_allowed(during_vote(), "lea", db => close(edit db, other_day))

@@ -74,6 +74,11 @@ pub fn adopt(person: TestClient, id: Int, accepting: [Str] = []) {
   person.send(Server.votes.adopt(Seen.of(seen), Set.of(accepted), ""))
 }
 
+// Turns down a proposal, or overturns a decision.
+pub fn drop_decision(person: TestClient, id: Int) {
+  person.send(Server.votes.drop_decision(Seen.of(standing(person, id)), ""))
+}
+
 // Ann proposes a decision, and she and Lea are for it. Bo is against, and wants a new vote if there
 // are more than five shutdowns in a week.
 pub fn disputed(team: Team, title: Str = "Raise the cut-out speed") -> Int {

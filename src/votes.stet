@@ -198,7 +198,7 @@ export mutation drop_decision(
   note: Remark,
 ) {
   spec id = seen.value.question.id
-  claim succeeds == (is_up_to_date(user, old db, seen.value) and old db.may_close(tx.role, id))
+  claim succeeds == (is_up_to_date(user, old db, seen.value) and old db.may_drop(tx.role, id))
   claim if succeeds { db.status_of(id) == :dropped }
 
   check_current(user, db, seen)

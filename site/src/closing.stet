@@ -8,6 +8,7 @@ import ./wording
 type Closing = adopting | dropping
 
 pub view ClosingCard(question: Question, vote: ShownVote) {
+  live is_kept = vote.number > 1 and vote.tally.is_carried()
   var closing: Closing? = none
 
   <div class="card stack">
@@ -15,11 +16,14 @@ pub view ClosingCard(question: Question, vote: ShownVote) {
     if not vote.tally.is_carried() {
       <p class="muted">"It takes more votes for than against to adopt this."</p>
     }
+    if @is_kept {
+      <p class="muted">"This can't be overturned while more are for it than against."</p>
+    }
     <div class="row">
       <button disabled={not vote.tally.is_carried()} on.click={@closing = :adopting}>
         <Icon name={icons.check}/>if question.vote == 1 { "Adopt" } else { "Adopt again" }
       </button>
-      <button on.click={@closing = :dropping}>
+      <button disabled={@is_kept} on.click={@closing = :dropping}>
         <Icon name={icons.x}/>if question.vote == 1 { "Turn down" } else { "Overturn" }
       </button>
     </div>

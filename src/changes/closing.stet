@@ -33,11 +33,15 @@ pub fn State.adopt(edit self, tx: Tx, id: Int, accepted: Set<Text>, take note: R
 
 // Turns down a proposal, or overturns a decision that was reopened.
 pub fn State.drop_decision(edit self, tx: Tx, id: Int, take note: Remark) {
-  claim succeeds == old @may_close(tx.role, id)
+  claim succeeds == old @may_drop(tx.role, id)
   claim if succeeds { @status_of(id) == :dropped }
 
   refuse_if(closing_refusal(tx.role))
   decision = @decision_being_voted_on(id)
+  if decision.vote > 1 and @tally(id, decision.vote).is_carried() {
+    fail calls.invalid("This can't be overturned while more are for it than against.")
+  }
+
   verdict = Verdict { is_adopted: false, lead_id: tx.user_id, at: tx.now, note }
   @verdicts.insert((id, decision.vote), verdict)
   @decisions.put(id, Decision { ..decision, status: :dropped })

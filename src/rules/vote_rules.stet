@@ -37,6 +37,15 @@ fn closes_fairly(before: State, after: State, tx: Tx) -> Bool {
   })
 }
 
+fn overturns_fairly(before: State, after: State) -> Bool {
+  after.decisions.all_changes(before.decisions, (id, old_row, new_row) => {
+    was = old_row else return true
+    is_overturned = was.vote > 1 and was.status is not :dropped and new_row?.status == :dropped
+    tallied = before.tally(id, was.vote)
+    not is_overturned or tallied.in_favor <= tallied.against
+  })
+}
+
 fn has_true_verdicts(before: State, after: State, tx: Tx) -> Bool {
   after.verdicts.all_changes(before.verdicts, ((id, vote), old_row, new_row) => {
     verdict = new_row else return false
