@@ -55,6 +55,11 @@ pub fn State.reopening(self, _reader: User, id: Int, vote: Int) -> Reopening? {
   @reopenings.get((id, vote))
 }
 
+// Whose ballots a reopened vote waits for, and the first day that it can be closed without them.
+pub data Wait { voter_ids: Set<Text>, ends_on: Date }
+
+pub fn State.wait_on(self, _reader: User, id: Int, now: Moment) -> Wait? { @find_wait(id, now) }
+
 // The limit and the measurement that `grounds` name.
 pub fn State.evidence_for(
   self,
@@ -129,6 +134,28 @@ fn State.find_ballots(self, id: Int, vote: Int) -> List<(BallotKey, Ballot)> {
   prove every row in in_vote { rows.has(row) }
   proof same_members_sorted(rows, in_vote, (a, b) => a.0 < b.0)
   rows
+}
+
+const days_to_wait = 3
+
+fn State.find_wait(self, id: Int, now: Moment) -> Wait? {
+  // The rules call this too, so only these claims would notice a mistake in it.
+  claim (result is not none) == @is_waiting(id, now)
+  claim if result is some(it) { it.ends_on == @end_of_wait(id) }
+  claim if result is some(it) {
+    every user_id: Text { it.voter_ids.has(user_id) == @is_awaited(id, user_id) }
+  }
+
+  decision = try @decisions.get(id)
+  reopening = try @reopenings.get((id, decision.vote))
+  ends_on = calendar.day_of(reopening.at).plus_days(days_to_wait) else panic("it's the year 10000")
+  if decision.status is not :voting or calendar.day_of(now) >= ends_on { return none }
+
+  keys = @ballots.all().under(id).keys()
+  missing =
+    keys.filter(key => 1 <= key.1 < decision.vote and not @ballots.has((id, decision.vote, key.2)))
+  if missing.is_empty() { return none }
+  Wait { voter_ids: Set.of(missing.map(key => key.2)), ends_on }
 }
 
 fn State.find_measure(self, id: Int) -> Measure {

@@ -111,6 +111,7 @@ fn go_through_a_decision(name: Str, engineer: TestClient, lead: TestClient, othe
   dissenter_id = page_of(engineer, id).watchlist?.watches[0].dissenter_id else panic("it's adopted")
   engineer.send(Server.limits.reopen(id, Grounds { vote: 1, dissenter_id, measurement_id }, ""))
   engineer.send(Server.measures.withdraw(measure_id, measurement_id, "A typo"))
+  wait(3 * day)
   lead.send(Server.votes.drop_decision(Seen.of(standing(lead, id)), ""))
   _ = propose(engineer, "Another by {name}")
 }

@@ -146,6 +146,7 @@ fn cross_and_then(team: Team, meanwhile: Meanwhile) {
     grounds = records.Grounds { vote: 1, dissenter_id: id_of(team.lea, "Bo"), measurement_id }
     team.cy.send(Server.limits.reopen(1, grounds, ""))
     vote(team.ann, 1, if meanwhile is :overturned { against() } else { in_favor })
+    if meanwhile is not :reopened { wait(3 * day) }
   }
 
   match meanwhile {

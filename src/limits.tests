@@ -114,7 +114,10 @@ test "a second adoption keeps the limits, but only newer measurements count agai
 
     // Old ballots don't count.
     expect adopt(team.lea, 1) fails e and e.message.starts_with("It takes more")
-    for person in [team.ann, team.bo] { vote(person, 1, in_favor) }
+    for person in [team.ann, team.bo, team.cy, team.lea, signed_in("admin")] {
+      vote(person, 1, in_favor)
+    }
+
     adopt(team.lea, 1)
     expect refusal(team.cy, old_news)
       == "Only a measurement dated after the latest adoption counts."
@@ -277,6 +280,7 @@ test "a withdrawn measurement takes Reopen away, but doesn't stop a vote that ha
     doubtful = record(team.ann, 6, day: 8)
     team.bo.send(reopening(team, doubtful))
     team.ann.send(Server.measures.withdraw(shutdowns, doubtful, "Wrong row"))
+    wait(3 * day)
     lea = team.lea.open_tab("/decisions/1")
     expect lea.has_text(css(".reopening"), "That measurement has since been withdrawn.")
     lea.click("Overturn")

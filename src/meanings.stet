@@ -102,6 +102,25 @@ pub spec fn State.is_reopenable_by(self, id: Int, measure_id: Int) -> Bool {
   }
 }
 
+// Whether someone has a ballot in an earlier vote on a decision, and none in its latest.
+pub spec fn State.is_awaited(self, id: Int, user_id: Text) -> Bool {
+  @choice_at((id, @latest_vote(id), user_id)) is none
+    and any vote in 1..@latest_vote(id) { @choice_at((id, vote, user_id)) is not none }
+}
+
+// The third day after the day of the reopening. It's none for a first vote.
+pub spec fn State.end_of_wait(self, id: Int) -> Date? {
+  reopening = try @reopenings.row((id, @latest_vote(id)))
+  calendar.day_of(reopening.at).plus_days(3)
+}
+
+pub spec fn State.is_waiting(self, id: Int, now: Moment) -> Bool {
+  @status_of(id) == :voting
+    and @end_of_wait(id) is some(day)
+    and calendar.day_of(now) < day
+    and any user_id: Text { @is_awaited(id, user_id) }
+}
+
 // ## Valid requests
 // The rules would all hold on a server that refused everything, so these say what it has to accept.
 
@@ -110,21 +129,21 @@ pub spec fn State.may_cast(self, id: Int, choice: Choice) -> Bool {
     and if choice.condition is some(condition) { @measures.row(condition.measure_id) is not none }
 }
 
-pub spec fn State.may_close(self, rank: Int, id: Int) -> Bool {
-  rank >= Role.lead.rank() and @status_of(id) == :voting
+pub spec fn State.may_close(self, rank: Int, now: Moment, id: Int) -> Bool {
+  rank >= Role.lead.rank() and @status_of(id) == :voting and not @is_waiting(id, now)
 }
 
-pub spec fn State.may_drop(self, rank: Int, id: Int) -> Bool {
+pub spec fn State.may_drop(self, rank: Int, now: Moment, id: Int) -> Bool {
   vote = @latest_vote(id)
-  @may_close(rank, id)
+  @may_close(rank, now, id)
     and if vote > 1 {
       @ballots_cast(id, vote, :in_favor) <= @ballots_cast(id, vote, :against)
     }
 }
 
-pub spec fn State.may_adopt(self, rank: Int, id: Int, accepted: Set<Text>) -> Bool {
+pub spec fn State.may_adopt(self, rank: Int, now: Moment, id: Int, accepted: Set<Text>) -> Bool {
   vote = @latest_vote(id)
-  @may_close(rank, id)
+  @may_close(rank, now, id)
     and @ballots_cast(id, vote, :in_favor) > @ballots_cast(id, vote, :against)
     and every dissenter_id in accepted {
       @choice_at((id, vote, dissenter_id))?.condition is not none

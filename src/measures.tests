@@ -1,11 +1,11 @@
-import calls { Seen }
 import test_tabs { css }
 import server/scenarios { day, hour, wait }
 import ./main { play }
 import ./people { id_of }
 import ./records { Grounds }
-import ./team { Team, adopt, disputed, dots, march, new_team, record, shutdowns, standing }
-import ./votes
+import ./team {
+  Team, adopt, against, disputed, dots, drop_decision, march, new_team, record, shutdowns, vote,
+}
 
 with scenarios
 
@@ -148,7 +148,10 @@ fn move_on(team: Team, step: Int) {
       grounds = Grounds { vote: 1, dissenter_id: id_of(team.lea, "Bo"), measurement_id }
       team.bo.send(Server.limits.reopen(1, grounds, ""))
     }
-    else => team.lea.send(Server.votes.drop_decision(Seen.of(standing(team.lea, 1)), ""))
+    else => {
+      for person in [team.lea, team.ann, team.bo] { vote(person, 1, against()) }
+      drop_decision(team.lea, 1)
+    }
   }
 }
 

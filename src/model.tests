@@ -37,7 +37,12 @@ data Accepted { vote: Int, dissenter: Person, condition: Condition }
 
 type Phase = open | adopted(Int) | dropped
 
-data Case { votes: List<Map<Person, Choice>>, phase: Phase = :open, limits: List<Accepted> = [] }
+data Case {
+  votes: List<Map<Person, Choice>>,
+  phase: Phase = :open,
+  limits: List<Accepted> = [],
+  reopened_on: Int = 0,
+}
 
 // `mails` has a name for each mail that should have been sent.
 data Model {
@@ -73,6 +78,13 @@ fn Case.is_crossed(self, limit: Condition, figure: Figure) -> Bool {
 
 fn Model.is_reopenable(self, case: Case) -> Bool {
   case.limits.any(limit => @figures.any(figure => case.is_crossed(limit.condition, figure)))
+}
+
+// Those without whom a vote can't be closed today.
+fn Model.awaited(self, case: Case) -> List<Person> {
+  if case.phase is not :open or @today - case.reopened_on > 2 { return [] }
+  latest = case.votes[case.votes.size - 1]
+  Person.all.filter(it => case.votes.any(ballots => ballots.has(it)) and not latest.has(it))
 }
 
 fn Model.stage(self, case: Case) -> Stage {
@@ -130,9 +142,11 @@ fn Story.adopt(edit self, person: Person, id: Int) {
     if @rng.below(20) < if has_condition { 17 } else { 1 } { chosen.push(voter) }
   }
 
+  awaited = @model.awaited(@model.cases[id - 1])
   edit case = @model.cases[id - 1]
   is_allowed = person is :lea
     and case.phase is :open
+    and awaited.is_empty()
     and count_of(ballots).in_favor > count_of(ballots).against
     and chosen.all(voter => ballots.get(voter)?.condition is not none)
   (client, accepted) = (@clients[Int(person)], Set.of(chosen.map(voter => copy @ids[Int(voter)])))
@@ -151,6 +165,7 @@ fn Story.drop(edit self, person: Person, id: Int) {
   counted = count_of(case.votes[case.votes.size - 1])
   is_allowed = person is :lea
     and case.phase is :open
+    and @model.awaited(case).is_empty()
     and (case.votes.size == 1 or counted.against >= counted.in_favor)
   expect (client.send(Server.votes.drop_decision(Seen.of(standing(client, id)), "")) succeeds)
     == is_allowed
@@ -213,6 +228,7 @@ fn Story.reopen(edit self, person: Person, id: Int) {
   if not is_allowed { return }
   case.votes.push(Map())
   case.phase = :open
+  case.reopened_on = @model.today
 }
 
 // Mostly the oldest that's alive.
@@ -227,8 +243,10 @@ type Step = propose | vote | adopt | drop | record | withdraw | reopen | sleep |
 // Most steps suit the decision's phase, so that a story gets as far as its later votes.
 fn Story.take_step(edit self, person: Person, id: Int) {
   case = copy @model.cases[id - 1]
+  awaited = @model.awaited(case)
   suited: List<Step> = match case.phase {
     :open if not case.has_conditions() => [:vote]
+    :open if not awaited.is_empty() => [:vote, :vote, :vote, :vote, :adopt, :drop, :sleep]
     :open => [:vote, :vote, :adopt]
     _ if not case.is_alive() => [:propose]
     _ if @model.is_reopenable(case) => [:reopen, :reopen, :reopen, :reopen, :withdraw]
@@ -238,7 +256,7 @@ fn Story.take_step(edit self, person: Person, id: Int) {
   is_stray = @rng.below(8) == 0
   match if is_stray { @pick(Step.all) } else { @pick(suited) } {
     :propose => @propose(person)
-    :vote => @vote(person, id)
+    :vote => @vote(if is_stray or awaited.is_empty() { person } else { @pick(awaited) }, id)
     :adopt => @adopt(if is_stray { person } else { :lea }, id)
     :drop => @drop(person, id)
     :record => @record(person)
@@ -265,6 +283,14 @@ fn Story.compare(self, person: Person, id: Int) {
   expect page.may_reopen == (@model.is_reopenable(case) and case.has_dissenter(person))
   expect page.votes.reversed().map(it => it.tally) == case.votes.map(count_of)
   expect page.my_choice == case.votes.last()?.get(person)
+
+  (waiting, awaited) = (client.send(Server.votes.waiting(id)), @model.awaited(case))
+  expect (waiting is none) == awaited.is_empty()
+  if waiting is some(it) {
+    expect it.names.map(name => name.lower_ascii())
+      == awaited.map(voter => Text(voter.name)).sorted()
+    expect it.ends_on == march(case.reopened_on + 3)
+  }
 
   watches = copy page.watchlist?.watches else []
   expect watches.size == if case.phase is :dropped { 0 } else { case.limits.size }

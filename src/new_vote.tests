@@ -1,6 +1,7 @@
 // Who may call a new vote, and when a lead may close it.
 import test_tabs { css }
-import server/scenarios { becomes_true, day, wait }
+import time
+import server/scenarios { becomes_true, checkpoint, day, kill, start, wait }
 import ../share/values { Value }
 import ./account { signed_in }
 import ./limits
@@ -8,8 +9,9 @@ import ./main { play }
 import ./people { id_of }
 import ./records { Grounds }
 import ./team {
-  Team, adopt, against, disputed, drop_decision, in_favor, new_team, page_of, record, vote,
+  Team, adopt, against, disputed, drop_decision, in_favor, march, new_team, page_of, record, vote,
 }
+import ./votes
 
 with scenarios, test_tabs
 
@@ -33,6 +35,124 @@ fn after_reopening() -> Team {
 fn vote_as_before(team: Team) {
   for person in [team.lea, team.ann] { vote(person, 1, in_favor) }
   vote(team.bo, 1, against())
+}
+
+fn set_disabled(team: Team, name: Str, is_disabled: Bool) {
+  team.lea.send(Server.people.set_disabled(id_of(team.lea, name), is_disabled))
+}
+
+// ## The wait
+
+const is_waiting = "This vote is still waiting for people who voted before."
+
+fn wait_until(timestamp: Str) {
+  moment = time.parse(timestamp) else panic("not a time")
+  wait(Duration.from_ms(moment.ms() - checkpoint().at))
+}
+
+fn waits_for(names: Str) -> Text {
+  "This vote waits for {names}, or until Mar 5, 2027. From that day it can be closed without them."
+}
+
+test "neither a lead nor an admin closes a reopened vote at once, and everyone is told why" {
+  play(() => {
+    team = after_reopening()
+    leads = [team.lea, signed_in("admin")]
+    vote(team.lea, 1, in_favor)
+    for lead in leads {
+      expect adopt(lead, 1) fails e and e.message == is_waiting
+      expect lead.open_tab("/decisions/1").is_disabled("Adopt again")
+    }
+
+    vote(team.lea, 1, against())
+    for lead in leads {
+      expect drop_decision(lead, 1) fails e and e.message == is_waiting
+      expect lead.open_tab("/decisions/1").is_disabled("Overturn")
+    }
+
+    expect team.cy.open_tab("/decisions/1").texts(css(".waiting")) == [waits_for("Ann and Bo")]
+  })
+}
+
+test "the wait ends once all who voted before have voted, though others haven't" {
+  play(() => {
+    team = after_reopening()
+    tab = team.lea.open_tab("/decisions/1")
+    vote_as_before(team)
+    wait(3s)
+    expect tab.texts(css(".waiting, .missing")) == ["Admin and Cy haven't voted yet."]
+    tab.click("Adopt again")
+    tab.click("Adopt and lock the limits")
+    expect tab.is_visible("Vote 2, closed on Mar 2, 2027") and tab.is_visible("In force")
+  })
+}
+
+test "someone who has left is waited for, until the third Danish day begins" {
+  play(() => {
+    team = after_reopening()
+    for person in [team.lea, team.cy] { vote(person, 1, in_favor) }
+    vote(team.bo, 1, against())
+    set_disabled(team, "Ann", true)
+    wait_until("2027-03-04T23:59:00+01:00")
+    tab = team.lea.open_tab("/decisions/1")
+    expect tab.is_disabled("Adopt again") and tab.texts(css(".waiting")) == [waits_for("Ann")]
+    wait_until("2027-03-04T23:59:59+01:00")
+    expect adopt(team.lea, 1) fails e and e.message == is_waiting
+    wait_until("2027-03-05T00:00:00+01:00")
+    expect becomes_true(3s, () => tab.is_enabled("Adopt again") and tab.count(css(".waiting")) == 0)
+    adopt(team.lea, 1)
+  })
+}
+
+test "a vote that waits for a leaver doesn't say that everyone has voted" {
+  play(() => {
+    team = after_reopening()
+    for person in [team.lea, team.bo, team.cy, signed_in("admin")] { vote(person, 1, in_favor) }
+    set_disabled(team, "Ann", true)
+    expect team.cy.open_tab("/decisions/1").texts(css(".waiting, .missing"))
+      == [waits_for("Ann"), "Everyone else has voted."]
+  })
+}
+
+test "a vote with no ballots can be overturned after its wait, which outlasts a restart" {
+  play(() => {
+    team = after_reopening()
+    wait(2 * day)
+    kill()
+    start([])
+    expect drop_decision(team.lea, 1) fails e and e.message == is_waiting
+    wait_until("2027-03-05T00:00:00+01:00")
+    drop_decision(team.lea, 1)
+    expect page_of(team.bo, 1).stage is :overturned
+  })
+}
+
+// It's still 25 March in UTC as Bo reopens, and summer time begins on the 28th.
+test "the wait goes by Danish days, even as the clocks change" {
+  play(() => {
+    (team, grounds) = after_measuring(7)
+    wait_until("2027-03-26T00:30:00+01:00")
+    team.bo.send(Server.limits.reopen(1, grounds, ""))
+    wait_until("2027-03-28T23:59:59+02:00")
+    expect drop_decision(team.lea, 1) fails e and e.message == is_waiting
+    wait_until("2027-03-29T00:00:00+02:00")
+    drop_decision(team.lea, 1)
+  })
+}
+
+test "a third vote waits for the voters of both earlier ones, and names each once" {
+  play(() => {
+    (team, grounds) = after_measuring(7)
+    team.bo.send(Server.limits.reopen(1, grounds, ""))
+    for person in [team.lea, team.cy] { vote(person, 1, in_favor) }
+    wait(3 * day)
+    adopt(team.lea, 1)
+    wait(day)
+    measurement_id = record(team.ann, 8, day: 6)
+    team.bo.send(Server.limits.reopen(1, Grounds { ..grounds, measurement_id }, ""))
+    expect team.cy.send(Server.votes.waiting(1))
+      == votes.ShownWait { names: ["Ann", "Bo", "Cy", "Lea"], ends_on: march(9) }
+  })
 }
 
 // ## Overturning

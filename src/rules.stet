@@ -97,6 +97,12 @@ pub State is saved_state.Stored {
     )
     proved require kept_closing
 
+    kept_waits = tx.keeps_rule(
+      "no reopened vote is closed before its wait is over",
+      closes_after_wait(before, after, tx),
+    )
+    proved require kept_waits
+
     kept_majorities = tx.keeps_rule(
       "no decision is overturned while more are for it than against",
       overturns_fairly(before, after),

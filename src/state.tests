@@ -173,6 +173,22 @@ test "only a vote's own ballots count toward its majority" {
   })
 }
 
+test "no reopened vote is closed before its wait is over" {
+  (days_ago, has_ann_voted, is_adopted) = (each(0, 2, 3), each(false, true), each(false, true))
+  var before = with_news(measured(6, day: 6))
+  force_reopening(edit before, "bo")
+  _ = before.reopenings.update((1, 2), reopening => { reopening.at = now - 24h * days_ago })
+  voters: List<Text> = ["lea", "bo", if has_ann_voted { "ann" } else { "cy" }]
+  for voter in voters {
+    before.ballots.put((1, 2, voter), if is_adopted { in_favor } else { against(none) })
+  }
+
+  expect (days_ago == 3 or has_ann_voted) == is_allowed(before, "lea", db => {
+    set_status(edit db, if is_adopted { :adopted(march(10)) } else { :dropped }, vote: 2)
+    db.verdicts.put((1, 2), Verdict { is_adopted, lead_id: "lea", at: now, note: "" })
+  })
+}
+
 test "no decision is overturned while more are for it than against" {
   (vote, supporters, opponents) = (each(1, 2, 3), each(0, 1, 2), each(0, 1, 2))
   var before = State {}

@@ -1,7 +1,7 @@
 // The votes on a decision.
 import calls { Edit, Seen }
 import time { Date }
-import server/backend { Tx, User }
+import server/backend { Now, Tx, User }
 import ../share/conditions { Condition }
 import ../share/tally { Stance, Tally }
 import ./account { name_of }
@@ -140,6 +140,21 @@ pub fn named_condition(user: User, db: State, condition: Condition) -> NamedCond
   NamedCondition { condition, measure: name, unit }
 }
 
+// `names` is in alphabetical order.
+pub data ShownWait { names: List<Text>, ends_on: Date }
+
+// It's none unless a decision's vote is waiting. A page asks any query that takes `now` again every
+// two seconds, so this isn't part of the much larger `decisions.one`.
+export query waiting(user: User, db: State, now: Now, id: Int) -> ShownWait? {
+  claim succeeds and (result is not none) == db.is_waiting(id, now)
+  claim if succeeds and result is some(it) { it.ends_on == db.end_of_wait(id) }
+
+  found = try db.wait_on(user, id, now)
+  var names = List<Text>()
+  for voter_id in found.voter_ids { names.push(name_of(db, voter_id)) }
+  ShownWait { names: names.sorted(), ends_on: found.ends_on }
+}
+
 // `change` begins from none for someone who hasn't voted yet.
 export mutation cast(
   user: User,
@@ -174,7 +189,7 @@ export mutation adopt(
 ) {
   spec id = seen.value.question.id
   claim succeeds
-    == (is_up_to_date(user, old db, seen.value) and old db.may_adopt(tx.role, id, accepted))
+    == (is_up_to_date(user, old db, seen.value) and old db.may_adopt(tx.role, tx.now, id, accepted))
   claim if succeeds { db.status_of(id) == :adopted(calendar.day_of(tx.now)) }
   claim if succeeds { db.has_added_limits(old db, id, accepted) }
 
@@ -198,7 +213,8 @@ export mutation drop_decision(
   note: Remark,
 ) {
   spec id = seen.value.question.id
-  claim succeeds == (is_up_to_date(user, old db, seen.value) and old db.may_drop(tx.role, id))
+  claim succeeds
+    == (is_up_to_date(user, old db, seen.value) and old db.may_drop(tx.role, tx.now, id))
   claim if succeeds { db.status_of(id) == :dropped }
 
   check_current(user, db, seen)

@@ -7,12 +7,15 @@ import ./wording
 
 type Closing = adopting | dropping
 
-pub view ClosingCard(question: Question, vote: ShownVote) {
+pub view ClosingCard(question: Question, vote: ShownVote, is_waiting: Bool) {
   live is_kept = vote.number > 1 and vote.tally.is_carried()
   var closing: Closing? = none
 
   <div class="card stack">
     <h3>"Close the vote"</h3>
+    if is_waiting {
+      <p class="muted">"It can't be closed until its wait is over."</p>
+    }
     if not vote.tally.is_carried() {
       <p class="muted">"It takes more votes for than against to adopt this."</p>
     }
@@ -20,10 +23,10 @@ pub view ClosingCard(question: Question, vote: ShownVote) {
       <p class="muted">"This can't be overturned while more are for it than against."</p>
     }
     <div class="row">
-      <button disabled={not vote.tally.is_carried()} on.click={@closing = :adopting}>
+      <button disabled={is_waiting or not vote.tally.is_carried()} on.click={@closing = :adopting}>
         <Icon name={icons.check}/>if question.vote == 1 { "Adopt" } else { "Adopt again" }
       </button>
-      <button disabled={@is_kept} on.click={@closing = :dropping}>
+      <button disabled={is_waiting or @is_kept} on.click={@closing = :dropping}>
         <Icon name={icons.x}/>if question.vote == 1 { "Turn down" } else { "Overturn" }
       </button>
     </div>

@@ -5,7 +5,7 @@ import locale
 import ../../src/decisions { DecisionPage }
 import ../../src/measures { ListedMeasure }
 import ../../src/roster { Teammate }
-import ../../src/votes { NamedCondition, Question, ShownVote }
+import ../../src/votes { NamedCondition, Question, ShownVote, ShownWait }
 import ./ballot_form { YourVote }
 import ./ballots { Ballots }
 import ./closing { ClosingCard }
@@ -22,6 +22,7 @@ view DecisionScreen(id: Int) at "/decisions/{id}" in Shell {
   live page = await Server.decisions.one(id)
   live all_measures = await Server.measures.list()
   live team = await Server.roster.teammates()
+  live waiting = await Server.votes.waiting(id)
   var recording: NamedCondition? = none
 
   <title>{@page.question.proposal.title}</title>
@@ -33,7 +34,14 @@ view DecisionScreen(id: Int) at "/decisions/{id}" in Shell {
     </p>
   }
   if @page.votes.first_where(vote => vote.verdict is none) is some(vote) {
-    <OpenVote page={@page} vote={vote} team={@team} choices={@all_measures} key={vote.number}/>
+    <OpenVote
+      page={@page}
+      vote={vote}
+      waiting={@waiting}
+      team={@team}
+      choices={@all_measures}
+      key={vote.number}
+    />
   }
   if @page.watchlist is some(watchlist) {
     <LimitsSection
@@ -99,6 +107,7 @@ view RewordDialog(question: Question, on.close) {
 view OpenVote(
   page: DecisionPage,
   vote: ShownVote,
+  waiting: ShownWait?,
   team: List<Teammate>,
   choices: List<ListedMeasure>,
 ) {
@@ -108,11 +117,20 @@ view OpenVote(
         if vote.number == 1 { "Should we adopt this?" } else { "Should we keep this decision?" }
       </h2>
       <Ballots vote={vote}/>
-      <p class="muted missing">{wording.who_is_missing(vote, team)}</p>
+      if waiting is some(it) {
+        <p class="alert warning waiting" role="status">
+          <Icon name={icons.hourglass}/>{wording.waiting(it)}
+        </p>
+      }
+      <p class="muted missing">
+        {wording.who_is_missing(vote, team, is_waiting: waiting is not none)}
+      </p>
     </div>
     <div class="stack">
       <YourVote question={page.question} saved={page.my_choice} choices={choices}/>
-      if page.may_close { <ClosingCard question={page.question} vote={vote}/> }
+      if page.may_close {
+        <ClosingCard question={page.question} vote={vote} is_waiting={waiting is not none}/>
+      }
     </div>
   </section>
 }

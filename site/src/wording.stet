@@ -4,7 +4,7 @@ import ../../share/tally { Tally }
 import ../../share/values { Value, written }
 import ../../src/measures { Point }
 import ../../src/roster { Teammate }
-import ../../src/votes { NamedCondition, ShownVote }
+import ../../src/votes { NamedCondition, ShownVote, ShownWait }
 
 // As in "5 a week" or "12.5 m/s".
 pub fn amount(value: Value, unit: Str) -> Text { "{written(value)} {unit}" }
@@ -40,12 +40,18 @@ pub fn who_may_reopen(dissenter_ids: Set<Text>, team: [Teammate]) -> Text {
 }
 
 // As in "Cy and Di haven't voted yet."
-pub fn who_is_missing(vote: ShownVote, team: [Teammate]) -> Text {
+pub fn who_is_missing(vote: ShownVote, team: [Teammate], is_waiting: Bool) -> Text {
   missing = team.filter(teammate => not vote.ballots.any(ballot => ballot.voter_id == teammate.id))
   names = locale.list(missing.map(teammate => teammate.name))
   match missing.size {
+    0 if is_waiting => "Everyone else has voted."  // It waits for someone who has left.
     0 => "Everyone has voted."
     1 => "{names} hasn't voted yet."
     else => "{names} haven't voted yet."
   }
+}
+
+pub fn waiting(shown: ShownWait) -> Text {
+  (names, day) = (locale.list(shown.names), locale.date(shown.ends_on))
+  "This vote waits for {names}, or until {day}. From that day it can be closed without them."
 }

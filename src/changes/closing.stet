@@ -4,7 +4,7 @@ part of state
 // `accepted` has the ids of the dissenters whose conditions become limits. The limits are copied
 // from their ballots, so the lead has no way to adjust one.
 pub fn State.adopt(edit self, tx: Tx, id: Int, accepted: Set<Text>, take note: Remark) {
-  claim succeeds == old @may_adopt(tx.role, id, accepted)
+  claim succeeds == old @may_adopt(tx.role, tx.now, id, accepted)
   claim if succeeds { @status_of(id) == :adopted(calendar.day_of(tx.now)) }
   claim if succeeds { @has_added_limits(old self, id, accepted) }
 
@@ -14,6 +14,7 @@ pub fn State.adopt(edit self, tx: Tx, id: Int, accepted: Set<Text>, take note: R
     fail calls.invalid("It takes more votes for than against to adopt this.")
   }
 
+  @check_wait_is_over(id, tx.now)
   for dissenter_id in accepted {
     invariant every key: BallotKey {
       is_done =
@@ -33,7 +34,7 @@ pub fn State.adopt(edit self, tx: Tx, id: Int, accepted: Set<Text>, take note: R
 
 // Turns down a proposal, or overturns a decision that was reopened.
 pub fn State.drop_decision(edit self, tx: Tx, id: Int, take note: Remark) {
-  claim succeeds == old @may_drop(tx.role, id)
+  claim succeeds == old @may_drop(tx.role, tx.now, id)
   claim if succeeds { @status_of(id) == :dropped }
 
   refuse_if(closing_refusal(tx.role))
@@ -42,9 +43,16 @@ pub fn State.drop_decision(edit self, tx: Tx, id: Int, take note: Remark) {
     fail calls.invalid("This can't be overturned while more are for it than against.")
   }
 
+  @check_wait_is_over(id, tx.now)
   verdict = Verdict { is_adopted: false, lead_id: tx.user_id, at: tx.now, note }
   @verdicts.insert((id, decision.vote), verdict)
   @decisions.put(id, Decision { ..decision, status: :dropped })
+}
+
+fn State.check_wait_is_over(self, id: Int, now: Moment) {
+  if @find_wait(id, now) is not none {
+    fail calls.invalid("This vote is still waiting for people who voted before.")
+  }
 }
 
 fn State.tally(self, id: Int, vote: Int) -> Tally {

@@ -37,6 +37,13 @@ fn closes_fairly(before: State, after: State, tx: Tx) -> Bool {
   })
 }
 
+fn closes_after_wait(before: State, after: State, tx: Tx) -> Bool {
+  after.decisions.all_changes(before.decisions, (id, old_row, _) => {
+    was = old_row else return true
+    after.is_open(id, was.vote) or before.find_wait(id, tx.now) is none
+  })
+}
+
 fn overturns_fairly(before: State, after: State) -> Bool {
   after.decisions.all_changes(before.decisions, (id, old_row, new_row) => {
     was = old_row else return true
