@@ -71,7 +71,9 @@ pub fn State.evidence_for(
 }
 
 // The ids of those who voted against a decision in any of its votes.
-pub fn State.dissenters(self, _reader: User, id: Int) -> Set<Text> {
+pub fn State.dissenters(self, _reader: User, id: Int) -> Set<Text> { @find_dissenters(id) }
+
+fn State.find_dissenters(self, id: Int) -> Set<Text> {
   claim every user_id: Text { result.has(user_id) == @is_dissenter(id, user_id) }
 
   keys = @ballots.all().under(id).keys()
@@ -190,13 +192,21 @@ pub fn closing_refusal(rank: Int) -> Str? {
   if is_lead(rank) { none } else { "Only a lead can close a vote." }
 }
 
-pub fn State.reopening_refusal(self, id: Int, user_id: Str) -> Str? {
+pub fn State.reopening_refusal(self, accounts: Members, id: Int, user_id: Str) -> Str? {
+  // The rules call this too, so only this claim would notice a mistake in it.
+  claim (result is none) == @is_entitled(accounts, id, user_id)
+
   if @has_dissented(id, user_id) { return none }
-  "Only someone who voted against this decision can reopen it."
+  for dissenter_id in @find_dissenters(id) {
+    if accounts.get(dissenter_id)?.disabled == false {
+      return "Only someone who voted against this decision can reopen it."
+    }
+  }
+
+  none
 }
 
 fn State.has_dissented(self, id: Int, user_id: Str) -> Bool {
-  // The rules call this too, so only this claim would notice a mistake in it.
   claim result == any vote in 1..=(@decisions.row(id)?.vote else 0) {
     @ballots.row((id, vote, user_id))?.choice.stance == :against
   }

@@ -5,8 +5,8 @@ import ./account { signed_in }
 import ./main { play }
 import ./people { id_of }
 import ./team {
-  Team, above, adopt, against, disputed, in_favor, new_team, page_of, record, shutdowns, standing,
-  vote,
+  Team, above, adopt, against, disputed, in_favor, may_reopen, new_team, record, shutdowns,
+  standing, vote,
 }
 import ./measures
 import ./records
@@ -73,6 +73,19 @@ test "a dissenter who has left isn't mailed" {
     since = checkpoint()
     _ = record(team.ann, 6, day: 2)
     expect mail_counts(since) == [0, 0, 1]
+  })
+}
+
+test "nobody else is mailed when the dissenters have all left" {
+  play(() => {
+    team = watching_team()
+    for name in ["Bo", "Cy"] {
+      team.lea.send(Server.people.set_disabled(id_of(team.lea, name), true))
+    }
+
+    since = checkpoint()
+    _ = record(team.ann, 6, day: 2)
+    expect may_reopen(team.ann, 1) and mail_counts(since) == [0, 0, 0]
   })
 }
 
@@ -158,12 +171,10 @@ fn cross_and_then(team: Team, meanwhile: Meanwhile) {
 }
 
 fn is_offered_reopen(person: TestClient) -> Bool {
-  page = page_of(person, 1) catch error {
+  may_reopen(person, 1) catch error {
     expect error.kind is :signed_out
-    return false
+    false
   }
-
-  page.may_reopen
 }
 
 test "once the relay is back, just those who are offered Reopen are mailed" {

@@ -26,7 +26,6 @@ pub data DecisionPage {
   my_choice: Choice?,
   may_reword: Bool,
   may_close: Bool,
-  may_reopen: Bool,
 }
 
 export query list(user: User, db: State) -> List<ListedDecision> {
@@ -54,10 +53,6 @@ export query list(user: User, db: State) -> List<ListedDecision> {
 export query one(user: User, db: State, id: Int) -> DecisionPage {
   claim if db.is_sound() { succeeds == (db.decision_at(id) is not none) }
   claim if succeeds { (result.stage is :reopenable) == db.is_reopenable(id) }
-  claim if succeeds {
-    result.may_reopen == (db.is_reopenable(id) and db.is_dissenter(id, user.id))
-  }
-
   claim if succeeds and db.status_of(id) is some(:adopted(day)) {
     result.watchlist is some(it) and it.adopted_on == day and it.is_true_to(db, id)
   }
@@ -84,7 +79,6 @@ export query one(user: User, db: State, id: Int) -> DecisionPage {
     my_choice: db.own_choice(user, id, decision.vote),
     may_reword: db.rewording_refusal(id, decision, user.id) is none,
     may_close: state.closing_refusal(user.role) is none,
-    may_reopen: stage is :reopenable and db.reopening_refusal(id, user.id) is none,
   }
 }
 

@@ -1,13 +1,14 @@
 // The limits that a decision was adopted with, and reopening it once one is crossed.
 import time { Date }
 import server/backend { Tx, User }
+import server/members { Members }
 import ../share/conditions { Condition }
 import ./account { name_of }
 import ./calendar
 import ./measures { Point, points_of }
 import ./records { Decision, Grounds, Remark }
 import ./stage { Stage, stage_of }
-import ./state { BallotKey, State }
+import ./state { BallotKey, State, database, is_on_team }
 import ./votes { NamedCondition, named_condition }
 
 // One accepted limit, with the measurements to chart against it. `crossing` is the latest that
@@ -188,9 +189,28 @@ pub spec fn has_limits_of(listed: [LimitInUse], db: State, id: Int, measure_id: 
   }
 }
 
+// The decisions in force that the caller may reopen, if a limit is crossed. A page asks any query
+// that reads accounts again every two seconds, so this is apart from those that read measurements.
+export query mine_to_reopen(user: User) -> Set<Int> {
+  entitlements(user, database.state(), database.members())
+}
+
+fn entitlements(user: User, db: State, accounts: Members) -> Set<Int> {
+  claim every id: Int {
+    result.has(id)
+      == (db.status_of(id) is some(:adopted(_)) and db.is_entitled(accounts, id, user.id))
+  }
+
+  entitled = db.all_decisions(user).filter(((id, decision)) => {
+    decision.status is :adopted(_) and db.reopening_refusal(accounts, id, user.id) is none
+  })
+
+  Set.of(entitled.map(((id, _)) => id))
+}
+
 // This needs no `Seen`. A limit never changes, and grounds from an old screen are judged afresh.
 export mutation reopen(edit db: State, edit tx: Tx, id: Int, grounds: Grounds, note: Remark) {
-  claim succeeds == old db.may_reopen(tx.user_id, id, grounds)
+  claim succeeds == old db.may_reopen(tx.members, tx.user_id, id, grounds)
   claim if succeeds {
     db.status_of(id) == :voting and db.latest_vote(id) == old db.latest_vote(id) + 1
   }
@@ -199,12 +219,18 @@ export mutation reopen(edit db: State, edit tx: Tx, id: Int, grounds: Grounds, n
 }
 
 // Reopen is never a dead end: the grounds that the page sends for a crossing are accepted.
-pub proof fn a_shown_crossing_reopens(db: State, id: Int, shown: Watchlist, user_id: Text) {
+pub proof fn a_shown_crossing_reopens(
+  db: State,
+  accounts: Members,
+  id: Int,
+  shown: Watchlist,
+  user_id: Text,
+) {
   require shown.is_true_to(db, id) and db.status_of(id) == :adopted(shown.adopted_on)
-  require db.is_dissenter(id, user_id)
+  require db.is_entitled(accounts, id, user_id)
   claim every watch in shown.watches {
     if watch.crossing is some(point) {
-      db.may_reopen(user_id, id, Grounds {
+      db.may_reopen(accounts, user_id, id, Grounds {
         vote: watch.vote,
         dissenter_id: watch.dissenter_id,
         measurement_id: point.id,
@@ -214,7 +240,34 @@ pub proof fn a_shown_crossing_reopens(db: State, id: Int, shown: Watchlist, user
 }
 
 // And Reopen is never hidden from someone whom the server would let reopen.
-pub proof fn what_reopens_is_shown(db: State, id: Int, user_id: Text, grounds: Grounds) {
-  require db.may_reopen(user_id, id, grounds)
-  claim db.is_reopenable(id) and db.is_dissenter(id, user_id)
+pub proof fn what_reopens_is_shown(
+  db: State,
+  accounts: Members,
+  id: Int,
+  user_id: Text,
+  grounds: Grounds,
+) {
+  require db.may_reopen(accounts, user_id, id, grounds)
+  claim db.is_reopenable(id) and db.is_entitled(accounts, id, user_id)
+}
+
+// Whoever has left, a reader never sees "May be reopened" when nobody on the team can act on it.
+pub proof fn someone_can_reopen(db: State, accounts: Members, id: Int, reader_id: Text) {
+  require db.is_reopenable(id) and is_on_team(accounts, reader_id)
+  claim any user_id: Text {
+    is_on_team(accounts, user_id)
+      and any grounds: Grounds { db.may_reopen(accounts, user_id, id, grounds) }
+  }
+}
+
+// And nobody else takes that choice from a dissenter who is still here.
+pub proof fn a_dissenter_keeps_the_choice(
+  db: State,
+  accounts: Members,
+  id: Int,
+  user_id: Text,
+  grounds: Grounds,
+) {
+  require any other: Text { db.is_dissenter(id, other) and is_on_team(accounts, other) }
+  claim if db.may_reopen(accounts, user_id, id, grounds) { db.is_dissenter(id, user_id) }
 }

@@ -6,11 +6,10 @@ import ../share/values { Value }
 import ./account { signed_in }
 import ./main { play }
 import ./team {
-  Team, above, adopt, against, disputed, dots, in_favor, march, new_team, page_of, record,
-  shutdowns, vote,
+  Team, above, adopt, against, disputed, dots, in_favor, march, may_reopen, new_team, page_of,
+  record, shutdowns, vote,
 }
 import ./measures
-import ./overview
 
 with scenarios
 
@@ -130,7 +129,7 @@ test "a second adoption keeps the limits, but only newer measurements count agai
 
 // The pages work out whether a decision may be reopened apart from the code that reopens it. This
 // compares both with the brief, on each side of the limit and of the day of adoption.
-test "Reopen is offered exactly when the server would allow it" {
+test "Reopen is offered exactly when the server would allow it" with test_tabs {
   play(() => {
     team = a_week_after_adoption()
     (value, date, is_withdrawn) =
@@ -141,8 +140,11 @@ test "Reopen is offered exactly when the server would allow it" {
     }
 
     should_reopen = value == 5.001 and date == 2 and not is_withdrawn
-    expect page_of(team.bo, 1).may_reopen == should_reopen
-    expect team.bo.send(Server.overview.get()).in_force[0].may_reopen == should_reopen
+    expect may_reopen(team.bo, 1) == should_reopen
+    for address in ["/", "/decisions/1"] {
+      expect team.bo.open_tab(address).is_visible("Reopen") == should_reopen
+    }
+
     expect (team.bo.send(reopening(team, id)) fails _) == not should_reopen
   })
 }

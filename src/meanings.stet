@@ -61,6 +61,17 @@ pub spec fn State.is_dissenter(self, id: Int, user_id: Text) -> Bool {
   any vote in 1..=@latest_vote(id) { @choice_at((id, vote, user_id))?.stance == :against }
 }
 
+pub spec fn is_on_team(accounts: Members, user_id: Text) -> Bool {
+  accounts.get(user_id) is some(it) and not it.disabled
+}
+
+// Whether someone is among those who may reopen a decision, once there are grounds.
+pub spec fn State.is_entitled(self, accounts: Members, id: Int, user_id: Text) -> Bool {
+  @is_dissenter(id, user_id) or every other: Text {
+    if @is_dissenter(id, other) { not is_on_team(accounts, other) }
+  }
+}
+
 // Whether a measurement that's dated after this day, and still counts, strictly crosses a
 // condition.
 pub spec fn State.is_crossed_by(
@@ -171,7 +182,13 @@ pub spec fn State.may_withdraw(
     and not reason.is_blank()
 }
 
-// The grounds are the rule's own. Two lemmas in limits.stet tie them to `is_reopenable`.
-pub spec fn State.may_reopen(self, user_id: Text, id: Int, grounds: Grounds) -> Bool {
-  @is_dissenter(id, user_id) and @are_good_grounds(id, grounds)
+// The grounds are the rule's own. The lemmas in limits.stet tie them to `is_reopenable`.
+pub spec fn State.may_reopen(
+  self,
+  accounts: Members,
+  user_id: Text,
+  id: Int,
+  grounds: Grounds,
+) -> Bool {
+  @is_entitled(accounts, id, user_id) and @are_good_grounds(id, grounds)
 }

@@ -6,6 +6,7 @@ import server/scenarios { TestClient, checkpoint, day, kill, start, wait }
 import ../share/conditions { Condition }
 import ../share/tally { Tally }
 import ../share/values { Value }
+import ./account { signed_in }
 import ./decisions
 import ./limits
 import ./main { play }
@@ -50,6 +51,7 @@ data Model {
   cases: List<Case> = [],
   figures: List<Figure> = [],
   mails: List<Person> = [],
+  leavers: List<Person> = [],
 }
 
 fn count_of(ballots: Map<Person, Choice>) -> Tally {
@@ -78,6 +80,12 @@ fn Case.is_crossed(self, limit: Condition, figure: Figure) -> Bool {
 
 fn Model.is_reopenable(self, case: Case) -> Bool {
   case.limits.any(limit => @figures.any(figure => case.is_crossed(limit.condition, figure)))
+}
+
+fn Model.team(self) -> List<Person> { Person.all.filter(it => not @leavers.has(it)) }
+
+fn Model.is_entitled(self, case: Case, person: Person) -> Bool {
+  case.has_dissenter(person) or not @team().any(it => case.has_dissenter(it))
 }
 
 // Those without whom a vote can't be closed today.
@@ -191,7 +199,7 @@ fn Story.record(edit self, person: Person) {
   @model.figures.push(Figure { id, measure_id, day: date, value, recorder: person })
   for case in quiet {
     if @model.is_reopenable(case) {
-      @model.mails.append(Person.all.filter(it => case.has_dissenter(it)))
+      @model.mails.append(@model.team().filter(it => case.has_dissenter(it)))
     }
   }
 }
@@ -216,8 +224,9 @@ fn Story.reopen(edit self, person: Person, id: Int) {
   (figure, accepted) = (copy @model.figures[at], copy @model.cases[id - 1].limits)
   if accepted.is_empty() { return }
   limit = @pick(accepted)
+  is_entitled = @model.is_entitled(@model.cases[id - 1], person)
   edit case = @model.cases[id - 1]
-  is_allowed = case.has_dissenter(person) and case.is_crossed(limit.condition, figure)
+  is_allowed = is_entitled and case.is_crossed(limit.condition, figure)
   grounds = Grounds {
     vote: limit.vote,
     dissenter_id: @ids[Int(limit.dissenter)],
@@ -231,6 +240,19 @@ fn Story.reopen(edit self, person: Person, id: Int) {
   case.reopened_on = @model.today
 }
 
+// Lea disables an engineer, or enables them again.
+fn Story.come_or_go(edit self, person: Person) {
+  wait(10s)  // A mail that hasn't gone yet would be dropped.
+  is_leaving = not @model.leavers.has(person)
+  @clients[Int(Person.lea)].send(Server.people.set_disabled(@ids[Int(person)], is_leaving))
+  if is_leaving {
+    @model.leavers.push(person)
+  } else {
+    @model.leavers.retain(it => it != person)
+    @clients[Int(person)] = signed_in(person.name)
+  }
+}
+
 // Mostly the oldest that's alive.
 fn Story.pick_decision(edit self) -> Int {
   size = @model.cases.size
@@ -238,7 +260,17 @@ fn Story.pick_decision(edit self) -> Int {
   1 + (@model.cases.find_where(case => case.is_alive()) else size - 1)
 }
 
-type Step = propose | vote | adopt | drop | record | withdraw | reopen | sleep | restart
+type Step =
+  | propose
+  | vote
+  | adopt
+  | drop
+  | record
+  | withdraw
+  | reopen
+  | come_or_go
+  | sleep
+  | restart
 
 // Most steps suit the decision's phase, so that a story gets as far as its later votes.
 fn Story.take_step(edit self, person: Person, id: Int) {
@@ -249,19 +281,23 @@ fn Story.take_step(edit self, person: Person, id: Int) {
     :open if not awaited.is_empty() => [:vote, :vote, :vote, :vote, :adopt, :drop, :sleep]
     :open => [:vote, :vote, :adopt]
     _ if not case.is_alive() => [:propose]
-    _ if @model.is_reopenable(case) => [:reopen, :reopen, :reopen, :reopen, :withdraw]
+    _ if @model.is_reopenable(case) => [:reopen, :reopen, :reopen, :reopen, :withdraw, :come_or_go]
     else => [:record, :record, :record, :record, :reopen, :sleep]
   }
 
   is_stray = @rng.below(8) == 0
   match if is_stray { @pick(Step.all) } else { @pick(suited) } {
     :propose => @propose(person)
-    :vote => @vote(if is_stray or awaited.is_empty() { person } else { @pick(awaited) }, id)
+    :vote => {
+      voter = if is_stray or awaited.is_empty() { person } else { @pick(awaited) }
+      if @model.leavers.has(voter) { @come_or_go(voter) } else { @vote(voter, id) }
+    }
     :adopt => @adopt(if is_stray { person } else { :lea }, id)
     :drop => @drop(person, id)
     :record => @record(person)
     :withdraw => @withdraw(person)
     :reopen => @reopen(person, id)
+    :come_or_go => @come_or_go(@pick([:ann, :bo, :cy]))
     :sleep => if @model.today < 25 {
       wait(day)
       @model.today += 1
@@ -280,7 +316,6 @@ fn Story.compare(self, person: Person, id: Int) {
   (client, case) = (@clients[Int(person)], @model.cases[id - 1])
   page = page_of(client, id)
   expect page.stage == @model.stage(case)
-  expect page.may_reopen == (@model.is_reopenable(case) and case.has_dissenter(person))
   expect page.votes.reversed().map(it => it.tally) == case.votes.map(count_of)
   expect page.my_choice == case.votes.last()?.get(person)
 
@@ -307,8 +342,12 @@ fn Story.compare(self, person: Person, id: Int) {
   expect client.send(Server.decisions.list()).reversed().map(it => it.stage)
     == @model.cases.map(it => @model.stage(it))
   in_force = @model.cases.filter(it => it.phase is :adopted(_))
-  expect client.send(Server.overview.get()).in_force.reversed().map(it => it.may_reopen)
-    == in_force.map(it => @model.is_reopenable(it) and it.has_dissenter(person))
+  shown = client.send(Server.overview.get()).in_force.reversed()
+  expect shown.map(it => it.watchlist.is_crossed()) == in_force.map(it => @model.is_reopenable(it))
+  theirs = client.send(Server.limits.mine_to_reopen())
+  for at, it in @model.cases {
+    expect theirs.has(at + 1) == (it.phase is :adopted(_) and @model.is_entitled(it, person))
+  }
 }
 
 // Returns the model as the story left it.
@@ -324,9 +363,9 @@ fn play_story(seed: Int) -> Model {
   since = checkpoint()
   story.propose(:ann)
   for _ in 0..300 {
-    (person, id) = (story.pick(Person.all), story.pick_decision())
+    (person, id) = (story.pick(story.model.team()), story.pick_decision())
     story.take_step(person, id)
-    story.compare(story.pick(Person.all), id)
+    story.compare(story.pick(story.model.team()), id)
   }
 
   wait(1m)

@@ -1,4 +1,5 @@
 // Who may call a new vote, and when a lead may close it.
+import tasks
 import test_tabs { css }
 import time
 import server/scenarios { becomes_true, checkpoint, day, kill, start, wait }
@@ -9,7 +10,8 @@ import ./main { play }
 import ./people { id_of }
 import ./records { Grounds }
 import ./team {
-  Team, adopt, against, disputed, drop_decision, in_favor, march, new_team, page_of, record, vote,
+  Team, adopt, against, disputed, drop_decision, in_favor, march, may_reopen, new_team, page_of,
+  record, vote,
 }
 import ./votes
 
@@ -187,5 +189,92 @@ test "a new proposal can be turned down at once, though more are for it" {
     id = disputed(team)
     drop_decision(team.lea, id)
     expect page_of(team.bo, id).stage is :turned_down
+  })
+}
+
+// ## When the dissenters have left
+
+const only_dissenters = "Only someone who voted against this decision can reopen it."
+
+test "once the last dissenter is disabled, everyone is offered Reopen" {
+  play(() => {
+    (team, grounds) = after_measuring(7)
+    address = each("/", "/decisions/1")
+    tabs = [team.cy, team.ann, team.lea].map(person => person.open_tab(address))
+    expect not tabs.any(tab => tab.is_visible("Reopen"))
+    expect team.cy.send(Server.limits.reopen(1, grounds, "")) fails e
+      and e.message == only_dissenters
+
+    set_disabled(team, "Bo", true)
+    wait(3s)
+    for tab in tabs {
+      expect tab.is_visible("Reopen")
+      expect tab.has_text(
+        css("main"),
+        "Its dissenters have all left, so anyone may reopen this decision.",
+      )
+    }
+
+    tabs[0].click("Reopen")
+    tabs[0].click("Start a new vote")
+    expect tabs[0].is_visible("Reopened by Cy on Mar 2, 2027")
+    expect tabs[0].texts(css(".waiting")) == [waits_for("Ann, Bo, and Lea")]
+  })
+}
+
+test "two who reopen together in a leaver's place start only one new vote" {
+  play(() => {
+    (team, grounds) = after_measuring(7)
+    set_disabled(team, "Bo", true)
+    reopeners = [team.ann, team.cy]
+    simulate(only: [], () => {
+      answers = tasks.map_index(2, i => {
+        reopeners[i].send(Server.limits.reopen(1, grounds, "")) catch error { return error.message }
+        "It was saved."
+      })
+
+      expect answers.sorted()
+        == ["A vote on this is already open, so there's no need for another.", "It was saved."]
+      expect page_of(team.ann, 1).votes.size == 2
+    })
+  })
+}
+
+test "once a dissenter is enabled again, only dissenters may reopen" {
+  play(() => {
+    (team, grounds) = after_measuring(7)
+    for is_disabled in [true, false] { set_disabled(team, "Bo", is_disabled) }
+    expect not may_reopen(team.cy, 1)
+    expect team.cy.send(Server.limits.reopen(1, grounds, "")) fails e
+      and e.message == only_dissenters
+    signed_in("Bo").send(Server.limits.reopen(1, grounds, ""))
+  })
+}
+
+test "it still takes a crossing when the dissenters have left" {
+  play(() => {
+    (team, grounds) = after_measuring(5)
+    set_disabled(team, "Bo", true)
+    address = each("/", "/decisions/1")
+    for person in [team.ann, team.cy, team.lea, signed_in("admin")] {
+      expect not person.open_tab(address).is_visible("Reopen")
+      expect person.send(Server.limits.reopen(1, grounds, "")) fails e
+        and e.message == "That measurement reaches the limit, but doesn't cross it."
+    }
+  })
+}
+
+test "a vote goes on when its dissenter returns, and reopening made nobody a dissenter" {
+  play(() => {
+    (team, grounds) = after_measuring(7)
+    set_disabled(team, "Bo", true)
+    team.cy.send(Server.limits.reopen(1, grounds, ""))
+    set_disabled(team, "Bo", false)
+    bo = signed_in("Bo")
+    for person in [team.lea, team.ann, bo] { vote(person, 1, in_favor) }
+    adopt(team.lea, 1)
+    wait(day)
+    _ = record(team.ann, 8, day: 3)
+    expect may_reopen(bo, 1) and not may_reopen(team.cy, 1)
   })
 }

@@ -9,12 +9,10 @@ import ./votes
 
 pub data OpenVote { key id: Int, title: Text, stage: Stage, tally: Tally, has_voted: Bool }
 
-pub data InForce { key id: Int, title: Text, watchlist: Watchlist, may_reopen: Bool }
+pub data InForce { key id: Int, title: Text, watchlist: Watchlist }
 
-spec fn InForce.is_true_to(self, db: State, reader: User) -> Bool {
-  db.status_of(@id) == :adopted(@watchlist.adopted_on)
-    and @watchlist.is_true_to(db, @id)
-    and @may_reopen == (db.is_reopenable(@id) and db.is_dissenter(@id, reader.id))
+spec fn InForce.is_true_to(self, db: State) -> Bool {
+  db.status_of(@id) == :adopted(@watchlist.adopted_on) and @watchlist.is_true_to(db, @id)
 }
 
 // Each list has the newest decision first.
@@ -26,7 +24,7 @@ const max_points = 26
 export query get(user: User, db: State) -> Overview {
   claim if db.is_sound() { succeeds }
   claim if succeeds {
-    every it in result.in_force { it.is_true_to(db, user) }
+    every it in result.in_force { it.is_true_to(db) }
   }
 
   claim if succeeds {
@@ -66,7 +64,7 @@ fn open_vote(user: User, db: State, id: Int, decision: Decision) -> OpenVote {
 fn in_force(user: User, db: State, id: Int, decision: Decision) -> InForce {
   proved require db.decision_at(id) == decision and decision.status is :adopted(_)
   claim if db.is_sound() { succeeds }
-  claim if succeeds { result.id == id and result.is_true_to(db, user) }
+  claim if succeeds { result.id == id and result.is_true_to(db) }
 
   var watchlist = limits.watchlist(user, db, id, decision) else panic("it has been adopted")
   for edit watch in watchlist.watches {
@@ -75,6 +73,5 @@ fn in_force(user: User, db: State, id: Int, decision: Decision) -> InForce {
     watch.points.remove_range(0, min(max(0, watch.points.size - max_points), crossing_at))
   }
 
-  may_reopen = watchlist.is_crossed() and db.reopening_refusal(id, user.id) is none
-  InForce { id, title: decision.proposal.title, watchlist, may_reopen }
+  InForce { id, title: decision.proposal.title, watchlist }
 }

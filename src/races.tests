@@ -12,8 +12,8 @@ import ./measures
 import ./people { id_of }
 import ./records { Grounds, Proposal }
 import ./team {
-  above, adopt, against, disputed, in_favor, march, new_team, page_of, propose, record, shutdowns,
-  standing,
+  above, adopt, against, disputed, in_favor, march, may_reopen, new_team, page_of, propose, record,
+  shutdowns, standing,
 }
 import ./votes
 
@@ -53,13 +53,41 @@ test "a reopening that races a withdrawal never rests on a measurement that was 
     )
 
     page = page_of(team.bo, id)
-    expect withdrawing == saved and not page.may_reopen
+    expect withdrawing == saved and not may_reopen(team.bo, id)
     if reopening == saved {
       expect page.stage is :new_vote and page.votes.size == 2
       expect page.votes[0].reopening?.is_withdrawn == true
     } else {
       expect reopening == "That measurement has been withdrawn."
       expect page.stage is :in_force and page.votes.size == 1
+    }
+  })
+}
+
+test "a reopening that races a dissenter's return starts a vote only if it comes first" {
+  play(() => {
+    team = new_team()
+    id = disputed(team)
+    adopt(team.lea, id, ["Bo"])
+    wait(day)
+    grounds = Grounds {
+      vote: 1,
+      dissenter_id: id_of(team.lea, "Bo"),
+      measurement_id: record(team.ann, 7, day: 2),
+    }
+
+    team.lea.send(Server.people.set_disabled(grounds.dissenter_id, true))
+    (reopening, enabling) = race(
+      () => answer(team.cy, Server.limits.reopen(id, grounds, "")),
+      () => answer(team.lea, Server.people.set_disabled(grounds.dissenter_id, false)),
+    )
+
+    expect enabling == saved and not may_reopen(team.cy, id)
+    if reopening == saved {
+      expect page_of(team.cy, id).stage is :new_vote
+    } else {
+      expect reopening.starts_with("Only someone who voted against")
+        and may_reopen(signed_in("Bo"), id)
     }
   })
 }

@@ -29,7 +29,7 @@ test "a limit is still watched after its dissenter has left" {
     wait(day)
     _ = record(team.ann, 6, day: 2)
     tab = team.ann.open_tab("/")
-    expect tab.is_visible("Its dissenters have all left, so it would take a new proposal.")
+    expect tab.is_visible("Its dissenters have all left, so anyone may reopen this decision.")
     expect tab.is_visible("Crossed: 6 a week on Mar 2, 2027")
   })
 }

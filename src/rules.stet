@@ -56,7 +56,7 @@ pub State is saved_state.Stored {
     proved require kept_conditions
 
     kept_grounds = tx.keeps_rule(
-      "a new vote takes a dissenter and a crossed limit",
+      "a new vote takes a crossed limit, and a dissenter while one remains",
       reopens_on_good_grounds(before, after, tx),
     )
     proved require kept_grounds

@@ -16,7 +16,7 @@ part changes/voting
 import calls
 import time { Date }
 import server/backend { User }
-import server/members
+import server/members { Members }
 import server/saved_state { Tx }
 import server/store
 import ../share/conditions { Condition }

@@ -284,14 +284,31 @@ test "a lower limit is crossed only from above" {
   expect (value == 4) == is_allowed(before, "bo", db => force_reopening(edit db, "bo"))
 }
 
-test "a new vote takes a dissenter and an accepted limit, and says who called it" {
+test "a new vote takes an accepted limit, and says who called it" {
   var crossed = with_news(measured(6))
   crossed.ballots.put((1, 1, "cy"), against(above_five))
   expect is_allowed(crossed, "cy", db => force_reopening(edit db, "cy"))
   expect not is_allowed(crossed, "cy", db => force_reopening(edit db, "cy", whose_limit: "cy"))
   expect not is_allowed(crossed, "cy", db => force_reopening(edit db, "bo"))
   expect not is_allowed(crossed, "cy", db => set_status(edit db, :voting, vote: 2))
-  expect not is_allowed(crossed, "lea", db => force_reopening(edit db, "lea"))
+}
+
+test "a new vote takes a dissenter, unless they're all disabled" {
+  var before = with_news(measured(6)), tx = saved_state.fake_tx("lea", now, Role.lead.rank())
+  before.ballots.remove((1, 1, "bo"))  // He has no account.
+  are_disabled = [each(false, true), each(false, true)]
+  for i, is_disabled in are_disabled {
+    dissenter = members.add_account(edit tx, "{i}@example.com", members.no_password(), database)
+    before.ballots.put((1, 1, dissenter.id), against(none))
+    if is_disabled {
+      members.disable(edit tx, dissenter.id, members.allowed_by_app(), database)
+    }
+  }
+
+  var after = copy before
+  force_reopening(edit after, "lea")
+  saved_state.run_rules(before, after, edit tx)
+  expect (tx.broken_rule is none) == (are_disabled == [true, true])
 }
 
 test "a decision that has been reopened can't be reopened again, or lose its grounds" {

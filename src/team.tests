@@ -7,6 +7,7 @@ import server/scenarios { TestClient }
 import ../share/conditions { Condition }
 import ../share/values { Value }
 import ./decisions { DecisionPage }
+import ./limits
 import ./measures
 import ./people { invited }
 import ./records { Choice, Proposal }
@@ -43,6 +44,11 @@ pub fn propose(person: TestClient, title: Str = "Raise the cut-out speed") -> In
 
 pub fn page_of(person: TestClient, id: Int) -> DecisionPage {
   person.send(Server.decisions.one(id))
+}
+
+// Goes by the same two answers as a decision's page.
+pub fn may_reopen(person: TestClient, id: Int) -> Bool {
+  page_of(person, id).stage is :reopenable and person.send(Server.limits.mine_to_reopen()).has(id)
 }
 
 pub fn above(threshold: Value) -> Condition {

@@ -3,6 +3,7 @@ import editing { Draft }
 import icons { Icon }
 import locale
 import ../../src/decisions { DecisionPage }
+import ../../src/limits
 import ../../src/measures { ListedMeasure }
 import ../../src/roster { Teammate }
 import ../../src/votes { NamedCondition, Question, ShownVote, ShownWait }
@@ -23,6 +24,7 @@ view DecisionScreen(id: Int) at "/decisions/{id}" in Shell {
   live all_measures = await Server.measures.list()
   live team = await Server.roster.teammates()
   live waiting = await Server.votes.waiting(id)
+  live mine_to_reopen = await Server.limits.mine_to_reopen()
   var recording: NamedCondition? = none
 
   <title>{@page.question.proposal.title}</title>
@@ -47,7 +49,7 @@ view DecisionScreen(id: Int) at "/decisions/{id}" in Shell {
     <LimitsSection
       id={id}
       watchlist={watchlist}
-      may_reopen={@page.may_reopen}
+      may_reopen={@page.stage is :reopenable and @mine_to_reopen.has(id)}
       on.record={@recording = value}
     />
   }

@@ -1,4 +1,4 @@
-// A decision's accepted limits, and the dialog in which a dissenter reopens it.
+// A decision's accepted limits, and the dialog that reopens it.
 import icons { Icon }
 import locale
 import router

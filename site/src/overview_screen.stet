@@ -15,6 +15,7 @@ import ./wording
 view OverviewScreen() at "/" in Shell {
   live overview = await Server.overview.get()
   live team = await Server.roster.teammates()
+  live mine_to_reopen = await Server.limits.mine_to_reopen()
   live reopenable =
     @overview.in_force.filter(decision => decision.watchlist.watches.any(is_crossed))
   live holding =
@@ -44,7 +45,12 @@ view OverviewScreen() at "/" in Shell {
     <section>
       <h2>"May be reopened"</h2>
       for decision in @reopenable {
-        <Reopenable decision={decision} team={@team} on.record={@recording = value}/>
+        <Reopenable
+          decision={decision}
+          team={@team}
+          may_reopen={@mine_to_reopen.has(decision.id)}
+          on.record={@recording = value}
+        />
       }
     </section>
   }
@@ -81,7 +87,12 @@ view OverviewScreen() at "/" in Shell {
 
 fn is_crossed(watch: Watch) -> Bool { watch.crossing is not none }
 
-view Reopenable(decision: InForce, team: List<Teammate>, on.record: NamedCondition) {
+view Reopenable(
+  decision: InForce,
+  team: List<Teammate>,
+  may_reopen: Bool,
+  on.record: NamedCondition,
+) {
   <div class="reopenable">
     <hgroup>
       <h3><a href="/decisions/{decision.id}">{decision.title}</a></h3>
@@ -96,7 +107,7 @@ view Reopenable(decision: InForce, team: List<Teammate>, on.record: NamedConditi
           is_small={true}
           on.record={on.record(watch.named)}
         >
-          if decision.may_reopen {
+          if may_reopen {
             <ReopenButton id={decision.id} watch={watch} crossing={crossing}/>
           }
         </WatchCard>

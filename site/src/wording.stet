@@ -33,7 +33,7 @@ pub fn crossing(named: NamedCondition, evidence: Point) -> Text {
 pub fn who_may_reopen(dissenter_ids: Set<Text>, team: [Teammate]) -> Text {
   names = team.filter(it => dissenter_ids.has(it.id)).map(it => it.name)
   if names.is_empty() {
-    return "Its dissenters have all left, so it would take a new proposal."
+    return "Its dissenters have all left, so anyone may reopen this decision."
   }
 
   "{locale.list(names, :disjunction)} may reopen this decision."

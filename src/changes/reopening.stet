@@ -1,15 +1,15 @@
-// How a dissenter brings a decision back to a vote.
+// How a decision is brought back to a vote.
 part of state
 
 // Changes take effect one at a time. So if two people reopen together, the second finds that the
 // vote is already open.
 pub fn State.reopen(edit self, tx: Tx, id: Int, take grounds: Grounds, take note: Remark) {
   // The rules would all hold if every reopening were refused, so this says exactly when one works.
-  claim succeeds == (old @has_dissented(id, tx.user_id) and old @are_good_grounds(id, grounds))
+  claim succeeds == old @may_reopen(tx.members, tx.user_id, id, grounds)
   claim if succeeds { @is_open(id, (old @decisions.row(id)?.vote else 0) + 1) }
 
   decision = @find_decision(id)
-  refuse_if(@reopening_refusal(id, tx.user_id))
+  refuse_if(@reopening_refusal(tx.members, id, tx.user_id))
   match decision.status {
     :adopted(day) => @check_grounds(id, day, grounds)
     :voting => fail calls.invalid("A vote on this is already open, so there's no need for another.")

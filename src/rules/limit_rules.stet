@@ -31,7 +31,7 @@ fn reopens_on_good_grounds(before: State, after: State, tx: Tx) -> Bool {
     was = old_row else return true
     new_row?.vote == was.vote
       or (after.is_open(id, was.vote + 1)
-        and before.has_dissented(id, tx.user_id)
+        and before.reopening_refusal(tx.members, id, tx.user_id) is none
         and after.reopenings.get((id, was.vote + 1)) is some(reopening)
         and before.are_good_grounds(id, reopening.grounds))
   })
