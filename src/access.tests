@@ -5,7 +5,7 @@ import server/two_worlds
 import ../share/conditions { Condition }
 import ./account { joined, mailed_code, signed_in }
 import ./main { play }
-import ./people { id_of, invited }
+import ./people { invited }
 import ./team { adopt, against, in_favor, page_of, propose, standing, vote }
 import ./votes
 import ./measures
@@ -37,8 +37,9 @@ test "only a lead can tell what a teammate's email address is" with scenarios {
     expect adopt(bo, id) fails e and e.kind is :forbidden
     dropping = Server.votes.drop_decision(Seen.of(standing(bo, id)), "")
     expect bo.send(dropping) fails e and e.kind is :forbidden
-    grounds = Grounds { vote: 1, dissenter_id: id_of(admin, "Ann"), measurement_id: "" }
-    expect bo.send(Server.limits.reopen(id, grounds, "")) fails e and e.kind is :invalid
+
+    // Reopening reads accounts, so the search needs a call of it that works.
+    go_through_a_decision("bo", bo, admin, joined("cy"))
   })
 }
 
