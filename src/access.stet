@@ -153,11 +153,29 @@ fn State.find_wait(self, id: Int, now: Moment) -> Wait? {
   ends_on = calendar.day_of(reopening.at).plus_days(days_to_wait) else panic("it's the year 10000")
   if decision.status is not :voting or calendar.day_of(now) >= ends_on { return none }
 
+  voter_ids = @find_awaited(id, decision.vote)
+  if voter_ids.is_empty() { return none }
+  prove @is_awaited(id, voter_ids[0])
+  Wait { voter_ids: Set.of(voter_ids), ends_on }
+}
+
+// Someone is listed once for each earlier ballot of theirs.
+fn State.find_awaited(self, id: Int, vote: Int) -> List<Text> {
+  proved require vote == @latest_vote(id)
+  claim every user_id: Text { result.has(user_id) == @is_awaited(id, user_id) }
+
   keys = @ballots.all().under(id).keys()
-  missing =
-    keys.filter(key => 1 <= key.1 < decision.vote and not @ballots.has((id, decision.vote, key.2)))
-  if missing.is_empty() { return none }
-  Wait { voter_ids: Set.of(missing.map(key => key.2)), ends_on }
+  prove every key: BallotKey {
+    keys.has(key) == (key.0 == id and @choice_at(key) is not none)
+  }
+
+  earlier_voters = keys.filter(key => 1 <= key.1 < vote).map(key => key.2)
+  prove every user_id: Text {
+    earlier_voters.has(user_id)
+      == any earlier in 1..vote { @choice_at((id, earlier, user_id)) is not none }
+  }
+
+  earlier_voters.filter(it => not @ballots.has((id, vote, it)))
 }
 
 fn State.find_measure(self, id: Int) -> Measure {

@@ -251,12 +251,32 @@ pub proof fn what_reopens_is_shown(
   claim db.is_reopenable(id) and db.is_entitled(accounts, id, user_id)
 }
 
+spec fn has_reopener(db: State, accounts: Members, id: Int) -> Bool {
+  any user_id: Text {
+    is_on_team(accounts, user_id)
+      and any grounds: Grounds { db.may_reopen(accounts, user_id, id, grounds) }
+  }
+}
+
 // Whoever has left, a reader never sees "May be reopened" when nobody on the team can act on it.
 pub proof fn someone_can_reopen(db: State, accounts: Members, id: Int, reader_id: Text) {
   require db.is_reopenable(id) and is_on_team(accounts, reader_id)
-  claim any user_id: Text {
-    is_on_team(accounts, user_id)
-      and any grounds: Grounds { db.may_reopen(accounts, user_id, id, grounds) }
+  claim has_reopener(db, accounts, id)
+
+  some(:adopted(day)) = db.status_of(id) else return
+  prove every key: BallotKey {
+    every measurement_id: Text {
+      if key.0 == id
+          and db.limit_at(key) is some(limit)
+          and db.is_crossed_by(limit, day, measurement_id) {
+        has_reopener(db, accounts, id)
+      }
+    }
+  } by {
+    grounds = Grounds { vote: key.1, dissenter_id: key.2, measurement_id }
+    prove any user_id: Text {
+      is_on_team(accounts, user_id) and db.may_reopen(accounts, user_id, id, grounds)
+    }
   }
 }
 
