@@ -5,9 +5,11 @@ import server/scenarios { day, wait }
 import ../share/conditions { Condition }
 import ../share/values { Value }
 import ./account
+import ./limits
 import ./main { play }
 import ./measures
-import ./records { Choice }
+import ./people { id_of }
+import ./records { Choice, Grounds }
 import ./team { adopt, against, disputed, march, new_team, vote }
 
 with scenarios, test_tabs
@@ -32,8 +34,9 @@ test "every screen fits a phone, with each text as long and as wide as it can be
     measure_id = team.ann.send(Server.measures.add("W".repeat(80), "W".repeat(24)))
     _ = team.bo.send(Server.account.rename(Edit.of("Bo", "W".repeat(100))))
 
-    // The first will be crossed, the second will hold, and the third stays open.
-    for threshold in 1..=3 {
+    // The first will be crossed, the second will hold, the third stays open, and the fourth is
+    // reopened.
+    for threshold in [1, 2, 3, -1_000_000_000] {
       id = disputed(team, "W".repeat(140))
       condition = Condition { measure_id, direction: :above, threshold: Value(threshold) }
       vote(team.bo, id, Choice { ..against(condition), reason: "W".repeat(1_000) })
@@ -41,11 +44,15 @@ test "every screen fits a phone, with each text as long and as wide as it can be
     }
 
     wait(day)
-    _ = team.bo.send(Server.measures.record(measure_id, march(2), 2, "W".repeat(1_000)))
+    measurement_id =
+      team.bo.send(Server.measures.record(measure_id, march(2), 2, "W".repeat(1_000)))
+    grounds = Grounds { vote: 1, dissenter_id: id_of(team.lea, "W".repeat(100)), measurement_id }
+    team.bo.send(Server.limits.reopen(4, grounds, "W".repeat(1_000)))
     tab = team.lea.open_tab("/")
     tab.resize(360, 800)
     addresses: List<Text> = [
-      "/", "/decisions", "/decisions/1", "/decisions/3", "/measures", "/measures/2", "/people",
+      "/", "/decisions", "/decisions/1", "/decisions/3", "/decisions/4", "/measures", "/measures/2",
+      "/people",
     ]
     too_wide = addresses.filter(address => {
       tab.visit(address)
