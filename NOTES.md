@@ -25,42 +25,65 @@ None.
   a new proposal can be turned down whatever its count.
 - A limit is accepted only at an adoption, and is exactly what its dissenter wrote.
 - Every condition that the lead accepts becomes a limit.
-- Nobody, including the lead, can move or remove an accepted limit, or change what it measures.
-  Limits outlast a second vote, even the one that was crossed.
+- Nobody, including the lead, can move or remove an accepted limit, or change what it measures, its
+  kind or its days. Limits outlast a second vote, even the one that was crossed.
 - A decision is never deleted, and the record of a closed vote never changes.
 
 ### Measuring
 - A measurement can't be dated in the future.
 - A measurement is never edited or deleted. Only the person who typed it in can withdraw it, so the
   lead can't hide someone else's, and nobody can withdraw a leaver's.
+- A figure that its day already has is saved only once whoever types it in has confirmed that theirs
+  is another. Resending after a lost reply never adds one more.
 
 ### Reopening
-- A decision is reopened only when a measurement dated after its latest adoption strictly crosses
-  one of its accepted limits. Reaching the limit isn't enough. A withdrawn measurement doesn't
-  count, and nor does one from the day of adoption. Days are Danish days.
+- A figure counts if it's dated after the decision's latest adoption, and isn't withdrawn. One from
+  the day of adoption doesn't. Days are Danish days.
+- A limit is on any single figure, or on the total over 1 to 90 days. Each day with a figure that
+  counts has a total: the exact sum of those that count in the period ending that day, each once.
+- A decision is reopened only when such a figure or total strictly crosses one of its accepted
+  limits of that kind. Reaching the limit isn't enough.
+- A total crosses "less than" only if it's complete, with a figure that counts on every day of its
+  full period. 0 is a figure. "More than" is crossed even with days missing.
+- What a reopening gives as its grounds never changes.
 - Its dissenters are those who voted against it in any of its votes, and any of them can then reopen
   it, whoever's limit was crossed. Reopening doesn't make someone a dissenter.
 - While all of its dissenters are disabled, anyone on the team can reopen it on the same grounds.
   While one remains, only a dissenter can.
-- The screens say "May be reopened" exactly when such a measurement is saved.
+- The screens say "May be reopened" exactly when the saved figures give such grounds, and offer a
+  reader Reopen exactly when the server would let them.
 - Two people reopening together start only one new vote.
 
 ### Figures
 - Any figure that the app shows can be typed into a field as it's written, and gives the same number.
+  The exception is a total past a billion and its chart's axis, which are written in the same way.
 
 ## Other rules that people will notice
 - Leads decide who has a vote, by inviting and disabling engineers, even while a vote is open. Every
   ballot is shown with its name.
 - A dissenter attaches at most one condition in each vote, and needn't attach any.
 - A measure is shared, so one figure counts for every decision that has a limit on it.
-- A figure for a period, such as a week, is dated by its last day, even if it began before adoption.
+- Whoever types in a figure is told that it will be added up, and asked for one day's alone, if a
+  decision that stands has a total as a limit on its measure. Otherwise a figure for a period is
+  dated by its last day, even if it began before adoption.
 - Figures have up to three decimals, lie between minus and plus a billion, and are dated 1970 or
-  later. A day can have several, but not the same one twice, whoever types it in.
+  later. A day can have several.
+- Someone who repeats a day's figure, even their own, is told who typed it in. A withdrawn one isn't
+  repeated. If yet another is saved before they confirm, they're told of that one and asked again.
 - Nothing caps the number of figures or limits.
 - A figure or a limit is written in one way, in any browser and in mail: with no thousands separator,
   a point before any decimals, and no trailing zeros. But one with three decimals whose whole part
   isn't 0 gets a fourth, as in 1.1250.
-- Better figures after a crossing don't take away the right to reopen.
+- Figures for days after a crossing don't take away the right to reopen. A late figure or a
+  withdrawal within a total's period can give it or take it away.
+- A reopening is on the period that its screen named, added up afresh, and its record keeps that
+  total. If that one no longer crosses it's refused, and the screen then offers any other that does.
+- A period's first day is never given as earlier than the day after adoption, but its days measured
+  are out of the full period, as in "1 of 7 days measured".
+- An uncrossed limit says "Needs measuring", and why, if no figure counts yet, if its latest is dated
+  more than 14 days ago, or if it's "less than" and its latest total is incomplete. That goes before
+  "At the limit", and is also said on its measure's screen. The overview counts and lists these apart
+  from those holding. They give no right to reopen, and send no mail.
 - A withdrawal needs a reason, and stays in the log. It doesn't stop a vote that has already begun.
 - A new vote starts with no ballots, and asks whether to keep the decision. The decision stands
   meanwhile, but the overview lists it as an open vote.
@@ -69,12 +92,13 @@ None.
 - If a dissenter is enabled again, a vote that someone else began meanwhile goes on.
 - Turning down or overturning a decision is final.
 - If a ballot changes while a lead is closing the vote, they're asked to look again.
-- Dissenters are mailed when a decision becomes one that they may reopen, and not at each further
-  crossing. A mail that the relay doesn't take is tried again until it does, the decision can no
-  longer be reopened, or its dissenter is disabled. It names the figure that first crossed. Nobody
-  else is mailed, even if the dissenters have all left.
-- A limit's chart has the last six figures from before the latest adoption, and all since. On the
-  overview it has only the latest 26, unless it has to go further back to show the crossing.
+- Dissenters are mailed when a figure or a withdrawal makes a decision one that they may reopen, and
+  not at each further crossing. A mail that the relay doesn't take is tried again until it does, the
+  decision can no longer be reopened, or its dissenter is disabled. It names the latest figure or
+  total that crossed as of that change. Nobody else is mailed, even if the dissenters have all left.
+- A limit's chart has the last six figures from before the latest adoption, and all since. A total's
+  has just the totals since. On the overview it has only the latest 26, unless it has to go further
+  back to show the crossing. A ballot's preview has the latest 12 figures or totals.
 - Someone who leaves keeps their ballots, even in a vote that's still open.
 - An admin whom ADMIN_EMAIL adds is called Admin, or if that's taken, Admin 2 and so on.
 - Two people, or two measures, have the same name if it differs only in case, spacing or invisible
