@@ -43,9 +43,9 @@ pub fn DateAxis.over(dates: [Date]) -> DateAxis? {
   DateAxis { first, days: max(time.days_between(first, last), 7) }
 }
 
-// Gives up to four dates, whole weeks apart if the axis is long enough.
+// Gives three or four dates, whole weeks apart if the axis is long enough.
 pub fn DateAxis.ticks(self) -> List<Date> {
-  step = if @days < 14 { @days.ceil_div(3) } else { @days.ceil_div(21) * 7 }
+  step = if @days < 14 { @days.ceil_div(3) } else { min(@days.ceil_div(21), @days / 14) * 7 }
   List.filled_by(@days / step + 1, i => i * step).filter_map(days => @first.plus_days(days))
 }
 

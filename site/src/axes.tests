@@ -26,3 +26,11 @@ test "every date is on the chart, and a later one is further right" (a: Date, b:
   expect (a < b) == (axis.x_at_end_of(a) < axis.x(b))
   expect 1 <= axis.ticks().size <= 4
 }
+
+test "an axis of any length has three or four dates" {
+  first = Date.from_day_number(0)
+  for days in 0..=36_525 {
+    axis = DateAxis.over([first, Date.from_day_number(days)]) else panic("there are dates")
+    expect 3 <= Set.of(axis.ticks()).size <= 4
+  }
+}
