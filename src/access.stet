@@ -105,6 +105,17 @@ pub fn State.measurements_of(self, _reader: User, measure_id: Int) -> List<(Text
   @find_measurements(measure_id).sorted_by(((_, measurement)) => measurement.date)
 }
 
+// The measurements that this figure would repeat, each with its id.
+pub fn State.repeats_of(
+  self,
+  _reader: User,
+  measure_id: Int,
+  date: Date,
+  value: Value,
+) -> List<(Text, Measurement)> {
+  @find_repeats(measure_id, date, value)
+}
+
 // This takes no `User`, since it's for the job that sends mail. All that it gives away is yes or
 // no.
 pub fn State.has_grounds_to_reopen(self, id: Int) -> Bool {
@@ -189,6 +200,16 @@ fn State.find_measurements(self, measure_id: Int) -> List<(Text, Measurement)> {
   }
 
   @measurements.all().under(measure_id).map(row => (row.key().1, row.value()))
+}
+
+fn State.find_repeats(
+  self,
+  measure_id: Int,
+  date: Date,
+  value: Value,
+) -> List<(Text, Measurement)> {
+  @find_measurements(measure_id)
+    .filter(((_, it)) => it.date == date and it.value == value and it.withdrawal is none)
 }
 
 fn State.find_evidence(self, id: Int, grounds: Grounds) -> (Condition, Measurement) {

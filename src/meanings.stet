@@ -161,12 +161,22 @@ pub spec fn State.may_adopt(self, rank: Int, now: Moment, id: Int, accepted: Set
     }
 }
 
-pub spec fn State.may_record(self, now: Moment, measure_id: Int, date: Date, value: Value) -> Bool {
-  is_repeat = any id: Text { @has_figure(measure_id, id, date, value) }
+pub spec fn State.may_record(
+  self,
+  now: Moment,
+  measure_id: Int,
+  date: Date,
+  value: Value,
+  besides: Set<Text>,
+) -> Bool {
+  is_unconfirmed_repeat = any id: Text {
+    @has_figure(measure_id, id, date, value) and not besides.has(id)
+  }
+
   @measures.row(measure_id) is not none
     and date.year >= 1970
     and date <= calendar.day_of(now)
-    and not is_repeat
+    and not is_unconfirmed_repeat
 }
 
 pub spec fn State.may_withdraw(

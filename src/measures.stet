@@ -90,6 +90,21 @@ export mutation add(edit db: State, name: MeasureName, unit: Unit) -> Int {
   db.add_measure(Measure { name, unit })
 }
 
+pub data Repeat { id: Text, recorder: Text }
+
+// Who has already typed in this figure for this day.
+export query repeats(
+  user: User,
+  db: State,
+  measure_id: Int,
+  date: Date,
+  value: Value,
+) -> List<Repeat> {
+  db.repeats_of(user, measure_id, date, value)
+    .map(((id, it)) => Repeat { id, recorder: name_of(db, it.recorder_id) })
+}
+
+// To confirm that a repeated figure is another, give the ids of its `repeats` as `besides`.
 export mutation record(
   user: User,
   edit db: State,
@@ -98,9 +113,10 @@ export mutation record(
   date: Date,
   value: Value,
   note: Remark,
+  besides: Set<Text> = Set(),
 ) -> Text {
   claim if old db.is_sound() {
-    succeeds == old db.may_record(tx.now, measure_id, date, value)
+    succeeds == old db.may_record(tx.now, measure_id, date, value, besides)
   }
 
   claim if succeeds { db.has_figure(measure_id, result, date, value) }
@@ -116,7 +132,7 @@ export mutation record(
   }
 
   earlier = limits_in_use(user, db, measure_id)
-  id = db.record(edit tx, measure_id, date, value, note)
+  id = db.record(edit tx, measure_id, date, value, note, besides)
   alerts.announce_crossings(user, db, edit tx, measure_id, earlier)
   id
 }

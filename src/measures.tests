@@ -28,7 +28,7 @@ test "a year with two digits is taken for a slip" {
   })
 }
 
-test "a day can have two figures, but not the same one twice" {
+test "a day can have two figures, but not the same one twice unless that's confirmed" {
   play(() => {
     team = new_team()
     first = record(team.ann, 4, 1)

@@ -1,7 +1,10 @@
 // The dialogs that add a measure, type in a measurement and withdraw one.
 import locale
+import time { Date }
 import widgets/toasts
-import ../../src/measures { LogEntry }
+import ../../share/values { Value }
+import ../../src/measures { LogEntry, Repeat }
+import ../../src/records { Remark }
 import ./form_dialog { DialogButtons, FormDialog }
 import ./layout { Field }
 import ./wording
@@ -31,22 +34,43 @@ pub view NewMeasureDialog(on.add: Int, on.close) {
 
 pub view RecordDialog(measure_id: Int, name: Str, unit: Str, on.close) {
   live today = Server.measures.today()
+  var repeats: List<Repeat> = []
+  var is_another = false
+
+  fn ask_about(found: List<Repeat>) {
+    @repeats = found
+    @is_another = false
+  }
+
+  fn save(date: Date, value: Value, note: Remark) {
+    besides = if @is_another { Set.of(@repeats.map(it => it.id)) } else { Set<Text>() }
+    _ = await Server.measures.record(measure_id, date, value, note, besides) catch error {
+      if error.code != "repeat" { fail error }
+      ask_about(await Server.measures.repeats(measure_id, date, value))
+      if @repeats.is_empty() { fail error }  // It has been withdrawn meanwhile.
+      return
+    }
+
+    toasts.show("The measurement is saved.", kind: :success)
+    await on.close()
+  }
 
   <FormDialog title={name} on.close={on.close()}>
     if @today is some(today) {
       // allow(unchecked-edit): this only adds a row, and today's date is a suggestion.
-      <form
-        on.submit={
-          _ = await Server.measures.record(measure_id, form)
-          toasts.show("The measurement is saved.", kind: :success)
-          await on.close()
-        }
-      >
+      <form on.submit={await save(form)}>
         <div>
           <label>
             "Value"
             <span class="input">
-              <input name="value" aria-label="Value" autocomplete="off" required autofocus/>
+              <input
+                name="value"
+                aria-label="Value"
+                on.input={ask_about([])}
+                autocomplete="off"
+                required
+                autofocus
+              />
               <span class="muted unit">{unit}</span>
             </span>
           </label>
@@ -54,11 +78,27 @@ pub view RecordDialog(measure_id: Int, name: Str, unit: Str, on.close) {
         <div>
           <label>
             "Date"
-            <input name="date" aria-label="Date" type="date" value={today} required/>
+            <input
+              name="date"
+              aria-label="Date"
+              type="date"
+              value={today}
+              on.input={ask_about([])}
+              required
+            />
             <small>"For a period, such as a week, give its last day."</small>
           </label>
         </div>
         <Field label="Source or note" name="note" placeholder="Optional" autocomplete="off"/>
+        if not @repeats.is_empty() {
+          <p class="alert warning repeat" role="alert">{wording.who_typed_it_in(@repeats)}</p>
+          <div>
+            <label>
+              <input type="checkbox" checked={edit @is_another} required/>
+              "Mine is another, so save it too"
+            </label>
+          </div>
+        }
         <DialogButtons accept="Save measurement" on.cancel={on.close()}/>
       </form>
     } else {

@@ -2,7 +2,7 @@
 import locale
 import ../../share/tally { Tally }
 import ../../share/values { Value, written }
-import ../../src/measures { Point }
+import ../../src/measures { Point, Repeat }
 import ../../src/roster { Teammate }
 import ../../src/votes { NamedCondition, ShownVote, ShownWait }
 
@@ -27,6 +27,15 @@ pub fn tally(counted: Tally) -> Text { "{counted.in_favor} for, {counted.against
 
 pub fn crossing(named: NamedCondition, evidence: Point) -> Text {
   "{named.measure} came to {measurement(evidence, named.unit)}, which is {limit(named)}."
+}
+
+// As in "Ann has already typed in that figure for that day."
+pub fn who_typed_it_in(repeats: [Repeat]) -> Text {
+  var counts = Map<Text, Int>()
+  for it in repeats { counts.get_or_insert(it.recorder, 0) += 1 }
+  names = counts.map((name, count) => if count == 1 { copy name } else { "{name} ({count} times)" })
+  verb = if names.size == 1 { "has" } else { "have" }
+  "{locale.list(names)} {verb} already typed in that figure for that day."
 }
 
 // As in "Bo or Cy may reopen this decision." It leaves out those who have left the team.

@@ -21,6 +21,8 @@ pub fn State.add_measure(edit self, take measure: Measure) -> Int {
 }
 
 // A day can have several figures. If it couldn't, whoever typed first could shut out the others.
+// `besides` has the ids of the figures that the caller knows this one repeats. A yes or no wouldn't
+// do, since a request that was sent again would then add one more.
 pub fn State.record(
   edit self,
   edit tx: Tx,
@@ -28,8 +30,9 @@ pub fn State.record(
   date: Date,
   value: Value,
   take note: Remark,
+  besides: Set<Text>,
 ) -> Text {
-  claim succeeds == old @may_record(tx.now, measure_id, date, value)
+  claim succeeds == old @may_record(tx.now, measure_id, date, value, besides)
   claim if succeeds { @has_figure(measure_id, result, date, value) }
   claim if succeeds { @measurement_at(measure_id, result)?.note == old note }
   claim if succeeds { @differs_only_in_measure(old self, measure_id) }
@@ -44,9 +47,9 @@ pub fn State.record(
     fail calls.invalid("That's too long ago. Check the year.", field: "date")
   }
 
-  earlier = @find_measurements(measure_id)
-  if earlier.any(((_, it)) => it.date == date and it.value == value and it.withdrawal is none) {
+  if @find_repeats(measure_id, date, value).any(((other_id, _)) => not besides.has(other_id)) {
     fail calls.invalid("That figure has already been typed in for that day.", field: "value")
+      .with_code("repeat")
   }
 
   id = tx.new_id()
