@@ -11,14 +11,15 @@ import ./stage { Stage, stage_of }
 import ./state { BallotKey, State, database, is_on_team }
 import ./votes { NamedCondition, named_condition }
 
-// One accepted limit, with the measurements to chart against it. `crossing` is the latest that
-// crosses it.
+// One accepted limit, with the measurements to chart against it. `latest` is the latest that
+// counts, and `crossing` is the latest that crosses it.
 pub data Watch {
   vote: Int,
   dissenter_id: Text,
   dissenter: Text,
   named: NamedCondition,
   points: List<Point>,
+  latest: Point?,
   crossing: Point?,
 }
 
@@ -90,6 +91,7 @@ fn watch_of(user: User, db: State, key: BallotKey, limit: Condition, adopted_on:
     dissenter: name_of(db, dissenter_id),
     named: named_condition(user, db, limit),
     points: worth_charting(points, adopted_on),
+    latest: points.last_where(point => point.date > adopted_on),
     crossing: latest_crossing(limit, adopted_on, points),
   }
 }
@@ -119,6 +121,7 @@ pub data LimitInUse {
   title: Text,
   stage: Stage,
   named: NamedCondition,
+  latest: Point?,
   crossing: Point?,
 }
 
@@ -165,6 +168,7 @@ fn decisions_limits_on(
     title: decision.proposal.title,
     stage,
     named: watch.named,
+    latest: watch.latest,
     crossing: watch.crossing,
   })
 }

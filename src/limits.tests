@@ -185,7 +185,8 @@ test "the chart and its summary follow the measurements, until a dissenter reope
     (ann, bo) = (team.ann.open_tab("/decisions/1"), team.bo.open_tab("/decisions/1"))
     expect bo.texts(css(".watch hgroup"))
       == ["Shutdowns on row C Bo's condition: more than 5 a week"]
-    expect bo.texts(css(".summary")) == ["Nothing measured after Mar 1, 2027"]
+    expect bo.texts(css(".summary"))
+      == ["Needs measuring: no figure counts yet Nothing measured after Mar 1, 2027"]
     for (value, date, summary) in [
       ("2", "2027-03-02", "Holding: 2 a week on Mar 2, 2027"),
       ("5", "2027-03-08", "At the limit: 5 a week on Mar 8, 2027"),
@@ -244,8 +245,10 @@ test "a lower limit is shaded below, and a crossed limit is shown first" with te
     wait(day)
     _ = team.cy.send(Server.measures.record(availability, march(2), 95, ""))
     tab = team.cy.open_tab("/decisions/1")
-    expect tab.texts(css(".summary"))
-      == ["Crossed: 95 % on Mar 2, 2027", "Nothing measured after Mar 1, 2027"]
+    expect tab.texts(css(".summary")) == [
+      "Crossed: 95 % on Mar 2, 2027",
+      "Needs measuring: no figure counts yet Nothing measured after Mar 1, 2027",
+    ]
     shaded = css(".is-crossed .zone")
     expect tab.attribute(shaded, "y") == "33.33%" and tab.attribute(shaded, "height") == "66.67%"
     tab.click("Availability")

@@ -37,8 +37,13 @@ test "the overview sorts decisions by what they need, for each person" with test
   play(() => {
     team = busy_team()
     ann = team.ann.open_tab("/")
-    expect ann.texts(css(".stats > div"))
-      == ["May be reopened 1", "Waiting for your vote 1", "In force 3", "Limits holding 2"]
+    expect ann.texts(css(".stats > div")) == [
+      "May be reopened 1",
+      "Waiting for your vote 1",
+      "In force 3",
+      "Needs measuring 0",
+      "Limits holding 2",
+    ]
     expect ann.texts(css(".reopenable > hgroup")) == ["Crossed Bo or Cy may reopen this decision."]
     expect ann.texts(css(".reopenable .summary")) == ["Crossed: 6 a week on Mar 2, 2027"]
     expect ann.texts(css(".open-vote"))
@@ -59,7 +64,7 @@ test "the overview sorts decisions by what they need, for each person" with test
     expect cy.is_visible("Should we keep this decision?")
     cy.click("Overview")
     expect cy.texts(css(".open-vote")).last() == "Crossed Reopened 0 for, 0 against Vote"
-    expect cy.texts(css(".stats dd")) == ["0", "3", "2", "1"]
+    expect cy.texts(css(".stats dd")) == ["0", "3", "2", "0", "1"]
   })
 }
 
@@ -115,7 +120,7 @@ test "a measure lists the limits on it, and no other measure's" with test_tabs {
 test "a new team's overview says what to do" with test_tabs {
   play(() => {
     tab = signed_in("admin").open_tab("/")
-    expect tab.texts(css(".stats dd")) == ["0", "0", "0", "0"]
+    expect tab.texts(css(".stats dd")) == ["0", "0", "0", "0", "0"]
     expect tab.is_visible("No vote is open. Anyone on the team can propose a decision.")
   })
 }

@@ -25,6 +25,7 @@ view DecisionScreen(id: Int) at "/decisions/{id}" in Shell {
   live team = await Server.roster.teammates()
   live waiting = await Server.votes.waiting(id)
   live mine_to_reopen = await Server.limits.mine_to_reopen()
+  live today = await Server.measures.today()
   var recording: NamedCondition? = none
 
   <title>{@page.question.proposal.title}</title>
@@ -49,6 +50,7 @@ view DecisionScreen(id: Int) at "/decisions/{id}" in Shell {
     <LimitsSection
       id={id}
       watchlist={watchlist}
+      today={@today}
       may_reopen={@page.stage is :reopenable and @mine_to_reopen.has(id)}
       on.record={@recording = value}
     />

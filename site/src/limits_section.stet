@@ -2,6 +2,7 @@
 import icons { Icon }
 import locale
 import router
+import time { Date }
 import ../../src/limits { Watch, Watchlist }
 import ../../src/measures { Point }
 import ../../src/records { Grounds }
@@ -10,7 +11,13 @@ import ./form_dialog { DialogButtons, FormDialog }
 import ./watch_card { WatchCard }
 import ./wording
 
-pub view LimitsSection(id: Int, watchlist: Watchlist, may_reopen: Bool, on.record: NamedCondition) {
+pub view LimitsSection(
+  id: Int,
+  watchlist: Watchlist,
+  today: Date,
+  may_reopen: Bool,
+  on.record: NamedCondition,
+) {
   <section>
     <hgroup>
       <h2>"What would change our minds"</h2>
@@ -24,6 +31,7 @@ pub view LimitsSection(id: Int, watchlist: Watchlist, may_reopen: Bool, on.recor
         <WatchCard
           watch={watch}
           adopted_on={watchlist.adopted_on}
+          today={today}
           on.record={on.record(watch.named)}
         >
           if may_reopen and watch.crossing is some(crossing) {

@@ -1,11 +1,13 @@
 // One measure, with the log of all that has been typed in for it.
 import icons { Icon }
 import locale
+import time { Date }
 import extra/data_table
 import ../../share/values { written }
 import ../../src/limits { LimitInUse }
 import ../../src/measures { LogEntry }
 import ./chart { Chart }
+import ./gaps { gap_after }
 import ./layout { Shell }
 import ./measure_forms { RecordDialog, WithdrawDialog }
 import ./stage_badge { StageBadge }
@@ -13,6 +15,7 @@ import ./wording
 
 view MeasureScreen(id: Int) at "/measures/{id}" in Shell {
   live measure = await Server.measures.one(id)
+  live today = await Server.measures.today()
   var is_recording = false
 
   <title>{@measure.name}</title>
@@ -27,7 +30,7 @@ view MeasureScreen(id: Int) at "/measures/{id}" in Shell {
     <section>
       <h2>"Decisions that depend on this"</h2>
       <ul class="list">
-        for i, limit in @measure.limits key i { <LimitRow limit={limit}/> }
+        for i, limit in @measure.limits key i { <LimitRow limit={limit} today={@today}/> }
       </ul>
     </section>
   }
@@ -45,13 +48,17 @@ view MeasureScreen(id: Int) at "/measures/{id}" in Shell {
   }
 }
 
-view LimitRow(limit: LimitInUse) {
+view LimitRow(limit: LimitInUse, today: Date) {
   <li>
     <div>
       <a href="/decisions/{limit.decision_id}">{limit.title}</a>
       <small>
         "Vote again if {wording.limit(limit.named)}."
-        if limit.crossing is some(crossing) { " Crossed on {locale.date(crossing.date)}." }
+        if limit.crossing is some(crossing) {
+          " Crossed on {locale.date(crossing.date)}."
+        } else if gap_after(limit.latest, today) is some(reason) {
+          " Needs measuring: {reason}."
+        }
       </small>
     </div>
     <StageBadge stage={limit.stage}/>

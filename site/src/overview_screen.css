@@ -5,7 +5,7 @@
 .open-vote > .row { grid-column: 1 / -1; font-weight: 500 }
 .open-vote > :last-child { justify-self: end }
 
-.holding { grid-template-columns: repeat(auto-fill, minmax(min(20rem, 100%), 1fr)) }
+.unmeasured, .holding { grid-template-columns: repeat(auto-fill, minmax(min(20rem, 100%), 1fr)) }
 .decision { margin-bottom: 0.25rem; padding-bottom: 0.75rem; border-bottom: 1px solid var(--border); font-weight: 500 }
 
 h3 a, .open-vote > .row > a, .decision { text-decoration: none }

@@ -1,25 +1,33 @@
-// The first screen: which decisions may be reopened, which votes are open, and which limits hold.
+// The first screen: which decisions may be reopened, which votes are open, which limits need
+// measuring and which hold.
 import icons { Icon }
+import time { Date }
 import ../../src/limits { Watch }
 import ../../src/overview { InForce, OpenVote }
 import ../../src/roster { Teammate }
 import ../../src/votes { NamedCondition }
 import ./ballots { TallyBar }
+import ./gaps { gap_in }
 import ./layout { Shell }
 import ./limits_section { ReopenButton }
 import ./measure_forms { RecordDialog }
 import ./stage_badge { StageBadge }
 import ./watch_card { WatchCard }
 import ./wording
+import ../../src/measures
 
 view OverviewScreen() at "/" in Shell {
   live overview = await Server.overview.get()
   live team = await Server.roster.teammates()
   live mine_to_reopen = await Server.limits.mine_to_reopen()
+  live today = await Server.measures.today()
   live reopenable =
     @overview.in_force.filter(decision => decision.watchlist.watches.any(is_crossed))
-  live holding =
-    @overview.in_force.sum(decision => decision.watchlist.watches.count(it => not is_crossed(it)))
+  live groups = @overview.in_force.flat_map(
+    decision => decision.watchlist.watches.map(it => group_of(it, @today))
+  )
+  live unmeasured = @groups.count(group => group is :unmeasured)
+  live holding = @groups.count(group => group is :holding)
   var recording: NamedCondition? = none
 
   <title>"Overview"</title>
@@ -39,6 +47,10 @@ view OverviewScreen() at "/" in Shell {
       <dd>"{@overview.open_votes.count(vote => not vote.has_voted)}"</dd>
     </div>
     <div><dt>"In force"</dt><dd>"{@overview.in_force.size}"</dd></div>
+    <div>
+      <dt>"Needs measuring"</dt>
+      <dd class.warning={@unmeasured > 0}>"{@unmeasured}"</dd>
+    </div>
     <div><dt>"Limits holding"</dt><dd>"{@holding}"</dd></div>
   </dl>
   if not @reopenable.is_empty() {
@@ -48,6 +60,7 @@ view OverviewScreen() at "/" in Shell {
         <Reopenable
           decision={decision}
           team={@team}
+          today={@today}
           may_reopen={@mine_to_reopen.has(decision.id)}
           on.record={@recording = value}
         />
@@ -64,16 +77,28 @@ view OverviewScreen() at "/" in Shell {
       </ul>
     }
   </section>
+  if @unmeasured > 0 {
+    <section>
+      <h2>"Needs measuring"</h2>
+      <Cards
+        group={:unmeasured}
+        decisions={@overview.in_force}
+        today={@today}
+        on.record={@recording = value}
+      />
+    </section>
+  }
   <section>
     <h2>"Limits holding"</h2>
     if @holding == 0 {
-      <p class="empty">"When the lead accepts a dissenter's condition, it's charted here."</p>
+      <p class="empty">"An accepted limit is charted here while its figures show that it holds."</p>
     }
-    <div class="watches holding">
-      for decision in @overview.in_force {
-        <Holding decision={decision} on.record={@recording = value}/>
-      }
-    </div>
+    <Cards
+      group={:holding}
+      decisions={@overview.in_force}
+      today={@today}
+      on.record={@recording = value}
+    />
   </section>
   if @recording is some(named) {
     <RecordDialog
@@ -87,9 +112,17 @@ view OverviewScreen() at "/" in Shell {
 
 fn is_crossed(watch: Watch) -> Bool { watch.crossing is not none }
 
+type Group = crossed | unmeasured | holding
+
+fn group_of(watch: Watch, today: Date) -> Group {
+  if is_crossed(watch) { return :crossed }
+  if gap_in(watch, today) is none { :holding } else { :unmeasured }
+}
+
 view Reopenable(
   decision: InForce,
   team: List<Teammate>,
+  today: Date,
   may_reopen: Bool,
   on.record: NamedCondition,
 ) {
@@ -104,6 +137,7 @@ view Reopenable(
         <WatchCard
           watch={watch}
           adopted_on={decision.watchlist.adopted_on}
+          today={today}
           is_small={true}
           on.record={on.record(watch.named)}
         >
@@ -133,18 +167,23 @@ view OpenVoteRow(vote: OpenVote) {
   </li>
 }
 
-view Holding(decision: InForce, on.record: NamedCondition) {
-  for watch in decision.watchlist.watches key (watch.vote, watch.dissenter_id) {
-    if is_crossed(watch) { continue }
-    <WatchCard
-      watch={watch}
-      adopted_on={decision.watchlist.adopted_on}
-      is_small={true}
-      on.record={on.record(watch.named)}
-    >
-      view above() {
-        <a class="decision" href="/decisions/{decision.id}">{decision.title}</a>
+view Cards(group: Group, decisions: List<InForce>, today: Date, on.record: NamedCondition) {
+  <div class="watches {group.name}">
+    for decision in decisions {
+      for watch in decision.watchlist.watches key (watch.vote, watch.dissenter_id) {
+        if group_of(watch, today) != group { continue }
+        <WatchCard
+          watch={watch}
+          adopted_on={decision.watchlist.adopted_on}
+          today={today}
+          is_small={true}
+          on.record={on.record(watch.named)}
+        >
+          view above() {
+            <a class="decision" href="/decisions/{decision.id}">{decision.title}</a>
+          }
+        </WatchCard>
       }
-    </WatchCard>
-  }
+    }
+  </div>
 }

@@ -4,6 +4,7 @@ import locale
 import time { Date }
 import ../../src/limits { Watch }
 import ./chart { Chart }
+import ./gaps { gap_in }
 import ./wording
 
 // `above` is drawn at the top, and `children` beside the button that records a measurement. The
@@ -11,6 +12,7 @@ import ./wording
 pub view WatchCard(
   watch: Watch,
   adopted_on: Date,
+  today: Date,
   is_small: Bool = false,
   on.record,
   above: view(),
@@ -32,7 +34,7 @@ pub view WatchCard(
       is_small={is_small}
     />
     <div class="row">
-      <Summary watch={watch} adopted_on={adopted_on}/>
+      <Summary watch={watch} adopted_on={adopted_on} today={today}/>
       <button class="small" aria-label="Record {@named.measure}" on.click={on.record()}>
         "Record"
       </button>
@@ -41,23 +43,29 @@ pub view WatchCard(
   </article>
 }
 
-view Summary(watch: Watch, adopted_on: Date) {
+view Summary(watch: Watch, adopted_on: Date, today: Date) {
   unit = watch.named.unit
 
   <div class="summary">
     if watch.crossing is some(crossing) {
       <p class="status danger">"Crossed: {wording.measurement(crossing, unit)}"</p>
-      if watch.points.last() is some(latest) and latest != crossing {
+      if watch.latest is some(latest) and latest != crossing {
         <p class="muted">"Latest: {wording.measurement(latest, unit)}"</p>
       }
-    } else if watch.points.last() is some(latest) and latest.date > adopted_on {
+    } else if gap_in(watch, today) is some(reason) {
+      <p class="status warning">"Needs measuring: {reason}"</p>
+      <p class="muted">
+        match watch.latest {
+          some(latest) => "Latest: {wording.measurement(latest, unit)}"
+          none => "Nothing measured after {locale.date(adopted_on)}"
+        }
+      </p>
+    } else if watch.latest is some(latest) {
       if latest.value == watch.named.condition.threshold {
         <p class="status warning">"At the limit: {wording.measurement(latest, unit)}"</p>
       } else {
         <p class="status success">"Holding: {wording.measurement(latest, unit)}"</p>
       }
-    } else {
-      <p class="status">"Nothing measured after {locale.date(adopted_on)}"</p>
     }
   </div>
 }
