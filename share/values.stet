@@ -7,7 +7,7 @@ pub type Value = Thousandths
 
 // The one way to show a figure, so that it reads the same in Danish and in English. A Dane would
 // take 1.125 for over a thousand, so that's written as 1.1250.
-pub fn written(value: Value) -> Text {
+pub fn written(value: Thousandths) -> Text {
   could_be_thousands = value.units % 10 != 0 and value.abs() >= 1
   if could_be_thousands { "{value}0" } else { value.text().without_trailing_zeros() }
 }

@@ -3,9 +3,10 @@ import time { Date }
 import server/backend { Tx, User }
 import server/members { Members }
 import ../share/conditions { Condition }
+import ../share/points { Point }
 import ./account { name_of }
 import ./calendar
-import ./measures { Point, points_of }
+import ./measures { points_of }
 import ./records { Decision, Grounds, Remark }
 import ./stage { Stage, stage_of }
 import ./state { BallotKey, State, database, is_on_team }

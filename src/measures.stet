@@ -2,6 +2,7 @@
 import fields
 import time { Date }
 import server/backend { Now, Tx, User }
+import ../share/points { Point }
 import ../share/values { Value, written }
 import ./account { name_of }
 import ./alerts
@@ -9,8 +10,6 @@ import ./calendar
 import ./limits { LimitInUse, limits_in_use }
 import ./records { Measure, MeasureName, Measurement, Remark, Unit }
 import ./state { State }
-
-pub data Point { key id: Text, date: Date, value: Value }
 
 // `figure` is the latest value as it's written, so that a search finds what the list shows.
 pub data ListedMeasure { key id: Int, name: Text, unit: Text, latest: Point?, figure: Text? }
@@ -26,7 +25,6 @@ pub data LogEntry {
   may_withdraw: Bool,
 }
 
-pub Point is fields.Fields
 pub ListedMeasure is fields.Fields
 pub LogEntry is fields.Fields
 

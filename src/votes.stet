@@ -3,10 +3,10 @@ import calls { Edit, Seen }
 import time { Date }
 import server/backend { Now, Tx, User }
 import ../share/conditions { Condition }
+import ../share/points { Point }
 import ../share/tally { Stance, Tally }
 import ./account { name_of }
 import ./calendar
-import ./measures { Point }
 import ./records { Choice, Decision, Measure, Proposal, Remark, Reopening }
 import ./state { State }
 

@@ -3,18 +3,19 @@
 import time { Date }
 import ../../share/values { Thousandths, Value }
 
-// These count thousandths.
-pub type ValueAxis { low: Int, high: Int, step: Int }
+// The numbers count thousandths. Only a total can be past a billion.
+pub type ValueAxis { low: Int, high: Int, step: Int, is_past_billion: Bool }
 
 // Makes an axis with round ticks, and with room above and below the values, so that there's always
 // space to draw the far side of a limit. It stops at zero for figures that are never negative.
-pub fn ValueAxis.around(values: [Value]) -> ValueAxis {
+pub fn ValueAxis.around(values: [Thousandths]) -> ValueAxis {
   (least, most) = ((values.min() else 0).units, (values.max() else 0).units)
   are_whole = values.all(value => value.units % 1_000 == 0)
   spread = if most > least { most - least } else { most.abs() / 2 }
   step = round_step(at_least: max(spread.ceil_div(4), if are_whole { 1_000 } else { 1 }))
   low = if least == 0 { 0 } else { (least - 1).floor_div(step) * step }
-  ValueAxis { low, high: (most + 1).ceil_div(step) * step, step }
+  is_past_billion = values.any(value => Value.of(value) is none)
+  ValueAxis { low, high: (most + 1).ceil_div(step) * step, step, is_past_billion }
 }
 
 // Returns the first of 1, 2, 5, 10, 20, 50 and so on that's large enough.
@@ -24,11 +25,11 @@ fn round_step(at_least: Int) -> Int {
   [power, 2 * power].first_where(step => step >= at_least) else (5 * power)
 }
 
-// It leaves out any that's past a billion, since no field would take that figure.
-pub fn ValueAxis.ticks(self) -> List<Value> {
+// No field would take a figure past a billion, so those are left out unless a total needs them.
+pub fn ValueAxis.ticks(self) -> List<Thousandths> {
   List
     .filled_by((@high - @low) / @step + 1, i => Thousandths.units(@low + i * @step))
-    .filter_map(tick => Value.of(tick))
+    .filter(tick => @is_past_billion or Value.of(tick) is not none)
 }
 
 pub fn ValueAxis.y(self, value: Thousandths) -> F64 {

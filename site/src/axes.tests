@@ -1,4 +1,4 @@
-fn ticks_around(values: [Value]) -> Text {
+fn ticks_around(values: [Thousandths]) -> Text {
   ValueAxis.around(values).ticks().map(tick => tick.text().without_trailing_zeros()).join(" ")
 }
 
@@ -8,6 +8,8 @@ expect ticks_around([5]) == "4 5 6"
 expect ticks_around([1_200]) == "1000 1200 1400"
 expect ticks_around([96.5, 98.1]) == "96 96.5 97 97.5 98 98.5"
 expect ticks_around([-12, 30]) == "-20 0 20 40"
+expect ticks_around([0, 1_000_000_000]) == "0 500000000 1000000000"
+expect ticks_around([0, 3_000_000_000]) == "0 1000000000 2000000000 3000000000 4000000000"
 
 test "every value is on the chart, a larger one is higher, and the ticks are few" (
   a: Value,

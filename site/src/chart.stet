@@ -2,8 +2,8 @@
 import locale
 import time { Date }
 import ../../share/conditions { Condition, Finding }
+import ../../share/points { Point }
 import ../../share/values { written }
-import ../../src/measures { Point }
 import ./axes { DateAxis, ValueAxis }
 import ./wording
 

@@ -1,8 +1,8 @@
 // Whether a limit needs measuring. The page works this out, since a query that knew today's date
 // would be run again every two seconds.
 import time { Date }
+import ../../share/points { Point }
 import ../../src/limits { Watch }
-import ../../src/measures { Point }
 
 const days_until_stale = 14
 

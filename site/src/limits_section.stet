@@ -3,8 +3,8 @@ import icons { Icon }
 import locale
 import router
 import time { Date }
+import ../../share/points { Point }
 import ../../src/limits { Watch, Watchlist }
-import ../../src/measures { Point }
 import ../../src/records { Grounds }
 import ../../src/votes { NamedCondition }
 import ./form_dialog { DialogButtons, FormDialog }

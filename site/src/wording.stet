@@ -1,13 +1,14 @@
 // How figures are put into words, so that every screen says them in the same way.
 import locale
+import ../../share/points { Point }
 import ../../share/tally { Tally }
-import ../../share/values { Value, written }
-import ../../src/measures { Point, Repeat }
+import ../../share/values { Thousandths, written }
+import ../../src/measures { Repeat }
 import ../../src/roster { Teammate }
 import ../../src/votes { NamedCondition, ShownVote, ShownWait }
 
 // As in "5 a week" or "12.5 m/s".
-pub fn amount(value: Value, unit: Str) -> Text { "{written(value)} {unit}" }
+pub fn amount(value: Thousandths, unit: Str) -> Text { "{written(value)} {unit}" }
 
 // As in "7 a week on Mar 8, 2027".
 pub fn measurement(point: Point, unit: Str) -> Text {
