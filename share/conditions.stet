@@ -1,25 +1,31 @@
-// What a dissenter says would change their mind, and whether a measurement does.
+// What a dissenter says would change their mind, and whether a figure or a total does.
 import time { Date }
+import ./points { Days, Point }
 import ./values { Value }
 
 pub type Direction = above | below
 
-// For example, measure 3 going above 5.
-pub data Condition { measure_id: Int, direction: Direction, threshold: Value }
+// Whether it's on any single figure, or on the total over some days.
+pub type Kind = single | total(Days)
 
-pub type Finding = too_early | within | at_limit | crossed
+// For example, measure 3 going above 5 in total over 7 days.
+pub data Condition { measure_id: Int, direction: Direction, threshold: Value, kind: Kind = :single }
+
+pub type Finding = too_early | incomplete | within | at_limit | crossed
 
 // Only what's `:crossed` can reopen a decision. A measurement from the day of adoption is too
-// early, since it could have been taken before the vote closed.
-pub fn Condition.judge(self, adopted_on: Date, date: Date, value: Value) -> Finding {
+// early, since it could have been taken before the vote closed. A total with days missing may be
+// low only because they are.
+pub fn Condition.judge(self, adopted_on: Date, point: Point) -> Finding {
   claim (result is :crossed)
-    == (date > adopted_on
-      and ((@direction is :above and value > @threshold)
-        or (@direction is :below and value < @threshold)))
+    == (point.date > adopted_on
+      and ((@direction is :above and point.value > @threshold)
+        or (@direction is :below and point.value < @threshold and point.is_complete())))
 
-  if date <= adopted_on { return :too_early }
-  if value == @threshold { return :at_limit }
-  side: Direction = if value > @threshold { :above } else { :below }
+  if point.date <= adopted_on { return :too_early }
+  if @direction is :below and not point.is_complete() { return :incomplete }
+  if point.value == @threshold { return :at_limit }
+  side: Direction = if point.value > @threshold { :above } else { :below }
   if side == @direction { :crossed } else { :within }
 }
 
@@ -27,14 +33,17 @@ pub fn Condition.judge(self, adopted_on: Date, date: Date, value: Value) -> Find
 pub proof fn worse_news_also_crosses(
   condition: Condition,
   adopted_on: Date,
-  date: Date,
-  value: Value,
-  later: Date,
-  worse: Value,
+  news: Point,
+  worse: Point,
 ) {
-  require later >= date
-  require if condition.direction is :above { worse >= value } else { worse <= value }
-  claim if condition.judge(adopted_on, date, value) is :crossed {
-    condition.judge(adopted_on, later, worse) is :crossed
+  require worse.date >= news.date and if news.is_complete() { worse.is_complete() }
+  require if condition.direction is :above {
+    worse.value >= news.value
+  } else {
+    worse.value <= news.value
+  }
+
+  claim if condition.judge(adopted_on, news) is :crossed {
+    condition.judge(adopted_on, worse) is :crossed
   }
 }

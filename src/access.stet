@@ -105,6 +105,17 @@ pub fn State.measurements_of(self, _reader: User, measure_id: Int) -> List<(Text
   @find_measurements(measure_id).sorted_by(((_, measurement)) => measurement.date)
 }
 
+// Those that haven't been withdrawn, in order of date.
+pub fn State.figures_of(self, _reader: User, measure_id: Int) -> List<Point> {
+  @find_figures(measure_id)
+}
+
+// What a limit is held against, in order of date: its measure's figures, or their totals since the
+// adoption.
+pub fn State.points_for(self, _reader: User, limit: Condition, adopted_on: Date) -> List<Point> {
+  @find_points(limit, adopted_on)
+}
+
 // The measurements that this figure would repeat, each with its id.
 pub fn State.repeats_of(
   self,
@@ -121,10 +132,9 @@ pub fn State.repeats_of(
 pub fn State.has_grounds_to_reopen(self, id: Int) -> Bool {
   claim result == @is_reopenable(id)
 
-  @limits.all().under(id).to_list().any((((_, vote, dissenter_id), limit)) => {
-    @find_measurements(limit.condition.measure_id).any(((measurement_id, _)) => {
-      @are_good_grounds(id, Grounds { vote, dissenter_id, measurement_id })
-    })
+  some(:adopted(day)) = @decisions.get(id)?.status else return false
+  @limits.all().under(id).to_list().any(((_, limit)) => {
+    @find_points(limit.condition, day).any(point => limit.condition.judge(day, point) is :crossed)
   })
 }
 
@@ -200,6 +210,39 @@ fn State.find_measurements(self, measure_id: Int) -> List<(Text, Measurement)> {
   }
 
   @measurements.all().under(measure_id).map(row => (row.key().1, row.value()))
+}
+
+fn State.find_figures(self, measure_id: Int) -> List<Point> {
+  claim every point in result {
+    point.period is none and @has_figure(measure_id, point.id, point.date, point.value)
+  }
+
+  claim every id: Text {
+    if @measurement_at(measure_id, id) is some(it) and it.withdrawal is none {
+      result.has(Point { id, date: it.date, value: it.value })
+    }
+  }
+
+  counted = @find_measurements(measure_id).filter(((_, it)) => it.withdrawal is none)
+  counted.map(((id, it)) => Point { id, date: it.date, value: it.value }).sorted_by(it => it.date)
+}
+
+fn State.find_points(self, limit: Condition, adopted_on: Date) -> List<Point> {
+  figures = @find_figures(limit.measure_id)
+  match limit.kind {
+    :single => figures
+    :total(days) => totals_of(figures, days, after: adopted_on)
+  }
+}
+
+// The total that `grounds` name, as it stands. It's none if their limit is on single figures, or if
+// no figure counts on that day.
+fn State.find_total(self, id: Int, grounds: Grounds) -> Point? {
+  some(:adopted(adopted_on)) = @decisions.get(id)?.status else return none
+  limit = try @limits.get((id, grounds.vote, grounds.dissenter_id))?.condition
+  if limit.kind is :single { return none }
+  date = try @measurements.get((limit.measure_id, grounds.measurement_id))?.date
+  @find_points(limit, adopted_on).first_where(total => total.date == date)
 }
 
 fn State.find_repeats(

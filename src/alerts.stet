@@ -106,11 +106,17 @@ fn news_of(limit: LimitInUse) -> Text? {
   if limit.stage is not :reopenable { return none }
   crossing = try limit.crossing
   named = limit.named
+  var when = "on {crossing.date}", over = ""
+  if crossing.period is some(period) {
+    if period.first != crossing.date { when = "from {period.first} to {crossing.date}" }
+    over = " in total over {period.days.with_noun("day", "days")}"
+  }
+
   """
     You voted against “{limit.title}”, and one of its limits has now been crossed.
 
-    {named.measure} came to {written(crossing.value)} {named.unit} on {crossing.date}.
-    The limit is {written(named.condition.threshold)} {named.unit}.
+    {named.measure} came to {written(crossing.value)} {named.unit} {when}.
+    The limit is {written(named.condition.threshold)} {named.unit}{over}.
     """
 }
 

@@ -6,13 +6,12 @@ import ../share/conditions { Condition }
 import ../share/points { Point }
 import ./account { name_of }
 import ./calendar
-import ./measures { points_of }
 import ./records { Decision, Grounds, Remark }
 import ./stage { Stage, stage_of }
 import ./state { BallotKey, State, database, is_on_team }
 import ./votes { NamedCondition, named_condition }
 
-// One accepted limit, with the measurements to chart against it. `latest` is the latest that
+// One accepted limit, with the figures or totals to chart against it. `latest` is the latest that
 // counts, and `crossing` is the latest that crosses it.
 pub data Watch {
   vote: Int,
@@ -47,8 +46,8 @@ pub spec fn Watchlist.is_true_to(self, db: State, id: Int) -> Bool {
 
 spec fn is_true_crossing(db: State, limit: Condition, adopted_on: Date, crossing: Point?) -> Bool {
   match crossing {
-    some(point) => db.is_crossed_by(limit, adopted_on, point.id)
-      and db.has_figure(limit.measure_id, point.id, point.date, point.value)
+    some(point) =>
+      db.is_crossed_by(limit, adopted_on, point.id) and db.is_true_point(limit, adopted_on, point)
     none => not db.is_crossed(limit, adopted_on)
   }
 }
@@ -85,7 +84,7 @@ fn watch_of(user: User, db: State, key: BallotKey, limit: Condition, adopted_on:
   claim if succeeds { is_true_crossing(db, limit, adopted_on, result.crossing) }
 
   (_, vote, dissenter_id) = key
-  points = points_of(user, db, limit.measure_id)
+  points = db.points_for(user, limit, adopted_on)
   Watch {
     vote,
     dissenter_id,
@@ -99,13 +98,10 @@ fn watch_of(user: User, db: State, key: BallotKey, limit: Condition, adopted_on:
 
 fn latest_crossing(limit: Condition, adopted_on: Date, points: [Point]) -> Point? {
   // No crossing is overlooked, and none is made up.
-  claim (result is none)
-    == every it in points { limit.judge(adopted_on, it.date, it.value) is not :crossed }
-  claim if result is some(it) {
-    points.has(it) and limit.judge(adopted_on, it.date, it.value) is :crossed
-  }
+  claim (result is none) == every it in points { limit.judge(adopted_on, it) is not :crossed }
+  claim if result is some(it) { points.has(it) and limit.judge(adopted_on, it) is :crossed }
 
-  points.last_where(point => limit.judge(adopted_on, point.date, point.value) is :crossed)
+  points.last_where(point => limit.judge(adopted_on, point) is :crossed)
 }
 
 // A chart has this many figures from before the adoption, to show what was normal then.

@@ -27,12 +27,22 @@ pub spec fn State.choice_at(self, key: BallotKey) -> Choice? { @ballots.row(key)
 
 pub spec fn State.limit_at(self, key: BallotKey) -> Condition? { @limits.row(key)?.condition }
 
+pub spec fn State.reopening_at(self, id: Int, vote: Int) -> Reopening? {
+  @reopenings.row((id, vote))
+}
+
 pub spec fn State.measurement_at(self, measure_id: Int, id: Text) -> Measurement? {
   @measurements.row((measure_id, id))
 }
 
 // Whether this figure is saved under this id, and hasn't been withdrawn.
-pub spec fn State.has_figure(self, measure_id: Int, id: Text, date: Date, value: Value) -> Bool {
+pub spec fn State.has_figure(
+  self,
+  measure_id: Int,
+  id: Text,
+  date: Date,
+  value: Thousandths,
+) -> Bool {
   @measurement_at(measure_id, id) is some(it)
     and it.date == date
     and it.value == value
@@ -55,6 +65,44 @@ pub spec fn State.differs_only_in_measure(self, was: State, measure_id: Int) -> 
   }
 }
 
+// ## Totals
+// A day here is a date's number, and a sum counts thousandths.
+
+// It goes over the table once, so no figure is added twice.
+pub spec fn State.sum_between(self, measure_id: Int, first: Int, last: Int) -> Int {
+  @measurements.entries().sum(((key, it)) => {
+    counts = key.0 == measure_id and it.withdrawal is none and first <= it.date.day_number() <= last
+    if counts { it.value.units } else { 0 }
+  })
+}
+
+pub spec fn State.is_measured_on(self, measure_id: Int, day: Int) -> Bool {
+  any id: Text {
+    @measurement_at(measure_id, id) is some(it)
+      and it.withdrawal is none
+      and it.date.day_number() == day
+  }
+}
+
+spec fn first_day_of(days: Days, adopted_on: Date, last: Date) -> Int {
+  max(last.day_number() - days + 1, adopted_on.day_number() + 1)
+}
+
+// Whether this is a saved figure or a true total, whichever the limit is on.
+pub spec fn State.is_true_point(self, limit: Condition, adopted_on: Date, point: Point) -> Bool {
+  :total(days) = limit.kind else return point.period is none
+    and @has_figure(limit.measure_id, point.id, point.date, point.value)
+
+  (first, last) = (first_day_of(days, adopted_on, point.date), point.date.day_number())
+  @measurement_at(limit.measure_id, point.id)?.date == point.date
+    and point.value.units == @sum_between(limit.measure_id, first, last)
+    and point.period is some(period)
+    and period.first.day_number() == first
+    and period.days == days
+    and period.days_measured
+      == range_list(first, last + 1).count(day => @is_measured_on(limit.measure_id, day))
+}
+
 // ## Reopening
 
 pub spec fn State.is_dissenter(self, id: Int, user_id: Text) -> Bool {
@@ -72,8 +120,15 @@ pub spec fn State.is_entitled(self, accounts: Members, id: Int, user_id: Text) -
   }
 }
 
-// Whether a measurement that's dated after this day, and still counts, strictly crosses a
-// condition.
+spec fn is_past(condition: Condition, units: Int) -> Bool {
+  match condition.direction {
+    :above => units > condition.threshold.units
+    :below => units < condition.threshold.units
+  }
+}
+
+// Whether a measurement is dated after this day, and a condition is strictly crossed by it or by
+// its day's total, whichever the condition is on.
 pub spec fn State.is_crossed_by(
   self,
   condition: Condition,
@@ -81,11 +136,42 @@ pub spec fn State.is_crossed_by(
   measurement_id: Text,
 ) -> Bool {
   @measurement_at(condition.measure_id, measurement_id) is some(it)
-    and it.withdrawal is none
     and it.date > adopted_on
-    and match condition.direction {
-      :above => it.value > condition.threshold
-      :below => it.value < condition.threshold
+    and match condition.kind {
+      :single => it.withdrawal is none and is_past(condition, it.value.units)
+      :total(days) => @is_crossed_in_total(condition, days, adopted_on, it.date)
+    }
+}
+
+spec fn State.is_crossed_in_total(
+  self,
+  condition: Condition,
+  days: Days,
+  adopted_on: Date,
+  date: Date,
+) -> Bool {
+  (first, last) = (first_day_of(days, adopted_on, date), date.day_number())
+  is_complete = first == last - days + 1
+    and every day in first..=last { @is_measured_on(condition.measure_id, day) }
+  @is_measured_on(condition.measure_id, last)
+    and is_past(condition, @sum_between(condition.measure_id, first, last))
+    and (condition.direction is :above or is_complete)
+}
+
+pub spec fn State.is_crossing(self, id: Int, grounds: Grounds) -> Bool {
+  @status_of(id) is some(:adopted(day))
+    and @limit_at((id, grounds.vote, grounds.dissenter_id)) is some(limit)
+    and @is_crossed_by(limit, day, grounds.measurement_id)
+}
+
+// Whether this is the total that these grounds name, or is none and they name a single figure.
+pub spec fn State.is_total_of(self, id: Int, grounds: Grounds, total: Point?) -> Bool {
+  @status_of(id) is some(:adopted(day))
+    and @limit_at((id, grounds.vote, grounds.dissenter_id)) is some(limit)
+    and (total is none) == (limit.kind is :single)
+    and if total is some(it) {
+      @is_true_point(limit, day, it)
+        and @measurement_at(limit.measure_id, grounds.measurement_id)?.date == it.date
     }
 }
 
@@ -192,7 +278,7 @@ pub spec fn State.may_withdraw(
     and not reason.is_blank()
 }
 
-// The grounds are the rule's own. The lemmas in limits.stet tie them to `is_reopenable`.
+// The lemmas in limits.stet tie this to `is_reopenable`.
 pub spec fn State.may_reopen(
   self,
   accounts: Members,
@@ -200,5 +286,5 @@ pub spec fn State.may_reopen(
   id: Int,
   grounds: Grounds,
 ) -> Bool {
-  @is_entitled(accounts, id, user_id) and @are_good_grounds(id, grounds)
+  @is_entitled(accounts, id, user_id) and @is_crossing(id, grounds)
 }

@@ -36,22 +36,9 @@ pub data MeasurePage {
   log: List<LogEntry>,
 }
 
-// The measurements that count, in order of date.
-pub fn points_of(user: User, db: State, measure_id: Int) -> List<Point> {
-  claim every point in result { db.has_figure(measure_id, point.id, point.date, point.value) }
-  claim every id: Text {
-    if db.measurement_at(measure_id, id) is some(it) and it.withdrawal is none {
-      result.has(Point { id, date: it.date, value: it.value })
-    }
-  }
-
-  counted = db.measurements_of(user, measure_id).filter(((_, it)) => it.withdrawal is none)
-  counted.map(((id, it)) => Point { id, date: it.date, value: it.value })
-}
-
 export query list(user: User, db: State) -> List<ListedMeasure> {
   db.all_measures(user).map(((id, measure)) => {
-    latest = copy points_of(user, db, id).last()
+    latest = copy db.figures_of(user, id).last()
     figure = latest.map(point => written(point.value))
     ListedMeasure { id, name: measure.name, unit: measure.unit, latest, figure }
   })
@@ -64,7 +51,7 @@ export query one(user: User, db: State, id: Int) -> MeasurePage {
   MeasurePage {
     name,
     unit,
-    points: points_of(user, db, id),
+    points: db.figures_of(user, id),
     limits: limits_in_use(user, db, id),
     log,
   }

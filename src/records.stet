@@ -1,6 +1,7 @@
 // The rows that the server saves. A form shows the message that follows each `where`.
 import time { Date }
 import ../share/conditions { Condition }
+import ../share/points { Point }
 import ../share/tally { Stance }
 import ../share/values { Value }
 
@@ -43,10 +44,19 @@ pub data Verdict { is_adopted: Bool, lead_id: Text, at: Moment, note: Remark }
 // A condition that the lead accepted. It's saved under the key of the ballot that it came from.
 pub data Limit { condition: Condition }
 
-// Which limit was crossed, by the vote and the dissenter that it came from, and by what.
+// Which limit was crossed, by the vote and the dissenter that it came from, and by what. A total is
+// named by any measurement from its period's last day.
 pub data Grounds { vote: Int, dissenter_id: Text, measurement_id: Text }
 
-pub data Reopening { grounds: Grounds, reopener_id: Text, at: Moment, note: Remark }
+// `total` is what the grounds came to at the time, since a late figure or a withdrawal can change
+// that. It's none for a limit on single figures.
+pub data Reopening {
+  grounds: Grounds,
+  reopener_id: Text,
+  at: Moment,
+  note: Remark,
+  total: Point? = none,
+}
 
 // ## Measurements
 
@@ -56,7 +66,7 @@ pub type MeasureName = Text
 pub type Unit = Text
   where not it.is_blank() and it.char_count() <= 24, "Enter a unit of up to 24 characters."
 
-// Something that the team measures, such as shutdowns on row C, in shutdowns a week. Any number of
+// Something that the team measures, such as shutdowns on row C, in stops. Any number of
 // decisions can depend on one, so that each figure is only typed in once.
 pub data Measure { name: MeasureName, unit: Unit }
 

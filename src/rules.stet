@@ -62,7 +62,7 @@ pub State is saved_state.Stored {
     proved require kept_grounds
 
     kept_reopenings = tx.keeps_rule(
-      "a reopening says who did it, and never changes",
+      "a reopening says who did it and on what total, and never changes",
       has_true_reopenings(before, after, tx),
     )
     proved require kept_reopenings

@@ -20,8 +20,10 @@ import server/members { Members }
 import server/saved_state { Tx }
 import server/store
 import ../share/conditions { Condition }
+import ../share/points { Days, Point }
 import ../share/tally { Stance, Tally }
-import ../share/values { Value }
+import ../share/totals { totals_of }
+import ../share/values { Thousandths, Value }
 import ./calendar
 import ./names { key_of }
 import ./records {

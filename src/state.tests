@@ -1,5 +1,6 @@
 // These tests break each rule in rules.stet on purpose. The mutations never do, so nothing else
 // would notice if a rule were weakened or removed.
+import ../share/conditions { Direction }
 
 pub fn empty_state() -> State { State {} }
 
@@ -241,6 +242,7 @@ test "nobody can move or remove an accepted limit" {
     Condition { ..above_five, threshold: 6 },
     Condition { ..above_five, direction: :below },
     Condition { ..above_five, measure_id: 2 },
+    Condition { ..above_five, kind: :total(1) },
   )
 
   expect not is_allowed(after_adoption(), person, db => accept(edit db, "bo", moved))
@@ -282,6 +284,66 @@ test "a lower limit is crossed only from above" {
   var before = with_news(measured(value))
   accept(edit before, "bo", Condition { ..above_five, direction: :below })
   expect (value == 4) == is_allowed(before, "bo", db => force_reopening(edit db, "bo"))
+}
+
+// Bo's limit is on the total over two days, and "news" is 3 for 7 March.
+fn with_total(direction: Direction, other: Measurement) -> State {
+  var sample = with_news(measured(3, day: 7))
+  sample.measurements.put((1, "other"), other)
+  accept(edit sample, "bo", Condition { ..above_five, direction, kind: :total(2) })
+  sample
+}
+
+fn may_reopen_on(before: State, total: Point?) -> Bool {
+  is_allowed(before, "bo", db => {
+    force_reopening(edit db, "bo")
+    _ = db.reopenings.update((1, 2), reopening => { reopening.total = total })
+  })
+}
+
+fn total_of_news(db: State) -> Point {
+  db.find_total(1, Grounds { vote: 1, dissenter_id: "bo", measurement_id: "news" })
+    else panic("it counts")
+}
+
+test "nobody can change an accepted total's kind or days" {
+  changed = Condition { ..above_five, kind: each(:single, :total(3)) }
+  expect not is_allowed(
+    with_total(:above, measured(1)),
+    each("lea", "bo"),
+    db => accept(edit db, "bo", changed),
+  )
+}
+
+test "a total starts a new vote only if it strictly crosses, by the figures that count" {
+  (direction, other, is_crossed) = each(
+    (Direction.above, measured(2.001, day: 6), true),
+    (Direction.above, measured(3, day: 7), true),
+    (Direction.above, measured(2, day: 6), false),
+    (Direction.above, measured(9, day: 5), false),
+    (Direction.above, measured(9, day: 8), false),
+    (Direction.above, withdrawn(measured(9, day: 6)), false),
+    (Direction.below, measured(0, day: 6), true),
+    (Direction.below, measured(2, day: 6), false),
+    (Direction.below, measured(0, day: 7), false),
+    (Direction.below, withdrawn(measured(0, day: 6)), false),
+  )
+  before = with_total(direction, other)
+  expect may_reopen_on(before, total_of_news(before)) == is_crossed
+}
+
+test "a reopening keeps its true total, which never changes" {
+  var before = with_total(:above, measured(4, day: 6))
+  total = total_of_news(before)
+  untrue: Point? =
+    each(none, some(Point { ..total, value: 8 }), some(Point { ..total, period: none }))
+  expect total.value == 7 and not may_reopen_on(before, untrue)
+
+  force_reopening(edit before, "bo")
+  _ = before.reopenings.update((1, 2), reopening => { reopening.total = total })
+  expect not is_allowed(before, "bo", db => {
+    _ = db.reopenings.update((1, 2), reopening => { reopening.total = untrue })
+  })
 }
 
 test "a new vote takes an accepted limit, and says who called it" {

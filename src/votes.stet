@@ -96,12 +96,12 @@ fn shown_reopening(user: User, db: State, id: Int, reopening: Reopening) -> Show
     day: calendar.day_of(reopening.at),
     note: reopening.note,
     limit: named_condition(user, db, limit),
-    evidence: Point {
+    evidence: reopening.total else Point {
       id: reopening.grounds.measurement_id,
       date: measurement.date,
       value: measurement.value,
     },
-    is_withdrawn: measurement.withdrawal is not none,
+    is_withdrawn: reopening.total is none and measurement.withdrawal is not none,
   }
 }
 

@@ -49,14 +49,15 @@ pub view Chart(
 
 fn finding_of(point: Point, limit: Condition?, adopted_on: Date?) -> Finding {
   (some(condition), some(day)) = (limit, adopted_on) else return :within
-  condition.judge(day, point.date, point.value)
+  condition.judge(day, point)
 }
 
 table remark(finding: Finding) -> Str {
-  :too_early => ", too early to count"
-  :within    => ""
-  :at_limit  => ", at the limit"
-  :crossed   => ", past the limit"
+  :too_early  => ", too early to count"
+  :incomplete => ", too few to judge"
+  :within     => ""
+  :at_limit   => ", at the limit"
+  :crossed    => ", past the limit"
 }
 
 view Grid(values: ValueAxis, dates: DateAxis) {

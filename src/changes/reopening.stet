@@ -17,20 +17,32 @@ pub fn State.reopen(edit self, tx: Tx, id: Int, take grounds: Grounds, take note
   }
 
   vote = decision.vote + 1
-  @reopenings.insert((id, vote), Reopening { grounds, reopener_id: tx.user_id, at: tx.now, note })
+  total = @find_total(id, grounds)
+  reopening = Reopening { grounds, reopener_id: tx.user_id, at: tx.now, note, total }
+  @reopenings.insert((id, vote), reopening)
   @decisions.put(id, Decision { ..decision, vote, status: :voting })
 }
 
 fn State.check_grounds(self, id: Int, adopted_on: Date, grounds: Grounds) {
   (condition, measurement) = @find_evidence(id, grounds)
-  if measurement.withdrawal is not none {
+  is_single = condition.kind is :single
+  if is_single and measurement.withdrawal is not none {
     fail calls.invalid("That measurement has been withdrawn.")
   }
 
-  match condition.judge(adopted_on, measurement.date, measurement.value) {
+  point = if is_single {
+    Point { id: grounds.measurement_id, date: measurement.date, value: measurement.value }
+  } else {
+    @find_total(id, grounds)
+      else fail calls.invalid("No figure counts on that day, so it has no total.")
+  }
+
+  noun = if is_single { "measurement" } else { "total" }
+  match condition.judge(adopted_on, point) {
     :too_early => fail calls.invalid("Only a measurement dated after the latest adoption counts.")
-    :within => fail calls.invalid("That measurement is within the limit.")
-    :at_limit => fail calls.invalid("That measurement reaches the limit, but doesn't cross it.")
+    :incomplete => fail calls.invalid("That total has days that haven't been measured.")
+    :within => fail calls.invalid("That {noun} is within the limit.")
+    :at_limit => fail calls.invalid("That {noun} reaches the limit, but doesn't cross it.")
     :crossed => {}
   }
 }

@@ -39,25 +39,39 @@ fn reopens_on_good_grounds(before: State, after: State, tx: Tx) -> Bool {
 
 fn has_true_reopenings(before: State, after: State, tx: Tx) -> Bool {
   after.reopenings.all_changes(before.reopenings, ((id, vote), old_row, new_row) => {
+    reopening = new_row else return false
     old_row is none
-      and new_row?.reopener_id == tx.user_id
-      and new_row?.at == tx.now
+      and reopening.reopener_id == tx.user_id
+      and reopening.at == tx.now
+      and reopening.total == before.find_total(id, reopening.grounds)
       and before.is_adopted(id)
       and after.is_open(id, vote)
   })
 }
 
-// Whether a decision is in force, and a measurement dated after its adoption strictly crosses one
-// of its limits. This doesn't call `Condition.judge`, so that one slip can't change both.
+// Whether a decision is in force, and a measurement or a total dated after its adoption strictly
+// crosses one of its limits. This doesn't call `Condition.judge`, so that one slip can't change
+// both.
 fn State.are_good_grounds(self, id: Int, grounds: Grounds) -> Bool {
+  claim result == @is_crossing(id, grounds)
+
   some(:adopted(adopted_on)) = @decisions.get(id)?.status else return false
-  limit = @limits.get((id, grounds.vote, grounds.dissenter_id)) else return false
-  measurement =
-    @measurements.get((limit.condition.measure_id, grounds.measurement_id)) else return false
-  is_past_limit = match limit.condition.direction {
-    :above => measurement.value > limit.condition.threshold
-    :below => measurement.value < limit.condition.threshold
+  limit = @limits.get((id, grounds.vote, grounds.dissenter_id))?.condition else return false
+  measurement = @measurements.get((limit.measure_id, grounds.measurement_id)) else return false
+  var value: Thousandths = measurement.value
+  match limit.kind {
+    :single => if measurement.withdrawal is not none { return false }
+    :total(days) => {
+      total = @find_total(id, grounds) else return false
+      if limit.direction is :below and total.period?.days_measured != days { return false }
+      value = total.value
+    }
   }
 
-  is_past_limit and measurement.date > adopted_on and measurement.withdrawal is none
+  is_past_limit = match limit.direction {
+    :above => value > limit.threshold
+    :below => value < limit.threshold
+  }
+
+  is_past_limit and measurement.date > adopted_on
 }
