@@ -22,8 +22,8 @@ Alerts is jobs.Queue {
   Value = Alert
 }
 
-// Call this in the change that adds a measurement, with the limits on its measure as they were
-// before. A decision that could already be reopened isn't announced again.
+// Call this in the change that adds or withdraws a measurement, with the limits on its measure as
+// they were before. A decision that could already be reopened isn't announced again.
 pub fn announce_crossings(
   user: User,
   db: State,

@@ -123,11 +123,32 @@ export mutation record(
 }
 
 // This needs no `Seen`, since a measurement is never edited.
-export mutation withdraw(edit db: State, edit tx: Tx, measure_id: Int, id: Text, reason: Remark) {
-  claim succeeds == old db.may_withdraw(tx.user_id, measure_id, id, reason)
+export mutation withdraw(
+  user: User,
+  edit db: State,
+  edit tx: Tx,
+  measure_id: Int,
+  id: Text,
+  reason: Remark,
+) {
+  claim if old db.is_sound() {
+    succeeds == old db.may_withdraw(tx.user_id, measure_id, id, reason)
+  }
+
   claim if succeeds {
     db.measurement_at(measure_id, id)?.withdrawal?.reason == reason
   }
 
+  // A total can cross because one of its figures is taken out.
+  claim if succeeds {
+    every decision_id: Int {
+      if db.is_reopenable(decision_id) and not (old db).is_reopenable(decision_id) {
+        alerts.tell_dissenters(_, _, _, decision_id, _) called
+      }
+    }
+  }
+
+  earlier = limits_in_use(user, db, measure_id)
   db.withdraw(tx, measure_id, id, reason)
+  alerts.announce_crossings(user, db, edit tx, measure_id, earlier)
 }

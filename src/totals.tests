@@ -137,3 +137,24 @@ test "one measure can have both kinds of limit" {
     expect may_reopen(team.bo, 1) and not may_reopen(team.bo, 2)
   })
 }
+
+test "a withdrawal can make a total cross, and only a late figure can undo that" {
+  play(() => {
+    (team, since) = (counting_energy(), checkpoint())
+    cys = record(team.cy, 20, on: 3)
+    record_all(team.ann, [(30, 2), (30, 3), (30, 4)])
+    expect totals(team) == "30 80 110" and mails_to_bo(since).is_empty()
+
+    withdraw(team.cy, cys)
+    [mail] = mails_to_bo(since) else panic("Bo should get one mail")
+    expect mail.contains("Row C came to 90 MWh from 2027-03-02 to 2027-03-04.")
+    _ = record(team.ann, 500, on: 5)
+    expect may_reopen(team.bo, 1)
+    late = record(team.ann, 10, on: 4)
+    expect totals(team) == "30 60 100 570" and not may_reopen(team.bo, 1)
+    expect mails_to_bo(since).size == 1
+
+    withdraw(team.ann, late)
+    expect mails_to_bo(since).size == 2
+  })
+}

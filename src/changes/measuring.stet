@@ -64,6 +64,8 @@ pub fn State.withdraw(edit self, tx: Tx, measure_id: Int, id: Str, take reason: 
     @measurement_at(measure_id, id)?.withdrawal?.reason == old reason
   }
 
+  claim if succeeds { @differs_only_in_measure(old self, measure_id) }
+
   var measurement =
     @measurements.get((measure_id, id)) else fail calls.not_found("There's no such measurement.")
   refuse_if(withdrawing_refusal(measurement, tx.user_id))
