@@ -1,6 +1,7 @@
 // Limits on the total over several days. Each scene's figures are for days in March.
 import calls { ExportCall }
-import server/scenarios { Checkpoint, TestClient, checkpoint, day, wait }
+import test_tabs { BrowserTab, css }
+import server/scenarios { Checkpoint, TestClient, checkpoint, day, kill, start, wait }
 import ../share/conditions { Condition, Direction }
 import ../share/points { Days }
 import ../share/values { Value, written }
@@ -8,7 +9,9 @@ import ./limits { Watch }
 import ./main { play }
 import ./measures
 import ./records { Grounds }
-import ./team { Team, adopt, against, disputed, march, may_reopen, new_team, page_of, vote }
+import ./team {
+  Team, adopt, against, disputed, dots, in_favor, march, may_reopen, new_team, page_of, vote,
+}
 
 with scenarios
 
@@ -156,5 +159,174 @@ test "a withdrawal can make a total cross, and only a late figure can undo that"
 
     withdraw(team.ann, late)
     expect mails_to_bo(since).size == 2
+  })
+}
+
+// ## Through the page
+
+fn tips(tab: BrowserTab) -> List<Text> {
+  List.filled_by(tab.count(css(".chart circle")), i => {
+    tab.attribute(css(".chart circle:nth-of-type({i + 1})"), "data-tip") else ""
+  })
+}
+
+// What the card says, once the page has caught up.
+fn summary(tab: BrowserTab) -> List<Text> {
+  wait(3s)
+  tab.texts(css(".summary p"))
+}
+
+test "a card gives a limit's days, and charts its totals since the adoption" with test_tabs {
+  play(() => {
+    team = counting_stops()
+    record_all(team.ann, [(4, 1), (2, 2), (3, 4)])
+    tab = team.bo.open_tab(each("/", "/decisions/1"))
+    expect tab.texts(css(".watch hgroup p"))
+      == ["Bo's condition: more than 5 stops in total over 7 days"]
+    expect tab.texts(css(".value-tick")) == ["1", "2", "3", "4", "5", "6"]
+    expect dots(tab) == [
+      "2 stops on Mar 2, 2027, 1 of 7 days measured at 17.14%, 80.00%",
+      "5 stops from Mar 2, 2027 to Mar 4, 2027, 2 of 7 days measured, at the limit at 43.43%, 20.00%",
+    ]
+    expect summary(tab)
+      == ["At the limit: 5 stops from Mar 2, 2027 to Mar 4, 2027, 2 of 7 days measured"]
+    expect not tab.is_visible("Reopen")
+
+    _ = record(team.ann, 1, on: 8)
+    expect summary(tab) == ["Crossed: 6 stops from Mar 2, 2027 to Mar 8, 2027"]
+    expect tab.is_visible("Reopen")
+    tab.visit("/measures/{measure_id}")
+    expect tab.texts(css(".list small"))
+      == ["Vote again if more than 5 stops in total over 7 days. Crossed on Mar 8, 2027."]
+  })
+}
+
+// Returns the id of Cy's late figure, which makes the total for 8 March cross.
+fn cross_late(team: Team) -> Text {
+  record_all(team.ann, [(3, 2), (2, 8), (0, 10)])
+  expect totals(team) == "3 5 2"
+  late = record(team.cy, 1, on: 5)
+  expect totals(team) == "3 4 6 3"
+  late
+}
+
+test "after a withdrawal, a page that still shows the crossing can't reopen" with test_tabs {
+  play(() => {
+    team = counting_stops()
+    late = cross_late(team)
+    tab = team.bo.open_tab("/decisions/1")
+    expect summary(tab) == [
+      "Crossed: 6 stops from Mar 2, 2027 to Mar 8, 2027",
+      "Latest: 3 stops from Mar 4, 2027 to Mar 10, 2027, 3 of 7 days measured",
+    ]
+    tab.click("Reopen")
+    tab.set_network(:late_request(1s))
+    tab.click("Start a new vote")
+    withdraw(team.cy, late)
+    wait(10s)
+    expect tab.has_text(css("body"), "That total reaches the limit, but doesn't cross it.")
+    expect page_of(team.bo, 1).stage is :in_force
+  })
+}
+
+test "a reopening's grounds outlast late changes, a restart and a second adoption" with test_tabs {
+  play(() => {
+    team = counting_stops()
+    late = cross_late(team)
+    tab = team.bo.open_tab("/")
+    tab.click("Reopen")
+    tab.click("Start a new vote")
+    tab.close()
+    withdraw(team.cy, late)
+    _ = record(team.ann, 4, on: 3)
+    kill()
+    start([])
+    grounds = "Row C came to 6 stops from Mar 2, 2027 to Mar 8, 2027, which is more than 5 stops in total over 7 days."
+    ann = team.ann.open_tab("/decisions/1")
+    expect ann.is_visible("Should we keep this decision?")
+    expect ann.texts(css(".reopening p")) == [grounds]
+
+    for person in [team.lea, team.ann] { vote(person, 1, in_favor) }
+    vote(team.bo, 1, against())
+    adopt(team.lea, 1)
+    ann.reload()
+    expect ann.texts(css(".closed-vote .reopening p")) == [grounds]
+    ann.close()
+    wait(day)
+    record_all(team.ann, [(5, 12), (1, 13)])
+    expect totals(team) == "1"
+  })
+}
+
+test "a repeat is added to the total once it's confirmed, and only once" with test_tabs {
+  play(() => {
+    team = counting_stops()
+    _ = record(team.ann, 3, on: 2)
+    tab = team.cy.open_tab("/")
+    tab.click("Record Row C")
+    tab.type("Value", "3")
+    tab.type("Date", "2027-03-02")
+    tab.click("Save measurement")
+    expect tab.is_visible("Ann has already typed in that figure for that day.")
+      and totals(team) == "3"
+    tab.click("Mine is another, so save it too")
+    tab.set_network(each(:ok, :lost_reply(1)))
+    tab.click("Save measurement")
+    wait(45s)
+    expect summary(tab) == ["Crossed: 6 stops on Mar 2, 2027"] and may_reopen(team.bo, 1)
+  })
+}
+
+test "a lower limit needs measuring until its latest total is complete" with test_tabs {
+  play(() => {
+    team = counting_energy()
+    record_all(team.ann, [(10, 1), (30, 2), (30, 4)])
+    tab = team.bo.open_tab("/")
+    expect tab.texts(css(".unmeasured .summary p")) == [
+      "Needs measuring: its latest total is incomplete",
+      "Latest: 60 MWh from Mar 2, 2027 to Mar 4, 2027, 2 of 3 days measured",
+    ]
+    expect not tab.is_visible("Reopen")
+
+    if each(true, false) {
+      _ = record(team.ann, 0, on: 3)
+      expect summary(tab) == ["Crossed: 60 MWh from Mar 2, 2027 to Mar 4, 2027"]
+      expect tips(tab) == [
+        "30 MWh on Mar 2, 2027, 1 of 3 days measured, too few to judge",
+        "30 MWh from Mar 2, 2027 to Mar 3, 2027, 2 of 3 days measured, too few to judge",
+        "60 MWh from Mar 2, 2027 to Mar 4, 2027, 3 of 3 days measured, past the limit",
+      ]
+      expect tab.is_visible("Reopen")
+    } else {
+      _ = record(team.ann, 40, on: 3)
+      expect summary(tab)
+        == ["At the limit: 100 MWh from Mar 2, 2027 to Mar 4, 2027, 3 of 3 days measured"]
+      expect not tab.is_visible("Reopen")
+    }
+  })
+}
+
+test "a total is exact" with test_tabs {
+  play(() => {
+    team = team_with(:above, 0.3, "mm", days: 1)
+    record_all(team.ann, [(0.1, 2), (0.2, 2)])
+    expect summary(team.bo.open_tab("/"))
+      == ["At the limit: 0.3 mm on Mar 2, 2027, 1 of 1 day measured"]
+  })
+}
+
+test "a total past a billion is shown, charted, mailed and kept" with test_tabs {
+  play(() => {
+    (team, since) = (team_with(:above, 1_000_000_000, "J", days: 2), checkpoint())
+    record_all(team.ann, [(1_000_000_000, 2), (1_000_000_000, 3)])
+    expect mails_to_bo(since)[0].contains("came to 2000000000 J")
+    tab = team.bo.open_tab("/decisions/1")
+    expect summary(tab) == ["Crossed: 2000000000 J from Mar 2, 2027 to Mar 3, 2027"]
+    expect tab.texts(css(".value-tick"))
+      == ["500000000", "1000000000", "1500000000", "2000000000", "2500000000"]
+    expect dots(tab)[1].starts_with("2000000000 J") and dots(tab)[1].ends_with(", 25.00%")
+    tab.click("Reopen")
+    tab.click("Start a new vote")
+    expect tab.has_text(css(".reopening"), "came to 2000000000 J")
   })
 }

@@ -21,5 +21,5 @@ polyline {
 }
 
 circle { fill: var(--primary-text); stroke: var(--card); stroke-width: 1.5 }
-circle.too_early { fill: var(--card); stroke: var(--muted-foreground) }
+circle.too_early, circle.incomplete { fill: var(--card); stroke: var(--muted-foreground) }
 circle.crossed { fill: var(--destructive) }

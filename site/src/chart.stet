@@ -1,4 +1,4 @@
-// A measure's figures over time, against a limit if there is one.
+// A measure's figures or totals over time, against a limit if there is one.
 import locale
 import time { Date }
 import ../../share/conditions { Condition, Finding }
@@ -22,7 +22,7 @@ pub view Chart(
 
   if @dates is some(dates) {
     <div class="chart" class.is-small={is_small} style.padding-left="{@label_width + 1}ch">
-      <svg role="img" aria-label="Chart of {points.size.with_noun("measurement", "measurements")}">
+      <svg role="img" aria-label="Chart of {counted(points)}">
         <Grid values={@values} dates={dates}/>
         if limit is some(condition) {
           <LimitLine limit={condition} adopted_on={adopted_on} values={@values} dates={dates}/>
@@ -39,12 +39,17 @@ pub view Chart(
             cx="{dates.x(point.date).to_fixed(2)}%"
             cy="{@values.y(point.value).to_fixed(2)}%"
             r={if finding is :crossed { "6" } else { "4" }}
-            data-tip="{wording.measurement(point, unit)}{remark(finding)}"
+            data-tip="{wording.in_detail(point, unit)}{remark(finding)}"
           />
         }
       </svg>
     </div>
   }
+}
+
+fn counted(points: [Point]) -> Text {
+  if points.first()?.period is not none { return points.size.with_noun("total", "totals") }
+  points.size.with_noun("measurement", "measurements")
 }
 
 fn finding_of(point: Point, limit: Condition?, adopted_on: Date?) -> Finding {

@@ -56,7 +56,7 @@ view LimitRow(limit: LimitInUse, today: Date) {
         "Vote again if {wording.limit(limit.named)}."
         if limit.crossing is some(crossing) {
           " Crossed on {locale.date(crossing.date)}."
-        } else if gap_after(limit.latest, today) is some(reason) {
+        } else if gap_after(limit.named.condition, limit.latest, today) is some(reason) {
           " Needs measuring: {reason}."
         }
       </small>

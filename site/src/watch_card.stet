@@ -50,21 +50,21 @@ view Summary(watch: Watch, adopted_on: Date, today: Date) {
     if watch.crossing is some(crossing) {
       <p class="status danger">"Crossed: {wording.measurement(crossing, unit)}"</p>
       if watch.latest is some(latest) and latest != crossing {
-        <p class="muted">"Latest: {wording.measurement(latest, unit)}"</p>
+        <p class="muted">"Latest: {wording.in_detail(latest, unit)}"</p>
       }
     } else if gap_in(watch, today) is some(reason) {
       <p class="status warning">"Needs measuring: {reason}"</p>
       <p class="muted">
         match watch.latest {
-          some(latest) => "Latest: {wording.measurement(latest, unit)}"
+          some(latest) => "Latest: {wording.in_detail(latest, unit)}"
           none => "Nothing measured after {locale.date(adopted_on)}"
         }
       </p>
     } else if watch.latest is some(latest) {
       if latest.value == watch.named.condition.threshold {
-        <p class="status warning">"At the limit: {wording.measurement(latest, unit)}"</p>
+        <p class="status warning">"At the limit: {wording.in_detail(latest, unit)}"</p>
       } else {
-        <p class="status success">"Holding: {wording.measurement(latest, unit)}"</p>
+        <p class="status success">"Holding: {wording.in_detail(latest, unit)}"</p>
       }
     }
   </div>

@@ -1,6 +1,6 @@
 // How figures are put into words, so that every screen says them in the same way.
 import locale
-import ../../share/points { Point }
+import ../../share/points { Days, Point }
 import ../../share/tally { Tally }
 import ../../share/values { Thousandths, written }
 import ../../src/measures { Repeat }
@@ -10,15 +10,27 @@ import ../../src/votes { NamedCondition, ShownVote, ShownWait }
 // As in "5 a week" or "12.5 m/s".
 pub fn amount(value: Thousandths, unit: Str) -> Text { "{written(value)} {unit}" }
 
-// As in "7 a week on Mar 8, 2027".
+// As in "7 stops on Mar 8, 2027", or "6 stops from Mar 2, 2027 to Mar 8, 2027".
 pub fn measurement(point: Point, unit: Str) -> Text {
-  "{amount(point.value, unit)} on {locale.date(point.date)}"
+  (first, last) = (point.period?.first else point.date, locale.date(point.date))
+  when = if first == point.date { "on {last}" } else { "from {locale.date(first)} to {last}" }
+  "{amount(point.value, unit)} {when}"
 }
 
-// As in "more than 5 a week".
+// The same, and then for a total, as in ", 2 of 3 days measured".
+pub fn in_detail(point: Point, unit: Str) -> Text {
+  period = point.period else return measurement(point, unit)
+  "{measurement(point, unit)}, {period.days_measured} of {length(period.days)} measured"
+}
+
+fn length(days: Days) -> Text { days.with_noun("day", "days") }
+
+// As in "more than 5 stops", or "more than 5 stops in total over 7 days".
 pub fn limit(named: NamedCondition) -> Text {
   side = if named.condition.direction is :above { "more than" } else { "less than" }
-  "{side} {amount(named.condition.threshold, named.unit)}"
+  bound = "{side} {amount(named.condition.threshold, named.unit)}"
+  :total(days) = named.condition.kind else return bound
+  "{bound} in total over {length(days)}"
 }
 
 // As in "Shutdowns on row C, more than 5 a week".
