@@ -1,17 +1,20 @@
 // Limits on the total over several days. Each scene's figures are for days in March.
-import calls { ExportCall }
-import test_tabs { BrowserTab, css }
+import calls { ExportCall, Seen }
+import test_tabs { BrowserTab, css, open_blank_tab }
 import server/scenarios { Checkpoint, TestClient, checkpoint, day, kill, start, wait }
 import ../share/conditions { Condition, Direction }
 import ../share/points { Days }
 import ../share/values { Value, written }
+import ./account { sign_in_by_form }
 import ./limits { Watch }
 import ./main { play }
 import ./measures
 import ./records { Grounds }
 import ./team {
-  Team, adopt, against, disputed, dots, in_favor, march, may_reopen, new_team, page_of, vote,
+  Team, adopt, against, disputed, dots, in_favor, march, may_reopen, new_team, page_of, standing,
+  vote,
 }
+import ./votes
 
 with scenarios
 
@@ -328,5 +331,86 @@ test "a total past a billion is shown, charted, mailed and kept" with test_tabs 
     tab.click("Reopen")
     tab.click("Start a new vote")
     expect tab.has_text(css(".reopening"), "came to 2000000000 J")
+  })
+}
+
+// ## The ballot
+
+// Bo begins to change his limit of five, from single figures to a total.
+fn bos_ballot(team: Team, language: Str = "en") -> BrowserTab {
+  tab = open_blank_tab()
+  tab.set_language(language)
+  tab.visit("/decisions/{disputed(team)}")
+  sign_in_by_form(tab, "bo", "a-password")
+  tab.click("Change my vote")
+  tab.type("Kind of limit", "in total over")
+  tab
+}
+
+test "a total is over a whole number of days, from 1 to 90" with test_tabs {
+  play(() => {
+    team = new_team()
+    tab = bos_ballot(team, each("en", "da"))
+    for typed in ["", "0", "91", "1.5", "1,5", "-1"] {
+      tab.type("Days", typed)
+      tab.click("Cast my vote")
+      expect tab.count(css(".field-error")) == 1
+      expect page_of(team.bo, 1).my_choice?.condition?.kind == :single
+    }
+
+    for days in [Days(1), Days(90)] {
+      tab.type("Days", "{days}")
+      tab.click("Cast my vote")
+      expect page_of(team.bo, 1).my_choice?.condition?.kind == :total(days)
+      tab.click("Change my vote")
+      expect tab.value("Days") == "{days}"
+    }
+
+    expect tab.texts(css(".condition strong")) == ["more than 5 a week in total over 90 days"]
+    tab.type("Days", "0")
+    tab.type("Kind of limit", "in any single figure")
+    tab.click("Cast my vote")
+    expect tab.texts(css(".condition strong")) == ["more than 5 a week"]
+  })
+}
+
+test "a lead is asked to look again if only the days have changed" with test_tabs {
+  play(() => {
+    team = new_team()
+    weekly = Condition { measure_id: 1, direction: :above, threshold: 5, kind: :total(7) }
+    vote(team.bo, disputed(team), against(weekly))
+    (tab, seen) = (team.lea.open_tab("/decisions/1"), Seen.of(standing(team.lea, 1)))
+    tab.click("Adopt")
+    expect tab.has_text(css("dialog"), "in total over 7 days")
+    vote(team.bo, 1, against(Condition { ..weekly, kind: :total(8) }))
+    expect team.lea.send(Server.votes.adopt(seen, Set(), "")) fails e
+      and e.message.starts_with("The vote has changed")
+    wait(3s)
+    tab.click("Adopt and lock the limits")
+    expect page_of(team.bo, 1).stage is :first_vote
+      and tab.has_text(css("dialog"), "in total over 8 days")
+    wait(3s)
+    tab.click("Adopt and lock the limits")
+    expect watch_of(team).named.condition.kind == :total(8)
+  })
+}
+
+test "the preview draws the totals of past figures, for the days chosen" with test_tabs {
+  play(() => {
+    team = new_team()
+    wait(14 * day)
+    for date in 1..=14 {
+      _ = team.ann.send(Server.measures.record(1, march(date), Value(date), ""))
+    }
+
+    tab = bos_ballot(team)
+    tab.type("Limit", each("5", ""))
+    tab.type("Days", "4")
+    expect tips(tab).size == 12
+    expect tips(tab)[0] == "6 a week from Feb 28, 2027 to Mar 3, 2027, 3 of 4 days measured"
+    tab.type("Days", "2")
+    expect tips(tab)[11] == "27 a week from Mar 13, 2027 to Mar 14, 2027, 2 of 2 days measured"
+    tab.type("Kind of limit", "in any single figure")
+    expect tips(tab)[11] == "14 a week on Mar 14, 2027"
   })
 }

@@ -1,7 +1,10 @@
 // The form in which someone votes, and a dissenter says what would change their mind.
 import calls
 import editing { Draft }
-import ../../share/conditions { Condition }
+import time { Date }
+import ../../share/conditions { Condition, Kind }
+import ../../share/points { Point }
+import ../../share/totals { totals_of }
 import ../../share/values { Value, written }
 import ../../src/measures { ListedMeasure }
 import ../../src/records { Choice }
@@ -131,8 +134,30 @@ view ConditionFields(
     </div>
     <LimitField limit={edit @condition.threshold} unit={@chosen?.unit else ""}/>
   </div>
-  if @chosen is some(measure) {
-    <Preview measure_id={measure.id} limit={@condition.value() else none}/>
+  <div class="comparison">
+    <div>
+      <select aria-label="Kind of limit" value={edit @condition.kind} required>
+        <option value="single">"in any single figure"</option>
+        <option value="total">"in total over"</option>
+      </select>
+    </div>
+    if @condition.kind.total.is_on() {
+      <div>
+        <span class="input">
+          <input
+            aria-label="Days"
+            inputmode="numeric"
+            value={edit @condition.kind.total}
+            autocomplete="off"
+            required
+          />
+          <span class="muted unit">"days"</span>
+        </span>
+      </div>
+    }
+  </div>
+  if @chosen is some(measure) and @condition.kind.value() is some(kind) {
+    <Preview measure_id={measure.id} kind={kind} limit={@condition.value() else none}/>
   }
 }
 
@@ -166,16 +191,23 @@ view LimitField(edit limit: Draft<Value>, unit: Str) {
   </div>
 }
 
-// Recent figures help a dissenter to choose a limit that means something.
-view Preview(measure_id: Int, limit: Condition?) {
+// Recent figures or totals help a dissenter to choose a limit that means something.
+view Preview(measure_id: Int, kind: Kind, limit: Condition?) {
   live measure = Server.measures.one(measure_id)
 
   if @measure is some(measure) {
-    <Chart
-      points={measure.points[max(0, measure.points.size - 12)..]}
-      unit={measure.unit}
-      limit={limit}
-      is_small={true}
-    />
+    <Chart points={recent(measure.points, kind)} unit={measure.unit} limit={limit} is_small={true}/>
   }
+}
+
+// The preview has no adoption to cut a period short.
+const long_ago = Date.of(0, 1, 1) else panic("that's a date")
+
+fn recent(figures: [Point], kind: Kind) -> List<Point> {
+  points = match kind {
+    :single => copy figures
+    :total(days) => totals_of(figures, days, after: long_ago)
+  }
+
+  copy points[max(0, points.size - 12)..]
 }
