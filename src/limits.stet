@@ -3,7 +3,7 @@ import time { Date }
 import server/backend { Tx, User }
 import server/members { Members }
 import ../share/conditions { Condition }
-import ../share/points { Point }
+import ../share/points { Days, Point }
 import ./account { name_of }
 import ./calendar
 import ./records { Decision, Grounds, Remark }
@@ -188,6 +188,20 @@ pub spec fn has_limits_of(listed: [LimitInUse], db: State, id: Int, measure_id: 
       }
     }
   }
+}
+
+// The lengths of the totals that a measure's figures are added up in, the shortest first.
+export query days_totaled(user: User, db: State, measure_id: Int) -> List<Days> {
+  var found = List<Days>()
+  for (id, decision) in db.all_decisions(user) {
+    if decision.status is :dropped { continue }
+    for (_, limit) in db.limits_on(user, id) {
+      :total(days) = limit.condition.kind else continue
+      if limit.condition.measure_id == measure_id and not found.has(days) { found.push(days) }
+    }
+  }
+
+  found.sorted()
 }
 
 // The decisions in force that the caller may reopen, if a limit is crossed. A page asks any query

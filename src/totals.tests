@@ -11,8 +11,8 @@ import ./main { play }
 import ./measures
 import ./records { Grounds }
 import ./team {
-  Team, adopt, against, disputed, dots, in_favor, march, may_reopen, new_team, page_of, standing,
-  vote,
+  Team, adopt, against, disputed, dots, drop_decision, in_favor, march, may_reopen, new_team,
+  page_of, standing, vote,
 }
 import ./votes
 
@@ -306,6 +306,27 @@ test "a lower limit needs measuring until its latest total is complete" with tes
         == ["At the limit: 100 MWh from Mar 2, 2027 to Mar 4, 2027, 3 of 3 days measured"]
       expect not tab.is_visible("Reopen")
     }
+  })
+}
+
+test "whoever types in a figure is told whether it will be added up" with test_tabs {
+  play(() => {
+    team = counting_stops()
+    tab = team.ann.open_tab("/measures")
+    alone = "No limit adds these figures up. If yours is for a period, give its last day."
+    tab.click("Record Shutdowns on row C")
+    expect tab.texts(css(".hint")) == [alone]
+    tab.click("Cancel")
+    tab.click("Record Row C")
+    expect tab.texts(css(".hint")) == [
+      "This will be added up with other figures over 7 days, so give only what's new for this one day.",
+    ]
+
+    team.bo.send(reopening(team, record(team.cy, 6, on: 2)))
+    for person in [team.lea, team.ann, team.bo] { vote(person, 1, against()) }
+    drop_decision(team.lea, 1)
+    wait(3s)
+    expect tab.texts(css(".hint")) == [alone]
   })
 }
 

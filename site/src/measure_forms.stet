@@ -3,6 +3,7 @@ import locale
 import time { Date }
 import widgets/toasts
 import ../../share/values { Value }
+import ../../src/limits
 import ../../src/measures { LogEntry, Repeat }
 import ../../src/records { Remark }
 import ./form_dialog { DialogButtons, FormDialog }
@@ -25,7 +26,7 @@ pub view NewMeasureDialog(on.add: Int, on.close) {
         required
         autofocus
       />
-      <Field label="Unit" name="unit" placeholder="a week, m/s, %" required/>
+      <Field label="Unit" name="unit" placeholder="stops, MWh, %" required/>
       <p class="muted">"Neither can be changed later, since that would move the limits on it."</p>
       <DialogButtons accept="Add measure" on.cancel={on.close()}/>
     </form>
@@ -34,6 +35,7 @@ pub view NewMeasureDialog(on.add: Int, on.close) {
 
 pub view RecordDialog(measure_id: Int, name: Str, unit: Str, on.close) {
   live today = Server.measures.today()
+  live days_totaled = Server.limits.days_totaled(measure_id)
   var repeats: List<Repeat> = []
   var is_another = false
 
@@ -56,7 +58,7 @@ pub view RecordDialog(measure_id: Int, name: Str, unit: Str, on.close) {
   }
 
   <FormDialog title={name} on.close={on.close()}>
-    if @today is some(today) {
+    if @today is some(today) and @days_totaled is some(days_totaled) {
       // allow(unchecked-edit): this only adds a row, and today's date is a suggestion.
       <form on.submit={await save(form)}>
         <div>
@@ -86,7 +88,7 @@ pub view RecordDialog(measure_id: Int, name: Str, unit: Str, on.close) {
               on.input={ask_about([])}
               required
             />
-            <small>"For a period, such as a week, give its last day."</small>
+            <small class="hint">{wording.hint(days_totaled)}</small>
           </label>
         </div>
         <Field label="Source or note" name="note" placeholder="Optional" autocomplete="off"/>

@@ -42,6 +42,16 @@ pub fn crossing(named: NamedCondition, evidence: Point) -> Text {
   "{named.measure} came to {measurement(evidence, named.unit)}, which is {limit(named)}."
 }
 
+// Tells whoever types in a figure whether it will be added up.
+pub fn hint(days_totaled: [Days]) -> Text {
+  if days_totaled.is_empty() {
+    return "No limit adds these figures up. If yours is for a period, give its last day."
+  }
+
+  lengths = locale.list(days_totaled.map(length))
+  "This will be added up with other figures over {lengths}, so give only what's new for this one day."
+}
+
 // As in "Ann has already typed in that figure for that day."
 pub fn who_typed_it_in(repeats: [Repeat]) -> Text {
   var counts = Map<Text, Int>()
