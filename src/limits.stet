@@ -12,7 +12,8 @@ import ./state { BallotKey, State, database, is_on_team }
 import ./votes { NamedCondition, named_condition }
 
 // One accepted limit, with the figures or totals to chart against it. `latest` is the latest that
-// counts, and `crossing` is the latest that crosses it.
+// counts, and `crossing` is the latest that crosses it. `grounds` name that crossing while the
+// decision is in force.
 pub data Watch {
   vote: Int,
   dissenter_id: Text,
@@ -21,6 +22,7 @@ pub data Watch {
   points: List<Point>,
   latest: Point?,
   crossing: Point?,
+  grounds: Grounds?,
 }
 
 // A decision's limits since its latest adoption. Those that have been crossed come first.
@@ -67,8 +69,9 @@ pub fn watchlist(user: User, db: State, id: Int, decision: Decision) -> Watchlis
     :dropped => return none
   }
 
+  is_in_force = decision.status is :adopted(_)
   watches = db.limits_on(user, id)
-    .map(((key, limit)) => watch_of(user, db, key, limit.condition, adopted_on))
+    .map(((key, limit)) => watch_of(user, db, key, limit.condition, adopted_on, is_in_force))
   Watchlist {
     adopted_on,
     watches: watches.sorted_by(watch => watch.crossing is none),
@@ -76,7 +79,14 @@ pub fn watchlist(user: User, db: State, id: Int, decision: Decision) -> Watchlis
   }
 }
 
-fn watch_of(user: User, db: State, key: BallotKey, limit: Condition, adopted_on: Date) -> Watch {
+fn watch_of(
+  user: User,
+  db: State,
+  key: BallotKey,
+  limit: Condition,
+  adopted_on: Date,
+  is_in_force: Bool,
+) -> Watch {
   claim if succeeds {
     result.vote == key.1 and result.dissenter_id == key.2 and result.named.condition == limit
   }
@@ -85,6 +95,8 @@ fn watch_of(user: User, db: State, key: BallotKey, limit: Condition, adopted_on:
 
   (_, vote, dissenter_id) = key
   points = db.points_for(user, limit, adopted_on)
+  crossing = latest_crossing(limit, adopted_on, points)
+  grounds = crossing.map(it => Grounds { vote, dissenter_id, measurement_id: it.id })
   Watch {
     vote,
     dissenter_id,
@@ -92,7 +104,8 @@ fn watch_of(user: User, db: State, key: BallotKey, limit: Condition, adopted_on:
     named: named_condition(user, db, limit),
     points: worth_charting(points, adopted_on),
     latest: points.last_where(point => point.date > adopted_on),
-    crossing: latest_crossing(limit, adopted_on, points),
+    crossing,
+    grounds: if is_in_force { grounds } else { none },
   }
 }
 

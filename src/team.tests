@@ -5,6 +5,7 @@ import test_tabs { BrowserTab, css }
 import time { Date }
 import server/scenarios { TestClient }
 import ../share/conditions { Condition }
+import ../share/offers { offer }
 import ../share/values { Value }
 import ./decisions { DecisionPage }
 import ./limits
@@ -48,7 +49,9 @@ pub fn page_of(person: TestClient, id: Int) -> DecisionPage {
 
 // Goes by the same two answers as a decision's page.
 pub fn may_reopen(person: TestClient, id: Int) -> Bool {
-  page_of(person, id).stage is :reopenable and person.send(Server.limits.mine_to_reopen()).has(id)
+  watches = copy page_of(person, id).watchlist?.watches else []
+  mine = person.send(Server.limits.mine_to_reopen())
+  watches.any(watch => offer(id, watch.grounds, mine) is not none)
 }
 
 pub fn above(threshold: Value) -> Condition {

@@ -51,7 +51,7 @@ view DecisionScreen(id: Int) at "/decisions/{id}" in Shell {
       id={id}
       watchlist={watchlist}
       today={@today}
-      may_reopen={@page.stage is :reopenable and @mine_to_reopen.has(id)}
+      mine_to_reopen={@mine_to_reopen}
       on.record={@recording = value}
     />
   }

@@ -3,6 +3,7 @@ import icons { Icon }
 import locale
 import router
 import time { Date }
+import ../../share/offers { offer }
 import ../../share/points { Point }
 import ../../src/limits { Watch, Watchlist }
 import ../../src/records { Grounds }
@@ -15,7 +16,7 @@ pub view LimitsSection(
   id: Int,
   watchlist: Watchlist,
   today: Date,
-  may_reopen: Bool,
+  mine_to_reopen: Set<Int>,
   on.record: NamedCondition,
 ) {
   <section>
@@ -34,23 +35,22 @@ pub view LimitsSection(
           today={today}
           on.record={on.record(watch.named)}
         >
-          if may_reopen and watch.crossing is some(crossing) {
-            <ReopenButton id={id} watch={watch} crossing={crossing}/>
-          }
+          <ReopenOffer id={id} watch={watch} mine_to_reopen={mine_to_reopen}/>
         </WatchCard>
       }
     </div>
   </section>
 }
 
-// Once the decision is reopened, by anyone, this is no longer drawn and its dialog goes too.
-pub view ReopenButton(id: Int, watch: Watch, crossing: Point) {
-  live grounds = Grounds {
-    vote: watch.vote,
-    dissenter_id: watch.dissenter_id,
-    measurement_id: crossing.id,
+pub view ReopenOffer(id: Int, watch: Watch, mine_to_reopen: Set<Int>) {
+  if offer(id, watch.grounds, mine_to_reopen) is some(grounds)
+      and watch.crossing is some(crossing) {
+    <ReopenButton id={id} watch={watch} crossing={crossing} grounds={grounds}/>
   }
+}
 
+// Once the decision is reopened, by anyone, this is no longer drawn and its dialog goes too.
+view ReopenButton(id: Int, watch: Watch, crossing: Point, grounds: Grounds) {
   var is_asking = false
 
   <button class="primary small" on.click={@is_asking = true}>
@@ -60,7 +60,7 @@ pub view ReopenButton(id: Int, watch: Watch, crossing: Point) {
     <FormDialog title="Reopen this decision" on.close={@is_asking = false}>
       <form
         on.submit={
-          await Server.limits.reopen(id, @grounds, form)
+          await Server.limits.reopen(id, grounds, form)
           router.push("/decisions/{id}")
         }
       >

@@ -9,7 +9,7 @@ import ../../src/votes { NamedCondition }
 import ./ballots { TallyBar }
 import ./gaps { gap_in }
 import ./layout { Shell }
-import ./limits_section { ReopenButton }
+import ./limits_section { ReopenOffer }
 import ./measure_forms { RecordDialog }
 import ./stage_badge { StageBadge }
 import ./watch_card { WatchCard }
@@ -61,7 +61,7 @@ view OverviewScreen() at "/" in Shell {
           decision={decision}
           team={@team}
           today={@today}
-          may_reopen={@mine_to_reopen.has(decision.id)}
+          mine_to_reopen={@mine_to_reopen}
           on.record={@recording = value}
         />
       }
@@ -123,7 +123,7 @@ view Reopenable(
   decision: InForce,
   team: List<Teammate>,
   today: Date,
-  may_reopen: Bool,
+  mine_to_reopen: Set<Int>,
   on.record: NamedCondition,
 ) {
   <div class="reopenable">
@@ -133,7 +133,7 @@ view Reopenable(
     </hgroup>
     <div class="watches">
       for watch in decision.watchlist.watches key (watch.vote, watch.dissenter_id) {
-        crossing = watch.crossing else continue
+        if not is_crossed(watch) { continue }
         <WatchCard
           watch={watch}
           adopted_on={decision.watchlist.adopted_on}
@@ -141,9 +141,7 @@ view Reopenable(
           is_small={true}
           on.record={on.record(watch.named)}
         >
-          if may_reopen {
-            <ReopenButton id={decision.id} watch={watch} crossing={crossing}/>
-          }
+          <ReopenOffer id={decision.id} watch={watch} mine_to_reopen={mine_to_reopen}/>
         </WatchCard>
       }
     </div>
