@@ -5,7 +5,7 @@ import random
 import server/scenarios { TestClient, checkpoint, day, kill, start, wait }
 import ../share/conditions { Condition }
 import ../share/tally { Tally }
-import ../share/values { Value }
+import ../share/values { Thousandths, Value }
 import ./account { signed_in }
 import ./decisions
 import ./limits
@@ -15,7 +15,7 @@ import ./overview
 import ./people { id_of }
 import ./records { Choice, Grounds }
 import ./stage { Stage }
-import ./team { against, in_favor, march, new_team, page_of, propose, standing, vote }
+import ./team { against, in_favor, march, may_reopen, new_team, page_of, propose, standing, vote }
 import ./votes
 
 with scenarios
@@ -43,6 +43,7 @@ data Case {
   phase: Phase = :open,
   limits: List<Accepted> = [],
   reopened_on: Int = 0,
+  grounds: List<(Thousandths, Int)> = [],  // each reopening's figure or total, and its day
 }
 
 // `mails` has a name for each mail that should have been sent.
@@ -72,14 +73,40 @@ fn Case.is_alive(self) -> Bool {
   @phase is :open or (@phase is :adopted(_) and not @limits.is_empty())
 }
 
-fn Case.is_crossed(self, limit: Condition, figure: Figure) -> Bool {
-  :adopted(adopted_on) = @phase else return false
-  excess = (figure.value - limit.threshold) * if limit.direction is :above { 1 } else { -1 }
-  figure.counts and figure.measure_id == limit.measure_id and figure.day > adopted_on and excess > 0
+// What a limit makes of this figure, or of its day's total, if that crosses it.
+fn Model.crossing(self, case: Case, limit: Condition, figure: Figure) -> Thousandths? {
+  :adopted(adopted_on) = case.phase else return none
+  if figure.measure_id != limit.measure_id { return none }
+  counted =
+    @figures.filter(it => it.counts and it.measure_id == limit.measure_id and it.day > adopted_on)
+  var sum = Thousandths(0)
+  match limit.kind {
+    :single => if counted.has(figure) { sum = figure.value } else { return none }
+    :total(days) => for back in 0..days {
+      that_day = counted.filter(it => it.day == figure.day - back)
+      if that_day.is_empty() and (back == 0 or limit.direction is :below) { return none }
+      for it in that_day { sum += it.value }
+    }
+  }
+
+  excess = (sum - limit.threshold) * if limit.direction is :above { 1 } else { -1 }
+  if excess > 0 { sum } else { none }
+}
+
+fn Model.crossings(self, case: Case, limit: Condition) -> List<Figure> {
+  @figures.filter(it => @crossing(case, limit, it) is not none)
 }
 
 fn Model.is_reopenable(self, case: Case) -> Bool {
-  case.limits.any(limit => @figures.any(figure => case.is_crossed(limit.condition, figure)))
+  case.limits.any(limit => not @crossings(case, limit.condition).is_empty())
+}
+
+fn Model.change_figures(edit self, change: fn(edit List<Figure>)) {
+  quiet = @cases.filter(case => not @is_reopenable(case))
+  change(edit @figures)
+  for case in quiet {
+    if @is_reopenable(case) { @mails.append(@team().filter(it => case.has_dissenter(it))) }
+  }
 }
 
 fn Model.team(self) -> List<Person> { Person.all.filter(it => not @leavers.has(it)) }
@@ -125,6 +152,7 @@ fn Story.vote(edit self, person: Person, id: Int) {
     measure_id: @pick([1, 2]),
     direction: @pick([:above, :below]),
     threshold: @pick([Value(-0.001), Value(0)]),
+    kind: @pick([:single, :single, :total(1), :total(2), :total(3)]),
   }
 
   choice = @pick([
@@ -183,25 +211,22 @@ fn Story.drop(edit self, person: Person, id: Int) {
 fn Story.record(edit self, person: Person) {
   (measure_id, value) = (@pick([1, 2]), @pick_value())
   date = max(1, @model.today + @pick([-1, 0, 0, 0, 1]))
-  is_allowed = date <= @model.today
-    and not @model.figures.any(
-      it => it.counts and (it.measure_id, it.day, it.value) == (measure_id, date, value)
-    )
+  repeats = @model.figures.filter(
+    it => it.counts and (it.measure_id, it.day, it.value) == (measure_id, date, value)
+  )
+  is_confirmed = @pick([false, true])
+  besides = if is_confirmed { Set.of(repeats.map(it => it.id)) } else { Set<Text>() }
+  is_allowed = date <= @model.today and (is_confirmed or repeats.is_empty())
   id = @clients[Int(person)].send(
-    Server.measures.record(measure_id, march(date), value, "")
+    Server.measures.record(measure_id, march(date), value, "", besides)
   ) catch _ {
     expect not is_allowed
     return
   }
 
   expect is_allowed
-  quiet = @model.cases.filter(case => not @model.is_reopenable(case))
-  @model.figures.push(Figure { id, measure_id, day: date, value, recorder: person })
-  for case in quiet {
-    if @model.is_reopenable(case) {
-      @model.mails.append(@model.team().filter(it => case.has_dissenter(it)))
-    }
-  }
+  figure = Figure { id, measure_id, day: date, value, recorder: person }
+  @model.change_figures(figures => figures.push(figure))
 }
 
 // The place of one of the last few, since those are the likeliest to matter.
@@ -212,11 +237,13 @@ fn Story.pick_figure(edit self) -> Int? {
 
 fn Story.withdraw(edit self, person: Person) {
   at = @pick_figure() else return
-  edit figure = @model.figures[at]
+  figure = copy @model.figures[at]
   is_allowed = figure.counts and figure.recorder == person
   call = Server.measures.withdraw(figure.measure_id, figure.id, "A typo")
   expect (@clients[Int(person)].send(call) succeeds) == is_allowed
-  if is_allowed { figure.counts = false }
+  if is_allowed {
+    @model.change_figures(figures => { figures[at].counts = false })
+  }
 }
 
 fn Story.reopen(edit self, person: Person, id: Int) {
@@ -225,8 +252,9 @@ fn Story.reopen(edit self, person: Person, id: Int) {
   if accepted.is_empty() { return }
   limit = @pick(accepted)
   is_entitled = @model.is_entitled(@model.cases[id - 1], person)
+  crossing = @model.crossing(@model.cases[id - 1], limit.condition, figure)
   edit case = @model.cases[id - 1]
-  is_allowed = is_entitled and case.is_crossed(limit.condition, figure)
+  is_allowed = is_entitled and crossing is not none
   grounds = Grounds {
     vote: limit.vote,
     dissenter_id: @ids[Int(limit.dissenter)],
@@ -238,6 +266,7 @@ fn Story.reopen(edit self, person: Person, id: Int) {
   case.votes.push(Map())
   case.phase = :open
   case.reopened_on = @model.today
+  case.grounds.push((crossing else panic("it was allowed"), figure.day))
 }
 
 // Lea disables an engineer, or enables them again.
@@ -318,6 +347,9 @@ fn Story.compare(self, person: Person, id: Int) {
   expect page.stage == @model.stage(case)
   expect page.votes.reversed().map(it => it.tally) == case.votes.map(count_of)
   expect page.my_choice == case.votes.last()?.get(person)
+  evidence = page.votes.reversed().filter_map(it => it.reopening?.evidence)
+  expect evidence.map(it => (it.value, Int(it.date.day))) == case.grounds
+  expect may_reopen(client, id) == (@model.is_reopenable(case) and @model.is_entitled(case, person))
 
   (waiting, awaited) = (client.send(Server.votes.waiting(id)), @model.awaited(case))
   expect (waiting is none) == awaited.is_empty()
@@ -335,8 +367,11 @@ fn Story.compare(self, person: Person, id: Int) {
     )
     expect limit?.condition == watch.named.condition
     if case.phase is :open { continue }
-    crossings = @model.figures.filter(it => case.is_crossed(watch.named.condition, it))
-    expect watch.crossing?.date == crossings.map(it => march(it.day)).max()
+    latest = copy @model.crossings(case, watch.named.condition).max_by(it => it.day)
+    expect watch.crossing?.date == latest.map(it => march(it.day))
+    if watch.named.condition.kind is :total(_) and latest is some(it) {
+      expect watch.crossing?.value == @model.crossing(case, watch.named.condition, it)
+    }
   }
 
   expect client.send(Server.decisions.list()).reversed().map(it => it.stage)
@@ -380,14 +415,14 @@ fn play_story(seed: Int) -> Model {
 // A story takes about a second. Try more seeds after a change to the rules.
 test "the server agrees with a plain model" {
   set_time_limit(3m)
-  play(() => { _ = play_story(each(4..=30)) })
+  play(() => { _ = play_story(each(2..=30)) })
 }
 
 // If the stories stopped at first votes, the test above would pass and show very little.
 test "these stories get as far as a fourth vote, and send mail" {
   set_time_limit(3m)
   play(() => {
-    model = play_story(each(1, 2, 3))
+    model = play_story(each(1, 3, 12))
     expect model.cases.any(case => case.votes.size >= 4) and not model.mails.is_empty()
   })
 }
