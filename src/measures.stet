@@ -148,6 +148,12 @@ export mutation withdraw(
     }
   }
 
+  // A single figure can't, and going through the limits is slow on a large measure.
+  if limits.days_totaled(user, db, measure_id).is_empty() {
+    db.withdraw(tx, measure_id, id, reason)
+    return
+  }
+
   earlier = limits_in_use(user, db, measure_id)
   db.withdraw(tx, measure_id, id, reason)
   alerts.announce_crossings(user, db, edit tx, measure_id, earlier)

@@ -70,7 +70,9 @@ fn in_force(user: User, db: State, id: Int, decision: Decision) -> InForce {
   for edit watch in watchlist.watches {
     // A crossing is never left off its chart, however old it is.
     crossing_at = watch.points.find_where(point => watch.crossing == point) else watch.points.size
-    watch.points.remove_range(0, min(max(0, watch.points.size - max_points), crossing_at))
+
+    // Removing the rest would keep their room, for every limit until the request ends.
+    watch.points = copy watch.points[min(max(0, watch.points.size - max_points), crossing_at)..]
   }
 
   InForce { id, title: decision.proposal.title, watchlist }
