@@ -223,26 +223,150 @@ fn State.find_figures(self, measure_id: Int) -> List<Point> {
     }
   }
 
-  counted = @find_measurements(measure_id).filter(((_, it)) => it.withdrawal is none)
-  counted.map(((id, it)) => Point { id, date: it.date, value: it.value }).sorted_by(it => it.date)
+  claim totals.are_in_order(result)
+  claim every first: Int {
+    every last: Int {
+      totals.sum_of(result, first, last) == @sum_between(measure_id, first, last)
+    }
+  }
+
+  rows = @find_rows(measure_id)
+  counted = rows.filter(((_, it)) => it.withdrawal is none)
+  figures = counted.map(((key, it)) => Point { id: key.1, date: it.date, value: it.value })
+  prove every first: Int {
+    every last: Int {
+      totals.sum_of(figures, first, last) == @sum_between(measure_id, first, last)
+    }
+  }
+
+  figures.sorted_by(it => it.date.day_number())
+}
+
+fn State.find_rows(self, measure_id: Int) -> List<((Int, Text), Measurement)> {
+  spec of_measure = @measurements.entries().filter(((key, _)) => key.0 == measure_id)
+  claim identical(result, of_measure)
+  claim every (key, it) in result {
+    key.0 == measure_id and @measurement_at(measure_id, key.1) == it
+  }
+
+  claim every id: Text {
+    if @measurement_at(measure_id, id) is some(it) { result.has(((measure_id, id), it)) }
+  }
+
+  rows = @measurements.all().under(measure_id).to_list()
+
+  // The two lists have the same rows, and both are in the order of their keys.
+  prove every row in rows { @measurements.entries().has(row) and row.0.0 == measure_id }
+  prove every row in rows { of_measure.has(row) }
+  prove every row in of_measure { rows.has(row) }
+  proof same_members_sorted(rows, of_measure, (a, b) => a.0 < b.0)
+  rows
+}
+
+fn State.find_totals(self, measure_id: Int, days: Days, adopted_on: Date) -> List<Point> {
+  claim every total in result { @is_true_total(measure_id, days, adopted_on, total) }
+  claim every id: Text {
+    if @measurement_at(measure_id, id) is some(it)
+        and it.date > adopted_on
+        and @is_measured_on(measure_id, it.date.day_number()) {
+      any total in result { total.date == it.date }
+    }
+  }
+
+  figures = @find_figures(measure_id)
+  found = totals_of(figures, days, after: adopted_on)
+  proof days_are_numbered_in_order()
+  prove every day: Int {
+    totals.has_figure_on(figures, day) == @is_measured_on(measure_id, day)
+  }
+
+  prove every total in found { @is_true_total(measure_id, days, adopted_on, total) } by {
+    period = range_list(first_day_of(days, adopted_on, total.date), total.date.day_number() + 1)
+    count_same(
+      period,
+      day => totals.has_figure_on(figures, day),
+      day => @is_measured_on(measure_id, day),
+    )
+  }
+
+  found
+}
+
+proof fn days_are_numbered_in_order() {
+  claim every a: Date {
+    every b: Date {
+      (a < b) == (a.day_number() < b.day_number())
+        and (a == b) == (a.day_number() == b.day_number())
+    }
+  } by {
+    time.epoch_day_is_monotonic(a, b)
+    time.epoch_day_is_monotonic(b, a)
+  }
+}
+
+// A true point is judged to cross a limit exactly when the saved rows say that it does.
+proof fn State.judging_is_right(self, limit: Condition, adopted_on: Date, point: Point) {
+  require @is_true_point(limit, adopted_on, point)
+  claim (limit.judge(adopted_on, point) is :crossed) == @is_crossed_by(limit, adopted_on, point.id)
+
+  :total(days) = limit.kind else return
+  @all_days_are_counted(
+    limit.measure_id,
+    first_day_of(days, adopted_on, point.date),
+    point.date.day_number(),
+  )
+}
+
+proof fn State.all_days_are_counted(self, measure_id: Int, first: Int, last: Int) {
+  spec measured = range_list(first, last + 1).count(day => @is_measured_on(measure_id, day))
+
+  decreases last + 1 - first
+
+  claim measured <= max(0, last + 1 - first)
+  claim (measured == max(0, last + 1 - first))
+    == every day in first..=last { @is_measured_on(measure_id, day) }
+
+  if first <= last { @all_days_are_counted(measure_id, first, last - 1) }
 }
 
 fn State.find_points(self, limit: Condition, adopted_on: Date) -> List<Point> {
-  figures = @find_figures(limit.measure_id)
+  claim every point in result { @is_true_point(limit, adopted_on, point) }
+  claim every point in result {
+    (limit.judge(adopted_on, point) is :crossed) == @is_crossed_by(limit, adopted_on, point.id)
+  } by {
+    @judging_is_right(limit, adopted_on, point)
+  }
+
+  claim every id: Text {
+    if @is_crossed_by(limit, adopted_on, id) {
+      any point in result { @is_crossed_by(limit, adopted_on, point.id) }
+    }
+  }
+
   match limit.kind {
-    :single => figures
-    :total(days) => totals_of(figures, days, after: adopted_on)
+    :single => @find_figures(limit.measure_id)
+    :total(days) => @find_totals(limit.measure_id, days, adopted_on)
   }
 }
 
 // The total that `grounds` name, as it stands. It's none if their limit is on single figures, or if
 // no figure counts on that day.
 fn State.find_total(self, id: Int, grounds: Grounds) -> Point? {
+  // The rules call this too, so only these claims would notice a mistake in it.
+  claim if result is not none or @is_crossing(id, grounds) { @is_total_of(id, grounds, result) }
+  claim if result is some(total)
+      and @status_of(id) is some(:adopted(day))
+      and @limit_at((id, grounds.vote, grounds.dissenter_id)) is some(it) {
+    (it.judge(day, total) is :crossed) == @is_crossing(id, grounds)
+  }
+
   some(:adopted(adopted_on)) = @decisions.get(id)?.status else return none
   limit = try @limits.get((id, grounds.vote, grounds.dissenter_id))?.condition
-  if limit.kind is :single { return none }
+  :total(days) = limit.kind else return none
   date = try @measurements.get((limit.measure_id, grounds.measurement_id))?.date
-  @find_points(limit, adopted_on).first_where(total => total.date == date)
+  found = try @find_totals(limit.measure_id, days, adopted_on).first_where(it => it.date == date)
+  proof @judging_is_right(limit, adopted_on, found)
+  found
 }
 
 fn State.find_repeats(

@@ -3,10 +3,11 @@ import calls { Edit }
 import fields
 import time { Date }
 import server/backend { Tx, User }
+import server/members { Members }
 import ./account { name_of }
 import ./calendar
 import ./limits { Watchlist }
-import ./records { Choice, Proposal }
+import ./records { Choice, Grounds, Proposal }
 import ./stage { Stage, stage_of }
 import ./state { State }
 import ./votes { Question, ShownVote }
@@ -57,6 +58,7 @@ export query one(user: User, db: State, id: Int) -> DecisionPage {
     result.watchlist is some(it) and it.adopted_on == day and it.is_true_to(db, id)
   }
 
+  claim if succeeds and result.watchlist is some(it) { it.is_true_to(db, id) }
   claim if succeeds {
     every it in result.votes { db.is_tally_of(id, it.number, it.tally) }
   }
@@ -79,6 +81,26 @@ export query one(user: User, db: State, id: Int) -> DecisionPage {
     my_choice: db.own_choice(user, id, decision.vote),
     may_reword: db.rewording_refusal(id, decision, user.id) is none,
     may_close: state.closing_refusal(user.role) is none,
+  }
+}
+
+pub proof fn its_page_offers_reopen_exactly_to_those_who_may(
+  user: User,
+  db: State,
+  accounts: Members,
+  id: Int,
+  shown: DecisionPage,
+  mine: Set<Int>,
+) {
+  require one(user, db, id) returns answer and identical(answer, shown)
+  require identical(limits.entitlements(user, db, accounts), mine)
+  claim match shown.watchlist {
+    some(it) => it.offers_rightly(db, accounts, user.id, id, mine)
+    none => every grounds: Grounds { not db.may_reopen(accounts, user.id, id, grounds) }
+  }
+
+  if shown.watchlist is some(it) {
+    limits.true_cards_offer_rightly(db, accounts, user.id, id, it, mine)
   }
 }
 

@@ -3,6 +3,7 @@ import time { Date }
 import server/backend { Tx, User }
 import server/members { Members }
 import ../share/conditions { Condition }
+import ../share/offers { offer }
 import ../share/points { Days, Point }
 import ./account { name_of }
 import ./calendar
@@ -35,6 +36,7 @@ pub spec fn Watchlist.is_true_to(self, db: State, id: Int) -> Bool {
   is_right = every watch in @watches {
     db.limit_at((id, watch.vote, watch.dissenter_id)) == watch.named.condition
       and is_true_crossing(db, watch.named.condition, @adopted_on, watch.crossing)
+      and watch.has_its_grounds(is_in_force: db.status_of(id) is some(:adopted(_)))
   }
 
   is_whole = every key: BallotKey {
@@ -44,6 +46,15 @@ pub spec fn Watchlist.is_true_to(self, db: State, id: Int) -> Bool {
   }
 
   is_right and is_whole
+}
+
+spec fn Watch.has_its_grounds(self, is_in_force: Bool) -> Bool {
+  if is_in_force and @crossing is some(point) {
+    return @grounds
+      == Grounds { vote: @vote, dissenter_id: @dissenter_id, measurement_id: point.id }
+  }
+
+  @grounds is none
 }
 
 spec fn is_true_crossing(db: State, limit: Condition, adopted_on: Date, crossing: Point?) -> Bool {
@@ -56,6 +67,7 @@ spec fn is_true_crossing(db: State, limit: Condition, adopted_on: Date, crossing
 
 // It's none for a decision that hasn't been adopted, or that has been overturned.
 pub fn watchlist(user: User, db: State, id: Int, decision: Decision) -> Watchlist? {
+  proved require db.decision_at(id) == decision
   claim if db.is_sound() { succeeds }
   claim if succeeds and decision.status is :adopted(day) { result?.adopted_on == day }
   claim if succeeds and result is some(it) { it.is_true_to(db, id) }
@@ -92,6 +104,7 @@ fn watch_of(
   }
 
   claim if succeeds { is_true_crossing(db, limit, adopted_on, result.crossing) }
+  claim if succeeds { result.has_its_grounds(is_in_force) }
 
   (_, vote, dissenter_id) = key
   points = db.points_for(user, limit, adopted_on)
@@ -205,6 +218,15 @@ pub spec fn has_limits_of(listed: [LimitInUse], db: State, id: Int, measure_id: 
 
 // The lengths of the totals that a measure's figures are added up in, the shortest first.
 export query days_totaled(user: User, db: State, measure_id: Int) -> List<Days> {
+  claim succeeds and every key: BallotKey {
+    if db.status_of(key.0) is some(:adopted(_))
+        and db.limit_at(key) is some(it)
+        and it.measure_id == measure_id
+        and it.kind is :total(length) {
+      result.has(length)
+    }
+  }
+
   var found = List<Days>()
   for (id, decision) in db.all_decisions(user) {
     if decision.status is :dropped { continue }
@@ -223,7 +245,7 @@ export query mine_to_reopen(user: User) -> Set<Int> {
   entitlements(user, database.state(), database.members())
 }
 
-fn entitlements(user: User, db: State, accounts: Members) -> Set<Int> {
+pub fn entitlements(user: User, db: State, accounts: Members) -> Set<Int> {
   claim every id: Int {
     result.has(id)
       == (db.status_of(id) is some(:adopted(_)) and db.is_entitled(accounts, id, user.id))
@@ -241,6 +263,12 @@ export mutation reopen(edit db: State, edit tx: Tx, id: Int, grounds: Grounds, n
   claim succeeds == old db.may_reopen(tx.members, tx.user_id, id, grounds)
   claim if succeeds {
     db.status_of(id) == :voting and db.latest_vote(id) == old db.latest_vote(id) + 1
+  }
+
+  claim if succeeds {
+    db.reopening_at(id, db.latest_vote(id)) is some(it)
+      and it.grounds == grounds
+      and (old db).is_total_of(id, grounds, it.total)
   }
 
   db.reopen(tx, id, grounds, note)
@@ -263,6 +291,50 @@ pub proof fn a_shown_crossing_reopens(
         dissenter_id: watch.dissenter_id,
         measurement_id: point.id,
       })
+    }
+  }
+}
+
+// Whether one of a decision's cards offers a reader Reopen exactly when the server would let them
+// reopen it, and the server would accept what each such button sends.
+pub spec fn Watchlist.offers_rightly(
+  self,
+  db: State,
+  accounts: Members,
+  user_id: Text,
+  id: Int,
+  mine: Set<Int>,
+) -> Bool {
+  is_told = any watch in @watches { offer(id, watch.grounds, mine) is not none }
+  is_told == (any grounds: Grounds { db.may_reopen(accounts, user_id, id, grounds) })
+    and every watch in @watches {
+      if offer(id, watch.grounds, mine) is some(sent) { db.may_reopen(accounts, user_id, id, sent) }
+    }
+}
+
+// overview.stet and decisions.stet apply this to the answers that their screens get.
+pub proof fn true_cards_offer_rightly(
+  db: State,
+  accounts: Members,
+  user_id: Text,
+  id: Int,
+  shown: Watchlist,
+  mine: Set<Int>,
+) {
+  require shown.is_true_to(db, id)
+  require if db.status_of(id) is some(:adopted(day)) {
+    shown.adopted_on == day and mine.has(id) == db.is_entitled(accounts, id, user_id)
+  }
+
+  claim shown.offers_rightly(db, accounts, user_id, id, mine)
+
+  prove every watch in shown.watches {
+    if offer(id, watch.grounds, mine) is some(sent) { db.may_reopen(accounts, user_id, id, sent) }
+  }
+
+  prove every grounds: Grounds {
+    if db.may_reopen(accounts, user_id, id, grounds) {
+      any watch in shown.watches { offer(id, watch.grounds, mine) is not none }
     }
   }
 }

@@ -88,19 +88,32 @@ spec fn first_day_of(days: Days, adopted_on: Date, last: Date) -> Int {
   max(last.day_number() - days + 1, adopted_on.day_number() + 1)
 }
 
-// Whether this is a saved figure or a true total, whichever the limit is on.
-pub spec fn State.is_true_point(self, limit: Condition, adopted_on: Date, point: Point) -> Bool {
-  :total(days) = limit.kind else return point.period is none
-    and @has_figure(limit.measure_id, point.id, point.date, point.value)
-
-  (first, last) = (first_day_of(days, adopted_on, point.date), point.date.day_number())
-  @measurement_at(limit.measure_id, point.id)?.date == point.date
-    and point.value.units == @sum_between(limit.measure_id, first, last)
-    and point.period is some(period)
+spec fn State.is_true_total(
+  self,
+  measure_id: Int,
+  days: Days,
+  adopted_on: Date,
+  total: Point,
+) -> Bool {
+  (first, last) = (first_day_of(days, adopted_on, total.date), total.date.day_number())
+  total.date > adopted_on
+    and @is_measured_on(measure_id, last)
+    and @measurement_at(measure_id, total.id)?.date == total.date
+    and total.value.units == @sum_between(measure_id, first, last)
+    and total.period is some(period)
     and period.first.day_number() == first
     and period.days == days
     and period.days_measured
-      == range_list(first, last + 1).count(day => @is_measured_on(limit.measure_id, day))
+      == range_list(first, last + 1).count(day => @is_measured_on(measure_id, day))
+}
+
+// Whether this is a saved figure or a true total, whichever the limit is on.
+pub spec fn State.is_true_point(self, limit: Condition, adopted_on: Date, point: Point) -> Bool {
+  match limit.kind {
+    :single =>
+      point.period is none and @has_figure(limit.measure_id, point.id, point.date, point.value)
+    :total(days) => @is_true_total(limit.measure_id, days, adopted_on, point)
+  }
 }
 
 // ## Reopening

@@ -1,8 +1,9 @@
 // What needs the team's attention: crossed limits, open votes and the limits that still hold.
 import server/backend { User }
+import server/members { Members }
 import ../share/tally { Tally }
 import ./limits { Watchlist }
-import ./records { Decision }
+import ./records { Decision, Grounds }
 import ./stage { Stage, stage_of }
 import ./state { State }
 import ./votes
@@ -76,4 +77,28 @@ fn in_force(user: User, db: State, id: Int, decision: Decision) -> InForce {
   }
 
   InForce { id, title: decision.proposal.title, watchlist }
+}
+
+pub proof fn the_overview_offers_reopen_exactly_to_those_who_may(
+  user: User,
+  db: State,
+  accounts: Members,
+  shown: Overview,
+  mine: Set<Int>,
+) {
+  require get(user, db) returns answer and identical(answer, shown)
+  require identical(limits.entitlements(user, db, accounts), mine)
+  claim every it in shown.in_force {
+    it.watchlist.offers_rightly(db, accounts, user.id, it.id, mine)
+  } by {
+    limits.true_cards_offer_rightly(db, accounts, user.id, it.id, it.watchlist, mine)
+  }
+
+  claim every id: Int {
+    every grounds: Grounds {
+      if db.may_reopen(accounts, user.id, id, grounds) {
+        any it in shown.in_force { it.id == id }
+      }
+    }
+  }
 }

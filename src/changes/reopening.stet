@@ -7,6 +7,11 @@ pub fn State.reopen(edit self, tx: Tx, id: Int, take grounds: Grounds, take note
   // The rules would all hold if every reopening were refused, so this says exactly when one works.
   claim succeeds == old @may_reopen(tx.members, tx.user_id, id, grounds)
   claim if succeeds { @is_open(id, (old @decisions.row(id)?.vote else 0) + 1) }
+  claim if succeeds {
+    @reopening_at(id, @latest_vote(id)) is some(it)
+      and it.grounds == old grounds
+      and (old self).is_total_of(id, it.grounds, it.total)
+  }
 
   decision = @find_decision(id)
   refuse_if(@reopening_refusal(tx.members, id, tx.user_id))
@@ -24,6 +29,9 @@ pub fn State.reopen(edit self, tx: Tx, id: Int, take grounds: Grounds, take note
 }
 
 fn State.check_grounds(self, id: Int, adopted_on: Date, grounds: Grounds) {
+  proved require @status_of(id) == :adopted(adopted_on)
+  claim succeeds == @is_crossing(id, grounds)
+
   (condition, measurement) = @find_evidence(id, grounds)
   is_single = condition.kind is :single
   if is_single and measurement.withdrawal is not none {
