@@ -1,6 +1,6 @@
 # What Would Change Our Minds
 
-A web app for an engineering team that has to decide before the evidence is complete. Engineers vote on a proposal, and dissenters name the measurement that would change their minds, such as more than five shutdowns in a week. The lead adopts the decision and accepts conditions, which become limits that nobody can move. Engineers type in measurements, and the app charts them against each limit. When one is crossed, the dissenters get an email and may call a new vote, which waits for those who voted before.
+A web app for an engineering team that has to decide before the evidence is complete. Engineers vote on a proposal, and dissenters name the measurement that would change their minds, such as more than five shutdowns in total over seven days. The lead adopts the decision and accepts conditions, which become limits that nobody can move. Engineers type in measurements, and the app charts them or their totals against each limit, and says which limits need measuring. When one is crossed, the dissenters get an email and may call a new vote, which waits for those who voted before.
 
 NOTES.md has the rules.
 
@@ -18,9 +18,10 @@ Open http://127.0.0.1:8081 and sign in. Invite the team under People, where you 
 ### What can never be saved
 These hold for every change that the server can make, and are also checked on every write (src/rules.stet).
 
-- An accepted limit is never moved or removed, and its measure is never renamed or given another unit.
+- An accepted limit is never moved or removed, nor given another kind or other days, and its measure is never renamed or given another unit.
 - A limit is added only as its decision is adopted, and is just what was on its dissenter's ballot.
-- A new vote starts only if someone names a measurement that hasn't been withdrawn, is dated after the latest adoption, and strictly crosses one of the decision's accepted limits. They have to have voted against it, unless all who did are disabled.
+- A new vote starts only if someone names a figure or a total that strictly crosses one of the decision's accepted limits of that kind. Only figures that are dated after the latest adoption, and aren't withdrawn, count. They have to have voted against it, unless all who did are disabled.
+- That total is the exact sum of the figures that count in its period, each once. It crosses "less than" only if every day of the full period has one. The reopening keeps the total and its period as they were at that moment.
 - A new vote starts only on a decision that's in force, so a second reopening can't start another while the first is open.
 - Only a lead or an admin closes a vote. Adoption takes more ballots for than against in that very vote, and is dated the day that it's made.
 - A reopened vote isn't closed until everyone with a ballot in any of the decision's earlier votes has one in it, or the third Danish day after the day of the reopening has begun.
@@ -36,17 +37,17 @@ A server that refused everything would keep those rules. So these are proved of 
 
 - A valid ballot from a screen that's up to date is accepted, and saved as it was sent, in the vote and on the words that its voter saw.
 - A lead whose screen is up to date can turn down any new proposal. Unless the vote is waiting, they can adopt whatever has more for than against, and overturn whatever hasn't. No vote is closed from a screen that's out of date. Every condition that they accept becomes a limit, no other does, and each is one that their screen had.
-- A valid measurement is accepted and saved as it was sent, and its recorder can withdraw it by giving a reason.
+- A valid measurement is accepted and saved as it was sent, and its recorder can withdraw it by giving a reason. A repeat is accepted only if its request names every figure that it repeats.
 - A dissenter with good grounds is never refused a reopening, and nor is anyone else while the dissenters are all disabled. So if a decision may be reopened, someone on the team can do it.
 - The changes behind proposing, rewording and adding a measure accept a valid request too, and the last refuses a name that's taken. The calls that lead to those three are only tested.
 
 ### What people are told
 - The server's answers for the overview, the list of decisions and a decision's page say that a decision may be reopened exactly when the saved measurements make it so. None of the three is refused, except for a decision that doesn't exist.
-- Another answer lists just those decisions in force that the reader dissented from, or whose dissenters are all disabled. That the page offers Reopen when one of those is crossed is only tested.
+- On the overview and on a decision's page, a reader is offered Reopen exactly when the server would let them reopen, for both kinds of limit, and the server accepts the grounds that are offered. That covers the two answers and the function that the page joins them with (share/offers.stet), when both are of the same moment. Drawing the button is only tested, and so is the sentence that names who may reopen.
 - The server says that a vote is waiting exactly when it is, and gives the right date. It finds the right people too, but turning those into names is only tested.
-- For a decision in force, the overview and its page have each accepted limit, with a saved measurement that crosses it if there is one. The server accepts that crossing as grounds.
+- For a decision in force, the overview and its page have each accepted limit, with a saved figure or a true total that crosses it if there is one. The server accepts that crossing as grounds.
 - Each count of votes for and against in those answers is that of the vote's saved ballots.
-- When a measurement makes a decision one that may be reopened, a mail is queued for each of its dissenters. No such mail is queued for anyone else, or about a decision that can't be reopened.
+- When a measurement or a withdrawal makes a decision one that may be reopened, a mail is queued for each of its dissenters. No such mail is queued for anyone else, or about a decision that can't be reopened.
 
 ### Where the proofs stop
 - They take the store's word that it reads rows rightly and saves changes one at a time, and the server library's word for who is calling, what their role is and who is disabled.
@@ -58,20 +59,20 @@ A server that refused everything would keep those rules. So these are proved of 
 
 ## What's only tested
 - That visitors and people who have left see nothing, that only leads and admins see email addresses, and who may invite, disable or give a role. The team's decisions and measurements are in tables that code can only read on behalf of a signed-in user, apart from asking whether a decision may be reopened.
-- Everything on the page, including the totals and where each dot and limit is drawn. So are which figures a chart gets, which crossing it names, and the charts while a new vote is open.
+- Everything on the page, including the overview's counts, which limits need measuring, the hints, who is named for a repeat, and where each dot and limit is drawn. So are which figures a chart gets, which crossing it names, and the charts while a new vote is open.
 - That a figure is written in one way, and can be typed back in. Listed and drawn figures are read from every screen, axis, tooltip and mail, in a Danish and an English browser. package.stet also bans the function that would add separators.
 - The words and the delivery of the mail, that one which is no longer true is dropped, and that a crossing is only announced once.
 - Lost replies, crashes, restarts and a ballot that would undo a newer one.
-- Calls that race: two reopenings, a reopening and a withdrawal, a reopening and a dissenter's return, an adoption and a changed ballot, two leads closing, a ballot and a rewording, and two measurements. Each pair is run in only a few task orders.
+- Calls that race: two reopenings, a reopening and a withdrawal, a reopening and a dissenter's return, an adoption and a changed ballot, two leads closing, a ballot and a rewording, two measurements, and two confirmed repeats. Each pair is run in only a few task orders.
 
 src/model.tests also plays 30 random stories of 300 steps on the server and on a plain model of the rules, and compares them after each step.
 
-With 150 decisions, 300 limits and 15,000 measurements, the server took about 25 ms to answer for the overview and used 25 MB, in one run by hand. That time grows with a measure's figures times the limits on it, and nothing caps either. With all 300 limits on one measure, typing in a figure took 0.13 s when it had 1,800, and 4 s when it had 10,000 with the longest notes. Other writes wait meanwhile, and a request is stopped after 10 s.
+With 150 decisions, 300 limits and 15,000 measurements, the server took about 25 ms to answer for the overview and used 25 MB, in one run by hand. With every limit a 90-day total it took about 37 ms. That time grows with a measure's figures times the limits on it, and nothing caps either. With all 300 limits on one measure, typing in a figure took 0.13 s when it had 1,800, and 4 s when it had 10,000 with the longest notes. If they're totals, the first is 0.2 s, and a withdrawal takes as long as typing in. Other writes wait meanwhile, and a request is stopped after 10 s.
 
 ## Finding your way
 - src/records.stet and src/state.stet have the saved data. src/rules/ spells out the rules, src/meanings.stet defines the claims' terms, src/access.stet says who may do what, and src/changes/ has the writes.
 - The other files in src/ export what the page calls, and their .tests files play scenes with several people.
-- share/conditions.stet decides whether a measurement crosses a limit, for both the server and the charts. share/values.stet writes each figure, for the page and for mail.
+- share/conditions.stet decides whether a figure or a total crosses a limit, and share/totals.stet adds them up, for both the server and the charts. share/values.stet writes each figure, for the page and for mail.
 - site/src/ is the page, which starts in app.stet.
 
 The page uses Stet's look, data tables, dialogs, menus, toasts, tooltips, icons and avatars. Stet has no part for charts, so site/src/chart.stet draws them. It leaves out two parts that might have fitted. A measure is picked with a plain select and not the combobox, since a team has few enough to read through. The charts aren't in extra/zoomable, which would enlarge their labels along with their dots.

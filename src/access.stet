@@ -133,9 +133,15 @@ pub fn State.has_grounds_to_reopen(self, id: Int) -> Bool {
   claim result == @is_reopenable(id)
 
   some(:adopted(day)) = @decisions.get(id)?.status else return false
-  @limits.all().under(id).to_list().any(((_, limit)) => {
-    @find_points(limit.condition, day).any(point => limit.condition.judge(day, point) is :crossed)
-  })
+  accepted = @limits.all().under(id).to_list()
+  prove every (key, limit) in accepted { key.0 == id and @limit_at(key) == limit.condition }
+  accepted.any(((_, limit)) => @has_crossing(limit.condition, day))
+}
+
+fn State.has_crossing(self, limit: Condition, adopted_on: Date) -> Bool {
+  claim result == @is_crossed(limit, adopted_on)
+
+  @find_points(limit, adopted_on).any(point => limit.judge(adopted_on, point) is :crossed)
 }
 
 fn State.find_decision(self, id: Int) -> Decision {

@@ -216,27 +216,43 @@ pub spec fn has_limits_of(listed: [LimitInUse], db: State, id: Int, measure_id: 
   }
 }
 
-// The lengths of the totals that a measure's figures are added up in, the shortest first.
-export query days_totaled(user: User, db: State, measure_id: Int) -> List<Days> {
-  claim succeeds and every key: BallotKey {
-    if db.status_of(key.0) is some(:adopted(_))
-        and db.limit_at(key) is some(it)
-        and it.measure_id == measure_id
-        and it.kind is :total(length) {
-      result.has(length)
-    }
+// The lengths of the totals that a measure's figures are added up in.
+export query days_totaled(user: User, db: State, measure_id: Int) -> Set<Days> {
+  claim succeeds and every id: Int {
+    if db.status_of(id) is some(:adopted(_)) { has_days_of(result, db, id, measure_id) }
   }
 
-  var found = List<Days>()
-  for (id, decision) in db.all_decisions(user) {
-    if decision.status is :dropped { continue }
-    for (_, limit) in db.limits_on(user, id) {
-      :total(days) = limit.condition.kind else continue
-      if limit.condition.measure_id == measure_id and not found.has(days) { found.push(days) }
-    }
+  var found = Set<Days>()
+  decisions = db.all_decisions(user)
+  for at, (id, decision) in decisions {
+    invariant every (done, it) in decisions[..at] { it.status is :dropped or has_days_of(found, db, done, measure_id) }
+
+    if decision.status is not :dropped { add_days(user, db, id, measure_id, edit found) }
   }
 
-  found.sorted()
+  found
+}
+
+fn add_days(user: User, db: State, id: Int, measure_id: Int, edit found: Set<Days>) {
+  claim has_days_of(found, db, id, measure_id)
+  claim every days: Days { if (old found).has(days) { found.has(days) } }
+
+  accepted = db.limits_on(user, id)
+  for at, (_, limit) in accepted {
+    invariant every (_, done) in accepted[..at] {
+      if done.condition.measure_id == measure_id and done.condition.kind is :total(length) { found.has(length) }
+    }
+
+    if limit.condition.measure_id == measure_id and limit.condition.kind is :total(days) { found.add(days) }
+  }
+}
+
+spec fn has_days_of(found: Set<Days>, db: State, id: Int, measure_id: Int) -> Bool {
+  every key: BallotKey {
+    if key.0 == id and db.limit_at(key) is some(it) and it.measure_id == measure_id and it.kind is :total(days) {
+      found.has(days)
+    }
+  }
 }
 
 // The decisions in force that the caller may reopen, if a limit is crossed. A page asks any query

@@ -118,6 +118,7 @@ export mutation record(
 
   earlier = limits_in_use(user, db, measure_id)
   id = db.record(edit tx, measure_id, date, value, note, besides)
+  proof db.only_its_limits_cross(old db, measure_id)
   alerts.announce_crossings(user, db, edit tx, measure_id, earlier)
   id
 }
@@ -151,10 +152,12 @@ export mutation withdraw(
   // A single figure can't, and going through the limits is slow on a large measure.
   if limits.days_totaled(user, db, measure_id).is_empty() {
     db.withdraw(tx, measure_id, id, reason)
+    proof db.only_its_limits_cross(old db, measure_id)
     return
   }
 
   earlier = limits_in_use(user, db, measure_id)
   db.withdraw(tx, measure_id, id, reason)
+  proof db.only_its_limits_cross(old db, measure_id)
   alerts.announce_crossings(user, db, edit tx, measure_id, earlier)
 }

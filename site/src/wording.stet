@@ -43,12 +43,14 @@ pub fn crossing(named: NamedCondition, evidence: Point) -> Text {
 }
 
 // Tells whoever types in a figure whether it will be added up.
-pub fn hint(days_totaled: [Days]) -> Text {
+pub fn hint(days_totaled: Set<Days>) -> Text {
   if days_totaled.is_empty() {
     return "No limit adds these figures up. If yours is for a period, give its last day."
   }
 
-  lengths = locale.list(days_totaled.map(length))
+  var all_days = List<Days>()
+  for days in days_totaled { all_days.push(days) }
+  lengths = locale.list(all_days.sorted().map(length))
   "This will be added up with other figures over {lengths}, so give only what's new for this one day."
 }
 
