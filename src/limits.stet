@@ -225,7 +225,9 @@ export query days_totaled(user: User, db: State, measure_id: Int) -> Set<Days> {
   var found = Set<Days>()
   decisions = db.all_decisions(user)
   for at, (id, decision) in decisions {
-    invariant every (done, it) in decisions[..at] { it.status is :dropped or has_days_of(found, db, done, measure_id) }
+    invariant every (done, it) in decisions[..at] {
+      it.status is :dropped or has_days_of(found, db, done, measure_id)
+    }
 
     if decision.status is not :dropped { add_days(user, db, id, measure_id, edit found) }
   }
@@ -235,21 +237,30 @@ export query days_totaled(user: User, db: State, measure_id: Int) -> Set<Days> {
 
 fn add_days(user: User, db: State, id: Int, measure_id: Int, edit found: Set<Days>) {
   claim has_days_of(found, db, id, measure_id)
-  claim every days: Days { if (old found).has(days) { found.has(days) } }
+  claim every days: Days {
+    if (old found).has(days) { found.has(days) }
+  }
 
   accepted = db.limits_on(user, id)
   for at, (_, limit) in accepted {
     invariant every (_, done) in accepted[..at] {
-      if done.condition.measure_id == measure_id and done.condition.kind is :total(length) { found.has(length) }
+      if done.condition.measure_id == measure_id and done.condition.kind is :total(length) {
+        found.has(length)
+      }
     }
 
-    if limit.condition.measure_id == measure_id and limit.condition.kind is :total(days) { found.add(days) }
+    if limit.condition.measure_id == measure_id and limit.condition.kind is :total(days) {
+      found.add(days)
+    }
   }
 }
 
 spec fn has_days_of(found: Set<Days>, db: State, id: Int, measure_id: Int) -> Bool {
   every key: BallotKey {
-    if key.0 == id and db.limit_at(key) is some(it) and it.measure_id == measure_id and it.kind is :total(days) {
+    if key.0 == id
+        and db.limit_at(key) is some(it)
+        and it.measure_id == measure_id
+        and it.kind is :total(days) {
       found.has(days)
     }
   }

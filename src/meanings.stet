@@ -70,8 +70,8 @@ pub spec fn State.differs_only_in_measure(self, was: State, measure_id: Int) -> 
 
 // It goes over the table once, so no figure is added twice.
 pub spec fn State.sum_between(self, measure_id: Int, first: Int, last: Int) -> Int {
-  @measurements.entries().sum(((key, it)) => {
-    counts = key.0 == measure_id and it.withdrawal is none and first <= it.date.day_number() <= last
+  @measurements.entries().filter(((key, _)) => key.0 == measure_id).sum(((_, it)) => {
+    counts = it.withdrawal is none and first <= it.date.day_number() <= last
     if counts { it.value.units } else { 0 }
   })
 }

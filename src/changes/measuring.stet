@@ -85,6 +85,7 @@ pub proof fn State.only_its_limits_cross(self, was: State, measure_id: Int) {
       if limit.measure_id != measure_id and @is_crossed(limit, day) { was.is_crossed(limit, day) }
     }
   }
+
   claim every id: Int {
     if @is_reopenable(id) and not was.is_reopenable(id) { @is_reopenable_by(id, measure_id) }
   }
@@ -92,15 +93,28 @@ pub proof fn State.only_its_limits_cross(self, was: State, measure_id: Int) {
   prove every limit: Condition {
     every day: Date {
       every id: Text {
-        if limit.measure_id != measure_id and @is_crossed_by(limit, day, id) { was.is_crossed_by(limit, day, id) }
+        if limit.measure_id != measure_id and @is_crossed_by(limit, day, id) {
+          was.is_crossed_by(limit, day, id)
+        }
       }
     }
-  } by { @same_rows_cross_alike(was, measure_id, limit, day, id) }
+  } by {
+    @same_rows_cross_alike(was, measure_id, limit, day, id)
+  }
 }
 
-proof fn State.same_rows_cross_alike(self, was: State, changed: Int, limit: Condition, adopted_on: Date, id: Text) {
+proof fn State.same_rows_cross_alike(
+  self,
+  was: State,
+  changed: Int,
+  limit: Condition,
+  adopted_on: Date,
+  id: Text,
+) {
   require @differs_only_in_measure(was, changed)
-  claim if limit.measure_id != changed and @is_crossed_by(limit, adopted_on, id) { was.is_crossed_by(limit, adopted_on, id) }
+  claim if limit.measure_id != changed and @is_crossed_by(limit, adopted_on, id) {
+    was.is_crossed_by(limit, adopted_on, id)
+  }
 
   measure_id = limit.measure_id
   if measure_id == changed { return }
@@ -108,17 +122,28 @@ proof fn State.same_rows_cross_alike(self, was: State, changed: Int, limit: Cond
   :total(days) = limit.kind else return
   date = @measurement_at(measure_id, id)?.date else return
   @same_rows_add_up_alike(was, measure_id, first_day_of(days, adopted_on, date), date.day_number())
-  prove every day: Int { @is_measured_on(measure_id, day) == was.is_measured_on(measure_id, day) }
+  prove every day: Int {
+    @is_measured_on(measure_id, day) == was.is_measured_on(measure_id, day)
+  }
 }
 
 proof fn State.same_rows_add_up_alike(self, was: State, measure_id: Int, first: Int, last: Int) {
-  require every key: (Int, Text) { key.0 != measure_id or @measurements.row(key) == was.measurements.row(key) }
+  require every key: (Int, Text) {
+    key.0 != measure_id or @measurements.row(key) == was.measurements.row(key)
+  }
+
   claim @sum_between(measure_id, first, last) == was.sum_between(measure_id, first, last)
 
   rows = @measurements.entries().filter(((key, _)) => key.0 == measure_id)
   earlier = was.measurements.entries().filter(((key, _)) => key.0 == measure_id)
-  prove every row in rows { was.measurements.row(row.0) is some(it) and identical(it, row.1) }
-  prove every row in earlier { @measurements.row(row.0) is some(it) and identical(it, row.1) }
+  prove every row in rows {
+    was.measurements.row(row.0) is some(it) and identical(it, row.1)
+  }
+
+  prove every row in earlier {
+    @measurements.row(row.0) is some(it) and identical(it, row.1)
+  }
+
   prove every row in rows { earlier.has(row) }
   prove every row in earlier { rows.has(row) }
   same_members_sorted(rows, earlier, (a, b) => a.0 < b.0)
