@@ -21,9 +21,6 @@ pub fn totals_of(figures: [Point], days: Days, after: Date) -> List<Point> {
   for at in 0..daily.size {
     invariant totals.size == at
     invariant every i in 0..at { totals[i].date.day_number() == daily[i].day }
-    invariant if are_in_order(figures) {
-      every total in totals { is_total(figures, days, after, total) }
-    }
 
     total = total_at(daily, at, days, after)
     prove if are_in_order(figures) { is_total(figures, days, after, total) } by {
@@ -39,7 +36,6 @@ pub fn totals_of(figures: [Point], days: Days, after: Date) -> List<Point> {
     totals.push(total)
   }
 
-  prove every i, it in daily { totals[i].date.day_number() == it.day }
   totals
 }
 
@@ -59,7 +55,6 @@ fn sums_by_day(figures: [Point], after: Date) -> List<DaySum> {
       }
     }
 
-    invariant have_same_days(figures[..at], daily, after)
     invariant have_same_sums(figures[..at], daily, after)
 
     day = figure.date.day_number()
@@ -92,12 +87,9 @@ fn total_at(daily: [DaySum], at: Int, days: Days, after: Date) -> Point {
     in_period.sum(it => it.units) == sum_of_days(daily, first, last)
       and in_period.size == count_of_days(daily, first, last)
   } by {
-    sum_of_slice(daily, start, at + 1, first, last)
     size_of_slice(daily, start, at + 1, first, last)
   }
 
-  proof time.date_round_trip_from_day(first)
-  proof time.date_round_trip_from_day(last)
   Point {
     id: daily[at].id,
     date: Date.from_day_number(last),
@@ -196,31 +188,14 @@ proof fn sums_agree(
   )
 }
 
-proof fn sum_of_slice(daily: [DaySum], start: Int, end: Int, first: Int, last: Int) {
-  require 0 <= start <= end <= daily.size
-  require every i, it in daily { (start <= i < end) == (first <= it.day <= last) }
-  claim daily[start..end].sum(it => it.units) == sum_of_days(daily, first, last)
-
-  prove every n in 0..=daily.size {
-    sum_of_days(daily[..n], first, last)
-      == if n <= start { 0 } else { daily[start..min(n, end)].sum(it => it.units) }
-  }
-
-  prove sum_of_days(daily[..daily.size], first, last) == daily[start..end].sum(it => it.units)
-}
-
 proof fn size_of_slice(daily: [DaySum], start: Int, end: Int, first: Int, last: Int) {
   require 0 <= start <= end <= daily.size and are_ascending(daily)
   require every i, it in daily { (start <= i < end) == (first <= it.day <= last) }
   decreases last + 1 - first
   claim end - start == count_of_days(daily, first, last)
 
-  if last < first {
-    prove if start < end { first <= daily[start].day <= last }
-    return
-  }
+  if last < first { return }
 
   ends_on_last = start < end and daily[end - 1].day == last
-  prove has_day(daily, last) == ends_on_last
   size_of_slice(daily, start, if ends_on_last { end - 1 } else { end }, first, last - 1)
 }

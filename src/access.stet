@@ -77,9 +77,6 @@ fn State.find_dissenters(self, id: Int) -> Set<Text> {
   claim every user_id: Text { result.has(user_id) == @is_dissenter(id, user_id) }
 
   keys = @ballots.all().under(id).keys()
-  prove every key: BallotKey {
-    if key.0 == id and @choice_at(key) is not none { keys.has(key) }
-  }
 
   voters = keys.map(key => key.2)
   prove every user_id: Text {
@@ -239,11 +236,6 @@ fn State.find_figures(self, measure_id: Int) -> List<Point> {
   rows = @find_rows(measure_id)
   counted = rows.filter(((_, it)) => it.withdrawal is none)
   figures = counted.map(((key, it)) => Point { id: key.1, date: it.date, value: it.value })
-  prove every first: Int {
-    every last: Int {
-      totals.sum_of(figures, first, last) == @sum_between(measure_id, first, last)
-    }
-  }
 
   figures.sorted_by(it => it.date.day_number())
 }
@@ -281,33 +273,11 @@ fn State.find_totals(self, measure_id: Int, days: Days, adopted_on: Date) -> Lis
 
   figures = @find_figures(measure_id)
   found = totals_of(figures, days, after: adopted_on)
-  proof days_are_numbered_in_order()
   prove every day: Int {
     totals.has_figure_on(figures, day) == @is_measured_on(measure_id, day)
   }
 
-  prove every total in found { @is_true_total(measure_id, days, adopted_on, total) } by {
-    period = range_list(first_day_of(days, adopted_on, total.date), total.date.day_number() + 1)
-    count_same(
-      period,
-      day => totals.has_figure_on(figures, day),
-      day => @is_measured_on(measure_id, day),
-    )
-  }
-
   found
-}
-
-proof fn days_are_numbered_in_order() {
-  claim every a: Date {
-    every b: Date {
-      (a < b) == (a.day_number() < b.day_number())
-        and (a == b) == (a.day_number() == b.day_number())
-    }
-  } by {
-    time.epoch_day_is_monotonic(a, b)
-    time.epoch_day_is_monotonic(b, a)
-  }
 }
 
 // A true point is judged to cross a limit exactly when the saved rows say that it does.

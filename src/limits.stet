@@ -354,16 +354,6 @@ pub proof fn true_cards_offer_rightly(
   }
 
   claim shown.offers_rightly(db, accounts, user_id, id, mine)
-
-  prove every watch in shown.watches {
-    if offer(id, watch.grounds, mine) is some(sent) { db.may_reopen(accounts, user_id, id, sent) }
-  }
-
-  prove every grounds: Grounds {
-    if db.may_reopen(accounts, user_id, id, grounds) {
-      any watch in shown.watches { offer(id, watch.grounds, mine) is not none }
-    }
-  }
 }
 
 // And Reopen is never hidden from someone whom the server would let reopen.

@@ -118,7 +118,6 @@ proof fn State.same_rows_cross_alike(
 
   measure_id = limit.measure_id
   if measure_id == changed { return }
-  prove @measurement_at(measure_id, id) == was.measurement_at(measure_id, id)
   :total(days) = limit.kind else return
   date = @measurement_at(measure_id, id)?.date else return
   @same_rows_add_up_alike(was, measure_id, first_day_of(days, adopted_on, date), date.day_number())
