@@ -1,14 +1,18 @@
 # Notes
 
 ## Open questions
-None.
+- Should a slip be correctable once a ballot or a limit names its measure? The ticket that added
+  Correct makes no exception, but turning MWh into kWh, or row C into row D, would let a lead move a
+  limit, or change someone's ballot or a closed vote's record. The app can't tell that from mending
+  "Shutdwons". So those rules win, and only the case or spacing of such a measure's name can change.
+  Allowing more, perhaps with each dissenter's consent, means changing those rules.
 
 ## Rules that must always hold
 ### Who may see and do what
 - A visitor sees nothing but the sign-in form. People join only by invitation.
 - Everyone on the team sees every decision, vote, limit and measurement. Votes aren't secret.
 - An engineer proposes, votes, adds measures and types in measurements, always in their own name.
-- A lead does all that, closes votes, and invites or disables engineers.
+- A lead does all that, closes votes, corrects measures, and invites or disables engineers.
 - An admin does all that, and gives out roles.
 - Only leads and admins see people's email addresses.
 - Nobody is given a name that someone else has, since a ballot shows only a name.
@@ -30,6 +34,11 @@ None.
 - A decision is never deleted, and the record of a closed vote never changes.
 
 ### Measuring
+- Only a lead or an admin corrects a measure's name or unit. A measure is never removed.
+- No two measures have the same name.
+- While a limit or any ballot's condition is on a measure, its unit can't change, and its name can
+  change only in case or spacing. That includes a closed vote's ballots, accepted or not.
+- A correction never changes a figure's number, date or recorder, or whether it's withdrawn.
 - A measurement can't be dated in the future.
 - A measurement is never edited or deleted. Only the person who typed it in can withdraw it, so the
   lead can't hide someone else's, and nobody can withdraw a leaver's.
@@ -63,6 +72,12 @@ None.
   ballot is shown with its name.
 - A dissenter attaches at most one condition in each vote, and needn't attach any.
 - A measure is shared, so one figure counts for every decision that has a limit on it.
+- A corrected measure keeps its address and its log, and its old name becomes free. No number is
+  converted, nobody is mailed, and saving with nothing changed does nothing.
+- If someone else has corrected a measure since its form was opened, the lead is told before theirs
+  is saved. If it's corrected while a dissenter is writing a condition on it, they're asked to look
+  again.
+- A dissenter who takes the last condition off a measure, in an open vote, frees it to be corrected.
 - Whoever types in a figure is told that it will be added up, and asked for one day's alone, if a
   decision that stands has a total as a limit on its measure. Otherwise a figure for a period is
   dated by its last day, even if it began before adoption.
@@ -99,6 +114,8 @@ None.
 - A limit's chart has the last six figures from before the latest adoption, and all since. A total's
   has just the totals since. On the overview it has only the latest 26, unless it has to go further
   back to show the crossing. A ballot's preview has the latest 12 figures or totals.
+- A dot is hollow if it's too early to count, or is an incomplete total against "less than", and the
+  words under its chart say which. A ballot's preview does that as soon as "less than" is chosen.
 - Someone who leaves keeps their ballots, even in a vote that's still open.
 - An admin whom ADMIN_EMAIL adds is called Admin, or if that's taken, Admin 2 and so on.
 - Two people, or two measures, have the same name if it differs only in case, spacing or invisible
