@@ -428,6 +428,22 @@ pub fn State.is_name_taken(self, name: Str, other_than: Str) -> Bool {
   everyone.any(((id, other)) => id != other_than and key_of(other) == wanted)
 }
 
+pub fn correcting_refusal(rank: Int) -> Str? {
+  if is_lead(rank) { none } else { "Only a lead can correct a measure." }
+}
+
+fn State.is_measure_name_taken(self, name: Str, other_than: Int) -> Bool {
+  wanted = key_of(name)
+  @measures.all().to_list().any(((id, other)) => id != other_than and key_of(other.name) == wanted)
+}
+
+// Whether a limit is on this measure, or the condition of any ballot, in an open vote or a closed
+// one.
+fn State.has_condition_on(self, measure_id: Int) -> Bool {
+  @limits.all().values().any(it => it.condition.measure_id == measure_id)
+    or @ballots.all().values().any(it => it.choice.condition?.measure_id == measure_id)
+}
+
 // A lead gets no exception, since hiding a measurement would be a way round a limit.
 pub fn withdrawing_refusal(measurement: Measurement, user_id: Str) -> Str? {
   if measurement.recorder_id != user_id {

@@ -6,7 +6,7 @@ import ../share/conditions { Condition }
 import ./account { joined, mailed_code, signed_in }
 import ./main { play }
 import ./people { invited }
-import ./team { adopt, against, in_favor, page_of, propose, standing, vote }
+import ./team { adopt, against, correct, in_favor, page_of, propose, standing, vote }
 import ./votes
 import ./measures
 import ./limits
@@ -102,7 +102,8 @@ fn set_up_users(name: Str) -> Customer {
 
 // This gives each route something to show or change, and a request that works.
 fn go_through_a_decision(name: Str, engineer: TestClient, lead: TestClient, other: TestClient) {
-  measure_id = engineer.send(Server.measures.add("Shutdowns for {name}", "a week"))
+  measure_id = engineer.send(Server.measures.add("Shutdwons for {name}", "a week"))
+  correct(lead, measure_id, "Shutdowns for {name}", "a week")
   id = propose(engineer, "A proposal by {name}")
   for supporter in [lead, other] { vote(supporter, id, in_favor) }
   vote(engineer, id, against(Condition { measure_id, direction: :above, threshold: 2 }))

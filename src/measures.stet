@@ -1,4 +1,5 @@
 // The things that the team measures, and the figures that engineers type in for them.
+import calls { Edit }
 import fields
 import time { Date }
 import server/backend { Now, Tx, User }
@@ -73,6 +74,25 @@ export query today(_user: User, now: Now) -> Date { calendar.day_of(now) }
 
 export mutation add(edit db: State, name: MeasureName, unit: Unit) -> Int {
   db.add_measure(Measure { name, unit })
+}
+
+pub data Wording { name: MeasureName, unit: Unit }
+
+export query wording(user: User, db: State, id: Int) -> Wording {
+  Measure { name, unit } = db.measure(user, id)
+  Wording { name, unit }
+}
+
+export mutation correct(
+  user: User,
+  edit db: State,
+  edit tx: Tx,
+  id: Int,
+  change: Edit<Wording>,
+) -> Wording {
+  corrected = change.over(wording(user, db, id))
+  db.correct_measure(tx, id, Measure { name: corrected.name, unit: corrected.unit })
+  corrected
 }
 
 pub data Repeat { id: Text, recorder: Text }

@@ -8,12 +8,12 @@ import ./account { signed_in }
 import ./decisions
 import ./limits
 import ./main { play }
-import ./measures
+import ./measures { Wording }
 import ./people { id_of }
 import ./records { Grounds, Proposal }
 import ./team {
-  above, adopt, against, disputed, in_favor, march, may_reopen, new_team, page_of, propose, record,
-  shutdowns, standing,
+  above, adopt, against, disputed, in_favor, march, may_reopen, wording_of, new_team, page_of,
+  propose, record, shutdowns, standing,
 }
 import ./votes
 
@@ -158,6 +158,41 @@ test "a first ballot that races a rewording never lands on other words" {
       expect rewording == saved and voting.contains("changed")
       expect page.question.proposal == reworded and page.my_choice is none
     }
+  })
+}
+
+test "of two corrections from the same wording, only one is saved" {
+  play(() => {
+    (team, admin) = (new_team(), signed_in("admin"))
+    was = wording_of(team.lea, shutdowns)
+    (leas, admins) = (Wording { ..was, unit: "stops" }, Wording { ..was, unit: "trips" })
+    answers = race(
+      () => answer(team.lea, Server.measures.correct(shutdowns, Edit.of(was, leas))),
+      () => answer(admin, Server.measures.correct(shutdowns, Edit.of(was, admins))),
+    )
+
+    if answers.0 == saved {
+      expect answers.1.contains("changed") and wording_of(team.bo, shutdowns) == leas
+    } else {
+      expect answers.0.contains("changed") and answers.1 == saved
+      expect wording_of(team.bo, shutdowns) == admins
+    }
+  })
+}
+
+test "a correction that races a new measure never leaves two with one name" {
+  play(() => {
+    team = new_team()
+    was = wording_of(team.lea, shutdowns)
+    change = Edit.of(was, Wording { ..was, name: "Trips" })
+    (correcting, adding) = race(
+      () => answer(team.lea, Server.measures.correct(shutdowns, change)),
+      () => answer(team.ann, Server.measures.add("TRIPS", "stops")),
+    )
+
+    expect [correcting, adding].sorted() == [saved, "There's already a measure with that name."]
+    names = team.bo.send(Server.measures.list()).map(it => it.name)
+    expect names.join(", ") == if adding == saved { "Shutdowns on row C, TRIPS" } else { "Trips" }
   })
 }
 

@@ -17,7 +17,7 @@ pub State is saved_state.Stored {
       verdicts: _,
       limits,
       reopenings: _,
-      measures,
+      measures: _,
       measurements: _,
     } = after
 
@@ -42,12 +42,23 @@ pub State is saved_state.Stored {
     )
     proved require kept_limits
 
-    // To rename a measure or change its unit would move every limit that's set on it.
     kept_measures = tx.keeps_rule(
-      "a measure is never changed or removed",
-      measures.all_old_rows(before.measures, _ => false),
+      "only a lead corrects a measure, and nobody removes one",
+      corrects_as_lead(before, after, tx),
     )
     proved require kept_measures
+
+    kept_measures_apart = tx.keeps_rule(
+      "no measure is given a name that another has",
+      keeps_measures_apart(before, after),
+    )
+    proved require kept_measures_apart
+
+    kept_measures_in_use = tx.keeps_rule(
+      "a measure keeps its name and unit while a condition or a limit is on it",
+      keeps_measures_in_use(before, after),
+    )
+    proved require kept_measures_in_use
 
     kept_conditions = tx.keeps_rule(
       "a limit is accepted at an adoption, as its dissenter wrote it",

@@ -5,6 +5,7 @@ part access
 part meanings
 part rules
 part rules/limit_rules
+part rules/measure_rules
 part rules/reference_rules
 part rules/vote_rules
 part changes/closing
@@ -25,7 +26,7 @@ import ../share/tally { Stance, Tally }
 import ../share/totals { totals_of }
 import ../share/values { Thousandths, Value }
 import ./calendar
-import ./names { key_of }
+import ./names { key_of, spelling_of }
 import ./records {
   Ballot, Choice, Decision, Grounds, Limit, Measure, Measurement, Proposal, Remark, Reopening,
   Status, UserName, Verdict, Withdrawal,

@@ -380,11 +380,46 @@ test "a decision that has been reopened can't be reopened again, or lose its gro
   expect not is_allowed(reopened, "bo", db => db.reopenings.remove((1, 2)))
 }
 
-test "a measure is never changed or removed" {
-  expect is_allowed(during_vote(), "bo", db => db.measures.put(2, shutdowns))
-  monthly = Measure { ..shutdowns, unit: "a month" }
-  expect not is_allowed(during_vote(), "lea", db => db.measures.put(1, monthly))
-  expect not is_allowed(during_vote(), "lea", db => db.measures.remove(1))
+const energy = Measure { name: "Energy", unit: "MW" }
+
+// No condition is on measure 2.
+fn with_energy() -> State {
+  var sample = during_vote()
+  sample.measures.put(2, energy)
+  sample
+}
+
+test "only a lead corrects a measure, and nobody removes one" {
+  expect is_allowed(during_vote(), "bo", db => db.measures.put(2, energy))
+  corrected = each(Measure { ..energy, unit: "MWh" }, Measure { ..energy, name: "ENERGY" })
+  expect is_allowed(with_energy(), "lea", db => db.measures.put(2, corrected))
+  expect not is_allowed(with_energy(), "ann", db => db.measures.put(2, corrected))
+  expect not is_allowed(with_energy(), "lea", db => db.measures.remove(each(1, 2)))
+}
+
+test "no measure is given a name that another has" {
+  twin = Measure { ..energy, name: " shutdowns  on ROW c" }
+  expect not is_allowed(with_energy(), "lea", db => db.measures.put(each(2, 3), twin))
+
+  // Two that already share a name don't stop either from being given another.
+  var before = with_energy()
+  before.measures.put(2, twin)
+  expect is_allowed(before, "lea", db => db.measures.put(2, energy))
+}
+
+test "a measure keeps its name and unit while a condition or a limit is on it" {
+  var turned_down = during_vote(), limit_alone = after_adoption()
+  close(edit turned_down, :dropped)
+  limit_alone.ballots.remove((1, 1, "bo"))
+  before = each(during_vote(), turned_down, after_adoption(), limit_alone)
+  (name, unit, is_same) = each(
+    ("Shutdowns on row C", "a month", false),
+    ("Shutdowns on row C", "A week", false),
+    ("Shutdowns on row D", "a week", false),
+    ("Shutdowns \u{202e}on row C", "a week", false),
+    (" shutdowns  on Row C", "a week", true),
+  )
+  expect is_same == is_allowed(before, "lea", db => db.measures.put(1, Measure { name, unit }))
 }
 
 test "a measurement is in its recorder's name, and isn't from the future" {

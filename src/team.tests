@@ -9,7 +9,7 @@ import ../share/offers { offer }
 import ../share/values { Value }
 import ./decisions { DecisionPage }
 import ./limits
-import ./measures
+import ./measures { Wording }
 import ./people { invited }
 import ./records { Choice, Proposal }
 import ./votes { Standing }
@@ -37,6 +37,14 @@ pub fn march(day: Int) -> Date { Date.of(2027, 3, day) else panic("March has no 
 // Types in a number of shutdowns for a day in March, and returns the measurement's id.
 pub fn record(person: TestClient, value: Value, day: Int) -> Text {
   person.send(Server.measures.record(shutdowns, march(day), value, ""))
+}
+
+pub fn wording_of(person: TestClient, id: Int) -> Wording { person.send(Server.measures.wording(id)) }
+
+// Corrects a measure from a form that's up to date.
+pub fn correct(person: TestClient, id: Int, name: Str, unit: Str) {
+  change = Edit.of(wording_of(person, id), Wording { name, unit })
+  _ = person.send(Server.measures.correct(id, change))
 }
 
 pub fn propose(person: TestClient, title: Str = "Raise the cut-out speed") -> Int {

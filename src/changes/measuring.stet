@@ -1,4 +1,4 @@
-// Adding measures, and typing in their measurements.
+// Adding and correcting measures, and typing in their measurements.
 part of state
 
 // Returns its number.
@@ -10,14 +10,32 @@ pub fn State.add_measure(edit self, take measure: Measure) -> Int {
 
   claim if succeeds { @measures.row(result) == old measure }
 
-  name = key_of(measure.name)
-  if @measures.all().values().any(other => key_of(other.name) == name) {
-    fail calls.invalid("There's already a measure with that name.", field: "name")
-  }
-
   id = @measures.size() + 1
+  @check_name_is_free(id, measure.name)
   @measures.insert(id, measure)
   id
+}
+
+pub fn State.correct_measure(edit self, tx: Tx, id: Int, take measure: Measure) {
+  refuse_if(correcting_refusal(tx.role))
+  was = @find_measure(id)
+  if measure == was { return }
+
+  is_respelling = measure.unit == was.unit and spelling_of(measure.name) == spelling_of(was.name)
+  if not is_respelling and @has_condition_on(id) {
+    fail calls.invalid(
+      "A dissenter's condition is on this measure, so only the case or spacing of its name can change."
+    )
+  }
+
+  @check_name_is_free(id, measure.name)
+  @measures.put(id, measure)
+}
+
+fn State.check_name_is_free(self, id: Int, name: Str) {
+  if @is_measure_name_taken(name, other_than: id) {
+    fail calls.invalid("There's already a measure with that name.", field: "name")
+  }
 }
 
 // A day can have several figures. If it couldn't, whoever typed first could shut out the others.

@@ -29,7 +29,7 @@ inline fn names_known_rows(before: State, after: State) -> Bool {
 }
 
 inline fn keeps_named_rows(before: State, after: State) -> Bool {
-  after.measures.all_old_rows(before.measures, _ => false)
+  after.measures.all_changes(before.measures, (_, _, row) => row is not none)
     and after.limits.all_old_rows(before.limits, _ => false)
     and after.measurements.all_changes(before.measurements, (_, _, row) => row is not none)
 }
