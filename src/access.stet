@@ -90,6 +90,8 @@ pub fn State.all_measures(self, _reader: User) -> List<(Int, Measure)> { @measur
 
 pub fn State.measure(self, _reader: User, id: Int) -> Measure { @find_measure(id) }
 
+pub fn State.is_in_use(self, _reader: User, measure_id: Int) -> Bool { @has_condition_on(measure_id) }
+
 // Gives them in order of date, each with its id, and includes those that were withdrawn.
 pub fn State.measurements_of(self, _reader: User, measure_id: Int) -> List<(Text, Measurement)> {
   claim every (id, measurement) in result { @measurement_at(measure_id, id) == measurement }

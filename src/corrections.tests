@@ -1,6 +1,7 @@
 // Correcting a measure's name or unit.
 import calls { Edit }
-import server/scenarios { anonymous, day, wait }
+import test_tabs { BrowserTab, css }
+import server/scenarios { TestClient, anonymous, checkpoint, day, kill, start, wait }
 import ../share/conditions { Condition }
 import ./account { signed_in }
 import ./limits
@@ -9,7 +10,8 @@ import ./measures { Wording }
 import ./people { id_of, invited }
 import ./records { Grounds }
 import ./team {
-  Team, adopt, against, correct, disputed, drop_decision, in_favor, march, wording_of, vote,
+  Team, adopt, against, correct, disputed, drop_decision, in_favor, march, propose, wording_of,
+  vote,
 }
 
 with scenarios
@@ -125,5 +127,181 @@ test "a measure can be corrected once its last condition is taken off an open ba
     vote(team.cy, 1, in_favor)
     correct(team.lea, energy, as_added.name, "MWh")
     expect wording_of(team.bo, energy).unit == "MWh"
+  })
+}
+
+// ## Through the page
+
+fn open_form(person: TestClient, id: Int) -> BrowserTab {
+  tab = person.open_tab("/measures/{id}")
+  tab.click("Correct")
+  tab
+}
+
+fn save(tab: BrowserTab, name: Str, unit: Str) {
+  tab.type("What is measured", name)
+  tab.type("Unit", unit)
+  tab.click("Save")
+}
+
+test "a correction shows without a reload, keeps its address, and mails nobody" with test_tabs {
+  play(() => {
+    (team, since) = (team_with_slips(), checkpoint())
+    (bo, ann) = (team.bo.open_tab("/measures"), team.ann.open_tab("/measures/{stops}"))
+    lea = open_form(team.lea, stops)
+    expect lea.value("What is measured") == "Shutdwons on row D" and lea.value("Unit") == "stop"
+    save(lea, "Shutdowns on row D", "stops")
+    wait(3s)
+    expect bo.texts(css("tbody a")) == ["Energy from row D", "Shutdowns on row D"]
+    heading = css("main > header :is(h1, p)")
+    expect lea.texts(heading) == ["Shutdowns on row D", "Unit: stops"]
+    expect ann.texts(heading) == ["Shutdowns on row D", "Unit: stops"]
+    expect lea.count(css("dialog")) == 0
+
+    kill()
+    start([])
+    bo.visit("/measures/{stops}")
+    expect bo.texts(heading) == ["Shutdowns on row D", "Unit: stops"]
+    wait(1m)
+    expect since.outgoing_calls("MAIL").is_empty()
+  })
+}
+
+test "a new unit converts no number, and leaves the log as it was" with test_tabs {
+  play(() => {
+    team = team_with_slips()
+    _ = team.ann.send(Server.measures.record(energy, march(10), 96.5, ""))
+    typo = team.ann.send(Server.measures.record(energy, march(11), 101, ""))
+    team.ann.send(Server.measures.withdraw(energy, typo, "A typo"))
+    tab = open_form(team.lea, energy)
+    save(tab, as_added.name, "MWh")
+    expect tab.texts(css("tbody tr"))
+      == ["Mar 11, 2027 101 Ann Withdrawn: A typo", "Mar 10, 2027 96.5 Ann"]
+    tab.click("Measures")
+    expect tab.texts(css("tbody tr"))[0] == "Energy from row D 96.5 MWh Mar 10, 2027 Record"
+    tab.click("Record Energy from row D")
+    expect tab.texts(css("dialog .unit")) == ["MWh"]
+  })
+}
+
+test "a half-typed figure's form takes the new wording" with test_tabs {
+  play(() => {
+    (team, is_list) = (team_with_slips(), each(true, false))
+    tab = team.bo.open_tab(if is_list { "/measures" } else { "/measures/2" })
+    tab.click(if is_list { "Record Energy from row D" } else { "Record a measurement" })
+    tab.type("Value", "96.5")
+    correct(team.lea, energy, "Output of row D", "MWh")
+    wait(3s)
+    expect tab.texts(css("dialog :is(h2, .unit)")) == ["Output of row D", "MWh"]
+    expect tab.value("Value") == "96.5"
+  })
+}
+
+test "an open ballot's list of measures takes the new wording" with test_tabs {
+  play(() => {
+    team = team_with_slips()
+    tab = team.bo.open_tab("/decisions/{propose(team.ann)}")
+    tab.click("Against")
+    tab.click("Attach a condition")
+    correct(team.lea, stops, "Shutdowns on row D", "stops")
+    wait(3s)
+    tab.type("Vote again if", "Shutdowns on row D")
+    tab.type("Direction", "above")
+    tab.type("Limit", "5")
+    tab.click("Cast my vote")
+    expect tab.texts(css(".condition")) == ["Shutdowns on row D: more than 5 stops"]
+  })
+}
+
+test "only a lead or an admin is offered Correct" with test_tabs {
+  play(() => {
+    team = team_with_slips()
+    offered = [team.ann, team.lea, signed_in("admin")].map(
+      person => person.open_tab("/measures/{stops}").is_visible("Correct")
+    )
+    expect offered == [false, true, true]
+  })
+}
+
+test "a name and a unit are checked as for a new measure" with test_tabs {
+  play(() => {
+    team = team_with_slips()
+    tab = open_form(team.lea, stops)
+    refusals: List<(Text, Text, Text)> = [
+      (" energy  FROM row d", "stop", "There's already a measure with that name."),
+      (" ", "stop", "Enter a name of up to 80 characters."),
+      ("å".repeat(81), "stop", "Enter a name of up to 80 characters."),
+      ("Shutdowns", " ", "Enter a unit of up to 24 characters."),
+      ("Shutdowns", "°".repeat(25), "Enter a unit of up to 24 characters."),
+    ]
+    for (name, unit, message) in refusals {
+      save(tab, name, unit)
+      expect tab.texts(css(".field-error")) == [message]
+      expect wording_of(team.bo, stops) == Wording { name: "Shutdwons on row D", unit: "stop" }
+    }
+
+    save(tab, "å".repeat(80), "°".repeat(24))
+    expect wording_of(team.bo, stops) == Wording { name: "å".repeat(80), unit: "°".repeat(24) }
+  })
+}
+
+test "saving with nothing changed does nothing, not even undo a correction" with test_tabs {
+  play(() => {
+    team = team_with_slips()
+    (tab, unit) = (open_form(team.lea, energy), each("MW", "MWh"))
+    correct(signed_in("admin"), energy, as_added.name, unit)
+    wait(3s)
+    tab.click("Save")
+    expect tab.count(css("dialog")) == 0
+    expect wording_of(team.bo, energy) == Wording { ..as_added, unit }
+  })
+}
+
+test "someone else's correction isn't overwritten unseen" with test_tabs {
+  play(() => {
+    team = team_with_slips()
+    (lea, admin) = (open_form(team.lea, energy), open_form(signed_in("admin"), energy))
+    lea.type("Unit", "kWh")
+    has_her_page_heard = each(true, false)
+    if not has_her_page_heard {
+      lea.set_network(:late_request(5s))
+      lea.click("Save")
+    }
+
+    save(admin, as_added.name, "MWh")
+    wait(20s)
+    if has_her_page_heard { lea.click("Save") }
+    expect lea.has_text(css("dialog"), "changed")
+    expect wording_of(team.bo, energy).unit == "MWh"
+  })
+}
+
+test "a correction whose reply is lost isn't taken for someone else's" with test_tabs {
+  play(() => {
+    team = team_with_slips()
+    tab = open_form(team.lea, energy)
+    tab.set_network(each(:lost_request(1), :lost_reply(1), :repeat(5s)))
+    save(tab, as_added.name, "MWh")
+    wait(45s)
+    expect tab.count(css("dialog")) == 0 and tab.is_visible("Unit: MWh")
+  })
+}
+
+test "the forms say when a measure can be corrected" with test_tabs {
+  play(() => {
+    team = team_with_slips()
+    tab = open_form(team.lea, energy)
+    expect tab.is_visible("Its figures stay as they are. No number is converted.")
+    attach_condition(team, :accepted)
+    wait(3s)
+    expect tab.has_text(css("dialog"), "Only the case or spacing of its name can change now")
+    save(tab, as_added.name, "kW")
+    expect tab.is_visible(in_use) and wording_of(team.bo, energy) == as_added
+
+    tab.click("Cancel")
+    tab.click("Measures")
+    tab.click("New measure")
+    expect tab.texts(css("dialog p"))
+      == ["A lead can correct either later, until a dissenter's condition is on this measure."]
   })
 }

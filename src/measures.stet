@@ -30,11 +30,12 @@ pub ListedMeasure is fields.Fields
 pub LogEntry is fields.Fields
 
 pub data MeasurePage {
-  name: Text,
-  unit: Text,
+  name: MeasureName,
+  unit: Unit,
   points: List<Point>,
   limits: List<LimitInUse>,
   log: List<LogEntry>,
+  may_correct: Bool,
 }
 
 export query list(user: User, db: State) -> List<ListedMeasure> {
@@ -55,6 +56,7 @@ export query one(user: User, db: State, id: Int) -> MeasurePage {
     points: db.figures_of(user, id),
     limits: limits_in_use(user, db, id),
     log,
+    may_correct: state.correcting_refusal(user.role) is none,
   }
 }
 
@@ -82,6 +84,9 @@ export query wording(user: User, db: State, id: Int) -> Wording {
   Measure { name, unit } = db.measure(user, id)
   Wording { name, unit }
 }
+
+// This goes through every ballot, so it isn't part of `one`.
+export query is_in_use(user: User, db: State, id: Int) -> Bool { db.is_in_use(user, id) }
 
 export mutation correct(
   user: User,

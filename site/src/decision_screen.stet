@@ -60,7 +60,6 @@ view DecisionScreen(id: Int) at "/decisions/{id}" in Shell {
     <RecordDialog
       measure_id={named.condition.measure_id}
       name={named.measure}
-      unit={named.unit}
       on.close={@recording = none}
     />
   }

@@ -1,10 +1,11 @@
-// The dialogs that add a measure, type in a measurement and withdraw one.
+// The dialogs that add or correct a measure, type in a measurement and withdraw one.
+import editing { Draft }
 import locale
 import time { Date }
 import widgets/toasts
 import ../../share/values { Value }
 import ../../src/limits
-import ../../src/measures { LogEntry, Repeat }
+import ../../src/measures { LogEntry, Repeat, Wording }
 import ../../src/records { Remark }
 import ./form_dialog { DialogButtons, FormDialog }
 import ./layout { Field }
@@ -27,13 +28,44 @@ pub view NewMeasureDialog(on.add: Int, on.close) {
         autofocus
       />
       <Field label="Unit" name="unit" placeholder="stops, MWh, %" required/>
-      <p class="muted">"Neither can be changed later, since that would move the limits on it."</p>
+      <p class="muted">
+        "A lead can correct either later, until a dissenter's condition is on this measure."
+      </p>
       <DialogButtons accept="Add measure" on.cancel={on.close()}/>
     </form>
   </FormDialog>
 }
 
-pub view RecordDialog(measure_id: Int, name: Str, unit: Str, on.close) {
+pub view CorrectDialog(id: Int, saved: Wording, on.close) {
+  live is_in_use = Server.measures.is_in_use(id)
+  var draft = Draft.of(saved)
+
+  <FormDialog title="Correct this measure" on.close={on.close()}>
+    <form
+      edits={edit @draft}
+      key={id}
+      on.submit={
+        await Server.measures.correct(id, form)
+        await on.close()
+      }
+    >
+      <Field label="What is measured" value={edit @draft.name} required autofocus/>
+      <Field label="Unit" value={edit @draft.unit} required/>
+      <p class="muted">
+        if @is_in_use == true {
+          "Only the case or spacing of its name can change now, since anything more could move a dissenter's condition."
+        } else {
+          "Its figures stay as they are. No number is converted."
+        }
+      </p>
+      <DialogButtons accept="Save" on.cancel={on.close()}/>
+    </form>
+  </FormDialog>
+}
+
+// The measure may be corrected while this is open, so `name` is only shown until its wording comes.
+pub view RecordDialog(measure_id: Int, name: Str, on.close) {
+  live measure = Server.measures.wording(measure_id)
   live today = Server.measures.today()
   live days_totaled = Server.limits.days_totaled(measure_id)
   var repeats: List<Repeat> = []
@@ -57,8 +89,8 @@ pub view RecordDialog(measure_id: Int, name: Str, unit: Str, on.close) {
     await on.close()
   }
 
-  <FormDialog title={name} on.close={on.close()}>
-    if @today is some(today) and @days_totaled is some(days_totaled) {
+  <FormDialog title={@measure?.name else name} on.close={on.close()}>
+    if @measure is some(measure) and @today is some(today) and @days_totaled is some(days_totaled) {
       // allow(unchecked-edit): this only adds a row, and today's date is a suggestion.
       <form on.submit={await save(form)}>
         <div>
@@ -73,7 +105,7 @@ pub view RecordDialog(measure_id: Int, name: Str, unit: Str, on.close) {
                 required
                 autofocus
               />
-              <span class="muted unit">{unit}</span>
+              <span class="muted unit">{measure.unit}</span>
             </span>
           </label>
         </div>

@@ -5,11 +5,11 @@ import time { Date }
 import extra/data_table
 import ../../share/values { written }
 import ../../src/limits { LimitInUse }
-import ../../src/measures { LogEntry }
+import ../../src/measures { LogEntry, Wording }
 import ./chart { Chart }
 import ./gaps { gap_after }
 import ./layout { Shell }
-import ./measure_forms { RecordDialog, WithdrawDialog }
+import ./measure_forms { CorrectDialog, RecordDialog, WithdrawDialog }
 import ./stage_badge { StageBadge }
 import ./wording
 
@@ -17,13 +17,19 @@ view MeasureScreen(id: Int) at "/measures/{id}" in Shell {
   live measure = await Server.measures.one(id)
   live today = await Server.measures.today()
   var is_recording = false
+  var is_correcting = false
 
   <title>{@measure.name}</title>
   <header>
     <hgroup><h1>{@measure.name}</h1><p>"Unit: {@measure.unit}"</p></hgroup>
-    <button class="primary" on.click={@is_recording = true}>
-      <Icon name={icons.plus}/>"Record a measurement"
-    </button>
+    <div class="row">
+      if @measure.may_correct {
+        <button on.click={@is_correcting = true}><Icon name={icons.pencil}/>"Correct"</button>
+      }
+      <button class="primary" on.click={@is_recording = true}>
+        <Icon name={icons.plus}/>"Record a measurement"
+      </button>
+    </div>
   </header>
   <Chart points={@measure.points} unit={@measure.unit}/>
   if not @measure.limits.is_empty() {
@@ -42,8 +48,14 @@ view MeasureScreen(id: Int) at "/measures/{id}" in Shell {
     <RecordDialog
       measure_id={id}
       name={@measure.name}
-      unit={@measure.unit}
       on.close={@is_recording = false}
+    />
+  }
+  if @is_correcting {
+    <CorrectDialog
+      id={id}
+      saved={Wording { name: @measure.name, unit: @measure.unit }}
+      on.close={@is_correcting = false}
     />
   }
 }

@@ -50,6 +50,6 @@ view MeasuresScreen() at "/measures" in Shell {
     <NewMeasureDialog on.add={router.push("/measures/{value}")} on.close={@is_adding = false}/>
   }
   if @recording is some(row) {
-    <RecordDialog measure_id={row.id} name={row.name} unit={row.unit} on.close={@recording = none}/>
+    <RecordDialog measure_id={row.id} name={row.name} on.close={@recording = none}/>
   }
 }

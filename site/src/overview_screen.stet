@@ -104,7 +104,6 @@ view OverviewScreen() at "/" in Shell {
     <RecordDialog
       measure_id={named.condition.measure_id}
       name={named.measure}
-      unit={named.unit}
       on.close={@recording = none}
     />
   }
