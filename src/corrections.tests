@@ -10,8 +10,8 @@ import ./measures { Wording }
 import ./people { id_of, invited }
 import ./records { Grounds }
 import ./team {
-  Team, adopt, against, correct, disputed, drop_decision, in_favor, march, propose, wording_of,
-  vote,
+  Team, adopt, against, correct, disputed, drop_decision, in_favor, march, page_of, propose,
+  wording_of, vote,
 }
 
 with scenarios
@@ -303,5 +303,44 @@ test "the forms say when a measure can be corrected" with test_tabs {
     tab.click("New measure")
     expect tab.texts(css("dialog p"))
       == ["A lead can correct either later, until a dissenter's condition is on this measure."]
+  })
+}
+
+test "no condition lands on a wording that its dissenter hasn't seen" with test_tabs {
+  play(() => {
+    team = team_with_slips()
+    tab = team.bo.open_tab("/decisions/{propose(team.ann)}")
+    tab.click("Against")
+    tab.click("Attach a condition")
+    tab.type("Vote again if", "Shutdwons on row D")
+    tab.type("Vote again if", as_added.name)
+    tab.type("Direction", "below")
+    tab.type("Limit", "100")
+    has_his_page_heard = each(true, false)
+    if not has_his_page_heard {
+      tab.set_network(:late_request(5s))
+      tab.click("Cast my vote")
+    }
+
+    correct(team.lea, energy, as_added.name, "kWh")
+    wait(20s)
+    tab.set_network(:ok)
+    if has_his_page_heard { tab.click("Cast my vote") }
+    expect tab.has_text(css("form"), "has changed since") and page_of(team.bo, 1).my_choice is none
+    tab.click("Cast my vote")
+    expect tab.texts(css(".condition")) == ["Energy from row D: less than 100 kWh"]
+  })
+}
+
+test "a correction of another measure doesn't stop a ballot" with test_tabs {
+  play(() => {
+    team = team_with_slips()
+    tab = team.bo.open_tab("/decisions/{disputed(team)}")
+    tab.click("Change my vote")
+    tab.type("Limit", "6")
+    correct(team.lea, energy, as_added.name, "MWh")
+    wait(3s)
+    tab.click("Cast my vote")
+    expect tab.texts(css(".condition")) == ["Shutdwons on row D: more than 6 stop"]
   })
 }

@@ -13,7 +13,7 @@ import ./records { Measure, MeasureName, Measurement, Remark, Unit }
 import ./state { State }
 
 // `figure` is the latest value as it's written, so that a search finds what the list shows.
-pub data ListedMeasure { key id: Int, name: Text, unit: Text, latest: Point?, figure: Text? }
+pub data ListedMeasure { key id: Int, name: MeasureName, unit: Unit, latest: Point?, figure: Text? }
 
 // `withdrawn_because` is none for a measurement that still counts.
 pub data LogEntry {

@@ -196,6 +196,29 @@ test "a correction that races a new measure never leaves two with one name" {
   })
 }
 
+test "a condition that races a correction never lands on another unit" {
+  play(() => {
+    team = new_team()
+    id = propose(team.ann)
+    (asked, was) = (page_of(team.bo, id).question, wording_of(team.bo, shutdowns))
+    (ballot, monthly) = (against(above(5)), Wording { ..was, unit: "a month" })
+    casting = Server.votes.cast(Seen.of(asked), Edit.of(none, ballot), Seen.of(some(was)))
+    (voting, correcting) = race(
+      () => answer(team.bo, casting),
+      () => answer(team.lea, Server.measures.correct(shutdowns, Edit.of(was, monthly))),
+    )
+
+    (choice, measure) = (page_of(team.bo, id).my_choice, wording_of(team.bo, shutdowns))
+    if voting == saved {
+      expect correcting.starts_with("A dissenter's condition is on this measure")
+      expect choice == ballot and measure == was
+    } else {
+      expect voting.starts_with("That measure has changed") and correcting == saved
+      expect choice is none and measure == monthly
+    }
+  })
+}
+
 test "two crossings that are typed in together send one mail, and one figure is saved once" {
   play(() => {
     team = new_team()

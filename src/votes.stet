@@ -7,6 +7,7 @@ import ../share/points { Point }
 import ../share/tally { Stance, Tally }
 import ./account { name_of }
 import ./calendar
+import ./measures { Wording }
 import ./records { Choice, Decision, Measure, Proposal, Remark, Reopening }
 import ./state { State }
 
@@ -155,13 +156,15 @@ export query waiting(user: User, db: State, now: Now, id: Int) -> ShownWait? {
   ShownWait { names: names.sorted(), ends_on: found.ends_on }
 }
 
-// `change` begins from none for someone who hasn't voted yet.
+// `change` begins from none for someone who hasn't voted yet. `measure` is the condition's measure
+// as its voter saw it, since a correction could otherwise turn their 100 MWh into 100 kWh.
 export mutation cast(
   user: User,
   edit db: State,
   edit tx: Tx,
   seen: Seen<Question>,
   change: Edit<Choice?>,
+  measure: Seen<Wording?> = Seen.of(none),
 ) -> Choice? {
   spec asked = seen.value
   claim if change.over((old db).choice_at((asked.id, asked.vote, user.id))) returns some(sent) {
@@ -175,6 +178,13 @@ export mutation cast(
   seen.check_unchanged(question(id, decision))
   choice = change.over(db.own_choice(user, id, decision.vote))
     else fail calls.invalid("Choose for or against.")
+  if choice.condition is some(condition) and measure.value is not none {
+    measure.check_unchanged(
+      measures.wording(user, db, condition.measure_id),
+      message: "That measure has changed since you saw it. Look at your condition again.",
+    )
+  }
+
   db.cast(tx, id, choice)
   choice
 }

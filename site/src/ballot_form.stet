@@ -6,7 +6,7 @@ import ../../share/conditions { Condition, Kind }
 import ../../share/points { Point }
 import ../../share/totals { totals_of }
 import ../../share/values { Value, written }
-import ../../src/measures { ListedMeasure }
+import ../../src/measures { ListedMeasure, Wording }
 import ../../src/records { Choice }
 import ../../src/votes { Question }
 import ./chart { Chart }
@@ -37,6 +37,8 @@ pub view YourVote(question: Question, saved: Choice?, choices: List<ListedMeasur
 view BallotForm(question: Question, saved: Choice?, choices: List<ListedMeasure>, on.close) {
   live asked = calls.deciding_on(question)
   var draft = Draft.of(saved).preset((edit new) => write_limit(edit new, saved))
+  live chosen = choices.first_where(it => @draft.condition.measure_id.value() == it.id)
+  live measure = calls.deciding_on(@chosen.map(it => Wording { name: it.name, unit: it.unit }))
   var is_adding_measure = false
 
   <form
@@ -45,7 +47,7 @@ view BallotForm(question: Question, saved: Choice?, choices: List<ListedMeasure>
     edits={edit @draft}
     key={question.vote}
     on.submit={
-      await Server.votes.cast(@asked.seen, form)
+      await Server.votes.cast(@asked.seen, form, measure: @measure.seen)
       await on.close()
     }
   >
@@ -77,6 +79,7 @@ view BallotForm(question: Question, saved: Choice?, choices: List<ListedMeasure>
         <ConditionFields
           condition={edit @draft.condition}
           choices={choices}
+          chosen={@chosen}
           on.new_measure={@is_adding_measure = true}
         />
       } else {
@@ -110,10 +113,9 @@ fn write_limit(edit draft: Draft<Choice?>, saved: Choice?) {
 view ConditionFields(
   edit condition: Draft<Condition?>,
   choices: List<ListedMeasure>,
+  chosen: ListedMeasure?,
   on.new_measure,
 ) {
-  live chosen = choices.first_where(measure => @condition.measure_id.value() == measure.id)
-
   <div>
     <label>
       "Vote again if"
@@ -132,7 +134,7 @@ view ConditionFields(
         <option value="below">"is less than"</option>
       </select>
     </div>
-    <LimitField limit={edit @condition.threshold} unit={@chosen?.unit else ""}/>
+    <LimitField limit={edit @condition.threshold} unit={chosen?.unit else ""}/>
   </div>
   <div class="comparison">
     <div>
@@ -156,7 +158,7 @@ view ConditionFields(
       </div>
     }
   </div>
-  if @chosen is some(measure) and @condition.kind.value() is some(kind) {
+  if chosen is some(measure) and @condition.kind.value() is some(kind) {
     <Preview measure_id={measure.id} kind={kind} limit={@condition.value() else none}/>
   }
 }
