@@ -328,3 +328,18 @@ test "each of three votes keeps its own record, and the charts go by the latest 
     ]
   })
 }
+
+test "the words under a chart say why a hollow figure doesn't count, once it has one"
+    with test_tabs {
+  play(() => {
+    team = a_week_after_adoption()
+    _ = record(team.ann, 3, day: 2)
+    tab = team.bo.open_tab(each("/", "/decisions/1"))
+    expect tab.count(css(".hollow-note")) == 0
+    for value in [Value(7), Value(9)] { _ = record(team.ann, value, day: 1) }
+    wait(3s)
+    expect tab.count(css("circle.too_early")) == 2
+    expect tab.texts(css(".hollow-note"))
+      == ["Hollow dots are from the day of adoption or earlier, and don't count."]
+  })
+}

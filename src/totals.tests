@@ -309,6 +309,38 @@ test "a lower limit needs measuring until its latest total is complete" with tes
   })
 }
 
+const days_missing = "Hollow dots are totals with days missing, and don't count."
+
+// Each dot's total, in brackets if it's hollow.
+fn drawn_totals(tab: BrowserTab) -> Text {
+  var drawn = List<Text>()
+  for i, tip in tips(tab) {
+    total = tip.cut(' ').0
+    is_hollow = tab.count(css(".chart circle.incomplete:nth-of-type({i + 1})")) == 1
+    drawn.push(if is_hollow { "({total})" } else { "{total}" })
+  }
+
+  drawn.join(" ")
+}
+
+test "the words under a chart say why its hollow totals don't count" with test_tabs {
+  play(() => {
+    direction = each(Direction.below, Direction.above)
+    team = team_with(direction, 100, "MWh", days: 3)
+    record_all(team.ann, [(40, 2), (40, 3), (40, 4), (40, 6)])
+    tab = team.bo.open_tab(each("/", "/decisions/1"))
+    if direction is :below {
+      expect drawn_totals(tab) == "(40) (80) 120 (80)"
+      expect tab.texts(css(".hollow-note")) == [days_missing]
+    } else {
+      expect drawn_totals(tab) == "40 80 120 80" and tab.count(css(".hollow-note")) == 0
+    }
+
+    tab.visit("/measures/{measure_id}")
+    expect drawn_totals(tab) == "40 40 40 40" and tab.count(css(".hollow-note")) == 0
+  })
+}
+
 test "whoever types in a figure is told whether it will be added up" with test_tabs {
   play(() => {
     team = counting_stops()

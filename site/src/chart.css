@@ -1,6 +1,7 @@
 /* The labels are drawn outside the picture, in this padding. */
 .chart { height: 16rem; margin: 0; padding: 1.5rem 2.5rem 1.75rem; font-size: 0.75rem }
 .chart.is-small { height: 11rem }
+.hollow-note { margin: 0; font-size: 0.75rem }
 
 svg { display: block; width: 100%; height: 100%; overflow: visible }
 text { fill: var(--muted-foreground); font-variant-numeric: tabular-nums }

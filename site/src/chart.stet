@@ -44,6 +44,12 @@ pub view Chart(
         }
       </svg>
     </div>
+    for finding in Finding.all {
+      words = why_hollow(finding) else continue
+      if points.any(point => finding_of(point, limit, adopted_on) == finding) {
+        <p class="muted hollow-note">{words}</p>
+      }
+    }
   }
 }
 
@@ -63,6 +69,12 @@ table remark(finding: Finding) -> Str {
   :within     => ""
   :at_limit   => ", at the limit"
   :crossed    => ", past the limit"
+}
+
+table why_hollow(finding: Finding) -> Str? {
+  :too_early  => "Hollow dots are from the day of adoption or earlier, and don't count."
+  :incomplete => "Hollow dots are totals with days missing, and don't count."
+  else        => none
 }
 
 view Grid(values: ValueAxis, dates: DateAxis) {
