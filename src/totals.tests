@@ -467,3 +467,24 @@ test "the preview draws the totals of past figures, for the days chosen" with te
     expect tips(tab)[11] == "14 a week on Mar 14, 2027"
   })
 }
+
+test "the preview draws an incomplete total hollow for less than, as the card does" with test_tabs {
+  play(() => {
+    team = counting_energy()
+    record_all(team.ann, [(40, 2), (40, 3), (40, 4), (40, 6)])
+    tab = bos_ballot(team)
+    tab.type("Vote again if", "Row C")
+    tab.type("Days", "3")
+    tab.type("Limit", each("100", ""))
+    tab.type("Direction", "below")
+    expect drawn_totals(tab) == "(40) (80) 120 (80)"
+    expect tab.texts(css(".hollow-note")) == [days_missing]
+    tab.type("Direction", "above")
+    expect drawn_totals(tab) == "40 80 120 80" and tab.count(css(".hollow-note")) == 0
+    expect tab.count(css("circle.within")) == 4
+
+    tab.type("Direction", "below")
+    tab.type("Kind of limit", "in any single figure")
+    expect tab.count(css("circle.within")) == 4 and tab.count(css(".hollow-note")) == 0
+  })
+}

@@ -2,7 +2,7 @@
 import calls
 import editing { Draft }
 import time { Date }
-import ../../share/conditions { Condition, Kind }
+import ../../share/conditions { Condition, Direction, Kind }
 import ../../share/points { Point }
 import ../../share/totals { totals_of }
 import ../../share/values { Value, written }
@@ -159,7 +159,12 @@ view ConditionFields(
     }
   </div>
   if chosen is some(measure) and @condition.kind.value() is some(kind) {
-    <Preview measure_id={measure.id} kind={kind} limit={@condition.value() else none}/>
+    <Preview
+      measure_id={measure.id}
+      kind={kind}
+      direction={@condition.direction.value()}
+      limit={@condition.value() else none}
+    />
   }
 }
 
@@ -194,11 +199,11 @@ view LimitField(edit limit: Draft<Value>, unit: Str) {
 }
 
 // Recent figures or totals help a dissenter to choose a limit that means something.
-view Preview(measure_id: Int, kind: Kind, limit: Condition?) {
+view Preview(measure_id: Int, kind: Kind, direction: Direction?, limit: Condition?) {
   live measure = Server.measures.one(measure_id)
 
   if @measure is some(measure) {
-    <Chart points={recent(measure.points, kind)} unit={measure.unit} limit={limit} is_small={true}/>
+    <Chart points={recent(measure.points, kind)} unit={measure.unit} limit={limit} direction={direction} is_small={true}/>
   }
 }
 

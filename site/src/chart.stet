@@ -1,18 +1,20 @@
 // A measure's figures or totals over time, against a limit if there is one.
 import locale
 import time { Date }
-import ../../share/conditions { Condition, Finding }
+import ../../share/conditions { Condition, Direction, Finding }
 import ../../share/points { Point }
 import ../../share/values { written }
 import ./axes { DateAxis, ValueAxis }
 import ./wording
 
-// Without `adopted_on` the limit is only proposed, so no dot is marked as crossing it.
+// Without `adopted_on` the limit is only proposed, so no dot is marked as crossing it. Its
+// `direction` may be chosen before the rest of it.
 pub view Chart(
   points: List<Point>,
   unit: Str,
   limit: Condition? = none,
   adopted_on: Date? = none,
+  direction: Direction? = none,
   is_small: Bool = false,
 ) {
   live values =
@@ -33,7 +35,7 @@ pub view Chart(
           />
         </svg>
         for point in points {
-          finding = finding_of(point, limit, adopted_on)
+          finding = finding_of(point, limit, adopted_on, direction)
           <circle
             class={finding.name}
             cx="{dates.x(point.date).to_fixed(2)}%"
@@ -46,7 +48,7 @@ pub view Chart(
     </div>
     for finding in Finding.all {
       words = why_hollow(finding) else continue
-      if points.any(point => finding_of(point, limit, adopted_on) == finding) {
+      if points.any(point => finding_of(point, limit, adopted_on, direction) == finding) {
         <p class="muted hollow-note">{words}</p>
       }
     }
@@ -58,9 +60,9 @@ fn counted(points: [Point]) -> Text {
   points.size.with_noun("measurement", "measurements")
 }
 
-fn finding_of(point: Point, limit: Condition?, adopted_on: Date?) -> Finding {
-  (some(condition), some(day)) = (limit, adopted_on) else return :within
-  condition.judge(day, point)
+fn finding_of(point: Point, limit: Condition?, adopted_on: Date?, direction: Direction?) -> Finding {
+  if limit is some(condition) and adopted_on is some(day) { return condition.judge(day, point) }
+  if direction == :below and not point.is_complete() { :incomplete } else { :within }
 }
 
 table remark(finding: Finding) -> Str {
