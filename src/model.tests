@@ -15,7 +15,9 @@ import ./overview
 import ./people { id_of }
 import ./records { Choice, Grounds }
 import ./stage { Stage }
-import ./team { against, in_favor, march, may_reopen, new_team, page_of, propose, standing, vote }
+import ./team {
+  against, correct, in_favor, march, may_reopen, new_team, page_of, propose, standing, vote,
+}
 import ./votes
 
 with scenarios
@@ -53,6 +55,7 @@ data Model {
   figures: List<Figure> = [],
   mails: List<Person> = [],
   leavers: List<Person> = [],
+  measures: List<(Text, Text)> = [("Shutdowns on row C", "a week"), ("Yaw error", "degrees")],
 }
 
 fn count_of(ballots: Map<Person, Choice>) -> Tally {
@@ -107,6 +110,16 @@ fn Model.change_figures(edit self, change: fn(edit List<Figure>)) {
   for case in quiet {
     if @is_reopenable(case) { @mails.append(@team().filter(it => case.has_dissenter(it))) }
   }
+}
+
+fn Model.is_in_use(self, measure_id: Int) -> Bool {
+  @cases.any(case => {
+    case.votes.any(ballots => ballots.any((_, it) => it.condition?.measure_id == measure_id))
+  })
+}
+
+fn is_same_name(a: Str, b: Str) -> Bool {
+  a.lower_ascii().replace(" ", "") == b.lower_ascii().replace(" ", "")
 }
 
 fn Model.team(self) -> List<Person> { Person.all.filter(it => not @leavers.has(it)) }
@@ -269,6 +282,29 @@ fn Story.reopen(edit self, person: Person, id: Int) {
   case.grounds.push((crossing else panic("it was allowed"), figure.day))
 }
 
+// This has draws of its own, since it makes no difference to where a story goes.
+fn Story.correct(edit self, edit rng: random.Rng) {
+  names: List<Text> = [
+    "Shutdowns on row C",
+    "shutdowns on  Row C",
+    "Yaw error",
+    " YAW error",
+    "Trips",
+  ]
+  units: List<Text> = ["a week", "degrees"]
+  (at, name, unit) = (rng.below(2), names[rng.below(names.size)], units[rng.below(units.size)])
+  person = if rng.below(3) == 0 { @model.team()[rng.below(@model.team().size)] } else { Person.lea }
+  (old_name, old_unit) = copy @model.measures[at]
+  is_allowed = person is :lea
+    and not is_same_name(name, @model.measures[1 - at].0)
+    and (not @model.is_in_use(at + 1) or (is_same_name(name, old_name) and unit == old_unit))
+  client = @clients[Int(person)]
+  expect (correct(client, at + 1, name, unit) succeeds) == is_allowed
+  if is_allowed { @model.measures[at] = (name, unit) }
+  expect client.send(Server.measures.list()).map(it => (Text(it.name), Text(it.unit)))
+    == @model.measures
+}
+
 // Lea disables an engineer, or enables them again.
 fn Story.come_or_go(edit self, person: Person) {
   wait(10s)  // A mail that hasn't gone yet would be dropped.
@@ -396,10 +432,12 @@ fn play_story(seed: Int) -> Model {
   }
 
   since = checkpoint()
+  var correcting = random.new(seed + 1_000)
   story.propose(:ann)
   for _ in 0..300 {
     (person, id) = (story.pick(story.model.team()), story.pick_decision())
     story.take_step(person, id)
+    if correcting.below(4) == 0 { story.correct(edit correcting) }
     story.compare(story.pick(story.model.team()), id)
   }
 
