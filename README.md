@@ -1,6 +1,6 @@
 # What Would Change Our Minds
 
-A web app for an engineering team that has to decide before the evidence is complete. Engineers vote on a proposal, and dissenters name the measurement that would change their minds, such as more than five shutdowns in total over seven days. The lead adopts the decision and accepts conditions, which become limits that nobody can move. Engineers type in measurements, and the app charts them or their totals against each limit, and says which limits need measuring. When one is crossed, the dissenters get an email and may call a new vote, which waits for those who voted before.
+A web app for an engineering team that has to decide before the evidence is complete. Engineers vote on a proposal, and dissenters name the measurement that would change their minds, such as more than five shutdowns in total over seven days. The lead adopts the decision and accepts conditions, which become limits that nobody can move. Engineers type in measurements, and the app charts them or their totals against each limit, and says which limits need measuring. When one is crossed, the dissenters get an email and may call a new vote, which waits for those who voted before. A lead can correct a slip in a measure's name or unit, until a dissenter's condition is on it.
 
 NOTES.md has the rules.
 
@@ -18,7 +18,9 @@ Open http://127.0.0.1:8081 and sign in. Invite the team under People, where you 
 ### What can never be saved
 These hold for every change that the server can make, and are also checked on every write (src/rules.stet).
 
-- An accepted limit is never moved or removed, nor given another kind or other days, and its measure is never renamed or given another unit.
+- An accepted limit is never moved or removed, nor given another kind or other days.
+- While a limit or any ballot's condition is on a measure, its unit never changes, and its name changes only in case or spacing.
+- Only a lead or an admin corrects a measure, and none is removed. No measure is given a name that another has.
 - A limit is added only as its decision is adopted, and is just what was on its dissenter's ballot.
 - A new vote starts only if someone names a figure or a total that strictly crosses one of the decision's accepted limits of that kind. Only figures that are dated after the latest adoption, and aren't withdrawn, count. They have to have voted against it, unless all who did are disabled.
 - That total is the exact sum of the figures that count in its period, each once. It crosses "less than" only if every day of the full period has one. The reopening keeps the total and its period as they were at that moment.
@@ -35,9 +37,10 @@ These hold for every change that the server can make, and are also checked on ev
 ### What's accepted
 A server that refused everything would keep those rules. So these are proved of today's calls, in terms that src/meanings.stet defines from the saved rows.
 
-- A valid ballot from a screen that's up to date is accepted, and saved as it was sent, in the vote and on the words that its voter saw.
+- A valid ballot from a screen that's up to date is accepted, and saved as it was sent, in the vote and on the words that its voter saw. If it says how its condition's measure was worded, it's refused unless that's still so. That the page always says so is only tested.
 - A lead whose screen is up to date can turn down any new proposal. Unless the vote is waiting, they can adopt whatever has more for than against, and overturn whatever hasn't. No vote is closed from a screen that's out of date. Every condition that they accept becomes a limit, no other does, and each is one that their screen had.
 - A valid measurement is accepted and saved as it was sent, and its recorder can withdraw it by giving a reason. A repeat is accepted only if its request names every figure that it repeats.
+- A lead's valid correction is accepted and saved as it was sent, but only from a form that had the saved wording. It changes nothing else in the team's tables, so every figure keeps its number, date, recorder and withdrawal.
 - A dissenter with good grounds is never refused a reopening, and nor is anyone else while the dissenters are all disabled. So if a decision may be reopened, someone on the team can do it.
 - The changes behind proposing, rewording and adding a measure accept a valid request too, and the last refuses a name that's taken. The calls that lead to those three are only tested.
 
@@ -54,16 +57,16 @@ A server that refused everything would keep those rules. So these are proved of 
 - The last two lists say nothing of a call that panics, or that's turned away before it reaches this code, as for a full disk. They end at the server's answer and at the one-line functions that queue a mail and that fetch the accounts for a query.
 - A lead's screen counts as up to date if it has the ballots that the server would list now. The conditions and the counts in that list are proved, and its names and reasons are only tested.
 - The code and the claims share the function that says which day it is in Denmark. It's only tested, at every midnight from 2026 to 2099.
-- They also share the function that says whether two names are the same, which is tested on drawn spellings.
+- They also share the function that says whether two names are the same, which is tested on drawn spellings, and the one that says whether they differ only in case or spacing, which is tested on a few.
 - Apart from the last, the rules about saving are about changes, and aren't checked of rows that another release saved.
 
 ## What's only tested
 - That visitors and people who have left see nothing, that only leads and admins see email addresses, and who may invite, disable or give a role. The team's decisions and measurements are in tables that code can only read on behalf of a signed-in user, apart from asking whether a decision may be reopened.
-- Everything on the page, including the overview's counts, which limits need measuring, the hints, who is named for a repeat, and where each dot and limit is drawn. So are which figures a chart gets, which crossing it names, and the charts while a new vote is open.
+- Everything on the page, including the overview's counts, which limits need measuring, the hints, who is named for a repeat, who is offered Correct, that a correction shows without a reload, where each dot and limit is drawn, and which dots are hollow. So are which figures a chart gets, which crossing it names, and the charts while a new vote is open.
 - That a figure is written in one way, and can be typed back in. Listed and drawn figures are read from every screen, axis, tooltip and mail, in a Danish and an English browser. package.stet also bans the function that would add separators.
-- The words and the delivery of the mail, that one which is no longer true is dropped, and that a crossing is only announced once.
+- The words and the delivery of the mail, that one which is no longer true is dropped, that a crossing is only announced once, and that a correction sends none.
 - Lost replies, crashes, restarts and a ballot that would undo a newer one.
-- Calls that race: two reopenings, a reopening and a withdrawal, a reopening and a dissenter's return, an adoption and a changed ballot, two leads closing, a ballot and a rewording, two measurements, and two confirmed repeats. Each pair is run in only a few task orders.
+- Calls that race: two reopenings, a reopening and a withdrawal, a reopening and a dissenter's return, an adoption and a changed ballot, two leads closing, a ballot and a rewording, two measurements, two confirmed repeats, and a correction and another, a new measure or a condition. Each pair is run in only a few task orders.
 
 src/model.tests also plays 30 random stories of 300 steps on the server and on a plain model of the rules, and compares them after each step.
 

@@ -90,7 +90,9 @@ pub fn State.all_measures(self, _reader: User) -> List<(Int, Measure)> { @measur
 
 pub fn State.measure(self, _reader: User, id: Int) -> Measure { @find_measure(id) }
 
-pub fn State.is_in_use(self, _reader: User, measure_id: Int) -> Bool { @has_condition_on(measure_id) }
+pub fn State.is_in_use(self, _reader: User, measure_id: Int) -> Bool {
+  @has_condition_on(measure_id)
+}
 
 // Gives them in order of date, each with its id, and includes those that were withdrawn.
 pub fn State.measurements_of(self, _reader: User, measure_id: Int) -> List<(Text, Measurement)> {
@@ -435,13 +437,21 @@ pub fn correcting_refusal(rank: Int) -> Str? {
 }
 
 fn State.is_measure_name_taken(self, name: Str, other_than: Int) -> Bool {
+  // The rules call this too, so only this claim would notice a mistake in it.
+  claim result == @has_namesake(other_than, name)
+
   wanted = key_of(name)
-  @measures.all().to_list().any(((id, other)) => id != other_than and key_of(other.name) == wanted)
+  listed = @measures.all().to_list()
+  prove every (id, other) in listed { @measures.row(id) is some(it) and identical(it, other) }
+  listed.any(((id, other)) => id != other_than and key_of(other.name) == wanted)
 }
 
 // Whether a limit is on this measure, or the condition of any ballot, in an open vote or a closed
 // one.
 fn State.has_condition_on(self, measure_id: Int) -> Bool {
+  // The rules call this too, so only this claim would notice a mistake in it.
+  claim result == @is_named_by_a_condition(measure_id)
+
   @limits.all().values().any(it => it.condition.measure_id == measure_id)
     or @ballots.all().values().any(it => it.choice.condition?.measure_id == measure_id)
 }

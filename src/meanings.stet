@@ -31,6 +31,8 @@ pub spec fn State.reopening_at(self, id: Int, vote: Int) -> Reopening? {
   @reopenings.row((id, vote))
 }
 
+pub spec fn State.measure_at(self, id: Int) -> Measure? { @measures.row(id) }
+
 pub spec fn State.measurement_at(self, measure_id: Int, id: Text) -> Measurement? {
   @measurements.row((measure_id, id))
 }
@@ -62,6 +64,35 @@ pub spec fn State.has_added_limits(self, was: State, id: Int, accepted: Set<Text
 pub spec fn State.differs_only_in_measure(self, was: State, measure_id: Int) -> Bool {
   identical(self, State { ..was, measurements: @measurements }) and every key: (Int, Text) {
     key.0 == measure_id or @measurements.row(key) == was.measurements.row(key)
+  }
+}
+
+// ## Corrections
+
+// Nothing has changed but one measure's name and unit.
+pub spec fn State.differs_only_in_wording(self, was: State, measure_id: Int) -> Bool {
+  identical(self, State { ..was, measures: @measures })
+    and every id: Int { id == measure_id or @measure_at(id) == was.measure_at(id) }
+}
+
+spec fn State.has_namesake(self, measure_id: Int, name: Str) -> Bool {
+  any id: Int {
+    id != measure_id and @measure_at(id) is some(other) and key_of(other.name) == key_of(name)
+  }
+}
+
+spec fn State.is_named_by_a_condition(self, measure_id: Int) -> Bool {
+  any key: BallotKey {
+    @limit_at(key)?.measure_id == measure_id or @choice_at(key)?.condition?.measure_id == measure_id
+  }
+}
+
+// Whether a condition is about the same thing as it was, in the same unit.
+pub spec fn State.means_the_same(self, was: State, condition: Condition) -> Bool {
+  if was.measure_at(condition.measure_id) is some(earlier) {
+    @measure_at(condition.measure_id) is some(it)
+      and it.unit == earlier.unit
+      and spelling_of(it.name) == spelling_of(earlier.name)
   }
 }
 
@@ -258,6 +289,15 @@ pub spec fn State.may_adopt(self, rank: Int, now: Moment, id: Int, accepted: Set
     and every dissenter_id in accepted {
       @choice_at((id, vote, dissenter_id))?.condition is not none
     }
+}
+
+pub spec fn State.may_correct(self, rank: Int, id: Int, name: Str, unit: Str) -> Bool {
+  was = @measure_at(id) else return false
+  is_unchanged = name == was.name and unit == was.unit
+  is_respelled = spelling_of(name) == spelling_of(was.name) and unit == was.unit
+  rank >= Role.lead.rank()
+    and (is_unchanged or not @has_namesake(id, name))
+    and (is_respelled or not @is_named_by_a_condition(id))
 }
 
 pub spec fn State.may_record(

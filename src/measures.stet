@@ -10,7 +10,7 @@ import ./alerts
 import ./calendar
 import ./limits { LimitInUse, limits_in_use }
 import ./records { Measure, MeasureName, Measurement, Remark, Unit }
-import ./state { State }
+import ./state { BallotKey, State }
 
 // `figure` is the latest value as it's written, so that a search finds what the list shows.
 pub data ListedMeasure { key id: Int, name: MeasureName, unit: Unit, latest: Point?, figure: Text? }
@@ -80,7 +80,14 @@ export mutation add(edit db: State, name: MeasureName, unit: Unit) -> Int {
 
 pub data Wording { name: MeasureName, unit: Unit }
 
+pub spec fn Wording.is_true_to(self, db: State, id: Int) -> Bool {
+  db.measure_at(id) is some(it) and it.name == @name and it.unit == @unit
+}
+
 export query wording(user: User, db: State, id: Int) -> Wording {
+  claim succeeds == (db.measure_at(id) is not none)
+  claim if succeeds { result.is_true_to(db, id) }
+
   Measure { name, unit } = db.measure(user, id)
   Wording { name, unit }
 }
@@ -95,6 +102,23 @@ export mutation correct(
   id: Int,
   change: Edit<Wording>,
 ) -> Wording {
+  claim if wording(user, old db, id) returns saved and change.over(saved) returns sent {
+    succeeds == old db.may_correct(tx.role, id, sent.name, sent.unit)
+      and if succeeds { sent.is_true_to(db, id) }
+  }
+
+  // Nobody's correction is overwritten from a form that didn't have it.
+  claim if succeeds {
+    wording(user, old db, id) returns saved and change.over(saved) returns _
+  }
+
+  // No figure, ballot or limit is touched, and none of a dissenter's words take on another meaning.
+  claim db.differs_only_in_wording(old db, id)
+  claim every key: BallotKey {
+    (if db.limit_at(key) is some(it) { db.means_the_same(old db, it) })
+      and if db.choice_at(key)?.condition is some(it) { db.means_the_same(old db, it) }
+  }
+
   corrected = change.over(wording(user, db, id))
   db.correct_measure(tx, id, Measure { name: corrected.name, unit: corrected.unit })
   corrected

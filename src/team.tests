@@ -39,7 +39,9 @@ pub fn record(person: TestClient, value: Value, day: Int) -> Text {
   person.send(Server.measures.record(shutdowns, march(day), value, ""))
 }
 
-pub fn wording_of(person: TestClient, id: Int) -> Wording { person.send(Server.measures.wording(id)) }
+pub fn wording_of(person: TestClient, id: Int) -> Wording {
+  person.send(Server.measures.wording(id))
+}
 
 // Corrects a measure from a form that's up to date.
 pub fn correct(person: TestClient, id: Int, name: Str, unit: Str) {

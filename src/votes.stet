@@ -58,6 +58,10 @@ spec fn is_current(db: State, asked: Question) -> Bool {
   db.latest_vote(asked.id) == asked.vote and db.proposal_of(asked.id) == asked.proposal
 }
 
+spec fn is_as_seen(db: State, condition: Condition?, seen: Wording?) -> Bool {
+  if condition is some(named) and seen is some(it) { it.is_true_to(db, named.measure_id) }
+}
+
 // Whether a lead's screen has the vote and the ballots that they'd be shown now.
 spec fn is_up_to_date(user: User, db: State, seen: Standing) -> Bool {
   is_current(db, seen.question)
@@ -164,12 +168,16 @@ export mutation cast(
   edit tx: Tx,
   seen: Seen<Question>,
   change: Edit<Choice?>,
+  // allow(unchecked-edit): only a page from before measures could be corrected leaves this out.
   measure: Seen<Wording?> = Seen.of(none),
 ) -> Choice? {
   spec asked = seen.value
   claim if change.over((old db).choice_at((asked.id, asked.vote, user.id))) returns some(sent) {
     // A ballot is saved as it was sent, and only in the vote and on the words that its voter saw.
-    succeeds == (is_current(old db, asked) and old db.may_cast(asked.id, sent))
+    succeeds
+        == (is_current(old db, asked)
+          and is_as_seen(old db, sent.condition, measure.value)
+          and old db.may_cast(asked.id, sent))
       and if succeeds { db.choice_at((asked.id, asked.vote, tx.user_id)) == sent }
   }
 

@@ -203,7 +203,13 @@ view Preview(measure_id: Int, kind: Kind, direction: Direction?, limit: Conditio
   live measure = Server.measures.one(measure_id)
 
   if @measure is some(measure) {
-    <Chart points={recent(measure.points, kind)} unit={measure.unit} limit={limit} direction={direction} is_small={true}/>
+    <Chart
+      points={recent(measure.points, kind)}
+      unit={measure.unit}
+      limit={limit}
+      direction={direction}
+      is_small={true}
+    />
   }
 }
 

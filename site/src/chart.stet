@@ -60,7 +60,12 @@ fn counted(points: [Point]) -> Text {
   points.size.with_noun("measurement", "measurements")
 }
 
-fn finding_of(point: Point, limit: Condition?, adopted_on: Date?, direction: Direction?) -> Finding {
+fn finding_of(
+  point: Point,
+  limit: Condition?,
+  adopted_on: Date?,
+  direction: Direction?,
+) -> Finding {
   if limit is some(condition) and adopted_on is some(day) { return condition.judge(day, point) }
   if direction == :below and not point.is_complete() { :incomplete } else { :within }
 }

@@ -45,11 +45,7 @@ view MeasureScreen(id: Int) at "/measures/{id}" in Shell {
     <MeasureLog measure_id={id} unit={@measure.unit} entries={@measure.log}/>
   </section>
   if @is_recording {
-    <RecordDialog
-      measure_id={id}
-      name={@measure.name}
-      on.close={@is_recording = false}
-    />
+    <RecordDialog measure_id={id} name={@measure.name} on.close={@is_recording = false}/>
   }
   if @is_correcting {
     <CorrectDialog

@@ -17,6 +17,10 @@ pub fn State.add_measure(edit self, take measure: Measure) -> Int {
 }
 
 pub fn State.correct_measure(edit self, tx: Tx, id: Int, take measure: Measure) {
+  claim succeeds == old @may_correct(tx.role, id, measure.name, measure.unit)
+  claim if succeeds { @measure_at(id) == old measure }
+  claim @differs_only_in_wording(old self, id)
+
   refuse_if(correcting_refusal(tx.role))
   was = @find_measure(id)
   if measure == was { return }
