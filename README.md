@@ -22,7 +22,8 @@ These hold for every change that the server can make, and are also checked on ev
 - While a limit or any ballot's condition is on a measure, its unit never changes, and its name changes only in case or spacing.
 - Only a lead or an admin corrects a measure, and none is removed. No measure is given a name that another has.
 - A limit is added only as its decision is adopted, and is just what was on its dissenter's ballot.
-- A new vote starts only if someone names a figure or a total that strictly crosses one of the decision's accepted limits of that kind. Only figures that are dated after the latest adoption, and aren't withdrawn, count. They have to have voted against it, unless all who did are disabled.
+- A decision is reopened only by someone who voted against it, unless all who did are disabled.
+- It's reopened only on a figure or a total that strictly crosses one of its accepted limits of that kind. A figure counts only if it's dated after the latest adoption, and isn't withdrawn.
 - That total is the exact sum of the figures that count in its period, each once. It crosses "less than" only if every day of the full period has one. The reopening keeps the total and its period as they were at that moment.
 - A new vote starts only on a decision that's in force, so a second reopening can't start another while the first is open.
 - Only a lead or an admin closes a vote. Adoption takes more ballots for than against in that very vote, and is dated the day that it's made.
@@ -32,39 +33,44 @@ These hold for every change that the server can make, and are also checked on ev
 - Only its author rewords a proposal, and only before anyone has voted.
 - A measurement is in its recorder's name and isn't dated in the future. It's never edited or deleted, and only they can withdraw it.
 - Only a lead or an admin sets someone else's name, and nobody is given a name that someone else has.
-- A condition's measure exists, and so do the limit and the measurement that a reopening names. This one is also checked of the saved rows when a new release starts.
+- A condition's measure exists, and so do the limit and the measurement that a reopening names.
 
 ### What's accepted
-A server that refused everything would keep those rules. So these are proved of today's calls, in terms that src/meanings.stet defines from the saved rows.
+A server that refused everything would keep those rules. So these are proved too. src/meanings.stet says what makes each request valid.
 
-- A valid ballot from a screen that's up to date is accepted, and saved as it was sent, in the vote and on the words that its voter saw. If it says how its condition's measure was worded, it's refused unless that's still so. That the page always says so is only tested.
-- A lead whose screen is up to date can turn down any new proposal. Unless the vote is waiting, they can adopt whatever has more for than against, and overturn whatever hasn't. No vote is closed from a screen that's out of date. Every condition that they accept becomes a limit, no other does, and each is one that their screen had.
-- A valid measurement is accepted and saved as it was sent, and its recorder can withdraw it by giving a reason. A repeat is accepted only if its request names every figure that it repeats.
+- A valid ballot from a screen that's up to date is accepted, and saved as it was sent, in the vote and on the words that its voter saw.
+- A ballot is refused if the name or unit that it gives for its condition's measure is out of date. The page should give those that the dissenter saw as they wrote it. That's only tested, and fails after Back or a reload (REVIEWS.md).
+- A lead whose screen is up to date can turn down any new proposal. Unless the vote is waiting, they can adopt whatever has more for than against, and overturn whatever hasn't. No vote is closed from a screen that's out of date.
+- Every condition that the lead accepts becomes a limit, no other does, and each is one that their screen had.
+- A valid measurement is accepted and saved as it was sent, and its recorder can withdraw it by giving a reason. A figure that its day already has is accepted only if its recorder confirms that it's in addition to each of those.
 - A lead's valid correction is accepted and saved as it was sent, but only from a form that had the saved wording. It changes nothing else in the team's tables, so every figure keeps its number, date, recorder and withdrawal.
 - A dissenter with good grounds is never refused a reopening, and nor is anyone else while the dissenters are all disabled. So if a decision may be reopened, someone on the team can do it.
-- The changes behind proposing, rewording and adding a measure accept a valid request too, and the last refuses a name that's taken. The calls that lead to those three are only tested.
+- A valid proposal, rewording or new measure is accepted by the code that saves it. Passing the request to that code is only tested.
 
 ### What people are told
-- The server's answers for the overview, the list of decisions and a decision's page say that a decision may be reopened exactly when the saved measurements make it so. None of the three is refused, except for a decision that doesn't exist.
-- On the overview and on a decision's page, a reader is offered Reopen exactly when the server would let them reopen, for both kinds of limit, and the server accepts the grounds that are offered. That covers the two answers and the function that the page joins them with (share/offers.stet), when both are of the same moment. Drawing the button is only tested, and so is the sentence that names who may reopen.
-- The server says that a vote is waiting exactly when it is, and gives the right date. It finds the right people too, but turning those into names is only tested.
-- For a decision in force, the overview and its page have each accepted limit, with a saved figure or a true total that crosses it if there is one. The server accepts that crossing as grounds.
-- Each count of votes for and against in those answers is that of the vote's saved ballots.
+- The server says that a decision may be reopened exactly when the saved measurements make it so. That holds for the overview, the list of decisions and a decision's page, and it refuses none of them, except for a decision that doesn't exist.
+- On the overview and on a decision's page, a reader is offered Reopen exactly when the server would let them reopen, and on grounds that it accepts, as long as their screen is up to date. Drawing the button is only tested, and so is the sentence that names who may reopen.
+- The server says that a vote is waiting exactly when it is, and finds the right people and the right date.
+- For a decision in force, the overview and its page have each accepted limit, with a saved figure or a true total that crosses it if there is one.
+- Each count of votes for and against is that of the vote's saved ballots.
 - When a measurement or a withdrawal makes a decision one that may be reopened, a mail is queued for each of its dissenters. No such mail is queued for anyone else, or about a decision that can't be reopened.
 
 ### Where the proofs stop
-- They take the store's word that it reads rows rightly and saves changes one at a time, and the server library's word for who is calling, what their role is and who is disabled.
-- The last two lists say nothing of a call that panics, or that's turned away before it reaches this code, as for a full disk. They end at the server's answer and at the one-line functions that queue a mail and that fetch the accounts for a query.
-- A lead's screen counts as up to date if it has the ballots that the server would list now. The conditions and the counts in that list are proved, and its names and reasons are only tested.
-- The code and the claims share the function that says which day it is in Denmark. It's only tested, at every midnight from 2026 to 2099.
-- They also share the function that says whether two names are the same, which is tested on drawn spellings, and the one that says whether they differ only in case or spacing, which is tested on a few.
-- Apart from the last, the rules about saving are about changes, and aren't checked of rows that another release saved.
+- They trust the store to read rows rightly and to save changes one at a time. They trust the server library to say who is calling, what their role is and who is disabled.
+- They begin with the request that reaches the server, and end with its answer or with asking for a mail to be queued. That the page sends the number and the date that someone entered isn't proved, and the date can change at midnight (REVIEWS.md).
+- "What's accepted" and "What people are told" don't cover a request that panics, or that's turned away first, as for a full disk.
+- "Saved as it was sent" doesn't prove that nothing else was saved, except for a correction. That a figure is saved only once, and that a withdrawal takes out no other figure of its recorder's, is only tested.
+- In the server's answers, these are only tested: people's names, the measure's name and unit beside a limit, each ballot's side and reason, whether its condition is marked as accepted, a limit's latest figure and a measure's log.
+- A lead's screen counts as up to date if it has the ballots that the server would list now. Only the conditions and the counts in that list are proved.
+- Which day it is in Denmark is only tested, at every midnight from 2026 to 2099.
+- Which names count as the same, and which changes count as only case or spacing, is only tested. Two names that count as different can still look alike.
+- The rules are about changes, so they say nothing of rows that another release saved. A new release checks only that the measures, limits and measurements that those rows name exist.
 
 ## What's only tested
 - That visitors and people who have left see nothing, that only leads and admins see email addresses, and who may invite, disable or give a role. The team's decisions and measurements are in tables that code can only read on behalf of a signed-in user, apart from asking whether a decision may be reopened.
 - Everything on the page, including the overview's counts, which limits need measuring, the hints, who is named for a repeat, who is offered Correct, that a correction shows without a reload, where each dot and limit is drawn, and which dots are hollow. So are which figures a chart gets, which crossing it names, and the charts while a new vote is open.
 - That a figure is written in one way, and can be typed back in. Listed and drawn figures are read from every screen, axis, tooltip and mail, in a Danish and an English browser. package.stet also bans the function that would add separators.
-- The words and the delivery of the mail, that one which is no longer true is dropped, that a crossing is only announced once, and that a correction sends none.
+- The words and the delivery of the mail, that one which is no longer true is dropped, that a crossing is only announced once, and that a correction sends none. A mail that has waited for the relay can still name a figure that was withdrawn (REVIEWS.md).
 - Lost replies, crashes, restarts and a ballot that would undo a newer one.
 - Calls that race: two reopenings, a reopening and a withdrawal, a reopening and a dissenter's return, an adoption and a changed ballot, two leads closing, a ballot and a rewording, two measurements, two confirmed repeats, and a correction and another, a new measure or a condition. Each pair is run in only a few task orders.
 
