@@ -44,3 +44,36 @@ These may be deliberate, but could hurt someone. I tried each.
 - **A closed vote shows today's names.** Bo became "Zed", and Ann then took "Bo". The record now says that Bo voted for the decision, and Zed against.
 - **Letters that look alike make twins.** "Bo" with a Cyrillic o and "Shutdowns on row C" with a Cyrillic C were both accepted beside the originals.
 - **Nobody can withdraw a leaver's typo,** not even an admin, so a 600 typed for 6 goes on counting.
+
+## 9 January 2027, again, at b754e4f
+The code is the same as above, and I didn't try those five bugs again. I looked elsewhere.
+- **Charts,** in Chromium at 1280 px and on a phone, with up to a year of daily figures since the adoption, and with negative, large and sparse ones.
+- **In scenes:** the closing and Reopen dialogs while ballots and figures change, one person's ballot in two tabs, a form that's edited after a lost reply, a session that ends in mid-form, an expired invitation, and sorting and searching the tables.
+- **On the built server, with Chromium:** Escape during a slow save, a double tap on Turn down, a held Enter on Adopt, a 45 s outage under an open form, nine tabs, signing out in another tab, plain http by a local name, and a measure's screen with 10,000 figures (under 1 s). All were right.
+- **With a real SMTP connection:** Danish letters, control characters and line breaks in titles, and twelve mails that the relay refused, which held up no others. Data from before totals (104c719) also upgraded rightly. To get adoptions in the past, I made that data with scratch builds whose calendar was 100 days behind.
+
+I found two more bugs, and no way round a proved claim.
+
+### Bugs, worst first
+**6. After some months of daily figures, a chart's dots and its limit line disappear.**
+- Input: a decision is adopted on 1 March with Bo's limit of less than 8900 MWh in total over 90 days. Ann types in 100 for each of the next 364 days, but 50 for 29 June, 30 June and 1 July. So 88 totals cross. Bo opens the decision on a screen 390 px wide.
+- Right: he sees the totals against the limit, with those 88 in red. SPEC.md says that the app charts each measurement against its limit, and NOTES.md that a total's chart has the totals since the adoption. A total needs a figure every day, so this is ordinary use.
+- Seen: from the end of May on there's a blank white band, which also wipes out the limit's dashed line. All that shows of the 275 complete totals is one red sliver and the last blue dot. Only the hollow ones, which don't count, are plain to see. After 182 days it's already almost blank. The words under the chart are right.
+- It also happens on a desktop's overview. With a year of daily figures whose 7-day total stays at 2, against more than 5, the card shows one dot of its 26, as if nothing else had been measured since the adoption. The decision's own page could still be read at 1280 px. A year of daily zeros against a single figure of more than 0 leaves one dot and no limit line on a phone.
+
+**7. A ballot is refused for a condition that its form doesn't show.**
+- Input: Bo has voted against, with a limit of 5. He presses Change my vote and types 9. In another tab he changes his vote to For. Back in the first, he presses Cast my vote.
+- Right: he's told that his ballot has changed and asked which to keep, or the For that the form now shows is accepted.
+- Seen: the form has turned to For, with no condition in sight, and each press gives "Condition: Only a vote against can have a condition." Clicking For doesn't help. His saved ballot is unharmed, and a notice quotes the 9.
+
+### For the owner to decide
+These may be deliberate, but could hurt someone. I tried each.
+- **A second decision can blunt the first one's limit.** Bo's limit is a single figure of more than 5 "a week". Once another decision has a 30-day total on that measure, the Record form asks for "only what's new for this one day". Ann types in 2 on each of seven days, which is 14 in the week, and Bo's card says "Holding: 2 a week".
+- **Anyone, including the lead, can cancel a total's crossing.** Ann's 9 shutdowns crossed Bo's 7-day limit of 5. Lea typed in -9 for that day. The card went to "Holding: 0", Bo lost Reopen, and even the admin couldn't withdraw her figure. It does show in the log.
+- **A lead who dissented can overturn a decision alone, over a weekend.** It was adopted at 3 to 1 with Lea's own limit. Late on Friday she typed in a crossing, reopened, and withdrew the figure. Just after midnight on Monday, 49 hours later, she overturned it for good at 0 to 0. None of its three supporters was mailed.
+- **Adopting again can wipe out a crossing that nobody voted on.** Everyone had voted to keep a decision that Bo's limit reopened, and Lea had Adopt again open. Ann then typed in 10 against Cy's limit of less than 100. Lea wasn't asked to look again, Cy was never mailed, and he can't reopen on that figure.
+- **A dissenter who is disabled at the moment of a crossing is never mailed.** Bo was enabled a minute later, and got nothing for that 6 or for the next day's 60.
+- **An open Reopen dialog changes its grounds with no notice.** Bo wrote "Sixty!" about a 60, which Ann withdrew a second before he pressed. The dialog switched to an earlier 6, and the record has his message under that for good.
+- **A condition that the lead has unticked can come back ticked.** While her dialog was open, Bo took his condition off and put the same one back. She was told only that something had changed, and her next press locked it.
+- **A lead isn't told that an invitation couldn't be mailed.** One to søren@example.com, sent by a script, was accepted and listed, but its mail was given up at once, as the relay took only ASCII addresses. Only the server's log said so.
+- **Searching Measures for "MWh" finds nothing,** though a row shows "96.5 MWh".
