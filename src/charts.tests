@@ -1,0 +1,126 @@
+// Charts whose dots lie close together. A test can't read a picture, so test/charts.mjs plays these
+// scenes too, and looks at their pixels.
+import test_tabs { BoundingBox, BrowserTab, css }
+import time { Date }
+import server/scenarios { day, move_clock }
+import ../share/conditions { Condition }
+import ../share/values { Value }
+import ./account { signed_in }
+import ./main { play }
+import ./measures
+import ./team { adopt, against, disputed, march, new_team, vote }
+
+with scenarios, test_tabs
+
+const measure_id = 2
+
+fn date_of(days_since: Int) -> Date { march(1).plus_days(days_since) else panic("that's a date") }
+
+// Lea adopts decision 1 on Monday 1 March 2027, and accepts Bo's condition. Ann types in each
+// figure, dated that many days later. Bo then opens a tab, on 28 February 2028.
+fn a_year_later(condition: Condition, unit: Str, figures: [(Int, Value)]) -> BrowserTab {
+  team = new_team()
+  _ = team.ann.send(Server.measures.add("Row C", unit))
+  vote(team.bo, disputed(team), against(condition))
+  adopt(team.lea, 1, ["Bo"])
+  move_clock(364 * day)
+  ann = signed_in("Ann")
+  for (days_since, value) in figures {
+    _ = ann.send(Server.measures.record(measure_id, date_of(days_since), value, ""))
+  }
+
+  signed_in("Bo").open_tab("/decisions/1")
+}
+
+fn daily(figure_for: fn(Int) -> Value) -> List<(Int, Value)> {
+  List.filled_by(364, i => (i + 1, figure_for(i + 1)))
+}
+
+// The three low days are 29 June, 30 June and 1 July.
+fn three_low_days() -> BrowserTab {
+  condition = Condition { measure_id, direction: :below, threshold: 8900, kind: :total(90) }
+  a_year_later(condition, "MWh", daily(at => if 120 <= at <= 122 { 50 } else { 100 }))
+}
+
+fn two_stops_each_monday() -> BrowserTab {
+  condition = Condition { measure_id, direction: :above, threshold: 5, kind: :total(7) }
+  tab = a_year_later(condition, "stops", daily(at => if at % 7 == 0 { 2 } else { 0 }))
+  tab.visit("/")
+  tab
+}
+
+fn always_at_the_limit() -> BrowserTab {
+  a_year_later(Condition { measure_id, direction: :above, threshold: 0 }, "stops", daily(_ => 0))
+}
+
+fn dot_at(index: Int) -> Text { css(".chart circle:nth-of-type({index + 1})") }
+
+fn kinds_of_dots(tab: BrowserTab) -> List<Text> {
+  List.filled_by(tab.count(css(".chart circle")), i => tab.attribute(dot_at(i), "class") else "")
+}
+
+// For each stretch of dots of one kind, how many it has, and the first one's tooltip.
+fn stretches(tab: BrowserTab) -> List<(Int, Text)> {
+  var found = List<(Int, Text)>()
+  kinds = kinds_of_dots(tab)
+  for i, kind in kinds {
+    if i == 0 or kind != kinds[i - 1] {
+      found.push((0, tab.attribute(dot_at(i), "data-tip") else ""))
+    }
+
+    found[found.size - 1].0 += 1
+  }
+
+  found
+}
+
+test "each of a year's totals has a dot and a tooltip" {
+  set_time_limit(2m)
+  play(() => {
+    expect stretches(three_low_days()) == [
+      (89, "100 MWh on Mar 2, 2027, 1 of 90 days measured, too few to judge"),
+      (31, "9000 MWh from Mar 2, 2027 to May 30, 2027, 90 of 90 days measured"),
+      (1, "8900 MWh from Apr 2, 2027 to Jun 30, 2027, 90 of 90 days measured, at the limit"),
+      (88, "8850 MWh from Apr 3, 2027 to Jul 1, 2027, 90 of 90 days measured, past the limit"),
+      (1, "8900 MWh from Jun 30, 2027 to Sep 27, 2027, 90 of 90 days measured, at the limit"),
+      (154, "8950 MWh from Jul 1, 2027 to Sep 28, 2027, 90 of 90 days measured"),
+    ]
+  })
+}
+
+test "a card has the latest 26 of a year's totals" {
+  set_time_limit(2m)
+  play(() => {
+    expect stretches(two_stops_each_monday())
+      == [(26, "2 stops from Jan 28, 2028 to Feb 3, 2028, 7 of 7 days measured")]
+  })
+}
+
+// ## Pictures
+
+// Takes a picture on a phone and on a desktop, in light and in dark. Returns each one's name, and
+// where its limit's line and each of its dots are, in the form that test/charts.mjs reads.
+fn photograph(name: Str, open: fn() -> BrowserTab) -> Text {
+  var pictures = List<Text>()
+  play(() => {
+    tab = open()
+    kinds = kinds_of_dots(tab)
+    for (width, mode) in [(390, "light"), (390, "dark"), (1280, "light"), (1280, "dark")] {
+      tab.resize(width, 1200, pixel_ratio: 2.0)
+      tab.set_dark_mode(mode == "dark")
+      picture = "chart-{name}-{width}-{mode}"
+      tab.screenshot(picture)
+      line = tab.bounding_box(css(".chart .limit"))
+      var parts: List<Text> = [picture, "{line.x} {line.x + line.width} {middle(line).1}"]
+      for i, dot in tab.bounding_boxes(css(".chart circle")) {
+        parts.push("{kinds[i]} {middle(dot).0} {middle(dot).1}")
+      }
+
+      pictures.push(parts.join(","))
+    }
+  })
+
+  pictures.join(";")
+}
+
+fn middle(box: BoundingBox) -> (F64, F64) { (box.x + box.width / 2.0, box.y + box.height / 2.0) }
