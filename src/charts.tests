@@ -1,9 +1,11 @@
 // Charts whose dots lie close together. A test can't read a picture, so test/charts.mjs plays these
 // scenes too, and looks at their pixels.
+import random
 import test_tabs { BoundingBox, BrowserTab, css }
 import time { Date }
 import server/scenarios { day, move_clock }
 import ../share/conditions { Condition }
+import ../share/points { Days }
 import ../share/values { Value }
 import ./account { signed_in }
 import ./main { play }
@@ -51,6 +53,30 @@ fn two_stops_each_monday() -> BrowserTab {
 
 fn always_at_the_limit() -> BrowserTab {
   a_year_later(Condition { measure_id, direction: :above, threshold: 0 }, "stops", daily(_ => 0))
+}
+
+// Draws a limit and up to a year of figures, which come in steady spells on, near or far from it.
+// Some days are missing, and some have two figures.
+fn any_year(seed: Int) -> BrowserTab {
+  var rng = random.new(seed)
+  days = Days([1, 3, 7][rng.below(3)])
+  condition = Condition {
+    measure_id,
+    direction: if seed % 2 == 0 { :above } else { :below },
+    threshold: Value(100 * if seed % 4 < 2 { 1 } else { days }),
+    kind: if seed % 4 < 2 { :single } else { :total(days) },
+  }
+
+  var figures = List<(Int, Value)>(), level = 100, at = -8
+  last = [30, 120, 364, 364][rng.below(4)]
+  while at <= last {
+    if rng.below(12) == 0 { level = [0, 60, 99, 100, 101, 140][rng.below(6)] }
+    figures.push((at, Value(level)))
+    if rng.below(40) == 0 { figures.push((at, Value(level + 3))) }
+    at += if rng.below(30) == 0 { 2 + rng.below(8) } else { 1 }
+  }
+
+  a_year_later(condition, "MWh", figures)
 }
 
 fn dot_at(index: Int) -> Text { css(".chart circle:nth-of-type({index + 1})") }

@@ -13,6 +13,9 @@ const scenes = {
   "at-the-limit": "always_at_the_limit()",
 }
 
+// Try more seeds after a change to how a chart is drawn.
+for (let seed = 0; seed < 8; seed++) scenes[`year-${seed}`] = `any_year(${seed})`
+
 const looks = {
   too_early: "hollow",
   incomplete: "hollow",
