@@ -116,6 +116,8 @@
   back to show the crossing. A ballot's preview has the latest 12 figures or totals.
 - A dot is hollow if it's too early to count, or is an incomplete total against "less than", and the
   words under its chart say which. A ballot's preview does that as soon as "less than" is chosen.
+- Dots that overlap merge into a run of their own color. A crossing is drawn over a solid dot, a
+  solid dot over a hollow one, and the limit's line over them all.
 - Someone who leaves keeps their ballots, even in a vote that's still open.
 - An admin whom ADMIN_EMAIL adds is called Admin, or if that's taken, Admin 2 and so on.
 - Two people, or two measures, have the same name if it differs only in case, spacing or invisible

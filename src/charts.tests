@@ -1,9 +1,9 @@
 // Charts whose dots lie close together. A test can't read a picture, so test/charts.mjs plays these
 // scenes too, and looks at their pixels.
 import random
-import test_tabs { BoundingBox, BrowserTab, css }
+import test_tabs { BoundingBox, BrowserTab, css, role }
 import time { Date }
-import server/scenarios { day, move_clock }
+import server/scenarios { day, move_clock, wait }
 import ../share/conditions { Condition }
 import ../share/points { Days }
 import ../share/values { Value }
@@ -119,6 +119,19 @@ test "a card has the latest 26 of a year's totals" {
   play(() => {
     expect stretches(two_stops_each_monday())
       == [(26, "2 stops from Jan 28, 2028 to Feb 3, 2028, 7 of 7 days measured")]
+  })
+}
+
+test "pointing at a dot on the limit's line shows its tooltip" {
+  set_time_limit(2m)
+  play(() => {
+    condition = Condition { measure_id, direction: :above, threshold: 5 }
+    tab = a_year_later(condition, "stops", [(0, 7), (1, 5), (2, 6), (4, 3)])
+    (dot, line) = (tab.bounding_box(dot_at(1)), tab.bounding_box(css(".limit")))
+    expect dot.y < line.y < dot.y + dot.height
+    tab.hover(dot_at(1))
+    wait(2s)
+    expect tab.texts(role(:tooltip)) == ["5 stops on Mar 2, 2027, at the limit"]
   })
 }
 

@@ -27,7 +27,7 @@ const looks = {
 // A picture has this many pixels across each of the page's. Positions here are in the page's.
 const scale = 2
 
-// Returns a function that names the color at a spot of a PNG, in either light or dark mode.
+// Returns a function that gives the red, green and blue at a spot of a PNG.
 function readPicture(path) {
   const png = readFileSync(path), parts = []
   for (let at = 8; at < png.length; at += png.readUInt32BE(at) + 12) {
@@ -47,10 +47,7 @@ function readPicture(path) {
 
   return ({ x, y }) => {
     const at = Math.floor(y * scale) * width + 1 + Math.floor(x * scale) * step
-    const [red, green, blue] = bytes.subarray(at, at + 3)
-    if (red - Math.max(green, blue) > 90) return "red"
-    if (blue - red > 80) return "blue"
-    return green > 70 && green < 190 ? "gray" : "blank"
+    return [...bytes.subarray(at, at + 3)]
   }
 }
 
@@ -59,6 +56,12 @@ function predicted(filter, left, up, corner) {
   if (filter < 4) return filter === 0 ? 0 : filter === 1 ? left : filter === 2 ? up : (left + up) >> 1
   const miss = (guess) => Math.abs(left + up - corner - guess)
   return miss(left) <= Math.min(miss(up), miss(corner)) ? left : miss(up) <= miss(corner) ? up : corner
+}
+
+function nameOf([red, green, blue], isDark) {
+  if (red - Math.max(green, blue) > 90) return "red"
+  if (blue - red > 80) return "blue"
+  return (isDark ? Math.max(red, green, blue) < 60 : Math.min(red, green, blue) > 200) ? "blank" : "ink"
 }
 
 const distance = (a, b) => Math.hypot(a.x - b.x, a.y - b.y)
@@ -76,23 +79,25 @@ function around(dot, radius) {
 function* faultsOfDots(colorAt, dots, line) {
   const isNear = (look, spot, reach) => dots.some((it) => it.look === look && distance(it, spot) < reach)
   for (const dot of dots) {
-    const inside = around(dot, 2.5).filter((spot) => Math.abs(spot.y - line.y) > 2)
+    const inside = around(dot, 2.5), offLine = inside.filter((spot) => Math.abs(spot.y - line.y) > 2)
     if (dot.look !== "hollow") {
       const isUnderRed = (spot) => dot.look === "blue" && isNear("red", spot, 7)
-      if (!inside.every((spot) => colorAt(spot) === dot.look || isUnderRed(spot))) {
+      if (!offLine.every((spot) => colorAt(spot) === dot.look || isUnderRed(spot))) {
         yield `${dot.look} dots aren't ${dot.look} throughout`
       }
+
+      if (inside.some((spot) => colorAt(spot) === "blank")) yield "solid dots look hollow"
     } else if (!isNear("blue", dot, 10) && !isNear("red", dot, 12)) {
-      if (inside.some((spot) => colorAt(spot) !== "blank")) yield "hollow dots are filled in"
-      if (!around(dot, 12).some((spot) => colorAt(spot) === "gray")) yield "hollow dots have no outline"
+      if (offLine.some((spot) => colorAt(spot) !== "blank")) yield "hollow dots are filled in"
+      if (!around(dot, 12).some((spot) => colorAt(spot) === "ink")) yield "hollow dots have no outline"
     }
   }
 }
 
-// Red can't be seen on red, so a dash counts only if there's something else just above and below.
-function* faultsOfLine(colorAt, line) {
-  const hasEdge = (x, side) => [0.5, 1, 1.5, 2].some((far) => colorAt({ x, y: line.y + side * far }) !== "red")
-  const isDash = (x) => colorAt({ x, y: line.y }) === "red" && hasEdge(x, -1) && hasEdge(x, 1)
+// Each piece of the line needs a dash that differs plainly from what's just above and below it.
+function* faultsOfLine(pixelAt, line) {
+  const differ = (a, b) => Math.hypot(...pixelAt(a).map((part, i) => part - pixelAt(b)[i])) > 50
+  const isDash = (x) => [-2, 2].every((far) => differ({ x, y: line.y }, { x, y: line.y + far }))
   for (let x = line.left; x + 12 <= line.right; x += 6) {
     if (![0, 2, 4, 6, 8, 10].some((far) => isDash(x + far))) yield "the limit's line is hidden"
   }
@@ -110,8 +115,9 @@ for (const { text, cases } of JSON.parse(answer).lines) {
     const [[name], limit, ...rest] = picture.split(",").map((part) => part.split(" "))
     const line = { left: Number(limit[0]), right: Number(limit[1]), y: Number(limit[2]) }
     const dots = rest.map(([kind, x, y]) => ({ look: looks[kind], x: Number(x), y: Number(y) }))
-    const colorAt = readPicture(`tmp/screenshots/${name}.png`)
-    const faults = [...faultsOfDots(colorAt, dots, line), ...faultsOfLine(colorAt, line)]
+    const pixelAt = readPicture(`tmp/screenshots/${name}.png`)
+    const colorAt = (spot) => nameOf(pixelAt(spot), name.endsWith("dark"))
+    const faults = [...faultsOfDots(colorAt, dots, line), ...faultsOfLine(pixelAt, line)]
     for (const fault of new Set(faults)) {
       console.log(`${name}: ${fault}, in ${faults.filter((it) => it === fault).length} places`)
       process.exitCode = 1

@@ -9,8 +9,13 @@ text { fill: var(--muted-foreground); font-variant-numeric: tabular-nums }
 .adoption { stroke: var(--muted-foreground); stroke-dasharray: 2 3 }
 
 .zone { fill: var(--destructive); opacity: 0.08 }
-.limit { stroke: var(--destructive); stroke-width: 1.5; stroke-dasharray: 6 3 }
 .limit-label { fill: var(--destructive); font-weight: 600 }
+
+/* Blending makes the line stand out where it runs over dots, even red ones. */
+.limit { stroke: var(--destructive); stroke-width: 2; stroke-dasharray: 6 3; mix-blend-mode: multiply }
+@media (prefers-color-scheme: dark) {
+  .limit { mix-blend-mode: screen }
+}
 
 polyline {
   fill: none;
@@ -21,6 +26,9 @@ polyline {
   vector-effect: non-scaling-stroke;
 }
 
-circle { fill: var(--primary-text); stroke: var(--card); stroke-width: 1.5 }
-circle.too_early, circle.incomplete { fill: var(--card); stroke: var(--muted-foreground) }
-circle.crossed { fill: var(--destructive) }
+.dots { fill: none; stroke-linecap: round; vector-effect: non-scaling-stroke }
+.rims { stroke: var(--muted-foreground); stroke-width: 9.5 }
+.hollows { stroke: var(--card); stroke-width: 6.5 }
+.solids { stroke: var(--primary-text); stroke-width: 8 }
+.crossings { stroke: var(--destructive); stroke-width: 11 }
+circle { fill: transparent; stroke: transparent; stroke-width: 1.5 }

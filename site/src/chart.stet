@@ -27,13 +27,21 @@ pub view Chart(
       <svg role="img" aria-label="Chart of {counted(points)}">
         <Grid values={@values} dates={dates}/>
         if limit is some(condition) {
-          <LimitLine limit={condition} adopted_on={adopted_on} values={@values} dates={dates}/>
+          <Zone limit={condition} adopted_on={adopted_on} values={@values} dates={dates}/>
         }
         <svg viewBox="0 0 100 100" preserveAspectRatio="none">
           <polyline
             points={points.map(it => "{dates.x(it.date)},{@values.y(it.value)}").join(" ")}
           />
+          for layer in Layer.all {
+            shown = points.filter(it => layer.has(finding_of(it, limit, adopted_on, direction)))
+            <path class="dots {layer.name}" d={dots_at(shown, @values, dates)}/>
+          }
         </svg>
+        if limit is some(condition) {
+          <LimitLine limit={condition} adopted_on={adopted_on} values={@values} dates={dates}/>
+        }
+        // These aren't painted. Each is where the pointer finds a dot's tooltip.
         for point in points {
           finding = finding_of(point, limit, adopted_on, direction)
           <circle
@@ -53,6 +61,24 @@ pub view Chart(
       }
     }
   }
+}
+
+// The dots are painted a layer at a time, in this order, since a year's lie less than a pixel
+// apart. Hollow ones then merge into one hollow run, and nothing hides a crossing.
+type Layer = rims | hollows | solids | crossings
+
+table Layer.has(self, finding: Finding) -> Bool {
+  :rims or :hollows | :too_early or :incomplete => true
+  :solids           | :within or :at_limit      => true
+  :crossings        | :crossed                  => true
+  _                 | _                         => false
+}
+
+// A dot is a line of next to no length, whose round ends stay round however the chart is stretched.
+fn dots_at(points: [Point], values: ValueAxis, dates: DateAxis) -> Text {
+  points
+    .map(it => "M{dates.x(it.date).to_fixed(2)} {values.y(it.value).to_fixed(2)}h0.001")
+    .join("")
 }
 
 fn counted(points: [Point]) -> Text {
@@ -97,10 +123,14 @@ view Grid(values: ValueAxis, dates: DateAxis) {
   }
 }
 
+// A limit begins where the day of adoption ends.
+fn start_of_limit(adopted_on: Date?, dates: DateAxis) -> F64 {
+  adopted_on.map(day => dates.x_at_end_of(day)) else 0.0
+}
+
 // The shaded corner is where a measurement has to land to reopen the decision.
-view LimitLine(limit: Condition, adopted_on: Date?, values: ValueAxis, dates: DateAxis) {
-  y = values.y(limit.threshold)
-  x = adopted_on.map(day => dates.x_at_end_of(day)) else 0.0
+view Zone(limit: Condition, adopted_on: Date?, values: ValueAxis, dates: DateAxis) {
+  (x, y) = (start_of_limit(adopted_on, dates), values.y(limit.threshold))
   is_upper = limit.direction is :above
 
   <rect
@@ -110,10 +140,16 @@ view LimitLine(limit: Condition, adopted_on: Date?, values: ValueAxis, dates: Da
     y="{(if is_upper { 0.0 } else { y }).to_fixed(2)}%"
     height="{(if is_upper { y } else { 100.0 - y }).to_fixed(2)}%"
   />
-  <line class="limit" x1="{x}%" x2="100%" y1="{y.to_fixed(2)}%" y2="{y.to_fixed(2)}%"/>
-  <text class="limit-label" x="100%" dx="6" y="{y}%" dy="0.35em">"Limit"</text>
   if adopted_on is not none {
     <line class="adoption" x1="{x}%" x2="{x}%" y1="0" y2="100%"/>
     <text x="{x}%" y="0" dy="-0.6em" text-anchor="middle">"Adopted"</text>
   }
+}
+
+// This goes over the dots, since a run of them can lie all along it.
+view LimitLine(limit: Condition, adopted_on: Date?, values: ValueAxis, dates: DateAxis) {
+  (x, y) = (start_of_limit(adopted_on, dates), values.y(limit.threshold))
+
+  <line class="limit" x1="{x}%" x2="100%" y1="{y.to_fixed(2)}%" y2="{y.to_fixed(2)}%"/>
+  <text class="limit-label" x="100%" dx="6" y="{y}%" dy="0.35em">"Limit"</text>
 }
