@@ -1,5 +1,5 @@
 // Correcting a measure's name or unit.
-import calls { Edit }
+import calls { Edit, Seen }
 import test_tabs { BrowserTab, css }
 import server/scenarios { TestClient, anonymous, checkpoint, day, kill, start, wait }
 import ../share/conditions { Condition }
@@ -13,6 +13,7 @@ import ./team {
   Team, adopt, against, correct, disputed, drop_decision, in_favor, march, page_of, propose,
   wording_of, vote,
 }
+import ./votes
 
 with scenarios
 
@@ -342,5 +343,51 @@ test "a correction of another measure doesn't stop a ballot" with test_tabs {
     wait(3s)
     tab.click("Cast my vote")
     expect tab.texts(css(".condition")) == ["Shutdwons on row D: more than 6 stop"]
+  })
+}
+
+// ## Coming back to a ballot
+
+fn write_condition(tab: BrowserTab, measure: Str) {
+  tab.click("Against")
+  if not tab.is_checked("Attach a condition") { tab.click("Attach a condition") }
+  tab.type("Vote again if", measure)
+  tab.type("Direction", "below")
+  tab.type("Limit", "100")
+}
+
+test "after Back or a reload, a condition isn't cast in another name or unit" with test_tabs {
+  play(() => {
+    team = team_with_slips()
+    correct(team.lea, energy, "Energy", "MWh")
+    tab = team.bo.open_tab("/decisions/{propose(team.ann)}")
+    write_condition(tab, "Energy")
+    (has_left, (name, unit)) = (each(true, false), each(("Energy", "kWh"), ("Output", "MWh")))
+    if has_left { tab.click("Overview") }
+    correct(team.lea, energy, name, unit)
+    wait(3s)
+    if has_left { tab.back() } else { tab.reload() }
+    wait(3s)
+    tab.click("Cast my vote")
+    expect page_of(team.bo, 1).my_choice is none
+
+    write_condition(tab, name)
+    tab.click("Cast my vote")
+    expect tab.texts(css(".condition")) == ["{name}: less than 100 {unit}"]
+  })
+}
+
+test "a request with a condition has to give its measure's name and unit" {
+  play(() => {
+    team = team_with_slips()
+    asked = Seen.of(page_of(team.bo, propose(team.ann)).question)
+    if each(false, true) { correct(team.lea, energy, "Energy", "MWh") }
+    change = Edit.of(none, some(against(too_little)))
+    expect team.bo.send(Server.votes.cast(asked, change)) fails e and e.kind is :invalid
+    expect page_of(team.bo, 1).my_choice is none
+
+    seen = Seen.of(some(wording_of(team.bo, energy)))
+    expect team.bo.send(Server.votes.cast(asked, change, seen)) == against(too_little)
+    expect team.cy.send(Server.votes.cast(asked, Edit.of(none, against()))) == against()
   })
 }
