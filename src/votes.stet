@@ -59,7 +59,7 @@ spec fn is_current(db: State, asked: Question) -> Bool {
 }
 
 spec fn is_as_seen(db: State, condition: Condition?, seen: Wording?) -> Bool {
-  if condition is some(named) and seen is some(it) { it.is_true_to(db, named.measure_id) }
+  if condition is some(named) { seen is some(it) and it.is_true_to(db, named.measure_id) }
 }
 
 // Whether a lead's screen has the vote and the ballots that they'd be shown now.
