@@ -27,7 +27,8 @@
   or when the third Danish day after the day of the reopening begins. A first vote has no wait.
 - No decision is overturned while more are for it than against. A tie allows it, even at 0 to 0, and
   a new proposal can be turned down whatever its count.
-- A limit is accepted only at an adoption, and is exactly what its dissenter wrote.
+- A limit is accepted only at an adoption, and is exactly what its dissenter wrote, in the name and
+  unit that they saw. A ballot with a condition is refused unless it gives those, as they are now.
 - Every condition that the lead accepts becomes a limit.
 - Nobody, including the lead, can move or remove an accepted limit, or change what it measures, its
   kind or its days. Limits outlast a second vote, even the one that was crossed.
@@ -76,7 +77,7 @@
   converted, nobody is mailed, and saving with nothing changed does nothing.
 - If someone else has corrected a measure since its form was opened, the lead is told before theirs
   is saved. If it's corrected while a dissenter is writing a condition on it, they're asked to look
-  again.
+  again. If they come back to the form, as by Back or a reload, they enter the condition afresh.
 - A dissenter who takes the last condition off a measure, in an open vote, frees it to be corrected.
 - Whoever types in a figure is told that it will be added up, and asked for one day's alone, if a
   decision that stands has a total as a limit on its measure. Otherwise a figure for a period is

@@ -11,6 +11,10 @@ pub type Kind = single | total(Days)
 // For example, measure 3 going above 5 in total over 7 days.
 pub data Condition { measure_id: Int, direction: Direction, threshold: Value, kind: Kind = :single }
 
+// The server refuses a ballot in these words, by which the form knows that its voter has been told.
+pub const measure_has_changed =
+  "That measure has changed since you saw it. Look at your condition again."
+
 pub type Finding = too_early | incomplete | within | at_limit | crossed
 
 // Only what's `:crossed` can reopen a decision. A measurement from the day of adoption is too

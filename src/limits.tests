@@ -285,6 +285,7 @@ test "a withdrawn measurement takes Reopen away, but doesn't stop a vote that ha
     doubtful = record(team.ann, 6, day: 8)
     team.bo.send(reopening(team, doubtful))
     team.ann.send(Server.measures.withdraw(shutdowns, doubtful, "Wrong row"))
+    tab.close()  // A scene can take a tab's polling in a wait of days for a loop.
     wait(3 * day)
     lea = team.lea.open_tab("/decisions/1")
     expect lea.has_text(css(".reopening"), "That measurement has since been withdrawn.")

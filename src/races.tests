@@ -12,8 +12,8 @@ import ./measures { Wording }
 import ./people { id_of }
 import ./records { Grounds, Proposal }
 import ./team {
-  above, adopt, against, disputed, in_favor, march, may_reopen, wording_of, new_team, page_of,
-  propose, record, shutdowns, standing,
+  above, adopt, against, disputed, in_favor, march, may_reopen, measure_of, wording_of, new_team,
+  page_of, propose, record, shutdowns, standing,
 }
 import ./votes
 
@@ -100,9 +100,10 @@ test "an adoption that races a changed ballot locks what the lead read, or nothi
       each((team.bo, against(above(5)), against(above(0))), (team.ann, in_favor, against()))
     seen = standing(team.lea, id)
     accepted = Set.of([id_of(team.lea, "Bo")])
+    casting = Server.votes.cast(Seen.of(seen.question), Edit.of(was, now), measure_of(voter, now))
     (adopting, voting) = race(
       () => answer(team.lea, Server.votes.adopt(Seen.of(seen), accepted, "")),
-      () => answer(voter, Server.votes.cast(Seen.of(seen.question), Edit.of(was, now))),
+      () => answer(voter, casting),
     )
 
     page = page_of(voter, id)

@@ -77,7 +77,15 @@ pub fn against(condition: Condition? = none) -> Choice {
 // Votes from a screen that's up to date.
 pub fn vote(person: TestClient, id: Int, choice: Choice) {
   page = page_of(person, id)
-  _ = person.send(Server.votes.cast(Seen.of(page.question), Edit.of(page.my_choice, choice)))
+  change = Edit.of(page.my_choice, some(choice))
+  _ = person.send(Server.votes.cast(Seen.of(page.question), change, measure_of(person, choice)))
+}
+
+// The measure that a choice's condition is on, as a screen that's up to date has it.
+pub fn measure_of(person: TestClient, choice: Choice) -> Seen<Wording?> {
+  condition = choice.condition else return Seen.of(none)
+  listed = person.send(Server.measures.list()).first_where(it => it.id == condition.measure_id)
+  Seen.of(listed.map(it => Wording { name: it.name, unit: it.unit }))
 }
 
 // What a lead sees as they close the vote.

@@ -2,7 +2,7 @@
 import calls { Edit, Seen }
 import time { Date }
 import server/backend { Now, Tx, User }
-import ../share/conditions { Condition }
+import ../share/conditions { Condition, measure_has_changed }
 import ../share/points { Point }
 import ../share/tally { Stance, Tally }
 import ./account { name_of }
@@ -168,7 +168,7 @@ export mutation cast(
   edit tx: Tx,
   seen: Seen<Question>,
   change: Edit<Choice?>,
-  // allow(unchecked-edit): only a page from before measures could be corrected leaves this out.
+  // allow(unchecked-edit): a ballot with a condition is refused without this.
   measure: Seen<Wording?> = Seen.of(none),
 ) -> Choice? {
   spec asked = seen.value
@@ -186,11 +186,15 @@ export mutation cast(
   seen.check_unchanged(question(id, decision))
   choice = change.over(db.own_choice(user, id, decision.vote))
     else fail calls.invalid("Choose for or against.")
-  if choice.condition is some(condition) and measure.value is not none {
-    measure.check_unchanged(
-      measures.wording(user, db, condition.measure_id),
-      message: "That measure has changed since you saw it. Look at your condition again.",
-    )
+  if choice.condition is some(condition) {
+    saved = measures.wording(user, db, condition.measure_id)
+    if measure.value is none {
+      fail calls.invalid(
+        "This doesn't say which name and unit your condition was written in. Reload the page, and enter it again."
+      )
+    }
+
+    measure.check_unchanged(saved, message: measure_has_changed)
   }
 
   db.cast(tx, id, choice)

@@ -8,7 +8,9 @@ import ./main { play }
 import ./measures { Wording }
 import ./people { id_of }
 import ./records { Grounds }
-import ./team { Team, above, adopt, against, correct, disputed, new_team, page_of, record, vote }
+import ./team {
+  Team, above, adopt, against, correct, disputed, new_team, page_of, propose, record, vote,
+}
 
 with scenarios, test_tabs
 
@@ -172,6 +174,23 @@ test "a condition whose measure is unchanged is still there to cast after any tr
       correct(team.lea, 3, "Yaw error", "degrees")
     })
 
+    tab.click("Cast my vote")
+    expect saved_condition(team) == too_little
+  })
+}
+
+test "a condition can be put on a measure with any characters in its name and unit" {
+  play(() => {
+    team = new_team()
+    _ = team.ann.send(Server.measures.add(" 3 \"Række\"  <C>\r\n\u{200b}", " %\t "))
+    tab = team.bo.open_tab("/decisions/{propose(team.ann)}")
+    attach(tab)
+    tab.type(
+      "Vote again if",
+      tab.attribute(css("option:nth-of-type(3)", showing: "Række"), "value") else "",
+    )
+    fill_in(tab)
+    if each(false, true) { tab.reload() }
     tab.click("Cast my vote")
     expect saved_condition(team) == too_little
   })

@@ -1,8 +1,8 @@
 // The form in which someone votes, and a dissenter says what would change their mind.
-import calls
+import calls { Seen }
 import editing { Draft }
 import time { Date }
-import ../../share/conditions { Condition, Direction, Kind }
+import ../../share/conditions { Condition, Direction, Kind, measure_has_changed }
 import ../../share/points { Point }
 import ../../share/totals { totals_of }
 import ../../share/values { Value, written }
@@ -38,8 +38,23 @@ view BallotForm(question: Question, saved: Choice?, choices: List<ListedMeasure>
   live asked = calls.deciding_on(question)
   var draft = Draft.of(saved).preset((edit new) => write_limit(edit new, saved))
   live chosen = choices.first_where(it => @draft.condition.measure_id.value() == it.id)
-  live measure = calls.deciding_on(@chosen.map(it => Wording { name: it.name, unit: it.unit }))
   var is_adding_measure = false
+
+  // The chosen measure as it was when they chose it, or when they were last told to look again.
+  // `calls.deciding_on` would miss a correction that came with the answer to a save.
+  var seen: ListedMeasure? = none
+  var is_told = false
+
+  // On a slow network, they may be told of a correction before their screen has it.
+  task note_what_is_seen {
+    restart on @chosen, @is_told
+
+    measure = @chosen else return
+    if measure.id != @seen?.id or (@is_told and wording_of(measure) != @seen.map(wording_of)) {
+      @seen = measure
+      @is_told = false
+    }
+  }
 
   <form
     class="card"
@@ -47,7 +62,13 @@ view BallotForm(question: Question, saved: Choice?, choices: List<ListedMeasure>
     edits={edit @draft}
     key={question.vote}
     on.submit={
-      await Server.votes.cast(@asked.seen, form, measure: @measure.seen)
+      // allow(unchecked-edit): a refresh alone doesn't change `seen`.
+      measure = Seen.of(@seen.map(wording_of))
+      await Server.votes.cast(@asked.seen, form, measure: measure) catch error {
+        @is_told = error.message == measure_has_changed
+        fail error
+      }
+
       await on.close()
     }
   >
@@ -80,6 +101,7 @@ view BallotForm(question: Question, saved: Choice?, choices: List<ListedMeasure>
           condition={edit @draft.condition}
           choices={choices}
           chosen={@chosen}
+          seen={@seen}
           on.new_measure={@is_adding_measure = true}
         />
       } else {
@@ -104,6 +126,10 @@ view BallotForm(question: Question, saved: Choice?, choices: List<ListedMeasure>
   }
 }
 
+fn wording_of(measure: ListedMeasure) -> Wording {
+  Wording { name: measure.name, unit: measure.unit }
+}
+
 // A field would show a limit of 5 as 5.000, which a Dane reads as five thousand.
 fn write_limit(edit draft: Draft<Choice?>, saved: Choice?) {
   condition = saved?.condition else return
@@ -114,16 +140,11 @@ view ConditionFields(
   edit condition: Draft<Condition?>,
   choices: List<ListedMeasure>,
   chosen: ListedMeasure?,
+  seen: ListedMeasure?,
   on.new_measure,
 ) {
   <div>
-    <label>
-      "Vote again if"
-      <select value={edit @condition.measure_id} required>
-        <option value="">"Choose a measure"</option>
-        for measure in choices { <option value={measure.id}>{measure.name}</option> }
-      </select>
-    </label>
+    <MeasureField id={edit @condition.measure_id} choices={choices} seen={seen}/>
     <button type="button" class="link" on.click={on.new_measure()}>"Add a new measure"</button>
   </div>
   <div class="comparison">
@@ -166,6 +187,43 @@ view ConditionFields(
       limit={@condition.value() else none}
     />
   }
+}
+
+// After Back or a reload, the page puts each field's value back. So an option's value has the
+// wording that was seen. If that has been corrected, no option fits, and the condition is entered
+// afresh.
+view MeasureField(edit id: Draft<Int>, choices: List<ListedMeasure>, seen: ListedMeasure?) {
+  live drafted = choices.first_where(it => @id.value() == it.id).map(it => option_for(it, seen))
+  var option = @drafted else ""
+
+  task show_draft {
+    restart on @drafted
+
+    @option = @drafted else ""
+  }
+
+  // The page wouldn't put back a value whose own handler edits the draft.
+  task edit_draft {
+    restart on @option
+
+    if @option != (@drafted else "") { editing.enter(edit @id, @option.cut(' ').0) }
+  }
+
+  <label>
+    "Vote again if"
+    <select value={edit @option} form-part={edit @id} required>
+      <option value="">"Choose a measure"</option>
+      for measure in choices {
+        <option value={option_for(measure, seen)}>{measure.name}</option>
+      }
+    </select>
+  </label>
+}
+
+// The name's size says where it ends and the unit begins.
+fn option_for(measure: ListedMeasure, seen: ListedMeasure?) -> Text {
+  worded = if seen is some(it) and it.id == measure.id { it } else { measure }
+  "{measure.id} {worded.name.size} {worded.name} {worded.unit}"
 }
 
 // If the saved limit changes meanwhile, as from another tab, the form would quote 8 as "8.000", and
