@@ -118,6 +118,28 @@ test "no correction moves a limit, or changes a ballot or a closed vote's record
   })
 }
 
+test "under a condition, Loss in MW doesn't become Loss in mW" {
+  play(() => {
+    team = team_with_slips()
+    correct(team.lea, energy, "Loss in MW", "MW")
+    fate = each(Fate.accepted, Fate.still_open, Fate.turned_down)
+    attach_condition(team, fate)
+    for lead in [team.lea, signed_in("admin")] {
+      for name in ["Loss in mW", "Loss  in MW", "Loss inMW"] {
+        expect correct(lead, energy, name, "MW") fails e and e.message == in_use
+      }
+
+      correct(lead, energy, "Loss in MW", "MW")
+    }
+
+    expect wording_of(team.bo, energy).name == "Loss in MW"
+    if fate is not :still_open { return }
+    vote(team.bo, 1, against())
+    correct(team.lea, energy, "Loss in mW", "MW")
+    expect wording_of(team.bo, energy).name == "Loss in mW"
+  })
+}
+
 test "a measure can be corrected once its last condition is taken off an open ballot" {
   play(() => {
     team = team_with_slips()
