@@ -87,12 +87,10 @@ spec fn State.is_named_by_a_condition(self, measure_id: Int) -> Bool {
   }
 }
 
-// Whether a condition is about the same thing as it was, in the same unit.
+// Whether a condition's measure has the very name and unit that it had.
 pub spec fn State.means_the_same(self, was: State, condition: Condition) -> Bool {
   if was.measure_at(condition.measure_id) is some(earlier) {
-    @measure_at(condition.measure_id) is some(it)
-      and it.unit == earlier.unit
-      and spelling_of(it.name) == spelling_of(earlier.name)
+    @measure_at(condition.measure_id) == earlier
   }
 }
 
@@ -294,10 +292,8 @@ pub spec fn State.may_adopt(self, rank: Int, now: Moment, id: Int, accepted: Set
 pub spec fn State.may_correct(self, rank: Int, id: Int, name: Str, unit: Str) -> Bool {
   was = @measure_at(id) else return false
   is_unchanged = name == was.name and unit == was.unit
-  is_respelled = spelling_of(name) == spelling_of(was.name) and unit == was.unit
   rank >= Role.lead.rank()
-    and (is_unchanged or not @has_namesake(id, name))
-    and (is_respelled or not @is_named_by_a_condition(id))
+    and (is_unchanged or not (@has_namesake(id, name) or @is_named_by_a_condition(id)))
 }
 
 pub spec fn State.may_record(

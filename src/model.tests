@@ -294,10 +294,9 @@ fn Story.correct(edit self, edit rng: random.Rng) {
   units: List<Text> = ["a week", "degrees"]
   (at, name, unit) = (rng.below(2), names[rng.below(names.size)], units[rng.below(units.size)])
   person = if rng.below(3) == 0 { @model.team()[rng.below(@model.team().size)] } else { Person.lea }
-  (old_name, old_unit) = copy @model.measures[at]
   is_allowed = person is :lea
     and not is_same_name(name, @model.measures[1 - at].0)
-    and (not @model.is_in_use(at + 1) or (is_same_name(name, old_name) and unit == old_unit))
+    and (not @model.is_in_use(at + 1) or (name, unit) == @model.measures[at])
   client = @clients[Int(person)]
   expect (correct(client, at + 1, name, unit) succeeds) == is_allowed
   if is_allowed { @model.measures[at] = (name, unit) }

@@ -417,7 +417,10 @@ test "a measure keeps its name and unit while a condition or a limit is on it" {
     ("Shutdowns on row C", "A week", false),
     ("Shutdowns on row D", "a week", false),
     ("Shutdowns \u{202e}on row C", "a week", false),
-    (" shutdowns  on Row C", "a week", true),
+    ("Shutdowns on row c", "a week", false),
+    ("Shutdowns on  row C", "a week", false),
+    ("Shutdowns on row C ", "a week", false),
+    ("Shutdowns on row C", "a week", true),
   )
   expect is_same == is_allowed(before, "lea", db => db.measures.put(1, Measure { name, unit }))
 }

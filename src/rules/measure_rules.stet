@@ -15,11 +15,10 @@ fn keeps_measures_apart(before: State, after: State) -> Bool {
 }
 
 // A condition has only its measure's number. So another unit would move it, and another name would
-// change what it measures.
+// change what it measures. Even case can do that, as from MW to mW.
 fn keeps_measures_in_use(before: State, after: State) -> Bool {
   after.measures.all_changes(before.measures, (id, old_row, new_row) => {
     (some(was), some(measure)) = (old_row, new_row) else return true
-    (measure.unit == was.unit and spelling_of(measure.name) == spelling_of(was.name))
-      or not after.has_condition_on(id)
+    measure == was or not after.has_condition_on(id)
   })
 }
