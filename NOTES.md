@@ -1,11 +1,7 @@
 # Notes
 
 ## Open questions
-- Should a slip be correctable once a ballot or a limit names its measure? The ticket that added
-  Correct makes no exception, but turning MWh into kWh, or row C into row D, would let a lead move a
-  limit, or change someone's ballot or a closed vote's record. The app can't tell that from mending
-  "Shutdwons". So those rules win, and only the case or spacing of such a measure's name can change.
-  Allowing more, perhaps with each dissenter's consent, means changing those rules.
+None.
 
 ## Rules that must always hold
 ### Who may see and do what
@@ -37,8 +33,8 @@
 ### Measuring
 - Only a lead or an admin corrects a measure's name or unit. A measure is never removed.
 - No two measures have the same name.
-- While a limit or any ballot's condition is on a measure, its unit can't change, and its name can
-  change only in case or spacing. That includes a closed vote's ballots, accepted or not.
+- While a limit or any ballot's condition is on a measure, neither its name nor its unit changes at
+  all, even in case or spacing. That includes a closed vote's ballots, even if it was turned down.
 - A correction never changes a figure's number, date or recorder, or whether it's withdrawn.
 - A measurement can't be dated in the future.
 - A measurement is never edited or deleted. Only the person who typed it in can withdraw it, so the

@@ -1,6 +1,6 @@
 # What Would Change Our Minds
 
-A web app for an engineering team that has to decide before the evidence is complete. Engineers vote on a proposal, and dissenters name the measurement that would change their minds, such as more than five shutdowns in total over seven days. The lead adopts the decision and accepts conditions, which become limits that nobody can move. Engineers type in measurements, and the app charts them or their totals against each limit, and says which limits need measuring. When one is crossed, the dissenters get an email and may call a new vote, which waits for those who voted before. A lead can correct a slip in a measure's name or unit, until a dissenter's condition is on it.
+A web app for an engineering team that has to decide before the evidence is complete. Engineers vote on a proposal, and dissenters name the measurement that would change their minds, such as more than five shutdowns in total over seven days. The lead adopts the decision and accepts conditions, which become limits that nobody can move. Engineers type in measurements, and the app charts them or their totals against each limit, and says which limits need measuring. When one is crossed, the dissenters get an email and may call a new vote, which waits for those who voted before. A lead can correct a slip in a measure's name or unit, until a dissenter's condition is on it. Once that condition's vote has closed, the slip stays for good, even if the proposal was turned down.
 
 NOTES.md has the rules.
 
@@ -19,7 +19,7 @@ Open http://127.0.0.1:8081 and sign in. Invite the team under People, where you 
 These hold for every change that the server can make, and are also checked on every write (src/rules.stet).
 
 - An accepted limit is never moved or removed, nor given another kind or other days.
-- While a limit or any ballot's condition is on a measure, its unit never changes, and its name changes only in case or spacing.
+- While a limit or any ballot's condition is on a measure, neither its name nor its unit changes at all, even in case or spacing.
 - Only a lead or an admin corrects a measure, and none is removed. No measure is given a name that another has.
 - A limit is added only as its decision is adopted, and is just what was on its dissenter's ballot.
 - A decision is reopened only by someone who voted against it, unless all who did are disabled.
@@ -39,7 +39,7 @@ These hold for every change that the server can make, and are also checked on ev
 A server that refused everything would keep those rules. So these are proved too. src/meanings.stet says what makes each request valid.
 
 - A valid ballot from a screen that's up to date is accepted, and saved as it was sent, in the vote and on the words that its voter saw.
-- A ballot is refused if the name or unit that it gives for its condition's measure is out of date. The page should give those that the dissenter saw as they wrote it. That's only tested, and fails after Back or a reload (REVIEWS.md).
+- A ballot with a condition is refused unless it gives the present name and unit of that condition's measure. That the page gives those that the dissenter saw as they wrote it, however they come back to the form, is only tested.
 - A lead whose screen is up to date can turn down any new proposal. Unless the vote is waiting, they can adopt whatever has more for than against, and overturn whatever hasn't. No vote is closed from a screen that's out of date.
 - Every condition that the lead accepts becomes a limit, no other does, and each is one that their screen had.
 - A valid measurement is accepted and saved as it was sent, and its recorder can withdraw it by giving a reason. A figure that its day already has is accepted only if its recorder confirms that it's in addition to each of those.
@@ -63,7 +63,7 @@ A server that refused everything would keep those rules. So these are proved too
 - In the server's answers, these are only tested: people's names, the measure's name and unit beside a limit, each ballot's side and reason, whether its condition is marked as accepted, a limit's latest figure and a measure's log.
 - A lead's screen counts as up to date if it has the ballots that the server would list now. Only the conditions and the counts in that list are proved.
 - Which day it is in Denmark is only tested, at every midnight from 2026 to 2099.
-- Which names count as the same, and which changes count as only case or spacing, is only tested. Two names that count as different can still look alike.
+- Which names count as the same is only tested. Two names that count as different can still look alike.
 - The rules are about changes, so they say nothing of rows that another release saved. A new release checks only that the measures, limits and measurements that those rows name exist.
 
 ## What's only tested

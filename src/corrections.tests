@@ -76,7 +76,7 @@ test "a correction doesn't make a measure" {
 const too_little = Condition { measure_id: energy, direction: :below, threshold: 100 }
 
 const in_use =
-  "A dissenter's condition is on this measure, so only the case or spacing of its name can change."
+  "A dissenter's condition is on this measure, so neither its name nor its unit can change."
 
 type Fate = still_open | turned_down | not_accepted | accepted | reopened | overturned
 
@@ -107,14 +107,14 @@ test "no correction moves a limit, or changes a ballot or a closed vote's record
       expect correct(lead, energy, as_added.name, "kW") fails e and e.message == in_use
       expect correct(lead, energy, as_added.name, "mW") fails e and e.message == in_use
       expect correct(lead, energy, "Energy from row E", "MW") fails e and e.message == in_use
+      expect correct(lead, energy, "Energy from  Row D", "MW") fails e and e.message == in_use
       correct(lead, energy, as_added.name, as_added.unit)
     }
 
     expect wording_of(team.bo, energy) == as_added
-    correct(team.lea, energy, "Energy from  Row D", "MW")
     correct(team.lea, stops, "Shutdowns on row D", "stops")
     expect team.bo.send(Server.measures.list()).map(it => "{it.name}: {it.unit}")
-      == ["Shutdowns on row D: stops", "Energy from  Row D: MW"]
+      == ["Shutdowns on row D: stops", "Energy from row D: MW"]
   })
 }
 
@@ -317,11 +317,12 @@ test "the forms say when a measure can be corrected" with test_tabs {
     expect tab.is_visible("Its figures stay as they are. No number is converted.")
     attach_condition(team, :accepted)
     wait(3s)
-    expect tab.has_text(css("dialog"), "Only the case or spacing of its name can change now")
+    expect tab.has_text(css("dialog"), "Neither its name nor its unit can change now")
     save(tab, as_added.name, "kW")
     expect tab.is_visible(in_use) and wording_of(team.bo, energy) == as_added
+    save(tab, as_added.name, as_added.unit)
+    expect tab.count(css("dialog")) == 0
 
-    tab.click("Cancel")
     tab.click("Measures")
     tab.click("New measure")
     expect tab.texts(css("dialog p"))

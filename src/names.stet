@@ -9,9 +9,5 @@ pub fn key_of(name: Str) -> Text {
     if not unicode.is_default_ignorable(char) { drawn.push_char(char) }
   }
 
-  spelling_of(drawn)
+  unicode.name_key(unicode.words(drawn).join(" "))
 }
-
-// This ignores only case and spacing. A character that isn't drawn can still reverse those that
-// are, and make row 12 read as row 21.
-pub fn spelling_of(name: Str) -> Text { unicode.name_key(unicode.words(name).join(" ")) }

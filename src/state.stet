@@ -26,7 +26,7 @@ import ../share/tally { Stance, Tally }
 import ../share/totals { totals_of }
 import ../share/values { Thousandths, Value }
 import ./calendar
-import ./names { key_of, spelling_of }
+import ./names { key_of }
 import ./records {
   Ballot, Choice, Decision, Grounds, Limit, Measure, Measurement, Proposal, Remark, Reopening,
   Status, UserName, Verdict, Withdrawal,

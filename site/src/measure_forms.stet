@@ -53,7 +53,7 @@ pub view CorrectDialog(id: Int, saved: Wording, on.close) {
       <Field label="Unit" value={edit @draft.unit} required/>
       <p class="muted">
         if @is_in_use == true {
-          "Only the case or spacing of its name can change now, since anything more could move a dissenter's condition."
+          "Neither its name nor its unit can change now, since that could move a dissenter's condition."
         } else {
           "Its figures stay as they are. No number is converted."
         }

@@ -25,10 +25,9 @@ pub fn State.correct_measure(edit self, tx: Tx, id: Int, take measure: Measure) 
   was = @find_measure(id)
   if measure == was { return }
 
-  is_respelling = measure.unit == was.unit and spelling_of(measure.name) == spelling_of(was.name)
-  if not is_respelling and @has_condition_on(id) {
+  if @has_condition_on(id) {
     fail calls.invalid(
-      "A dissenter's condition is on this measure, so only the case or spacing of its name can change."
+      "A dissenter's condition is on this measure, so neither its name nor its unit can change."
     )
   }
 
