@@ -1,10 +1,12 @@
 // A figure is saved for the date that its recorder was first shown, or the one that they chose.
 import test_tabs { BrowserTab, css }
 import time { Date }
-import server/scenarios { checkpoint, wait }
+import server/scenarios { checkpoint, kill, start, wait }
+import ./account { sign_in_by_form }
 import ./main { play }
 import ./measures
-import ./team { Team, adopt, disputed, march, may_reopen, new_team, shutdowns }
+import ./team { Team, adopt, disputed, march, may_reopen, new_team, record, shutdowns }
+import ./people { id_of }
 
 with scenarios, test_tabs
 
@@ -60,5 +62,90 @@ test "after midnight, she can choose the new day herself" {
     tab.type("Date", "2027-03-02")
     tab.click("Save measurement")
     expect anns_dates(team) == [march(2)] and may_reopen(team.bo, 1)
+  })
+}
+
+// ## Whenever the form is opened, and whatever happens then
+
+type Meanwhile = nothing | hidden | offline | restart | signed_out | repeated
+
+// Returns at half a minute past midnight.
+fn pass_midnight(team: Team, tab: BrowserTab, meanwhile: Meanwhile) {
+  match meanwhile {
+    :nothing => {}
+    :hidden => tab.hide()
+    :offline => tab.set_network(:offline)
+    :restart => kill()
+    :signed_out => for is_disabled in [true, false] {
+      team.lea.send(Server.people.set_disabled(id_of(team.lea, "Ann"), is_disabled))
+    }
+    :repeated => _ = record(team.cy, 7, day: 1)
+  }
+
+  wait_until(midnight + 30s)
+  match meanwhile {
+    :hidden => tab.show()
+    :offline => tab.set_network(:ok)
+    :restart => start([])
+    :signed_out => sign_in_by_form(tab, "ann", "a-password")
+    else => {}
+  }
+}
+
+test "a figure is saved for the date that was first shown or was chosen, on any screen" {
+  set_time_limit(5m)
+  play(() => {
+    team = late_on_adoption_day()
+    (address, chosen) = each(
+      ("/", none),
+      ("/decisions/1", none),
+      ("/measures", none),
+      ("/measures/1", none),
+      ("/measures/1", march(1).plus_days(-2)),
+    )
+    tab = team.ann.open_tab(address)
+    open_form(tab)
+    tab.type("Value", "7")
+    if chosen is some(date) { tab.type("Date", "{date}") }
+    pass_midnight(team, tab, each(Meanwhile.all))
+    wait(1m)
+    expected = chosen else march(1)
+    expect tab.value("Date") == "{expected}"
+
+    tab.click("Save measurement")
+    if tab.count(css(".repeat")) > 0 {
+      tab.click("Mine is another, so save it too")
+      tab.click("Save measurement")
+    }
+
+    expect anns_dates(team) == [expected]
+  })
+}
+
+// The screen behind the form also asks what day it is, and its answer can be out of date.
+test "a form suggests the day that it's opened on, however near midnight that is" {
+  set_time_limit(5m)
+  play(() => {
+    tab = late_on_adoption_day().ann.open_tab(each("/", "/measures"))
+    offset = each(-1s, 1ms, 500ms, 1s, 3s)
+    wait_until(midnight + offset)
+    open_form(tab)
+    for _ in 0..2 {
+      expect tab.value("Date") == if offset < 0s { "2027-03-01" } else { "2027-03-02" }
+      wait(5s)
+    }
+  })
+}
+
+test "a form that's opened after midnight in an outage suggests the new day once it's over" {
+  play(() => {
+    tab = late_on_adoption_day().ann.open_tab("/")
+    tab.set_network(:offline)
+    wait(3m)
+    open_form(tab)
+    wait(each(1s, 2m))
+    tab.set_network(:ok)
+    wait(30s)
+    expect tab.value("Date") == "2027-03-02"
   })
 }
