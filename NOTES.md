@@ -37,6 +37,7 @@ None.
   all, even in case or spacing. That includes a closed vote's ballots, even if it was turned down.
 - A correction never changes a figure's number, date or recorder, or whether it's withdrawn.
 - A measurement can't be dated in the future.
+- A figure is saved for the date that its recorder was first shown, or the one that they chose.
 - A measurement is never edited or deleted. Only the person who typed it in can withdraw it, so the
   lead can't hide someone else's, and nobody can withdraw a leaver's.
 - A figure that its day already has is saved only once whoever types it in has confirmed that theirs
@@ -78,6 +79,7 @@ None.
 - Whoever types in a figure is told that it will be added up, and asked for one day's alone, if a
   decision that stands has a total as a limit on its measure. Otherwise a figure for a period is
   dated by its last day, even if it began before adoption.
+- The form for a figure suggests the Danish day on which it's opened, and keeps that past midnight.
 - Figures have up to three decimals, lie between minus and plus a billion, and are dated 1970 or
   later. A day can have several.
 - Someone who repeats a day's figure, even their own, is told who typed it in. A withdrawn one isn't

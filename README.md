@@ -57,7 +57,7 @@ A server that refused everything would keep those rules. So these are proved too
 
 ### Where the proofs stop
 - They trust the store to read rows rightly and to save changes one at a time. They trust the server library to say who is calling, what their role is and who is disabled.
-- They begin with the request that reaches the server, and end with its answer or with asking for a mail to be queued. That the page sends the number and the date that someone entered isn't proved, and the date can change at midnight (REVIEWS.md).
+- They begin with the request that reaches the server, and end with its answer or with asking for a mail to be queued. That the page sends the number that someone entered, and the date that they were first shown or chose, is only tested.
 - "What's accepted" and "What people are told" don't cover a request that panics, or that's turned away first, as for a full disk.
 - "Saved as it was sent" doesn't prove that nothing else was saved, except for a correction. That a figure is saved only once, and that a withdrawal takes out no other figure of its recorder's, is only tested.
 - In the server's answers, these are only tested: people's names, the measure's name and unit beside a limit, each ballot's side and reason, whether its condition is marked as accepted, a limit's latest figure and a measure's log.

@@ -66,10 +66,22 @@ pub view CorrectDialog(id: Int, saved: Wording, on.close) {
 // The measure may be corrected while this is open, so `name` is only shown until its wording comes.
 pub view RecordDialog(measure_id: Int, name: Str, on.close) {
   live measure = Server.measures.wording(measure_id)
-  live today = Server.measures.today()
   live days_totaled = Server.limits.days_totaled(measure_id)
   var repeats: List<Repeat> = []
   var is_another = false
+
+  // This is asked for once. A live value would change the field at midnight, and would begin with
+  // the screen's last answer, which may be yesterday.
+  var opened_on: Date? = none
+
+  task ask_for_today {
+    while @opened_on is none {
+      @opened_on = await Server.measures.today() catch _ {
+        await sleep(2s)
+        continue
+      }
+    }
+  }
 
   fn ask_about(found: List<Repeat>) {
     @repeats = found
@@ -90,8 +102,9 @@ pub view RecordDialog(measure_id: Int, name: Str, on.close) {
   }
 
   <FormDialog title={@measure?.name else name} on.close={on.close()}>
-    if @measure is some(measure) and @today is some(today) and @days_totaled is some(days_totaled) {
-      // allow(unchecked-edit): this only adds a row, and today's date is a suggestion.
+    if @measure is some(measure)
+        and @opened_on is some(opened_on)
+        and @days_totaled is some(days_totaled) {
       <form on.submit={await save(form)}>
         <div>
           <label>
@@ -116,7 +129,7 @@ pub view RecordDialog(measure_id: Int, name: Str, on.close) {
               name="date"
               aria-label="Date"
               type="date"
-              value={today}
+              value={opened_on}
               on.input={ask_about([])}
               required
             />
