@@ -1,5 +1,7 @@
 import calls { Seen }
-import server/scenarios { Checkpoint, PeerResponse, TestClient, checkpoint, day, set_peer, wait }
+import server/scenarios {
+  Checkpoint, PeerResponse, TestClient, checkpoint, day, kill, set_peer, start, wait,
+}
 import ../share/conditions { Condition }
 import ./account { signed_in }
 import ./main { play }
@@ -114,6 +116,70 @@ test "a typo that's withdrawn while the relay is down is never mailed" {
     set_peer("smtp", :ok)
     wait(1h)
     expect mail_counts(since) == [0, 0, 0]
+  })
+}
+
+// The sentence that gives the figure or the total, from each mail to Bo.
+fn news_for_bo(since: Checkpoint) -> List<Text> {
+  wait(1h)
+  since.outgoing_calls("MAIL bo@example.com").map(mail => Text(mail.body.lines()[2]))
+}
+
+fn withdraw(person: TestClient, id: Str) {
+  person.send(Server.measures.withdraw(shutdowns, id, "A typo"))
+}
+
+fn came_to(figure: Str) -> Text { "Shutdowns on row C came to {figure} a week on 2027-03-02." }
+
+test "a typo that's mended while the relay is down gives one mail, with the true figure" {
+  play(() => {
+    (team, since) = (watching_team(), checkpoint())
+    set_peer("smtp", :down)
+    withdraw(team.ann, record(team.ann, 60, day: 2))
+    _ = record(team.ann, 6, day: 2)
+    if each(false, true) {
+      kill()
+      start([])
+    }
+
+    set_peer("smtp", :ok)
+    expect news_for_bo(since) == [came_to("6")]
+  })
+}
+
+test "with the relay up, a typo and the true figure are each mailed" {
+  play(() => {
+    (team, since) = (watching_team(), checkpoint())
+    typo = record(team.ann, 60, day: 2)
+    wait(1m)
+    withdraw(team.ann, typo)
+    wait(1m)
+    _ = record(team.ann, 6, day: 2)
+    expect news_for_bo(since) == [came_to("60"), came_to("6")]
+  })
+}
+
+type Afterward = nothing | one_more | all_withdrawn
+
+test "a mail that has waited gives the total as it stands" {
+  play(() => {
+    team = new_team()
+    vote(team.bo, disputed(team), against(Condition { ..above(5), kind: :total(7) }))
+    adopt(team.lea, 1, ["Bo"])
+    wait(day)
+    (since, afterward) = (checkpoint(), each(Afterward.all))
+    set_peer("smtp", :down)
+    typo = record(team.ann, 60, day: 2)
+    mended = record(team.ann, 6, day: 2)
+    withdraw(team.ann, typo)
+    if afterward is :one_more { _ = record(team.ann, 1, day: 2) }
+    if afterward is :all_withdrawn { withdraw(team.ann, mended) }
+    set_peer("smtp", :ok)
+    expect news_for_bo(since) == match afterward {
+      :nothing => [came_to("6")]
+      :one_more => [came_to("7")]
+      :all_withdrawn => []
+    }
   })
 }
 
