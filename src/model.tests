@@ -2,10 +2,12 @@
 // every step. The model calls none of the program's logic, so that one slip can't change both.
 import calls { Seen }
 import random
-import server/scenarios { TestClient, checkpoint, day, kill, start, wait }
+import server/scenarios {
+  Checkpoint, PeerResponse, TestClient, checkpoint, day, kill, set_peer, start, wait,
+}
 import ../share/conditions { Condition }
 import ../share/tally { Tally }
-import ../share/values { Thousandths, Value }
+import ../share/values { Thousandths, Value, written }
 import ./account { signed_in }
 import ./decisions
 import ./limits
@@ -16,7 +18,7 @@ import ./people { id_of }
 import ./records { Choice, Grounds }
 import ./stage { Stage }
 import ./team {
-  against, correct, in_favor, march, may_reopen, new_team, page_of, propose, standing, vote,
+  adopt, against, correct, in_favor, march, may_reopen, new_team, page_of, propose, standing, vote,
 }
 import ./votes
 
@@ -48,12 +50,12 @@ data Case {
   grounds: List<(Thousandths, Int)> = [],  // each reopening's figure or total, and its day
 }
 
-// `mails` has a name for each mail that should have been sent.
+// `mails` has a person and a decision's number for each mail that has been prompted.
 data Model {
   today: Int = 1,
   cases: List<Case> = [],
   figures: List<Figure> = [],
-  mails: List<Person> = [],
+  mails: List<(Person, Int)> = [],
   leavers: List<Person> = [],
   measures: List<(Text, Text)> = [("Shutdowns on row C", "a week"), ("Yaw error", "degrees")],
 }
@@ -105,10 +107,11 @@ fn Model.is_reopenable(self, case: Case) -> Bool {
 }
 
 fn Model.change_figures(edit self, change: fn(edit List<Figure>)) {
-  quiet = @cases.filter(case => not @is_reopenable(case))
+  were_reopenable = @cases.map(case => @is_reopenable(case))
   change(edit @figures)
-  for case in quiet {
-    if @is_reopenable(case) { @mails.append(@team().filter(it => case.has_dissenter(it))) }
+  for at, case in @cases {
+    if were_reopenable[at] or not @is_reopenable(case) { continue }
+    @mails.append(@team().filter(it => case.has_dissenter(it)).map(it => (it, at + 1)))
   }
 }
 
@@ -160,14 +163,17 @@ fn Story.propose(edit self, person: Person) {
   @model.cases.push(Case { votes: [Map()] })
 }
 
-fn Story.vote(edit self, person: Person, id: Int) {
-  condition = Condition {
+fn Story.pick_condition(edit self) -> Condition {
+  Condition {
     measure_id: @pick([1, 2]),
     direction: @pick([:above, :below]),
     threshold: @pick([Value(-0.001), Value(0)]),
     kind: @pick([:single, :single, :total(1), :total(2), :total(3)]),
   }
+}
 
+fn Story.vote(edit self, person: Person, id: Int) {
+  condition = @pick_condition()
   choice = @pick([
     in_favor,
     in_favor,
@@ -420,16 +426,19 @@ fn Story.compare(self, person: Person, id: Int) {
   }
 }
 
-// Returns the model as the story left it.
-fn play_story(seed: Int) -> Model {
+fn Story.begin(seed: Int) -> Story {
   team = new_team()
   _ = team.ann.send(Server.measures.add("Yaw error", "degrees"))
-  var story = Story {
+  Story {
     clients: [team.lea, team.ann, team.bo, team.cy],
     ids: ["Lea", "Ann", "Bo", "Cy"].map(name => id_of(team.lea, name)),
     rng: random.new(seed),
   }
+}
 
+// Returns the model as the story left it.
+fn play_story(seed: Int) -> Model {
+  var story = Story.begin(seed)
   since = checkpoint()
   var correcting = random.new(seed + 1_000)
   story.propose(:ann)
@@ -443,7 +452,7 @@ fn play_story(seed: Int) -> Model {
   wait(1m)
   for person in Person.all {
     expect since.outgoing_calls("MAIL {person.name}@example.com").size
-      == story.model.mails.count(it => it == person)
+      == story.model.mails.count(it => it.0 == person)
   }
 
   story.model
@@ -462,4 +471,81 @@ test "these stories get as far as a fourth vote, and send mail" {
     model = play_story(each(1, 3, 12))
     expect model.cases.any(case => case.votes.size >= 4) and not model.mails.is_empty()
   })
+}
+
+// ## Mail that has to wait
+
+// Lea adopts a new decision today, and accepts a condition from each of Bo and Cy.
+fn Story.adopt_with_limits(edit self) {
+  (lea, ann) = (copy @clients[Int(Person.lea)], copy @clients[Int(Person.ann)])
+  id = propose(ann)
+  for supporter in [lea, ann, signed_in("admin")] { vote(supporter, id, in_favor) }
+  var case = Case { votes: [Map()], phase: :adopted(@model.today) }
+  for dissenter in [Person.bo, Person.cy] {
+    condition = @pick_condition()
+    vote(@clients[Int(dissenter)], id, against(condition))
+    case.votes[0][dissenter] = against(condition)
+    case.limits.push(Accepted { vote: 1, dissenter, condition })
+  }
+
+  adopt(lea, id, ["Bo", "Cy"])
+  @model.cases.push(case)
+}
+
+// Whether a mail names a figure or a total that crosses one of these limits, with its value now.
+fn Model.is_true_news(self, case: Case, mail: Str) -> Bool {
+  case.limits.map(it => it.condition).any(limit => {
+    (name, unit) = @measures[limit.measure_id - 1]
+    @figures.any(figure => {
+      value = @crossing(case, limit, figure) else return false
+      mail.contains("{name} came to {written(value)} {unit} ")
+        and mail.contains("{march(figure.day)}.\nThe limit is {written(limit.threshold)} {unit}")
+    })
+  })
+}
+
+// However many were prompted, there's one true mail for each dissenter who may still reopen.
+fn Model.expect_mails(self, since: Checkpoint) {
+  for person in Person.all {
+    sent = since.outgoing_calls("MAIL {person.name}@example.com").map(mail => mail.body)
+    for at, case in @cases {
+      mails = sent.filter(mail => mail.contains("/decisions/{at + 1}"))
+      is_owed = @mails.has((person, at + 1)) and @is_reopenable(case)
+      expect mails.size == if is_owed { 1 } else { 0 }
+      for mail in mails { expect @is_true_news(case, mail) }
+    }
+  }
+}
+
+fn play_outages(seed: Int) {
+  var story = Story.begin(seed)
+  for _ in 0..4 {
+    story.adopt_with_limits()
+    wait(2 * day)
+    story.model.today += 2
+    set_peer("smtp", story.pick([PeerResponse.down, :status(451)]), optional: true)
+    for _ in 0..30 {
+      match story.rng.below(20) {
+        0 => wait(5m)
+        1 => {
+          kill()
+          start([])
+        }
+        2..=11 => story.withdraw(:ann)
+        else => story.record(:ann)
+      }
+    }
+
+    wait(1m)
+    since = checkpoint()
+    set_peer("smtp", :ok)
+    wait(1h)
+    story.model.expect_mails(since)
+    story.model.mails.clear()
+  }
+}
+
+test "whatever happens while the relay is down, each mail is true as it's sent, and comes once" {
+  set_time_limit(3m)
+  play(() => play_outages(each(1..=20)))
 }
