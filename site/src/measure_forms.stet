@@ -105,6 +105,7 @@ pub view RecordDialog(measure_id: Int, name: Str, on.close) {
     if @measure is some(measure)
         and @opened_on is some(opened_on)
         and @days_totaled is some(days_totaled) {
+      // allow(unchecked-edit): this only adds a row, and its date is a suggestion.
       <form on.submit={await save(form)}>
         <div>
           <label>
