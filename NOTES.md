@@ -61,6 +61,12 @@ None.
   reader Reopen exactly when the server would let them.
 - Two people reopening together start only one new vote.
 
+### Mail
+- No mail gives a figure or a total that was already untrue when it was sent. It names one that
+  crosses as things then stand, with its value then.
+- However many mails were waiting for the relay, a dissenter gets one for each decision, and one who
+  may still reopen isn't left with none.
+
 ### Figures
 - Any figure that the app shows can be typed into a field as it's written, and gives the same number.
   The exception is a total past a billion and its chart's axis, which are written in the same way.
@@ -108,8 +114,10 @@ None.
 - If a ballot changes while a lead is closing the vote, they're asked to look again.
 - Dissenters are mailed when a figure or a withdrawal makes a decision one that they may reopen, and
   not at each further crossing. A mail that the relay doesn't take is tried again until it does, the
-  decision can no longer be reopened, or its dissenter is disabled. It names the latest figure or
-  total that crossed as of that change. Nobody else is mailed, even if the dissenters have all left.
+  decision can no longer be reopened, or its dissenter is disabled. Nobody else is mailed, even
+  if the dissenters have all left.
+- A mail names the latest crossing of one limit. If several are crossed by the time that it's sent,
+  that limit is one from the earliest vote.
 - A limit's chart has the last six figures from before the latest adoption, and all since. A total's
   has just the totals since. On the overview it has only the latest 26, unless it has to go further
   back to show the crossing. A ballot's preview has the latest 12 figures or totals.

@@ -12,7 +12,7 @@ It's written in Stet, and its tests and `stet run` need Node 22.15 or later.
 Open http://127.0.0.1:8081 and sign in. Invite the team under People, where you also choose its lead. `stet run` prints each invitation's link in place of mailing it. An admin can do all that a lead can, and can demote or disable any other admin.
 
     stet prove    # proves the rules
-    stet test     # runs the tests
+    stet test     # runs the tests, and with --scripts those in test/ too
 
 ## What's proved
 ### What can never be saved
@@ -53,11 +53,12 @@ A server that refused everything would keep those rules. So these are proved too
 - The server says that a vote is waiting exactly when it is, and finds the right people and the right date.
 - For a decision in force, the overview and its page have each accepted limit, with a saved figure or a true total that crosses it if there is one.
 - Each count of votes for and against is that of the vote's saved ballots.
-- When a measurement or a withdrawal makes a decision one that may be reopened, a mail is queued for each of its dissenters. No such mail is queued for anyone else, or about a decision that can't be reopened.
+- When a measurement or a withdrawal makes a decision one that may be reopened, a mail is queued for each of its dissenters. No such mail is queued for anyone else, or about a decision that can't be reopened, except that one which an earlier release left waiting is queued again.
+- What's looked up for a mail is a saved figure or a true total that crosses one of its decision's accepted limits at that moment, and there's one exactly when the decision may be reopened. The last check before sending passes only if it's still true and still crosses. Putting it into words, and holding back a mail that fails that check, are only tested.
 
 ### Where the proofs stop
 - They trust the store to read rows rightly and to save changes one at a time. They trust the server library to say who is calling, what their role is and who is disabled.
-- They begin with the request that reaches the server, and end with its answer or with asking for a mail to be queued. That the page sends the number that someone entered, and the date that they were first shown or chose, is only tested.
+- They begin with the request that reaches the server, and end with its answer, with asking for a mail to be queued, or with what's looked up for that mail. That the page sends the number that someone entered, and the date that they were first shown or chose, is only tested.
 - "What's accepted" and "What people are told" don't cover a request that panics, or that's turned away first, as for a full disk.
 - "Saved as it was sent" doesn't prove that nothing else was saved, except for a correction. That a figure is saved only once, and that a withdrawal takes out no other figure of its recorder's, is only tested.
 - In the server's answers, these are only tested: people's names, the measure's name and unit beside a limit, each ballot's side and reason, whether its condition is marked as accepted, a limit's latest figure and a measure's log.
@@ -67,14 +68,15 @@ A server that refused everything would keep those rules. So these are proved too
 - The rules are about changes, so they say nothing of rows that another release saved. A new release checks only that the measures, limits and measurements that those rows name exist.
 
 ## What's only tested
-- That visitors and people who have left see nothing, that only leads and admins see email addresses, and who may invite, disable or give a role. The team's decisions and measurements are in tables that code can only read on behalf of a signed-in user, apart from asking whether a decision may be reopened.
+- That visitors and people who have left see nothing, that only leads and admins see email addresses, and who may invite, disable or give a role. The team's decisions and measurements are in tables that code can only read on behalf of a signed-in user, apart from the job that sends mail.
 - Everything on the page, including the overview's counts, which limits need measuring, the hints, who is named for a repeat, who is offered Correct, that a correction shows without a reload, where each dot and limit is drawn, and which dots are hollow. So are which figures a chart gets, which crossing it names, and the charts while a new vote is open.
+- That a chart's dots and its limit's line show however close the dots lie. test/charts.mjs reads the pixels of Chromium's pictures, at a phone's width and a desktop's, in light and in dark. No other browser is tried.
 - That a figure is written in one way, and can be typed back in. Listed and drawn figures are read from every screen, axis, tooltip and mail, in a Danish and an English browser. package.stet also bans the function that would add separators.
-- The words and the delivery of the mail, that one which is no longer true is dropped, that a crossing is only announced once, and that a correction sends none. A mail that has waited for the relay can still name a figure that was withdrawn (REVIEWS.md).
+- The words and the delivery of the mail, that it's dropped once its decision can't be reopened, that a crossing is only announced once, that several which were waiting become one, and that a correction sends none. If the server stops or loses the relay's answer just as a mail is taken, it's sent again.
 - Lost replies, crashes, restarts and a ballot that would undo a newer one.
 - Calls that race: two reopenings, a reopening and a withdrawal, a reopening and a dissenter's return, an adoption and a changed ballot, two leads closing, a ballot and a rewording, two measurements, two confirmed repeats, and a correction and another, a new measure or a condition. Each pair is run in only a few task orders.
 
-src/model.tests also plays 30 random stories of 300 steps on the server and on a plain model of the rules, and compares them after each step.
+src/model.tests also plays 30 random stories of 300 steps on the server and on a plain model of the rules, and compares them after each step. In 20 more, figures come and go while the relay is down, and each mail is then compared with the model.
 
 With 150 decisions, 300 limits and 15,000 measurements, the server took about 25 ms to answer for the overview and used 25 MB, in one run by hand. With every limit a 90-day total it took 30 to 37 ms. That time grows with a measure's figures times the limits on it, and nothing caps either. With all 300 limits on one measure, typing in a figure took 0.13 s when it had 1,800, and 4 s when it had 10,000 with the longest notes. If they're totals, the first is 0.2 s, and a withdrawal takes as long as typing in. Other writes wait meanwhile, and a request is stopped after 10 s. With 1,000 measures of the longest names and 3,000 ballots, adding or correcting a measure took about 11 ms.
 

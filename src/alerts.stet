@@ -5,15 +5,23 @@ import smtp
 import server/backend { Tx, User }
 import server/jobs
 import server/mail
+import server/rules
 import ../share/values { written }
 import ./account_mail
 import ./limits { LimitInUse, limits_in_use }
 import ./mail_settings { Mailer }
-import ./state { database, State }
+import ./state { database, News, State }
 
-data Alert { recipient_id: Text, decision_id: Int, news: Text }
+// It may wait for days, so what it says is only looked up as it's sent.
+data Alert { recipient_id: Text, decision_id: Int }
 
-Alert is Json { is_saved = true }
+Alert is Json {
+  is_saved = true
+  removed = ["news"]
+}
+
+// The name that it's queued under.
+fn Alert.owner(self) -> Text { "{@recipient_id} {@decision_id}" }
 
 data Alerts {}
 
@@ -32,53 +40,73 @@ pub fn announce_crossings(
   earlier: [LimitInUse],
 ) {
   claim never uses queue except [tell_dissenters]
-  claim before tell_dissenters(_, _, _, id, _) {
+  claim before tell_dissenters(_, _, _, id) {
     db.is_reopenable(id) and not was_reopenable(earlier, id)
   }
 
   claim if succeeds {
     every id: Int {
       if db.is_reopenable_by(id, measure_id) and not was_reopenable(earlier, id) {
-        tell_dissenters(_, _, _, id, _) called
+        tell_dissenters(_, _, _, id) called
       }
     }
   }
 
-  fresh = fresh_news(earlier, limits_in_use(user, db, measure_id))
+  fresh = newly_reopenable(earlier, limits_in_use(user, db, measure_id))
   prove every id: Int {
     if db.is_reopenable_by(id, measure_id) and not was_reopenable(earlier, id) { fresh.has(id) }
   }
 
-  for id, news in fresh {
-    invariant every done, _ in fresh { _rest.has(done) or tell_dissenters(_, _, _, done, _) called }
+  for id in fresh {
+    invariant every done in fresh { _rest.has(done) or tell_dissenters(_, _, _, done) called }
 
-    tell_dissenters(user, db, edit tx, id, news)
+    tell_dissenters(user, db, edit tx, id)
   }
 }
 
-fn tell_dissenters(user: User, db: State, edit tx: Tx, id: Int, news: Text) {
-  claim before queue(_, recipient_id, decision_id, _) {
+fn tell_dissenters(user: User, db: State, edit tx: Tx, id: Int) {
+  claim before queue(_, recipient_id, decision_id) {
     decision_id == id and db.is_dissenter(id, recipient_id)
   }
 
   claim every recipient_id: Text {
-    if db.is_dissenter(id, recipient_id) { queue(_, recipient_id, id, _) called }
+    if db.is_dissenter(id, recipient_id) { queue(_, recipient_id, id) called }
   }
 
   recipients = db.dissenters(user, id)
   for recipient_id in recipients {
-    invariant every done in recipients { _rest.has(done) or queue(_, done, id, _) called }
+    invariant every done in recipients { _rest.has(done) or queue(_, done, id) called }
 
-    queue(edit tx, recipient_id, id, news)
+    queue(edit tx, recipient_id, id)
   }
 }
 
-fn queue(edit tx: Tx, recipient_id: Text, decision_id: Int, news: Text) {
-  Alerts {}.add(edit tx, recipient_id, Alert { recipient_id, decision_id, news })
+// This takes the place of any alert that's still waiting to tell them about that decision.
+fn queue(edit tx: Tx, recipient_id: Text, decision_id: Int) {
+  alert = Alert { recipient_id, decision_id }
+  Alerts {}.remove_for(edit tx, alert.owner())
+  Alerts {}.add(edit tx, alert.owner(), alert)
 }
 
-// By decision, so that one with two crossed limits is announced once.
-fn fresh_news(earlier: [LimitInUse], latest: [LimitInUse]) -> Map<Int, Text> {
+// Earlier releases queued alerts under their recipient alone, and could leave several for a
+// decision.
+fn refile(edit tx: Tx, recipient_id: Text) {
+  claim before queue(_, recipient, decision_id) {
+    any first_under(_, _) returned some(job) {
+      job.value == Alert { recipient_id: recipient, decision_id }
+    }
+  }
+
+  while first_under(tx, recipient_id) is some(job) {
+    Alerts {}.cancel(edit tx, job)
+    queue(edit tx, job.value.recipient_id, job.value.decision_id)
+  }
+}
+
+fn first_under(tx: Tx, owner: Str) -> jobs.Job<Alert>? { Alerts {}.first_for(tx, owner) }
+
+// It's a set, so that a decision with two crossed limits is announced once.
+fn newly_reopenable(earlier: [LimitInUse], latest: [LimitInUse]) -> Set<Int> {
   claim every id: Int {
     result.has(id)
       == (not was_reopenable(earlier, id) and any it in latest {
@@ -86,26 +114,16 @@ fn fresh_news(earlier: [LimitInUse], latest: [LimitInUse]) -> Map<Int, Text> {
       })
   }
 
-  var fresh = Map<Int, Text>()
-  for limit in latest {
-    news = news_of(limit) else continue
-    if not fresh.has(limit.decision_id) and not was_reopenable(earlier, limit.decision_id) {
-      fresh[limit.decision_id] = news
-    }
-  }
-
-  fresh
+  crossed = latest.filter(it => it.stage is :reopenable and it.crossing is not none)
+  Set.of(crossed.map(it => it.decision_id).filter(id => not was_reopenable(earlier, id)))
 }
 
 fn was_reopenable(earlier: [LimitInUse], id: Int) -> Bool {
   earlier.any(it => it.decision_id == id and it.stage is :reopenable)
 }
 
-// It's none unless this limit lets its decision be reopened.
-fn news_of(limit: LimitInUse) -> Text? {
-  if limit.stage is not :reopenable { return none }
-  crossing = try limit.crossing
-  named = limit.named
+fn in_words(news: News) -> Text {
+  News { title, measure, limit, crossing } = news
   var when = "on {crossing.date}", over = ""
   if crossing.period is some(period) {
     if period.first != crossing.date { when = "from {period.first} to {crossing.date}" }
@@ -113,10 +131,10 @@ fn news_of(limit: LimitInUse) -> Text? {
   }
 
   """
-    You voted against “{limit.title}”, and one of its limits has now been crossed.
+    You voted against “{title}”, and one of its limits has now been crossed.
 
-    {named.measure} came to {written(crossing.value)} {named.unit} {when}.
-    The limit is {written(named.condition.threshold)} {named.unit}{over}.
+    {measure.name} came to {written(crossing.value)} {measure.unit} {when}.
+    The limit is {written(limit.threshold)} {measure.unit}{over}.
     """
 }
 
@@ -133,8 +151,8 @@ pub fn send_all() {
 fn send(mailer: Mailer, site_url: Href, job: jobs.Job<Alert>) {
   alert = job.value
 
-  // It may have waited for days. If the decision can be reopened again later, that queues another.
-  if not database.state().has_grounds_to_reopen(alert.decision_id) { return }
+  // If the decision can be reopened again later, that queues another.
+  news = database.state().news_of(alert.decision_id) else return
   member = database.members().get(alert.recipient_id) else return
   if member.disabled { return }
   address = smtp.Address.parse_international(member.name) else return
@@ -143,8 +161,22 @@ fn send(mailer: Mailer, site_url: Href, job: jobs.Job<Alert>) {
     sender: smtp.Mailbox { name: "", address: mailer.sender },
     to: [smtp.Mailbox { name: "", address }],
     subject: "You may reopen decision {alert.decision_id}",
-    text: "{alert.news}\n\nSee the chart, and call a new vote if you want one:\n{link}\n",
+    text: "{in_words(news)}\n\nSee the chart, and call a new vote if you want one:\n{link}\n",
   }
 
-  jobs.require_sent(mail.try_send_smtp(mailer.relay, job.idempotency_key, message))
+  // A mailbox hides a second mail with the same key, so a try with other news needs another key.
+  key = "{job.idempotency_key} {message.text}"
+  jobs.require_sent(
+    mail.try_send_smtp_if(mailer.relay, key, message, () => is_still_due(job, news))
+  )
+}
+
+// A slow relay gives a figure time to be withdrawn, or another alert time to take this one's place.
+// So this is asked at the last moment, and in a change, since only that can look in the queue.
+fn is_still_due(job: jobs.Job<Alert>, news: News) -> Bool {
+  database.change(rules.no_caller(), (edit db, edit tx) => {
+    refile(edit tx, job.value.recipient_id)
+    first_under(tx, job.value.owner())?.idempotency_key == job.idempotency_key
+      and db.still_crosses(job.value.decision_id, news)
+  })
 }

@@ -1,10 +1,12 @@
 import calls { Seen }
+import server/saved_state
 import server/scenarios {
-  Checkpoint, PeerResponse, TestClient, checkpoint, day, kill, set_peer, start, wait,
+  Checkpoint, PeerResponse, TestClient, checkpoint, day, kill, listen_at, mail_relay_address,
+  set_peer, start, wait, write,
 }
 import ../share/conditions { Condition }
 import ./account { signed_in }
-import ./main { play }
+import ./main { play, test_settings }
 import ./people { id_of }
 import ./team {
   Team, above, adopt, against, disputed, in_favor, may_reopen, new_team, record, shutdowns,
@@ -159,14 +161,20 @@ test "with the relay up, a typo and the true figure are each mailed" {
   })
 }
 
+// Bo alone dissents, with a limit of five over seven days. It's the day after adoption.
+fn watching_a_total() -> Team {
+  team = new_team()
+  vote(team.bo, disputed(team), against(Condition { ..above(5), kind: :total(7) }))
+  adopt(team.lea, 1, ["Bo"])
+  wait(day)
+  team
+}
+
 type Afterward = nothing | one_more | all_withdrawn
 
 test "a mail that has waited gives the total as it stands" {
   play(() => {
-    team = new_team()
-    vote(team.bo, disputed(team), against(Condition { ..above(5), kind: :total(7) }))
-    adopt(team.lea, 1, ["Bo"])
-    wait(day)
+    team = watching_a_total()
     (since, afterward) = (checkpoint(), each(Afterward.all))
     set_peer("smtp", :down)
     typo = record(team.ann, 60, day: 2)
@@ -254,5 +262,116 @@ test "once the relay is back, just those who are offered Reopen are mailed" {
     wait(1h)
     offered = [team.ann, team.bo, team.cy].map(is_offered_reopen)
     expect mail_counts(since) == offered.map(it => if it { 1 } else { 0 })
+  })
+}
+
+// Answers the server as a relay would, from its greeting on. Returns the mail if it's completed.
+fn take_mail() -> Text? {
+  for reply in ["220 Hello", "250 OK", "250 OK", "250 OK"] { _ = write("relay", "{reply}\r\n", 2s) }
+  mail = write("relay", "354 Go on\r\n", 2s).map(it => it.body).join("")
+  if not mail.ends_with("\r\n.\r\n") { return none }
+  _ = write("relay", "250 OK\r\n", 2s)
+  mail
+}
+
+type Delay = nothing | next_day | one_more | crossed_afresh
+
+test "a mail is held back if it becomes untrue or is replaced while the relay is slow to answer" {
+  play(() => {
+    team = watching_a_total()
+    wait(day)
+    kill()
+    listen_at("relay", 2525)
+    start(["SMTP=127.0.0.1:2525"])
+    _ = record(team.ann, 6, day: 2)
+    _ = write("relay", "", 2s)
+
+    delay = each(Delay.all)
+    match delay {
+      :nothing => {}
+      :next_day => _ = record(team.ann, 1, day: 3)
+      :one_more => _ = record(team.ann, 1, day: 2)
+      :crossed_afresh => withdraw(team.ann, record(team.ann, -1, day: 2))
+    }
+
+    is_sent = take_mail()?.contains("came to 6 a week") == true
+    expect is_sent == (delay is :nothing | :next_day)
+
+    kill()
+    since = checkpoint()
+    start(["SMTP={mail_relay_address("smtp")}"])
+    expect news_for_bo(since)
+      == if is_sent {
+        []
+      } else {
+        [came_to(if delay is :one_more { "7" } else { "6" })]
+      }
+  })
+}
+
+test "a mail that's tried again keeps its Message-ID only if it says the same" {
+  play(() => {
+    (team, since) = (watching_a_total(), checkpoint())
+    set_peer("smtp", :drop)
+    _ = record(team.ann, 6, day: 2)
+    wait(1m)
+    _ = record(team.ann, 1, day: 2)
+    wait(5m)
+    tries =
+      since.outgoing_calls("MAIL bo@example.com").map(it => (it.header("message-id"), it.body))
+    expect tries.size > 2 and Set.of(tries).size == 2 and Set.of(tries.map(it => it.0)).size == 2
+  })
+}
+
+test "a typo that's mended just as its mail goes leaves Bo with one for the true figure" {
+  play(() => {
+    (team, since) = (watching_a_total(), checkpoint())
+    simulate(only: [], () => {
+      typo = record(team.ann, 60, day: 2)
+      withdraw(team.ann, typo)
+      _ = record(team.ann, 6, day: 2)
+      news = news_for_bo(since)
+      expect news == [came_to("6")] or news == [came_to("60"), came_to("6")]
+    })
+  })
+}
+
+// ## Mail that an earlier release left waiting
+
+data EarlierAlerts {}
+
+EarlierAlerts is jobs.Queue { name = "alerts" }
+
+fn leave_alerts_for(id: Str) {
+  with saved_state.Store = database.open(state.store_options) {
+    database.change(rules.no_caller(), (edit _db, edit tx) => {
+      for news in ["It came to 60.", "It came to 50."] {
+        alert = json.fill(`{"recipient_id": ?, "decision_id": 1, "news": ?}`, id, news)
+        EarlierAlerts {}.add(edit tx, id, alert)
+      }
+    })
+  }
+}
+
+fn main_after_upgrade() -> u8 {
+  if Env.get("LEFT_FOR") is some(id) {
+    leave_alerts_for(id) catch error { panic("{error}") }
+  }
+
+  main.main()
+}
+
+test "alerts that were waiting at an upgrade give one true mail" {
+  scenarios.run(main_after_upgrade, settings: test_settings().map(it => it[..]), () => {
+    team = watching_a_total()
+    (bo_id, has_new_alert) = (id_of(team.lea, "Bo"), each(false, true))
+    if has_new_alert { set_peer("smtp", :down) }
+    _ = record(team.ann, 6, day: 2)
+    wait(1m)
+    kill()
+    since = checkpoint()
+    set_peer("smtp", :ok)
+    start(["LEFT_FOR={bo_id}"])
+    expect news_for_bo(since) == [came_to("6")]
   })
 }

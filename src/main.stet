@@ -16,8 +16,12 @@ import ./people
 import ./routes
 import ./state { database }
 
-// That function's claims say who is mailed and when, so nothing else may queue an alert.
-claim never uses alerts.queue except [alerts.announce_crossings]
+// Those functions' claims say who is mailed and when, so nothing else may queue an alert.
+claim never uses alerts.queue except [alerts.announce_crossings, alerts.refile]
+
+// These read the team's tables with nobody signed in.
+claim never uses state.State.news_of except [alerts.send_all]
+claim never uses state.State.still_crosses except [alerts.send_all]
 
 fn main() {
   system.private_file_modes()  // so that this machine's other users can't read what it saves

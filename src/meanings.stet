@@ -241,6 +241,20 @@ pub spec fn State.is_reopenable_by(self, id: Int, measure_id: Int) -> Bool {
   }
 }
 
+// Whether this figure or total is true as things stand, and crosses this limit since the adoption.
+spec fn State.crosses_now(self, id: Int, limit: Condition, point: Point) -> Bool {
+  @status_of(id) is some(:adopted(day))
+    and @is_true_point(limit, day, point)
+    and @is_crossed_by(limit, day, point.id)
+}
+
+spec fn State.is_true_news(self, id: Int, news: News) -> Bool {
+  @proposal_of(id)?.title == news.title
+    and @measure_at(news.limit.measure_id) == news.measure
+    and @crosses_now(id, news.limit, news.crossing)
+    and any key: BallotKey { key.0 == id and @limit_at(key) == news.limit }
+}
+
 // Whether someone has a ballot in an earlier vote on a decision, and none in its latest.
 pub spec fn State.is_awaited(self, id: Int, user_id: Text) -> Bool {
   @choice_at((id, @latest_vote(id), user_id)) is none

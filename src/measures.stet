@@ -160,7 +160,7 @@ export mutation record(
   claim if succeeds {
     every id: Int {
       if db.is_reopenable(id) and not (old db).is_reopenable(id) {
-        alerts.tell_dissenters(_, _, _, id, _) called
+        alerts.tell_dissenters(_, _, _, id) called
       }
     }
   }
@@ -193,7 +193,7 @@ export mutation withdraw(
   claim if succeeds {
     every decision_id: Int {
       if db.is_reopenable(decision_id) and not (old db).is_reopenable(decision_id) {
-        alerts.tell_dissenters(_, _, _, decision_id, _) called
+        alerts.tell_dissenters(_, _, _, decision_id) called
       }
     }
   }
