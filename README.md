@@ -78,7 +78,7 @@ A server that refused everything would keep those rules. So these are proved too
 
 src/model.tests also plays 30 random stories of 300 steps on the server and on a plain model of the rules, and compares them after each step. In 20 more, figures come and go while the relay is down, and each mail is then compared with the model.
 
-With 150 decisions, 300 limits and 15,000 measurements, the server took about 25 ms to answer for the overview and used 25 MB, in one run by hand. With every limit a 90-day total it took 30 to 37 ms. That time grows with a measure's figures times the limits on it, and nothing caps either. With all 300 limits on one measure, typing in a figure took 0.13 s when it had 1,800, and 4 s when it had 10,000 with the longest notes. If they're totals, the first is 0.2 s, and a withdrawal takes as long as typing in. Other writes wait meanwhile, and a request is stopped after 10 s. With 1,000 measures of the longest names and 3,000 ballots, adding or correcting a measure took about 11 ms.
+With 150 decisions, 300 limits and 15,000 measurements, the server took about 25 ms to answer for the overview and used 25 MB, in one run by hand. With every limit a 90-day total it took 30 to 37 ms. That time grows with a measure's figures times the limits on it, and nothing caps either. With all 300 limits on one measure, typing in a figure took 0.13 s when it had 1,800, and 4 s when it had 10,000 with the longest notes. If they're totals, the first is 0.2 s, and a withdrawal takes as long as typing in. Other writes wait meanwhile, and a request is stopped after 10 s. After an outage, 300 waiting mails about a measure with 10,000 figures were looked up and logged in about 4 s. With 1,000 measures of the longest names and 3,000 ballots, adding or correcting a measure took about 11 ms.
 
 ## Finding your way
 - src/records.stet and src/state.stet have the saved data. src/rules/ spells out the rules, src/meanings.stet defines the claims' terms, src/access.stet says who may do what, and src/changes/ has the writes.

@@ -1,5 +1,7 @@
 # Reviews
 
+Bugs 1 to 4 and 6 below have since been fixed, and 5 and 7 are open. Of the gaps, a change of case under a limit and a ballot that gives no wording are now refused, and the owner has decided that a slip stays for good.
+
 ## 9 January 2027, at 3c9fcf2
 I read the server, the page and the claims, and then tried these.
 - **In scenes:** forms left open across a correction, a rewording, a changed ballot, a changed role, a reload, Back and midnight. Also lost replies, a relay that's down, 24 ways to write a number in a Danish and an English browser, odd characters in names and titles, and addresses that lead nowhere. I looked at the hollow dots in Chromium, on a card and in a phone's preview.
