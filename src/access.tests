@@ -4,6 +4,7 @@ import server/scenarios { TestClient, anonymous, as_user, checkpoint, day, wait 
 import server/two_worlds
 import ../share/conditions { Condition }
 import ./account { joined, mailed_code, signed_in }
+import ./mailboxes { mails_to }
 import ./main { play }
 import ./people { invited }
 import ./team { adopt, against, correct, in_favor, page_of, propose, standing, vote }
@@ -59,13 +60,7 @@ test "an engineer can't tell the address of a teammate who votes, measures and r
       () => admin.post_call(Server.people.invite("Ann", "amy@example.com", :engineer)),
     )
 
-    wait(1m)
-    login: Text = if since.outgoing_calls("MAIL ann@example.com").is_empty() {
-      "amy"
-    } else {
-      "ann"
-    }
-
+    login: Text = if mails_to("ann", since).is_empty() { "amy" } else { "ann" }
     anonymous().send(Server.reset.set_password(mailed_code(login, since), "a-password"))
     signing_in = Server.account.sign_in("{login}@example.com", "a-password")
     ann = as_user("Ann").with_login(anonymous().post_call(signing_in))

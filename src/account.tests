@@ -1,6 +1,7 @@
 // Scenes get their users from `joined` and `signed_in`, and from people.tests.
 import test_tabs { BrowserTab, css, open_tab }
 import server/scenarios { Checkpoint, TestClient, anonymous, as_user, becomes_true, last_as_reply }
+import ./mailboxes { deliveries_to }
 import ./main { play }
 import ./people { invited }
 import ./reset
@@ -9,9 +10,8 @@ pub fn joined(name: Str) -> TestClient { invited(name).0 }
 
 // Returns the code at the end of the link in the newest mail to them.
 pub fn mailed_code(name: Str, since: Checkpoint) -> Text {
-  to_them: Text = "MAIL {name.lower_ascii()}@example.com"
-  expect becomes_true(20s, () => not since.outgoing_calls(to_them).is_empty())
-  line = copy last_as_reply(since.outgoing_calls(to_them)).body.lines()[0]
+  expect becomes_true(20s, () => not deliveries_to(name, since).is_empty())
+  line = copy last_as_reply(deliveries_to(name, since)).body.lines()[0]
   Text(line.cut('#').1 else line)
 }
 

@@ -6,6 +6,7 @@ import server/scenarios {
 }
 import ../share/conditions { Condition }
 import ./account { signed_in }
+import ./mailboxes { deliveries_to, mails_to }
 import ./main { play, test_settings }
 import ./people { id_of }
 import ./team {
@@ -31,8 +32,7 @@ fn watching_team() -> Team {
 
 // How many mails Ann, Bo and Cy have each been sent.
 fn mail_counts(since: Checkpoint) -> List<Int> {
-  wait(1m)
-  ["ann", "bo", "cy"].map(name => Int(since.outgoing_calls("MAIL {name}@example.com").size))
+  ["Ann", "Bo", "Cy"].map(name => Int(mails_to(name, since).size))
 }
 
 test "each dissenter is mailed once, when a decision can first be reopened" {
@@ -46,7 +46,7 @@ test "each dissenter is mailed once, when a decision can first be reopened" {
     _ = record(team.ann, 8, day: 2)
     expect mail_counts(since) == [0, 1, 1]
 
-    mail = copy since.outgoing_calls("MAIL bo@example.com")[0].body
+    mail = copy mails_to("Bo", since)[0]
     expect mail.contains("Shutdowns on row C came to 7.5 a week on 2027-03-02.")
     expect mail.contains("https://app.example/decisions/1")
   })
@@ -65,7 +65,7 @@ test "a crossing below zero is mailed, and so is a new crossing once the first i
     team.ann.send(Server.measures.withdraw(shutdowns, typo, "A typo"))
     _ = record(team.ann, -2, day: 2)
     expect mail_counts(since) == [0, 2, 0]
-    mail = copy since.outgoing_calls("MAIL bo@example.com")[1].body
+    mail = copy mails_to("Bo", since)[1]
     expect mail.contains("came to -2 a week") and mail.contains("The limit is -1 a week.")
   })
 }
@@ -124,7 +124,7 @@ test "a typo that's withdrawn while the relay is down is never mailed" {
 // The sentence that gives the figure or the total, from each mail to Bo.
 fn news_for_bo(since: Checkpoint) -> List<Text> {
   wait(1h)
-  since.outgoing_calls("MAIL bo@example.com").map(mail => Text(mail.body.lines()[2]))
+  mails_to("Bo", since).map(mail => Text(mail.lines()[2]))
 }
 
 fn withdraw(person: TestClient, id: Str) {
@@ -317,8 +317,7 @@ test "a mail that's tried again keeps its Message-ID only if it says the same" {
     wait(1m)
     _ = record(team.ann, 1, day: 2)
     wait(5m)
-    tries =
-      since.outgoing_calls("MAIL bo@example.com").map(it => (it.header("message-id"), it.body))
+    tries = deliveries_to("Bo", since).map(it => (it.header("message-id"), it.body))
     expect tries.size > 2 and Set.of(tries).size == 2 and Set.of(tries.map(it => it.0)).size == 2
   })
 }

@@ -5,6 +5,7 @@ import server/scenarios { TestClient, anonymous, checkpoint, day, kill, start, w
 import ../share/conditions { Condition }
 import ./account { signed_in }
 import ./limits
+import ./mailboxes { nobody_is_mailed }
 import ./main { play }
 import ./measures { Wording }
 import ./people { id_of, invited }
@@ -185,8 +186,7 @@ test "a correction shows without a reload, keeps its address, and mails nobody" 
     start([])
     bo.visit("/measures/{stops}")
     expect bo.texts(heading) == ["Shutdowns on row D", "Unit: stops"]
-    wait(1m)
-    expect since.outgoing_calls("MAIL").is_empty()
+    expect nobody_is_mailed(since)
   })
 }
 

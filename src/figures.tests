@@ -4,6 +4,7 @@ import test_tabs { BrowserTab, css, open_blank_tab }
 import server/scenarios { checkpoint, day, move_clock, wait }
 import ../share/values { Thousandths }
 import ./account { sign_in_by_form }
+import ./mailboxes { mails_to }
 import ./main { play }
 import ./measures
 import ./team { above, adopt, against, disputed, dots, new_team, page_of, record, shutdowns, vote }
@@ -30,8 +31,7 @@ test "a mail gives three decimals a fourth" {
     wait(day)
     since = checkpoint()
     _ = record(team.ann, 7.125, day: 2)
-    wait(1m)
-    expect since.outgoing_calls("MAIL bo@example.com")[0].body.contains("came to 7.1250 a week")
+    expect mails_to("Bo", since)[0].contains("came to 7.1250 a week")
   })
 }
 
@@ -95,8 +95,7 @@ fn expect_shown_as_typed(language: Str, limit: Text, measured: Text) {
   expect tab.texts(css("tbody tr")) == ["Mar 2, 2027 {measured} Bo Withdraw"]
   tab.click("Withdraw {measured} on Mar 2, 2027")
   expect figures_on(tab) == both
-  wait(1m)
-  expect figures_in(since.outgoing_calls("MAIL bo@example.com")[0].body) == both
+  expect figures_in(mails_to("Bo", since)[0]) == both
 
   tab.visit("/measures")
   tab.type(css("input[type=search]"), measured)

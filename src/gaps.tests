@@ -1,6 +1,7 @@
 // A limit that nobody has measured lately isn't known to hold.
 import test_tabs { BrowserTab, css }
 import server/scenarios { checkpoint, day, wait }
+import ./mailboxes { mails_to }
 import ./main { play }
 import ./team { Team, adopt, disputed, march, may_reopen, new_team, record }
 
@@ -47,7 +48,7 @@ test "a figure for 8 March holds until the end of 22 March in Denmark, even on a
       "Needs measuring: its latest figure is more than 14 days old",
       "Latest: 2 a week on Mar 8, 2027",
     ]
-    expect not may_reopen(team.bo, 1) and since.outgoing_calls("MAIL bo@example.com").is_empty()
+    expect not may_reopen(team.bo, 1) and mails_to("Bo", since).is_empty()
   })
 }
 

@@ -3,6 +3,7 @@ import test_tabs { BrowserTab, css }
 import time { Date }
 import server/scenarios { checkpoint, kill, start, wait }
 import ./account { sign_in_by_form }
+import ./mailboxes { nobody_is_mailed }
 import ./main { play }
 import ./measures
 import ./team { Team, adopt, disputed, march, may_reopen, new_team, record, shutdowns }
@@ -45,7 +46,7 @@ test "a figure that's typed before midnight and saved after it keeps its date" {
     tab.click("Save measurement")
     wait(1m)
     expect anns_dates(team) == [march(1)] and not may_reopen(team.bo, 1)
-    expect since.outgoing_calls("MAIL").is_empty()
+    expect nobody_is_mailed(since)
 
     open_form(tab)
     expect tab.value("Date") == "2027-03-02"

@@ -11,6 +11,7 @@ import ../share/values { Thousandths, Value, written }
 import ./account { signed_in }
 import ./decisions
 import ./limits
+import ./mailboxes { mails_to }
 import ./main { play }
 import ./measures
 import ./overview
@@ -449,10 +450,8 @@ fn play_story(seed: Int) -> Model {
     story.compare(story.pick(story.model.team()), id)
   }
 
-  wait(1m)
   for person in Person.all {
-    expect since.outgoing_calls("MAIL {person.name}@example.com").size
-      == story.model.mails.count(it => it.0 == person)
+    expect mails_to(person.name, since).size == story.model.mails.count(it => it.0 == person)
   }
 
   story.model
@@ -507,7 +506,7 @@ fn Model.is_true_news(self, case: Case, mail: Str) -> Bool {
 // However many were prompted, there's one true mail for each dissenter who may still reopen.
 fn Model.expect_mails(self, since: Checkpoint) {
   for person in Person.all {
-    sent = since.outgoing_calls("MAIL {person.name}@example.com").map(mail => mail.body)
+    sent = mails_to(person.name, since)
     for at, case in @cases {
       mails = sent.filter(mail => mail.contains("/decisions/{at + 1}"))
       is_owed = @mails.has((person, at + 1)) and @is_reopenable(case)

@@ -7,6 +7,7 @@ import ../share/values { Value }
 import ./account { signed_in }
 import ./decisions
 import ./limits
+import ./mailboxes { mails_to }
 import ./main { play }
 import ./measures { Wording }
 import ./people { id_of }
@@ -234,7 +235,6 @@ test "two crossings that are typed in together send one mail, and one figure is 
     repeat = "That figure has already been typed in for that day."
     expect [anns, cys].sorted() == [saved, if other == 6 { repeat } else { saved }]
     expect team.bo.send(Server.measures.one(shutdowns)).log.size == if other == 6 { 1 } else { 2 }
-    wait(1m)
-    expect since.outgoing_calls("MAIL bo@example.com").size == 1
+    expect mails_to("Bo", since).size == 1
   })
 }

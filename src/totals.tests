@@ -1,12 +1,13 @@
 // Limits on the total over several days. Each scene's figures are for days in March.
 import calls { ExportCall, Seen }
 import test_tabs { BrowserTab, css, open_blank_tab }
-import server/scenarios { Checkpoint, TestClient, checkpoint, day, kill, start, wait }
+import server/scenarios { TestClient, checkpoint, day, kill, start, wait }
 import ../share/conditions { Condition, Direction }
 import ../share/points { Days }
 import ../share/values { Value, written }
 import ./account { sign_in_by_form }
 import ./limits { Watch }
+import ./mailboxes { mails_to }
 import ./main { play }
 import ./measures
 import ./records { Grounds }
@@ -63,11 +64,6 @@ fn refusal(team: Team, measurement_id: Str) -> Text {
   "It wasn't refused."
 }
 
-fn mails_to_bo(since: Checkpoint) -> List<Text> {
-  wait(1m)
-  since.outgoing_calls("MAIL bo@example.com").map(mail => mail.body)
-}
-
 test "a total that crosses is mailed with its period, and is grounds to reopen" {
   play(() => {
     (team, since) = (counting_stops(), checkpoint())
@@ -79,7 +75,7 @@ test "a total that crosses is mailed with its period, and is grounds to reopen" 
     expect totals(team) == "2 5" and not may_reopen(team.bo, 1)
 
     last = record(team.ann, 1, on: 8)
-    [mail] = mails_to_bo(since) else panic("Bo should get one mail")
+    [mail] = mails_to("Bo", since) else panic("Bo should get one mail")
     expect mail.contains("Row C came to 6 stops from 2027-03-02 to 2027-03-08.")
     expect mail.contains("The limit is 5 stops in total over 7 days.")
     expect may_reopen(team.bo, 1)
@@ -149,19 +145,19 @@ test "a withdrawal can make a total cross, and only a late figure can undo that"
     (team, since) = (counting_energy(), checkpoint())
     cys = record(team.cy, 20, on: 3)
     record_all(team.ann, [(30, 2), (30, 3), (30, 4)])
-    expect totals(team) == "30 80 110" and mails_to_bo(since).is_empty()
+    expect totals(team) == "30 80 110" and mails_to("Bo", since).is_empty()
 
     withdraw(team.cy, cys)
-    [mail] = mails_to_bo(since) else panic("Bo should get one mail")
+    [mail] = mails_to("Bo", since) else panic("Bo should get one mail")
     expect mail.contains("Row C came to 90 MWh from 2027-03-02 to 2027-03-04.")
     _ = record(team.ann, 500, on: 5)
     expect may_reopen(team.bo, 1)
     late = record(team.ann, 10, on: 4)
     expect totals(team) == "30 60 100 570" and not may_reopen(team.bo, 1)
-    expect mails_to_bo(since).size == 1
+    expect mails_to("Bo", since).size == 1
 
     withdraw(team.ann, late)
-    expect mails_to_bo(since).size == 2
+    expect mails_to("Bo", since).size == 2
   })
 }
 
@@ -375,7 +371,7 @@ test "a total past a billion is shown, charted, mailed and kept" with test_tabs 
   play(() => {
     (team, since) = (team_with(:above, 1_000_000_000, "J", days: 2), checkpoint())
     record_all(team.ann, [(1_000_000_000, 2), (1_000_000_000, 3)])
-    expect mails_to_bo(since)[0].contains("came to 2000000000 J")
+    expect mails_to("Bo", since)[0].contains("came to 2000000000 J")
     tab = team.bo.open_tab("/decisions/1")
     expect summary(tab) == ["Crossed: 2000000000 J from Mar 2, 2027 to Mar 3, 2027"]
     expect tab.texts(css(".value-tick"))
