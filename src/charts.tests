@@ -10,6 +10,7 @@ import ../share/values { Value }
 import ./account { signed_in }
 import ./main { play }
 import ./measures
+import ./screens { dot_at, read_dots }
 import ./team { adopt, against, disputed, march, new_team, vote }
 
 with scenarios, test_tabs
@@ -79,16 +80,10 @@ fn any_year(seed: Int) -> BrowserTab {
   a_year_later(condition, "MWh", figures)
 }
 
-fn dot_at(index: Int) -> Text { css(".chart circle:nth-of-type({index + 1})") }
-
-fn kinds_of_dots(tab: BrowserTab) -> List<Text> {
-  List.filled_by(tab.count(css(".chart circle")), i => tab.attribute(dot_at(i), "class") else "")
-}
-
 // For each stretch of dots of one kind, how many it has, and the first one's tooltip.
 fn stretches(tab: BrowserTab) -> List<(Int, Text)> {
   var found = List<(Int, Text)>()
-  kinds = kinds_of_dots(tab)
+  kinds = read_dots(tab, "class")
   for i, kind in kinds {
     if i == 0 or kind != kinds[i - 1] {
       found.push((0, tab.attribute(dot_at(i), "data-tip") else ""))
@@ -143,7 +138,7 @@ fn photograph(name: Str, open: fn() -> BrowserTab) -> Text {
   var pictures = List<Text>()
   play(() => {
     tab = open()
-    kinds = kinds_of_dots(tab)
+    kinds = read_dots(tab, "class")
     for (width, mode) in [(390, "light"), (390, "dark"), (1280, "light"), (1280, "dark")] {
       tab.resize(width, 1200, pixel_ratio: 2.0)
       tab.set_dark_mode(mode == "dark")

@@ -1,13 +1,13 @@
 // A figure has to read the same to a Dane as to anyone else, wherever it's shown.
 import random
-import test_tabs { BrowserTab, css, open_blank_tab }
+import test_tabs { BrowserTab, css }
 import server/scenarios { checkpoint, day, move_clock, wait }
 import ../share/values { Thousandths }
-import ./account { sign_in_by_form }
 import ./mailboxes { mails_to }
 import ./main { play }
 import ./measures
-import ./team { above, adopt, against, disputed, dots, new_team, page_of, record, shutdowns, vote }
+import ./screens { bos_tab, dots }
+import ./team { above, adopt, against, disputed, new_team, page_of, record, shutdowns, vote }
 
 with scenarios, test_tabs
 
@@ -37,14 +37,6 @@ test "a mail gives three decimals a fourth" {
 
 // ## Any figure, anywhere
 
-fn bos_tab(language: Str, address: Str) -> BrowserTab {
-  tab = open_blank_tab()
-  tab.set_language(language)
-  tab.visit(address)
-  sign_in_by_form(tab, "bo", "a-password")
-  tab
-}
-
 fn number_in(figure: Str) -> Thousandths {
   Thousandths.read(figure.without_trailing_zeros()) else panic("{figure} isn't a plain number")
 }
@@ -73,7 +65,7 @@ fn figures_on(tab: BrowserTab) -> Set<Text> {
 fn expect_shown_as_typed(language: Str, limit: Text, measured: Text) {
   team = new_team()
   id = disputed(team)
-  tab = bos_tab(language, "/decisions/{id}")
+  tab = bos_tab("/decisions/{id}", language)
   tab.click("Change my vote")
   tab.type("Limit", limit)
   tab.click("Cast my vote")
@@ -162,7 +154,7 @@ test "so are figures of any size and sign, with any number of decimals" {
 test "a figure that's typed with a Danish comma is shown with a point" {
   play(() => {
     _ = new_team()
-    tab = bos_tab("da", "/")
+    tab = bos_tab("/", "da")
     type_in(tab, shutdowns, "12,50")
     expect tab.texts(css("tbody tr")) == ["Mar 1, 2027 12.5 Bo Withdraw"]
   })
@@ -172,7 +164,7 @@ test "a limit that its dissenter changes in another tab doesn't come back as 8.0
   play(() => {
     team = new_team()
     id = disputed(team)
-    tab = bos_tab("da", "/decisions/{id}")
+    tab = bos_tab("/decisions/{id}", "da")
     tab.click("Change my vote")
     tab.type("Limit", "3")
     vote(team.bo, id, against(above(8)))
@@ -189,7 +181,7 @@ test "a limit that its dissenter changes in another tab doesn't come back as 8.0
 
 test "a limit isn't respelled while it's being typed" {
   play(() => {
-    tab = bos_tab("da", "/decisions/{disputed(new_team())}")
+    tab = bos_tab("/decisions/{disputed(new_team())}", "da")
     tab.click("Change my vote")
     for typed in ["1.0", "1,05", "1234.567"] {
       tab.type("Limit", typed)

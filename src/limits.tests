@@ -5,9 +5,10 @@ import server/scenarios { TestClient, becomes_true, day, kill, start, wait }
 import ../share/values { Value }
 import ./account { signed_in }
 import ./main { play }
+import ./screens { dots }
 import ./team {
-  Team, above, adopt, against, disputed, dots, in_favor, march, may_reopen, new_team, page_of,
-  record, shutdowns, vote,
+  Team, above, adopt, against, disputed, in_favor, march, may_reopen, new_team, page_of, record,
+  shutdowns, vote,
 }
 import ./measures
 

@@ -3,8 +3,9 @@ import server/scenarios { day, hour, wait }
 import ./main { play }
 import ./people { id_of }
 import ./records { Grounds }
+import ./screens { dots, open_record_form }
 import ./team {
-  Team, adopt, against, disputed, dots, drop_decision, march, new_team, record, shutdowns, vote,
+  Team, adopt, against, disputed, drop_decision, march, new_team, record, shutdowns, vote,
 }
 
 with scenarios
@@ -164,9 +165,7 @@ test "a half-typed figure can be saved on any screen, whatever the team does mea
     (address, steps_before) = (each("/", "/decisions/1", "/measures", "/measures/1"), each(0, 1))
     for step in 0..steps_before { move_on(team, step) }
     tab = team.ann.open_tab(address)
-    tab.click(
-      if address == "/measures/1" { "Record a measurement" } else { "Record Shutdowns on row C" }
-    )
+    open_record_form(tab)
     tab.type("Value", "3")
     for step in steps_before..3 {
       move_on(team, step)

@@ -6,6 +6,7 @@ import ./account { sign_in_by_form }
 import ./mailboxes { nobody_is_mailed }
 import ./main { play }
 import ./measures
+import ./screens { open_record_form }
 import ./team { Team, adopt, disputed, march, may_reopen, new_team, record, shutdowns }
 import ./people { id_of }
 
@@ -24,11 +25,6 @@ fn late_on_adoption_day() -> Team {
   team
 }
 
-fn open_form(tab: BrowserTab) {
-  is_own_screen = tab.address() == "/measures/{shutdowns}"
-  tab.click(if is_own_screen { "Record a measurement" } else { "Record Shutdowns on row C" })
-}
-
 fn anns_dates(team: Team) -> List<Date> {
   log = team.bo.send(Server.measures.one(shutdowns)).log
   log.filter(it => it.recorder == "Ann").map(it => it.date)
@@ -38,7 +34,7 @@ test "a figure that's typed before midnight and saved after it keeps its date" {
   play(() => {
     (team, since) = (late_on_adoption_day(), checkpoint())
     tab = team.ann.open_tab("/decisions/1")
-    open_form(tab)
+    open_record_form(tab)
     tab.type("Value", "7")
     wait(3m)
     expect tab.value("Date") == "2027-03-01"
@@ -48,7 +44,7 @@ test "a figure that's typed before midnight and saved after it keeps its date" {
     expect anns_dates(team) == [march(1)] and not may_reopen(team.bo, 1)
     expect nobody_is_mailed(since)
 
-    open_form(tab)
+    open_record_form(tab)
     expect tab.value("Date") == "2027-03-02"
   })
 }
@@ -57,7 +53,7 @@ test "after midnight, she can choose the new day herself" {
   play(() => {
     team = late_on_adoption_day()
     tab = team.ann.open_tab("/decisions/1")
-    open_form(tab)
+    open_record_form(tab)
     tab.type("Value", "7")
     wait(3m)
     tab.type("Date", "2027-03-02")
@@ -105,7 +101,7 @@ test "a figure is saved for the date that was first shown or was chosen, on any 
       ("/measures/1", march(1).plus_days(-2)),
     )
     tab = team.ann.open_tab(address)
-    open_form(tab)
+    open_record_form(tab)
     tab.type("Value", "7")
     if chosen is some(date) { tab.type("Date", "{date}") }
     pass_midnight(team, tab, each(Meanwhile.all))
@@ -130,7 +126,7 @@ test "a form suggests the day that it's opened on, however near midnight that is
     tab = late_on_adoption_day().ann.open_tab(each("/", "/measures"))
     offset = each(-1s, 1ms, 500ms, 1s, 3s)
     wait_until(midnight + offset)
-    open_form(tab)
+    open_record_form(tab)
     for _ in 0..2 {
       expect tab.value("Date") == if offset < 0s { "2027-03-01" } else { "2027-03-02" }
       wait(5s)
@@ -143,7 +139,7 @@ test "a form that's opened after midnight in an outage suggests the new day once
     tab = late_on_adoption_day().ann.open_tab("/")
     tab.set_network(:offline)
     wait(3m)
-    open_form(tab)
+    open_record_form(tab)
     wait(each(1s, 2m))
     tab.set_network(:ok)
     wait(30s)

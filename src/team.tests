@@ -1,7 +1,6 @@
 // What the scenes share: a team, and short ways for its people to act. A scene starts on Monday
 // 1 March 2027, just after 10:00 in Denmark.
 import calls { Edit, Seen }
-import test_tabs { BrowserTab, css }
 import time { Date }
 import server/scenarios { TestClient }
 import ../share/conditions { Condition }
@@ -114,13 +113,4 @@ pub fn disputed(team: Team, title: Str = "Raise the cut-out speed") -> Int {
   vote(team.lea, id, in_favor)
   vote(team.bo, id, against(above(5)))
   id
-}
-
-// Reads back each dot of the one chart that a tab shows: its tooltip, and then where it's drawn.
-pub fn dots(tab: BrowserTab) -> List<Text> {
-  List.filled_by(tab.count(css(".chart circle")), i => {
-    dot = css(".chart circle:nth-of-type({i + 1})")
-    parts = ["data-tip", "cx", "cy"].map(name => tab.attribute(dot, name) else "")
-    "{parts[0]} at {parts[1]}, {parts[2]}"
-  })
 }

@@ -1,19 +1,19 @@
 // Limits on the total over several days. Each scene's figures are for days in March.
 import calls { ExportCall, Seen }
-import test_tabs { BrowserTab, css, open_blank_tab }
+import test_tabs { BrowserTab, css }
 import server/scenarios { TestClient, checkpoint, day, kill, start, wait }
 import ../share/conditions { Condition, Direction }
 import ../share/points { Days }
 import ../share/values { Value, written }
-import ./account { sign_in_by_form }
 import ./limits { Watch }
 import ./mailboxes { mails_to }
 import ./main { play }
 import ./measures
 import ./records { Grounds }
+import ./screens { bos_tab, dots, read_dots }
 import ./team {
-  Team, adopt, against, disputed, dots, drop_decision, in_favor, march, may_reopen, new_team,
-  page_of, standing, vote,
+  Team, adopt, against, disputed, drop_decision, in_favor, march, may_reopen, new_team, page_of,
+  standing, vote,
 }
 import ./votes
 
@@ -163,12 +163,6 @@ test "a withdrawal can make a total cross, and only a late figure can undo that"
 
 // ## Through the page
 
-fn tips(tab: BrowserTab) -> List<Text> {
-  List.filled_by(tab.count(css(".chart circle")), i => {
-    tab.attribute(css(".chart circle:nth-of-type({i + 1})"), "data-tip") else ""
-  })
-}
-
 // What the card says, once the page has caught up.
 fn summary(tab: BrowserTab) -> List<Text> {
   wait(3s)
@@ -290,7 +284,7 @@ test "a lower limit needs measuring until its latest total is complete" with tes
     if each(true, false) {
       _ = record(team.ann, 0, on: 3)
       expect summary(tab) == ["Crossed: 60 MWh from Mar 2, 2027 to Mar 4, 2027"]
-      expect tips(tab) == [
+      expect read_dots(tab, "data-tip") == [
         "30 MWh on Mar 2, 2027, 1 of 3 days measured, too few to judge",
         "30 MWh from Mar 2, 2027 to Mar 3, 2027, 2 of 3 days measured, too few to judge",
         "60 MWh from Mar 2, 2027 to Mar 4, 2027, 3 of 3 days measured, past the limit",
@@ -310,10 +304,10 @@ const days_missing = "Hollow dots are totals with days missing, and don't count.
 // Each dot's total, in brackets if it's hollow.
 fn drawn_totals(tab: BrowserTab) -> Text {
   var drawn = List<Text>()
-  for i, tip in tips(tab) {
+  kinds = read_dots(tab, "class")
+  for i, tip in read_dots(tab, "data-tip") {
     total = tip.cut(' ').0
-    is_hollow = tab.count(css(".chart circle.incomplete:nth-of-type({i + 1})")) == 1
-    drawn.push(if is_hollow { "({total})" } else { "{total}" })
+    drawn.push(if kinds[i] == "incomplete" { "({total})" } else { "{total}" })
   }
 
   drawn.join(" ")
@@ -385,12 +379,9 @@ test "a total past a billion is shown, charted, mailed and kept" with test_tabs 
 
 // ## The ballot
 
-// Bo begins to change his limit of five, from single figures to a total.
-fn bos_ballot(team: Team, language: Str = "en") -> BrowserTab {
-  tab = open_blank_tab()
-  tab.set_language(language)
-  tab.visit("/decisions/{disputed(team)}")
-  sign_in_by_form(tab, "bo", "a-password")
+// Bo begins to change his limit of five on a new decision, from single figures to a total.
+fn switch_to_a_total(team: Team, language: Str = "en") -> BrowserTab {
+  tab = bos_tab("/decisions/{disputed(team)}", language)
   tab.click("Change my vote")
   tab.type("Kind of limit", "in total over")
   tab
@@ -399,7 +390,7 @@ fn bos_ballot(team: Team, language: Str = "en") -> BrowserTab {
 test "a total is over a whole number of days, from 1 to 90" with test_tabs {
   play(() => {
     team = new_team()
-    tab = bos_ballot(team, each("en", "da"))
+    tab = switch_to_a_total(team, each("en", "da"))
     for typed in ["", "0", "91", "1.5", "1,5", "-1"] {
       tab.type("Days", typed)
       tab.click("Cast my vote")
@@ -452,15 +443,17 @@ test "the preview draws the totals of past figures, for the days chosen" with te
       _ = team.ann.send(Server.measures.record(1, march(date), Value(date), ""))
     }
 
-    tab = bos_ballot(team)
+    tab = switch_to_a_total(team)
     tab.type("Limit", each("5", ""))
     tab.type("Days", "4")
-    expect tips(tab).size == 12
-    expect tips(tab)[0] == "6 a week from Feb 28, 2027 to Mar 3, 2027, 3 of 4 days measured"
+    expect read_dots(tab, "data-tip").size == 12
+    expect read_dots(tab, "data-tip")[0]
+      == "6 a week from Feb 28, 2027 to Mar 3, 2027, 3 of 4 days measured"
     tab.type("Days", "2")
-    expect tips(tab)[11] == "27 a week from Mar 13, 2027 to Mar 14, 2027, 2 of 2 days measured"
+    expect read_dots(tab, "data-tip")[11]
+      == "27 a week from Mar 13, 2027 to Mar 14, 2027, 2 of 2 days measured"
     tab.type("Kind of limit", "in any single figure")
-    expect tips(tab)[11] == "14 a week on Mar 14, 2027"
+    expect read_dots(tab, "data-tip")[11] == "14 a week on Mar 14, 2027"
   })
 }
 
@@ -468,7 +461,7 @@ test "the preview draws an incomplete total hollow for less than, as the card do
   play(() => {
     team = counting_energy()
     record_all(team.ann, [(40, 2), (40, 3), (40, 4), (40, 6)])
-    tab = bos_ballot(team)
+    tab = switch_to_a_total(team)
     tab.type("Vote again if", "Row C")
     tab.type("Days", "3")
     tab.type("Limit", each("100", ""))

@@ -1,10 +1,11 @@
-import test_tabs { css, open_blank_tab }
+import test_tabs { css }
 import server/scenarios { becomes_true, wait }
-import ./account { joined, sign_in_by_form, signed_in }
+import ./account { joined, signed_in }
 import ./main { play }
+import ./screens { bos_tab, dots }
 import ./team {
-  above, adopt, against, disputed, dots, in_favor, march, new_team, page_of, propose, record,
-  standing, vote,
+  above, adopt, against, disputed, in_favor, march, new_team, page_of, propose, record, standing,
+  vote,
 }
 import ./decisions
 
@@ -171,10 +172,7 @@ test "a Danish decimal comma is understood, and an unclear number is refused" wi
     team = new_team()
     id = propose(team.ann)
     vote(team.bo, id, against(above(5)))
-    tab = open_blank_tab()
-    tab.set_language("da")
-    tab.visit("/decisions/{id}")
-    sign_in_by_form(tab, "bo", "a-password")
+    tab = bos_tab("/decisions/{id}", "da")
     tab.click("Change my vote")
     tab.type("Limit", "1.500")
     tab.click("Cast my vote")
