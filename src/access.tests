@@ -7,7 +7,9 @@ import ./account { joined, mailed_code, signed_in }
 import ./mailboxes { mails_to }
 import ./main { play }
 import ./people { invited }
-import ./team { adopt, against, correct, in_favor, page_of, propose, standing, vote }
+import ./team {
+  adopt, against, correct, drop_decision, in_favor, page_of, propose, standing, vote, withdraw,
+}
 import ./votes
 import ./measures
 import ./limits
@@ -107,10 +109,10 @@ fn go_through_a_decision(name: Str, engineer: TestClient, lead: TestClient, othe
   wait(day)
   today = engineer.send(Server.measures.today())
   measurement_id = engineer.send(Server.measures.record(measure_id, today, 3, "From {name}"))
-  dissenter_id = page_of(engineer, id).watchlist?.watches[0].dissenter_id else panic("it's adopted")
-  engineer.send(Server.limits.reopen(id, Grounds { vote: 1, dissenter_id, measurement_id }, ""))
-  engineer.send(Server.measures.withdraw(measure_id, measurement_id, "A typo"))
+  grounds = page_of(engineer, id).watchlist?.watches[0].grounds else panic("it's crossed")
+  engineer.send(Server.limits.reopen(id, grounds, ""))
+  withdraw(engineer, measurement_id, of: measure_id)
   wait(3 * day)
-  lead.send(Server.votes.drop_decision(Seen.of(standing(lead, id)), ""))
+  drop_decision(lead, id)
   _ = propose(engineer, "Another by {name}")
 }

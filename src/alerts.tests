@@ -1,4 +1,3 @@
-import calls { Seen }
 import server/saved_state
 import server/scenarios {
   Checkpoint, PeerResponse, TestClient, checkpoint, day, kill, listen_at, mail_relay_address,
@@ -10,12 +9,9 @@ import ./mailboxes { deliveries_to, mails_to }
 import ./main { play, test_settings }
 import ./people { id_of }
 import ./team {
-  Team, above, adopt, against, disputed, in_favor, may_reopen, new_team, record, shutdowns,
-  standing, vote,
+  Team, above, adopt, against, disputed, drop_decision, in_favor, may_reopen, new_team, record,
+  reopening, set_disabled, vote, withdraw,
 }
-import ./measures
-import ./records
-import ./votes
 
 with scenarios
 
@@ -62,7 +58,7 @@ test "a crossing below zero is mailed, and so is a new crossing once the first i
     since = checkpoint()
     typo = record(team.ann, -20, day: 2)
     expect mail_counts(since) == [0, 1, 0]
-    team.ann.send(Server.measures.withdraw(shutdowns, typo, "A typo"))
+    withdraw(team.ann, typo)
     _ = record(team.ann, -2, day: 2)
     expect mail_counts(since) == [0, 2, 0]
     mail = copy mails_to("Bo", since)[1]
@@ -73,7 +69,7 @@ test "a crossing below zero is mailed, and so is a new crossing once the first i
 test "a dissenter who has left isn't mailed" {
   play(() => {
     team = watching_team()
-    team.lea.send(Server.people.set_disabled(id_of(team.lea, "Bo"), true))
+    set_disabled(team, "Bo", true)
     since = checkpoint()
     _ = record(team.ann, 6, day: 2)
     expect mail_counts(since) == [0, 0, 1]
@@ -83,9 +79,7 @@ test "a dissenter who has left isn't mailed" {
 test "nobody else is mailed when the dissenters have all left" {
   play(() => {
     team = watching_team()
-    for name in ["Bo", "Cy"] {
-      team.lea.send(Server.people.set_disabled(id_of(team.lea, name), true))
-    }
+    for name in ["Bo", "Cy"] { set_disabled(team, name, true) }
 
     since = checkpoint()
     _ = record(team.ann, 6, day: 2)
@@ -96,9 +90,7 @@ test "nobody else is mailed when the dissenters have all left" {
 test "nobody is mailed while a new vote is open" {
   play(() => {
     team = watching_team()
-    measurement_id = record(team.ann, 6, day: 2)
-    grounds = records.Grounds { vote: 1, dissenter_id: id_of(team.lea, "Bo"), measurement_id }
-    team.bo.send(Server.limits.reopen(1, grounds, ""))
+    team.bo.send(reopening(team, record(team.ann, 6, day: 2)))
     wait(1m)
     since = checkpoint()
     _ = record(team.ann, 7, day: 2)
@@ -112,7 +104,7 @@ test "a typo that's withdrawn while the relay is down is never mailed" {
   play(() => {
     team = watching_team()
     set_peer("smtp", :down)
-    team.ann.send(Server.measures.withdraw(shutdowns, record(team.ann, 60, day: 2), "A typo"))
+    withdraw(team.ann, record(team.ann, 60, day: 2))
     wait(day)
     since = checkpoint()
     set_peer("smtp", :ok)
@@ -125,10 +117,6 @@ test "a typo that's withdrawn while the relay is down is never mailed" {
 fn news_for_bo(since: Checkpoint) -> List<Text> {
   wait(1h)
   mails_to("Bo", since).map(mail => Text(mail.lines()[2]))
-}
-
-fn withdraw(person: TestClient, id: Str) {
-  person.send(Server.measures.withdraw(shutdowns, id, "A typo"))
 }
 
 fn came_to(figure: Str) -> Text { "Shutdowns on row C came to {figure} a week on 2027-03-02." }
@@ -225,21 +213,18 @@ type Meanwhile = nothing | withdrawn | outlasted | reopened | adopted_again | ov
 fn cross_and_then(team: Team, meanwhile: Meanwhile) {
   measurement_id = record(team.ann, 6, day: 2)
   if meanwhile is :outlasted { _ = record(team.ann, 7, day: 2) }
-  if meanwhile is :withdrawn | :outlasted {
-    team.ann.send(Server.measures.withdraw(shutdowns, measurement_id, "A typo"))
-  }
+  if meanwhile is :withdrawn | :outlasted { withdraw(team.ann, measurement_id) }
 
   if meanwhile is :reopened | :adopted_again | :overturned {
-    grounds = records.Grounds { vote: 1, dissenter_id: id_of(team.lea, "Bo"), measurement_id }
-    team.cy.send(Server.limits.reopen(1, grounds, ""))
+    team.cy.send(reopening(team, measurement_id))
     vote(team.ann, 1, if meanwhile is :overturned { against() } else { in_favor })
     if meanwhile is not :reopened { wait(3 * day) }
   }
 
   match meanwhile {
     :adopted_again => adopt(team.lea, 1)
-    :overturned => team.lea.send(Server.votes.drop_decision(Seen.of(standing(team.lea, 1)), ""))
-    :disabled => team.lea.send(Server.people.set_disabled(id_of(team.lea, "Bo"), true))
+    :overturned => drop_decision(team.lea, 1)
+    :disabled => set_disabled(team, "Bo", true)
     else => {}
   }
 }

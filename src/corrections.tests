@@ -4,15 +4,13 @@ import test_tabs { BrowserTab, css }
 import server/scenarios { TestClient, anonymous, checkpoint, day, kill, start, wait }
 import ../share/conditions { Condition }
 import ./account { signed_in }
-import ./limits
 import ./mailboxes { nobody_is_mailed }
 import ./main { play }
 import ./measures { Wording }
-import ./people { id_of, invited }
-import ./records { Grounds }
+import ./people { invited }
 import ./team {
-  Team, adopt, against, correct, disputed, drop_decision, in_favor, march, page_of, propose,
-  wording_of, vote,
+  Team, adopt, against, correct, disputed, drop_decision, in_favor, page_of, propose, record,
+  reopening, vote, withdraw, wording_of,
 }
 import ./votes
 
@@ -93,9 +91,7 @@ fn attach_condition(team: Team, fate: Fate) {
 
   if fate is not (:reopened | :overturned) { return }
   wait(day)
-  measurement_id = team.ann.send(Server.measures.record(energy, march(13), 90, ""))
-  grounds = Grounds { vote: 1, dissenter_id: id_of(team.lea, "Bo"), measurement_id }
-  team.bo.send(Server.limits.reopen(1, grounds, ""))
+  team.bo.send(reopening(team, record(team.ann, 90, day: 13, of: energy)))
   for person in [team.lea, team.ann, team.bo] { vote(person, 1, against()) }
   if fate is :overturned { drop_decision(team.lea, 1) }
 }
@@ -193,9 +189,9 @@ test "a correction shows without a reload, keeps its address, and mails nobody" 
 test "a new unit converts no number, and leaves the log as it was" with test_tabs {
   play(() => {
     team = team_with_slips()
-    _ = team.ann.send(Server.measures.record(energy, march(10), 96.5, ""))
-    typo = team.ann.send(Server.measures.record(energy, march(11), 101, ""))
-    team.ann.send(Server.measures.withdraw(energy, typo, "A typo"))
+    _ = record(team.ann, 96.5, day: 10, of: energy)
+    typo = record(team.ann, 101, day: 11, of: energy)
+    withdraw(team.ann, typo, of: energy)
     tab = open_form(team.lea, energy)
     save(tab, as_added.name, "MWh")
     expect tab.texts(css("tbody tr"))

@@ -3,7 +3,7 @@ import test_tabs { BrowserTab, css }
 import server/scenarios { checkpoint, day, wait }
 import ./mailboxes { mails_to }
 import ./main { play }
-import ./team { Team, adopt, disputed, march, may_reopen, new_team, record }
+import ./team { Team, adopt, disputed, march, may_reopen, new_team, record, wait_until }
 
 with scenarios, test_tabs
 
@@ -37,7 +37,7 @@ test "a figure for 8 March holds until the end of 22 March in Denmark, even on a
   play(() => {
     (team, since) = (watching_team(), checkpoint())
     for date in 2..=8 { _ = record(team.ann, 2, date) }
-    wait(march(22).start_of_day() + 22h + 59m - Clock.now())
+    wait_until(march(22).start_of_day() + 22h + 59m)
     (overview, page) = (team.bo.open_tab("/"), team.bo.open_tab("/decisions/1"))
     expect counts(overview) == ["Needs measuring 0", "Limits holding 1"]
     expect page.texts(css(".summary")) == ["Holding: 2 a week on Mar 8, 2027"]

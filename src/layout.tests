@@ -5,12 +5,10 @@ import server/scenarios { day, wait }
 import ../share/conditions { Condition }
 import ../share/values { Value }
 import ./account
-import ./limits
 import ./main { play }
 import ./measures
-import ./people { id_of }
-import ./records { Choice, Grounds }
-import ./team { adopt, against, disputed, march, new_team, vote }
+import ./records { Choice }
+import ./team { adopt, against, disputed, march, new_team, reopening, vote }
 
 with scenarios, test_tabs
 
@@ -46,8 +44,9 @@ test "every screen fits a phone, with each text as long and as wide as it can be
     wait(day)
     measurement_id =
       team.bo.send(Server.measures.record(measure_id, march(2), 2, "W".repeat(1_000)))
-    grounds = Grounds { vote: 1, dissenter_id: id_of(team.lea, "W".repeat(100)), measurement_id }
-    team.bo.send(Server.limits.reopen(4, grounds, "W".repeat(1_000)))
+    team.bo.send(
+      reopening(team, measurement_id, whose: "W".repeat(100), id: 4, note: "W".repeat(1_000))
+    )
     tab = team.lea.open_tab("/")
     tab.resize(360, 800)
     addresses: List<Text> = [

@@ -1,14 +1,14 @@
-import calls { ExportCall }
+import calls
 import tasks
 import test_tabs { BrowserTab, css }
-import server/scenarios { TestClient, becomes_true, day, kill, start, wait }
+import server/scenarios { becomes_true, day, kill, start, wait }
 import ../share/values { Value }
 import ./account { signed_in }
 import ./main { play }
 import ./screens { dots }
 import ./team {
-  Team, above, adopt, against, disputed, in_favor, march, may_reopen, new_team, page_of, record,
-  shutdowns, vote,
+  Team, above, adopt, against, answer, disputed, in_favor, march, may_reopen, new_team, page_of,
+  record, reopening, saved, shutdowns, vote, withdraw,
 }
 import ./measures
 
@@ -26,37 +26,25 @@ fn a_week_after_adoption() -> Team {
   team
 }
 
-// The call that reopens decision 1, by the condition that someone attached in its first vote.
-fn reopening(team: Team, measurement_id: Str, whose: Str = "Bo") -> ExportCall<()> {
-  first_vote = page_of(team.ann, 1).votes.last() else panic("it has been voted on")
-  ballot = first_vote.ballots.first_where(it => it.voter == whose) else panic("they voted")
-  Server.limits.reopen(1, Grounds { vote: 1, dissenter_id: ballot.voter_id, measurement_id }, "")
-}
-
-fn refusal(person: TestClient, call: ExportCall<()>) -> Text {
-  person.send(call) catch error { return error.message }
-  "It wasn't refused."
-}
-
 test "a reopening without good grounds is refused, and says why" {
   play(() => {
     team = a_week_after_adoption()
-    expect refusal(team.bo, reopening(team, record(team.ann, 4, day: 8)))
+    expect answer(team.bo, reopening(team, record(team.ann, 4, day: 8)))
       == "That measurement is within the limit."
-    expect refusal(team.bo, reopening(team, record(team.ann, 5, day: 8)))
+    expect answer(team.bo, reopening(team, record(team.ann, 5, day: 8)))
       == "That measurement reaches the limit, but doesn't cross it."
-    expect refusal(team.bo, reopening(team, record(team.ann, 9, day: 1)))
+    expect answer(team.bo, reopening(team, record(team.ann, 9, day: 1)))
       == "Only a measurement dated after the latest adoption counts."
-    expect refusal(team.cy, reopening(team, record(team.ann, 3, day: 8), whose: "Cy"))
+    expect answer(team.cy, reopening(team, record(team.ann, 3, day: 8), whose: "Cy"))
       == "That isn't one of this decision's accepted limits."
 
     typo = record(team.ann, 60, day: 8)
-    team.ann.send(Server.measures.withdraw(shutdowns, typo, "A typo"))
-    expect refusal(team.bo, reopening(team, typo)) == "That measurement has been withdrawn."
+    withdraw(team.ann, typo)
+    expect answer(team.bo, reopening(team, typo)) == "That measurement has been withdrawn."
 
     other_measure = team.ann.send(Server.measures.add("Wind", "m/s"))
-    wind = team.ann.send(Server.measures.record(other_measure, march(8), 20, ""))
-    expect refusal(team.bo, reopening(team, wind))
+    wind = record(team.ann, 20, day: 8, of: other_measure)
+    expect answer(team.bo, reopening(team, wind))
       == "That isn't a measurement of what this limit is about."
     expect page_of(team.bo, 1).stage is :in_force
   })
@@ -68,7 +56,7 @@ test "any dissenter can reopen once a limit is crossed, but nobody else can" {
     call = reopening(team, record(team.ann, 6, day: 2))
     _ = record(team.ann, 1, day: 8)  // Better news since then doesn't take the right away.
     for supporter in [team.ann, team.lea] {
-      expect refusal(supporter, call)
+      expect answer(supporter, call)
         == "Only someone who voted against this decision can reopen it."
     }
 
@@ -84,9 +72,9 @@ test "two people reopening together start only one new vote" {
     calls_made = [6, 7].map(value => reopening(team, record(team.ann, Value(value), day: 8)))
     dissenters = [team.bo, team.cy]
     simulate(only: [], () => {
-      answers = tasks.map_index(2, i => refusal(dissenters[i], calls_made[i]))
+      answers = tasks.map_index(2, i => answer(dissenters[i], calls_made[i]))
       expect answers.sorted()
-        == ["A vote on this is already open, so there's no need for another.", "It wasn't refused."]
+        == ["A vote on this is already open, so there's no need for another.", saved]
       expect page_of(team.ann, 1).votes.size == 2
     })
   })
@@ -119,8 +107,7 @@ test "a second adoption keeps the limits, but only newer measurements count agai
     }
 
     adopt(team.lea, 1)
-    expect refusal(team.cy, old_news)
-      == "Only a measurement dated after the latest adoption counts."
+    expect answer(team.cy, old_news) == "Only a measurement dated after the latest adoption counts."
 
     wait(day)
     team.bo.send(reopening(team, record(team.ann, 6, day: 9)))
@@ -136,9 +123,7 @@ test "Reopen is offered exactly when the server would allow it" with test_tabs {
     (value, date, is_withdrawn) =
       (each(Value(4.999), Value(5), Value(5.001)), each(1, 2), each(false, true))
     id = record(team.ann, value, date)
-    if is_withdrawn {
-      team.ann.send(Server.measures.withdraw(shutdowns, id, "A typo"))
-    }
+    if is_withdrawn { withdraw(team.ann, id) }
 
     should_reopen = value == 5.001 and date == 2 and not is_withdrawn
     expect may_reopen(team.bo, 1) == should_reopen
@@ -244,7 +229,7 @@ test "a lower limit is shaded below, and a crossed limit is shown first" with te
     vote(signed_in("admin"), id, in_favor)
     adopt(team.lea, id, ["Bo", "Cy"])
     wait(day)
-    _ = team.cy.send(Server.measures.record(availability, march(2), 95, ""))
+    _ = record(team.cy, 95, day: 2, of: availability)
     tab = team.cy.open_tab("/decisions/1")
     expect tab.texts(css(".summary")) == [
       "Crossed: 95 % on Mar 2, 2027",
@@ -280,7 +265,7 @@ test "a withdrawn measurement takes Reopen away, but doesn't stop a vote that ha
     typo = record(team.ann, 60, day: 8)
     tab = team.bo.open_tab("/decisions/1")
     expect tab.is_visible("Reopen")
-    team.ann.send(Server.measures.withdraw(shutdowns, typo, "A typo"))
+    withdraw(team.ann, typo)
     expect becomes_true(2s, () => tab.is_visible("In force") and not tab.is_visible("Reopen"))
 
     doubtful = record(team.ann, 6, day: 8)
@@ -294,7 +279,7 @@ test "a withdrawn measurement takes Reopen away, but doesn't stop a vote that ha
     lea.click("Close it for good")
     expect lea.texts(css(".closed-vote h3")) == ["Overturned by Lea", "Adopted by Lea"]
     expect lea.is_visible("Overturned") and lea.count(css(".watch")) == 0
-    expect refusal(team.bo, reopening(team, record(team.ann, 9, day: 8)))
+    expect answer(team.bo, reopening(team, record(team.ann, 9, day: 8)))
       == "This decision isn't in force, so there's nothing to reopen."
   })
 }

@@ -1,11 +1,10 @@
 import test_tabs { css }
-import server/scenarios { day, hour, wait }
+import server/scenarios { day, wait }
 import ./main { play }
-import ./people { id_of }
-import ./records { Grounds }
 import ./screens { dots, open_record_form }
 import ./team {
-  Team, adopt, against, disputed, drop_decision, march, new_team, record, shutdowns, vote,
+  Team, adopt, against, disputed, drop_decision, march, new_team, record, reopening, shutdowns,
+  vote, withdraw,
 }
 
 with scenarios
@@ -60,7 +59,7 @@ test "a measure's latest figure goes by date, and leaves out what was withdrawn"
     wait(3 * day)
     _ = record(team.ann, 2, 3)
     _ = record(team.ann, 9, 1)
-    team.bo.send(Server.measures.withdraw(shutdowns, record(team.bo, 70, 4), "A typo"))
+    withdraw(team.bo, record(team.bo, 70, 4))
     expect team.cy.send(Server.measures.list())[0].latest?.value == 2
   })
 }
@@ -146,8 +145,7 @@ fn move_on(team: Team, step: Int) {
     0 => _ = record(team.cy, 9, day: 2)
     1 => {
       measurement_id = copy team.bo.send(Server.measures.one(shutdowns)).points[0].id
-      grounds = Grounds { vote: 1, dissenter_id: id_of(team.lea, "Bo"), measurement_id }
-      team.bo.send(Server.limits.reopen(1, grounds, ""))
+      team.bo.send(reopening(team, measurement_id))
     }
     else => {
       for person in [team.lea, team.ann, team.bo] { vote(person, 1, against()) }
@@ -184,7 +182,7 @@ test "the chart has a dot for each figure that counts, in order of date" with te
     team = new_team()
     wait(10 * day)
     for (value, date) in [(7, 11), (2, 1), (4, 6)] { _ = record(team.ann, Value(value), date) }
-    team.bo.send(Server.measures.withdraw(shutdowns, record(team.bo, 70, 4), "A typo"))
+    withdraw(team.bo, record(team.bo, 70, 4))
     tab = team.cy.open_tab("/measures/{shutdowns}")
     expect tab.texts(css(".value-tick")) == ["0", "2", "4", "6", "8"]
     expect tab.texts(css(".date-tick")) == ["Mar 1", "Mar 5", "Mar 9"]

@@ -7,15 +7,14 @@ import ./mailboxes { nobody_is_mailed }
 import ./main { play }
 import ./measures
 import ./screens { open_record_form }
-import ./team { Team, adopt, disputed, march, may_reopen, new_team, record, shutdowns }
-import ./people { id_of }
+import ./team {
+  Team, adopt, disputed, march, may_reopen, new_team, record, set_disabled, shutdowns, wait_until,
+}
 
 with scenarios, test_tabs
 
 // Denmark is an hour ahead of UTC on 1 March.
 const midnight = march(2).start_of_day() - 1h
-
-fn wait_until(moment: Moment) { wait(moment - Moment.from_ms(checkpoint().at)) }
 
 // Bo's limit of five was accepted today, and it's now 23:58.
 fn late_on_adoption_day() -> Team {
@@ -73,9 +72,7 @@ fn pass_midnight(team: Team, tab: BrowserTab, meanwhile: Meanwhile) {
     :hidden => tab.hide()
     :offline => tab.set_network(:offline)
     :restart => kill()
-    :signed_out => for is_disabled in [true, false] {
-      team.lea.send(Server.people.set_disabled(id_of(team.lea, "Ann"), is_disabled))
-    }
+    :signed_out => for is_disabled in [true, false] { set_disabled(team, "Ann", is_disabled) }
     :repeated => _ = record(team.cy, 7, day: 1)
   }
 

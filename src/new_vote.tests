@@ -1,36 +1,33 @@
 // Who may call a new vote, and when a lead may close it.
+import calls { ExportCall }
 import tasks
 import test_tabs { css }
 import time
-import server/scenarios { becomes_true, checkpoint, day, kill, start, wait }
+import server/scenarios { becomes_true, day, kill, start, wait }
 import ../share/values { Value }
 import ./account { signed_in }
-import ./limits
 import ./main { play }
-import ./people { id_of }
-import ./records { Grounds }
 import ./team {
-  Team, adopt, against, disputed, drop_decision, in_favor, march, may_reopen, new_team, page_of,
-  record, vote,
+  Team, adopt, against, answer, disputed, drop_decision, in_favor, march, may_reopen, new_team,
+  page_of, record, reopening, saved, set_disabled, vote, wait_until,
 }
 import ./votes
 
 with scenarios, test_tabs
 
 // Lea adopts decision 1 on 1 March with Bo's limit of five, and Cy hasn't voted. It's then 2 March,
-// and Ann has typed in this figure.
-fn after_measuring(value: Value) -> (Team, Grounds) {
+// and Ann has typed in this figure. Also returns the call that would reopen it by that figure.
+fn after_measuring(value: Value) -> (Team, ExportCall<()>) {
   team = new_team()
   adopt(team.lea, disputed(team), ["Bo"])
   wait(day)
-  measurement_id = record(team.ann, value, day: 2)
-  grounds = Grounds { vote: 1, dissenter_id: id_of(team.lea, "Bo"), measurement_id }
-  (team, grounds)
+  call = reopening(team, record(team.ann, value, day: 2))
+  (team, call)
 }
 
 fn after_reopening() -> Team {
-  (team, grounds) = after_measuring(7)
-  team.bo.send(Server.limits.reopen(1, grounds, ""))
+  (team, call) = after_measuring(7)
+  team.bo.send(call)
   team
 }
 
@@ -39,18 +36,11 @@ fn vote_as_before(team: Team) {
   vote(team.bo, 1, against())
 }
 
-fn set_disabled(team: Team, name: Str, is_disabled: Bool) {
-  team.lea.send(Server.people.set_disabled(id_of(team.lea, name), is_disabled))
-}
-
 // ## The wait
 
 const is_waiting = "This vote is still waiting for people who voted before."
 
-fn wait_until(timestamp: Str) {
-  moment = time.parse(timestamp) else panic("not a time")
-  wait(Duration.from_ms(moment.ms() - checkpoint().at))
-}
+fn at(timestamp: Str) -> Moment { time.parse(timestamp) else panic("not a time") }
 
 fn waits_for(names: Str) -> Text {
   "This vote waits for {names}, or until Mar 5, 2027. From that day it can be closed without them."
@@ -95,12 +85,12 @@ test "someone who has left is waited for, until the third Danish day begins" {
     for person in [team.lea, team.cy] { vote(person, 1, in_favor) }
     vote(team.bo, 1, against())
     set_disabled(team, "Ann", true)
-    wait_until("2027-03-04T23:59:00+01:00")
+    wait_until(at("2027-03-04T23:59:00+01:00"))
     tab = team.lea.open_tab("/decisions/1")
     expect tab.is_disabled("Adopt again") and tab.texts(css(".waiting")) == [waits_for("Ann")]
-    wait_until("2027-03-04T23:59:59+01:00")
+    wait_until(at("2027-03-04T23:59:59+01:00"))
     expect adopt(team.lea, 1) fails e and e.message == is_waiting
-    wait_until("2027-03-05T00:00:00+01:00")
+    wait_until(at("2027-03-05T00:00:00+01:00"))
     expect becomes_true(3s, () => tab.is_enabled("Adopt again") and tab.count(css(".waiting")) == 0)
     adopt(team.lea, 1)
   })
@@ -123,7 +113,7 @@ test "a vote with no ballots can be overturned after its wait, which outlasts a 
     kill()
     start([])
     expect drop_decision(team.lea, 1) fails e and e.message == is_waiting
-    wait_until("2027-03-05T00:00:00+01:00")
+    wait_until(at("2027-03-05T00:00:00+01:00"))
     drop_decision(team.lea, 1)
     expect page_of(team.bo, 1).stage is :overturned
   })
@@ -132,26 +122,25 @@ test "a vote with no ballots can be overturned after its wait, which outlasts a 
 // It's still 25 March in UTC as Bo reopens, and summer time begins on the 28th.
 test "the wait goes by Danish days, even as the clocks change" {
   play(() => {
-    (team, grounds) = after_measuring(7)
-    wait_until("2027-03-26T00:30:00+01:00")
-    team.bo.send(Server.limits.reopen(1, grounds, ""))
-    wait_until("2027-03-28T23:59:59+02:00")
+    (team, call) = after_measuring(7)
+    wait_until(at("2027-03-26T00:30:00+01:00"))
+    team.bo.send(call)
+    wait_until(at("2027-03-28T23:59:59+02:00"))
     expect drop_decision(team.lea, 1) fails e and e.message == is_waiting
-    wait_until("2027-03-29T00:00:00+02:00")
+    wait_until(at("2027-03-29T00:00:00+02:00"))
     drop_decision(team.lea, 1)
   })
 }
 
 test "a third vote waits for the voters of both earlier ones, and names each once" {
   play(() => {
-    (team, grounds) = after_measuring(7)
-    team.bo.send(Server.limits.reopen(1, grounds, ""))
+    (team, call) = after_measuring(7)
+    team.bo.send(call)
     for person in [team.lea, team.cy] { vote(person, 1, in_favor) }
     wait(3 * day)
     adopt(team.lea, 1)
     wait(day)
-    measurement_id = record(team.ann, 8, day: 6)
-    team.bo.send(Server.limits.reopen(1, Grounds { ..grounds, measurement_id }, ""))
+    team.bo.send(reopening(team, record(team.ann, 8, day: 6)))
     expect team.cy.send(Server.votes.waiting(1))
       == votes.ShownWait { names: ["Ann", "Bo", "Cy", "Lea"], ends_on: march(9) }
   })
@@ -198,12 +187,11 @@ const only_dissenters = "Only someone who voted against this decision can reopen
 
 test "once the last dissenter is disabled, everyone is offered Reopen" {
   play(() => {
-    (team, grounds) = after_measuring(7)
+    (team, call) = after_measuring(7)
     address = each("/", "/decisions/1")
     tabs = [team.cy, team.ann, team.lea].map(person => person.open_tab(address))
     expect not tabs.any(tab => tab.is_visible("Reopen"))
-    expect team.cy.send(Server.limits.reopen(1, grounds, "")) fails e
-      and e.message == only_dissenters
+    expect answer(team.cy, call) == only_dissenters
 
     set_disabled(team, "Bo", true)
     wait(3s)
@@ -224,17 +212,13 @@ test "once the last dissenter is disabled, everyone is offered Reopen" {
 
 test "two who reopen together in a leaver's place start only one new vote" {
   play(() => {
-    (team, grounds) = after_measuring(7)
+    (team, call) = after_measuring(7)
     set_disabled(team, "Bo", true)
     reopeners = [team.ann, team.cy]
     simulate(only: [], () => {
-      answers = tasks.map_index(2, i => {
-        reopeners[i].send(Server.limits.reopen(1, grounds, "")) catch error { return error.message }
-        "It was saved."
-      })
-
+      answers = tasks.map_index(2, i => answer(reopeners[i], call))
       expect answers.sorted()
-        == ["A vote on this is already open, so there's no need for another.", "It was saved."]
+        == ["A vote on this is already open, so there's no need for another.", saved]
       expect page_of(team.ann, 1).votes.size == 2
     })
   })
@@ -242,33 +226,31 @@ test "two who reopen together in a leaver's place start only one new vote" {
 
 test "once a dissenter is enabled again, only dissenters may reopen" {
   play(() => {
-    (team, grounds) = after_measuring(7)
+    (team, call) = after_measuring(7)
     for is_disabled in [true, false] { set_disabled(team, "Bo", is_disabled) }
     expect not may_reopen(team.cy, 1)
-    expect team.cy.send(Server.limits.reopen(1, grounds, "")) fails e
-      and e.message == only_dissenters
-    signed_in("Bo").send(Server.limits.reopen(1, grounds, ""))
+    expect answer(team.cy, call) == only_dissenters
+    signed_in("Bo").send(call)
   })
 }
 
 test "it still takes a crossing when the dissenters have left" {
   play(() => {
-    (team, grounds) = after_measuring(5)
+    (team, call) = after_measuring(5)
     set_disabled(team, "Bo", true)
     address = each("/", "/decisions/1")
     for person in [team.ann, team.cy, team.lea, signed_in("admin")] {
       expect not person.open_tab(address).is_visible("Reopen")
-      expect person.send(Server.limits.reopen(1, grounds, "")) fails e
-        and e.message == "That measurement reaches the limit, but doesn't cross it."
+      expect answer(person, call) == "That measurement reaches the limit, but doesn't cross it."
     }
   })
 }
 
 test "a vote goes on when its dissenter returns, and reopening made nobody a dissenter" {
   play(() => {
-    (team, grounds) = after_measuring(7)
+    (team, call) = after_measuring(7)
     set_disabled(team, "Bo", true)
-    team.cy.send(Server.limits.reopen(1, grounds, ""))
+    team.cy.send(call)
     set_disabled(team, "Bo", false)
     bo = signed_in("Bo")
     for person in [team.lea, team.ann, bo] { vote(person, 1, in_favor) }

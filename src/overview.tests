@@ -1,10 +1,10 @@
-import calls { Seen }
+import calls
 import test_tabs { css }
 import server/scenarios { day, wait }
 import ./account { signed_in }
 import ./main { play }
 import ./team {
-  Team, above, adopt, against, disputed, in_favor, new_team, propose, record, standing, vote,
+  Team, above, adopt, against, disputed, drop_decision, in_favor, new_team, propose, record, vote,
 }
 import ./measures
 
@@ -24,7 +24,7 @@ fn busy_team() -> Team {
   adopt(team.lea, disputed(team, "No limits"))
 
   dropped = disputed(team, "Dropped")
-  team.lea.send(Server.votes.drop_decision(Seen.of(standing(team.lea, dropped)), ""))
+  drop_decision(team.lea, dropped)
   _ = disputed(team, "Open")
   _ = propose(team.cy, "Fresh")
 

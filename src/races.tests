@@ -1,32 +1,23 @@
 // Two people's calls that touch the same rows, sent together. Whichever is saved first, the other
 // has to be judged by what it left.
-import calls { Edit, ExportCall, Seen }
+import calls { Edit, Seen }
 import tasks
-import server/scenarios { TestClient, checkpoint, day, wait }
+import server/scenarios { checkpoint, day, wait }
 import ../share/values { Value }
 import ./account { signed_in }
 import ./decisions
-import ./limits
 import ./mailboxes { mails_to }
 import ./main { play }
 import ./measures { Wording }
 import ./people { id_of }
-import ./records { Grounds, Proposal }
+import ./records { Proposal }
 import ./team {
-  above, adopt, against, disputed, in_favor, march, may_reopen, measure_of, wording_of, new_team,
-  page_of, propose, record, shutdowns, standing,
+  above, adopt, against, answer, disputed, in_favor, march, may_reopen, measure_of, new_team,
+  page_of, propose, record, reopening, saved, set_disabled, shutdowns, standing, wording_of,
 }
 import ./votes
 
 with scenarios
-
-const saved = "It was saved."
-
-// Returns `saved`, or else why the call was refused.
-fn answer<T: Owned>(person: TestClient, call: ExportCall<T>) -> Text {
-  _ = person.send(call) catch error { return error.message }
-  saved
-}
 
 // A scene is only run in a few orders, so each call is also held back in turn. That way both
 // endings are sure to be tried.
@@ -47,19 +38,19 @@ test "a reopening that races a withdrawal never rests on a measurement that was 
     adopt(team.lea, id, ["Bo"])
     wait(day)
     measurement_id = record(team.ann, 60, day: 2)
-    grounds = Grounds { vote: 1, dissenter_id: id_of(team.lea, "Bo"), measurement_id }
-    (reopening, withdrawing) = race(
-      () => answer(team.bo, Server.limits.reopen(id, grounds, "")),
+    call = reopening(team, measurement_id)
+    (reopened, withdrawing) = race(
+      () => answer(team.bo, call),
       () => answer(team.ann, Server.measures.withdraw(shutdowns, measurement_id, "A typo")),
     )
 
     page = page_of(team.bo, id)
     expect withdrawing == saved and not may_reopen(team.bo, id)
-    if reopening == saved {
+    if reopened == saved {
       expect page.stage is :new_vote and page.votes.size == 2
       expect page.votes[0].reopening?.is_withdrawn == true
     } else {
-      expect reopening == "That measurement has been withdrawn."
+      expect reopened == "That measurement has been withdrawn."
       expect page.stage is :in_force and page.votes.size == 1
     }
   })
@@ -71,23 +62,18 @@ test "a reopening that races a dissenter's return starts a vote only if it comes
     id = disputed(team)
     adopt(team.lea, id, ["Bo"])
     wait(day)
-    grounds = Grounds {
-      vote: 1,
-      dissenter_id: id_of(team.lea, "Bo"),
-      measurement_id: record(team.ann, 7, day: 2),
-    }
-
-    team.lea.send(Server.people.set_disabled(grounds.dissenter_id, true))
-    (reopening, enabling) = race(
-      () => answer(team.cy, Server.limits.reopen(id, grounds, "")),
-      () => answer(team.lea, Server.people.set_disabled(grounds.dissenter_id, false)),
+    (call, bo_id) = (reopening(team, record(team.ann, 7, day: 2)), id_of(team.lea, "Bo"))
+    set_disabled(team, "Bo", true)
+    (reopened, enabling) = race(
+      () => answer(team.cy, call),
+      () => answer(team.lea, Server.people.set_disabled(bo_id, false)),
     )
 
     expect enabling == saved and not may_reopen(team.cy, id)
-    if reopening == saved {
+    if reopened == saved {
       expect page_of(team.cy, id).stage is :new_vote
     } else {
-      expect reopening.starts_with("Only someone who voted against")
+      expect reopened.starts_with("Only someone who voted against")
         and may_reopen(signed_in("Bo"), id)
     }
   })

@@ -4,7 +4,7 @@ import test_tabs { BrowserTab, css }
 import server/scenarios { wait }
 import ./main { play }
 import ./measures
-import ./team { Team, march, new_team, record, shutdowns }
+import ./team { Team, march, new_team, record, shutdowns, withdraw }
 
 with scenarios, test_tabs
 
@@ -46,9 +46,7 @@ test "a confirmation that's sent again as a new request adds nothing" {
     anns = record(team.ann, 3, day: 1)
     confirmed = Server.measures.record(shutdowns, march(1), 3, "", Set.of([anns]))
     _ = team.cy.send(confirmed)
-    if each(false, true) {
-      team.ann.send(Server.measures.withdraw(shutdowns, anns, "A typo"))
-    }
+    if each(false, true) { withdraw(team.ann, anns) }
 
     expect team.cy.send(confirmed) fails e and e.code == "repeat"
     expect recorders(team) == ["Ann", "Cy"]

@@ -2,8 +2,8 @@ import test_tabs { css }
 import server/scenarios { becomes_true, day, wait }
 import ./account { signed_in }
 import ./main { play }
-import ./people { id_of }
-import ./team { adopt, disputed, in_favor, new_team, record, vote }
+import ./people
+import ./team { adopt, disputed, in_favor, new_team, record, set_disabled, vote }
 
 with scenarios, test_tabs
 
@@ -14,7 +14,7 @@ test "an open vote names who is missing, but nobody who has left or is only invi
     team.lea.send(Server.people.invite("Di", "di@example.com", :engineer))
     tab = team.lea.open_tab("/decisions/{id}")
     expect tab.texts(css(".missing")) == ["Admin and Cy haven't voted yet."]
-    team.lea.send(Server.people.set_disabled(id_of(team.lea, "Cy"), true))
+    set_disabled(team, "Cy", true)
     expect becomes_true(5s, () => tab.is_visible("Admin hasn't voted yet."))
     vote(signed_in("admin"), id, in_favor)
     expect becomes_true(5s, () => tab.is_visible("Everyone has voted."))
@@ -25,7 +25,7 @@ test "a limit is still watched after its dissenter has left" {
   play(() => {
     team = new_team()
     adopt(team.lea, disputed(team), ["Bo"])
-    team.lea.send(Server.people.set_disabled(id_of(team.lea, "Bo"), true))
+    set_disabled(team, "Bo", true)
     wait(day)
     _ = record(team.ann, 6, day: 2)
     tab = team.ann.open_tab("/")

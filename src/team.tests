@@ -1,16 +1,16 @@
 // What the scenes share: a team, and short ways for its people to act. A scene starts on Monday
 // 1 March 2027, just after 10:00 in Denmark.
-import calls { Edit, Seen }
+import calls { Edit, ExportCall, Seen }
 import time { Date }
-import server/scenarios { TestClient }
+import server/scenarios { TestClient, checkpoint, wait }
 import ../share/conditions { Condition }
 import ../share/offers { offer }
 import ../share/values { Value }
 import ./decisions { DecisionPage }
 import ./limits
 import ./measures { Wording }
-import ./people { invited }
-import ./records { Choice, Proposal }
+import ./people { id_of, invited }
+import ./records { Choice, Grounds, Proposal, Remark }
 import ./votes { Standing }
 
 pub data Team { lea: TestClient, ann: TestClient, bo: TestClient, cy: TestClient }
@@ -33,9 +33,27 @@ pub fn new_team() -> Team {
 
 pub fn march(day: Int) -> Date { Date.of(2027, 3, day) else panic("March has no such day") }
 
-// Types in a number of shutdowns for a day in March, and returns the measurement's id.
-pub fn record(person: TestClient, value: Value, day: Int) -> Text {
-  person.send(Server.measures.record(shutdowns, march(day), value, ""))
+pub fn wait_until(moment: Moment) { wait(moment - Moment.from_ms(checkpoint().at)) }
+
+pub const saved = "It was saved."
+
+// Returns `saved`, or else why the call was refused.
+pub fn answer<T: Owned>(person: TestClient, call: ExportCall<T>) -> Text {
+  _ = person.send(call) catch error { return error.message }
+  saved
+}
+
+pub fn set_disabled(team: Team, name: Str, is_disabled: Bool) {
+  team.lea.send(Server.people.set_disabled(id_of(team.lea, name), is_disabled))
+}
+
+// Types in a figure for a day in March, and returns the measurement's id. `of` is its measure.
+pub fn record(person: TestClient, value: Value, day: Int, of: Int = shutdowns) -> Text {
+  person.send(Server.measures.record(of, march(day), value, ""))
+}
+
+pub fn withdraw(person: TestClient, id: Str, of: Int = shutdowns) {
+  person.send(Server.measures.withdraw(of, id, "A typo"))
 }
 
 pub fn wording_of(person: TestClient, id: Int) -> Wording {
@@ -103,6 +121,18 @@ pub fn adopt(person: TestClient, id: Int, accepting: [Str] = []) {
 // Turns down a proposal, or overturns a decision.
 pub fn drop_decision(person: TestClient, id: Int) {
   person.send(Server.votes.drop_decision(Seen.of(standing(person, id)), ""))
+}
+
+// The call that reopens a decision, by the condition that someone attached in its first vote.
+pub fn reopening(
+  team: Team,
+  measurement_id: Str,
+  whose: Str = "Bo",
+  id: Int = 1,
+  note: Remark = "",
+) -> ExportCall<()> {
+  grounds = Grounds { vote: 1, dissenter_id: id_of(team.lea, whose), measurement_id }
+  Server.limits.reopen(id, grounds, note)
 }
 
 // Ann proposes a decision, and she and Lea are for it. Bo is against, and wants a new vote if there

@@ -1,5 +1,5 @@
 // Limits on the total over several days. Each scene's figures are for days in March.
-import calls { ExportCall, Seen }
+import calls { Seen }
 import test_tabs { BrowserTab, css }
 import server/scenarios { TestClient, checkpoint, day, kill, start, wait }
 import ../share/conditions { Condition, Direction }
@@ -9,23 +9,22 @@ import ./limits { Watch }
 import ./mailboxes { mails_to }
 import ./main { play }
 import ./measures
-import ./records { Grounds }
 import ./screens { bos_tab, dots, read_dots }
 import ./team {
-  Team, adopt, against, disputed, drop_decision, in_favor, march, may_reopen, new_team, page_of,
-  standing, vote,
+  Team, adopt, against, answer, disputed, drop_decision, in_favor, march, may_reopen, new_team,
+  page_of, record, reopening, standing, vote, withdraw,
 }
 import ./votes
 
 with scenarios
 
-const measure_id = 2
+const row_c = 2
 
 // Lea adopts decision 1 on 1 March, and accepts Bo's condition. It's then 12 March.
 fn team_with(direction: Direction, threshold: Value, unit: Str, days: Days) -> Team {
   team = new_team()
   _ = team.ann.send(Server.measures.add("Row C", unit))
-  condition = Condition { measure_id, direction, threshold, kind: :total(days) }
+  condition = Condition { measure_id: row_c, direction, threshold, kind: :total(days) }
   vote(team.bo, disputed(team), against(condition))
   adopt(team.lea, 1, ["Bo"])
   wait(11 * day)
@@ -36,16 +35,8 @@ fn counting_stops() -> Team { team_with(:above, 5, "stops", days: 7) }
 
 fn counting_energy() -> Team { team_with(:below, 100, "MWh", days: 3) }
 
-fn record(person: TestClient, value: Value, on: Int) -> Text {
-  person.send(Server.measures.record(measure_id, march(on), value, ""))
-}
-
 fn record_all(person: TestClient, figures: [(Value, Int)]) {
-  for (value, date) in figures { _ = record(person, value, date) }
-}
-
-fn withdraw(person: TestClient, id: Str) {
-  person.send(Server.measures.withdraw(measure_id, id, "A typo"))
+  for (value, date) in figures { _ = record(person, value, date, of: row_c) }
 }
 
 fn watch_of(team: Team) -> Watch {
@@ -54,27 +45,18 @@ fn watch_of(team: Team) -> Watch {
 
 fn totals(team: Team) -> Text { watch_of(team).points.map(it => written(it.value)).join(" ") }
 
-fn reopening(team: Team, measurement_id: Str) -> ExportCall<()> {
-  grounds = Grounds { vote: 1, dissenter_id: watch_of(team).dissenter_id, measurement_id }
-  Server.limits.reopen(1, grounds, "")
-}
-
-fn refusal(team: Team, measurement_id: Str) -> Text {
-  team.bo.send(reopening(team, measurement_id)) catch error { return error.message }
-  "It wasn't refused."
-}
-
 test "a total that crosses is mailed with its period, and is grounds to reopen" {
   play(() => {
     (team, since) = (counting_stops(), checkpoint())
-    expect refusal(team, record(team.ann, 4, on: 1))
+    expect answer(team.bo, reopening(team, record(team.ann, 4, day: 1, of: row_c)))
       == "No figure counts on that day, so it has no total."
-    expect refusal(team, record(team.ann, 2, on: 2)) == "That total is within the limit."
-    expect refusal(team, record(team.ann, 3, on: 4))
+    expect answer(team.bo, reopening(team, record(team.ann, 2, day: 2, of: row_c)))
+      == "That total is within the limit."
+    expect answer(team.bo, reopening(team, record(team.ann, 3, day: 4, of: row_c)))
       == "That total reaches the limit, but doesn't cross it."
     expect totals(team) == "2 5" and not may_reopen(team.bo, 1)
 
-    last = record(team.ann, 1, on: 8)
+    last = record(team.ann, 1, day: 8, of: row_c)
     [mail] = mails_to("Bo", since) else panic("Bo should get one mail")
     expect mail.contains("Row C came to 6 stops from 2027-03-02 to 2027-03-08.")
     expect mail.contains("The limit is 5 stops in total over 7 days.")
@@ -87,7 +69,8 @@ test "a figure from eight days back isn't in a total over seven" {
   play(() => {
     team = counting_stops()
     record_all(team.ann, [(4, 1), (2, 2), (3, 4)])
-    expect refusal(team, record(team.ann, 1, on: 9)) == "That total is within the limit."
+    expect answer(team.bo, reopening(team, record(team.ann, 1, day: 9, of: row_c)))
+      == "That total is within the limit."
     expect totals(team) == "2 5 4" and watch_of(team).latest?.period?.first == march(3)
     expect not may_reopen(team.bo, 1)
   })
@@ -96,18 +79,19 @@ test "a figure from eight days back isn't in a total over seven" {
 test "a single figure past the limit is no grounds if its day's total isn't" {
   play(() => {
     team = counting_stops()
-    _ = record(team.ann, -4, on: 2)
-    expect refusal(team, record(team.ann, 8, on: 3)) == "That total is within the limit."
+    _ = record(team.ann, -4, day: 2, of: row_c)
+    expect answer(team.bo, reopening(team, record(team.ann, 8, day: 3, of: row_c)))
+      == "That total is within the limit."
   })
 }
 
 test "an unmeasured day never makes a lower limit cross" {
   play(() => {
     team = counting_energy()
-    _ = record(team.ann, 10, on: 1)
-    withdraw(team.cy, record(team.cy, 1, on: 3))
+    _ = record(team.ann, 10, day: 1, of: row_c)
+    withdraw(team.cy, record(team.cy, 1, day: 3, of: row_c), of: row_c)
     for date in [2, 4] {
-      expect refusal(team, record(team.ann, 30, date))
+      expect answer(team.bo, reopening(team, record(team.ann, 30, date, of: row_c)))
         == "That total has days that haven't been measured."
     }
   })
@@ -116,9 +100,9 @@ test "an unmeasured day never makes a lower limit cross" {
 test "a reopening adds up its period afresh" {
   play(() => {
     team = counting_stops()
-    shown = record(team.ann, 6, on: 8)
+    shown = record(team.ann, 6, day: 8, of: row_c)
     record_all(team.cy, [(9, 3), (1, 8)])
-    withdraw(team.ann, shown)
+    withdraw(team.ann, shown, of: row_c)
     team.bo.send(reopening(team, shown))
     saved = copy page_of(team.bo, 1).votes[0].reopening else panic("it's reopened")
     expect saved.evidence.value == 10 and saved.evidence.date == march(8) and not saved.is_withdrawn
@@ -131,7 +115,7 @@ test "one measure can have both kinds of limit" {
     vote(
       team.bo,
       disputed(team),
-      against(Condition { measure_id, direction: :above, threshold: 5 }),
+      against(Condition { measure_id: row_c, direction: :above, threshold: 5 }),
     )
     adopt(team.lea, 2, ["Bo"])
     wait(3 * day)
@@ -143,20 +127,20 @@ test "one measure can have both kinds of limit" {
 test "a withdrawal can make a total cross, and only a late figure can undo that" {
   play(() => {
     (team, since) = (counting_energy(), checkpoint())
-    cys = record(team.cy, 20, on: 3)
+    cys = record(team.cy, 20, day: 3, of: row_c)
     record_all(team.ann, [(30, 2), (30, 3), (30, 4)])
     expect totals(team) == "30 80 110" and mails_to("Bo", since).is_empty()
 
-    withdraw(team.cy, cys)
+    withdraw(team.cy, cys, of: row_c)
     [mail] = mails_to("Bo", since) else panic("Bo should get one mail")
     expect mail.contains("Row C came to 90 MWh from 2027-03-02 to 2027-03-04.")
-    _ = record(team.ann, 500, on: 5)
+    _ = record(team.ann, 500, day: 5, of: row_c)
     expect may_reopen(team.bo, 1)
-    late = record(team.ann, 10, on: 4)
+    late = record(team.ann, 10, day: 4, of: row_c)
     expect totals(team) == "30 60 100 570" and not may_reopen(team.bo, 1)
     expect mails_to("Bo", since).size == 1
 
-    withdraw(team.ann, late)
+    withdraw(team.ann, late, of: row_c)
     expect mails_to("Bo", since).size == 2
   })
 }
@@ -185,10 +169,10 @@ test "a card gives a limit's days, and charts its totals since the adoption" wit
       == ["At the limit: 5 stops from Mar 2, 2027 to Mar 4, 2027, 2 of 7 days measured"]
     expect not tab.is_visible("Reopen")
 
-    _ = record(team.ann, 1, on: 8)
+    _ = record(team.ann, 1, day: 8, of: row_c)
     expect summary(tab) == ["Crossed: 6 stops from Mar 2, 2027 to Mar 8, 2027"]
     expect tab.is_visible("Reopen")
-    tab.visit("/measures/{measure_id}")
+    tab.visit("/measures/{row_c}")
     expect tab.texts(css(".list small"))
       == ["Vote again if more than 5 stops in total over 7 days. Crossed on Mar 8, 2027."]
   })
@@ -198,7 +182,7 @@ test "a card gives a limit's days, and charts its totals since the adoption" wit
 fn cross_late(team: Team) -> Text {
   record_all(team.ann, [(3, 2), (2, 8), (0, 10)])
   expect totals(team) == "3 5 2"
-  late = record(team.cy, 1, on: 5)
+  late = record(team.cy, 1, day: 5, of: row_c)
   expect totals(team) == "3 4 6 3"
   late
 }
@@ -215,7 +199,7 @@ test "after a withdrawal, a page that still shows the crossing can't reopen" wit
     tab.click("Reopen")
     tab.set_network(:late_request(1s))
     tab.click("Start a new vote")
-    withdraw(team.cy, late)
+    withdraw(team.cy, late, of: row_c)
     wait(10s)
     expect tab.has_text(css("body"), "That total reaches the limit, but doesn't cross it.")
     expect page_of(team.bo, 1).stage is :in_force
@@ -230,8 +214,8 @@ test "a reopening's grounds outlast late changes, a restart and a second adoptio
     tab.click("Reopen")
     tab.click("Start a new vote")
     tab.close()
-    withdraw(team.cy, late)
-    _ = record(team.ann, 4, on: 3)
+    withdraw(team.cy, late, of: row_c)
+    _ = record(team.ann, 4, day: 3, of: row_c)
     kill()
     start([])
     grounds = "Row C came to 6 stops from Mar 2, 2027 to Mar 8, 2027, which is more than 5 stops in total over 7 days."
@@ -254,7 +238,7 @@ test "a reopening's grounds outlast late changes, a restart and a second adoptio
 test "a repeat is added to the total once it's confirmed, and only once" with test_tabs {
   play(() => {
     team = counting_stops()
-    _ = record(team.ann, 3, on: 2)
+    _ = record(team.ann, 3, day: 2, of: row_c)
     tab = team.cy.open_tab("/")
     tab.click("Record Row C")
     tab.type("Value", "3")
@@ -282,7 +266,7 @@ test "a lower limit needs measuring until its latest total is complete" with tes
     expect not tab.is_visible("Reopen")
 
     if each(true, false) {
-      _ = record(team.ann, 0, on: 3)
+      _ = record(team.ann, 0, day: 3, of: row_c)
       expect summary(tab) == ["Crossed: 60 MWh from Mar 2, 2027 to Mar 4, 2027"]
       expect read_dots(tab, "data-tip") == [
         "30 MWh on Mar 2, 2027, 1 of 3 days measured, too few to judge",
@@ -291,7 +275,7 @@ test "a lower limit needs measuring until its latest total is complete" with tes
       ]
       expect tab.is_visible("Reopen")
     } else {
-      _ = record(team.ann, 40, on: 3)
+      _ = record(team.ann, 40, day: 3, of: row_c)
       expect summary(tab)
         == ["At the limit: 100 MWh from Mar 2, 2027 to Mar 4, 2027, 3 of 3 days measured"]
       expect not tab.is_visible("Reopen")
@@ -326,7 +310,7 @@ test "the words under a chart say why its hollow totals don't count" with test_t
       expect drawn_totals(tab) == "40 80 120 80" and tab.count(css(".hollow-note")) == 0
     }
 
-    tab.visit("/measures/{measure_id}")
+    tab.visit("/measures/{row_c}")
     expect drawn_totals(tab) == "40 40 40 40" and tab.count(css(".hollow-note")) == 0
   })
 }
@@ -344,7 +328,7 @@ test "whoever types in a figure is told whether it will be added up" with test_t
       "This will be added up with other figures over 7 days, so give only what's new for this one day.",
     ]
 
-    team.bo.send(reopening(team, record(team.cy, 6, on: 2)))
+    team.bo.send(reopening(team, record(team.cy, 6, day: 2, of: row_c)))
     for person in [team.lea, team.ann, team.bo] { vote(person, 1, against()) }
     drop_decision(team.lea, 1)
     wait(3s)
@@ -439,9 +423,7 @@ test "the preview draws the totals of past figures, for the days chosen" with te
   play(() => {
     team = new_team()
     wait(14 * day)
-    for date in 1..=14 {
-      _ = team.ann.send(Server.measures.record(1, march(date), Value(date), ""))
-    }
+    for date in 1..=14 { _ = record(team.ann, Value(date), date) }
 
     tab = switch_to_a_total(team)
     tab.type("Limit", each("5", ""))

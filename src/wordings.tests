@@ -3,13 +3,11 @@
 import test_tabs { BrowserTab, css }
 import server/scenarios { day, wait }
 import ../share/conditions { Condition }
-import ./limits
 import ./main { play }
 import ./measures { Wording }
-import ./people { id_of }
-import ./records { Grounds }
 import ./team {
-  Team, above, adopt, against, correct, disputed, new_team, page_of, propose, record, vote,
+  Team, above, adopt, against, correct, disputed, new_team, page_of, propose, record, reopening,
+  vote,
 }
 
 with scenarios, test_tabs
@@ -23,9 +21,7 @@ fn reopened() -> Team {
   team = new_team()
   adopt(team.lea, disputed(team), ["Bo"])
   wait(day)
-  measurement_id = record(team.ann, 6, day: 2)
-  grounds = Grounds { vote: 1, dissenter_id: id_of(team.lea, "Bo"), measurement_id }
-  team.bo.send(Server.limits.reopen(1, grounds, ""))
+  team.bo.send(reopening(team, record(team.ann, 6, day: 2)))
   team
 }
 
