@@ -4,24 +4,20 @@ import server/scenarios {
   set_peer, start, wait, write,
 }
 import ../share/conditions { Condition }
-import ./account { signed_in }
 import ./mailboxes { deliveries_to, mails_to }
 import ./main { play, test_settings }
 import ./people { id_of }
 import ./team {
-  Team, above, adopt, against, disputed, drop_decision, in_favor, may_reopen, new_team, record,
-  reopening, set_disabled, vote, withdraw,
+  Team, above, adopt, against, disputed_by_two, drop_decision, in_favor, may_reopen, new_team,
+  record, reopening, set_disabled, vote, watching, withdraw,
 }
 
 with scenarios
 
 // Bo's limit is five shutdowns and Cy's is six. It's the day after adoption.
-fn watching_team() -> Team {
+fn watching_two_limits() -> Team {
   team = new_team()
-  id = disputed(team)
-  vote(team.cy, id, against(above(6)))
-  vote(signed_in("admin"), id, in_favor)
-  adopt(team.lea, id, ["Bo", "Cy"])
+  adopt(team.lea, disputed_by_two(team, cys_limit: above(6)), ["Bo", "Cy"])
   wait(day)
   team
 }
@@ -33,7 +29,7 @@ fn mail_counts(since: Checkpoint) -> List<Int> {
 
 test "each dissenter is mailed once, when a decision can first be reopened" {
   play(() => {
-    team = watching_team()
+    team = watching_two_limits()
     since = checkpoint()
     _ = record(team.ann, 5, day: 2)
     _ = record(team.ann, 9, day: 1)
@@ -50,11 +46,7 @@ test "each dissenter is mailed once, when a decision can first be reopened" {
 
 test "a crossing below zero is mailed, and so is a new crossing once the first is withdrawn" {
   play(() => {
-    team = new_team()
-    id = disputed(team)
-    vote(team.bo, id, against(Condition { ..above(-1), direction: :below }))
-    adopt(team.lea, id, ["Bo"])
-    wait(day)
+    team = watching(Condition { ..above(-1), direction: :below })
     since = checkpoint()
     typo = record(team.ann, -20, day: 2)
     expect mail_counts(since) == [0, 1, 0]
@@ -68,7 +60,7 @@ test "a crossing below zero is mailed, and so is a new crossing once the first i
 
 test "a dissenter who has left isn't mailed" {
   play(() => {
-    team = watching_team()
+    team = watching_two_limits()
     set_disabled(team, "Bo", true)
     since = checkpoint()
     _ = record(team.ann, 6, day: 2)
@@ -78,7 +70,7 @@ test "a dissenter who has left isn't mailed" {
 
 test "nobody else is mailed when the dissenters have all left" {
   play(() => {
-    team = watching_team()
+    team = watching_two_limits()
     for name in ["Bo", "Cy"] { set_disabled(team, name, true) }
 
     since = checkpoint()
@@ -89,7 +81,7 @@ test "nobody else is mailed when the dissenters have all left" {
 
 test "nobody is mailed while a new vote is open" {
   play(() => {
-    team = watching_team()
+    team = watching_two_limits()
     team.bo.send(reopening(team, record(team.ann, 6, day: 2)))
     wait(1m)
     since = checkpoint()
@@ -102,7 +94,7 @@ test "nobody is mailed while a new vote is open" {
 
 test "a typo that's withdrawn while the relay is down is never mailed" {
   play(() => {
-    team = watching_team()
+    team = watching_two_limits()
     set_peer("smtp", :down)
     withdraw(team.ann, record(team.ann, 60, day: 2))
     wait(day)
@@ -123,7 +115,7 @@ fn came_to(figure: Str) -> Text { "Shutdowns on row C came to {figure} a week on
 
 test "a typo that's mended while the relay is down gives one mail, with the true figure" {
   play(() => {
-    (team, since) = (watching_team(), checkpoint())
+    (team, since) = (watching_two_limits(), checkpoint())
     set_peer("smtp", :down)
     withdraw(team.ann, record(team.ann, 60, day: 2))
     _ = record(team.ann, 6, day: 2)
@@ -139,7 +131,7 @@ test "a typo that's mended while the relay is down gives one mail, with the true
 
 test "with the relay up, a typo and the true figure are each mailed" {
   play(() => {
-    (team, since) = (watching_team(), checkpoint())
+    (team, since) = (watching_two_limits(), checkpoint())
     typo = record(team.ann, 60, day: 2)
     wait(1m)
     withdraw(team.ann, typo)
@@ -150,13 +142,7 @@ test "with the relay up, a typo and the true figure are each mailed" {
 }
 
 // Bo alone dissents, with a limit of five over seven days. It's the day after adoption.
-fn watching_a_total() -> Team {
-  team = new_team()
-  vote(team.bo, disputed(team), against(Condition { ..above(5), kind: :total(7) }))
-  adopt(team.lea, 1, ["Bo"])
-  wait(day)
-  team
-}
+fn watching_a_total() -> Team { watching(Condition { ..above(5), kind: :total(7) }) }
 
 type Afterward = nothing | one_more | all_withdrawn
 
@@ -181,7 +167,7 @@ test "a mail that has waited gives the total as it stands" {
 
 test "a crossing is still mailed after the relay has been down over Easter" {
   play(() => {
-    team = watching_team()
+    team = watching_two_limits()
     set_peer("smtp", :down)
     _ = record(team.ann, 6, day: 2)
     wait(5 * day)
@@ -196,7 +182,7 @@ test "a crossing is still mailed after the relay has been down over Easter" {
 test "a crossing is mailed once, however the relay has failed and for however long" {
   set_time_limit(3m)
   play(() => {
-    team = watching_team()
+    team = watching_two_limits()
     set_peer("smtp", each(PeerResponse.down, :status(451), :status(552), :status(554)))
     _ = record(team.ann, 6, day: 2)
     wait(each(1h, 4 * day, 40 * day))
@@ -238,7 +224,7 @@ fn is_offered_reopen(person: TestClient) -> Bool {
 
 test "once the relay is back, just those who are offered Reopen are mailed" {
   play(() => {
-    team = watching_team()
+    team = watching_two_limits()
     set_peer("smtp", :down)
     cross_and_then(team, Meanwhile.all[each(0..Meanwhile.all.size)])
     wait(day)

@@ -11,7 +11,7 @@ import ./account { signed_in }
 import ./main { play }
 import ./measures
 import ./screens { dot_at, read_dots }
-import ./team { adopt, against, disputed, march, new_team, vote }
+import ./team { adopt_with_limit, march, new_team }
 
 with scenarios, test_tabs
 
@@ -24,8 +24,7 @@ fn date_of(days_since: Int) -> Date { march(1).plus_days(days_since) else panic(
 fn a_year_later(condition: Condition, unit: Str, figures: [(Int, Value)]) -> BrowserTab {
   team = new_team()
   _ = team.ann.send(Server.measures.add("Row C", unit))
-  vote(team.bo, disputed(team), against(condition))
-  adopt(team.lea, 1, ["Bo"])
+  adopt_with_limit(team, condition)
   move_clock(364 * day)
   ann = signed_in("Ann")
   for (days_since, value) in figures {

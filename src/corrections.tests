@@ -7,10 +7,9 @@ import ./account { signed_in }
 import ./mailboxes { nobody_is_mailed }
 import ./main { play }
 import ./measures { Wording }
-import ./people { invited }
 import ./team {
   Team, adopt, against, correct, disputed, drop_decision, in_favor, page_of, propose, record,
-  reopening, vote, withdraw, wording_of,
+  reopening, team_without_measures, vote, withdraw, wording_of,
 }
 import ./votes
 
@@ -22,13 +21,7 @@ const as_added = Wording { name: "Energy from row D", unit: "MW" }
 
 // It's 12 March, and Ann has just added two measures, each with a slip.
 fn team_with_slips() -> Team {
-  team = Team {
-    lea: invited("Lea", :lead).0,
-    ann: invited("Ann").0,
-    bo: invited("Bo").0,
-    cy: invited("Cy").0,
-  }
-
+  team = team_without_measures()
   wait(11 * day)
   _ = team.ann.send(Server.measures.add("Shutdwons on row D", "stop"))
   _ = team.ann.send(Server.measures.add(as_added.name, as_added.unit))

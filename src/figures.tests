@@ -7,17 +7,13 @@ import ./mailboxes { mails_to }
 import ./main { play }
 import ./measures
 import ./screens { bos_tab, dots }
-import ./team { above, adopt, against, disputed, new_team, page_of, record, shutdowns, vote }
+import ./team { above, against, disputed, new_team, page_of, record, shutdowns, vote, watching }
 
 with scenarios, test_tabs
 
 test "a card doesn't show 1500 as 1,500, or one and an eighth as 1.125" {
   play(() => {
-    team = new_team()
-    id = disputed(team)
-    vote(team.bo, id, against(above(1500)))
-    adopt(team.lea, id, ["Bo"])
-    wait(day)
+    team = watching(above(1500))
     _ = record(team.ann, 1.125, day: 2)
     expect team.bo.open_tab("/").texts(css(".watch hgroup p, .summary"))
       == ["Bo's condition: more than 1500 a week", "Holding: 1.1250 a week on Mar 2, 2027"]
@@ -26,9 +22,7 @@ test "a card doesn't show 1500 as 1,500, or one and an eighth as 1.125" {
 
 test "a mail gives three decimals a fourth" {
   play(() => {
-    team = new_team()
-    adopt(team.lea, disputed(team), ["Bo"])
-    wait(day)
+    team = watching()
     since = checkpoint()
     _ = record(team.ann, 7.125, day: 2)
     expect mails_to("Bo", since)[0].contains("came to 7.1250 a week")

@@ -3,23 +3,15 @@ import test_tabs { BrowserTab, css }
 import server/scenarios { checkpoint, day, wait }
 import ./mailboxes { mails_to }
 import ./main { play }
-import ./team { Team, adopt, disputed, march, may_reopen, new_team, record, wait_until }
+import ./team { march, may_reopen, record, wait_until, watching }
 
 with scenarios, test_tabs
-
-// Lea accepts Bo's limit of five on 1 March. It's then 12 March.
-fn watching_team() -> Team {
-  team = new_team()
-  adopt(team.lea, disputed(team), ["Bo"])
-  wait(11 * day)
-  team
-}
 
 fn counts(overview: BrowserTab) -> List<Text> { copy overview.texts(css(".stats > div"))[3..] }
 
 test "a limit with no figure that counts needs measuring, and is listed above those holding" {
   play(() => {
-    team = watching_team()
+    team = watching(today: 12)
     _ = record(team.ann, 2, day: 1)
     tab = team.bo.open_tab("/")
     expect counts(tab) == ["Needs measuring 1", "Limits holding 0"]
@@ -35,7 +27,7 @@ test "a limit with no figure that counts needs measuring, and is listed above th
 
 test "a figure for 8 March holds until the end of 22 March in Denmark, even on an open screen" {
   play(() => {
-    (team, since) = (watching_team(), checkpoint())
+    (team, since) = (watching(today: 12), checkpoint())
     for date in 2..=8 { _ = record(team.ann, 2, date) }
     wait_until(march(22).start_of_day() + 22h + 59m)
     (overview, page) = (team.bo.open_tab("/"), team.bo.open_tab("/decisions/1"))
@@ -54,7 +46,7 @@ test "a figure for 8 March holds until the end of 22 March in Denmark, even on a
 
 test "an old figure at the limit needs measuring, but an old crossing is still a crossing" {
   play(() => {
-    team = watching_team()
+    team = watching(today: 12)
     _ = record(team.ann, 5, day: 2)
     wait(11 * day)
     expect counts(team.bo.open_tab("/")) == ["Needs measuring 1", "Limits holding 0"]

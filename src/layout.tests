@@ -8,7 +8,7 @@ import ./account
 import ./main { play }
 import ./measures
 import ./records { Choice }
-import ./team { adopt, against, disputed, march, new_team, reopening, vote }
+import ./team { adopt, adopt_with_limit, against, disputed, march, new_team, reopening, vote }
 
 with scenarios, test_tabs
 
@@ -16,9 +16,7 @@ test "a title with a long word stays in its card" {
   set_time_limit(2m)
   play(() => {
     team = new_team()
-    adopt(team.lea, disputed(team, "Raise WTG_C07_pitch_controller_cut_out_wind_speed_limit"), [
-      "Bo",
-    ])
+    adopt_with_limit(team, title: "Raise WTG_C07_pitch_controller_cut_out_wind_speed_limit")
     tab = team.bo.open_tab("/")
     tab.resize(360, 800)
     expect not tab.overflows_horizontally(css("html"))
@@ -35,7 +33,7 @@ test "every screen fits a phone, with each text as long and as wide as it can be
     // The first will be crossed, the second will hold, the third stays open, and the fourth is
     // reopened.
     for threshold in [1, 2, 3, -1_000_000_000] {
-      id = disputed(team, "W".repeat(140))
+      id = disputed(team, title: "W".repeat(140))
       condition = Condition { measure_id, direction: :above, threshold: Value(threshold) }
       vote(team.bo, id, Choice { ..against(condition), reason: "W".repeat(1_000) })
       if threshold < 3 { adopt(team.lea, id, ["W".repeat(100)]) }

@@ -7,8 +7,8 @@ import ./account { signed_in }
 import ./main { play }
 import ./screens { dots }
 import ./team {
-  Team, above, adopt, against, answer, disputed, in_favor, march, may_reopen, new_team, page_of,
-  record, reopening, saved, shutdowns, vote, withdraw,
+  Team, above, adopt, against, answer, disputed_by_two, in_favor, march, may_reopen, new_team,
+  page_of, record, reopening, saved, shutdowns, vote, watching, withdraw,
 }
 import ./measures
 
@@ -18,10 +18,7 @@ with scenarios
 // It's then 8 March.
 fn a_week_after_adoption() -> Team {
   team = new_team()
-  id = disputed(team)
-  vote(team.cy, id, against(above(2)))
-  vote(signed_in("admin"), id, in_favor)
-  adopt(team.lea, id, ["Bo"])
+  adopt(team.lea, disputed_by_two(team, cys_limit: above(2)), ["Bo"])
   wait(7 * day)
   team
 }
@@ -137,17 +134,13 @@ test "Reopen is offered exactly when the server would allow it" with test_tabs {
 
 test "a figure below zero crosses a limit like any other" with test_tabs {
   play(() => {
-    team = new_team()
-    id = disputed(team)
-    vote(team.bo, id, against(Condition { ..above(-0.5), direction: :below }))
-    adopt(team.lea, id, ["Bo"])
-    wait(day)
+    team = watching(Condition { ..above(-0.5), direction: :below })
     _ = record(team.ann, -0.501, day: 2)
     tab = team.bo.open_tab(each("/", "/decisions/1"))
     expect tab.texts(css(".summary")) == ["Crossed: -0.501 a week on Mar 2, 2027"]
     tab.click("Reopen")
     tab.click("Start a new vote")
-    expect page_of(team.ann, id).stage is :new_vote
+    expect page_of(team.ann, 1).stage is :new_vote
   })
 }
 
@@ -218,16 +211,9 @@ fn zone(tab: BrowserTab) -> Text {
 test "a lower limit is shaded below, and a crossed limit is shown first" with test_tabs {
   play(() => {
     team = new_team()
-    id = disputed(team)
     availability = team.cy.send(Server.measures.add("Availability", "%"))
-    vote(team.cy, id, against(Condition {
-      measure_id: availability,
-      direction: :below,
-      threshold: 96,
-    }))
-
-    vote(signed_in("admin"), id, in_favor)
-    adopt(team.lea, id, ["Bo", "Cy"])
+    cys_limit = Condition { measure_id: availability, direction: :below, threshold: 96 }
+    adopt(team.lea, disputed_by_two(team, cys_limit), ["Bo", "Cy"])
     wait(day)
     _ = record(team.cy, 95, day: 2, of: availability)
     tab = team.cy.open_tab("/decisions/1")

@@ -3,8 +3,8 @@ import server/scenarios { day, wait }
 import ./main { play }
 import ./screens { dots, open_record_form }
 import ./team {
-  Team, adopt, against, disputed, drop_decision, march, new_team, record, reopening, shutdowns,
-  vote, withdraw,
+  Team, against, drop_decision, march, new_team, record, reopening, shutdowns, vote, watching,
+  withdraw,
 }
 
 with scenarios
@@ -157,9 +157,7 @@ fn move_on(team: Team, step: Int) {
 test "a half-typed figure can be saved on any screen, whatever the team does meanwhile"
     with test_tabs {
   play(() => {
-    team = new_team()
-    adopt(team.lea, disputed(team), ["Bo"])
-    wait(day)
+    team = watching()
     (address, steps_before) = (each("/", "/decisions/1", "/measures", "/measures/1"), each(0, 1))
     for step in 0..steps_before { move_on(team, step) }
     tab = team.ann.open_tab(address)

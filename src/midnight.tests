@@ -8,7 +8,7 @@ import ./main { play }
 import ./measures
 import ./screens { open_record_form }
 import ./team {
-  Team, adopt, disputed, march, may_reopen, new_team, record, set_disabled, shutdowns, wait_until,
+  Team, adopt_with_limit, march, may_reopen, new_team, record, set_disabled, shutdowns, wait_until,
 }
 
 with scenarios, test_tabs
@@ -19,7 +19,7 @@ const midnight = march(2).start_of_day() - 1h
 // Bo's limit of five was accepted today, and it's now 23:58.
 fn late_on_adoption_day() -> Team {
   team = new_team()
-  adopt(team.lea, disputed(team), ["Bo"])
+  adopt_with_limit(team)
   wait_until(midnight - 2m)
   team
 }

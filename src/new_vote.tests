@@ -8,8 +8,8 @@ import ../share/values { Value }
 import ./account { signed_in }
 import ./main { play }
 import ./team {
-  Team, adopt, against, answer, disputed, drop_decision, in_favor, march, may_reopen, new_team,
-  page_of, record, reopening, saved, set_disabled, vote, wait_until,
+  Team, adopt, against, answer, disputed, drop_decision, in_favor, march, may_reopen, page_of,
+  record, reopening, saved, set_disabled, vote, wait_until, watching,
 }
 import ./votes
 
@@ -18,9 +18,7 @@ with scenarios, test_tabs
 // Lea adopts decision 1 on 1 March with Bo's limit of five, and Cy hasn't voted. It's then 2 March,
 // and Ann has typed in this figure. Also returns the call that would reopen it by that figure.
 fn after_measuring(value: Value) -> (Team, ExportCall<()>) {
-  team = new_team()
-  adopt(team.lea, disputed(team), ["Bo"])
-  wait(day)
+  team = watching()
   call = reopening(team, record(team.ann, value, day: 2))
   (team, call)
 }

@@ -4,7 +4,8 @@ import server/scenarios { day, wait }
 import ./account { signed_in }
 import ./main { play }
 import ./team {
-  Team, above, adopt, against, disputed, drop_decision, in_favor, new_team, propose, record, vote,
+  Team, above, adopt, adopt_with_limit, against, disputed, disputed_by_two, drop_decision, new_team,
+  propose, record, vote, watching,
 }
 import ./measures
 
@@ -13,19 +14,11 @@ with scenarios
 // Makes a decision at each stage. There were six shutdowns on 2 March.
 fn busy_team() -> Team {
   team = new_team()
-  crossed = disputed(team, "Crossed")
-  vote(team.cy, crossed, against(above(9)))
-  vote(signed_in("admin"), crossed, in_favor)
-  adopt(team.lea, crossed, ["Bo", "Cy"])
-
-  holding = disputed(team, "Holding")
-  vote(team.bo, holding, against(above(6)))
-  adopt(team.lea, holding, ["Bo"])
-  adopt(team.lea, disputed(team, "No limits"))
-
-  dropped = disputed(team, "Dropped")
-  drop_decision(team.lea, dropped)
-  _ = disputed(team, "Open")
+  adopt(team.lea, disputed_by_two(team, cys_limit: above(9), title: "Crossed"), ["Bo", "Cy"])
+  adopt_with_limit(team, above(6), "Holding")
+  adopt(team.lea, disputed(team, title: "No limits"))
+  drop_decision(team.lea, disputed(team, title: "Dropped"))
+  _ = disputed(team, title: "Open")
   _ = propose(team.cy, "Fresh")
 
   wait(day)
@@ -70,9 +63,7 @@ test "the overview sorts decisions by what they need, for each person" with test
 
 test "a figure that's typed in on the overview moves its decision up at once" with test_tabs {
   play(() => {
-    team = new_team()
-    adopt(team.lea, disputed(team), ["Bo"])
-    wait(day)
+    team = watching()
     tab = team.ann.open_tab("/")
     tab.click("Record Shutdowns on row C")
     tab.type("Value", "6")
@@ -84,9 +75,7 @@ test "a figure that's typed in on the overview moves its decision up at once" wi
 
 test "a teammate's crossing doesn't close the dialog that someone is typing in" with test_tabs {
   play(() => {
-    team = new_team()
-    adopt(team.lea, disputed(team), ["Bo"])
-    wait(day)
+    team = watching()
     tab = team.ann.open_tab("/")
     tab.click("Record Shutdowns on row C")
     tab.type("Value", "3")

@@ -12,8 +12,8 @@ import ./measures { Wording }
 import ./people { id_of }
 import ./records { Proposal }
 import ./team {
-  above, adopt, against, answer, disputed, in_favor, march, may_reopen, measure_of, new_team,
-  page_of, propose, record, reopening, saved, set_disabled, shutdowns, standing, wording_of,
+  above, against, answer, disputed, in_favor, march, may_reopen, measure_of, new_team, page_of,
+  propose, record, reopening, saved, set_disabled, shutdowns, standing, watching, wording_of,
 }
 import ./votes
 
@@ -33,10 +33,7 @@ fn race(first: fn() -> Text, second: fn() -> Text) -> (Text, Text) {
 
 test "a reopening that races a withdrawal never rests on a measurement that was already withdrawn" {
   play(() => {
-    team = new_team()
-    id = disputed(team)
-    adopt(team.lea, id, ["Bo"])
-    wait(day)
+    (team, id) = (watching(), 1)
     measurement_id = record(team.ann, 60, day: 2)
     call = reopening(team, measurement_id)
     (reopened, withdrawing) = race(
@@ -58,10 +55,7 @@ test "a reopening that races a withdrawal never rests on a measurement that was 
 
 test "a reopening that races a dissenter's return starts a vote only if it comes first" {
   play(() => {
-    team = new_team()
-    id = disputed(team)
-    adopt(team.lea, id, ["Bo"])
-    wait(day)
+    (team, id) = (watching(), 1)
     (call, bo_id) = (reopening(team, record(team.ann, 7, day: 2)), id_of(team.lea, "Bo"))
     set_disabled(team, "Bo", true)
     (reopened, enabling) = race(
@@ -209,9 +203,7 @@ test "a condition that races a correction never lands on another unit" {
 
 test "two crossings that are typed in together send one mail, and one figure is saved once" {
   play(() => {
-    team = new_team()
-    adopt(team.lea, disputed(team), ["Bo"])
-    wait(day)
+    team = watching()
     (since, other) = (checkpoint(), each(Value(6), Value(7)))
     (anns, cys) = race(
       () => answer(team.ann, Server.measures.record(shutdowns, march(2), 6, "")),

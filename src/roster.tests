@@ -3,7 +3,7 @@ import server/scenarios { becomes_true, day, wait }
 import ./account { signed_in }
 import ./main { play }
 import ./people
-import ./team { adopt, disputed, in_favor, new_team, record, set_disabled, vote }
+import ./team { adopt_with_limit, disputed, in_favor, new_team, record, set_disabled, vote }
 
 with scenarios, test_tabs
 
@@ -24,7 +24,7 @@ test "an open vote names who is missing, but nobody who has left or is only invi
 test "a limit is still watched after its dissenter has left" {
   play(() => {
     team = new_team()
-    adopt(team.lea, disputed(team), ["Bo"])
+    adopt_with_limit(team)
     set_disabled(team, "Bo", true)
     wait(day)
     _ = record(team.ann, 6, day: 2)

@@ -6,6 +6,7 @@ import server/scenarios { TestClient, checkpoint, wait }
 import ../share/conditions { Condition }
 import ../share/offers { offer }
 import ../share/values { Value }
+import ./account { signed_in }
 import ./decisions { DecisionPage }
 import ./limits
 import ./measures { Wording }
@@ -19,19 +20,24 @@ pub data Team { lea: TestClient, ann: TestClient, bo: TestClient, cy: TestClient
 pub const shutdowns = 1
 
 // Lea is the lead, and the rest are engineers.
-pub fn new_team() -> Team {
-  team = Team {
+pub fn team_without_measures() -> Team {
+  Team {
     lea: invited("Lea", :lead).0,
     ann: invited("Ann").0,
     bo: invited("Bo").0,
     cy: invited("Cy").0,
   }
+}
 
+pub fn new_team() -> Team {
+  team = team_without_measures()
   _ = team.ann.send(Server.measures.add("Shutdowns on row C", "a week"))
   team
 }
 
 pub fn march(day: Int) -> Date { Date.of(2027, 3, day) else panic("March has no such day") }
+
+// ## What people do
 
 pub fn wait_until(moment: Moment) { wait(moment - Moment.from_ms(checkpoint().at)) }
 
@@ -66,7 +72,9 @@ pub fn correct(person: TestClient, id: Int, name: Str, unit: Str) {
   _ = person.send(Server.measures.correct(id, change))
 }
 
-pub fn propose(person: TestClient, title: Str = "Raise the cut-out speed") -> Int {
+const usual_title = "Raise the cut-out speed"
+
+pub fn propose(person: TestClient, title: Str = usual_title) -> Int {
   person.send(Server.decisions.propose(Proposal { title, background: "" }))
 }
 
@@ -135,12 +143,36 @@ pub fn reopening(
   Server.limits.reopen(id, grounds, note)
 }
 
-// Ann proposes a decision, and she and Lea are for it. Bo is against, and wants a new vote if there
-// are more than five shutdowns in a week.
-pub fn disputed(team: Team, title: Str = "Raise the cut-out speed") -> Int {
+// ## Where scenes begin
+// Unless a scene gives another limit, Bo wants a new vote if there are more than five shutdowns.
+
+// Ann proposes a decision, and she and Lea are for it. Bo is against. Returns its number.
+pub fn disputed(team: Team, limit: Condition = above(5), title: Str = usual_title) -> Int {
   id = propose(team.ann, title)
   vote(team.ann, id, in_favor)
   vote(team.lea, id, in_favor)
-  vote(team.bo, id, against(above(5)))
+  vote(team.bo, id, against(limit))
   id
+}
+
+// The same, but Cy is against too, and the admin's ballot keeps the majority.
+pub fn disputed_by_two(team: Team, cys_limit: Condition, title: Str = usual_title) -> Int {
+  id = disputed(team, title: title)
+  vote(team.cy, id, against(cys_limit))
+  vote(signed_in("admin"), id, in_favor)
+  id
+}
+
+// Lea adopts a decision that Bo disputes, and accepts his limit.
+pub fn adopt_with_limit(team: Team, limit: Condition = above(5), title: Str = usual_title) {
+  adopt(team.lea, disputed(team, limit, title), ["Bo"])
+}
+
+// A new team adopts decision 1 with Bo's limit on 1 March. `today` is the day in March that it is
+// then.
+pub fn watching(limit: Condition = above(5), today: Int = 2) -> Team {
+  team = new_team()
+  adopt_with_limit(team, limit)
+  wait((today - 1) * 24h)
+  team
 }

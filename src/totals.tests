@@ -11,8 +11,8 @@ import ./main { play }
 import ./measures
 import ./screens { bos_tab, dots, read_dots }
 import ./team {
-  Team, adopt, against, answer, disputed, drop_decision, in_favor, march, may_reopen, new_team,
-  page_of, record, reopening, standing, vote, withdraw,
+  Team, adopt, adopt_with_limit, against, answer, disputed, drop_decision, in_favor, march,
+  may_reopen, new_team, page_of, record, reopening, standing, vote, withdraw,
 }
 import ./votes
 
@@ -25,8 +25,7 @@ fn team_with(direction: Direction, threshold: Value, unit: Str, days: Days) -> T
   team = new_team()
   _ = team.ann.send(Server.measures.add("Row C", unit))
   condition = Condition { measure_id: row_c, direction, threshold, kind: :total(days) }
-  vote(team.bo, disputed(team), against(condition))
-  adopt(team.lea, 1, ["Bo"])
+  adopt_with_limit(team, condition)
   wait(11 * day)
   team
 }
@@ -112,12 +111,7 @@ test "a reopening adds up its period afresh" {
 test "one measure can have both kinds of limit" {
   play(() => {
     team = counting_stops()
-    vote(
-      team.bo,
-      disputed(team),
-      against(Condition { measure_id: row_c, direction: :above, threshold: 5 }),
-    )
-    adopt(team.lea, 2, ["Bo"])
+    adopt_with_limit(team, Condition { measure_id: row_c, direction: :above, threshold: 5 })
     wait(3 * day)
     record_all(team.ann, [(2, 13), (2, 14), (2, 15)])
     expect may_reopen(team.bo, 1) and not may_reopen(team.bo, 2)
@@ -402,7 +396,7 @@ test "a lead is asked to look again if only the days have changed" with test_tab
   play(() => {
     team = new_team()
     weekly = Condition { measure_id: 1, direction: :above, threshold: 5, kind: :total(7) }
-    vote(team.bo, disputed(team), against(weekly))
+    _ = disputed(team, weekly)
     (tab, seen) = (team.lea.open_tab("/decisions/1"), Seen.of(standing(team.lea, 1)))
     tab.click("Adopt")
     expect tab.has_text(css("dialog"), "in total over 7 days")

@@ -6,8 +6,7 @@ import ../share/conditions { Condition }
 import ./main { play }
 import ./measures { Wording }
 import ./team {
-  Team, above, adopt, against, correct, disputed, new_team, page_of, propose, record, reopening,
-  vote,
+  Team, above, against, correct, new_team, page_of, propose, record, reopening, vote, watching,
 }
 
 with scenarios, test_tabs
@@ -18,9 +17,7 @@ const too_little = Condition { measure_id: energy, direction: :below, threshold:
 
 // Decision 1 is in its second vote, so its page has a Record button as well as the ballot.
 fn reopened() -> Team {
-  team = new_team()
-  adopt(team.lea, disputed(team), ["Bo"])
-  wait(day)
+  team = watching()
   team.bo.send(reopening(team, record(team.ann, 6, day: 2)))
   team
 }
