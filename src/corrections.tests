@@ -1,22 +1,20 @@
-// Correcting a measure's name or unit.
-import calls { Edit, Seen }
+// Correcting a measure's name or unit. wordings.tests has what that does to a ballot that's being
+// written.
+import calls { Edit }
 import test_tabs { BrowserTab, css }
 import server/scenarios { TestClient, anonymous, checkpoint, day, kill, start, wait }
-import ../share/conditions { Condition }
 import ./account { signed_in }
 import ./mailboxes { nobody_is_mailed }
 import ./main { play }
 import ./measures { Wording }
 import ./team {
-  Team, adopt, against, correct, disputed, drop_decision, in_favor, page_of, propose, record,
-  reopening, team_without_measures, vote, withdraw, wording_of,
+  Team, adopt, against, correct, disputed, drop_decision, energy, in_favor, record, reopening,
+  team_without_measures, too_little, vote, withdraw, wording_of,
 }
-import ./votes
 
 with scenarios
 
 const stops = 1
-const energy = 2
 const as_added = Wording { name: "Energy from row D", unit: "MW" }
 
 // It's 12 March, and Ann has just added two measures, each with a slip.
@@ -64,8 +62,6 @@ test "a correction doesn't make a measure" {
 }
 
 // ## Measures that a condition is on
-
-const too_little = Condition { measure_id: energy, direction: :below, threshold: 100 }
 
 const in_use =
   "A dissenter's condition is on this measure, so neither its name nor its unit can change."
@@ -145,7 +141,7 @@ test "a measure can be corrected once its last condition is taken off an open ba
 
 // ## Through the page
 
-fn open_form(person: TestClient, id: Int) -> BrowserTab {
+fn open_correction(person: TestClient, id: Int) -> BrowserTab {
   tab = person.open_tab("/measures/{id}")
   tab.click("Correct")
   tab
@@ -161,7 +157,7 @@ test "a correction shows without a reload, keeps its address, and mails nobody" 
   play(() => {
     (team, since) = (team_with_slips(), checkpoint())
     (bo, ann) = (team.bo.open_tab("/measures"), team.ann.open_tab("/measures/{stops}"))
-    lea = open_form(team.lea, stops)
+    lea = open_correction(team.lea, stops)
     expect lea.value("What is measured") == "Shutdwons on row D" and lea.value("Unit") == "stop"
     save(lea, "Shutdowns on row D", "stops")
     wait(3s)
@@ -185,7 +181,7 @@ test "a new unit converts no number, and leaves the log as it was" with test_tab
     _ = record(team.ann, 96.5, day: 10, of: energy)
     typo = record(team.ann, 101, day: 11, of: energy)
     withdraw(team.ann, typo, of: energy)
-    tab = open_form(team.lea, energy)
+    tab = open_correction(team.lea, energy)
     save(tab, as_added.name, "MWh")
     expect tab.texts(css("tbody tr"))
       == ["Mar 11, 2027 101 Ann Withdrawn: A typo", "Mar 10, 2027 96.5 Ann"]
@@ -209,22 +205,6 @@ test "a half-typed figure's form takes the new wording" with test_tabs {
   })
 }
 
-test "an open ballot's list of measures takes the new wording" with test_tabs {
-  play(() => {
-    team = team_with_slips()
-    tab = team.bo.open_tab("/decisions/{propose(team.ann)}")
-    tab.click("Against")
-    tab.click("Attach a condition")
-    correct(team.lea, stops, "Shutdowns on row D", "stops")
-    wait(3s)
-    tab.type("Vote again if", "Shutdowns on row D")
-    tab.type("Direction", "above")
-    tab.type("Limit", "5")
-    tab.click("Cast my vote")
-    expect tab.texts(css(".condition")) == ["Shutdowns on row D: more than 5 stops"]
-  })
-}
-
 test "only a lead or an admin is offered Correct" with test_tabs {
   play(() => {
     team = team_with_slips()
@@ -238,7 +218,7 @@ test "only a lead or an admin is offered Correct" with test_tabs {
 test "a name and a unit are checked as for a new measure" with test_tabs {
   play(() => {
     team = team_with_slips()
-    tab = open_form(team.lea, stops)
+    tab = open_correction(team.lea, stops)
     refusals: List<(Text, Text, Text)> = [
       (" energy  FROM row d", "stop", "There's already a measure with that name."),
       (" ", "stop", "Enter a name of up to 80 characters."),
@@ -260,7 +240,7 @@ test "a name and a unit are checked as for a new measure" with test_tabs {
 test "saving with nothing changed does nothing, not even undo a correction" with test_tabs {
   play(() => {
     team = team_with_slips()
-    (tab, unit) = (open_form(team.lea, energy), each("MW", "MWh"))
+    (tab, unit) = (open_correction(team.lea, energy), each("MW", "MWh"))
     correct(signed_in("admin"), energy, as_added.name, unit)
     wait(3s)
     tab.click("Save")
@@ -272,7 +252,7 @@ test "saving with nothing changed does nothing, not even undo a correction" with
 test "someone else's correction isn't overwritten unseen" with test_tabs {
   play(() => {
     team = team_with_slips()
-    (lea, admin) = (open_form(team.lea, energy), open_form(signed_in("admin"), energy))
+    (lea, admin) = (open_correction(team.lea, energy), open_correction(signed_in("admin"), energy))
     lea.type("Unit", "kWh")
     has_her_page_heard = each(true, false)
     if not has_her_page_heard {
@@ -291,7 +271,7 @@ test "someone else's correction isn't overwritten unseen" with test_tabs {
 test "a correction whose reply is lost isn't taken for someone else's" with test_tabs {
   play(() => {
     team = team_with_slips()
-    tab = open_form(team.lea, energy)
+    tab = open_correction(team.lea, energy)
     tab.set_network(each(:lost_request(1), :lost_reply(1), :repeat(5s)))
     save(tab, as_added.name, "MWh")
     wait(45s)
@@ -302,7 +282,7 @@ test "a correction whose reply is lost isn't taken for someone else's" with test
 test "the forms say when a measure can be corrected" with test_tabs {
   play(() => {
     team = team_with_slips()
-    tab = open_form(team.lea, energy)
+    tab = open_correction(team.lea, energy)
     expect tab.is_visible("Its figures stay as they are. No number is converted.")
     attach_condition(team, :accepted)
     wait(3s)
@@ -316,90 +296,5 @@ test "the forms say when a measure can be corrected" with test_tabs {
     tab.click("New measure")
     expect tab.texts(css("dialog p"))
       == ["A lead can correct either later, until a dissenter's condition is on this measure."]
-  })
-}
-
-test "no condition lands on a wording that its dissenter hasn't seen" with test_tabs {
-  play(() => {
-    team = team_with_slips()
-    tab = team.bo.open_tab("/decisions/{propose(team.ann)}")
-    tab.click("Against")
-    tab.click("Attach a condition")
-    tab.type("Vote again if", "Shutdwons on row D")
-    tab.type("Vote again if", as_added.name)
-    tab.type("Direction", "below")
-    tab.type("Limit", "100")
-    has_his_page_heard = each(true, false)
-    if not has_his_page_heard {
-      tab.set_network(:late_request(5s))
-      tab.click("Cast my vote")
-    }
-
-    correct(team.lea, energy, as_added.name, "kWh")
-    wait(20s)
-    tab.set_network(:ok)
-    if has_his_page_heard { tab.click("Cast my vote") }
-    expect tab.has_text(css("form"), "has changed since") and page_of(team.bo, 1).my_choice is none
-    tab.click("Cast my vote")
-    expect tab.texts(css(".condition")) == ["Energy from row D: less than 100 kWh"]
-  })
-}
-
-test "a correction of another measure doesn't stop a ballot" with test_tabs {
-  play(() => {
-    team = team_with_slips()
-    tab = team.bo.open_tab("/decisions/{disputed(team)}")
-    tab.click("Change my vote")
-    tab.type("Limit", "6")
-    correct(team.lea, energy, as_added.name, "MWh")
-    wait(3s)
-    tab.click("Cast my vote")
-    expect tab.texts(css(".condition")) == ["Shutdwons on row D: more than 6 stop"]
-  })
-}
-
-// ## Coming back to a ballot
-
-fn write_condition(tab: BrowserTab, measure: Str) {
-  tab.click("Against")
-  if not tab.is_checked("Attach a condition") { tab.click("Attach a condition") }
-  tab.type("Vote again if", measure)
-  tab.type("Direction", "below")
-  tab.type("Limit", "100")
-}
-
-test "after Back or a reload, a condition isn't cast in another name or unit" with test_tabs {
-  play(() => {
-    team = team_with_slips()
-    correct(team.lea, energy, "Energy", "MWh")
-    tab = team.bo.open_tab("/decisions/{propose(team.ann)}")
-    write_condition(tab, "Energy")
-    (has_left, (name, unit)) = (each(true, false), each(("Energy", "kWh"), ("Output", "MWh")))
-    if has_left { tab.click("Overview") }
-    correct(team.lea, energy, name, unit)
-    wait(3s)
-    if has_left { tab.back() } else { tab.reload() }
-    wait(3s)
-    tab.click("Cast my vote")
-    expect page_of(team.bo, 1).my_choice is none
-
-    write_condition(tab, name)
-    tab.click("Cast my vote")
-    expect tab.texts(css(".condition")) == ["{name}: less than 100 {unit}"]
-  })
-}
-
-test "a request with a condition has to give its measure's name and unit" {
-  play(() => {
-    team = team_with_slips()
-    asked = Seen.of(page_of(team.bo, propose(team.ann)).question)
-    if each(false, true) { correct(team.lea, energy, "Energy", "MWh") }
-    change = Edit.of(none, some(against(too_little)))
-    expect team.bo.send(Server.votes.cast(asked, change)) fails e and e.kind is :invalid
-    expect page_of(team.bo, 1).my_choice is none
-
-    seen = Seen.of(some(wording_of(team.bo, energy)))
-    expect team.bo.send(Server.votes.cast(asked, change, seen)) == against(too_little)
-    expect team.cy.send(Server.votes.cast(asked, Edit.of(none, against()))) == against()
   })
 }

@@ -19,6 +19,9 @@ pub data Team { lea: TestClient, ann: TestClient, bo: TestClient, cy: TestClient
 // The number of the measure that `new_team` adds.
 pub const shutdowns = 1
 
+// The number that a scene's second measure gets, which is often "Energy".
+pub const energy = 2
+
 // Lea is the lead, and the rest are engineers.
 pub fn team_without_measures() -> Team {
   Team {
@@ -33,6 +36,10 @@ pub fn new_team() -> Team {
   team = team_without_measures()
   _ = team.ann.send(Server.measures.add("Shutdowns on row C", "a week"))
   team
+}
+
+pub fn add_energy(team: Team) {
+  expect team.ann.send(Server.measures.add("Energy", "MWh")) == energy
 }
 
 pub fn march(day: Int) -> Date { Date.of(2027, 3, day) else panic("March has no such day") }
@@ -92,6 +99,8 @@ pub fn may_reopen(person: TestClient, id: Int) -> Bool {
 pub fn above(threshold: Value) -> Condition {
   Condition { measure_id: shutdowns, direction: :above, threshold }
 }
+
+pub const too_little = Condition { measure_id: energy, direction: :below, threshold: 100 }
 
 pub const in_favor = Choice { stance: :in_favor, reason: "", condition: none }
 
