@@ -1,4 +1,5 @@
 import calls { Seen }
+import test_tabs { css }
 import server/access_test { Customer }
 import server/scenarios { TestClient, anonymous, as_user, checkpoint, day, wait }
 import server/two_worlds
@@ -68,6 +69,21 @@ test "an engineer can't tell the address of a teammate who votes, measures and r
     ann = as_user("Ann").with_login(anonymous().post_call(signing_in))
     go_through_a_decision("Ann", ann, admin, bo)
     _ = bo.post_call(Server.account.sign_in("ann@example.com", "a-wrong-one"))
+  })
+}
+
+test "a screen that's missing or isn't theirs says so, and leads to the overview"
+    with scenarios, test_tabs {
+  play(() => {
+    (address, message) = each(
+      ("/decisions/99", "There's no such decision."),
+      ("/measures/99", "There's no such measure."),
+      ("/people", "You don't have permission to do that."),
+    )
+    tab = joined("Bo").open_tab(address)
+    expect tab.texts(css("h1")) == [message]
+    tab.click("Go to the overview")
+    expect tab.address() == "/"
   })
 }
 

@@ -8,8 +8,9 @@ import ./mailboxes { deliveries_to, mails_to }
 import ./main { play, test_settings }
 import ./people { id_of }
 import ./team {
-  Team, above, adopt, against, disputed_by_two, drop_decision, in_favor, may_reopen, new_team,
-  record, reopening, set_disabled, vote, watching, withdraw,
+  Team, above, add_energy, adopt, adopt_with_limit, against, disputed_by_two, drop_decision, energy,
+  in_favor, may_reopen, new_team, record, reopening, set_disabled, too_little, vote, watching,
+  withdraw,
 }
 
 with scenarios
@@ -161,6 +162,34 @@ test "a mail that has waited gives the total as it stands" {
       :nothing => [came_to("6")]
       :one_more => [came_to("7")]
       :all_withdrawn => []
+    }
+  })
+}
+
+test "a mail that has waited names the latest crossing of the earliest vote's limit" {
+  play(() => {
+    team = new_team()
+    add_energy(team)
+    adopt_with_limit(team)
+    wait(day)
+    team.bo.send(reopening(team, record(team.ann, 6, day: 2)))
+    for person in [team.lea, team.ann, team.bo] { vote(person, 1, in_favor) }
+    vote(team.cy, 1, against(too_little))
+    adopt(team.lea, 1, ["Cy"])
+    wait(3 * day)
+
+    since = checkpoint()
+    set_peer("smtp", :down)
+    _ = record(team.ann, 90, day: 5, of: energy)
+    _ = record(team.ann, 7, day: 4)
+    _ = record(team.ann, 9, day: 3)
+    set_peer("smtp", :ok)
+    wait(1h)
+    expect mail_counts(since) == [0, 1, 1]
+    for name in ["Bo", "Cy"] {
+      mail = copy mails_to(name, since)[0]
+      expect mail.contains("Shutdowns on row C came to 7 a week on 2027-03-04.")
+      expect mail.contains("The limit is 5 a week.")
     }
   })
 }

@@ -1,14 +1,16 @@
 import calls
 import tasks
 import test_tabs { BrowserTab, css }
-import server/scenarios { becomes_true, day, kill, start, wait }
+import server/scenarios { becomes_true, checkpoint, day, kill, start, wait }
 import ../share/values { Value }
 import ./account { signed_in }
+import ./mailboxes { nobody_is_mailed }
 import ./main { play }
 import ./screens { dots }
 import ./team {
-  Team, above, adopt, against, answer, disputed_by_two, in_favor, march, may_reopen, new_team,
-  page_of, record, reopening, saved, shutdowns, vote, watching, withdraw,
+  Team, above, adopt, against, answer, correct, disputed, disputed_by_two, drop_decision, in_favor,
+  march, may_reopen, new_team, page_of, record, reopening, saved, shutdowns, vote, watching,
+  withdraw,
 }
 import ./measures
 
@@ -267,6 +269,46 @@ test "a withdrawn measurement takes Reopen away, but doesn't stop a vote that ha
     expect lea.is_visible("Overturned") and lea.count(css(".watch")) == 0
     expect answer(team.bo, reopening(team, record(team.ann, 9, day: 8)))
       == "This decision isn't in force, so there's nothing to reopen."
+  })
+}
+
+test "a condition that wasn't accepted gives no card, no Reopen and no mail" with test_tabs {
+  play(() => {
+    team = new_team()
+    adopt(team.lea, disputed(team))
+    wait(day)
+    since = checkpoint()
+    _ = record(team.ann, 60, day: 2)
+    expect nobody_is_mailed(since)
+    for person in [team.lea, team.ann, team.bo, team.cy] {
+      tab = person.open_tab("/decisions/1")
+      expect tab.is_visible("In force") and not tab.is_visible("Reopen")
+      expect tab.is_visible("No limit was accepted, so this decision can't be reopened.")
+      expect tab.count(css(".watch")) == 0
+      tab.visit("/")
+      expect not tab.is_visible("Reopen")
+      tab.visit("/measures/{shutdowns}")
+      expect tab.is_visible("Log") and not tab.is_visible("Decisions that depend on this")
+    }
+  })
+}
+
+test "a measure lists a reopened decision until it's overturned, and stays locked" with test_tabs {
+  play(() => {
+    team = watching()
+    team.bo.send(reopening(team, record(team.ann, 6, day: 2)))
+    tab = team.lea.open_tab("/measures/{shutdowns}")
+    expect tab.is_visible("Decisions that depend on this")
+    expect tab.texts(css(".list :is(small, .badge)"))
+      == ["Vote again if more than 5 a week. Crossed on Mar 2, 2027.", "Reopened"]
+
+    for person in [team.lea, team.ann, team.bo] { vote(person, 1, against()) }
+    drop_decision(team.lea, 1)
+    wait(3s)
+    expect not tab.is_visible("Decisions that depend on this")
+    expect tab.texts(css("tbody tr")) == ["Mar 2, 2027 6 Ann"]
+    expect correct(team.lea, shutdowns, "Shutdowns on row C", "stops") fails e
+      and e.message.starts_with("A dissenter's condition is on this measure")
   })
 }
 

@@ -6,13 +6,14 @@ import ../share/conditions { Condition, Direction }
 import ../share/points { Days }
 import ../share/values { Value, written }
 import ./limits { Watch }
-import ./mailboxes { mails_to }
+import ./mailboxes { deliveries_to, mails_to }
 import ./main { play }
 import ./measures
-import ./screens { bos_tab, dots, read_dots }
+import ./screens { bos_tab, dots, open_record_form, read_dots }
 import ./team {
-  Team, adopt, adopt_with_limit, against, answer, disputed, drop_decision, in_favor, march,
-  may_reopen, new_team, page_of, record, reopening, standing, vote, withdraw,
+  Team, above, add_energy, adopt, adopt_with_limit, against, answer, disputed, drop_decision,
+  energy, in_favor, march, may_reopen, new_team, page_of, record, reopening, standing, too_little,
+  vote, withdraw,
 }
 import ./votes
 
@@ -327,6 +328,40 @@ test "whoever types in a figure is told whether it will be added up" with test_t
     drop_decision(team.lea, 1)
     wait(3s)
     expect tab.texts(css(".hint")) == [alone]
+  })
+}
+
+test "the form for a figure gives each accepted length of total once, shortest first"
+    with test_tabs {
+  play(() => {
+    team = new_team()
+    for days in [Days(30), Days(7), Days(7)] {
+      adopt_with_limit(team, Condition { ..above(5), kind: :total(days) })
+    }
+
+    _ = disputed(team, Condition { ..above(5), kind: :total(14) })
+    tab = team.ann.open_tab("/measures")
+    open_record_form(tab)
+    expect tab.texts(css(".hint")) == [
+      "This will be added up with other figures over 7 days and 30 days, so give only what's new for this one day.",
+    ]
+  })
+}
+
+test "a total over one day is mailed and shown with just that day" with test_tabs {
+  play(() => {
+    team = new_team()
+    add_energy(team)
+    adopt_with_limit(team, Condition { ..too_little, kind: :total(1) })
+    wait(day)
+    since = checkpoint()
+    _ = record(team.ann, 90, day: 2, of: energy)
+    [mail] = mails_to("Bo", since) else panic("Bo should get one mail")
+    expect deliveries_to("Bo", since)[0].header("subject") == "You may reopen decision 1"
+    expect mail.contains("Energy came to 90 MWh on 2027-03-02.")
+    expect mail.contains("The limit is 100 MWh in total over 1 day.")
+    expect summary(team.bo.open_tab(each("/", "/decisions/1")))
+      == ["Crossed: 90 MWh on Mar 2, 2027"]
   })
 }
 

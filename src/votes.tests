@@ -153,6 +153,19 @@ test "a dissenter who changes sides loses their condition" with test_tabs {
   })
 }
 
+test "Cancel leaves a ballot as it was, and forgets what was typed" with test_tabs {
+  play(() => {
+    team = new_team()
+    tab = team.bo.open_tab("/decisions/{disputed(team)}")
+    tab.click("Change my vote")
+    tab.type("Limit", "9")
+    tab.click("Cancel")
+    expect tab.texts(css(".condition strong")) == ["more than 5 a week"]
+    tab.click("Change my vote")
+    expect tab.value("Limit") == "5"
+  })
+}
+
 test "a ballot with no side, or half a condition, isn't counted" with test_tabs {
   play(() => {
     team = new_team()
