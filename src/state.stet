@@ -2,6 +2,11 @@
 // access.stet, and a mutation writes them only through changes/. Every write has to pass
 // rules.stet.
 part access
+part lookups/crossings
+part lookups/measuring
+part lookups/namesakes
+part lookups/news
+part lookups/voting
 part meanings
 part rules
 part rules/limit_rules

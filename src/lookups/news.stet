@@ -1,0 +1,41 @@
+// Looking up what a mail says. The job that sends it has no `User`, so these read the tables
+// without one, and main.stet lets nothing else call them.
+part of state
+
+// What a mail tells a dissenter: which limit has been crossed, and by what.
+pub data News { title: Text, measure: Measure, limit: Condition, crossing: Point }
+
+// Gives the latest crossing of the first limit that has one.
+pub fn State.news_of(self, id: Int) -> News? {
+  claim (result is not none) == @is_reopenable(id)
+  claim if result is some(it) { @is_true_news(id, it) }
+
+  decision = try @decisions.get(id)
+  :adopted(day) = decision.status else return none
+  accepted = @limits.all().under(id).to_list()
+  prove every (key, limit) in accepted { key.0 == id and @limit_at(key) == limit.condition }
+  for (_, Limit { condition: limit }) in accepted {
+    crossing = @find_crossing(limit, day) else continue
+    measure = @measures.get(limit.measure_id) else panic("a limit's measure exists")
+    return News { title: decision.proposal.title, measure, limit, crossing }
+  }
+
+  none
+}
+
+pub fn State.still_crosses(self, id: Int, news: News) -> Bool {
+  claim if result { @crosses_now(id, news.limit, news.crossing) }
+
+  some(:adopted(day)) = @decisions.get(id)?.status else return false
+  news.limit.judge(day, news.crossing) is :crossed
+    and @find_points(news.limit, day).has(news.crossing)
+}
+
+fn State.find_crossing(self, limit: Condition, adopted_on: Date) -> Point? {
+  claim (result is not none) == @is_crossed(limit, adopted_on)
+  claim if result is some(it) {
+    @is_true_point(limit, adopted_on, it) and @is_crossed_by(limit, adopted_on, it.id)
+  }
+
+  @find_points(limit, adopted_on).last_where(point => limit.judge(adopted_on, point) is :crossed)
+}
