@@ -8,8 +8,8 @@ import server/mail
 import server/rules
 import ../share/values { written }
 import ./account_mail
-import ./limits { LimitInUse, limits_in_use }
 import ./mail_settings { Mailer }
+import ./measure_limits { LimitInUse, limits_in_use }
 import ./state { database, News, State }
 
 // It may wait for days, so what it says is only looked up as it's sent.

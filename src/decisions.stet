@@ -6,11 +6,12 @@ import server/backend { Tx, User }
 import server/members { Members }
 import ./account { name_of }
 import ./calendar
-import ./limits { Watchlist }
+import ./limits
 import ./records { Choice, Grounds, Proposal }
 import ./stage { Stage, stage_of }
 import ./state { State }
 import ./votes { Question, ShownVote }
+import ./watchlists { Watchlist }
 
 pub data ListedDecision { id: Int, title: Text, stage: Stage, author: Text, proposed_on: Date }
 
@@ -42,7 +43,7 @@ export query list(user: User, db: State) -> List<ListedDecision> {
     listed.push(ListedDecision {
       id,
       title: decision.proposal.title,
-      stage: stage_of(decision, limits.watchlist(user, db, id, decision)),
+      stage: stage_of(decision, watchlists.watchlist(user, db, id, decision)),
       author: name_of(db, decision.author_id),
       proposed_on: calendar.day_of(decision.proposed_at),
     })
@@ -64,7 +65,7 @@ export query one(user: User, db: State, id: Int) -> DecisionPage {
   }
 
   decision = db.decision(user, id)
-  watchlist = limits.watchlist(user, db, id, decision)
+  watchlist = watchlists.watchlist(user, db, id, decision)
   stage = stage_of(decision, watchlist)
   var shown_votes = List<ShownVote>()
   for number in reverse 1..=decision.vote {
@@ -100,7 +101,7 @@ pub proof fn its_page_offers_reopen_exactly_to_those_who_may(
   }
 
   if shown.watchlist is some(it) {
-    limits.true_cards_offer_rightly(db, accounts, user.id, id, it, mine)
+    watchlists.true_cards_offer_rightly(db, accounts, user.id, id, it, mine)
   }
 }
 

@@ -2,6 +2,7 @@ import calls
 import tasks
 import test_tabs { BrowserTab, css }
 import server/scenarios { becomes_true, checkpoint, day, kill, start, wait }
+import ../share/conditions { Condition }
 import ../share/values { Value }
 import ./account { signed_in }
 import ./mailboxes { nobody_is_mailed }

@@ -341,7 +341,7 @@ pub spec fn State.may_withdraw(
     and not reason.is_blank()
 }
 
-// The lemmas in limits.stet tie this to `is_reopenable`.
+// reopening_lemmas.stet ties this to `is_reopenable`.
 pub spec fn State.may_reopen(
   self,
   accounts: Members,

@@ -8,7 +8,7 @@ import ../share/values { Value, written }
 import ./account { name_of }
 import ./alerts
 import ./calendar
-import ./limits { LimitInUse, limits_in_use }
+import ./measure_limits { LimitInUse, limits_in_use }
 import ./records { Measure, MeasureName, Measurement, Remark, Unit }
 import ./state { BallotKey, State }
 
@@ -199,7 +199,7 @@ export mutation withdraw(
   }
 
   // A single figure can't, and going through the limits is slow on a large measure.
-  if limits.days_totaled(user, db, measure_id).is_empty() {
+  if measure_limits.days_totaled(user, db, measure_id).is_empty() {
     db.withdraw(tx, measure_id, id, reason)
     proof db.only_its_limits_cross(old db, measure_id)
     return

@@ -2,11 +2,12 @@
 import server/backend { User }
 import server/members { Members }
 import ../share/tally { Tally }
-import ./limits { Watchlist }
+import ./limits
 import ./records { Decision, Grounds }
 import ./stage { Stage, stage_of }
 import ./state { State }
 import ./votes
+import ./watchlists { Watchlist }
 
 pub data OpenVote { key id: Int, title: Text, stage: Stage, tally: Tally, has_voted: Bool }
 
@@ -67,7 +68,7 @@ fn in_force(user: User, db: State, id: Int, decision: Decision) -> InForce {
   claim if db.is_sound() { succeeds }
   claim if succeeds { result.id == id and result.is_true_to(db) }
 
-  var watchlist = limits.watchlist(user, db, id, decision) else panic("it has been adopted")
+  var watchlist = watchlists.watchlist(user, db, id, decision) else panic("it has been adopted")
   for edit watch in watchlist.watches {
     // A crossing is never left off its chart, however old it is.
     crossing_at = watch.points.find_where(point => watch.crossing == point) else watch.points.size
@@ -91,7 +92,7 @@ pub proof fn the_overview_offers_reopen_exactly_to_those_who_may(
   claim every it in shown.in_force {
     it.watchlist.offers_rightly(db, accounts, user.id, it.id, mine)
   } by {
-    limits.true_cards_offer_rightly(db, accounts, user.id, it.id, it.watchlist, mine)
+    watchlists.true_cards_offer_rightly(db, accounts, user.id, it.id, it.watchlist, mine)
   }
 
   claim every id: Int {

@@ -1,6 +1,6 @@
 // Where a decision has got to, in the words that the team uses.
-import ./limits { Watchlist }
 import ./records { Decision, Status }
+import ./watchlists { Watchlist }
 
 pub type Stage = reopenable | first_vote | new_vote | in_force | turned_down | overturned
 

@@ -5,7 +5,6 @@ import server/scenarios { TestClient, checkpoint, day, kill, start, wait }
 import ../share/conditions { Condition, Direction }
 import ../share/points { Days }
 import ../share/values { Value, written }
-import ./limits { Watch }
 import ./mailboxes { deliveries_to, mails_to }
 import ./main { play }
 import ./measures
@@ -16,6 +15,7 @@ import ./team {
   vote, withdraw,
 }
 import ./votes
+import ./watchlists { Watch }
 
 with scenarios
 

@@ -3,7 +3,7 @@
 import time { Date }
 import ../../share/conditions { Condition }
 import ../../share/points { Point }
-import ../../src/limits { Watch }
+import ../../src/watchlists { Watch }
 
 const days_until_stale = 14
 

@@ -5,9 +5,10 @@ import router
 import time { Date }
 import ../../share/offers { offer }
 import ../../share/points { Point }
-import ../../src/limits { Watch, Watchlist }
+import ../../src/limits
 import ../../src/records { Grounds }
 import ../../src/votes { NamedCondition }
+import ../../src/watchlists { Watch, Watchlist }
 import ./form_dialog { DialogButtons, FormDialog }
 import ./watch_card { WatchCard }
 import ./wording

@@ -4,7 +4,7 @@ import locale
 import time { Date }
 import extra/data_table
 import ../../share/values { written }
-import ../../src/limits { LimitInUse }
+import ../../src/measure_limits { LimitInUse }
 import ../../src/measures { LogEntry, Wording }
 import ./chart { Chart }
 import ./gaps { gap_after }

@@ -2,10 +2,11 @@
 // measuring and which hold.
 import icons { Icon }
 import time { Date }
-import ../../src/limits { Watch }
+import ../../src/limits
 import ../../src/overview { InForce, OpenVote }
 import ../../src/roster { Teammate }
 import ../../src/votes { NamedCondition }
+import ../../src/watchlists { Watch }
 import ./ballots { TallyBar }
 import ./gaps { gap_in }
 import ./layout { Shell }

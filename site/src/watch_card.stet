@@ -2,7 +2,7 @@
 import icons { Icon }
 import locale
 import time { Date }
-import ../../src/limits { Watch }
+import ../../src/watchlists { Watch }
 import ./chart { Chart }
 import ./gaps { gap_in }
 import ./wording
