@@ -3,7 +3,8 @@ import server/members { Members }
 import ./records { Grounds }
 import ./state { BallotKey, State, is_on_team }
 
-// And Reopen is never hidden from someone whom the server would let reopen.
+// "May be reopened" and the mail go by `is_reopenable`, so neither misses a decision that the
+// server would let someone reopen. `true_cards_offer_rightly` is only about the button.
 pub proof fn what_reopens_is_shown(
   db: State,
   accounts: Members,

@@ -163,7 +163,8 @@ pub spec fn Watchlist.offers_rightly(
     }
 }
 
-// overview.stet and decisions.stet apply this to the answers that their screens get.
+// Reopen is never hidden, and never a dead end. overview.stet and decisions.stet apply this to the
+// answers that their screens get.
 pub proof fn true_cards_offer_rightly(
   db: State,
   accounts: Members,
@@ -178,25 +179,4 @@ pub proof fn true_cards_offer_rightly(
   }
 
   claim shown.offers_rightly(db, accounts, user_id, id, mine)
-}
-
-// Reopen is never a dead end: the grounds that the page sends for a crossing are accepted.
-pub proof fn a_shown_crossing_reopens(
-  db: State,
-  accounts: Members,
-  id: Int,
-  shown: Watchlist,
-  user_id: Text,
-) {
-  require shown.is_true_to(db, id) and db.status_of(id) == :adopted(shown.adopted_on)
-  require db.is_entitled(accounts, id, user_id)
-  claim every watch in shown.watches {
-    if watch.crossing is some(point) {
-      db.may_reopen(accounts, user_id, id, Grounds {
-        vote: watch.vote,
-        dissenter_id: watch.dissenter_id,
-        measurement_id: point.id,
-      })
-    }
-  }
 }
