@@ -33,6 +33,15 @@ pub fn Condition.judge(self, adopted_on: Date, point: Point) -> Finding {
   if side == @direction { :crossed } else { :within }
 }
 
+// The crossing that a card or a mail names. `points` is in order of date.
+pub fn Condition.latest_crossing(self, adopted_on: Date, points: [Point]) -> Point? {
+  // No crossing is overlooked, and none is made up.
+  claim (result is none) == every it in points { @judge(adopted_on, it) is not :crossed }
+  claim if result is some(it) { points.has(it) and @judge(adopted_on, it) is :crossed }
+
+  points.last_where(point => @judge(adopted_on, point) is :crossed)
+}
+
 // It would be absurd if bad news reopened a decision, and worse or fresher news didn't.
 pub proof fn worse_news_also_crosses(
   condition: Condition,

@@ -81,3 +81,6 @@ pub data Measurement {
   recorded_at: Moment,
   withdrawal: Withdrawal? = none,
 }
+
+// `id` is the one that it's saved under.
+pub fn Measurement.as_point(self, id: Str) -> Point { Point { id, date: @date, value: @value } }

@@ -101,11 +101,7 @@ fn shown_reopening(user: User, db: State, id: Int, reopening: Reopening) -> Show
     day: calendar.day_of(reopening.at),
     note: reopening.note,
     limit: named_condition(user, db, limit),
-    evidence: reopening.total else Point {
-      id: reopening.grounds.measurement_id,
-      date: measurement.date,
-      value: measurement.value,
-    },
+    evidence: reopening.total else measurement.as_point(reopening.grounds.measurement_id),
     is_withdrawn: reopening.total is none and measurement.withdrawal is not none,
   }
 }

@@ -73,7 +73,7 @@ fn watch_of(
 
   (_, vote, dissenter_id) = key
   points = db.points_for(user, limit, adopted_on)
-  crossing = latest_crossing(limit, adopted_on, points)
+  crossing = limit.latest_crossing(adopted_on, points)
   grounds = crossing.map(it => Grounds { vote, dissenter_id, measurement_id: it.id })
   Watch {
     vote,
@@ -85,14 +85,6 @@ fn watch_of(
     crossing,
     grounds: if is_in_force { grounds } else { none },
   }
-}
-
-fn latest_crossing(limit: Condition, adopted_on: Date, points: [Point]) -> Point? {
-  // No crossing is overlooked, and none is made up.
-  claim (result is none) == every it in points { limit.judge(adopted_on, it) is not :crossed }
-  claim if result is some(it) { points.has(it) and limit.judge(adopted_on, it) is :crossed }
-
-  points.last_where(point => limit.judge(adopted_on, point) is :crossed)
 }
 
 // A chart has this many figures from before the adoption, to show what was normal then.

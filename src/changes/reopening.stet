@@ -39,7 +39,7 @@ fn State.check_grounds(self, id: Int, adopted_on: Date, grounds: Grounds) {
   }
 
   point = if is_single {
-    Point { id: grounds.measurement_id, date: measurement.date, value: measurement.value }
+    measurement.as_point(grounds.measurement_id)
   } else {
     @find_total(id, grounds)
       else fail calls.invalid("No figure counts on that day, so it has no total.")

@@ -54,7 +54,7 @@ fn State.find_figures(self, measure_id: Int) -> List<Point> {
 
   rows = @find_rows(measure_id)
   counted = rows.filter(((_, it)) => it.withdrawal is none)
-  figures = counted.map(((key, it)) => Point { id: key.1, date: it.date, value: it.value })
+  figures = counted.map(((key, it)) => it.as_point(key.1))
 
   figures.sorted_by(it => it.date.day_number())
 }

@@ -15,7 +15,7 @@ pub fn State.news_of(self, id: Int) -> News? {
   accepted = @limits.all().under(id).to_list()
   prove every (key, limit) in accepted { key.0 == id and @limit_at(key) == limit.condition }
   for (_, Limit { condition: limit }) in accepted {
-    crossing = @find_crossing(limit, day) else continue
+    crossing = limit.latest_crossing(day, @find_points(limit, day)) else continue
     measure = @measures.get(limit.measure_id) else panic("a limit's measure exists")
     return News { title: decision.proposal.title, measure, limit, crossing }
   }
@@ -29,13 +29,4 @@ pub fn State.still_crosses(self, id: Int, news: News) -> Bool {
   some(:adopted(day)) = @decisions.get(id)?.status else return false
   news.limit.judge(day, news.crossing) is :crossed
     and @find_points(news.limit, day).has(news.crossing)
-}
-
-fn State.find_crossing(self, limit: Condition, adopted_on: Date) -> Point? {
-  claim (result is not none) == @is_crossed(limit, adopted_on)
-  claim if result is some(it) {
-    @is_true_point(limit, adopted_on, it) and @is_crossed_by(limit, adopted_on, it.id)
-  }
-
-  @find_points(limit, adopted_on).last_where(point => limit.judge(adopted_on, point) is :crossed)
 }
