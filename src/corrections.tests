@@ -6,7 +6,8 @@ import server/scenarios { TestClient, anonymous, checkpoint, day, kill, start, w
 import ./account { signed_in }
 import ./mailboxes { nobody_is_mailed }
 import ./main { play }
-import ./measures { Wording }
+import ./measures
+import ./records { Measure }
 import ./team {
   Team, adopt, against, correct, disputed, drop_decision, energy, in_favor, record, reopening,
   team_without_measures, too_little, vote, withdraw, wording_of,
@@ -15,7 +16,7 @@ import ./team {
 with scenarios
 
 const stops = 1
-const as_added = Wording { name: "Energy from row D", unit: "MW" }
+const as_added = Measure { name: "Energy from row D", unit: "MW" }
 
 // It's 12 March, and Ann has just added two measures, each with a slip.
 fn team_with_slips() -> Team {
@@ -29,7 +30,7 @@ fn team_with_slips() -> Team {
 test "a lead or an admin corrects a measure, and not even the engineer who added it can" {
   play(() => {
     team = team_with_slips()
-    corrected = Wording { ..as_added, unit: each("MWh", "MW") }
+    corrected = Measure { ..as_added, unit: each("MWh", "MW") }
     call = Server.measures.correct(energy, Edit.of(as_added, corrected))
     expect team.ann.send(call) fails e and e.kind is :forbidden
     expect anonymous().send(call) fails e and e.kind is :signed_out
@@ -56,7 +57,7 @@ test "a correction frees the old name, and takes the new one" {
 
 test "a correction doesn't make a measure" {
   play(() => {
-    call = Server.measures.correct(3, Edit.of(as_added, Wording { ..as_added, name: "Yaw" }))
+    call = Server.measures.correct(3, Edit.of(as_added, Measure { ..as_added, name: "Yaw" }))
     expect team_with_slips().lea.send(call) fails e and e.message == "There's no such measure."
   })
 }
@@ -229,11 +230,11 @@ test "a name and a unit are checked as for a new measure" with test_tabs {
     for (name, unit, message) in refusals {
       save(tab, name, unit)
       expect tab.texts(css(".field-error")) == [message]
-      expect wording_of(team.bo, stops) == Wording { name: "Shutdwons on row D", unit: "stop" }
+      expect wording_of(team.bo, stops) == Measure { name: "Shutdwons on row D", unit: "stop" }
     }
 
     save(tab, "å".repeat(80), "°".repeat(24))
-    expect wording_of(team.bo, stops) == Wording { name: "å".repeat(80), unit: "°".repeat(24) }
+    expect wording_of(team.bo, stops) == Measure { name: "å".repeat(80), unit: "°".repeat(24) }
   })
 }
 
@@ -245,7 +246,7 @@ test "saving with nothing changed does nothing, not even undo a correction" with
     wait(3s)
     tab.click("Save")
     expect tab.count(css("dialog")) == 0
-    expect wording_of(team.bo, energy) == Wording { ..as_added, unit }
+    expect wording_of(team.bo, energy) == Measure { ..as_added, unit }
   })
 }
 

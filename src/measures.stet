@@ -78,33 +78,28 @@ export mutation add(edit db: State, name: MeasureName, unit: Unit) -> Int {
   db.add_measure(Measure { name, unit })
 }
 
-pub data Wording { name: MeasureName, unit: Unit }
-
-pub spec fn Wording.is_true_to(self, db: State, id: Int) -> Bool {
-  db.measure_at(id) is some(it) and it.name == @name and it.unit == @unit
-}
-
-export query wording(user: User, db: State, id: Int) -> Wording {
+// A measure's "wording" is its name and unit, which is all that it has.
+export query wording(user: User, db: State, id: Int) -> Measure {
   claim succeeds == (db.measure_at(id) is not none)
-  claim if succeeds { result.is_true_to(db, id) }
+  claim if succeeds { db.measure_at(id) == result }
 
-  Measure { name, unit } = db.measure(user, id)
-  Wording { name, unit }
+  db.measure(user, id)
 }
 
 // This goes through every ballot, so it isn't part of `one`.
 export query is_in_use(user: User, db: State, id: Int) -> Bool { db.is_in_use(user, id) }
 
+// allow(mass-assignment): a correction is meant to set both of a measure's fields.
 export mutation correct(
   user: User,
   edit db: State,
   edit tx: Tx,
   id: Int,
-  change: Edit<Wording>,
-) -> Wording {
+  change: Edit<Measure>,
+) -> Measure {
   claim if wording(user, old db, id) returns saved and change.over(saved) returns sent {
     succeeds == old db.may_correct(tx.role, id, sent.name, sent.unit)
-      and if succeeds { sent.is_true_to(db, id) }
+      and if succeeds { db.measure_at(id) == sent }
   }
 
   // Nobody's correction is overwritten from a form that didn't have it.
@@ -120,7 +115,7 @@ export mutation correct(
   }
 
   corrected = change.over(wording(user, db, id))
-  db.correct_measure(tx, id, Measure { name: corrected.name, unit: corrected.unit })
+  db.correct_measure(tx, id, corrected)
   corrected
 }
 

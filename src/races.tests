@@ -8,9 +8,9 @@ import ./account { signed_in }
 import ./decisions
 import ./mailboxes { mails_to }
 import ./main { play }
-import ./measures { Wording }
+import ./measures
 import ./people { id_of }
-import ./records { Proposal }
+import ./records { Measure, Proposal }
 import ./team {
   above, against, answer, disputed, in_favor, march, may_reopen, measure_of, new_team, page_of,
   propose, record, reopening, saved, set_disabled, shutdowns, standing, watching, wording_of,
@@ -147,7 +147,7 @@ test "of two corrections from the same wording, only one is saved" {
   play(() => {
     (team, admin) = (new_team(), signed_in("admin"))
     was = wording_of(team.lea, shutdowns)
-    (leas, admins) = (Wording { ..was, unit: "stops" }, Wording { ..was, unit: "trips" })
+    (leas, admins) = (Measure { ..was, unit: "stops" }, Measure { ..was, unit: "trips" })
     answers = race(
       () => answer(team.lea, Server.measures.correct(shutdowns, Edit.of(was, leas))),
       () => answer(admin, Server.measures.correct(shutdowns, Edit.of(was, admins))),
@@ -166,7 +166,7 @@ test "a correction that races a new measure never leaves two with one name" {
   play(() => {
     team = new_team()
     was = wording_of(team.lea, shutdowns)
-    change = Edit.of(was, Wording { ..was, name: "Trips" })
+    change = Edit.of(was, Measure { ..was, name: "Trips" })
     (correcting, adding) = race(
       () => answer(team.lea, Server.measures.correct(shutdowns, change)),
       () => answer(team.ann, Server.measures.add("TRIPS", "stops")),
@@ -183,7 +183,7 @@ test "a condition that races a correction never lands on another unit" {
     team = new_team()
     id = propose(team.ann)
     (asked, was) = (page_of(team.bo, id).question, wording_of(team.bo, shutdowns))
-    (ballot, monthly) = (against(above(5)), Wording { ..was, unit: "a month" })
+    (ballot, monthly) = (against(above(5)), Measure { ..was, unit: "a month" })
     casting = Server.votes.cast(Seen.of(asked), Edit.of(none, ballot), Seen.of(some(was)))
     (voting, correcting) = race(
       () => answer(team.bo, casting),

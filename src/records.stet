@@ -1,4 +1,5 @@
 // The rows that the server saves. A form shows the message that follows each `where`.
+import json { Json }
 import time { Date }
 import ../share/conditions { Condition }
 import ../share/points { Point }
@@ -69,6 +70,10 @@ pub type Unit = Text
 // Something that the team measures, such as shutdowns on row C, in stops. Any number of
 // decisions can depend on one, so that each figure is only typed in once.
 pub data Measure { name: MeasureName, unit: Unit }
+
+// The team sees the whole row, and a correction replaces it. So anything else about a measure, such
+// as who added it, would need another table.
+pub Measure is Json
 
 pub data Withdrawal { at: Moment, reason: Remark }
 

@@ -9,9 +9,9 @@ import ../share/values { Value }
 import ./account { signed_in }
 import ./decisions { DecisionPage }
 import ./limits
-import ./measures { Wording }
+import ./measures
 import ./people { id_of, invited }
-import ./records { Choice, Grounds, Proposal, Remark }
+import ./records { Choice, Grounds, Measure, Proposal, Remark }
 import ./votes { Standing }
 
 pub data Team { lea: TestClient, ann: TestClient, bo: TestClient, cy: TestClient }
@@ -69,13 +69,13 @@ pub fn withdraw(person: TestClient, id: Str, of: Int = shutdowns) {
   person.send(Server.measures.withdraw(of, id, "A typo"))
 }
 
-pub fn wording_of(person: TestClient, id: Int) -> Wording {
+pub fn wording_of(person: TestClient, id: Int) -> Measure {
   person.send(Server.measures.wording(id))
 }
 
 // Corrects a measure from a form that's up to date.
 pub fn correct(person: TestClient, id: Int, name: Str, unit: Str) {
-  change = Edit.of(wording_of(person, id), Wording { name, unit })
+  change = Edit.of(wording_of(person, id), Measure { name, unit })
   _ = person.send(Server.measures.correct(id, change))
 }
 
@@ -116,10 +116,10 @@ pub fn vote(person: TestClient, id: Int, choice: Choice) {
 }
 
 // The measure that a choice's condition is on, as a screen that's up to date has it.
-pub fn measure_of(person: TestClient, choice: Choice) -> Seen<Wording?> {
+pub fn measure_of(person: TestClient, choice: Choice) -> Seen<Measure?> {
   condition = choice.condition else return Seen.of(none)
   listed = person.send(Server.measures.list()).first_where(it => it.id == condition.measure_id)
-  Seen.of(listed.map(it => Wording { name: it.name, unit: it.unit }))
+  Seen.of(listed.map(it => Measure { name: it.name, unit: it.unit }))
 }
 
 // What a lead sees as they close the vote.

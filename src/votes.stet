@@ -7,7 +7,6 @@ import ../share/points { Point }
 import ../share/tally { Stance, Tally }
 import ./account { name_of }
 import ./calendar
-import ./measures { Wording }
 import ./records { Choice, Decision, Measure, Proposal, Remark, Reopening }
 import ./state { State }
 
@@ -58,8 +57,8 @@ spec fn is_current(db: State, asked: Question) -> Bool {
   db.latest_vote(asked.id) == asked.vote and db.proposal_of(asked.id) == asked.proposal
 }
 
-spec fn is_as_seen(db: State, condition: Condition?, seen: Wording?) -> Bool {
-  if condition is some(named) { seen is some(it) and it.is_true_to(db, named.measure_id) }
+spec fn is_as_seen(db: State, condition: Condition?, seen: Measure?) -> Bool {
+  if condition is some(named) { seen is some(it) and db.measure_at(named.measure_id) == it }
 }
 
 // Whether a lead's screen has the vote and the ballots that they'd be shown now.
@@ -158,6 +157,7 @@ export query waiting(user: User, db: State, now: Now, id: Int) -> ShownWait? {
 
 // `change` begins from none for someone who hasn't voted yet. `measure` is the condition's measure
 // as its voter saw it, since a correction could otherwise turn their 100 MWh into 100 kWh.
+// allow(mass-assignment): `measure` is only compared.
 export mutation cast(
   user: User,
   edit db: State,
@@ -165,7 +165,7 @@ export mutation cast(
   seen: Seen<Question>,
   change: Edit<Choice?>,
   // allow(unchecked-edit): a ballot with a condition is refused without this.
-  measure: Seen<Wording?> = Seen.of(none),
+  measure: Seen<Measure?> = Seen.of(none),
 ) -> Choice? {
   spec asked = seen.value
   claim if change.over((old db).choice_at((asked.id, asked.vote, user.id))) returns some(sent) {
@@ -183,7 +183,7 @@ export mutation cast(
   choice = change.over(db.own_choice(user, id, decision.vote))
     else fail calls.invalid("Choose for or against.")
   if choice.condition is some(condition) {
-    saved = measures.wording(user, db, condition.measure_id)
+    saved = db.measure(user, condition.measure_id)
     if measure.value is none {
       fail calls.invalid(
         "This doesn't say which name and unit your condition was written in. Reload the page, and enter it again."

@@ -5,7 +5,8 @@ import test_tabs { BrowserTab, css }
 import server/scenarios { day, wait }
 import ../share/conditions { Condition }
 import ./main { play }
-import ./measures { Wording }
+import ./measures
+import ./records { Measure }
 import ./team {
   Team, above, add_energy, against, correct, disputed, energy, new_team, page_of, propose, record,
   reopening, too_little, vote, watching, wording_of,
@@ -14,7 +15,7 @@ import ./votes
 
 with scenarios, test_tabs
 
-const as_written = Wording { name: "Energy", unit: "MWh" }
+const as_written = Measure { name: "Energy", unit: "MWh" }
 
 fn attach(tab: BrowserTab) {
   if tab.is_visible("Change my vote") { tab.click("Change my vote") }
@@ -202,7 +203,7 @@ fn take_trip(team: Team, take tab: BrowserTab, trip: Trip, meanwhile: fn()) -> B
 
 type When = before | meanwhile | after
 
-fn expect_cast_as_seen(start: Start, trips: [Trip], when: When, corrected: Wording) {
+fn expect_cast_as_seen(start: Start, trips: [Trip], when: When, corrected: Measure) {
   team = reopened()
   var tab = begin(team, start)
   if when is :before { correct(team.lea, energy, corrected.name, corrected.unit) }
@@ -249,7 +250,7 @@ test "after Back or a reload, a condition isn't cast in another name or unit" {
 test "no first press casts a condition whose unit has changed since it was written" {
   set_time_limit(5m)
   play(() => {
-    in_kwh = Wording { ..as_written, unit: "kWh" }
+    in_kwh = Measure { ..as_written, unit: "kWh" }
     expect_cast_as_seen(each(Start.all), [each(Trip.all)], each(When.all), in_kwh)
   })
 }
@@ -258,7 +259,7 @@ test "nor one whose name has changed, even in case, after any two trips" {
   set_time_limit(5m)
   play(() => {
     trips = [each(Trip.all), each(Trip.back, Trip.reload, Trip.closed_tab)]
-    expect_cast_as_seen(:first_ballot, trips, :meanwhile, Wording { ..as_written, name: "ENERGY" })
+    expect_cast_as_seen(:first_ballot, trips, :meanwhile, Measure { ..as_written, name: "ENERGY" })
   })
 }
 

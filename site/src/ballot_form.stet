@@ -6,8 +6,8 @@ import ../../share/conditions { Condition, Direction, Kind, measure_has_changed 
 import ../../share/points { Point }
 import ../../share/totals { totals_of }
 import ../../share/values { Value, written }
-import ../../src/measures { ListedMeasure, Wording }
-import ../../src/records { Choice }
+import ../../src/measures { ListedMeasure }
+import ../../src/records { Choice, Measure }
 import ../../src/votes { Question }
 import ./chart { Chart }
 import ./measure_forms { NewMeasureDialog }
@@ -126,8 +126,8 @@ view BallotForm(question: Question, saved: Choice?, choices: List<ListedMeasure>
   }
 }
 
-fn wording_of(measure: ListedMeasure) -> Wording {
-  Wording { name: measure.name, unit: measure.unit }
+fn wording_of(measure: ListedMeasure) -> Measure {
+  Measure { name: measure.name, unit: measure.unit }
 }
 
 // A field would show a limit of 5 as 5.000, which a Dane reads as five thousand.

@@ -4,11 +4,11 @@ import icons { Icon }
 import locale
 import ../../share/tally { Tally }
 import ../../src/votes { ShownBallot, ShownReopening, ShownVote }
-import ./wording
+import ./phrases
 
 pub view TallyBar(tally: Tally) {
   <div class="tally">
-    <span class="number">{wording.tally(tally)}</span>
+    <span class="number">{phrases.tally(tally)}</span>
     <div class="bar" aria-hidden="true">
       if tally.in_favor > 0 {
         <span class="in-favor" style.flex-grow="{tally.in_favor}"></span>
@@ -25,7 +25,7 @@ view ReopeningNote(reopening: ShownReopening) {
   <div class="reopening">
     <strong>"Reopened by {reopening.reopener} on {locale.date(reopening.day)}"</strong>
     <p>
-      {wording.crossing(reopening.limit, reopening.evidence)}
+      {phrases.crossing(reopening.limit, reopening.evidence)}
       if reopening.is_withdrawn { <em>" That measurement has since been withdrawn."</em> }
     </p>
     if not reopening.note.is_blank() { <p class="written">"“{reopening.note}”"</p> }
@@ -60,7 +60,7 @@ view BallotRow(ballot: ShownBallot, is_adopted: Bool) {
         <p class="condition">
           <Icon name={icons.flag}/>
           <span>
-            "{named.measure}: " <strong>{wording.limit(named)}</strong>
+            "{named.measure}: " <strong>{phrases.limit(named)}</strong>
           </span>
           if ballot.is_accepted {
             <span class="badge success">"Accepted"</span>

@@ -5,7 +5,7 @@ import ../../share/conditions { Condition, Direction, Finding }
 import ../../share/points { Point }
 import ../../share/values { written }
 import ./axes { DateAxis, ValueAxis }
-import ./wording
+import ./phrases
 
 // Without `adopted_on` the limit is only proposed, so no dot is marked as crossing it. Its
 // `direction` may be chosen before the rest of it.
@@ -49,7 +49,7 @@ pub view Chart(
             cx="{dates.x(point.date).to_fixed(2)}%"
             cy="{@values.y(point.value).to_fixed(2)}%"
             r={if finding is :crossed { "6" } else { "4" }}
-            data-tip="{wording.in_detail(point, unit)}{remark(finding)}"
+            data-tip="{phrases.in_detail(point, unit)}{remark(finding)}"
           />
         }
       </svg>

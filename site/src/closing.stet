@@ -3,7 +3,7 @@ import calls
 import icons { Icon }
 import ../../src/votes { Question, ShownVote, Standing }
 import ./form_dialog { DialogButtons, FormDialog }
-import ./wording
+import ./phrases
 
 type Closing = adopting | dropping
 
@@ -45,14 +45,14 @@ view AdoptDialog(question: Question, vote: ShownVote, on.close) {
 
   <FormDialog title="Adopt this decision" on.close={on.close()}>
     <form on.submit={await Server.votes.adopt(@shown.seen, form)}>
-      <p>"The vote stands at {wording.tally(vote.tally)}."</p>
+      <p>"The vote stands at {phrases.tally(vote.tally)}."</p>
       <fieldset name="accepted" class="stack">
         <legend>"Conditions to accept"</legend>
         for ballot in vote.ballots {
           named = ballot.named else continue
           <label>
             <input type="checkbox" name="accepted" value={ballot.voter_id} checked/>
-            "{ballot.voter}: {wording.condition(named)}"
+            "{ballot.voter}: {phrases.condition(named)}"
           </label>
         }
         if vote.ballots.all(ballot => ballot.named is none) {
@@ -80,7 +80,7 @@ view DropDialog(question: Question, vote: ShownVote, on.close) {
   <FormDialog title={title} on.close={on.close()}>
     <form on.submit={await Server.votes.drop_decision(@shown.seen, form)}>
       <p>
-        "The vote stands at {wording.tally(vote.tally)}. "
+        "The vote stands at {phrases.tally(vote.tally)}. "
         "This is final, though anyone can make a new proposal."
       </p>
       <NoteField/>

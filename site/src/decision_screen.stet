@@ -15,9 +15,9 @@ import ./history { History }
 import ./layout { Shell }
 import ./limits_section { LimitsSection }
 import ./measure_forms { RecordDialog }
+import ./phrases
 import ./propose_screen { ProposalFields }
 import ./stage_badge { StageBadge }
-import ./wording
 
 view DecisionScreen(id: Int) at "/decisions/{id}" in Shell {
   live page = await Server.decisions.one(id)
@@ -33,7 +33,7 @@ view DecisionScreen(id: Int) at "/decisions/{id}" in Shell {
   if @page.stage is :reopenable and @page.watchlist is some(watchlist) {
     <p class="alert danger" role="status">
       <Icon name={icons.triangle_alert}/>
-      "A limit has been crossed. {wording.who_may_reopen(watchlist.dissenter_ids, @team)}"
+      "A limit has been crossed. {phrases.who_may_reopen(watchlist.dissenter_ids, @team)}"
     </p>
   }
   if @page.votes.first_where(vote => vote.verdict is none) is some(vote) {
@@ -122,11 +122,11 @@ view OpenVote(
       <Ballots vote={vote}/>
       if waiting is some(it) {
         <p class="alert warning waiting" role="status">
-          <Icon name={icons.hourglass}/>{wording.waiting(it)}
+          <Icon name={icons.hourglass}/>{phrases.waiting(it)}
         </p>
       }
       <p class="muted missing">
-        {wording.who_is_missing(vote, team, is_waiting: waiting is not none)}
+        {phrases.who_is_missing(vote, team, is_waiting: waiting is not none)}
       </p>
     </div>
     <div class="stack">

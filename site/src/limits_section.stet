@@ -10,8 +10,8 @@ import ../../src/records { Grounds }
 import ../../src/votes { NamedCondition }
 import ../../src/watchlists { Watch, Watchlist }
 import ./form_dialog { DialogButtons, FormDialog }
+import ./phrases
 import ./watch_card { WatchCard }
-import ./wording
 
 pub view LimitsSection(
   id: Int,
@@ -65,7 +65,7 @@ view ReopenButton(id: Int, watch: Watch, crossing: Point, grounds: Grounds) {
           router.push("/decisions/{id}")
         }
       >
-        <p>{wording.crossing(watch.named, crossing)}</p>
+        <p>{phrases.crossing(watch.named, crossing)}</p>
         <p class="muted">
           "Everyone votes afresh. The decision stands until the lead closes the new vote."
         </p>

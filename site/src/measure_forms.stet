@@ -5,11 +5,11 @@ import time { Date }
 import widgets/toasts
 import ../../share/values { Value }
 import ../../src/limits
-import ../../src/measures { LogEntry, Repeat, Wording }
-import ../../src/records { Remark }
+import ../../src/measures { LogEntry, Repeat }
+import ../../src/records { Measure, Remark }
 import ./form_dialog { DialogButtons, FormDialog }
 import ./layout { Field }
-import ./wording
+import ./phrases
 
 // `on.add` is given the new measure's number.
 pub view NewMeasureDialog(on.add: Int, on.close) {
@@ -36,7 +36,7 @@ pub view NewMeasureDialog(on.add: Int, on.close) {
   </FormDialog>
 }
 
-pub view CorrectDialog(id: Int, saved: Wording, on.close) {
+pub view CorrectDialog(id: Int, saved: Measure, on.close) {
   live is_in_use = Server.measures.is_in_use(id)
   var draft = Draft.of(saved)
 
@@ -134,12 +134,12 @@ pub view RecordDialog(measure_id: Int, name: Str, on.close) {
               on.input={ask_about([])}
               required
             />
-            <small class="hint">{wording.hint(days_totaled)}</small>
+            <small class="hint">{phrases.hint(days_totaled)}</small>
           </label>
         </div>
         <Field label="Source or note" name="note" placeholder="Optional" autocomplete="off"/>
         if not @repeats.is_empty() {
-          <p class="alert warning repeat" role="alert">{wording.who_typed_it_in(@repeats)}</p>
+          <p class="alert warning repeat" role="alert">{phrases.who_typed_it_in(@repeats)}</p>
           <div>
             <label>
               <input type="checkbox" checked={edit @is_another} required/>
@@ -164,7 +164,7 @@ pub view WithdrawDialog(measure_id: Int, unit: Str, entry: LogEntry, on.close) {
       }
     >
       <p>
-        <strong>"{wording.amount(entry.value, unit)} on {locale.date(entry.date)}"</strong>
+        <strong>"{phrases.amount(entry.value, unit)} on {locale.date(entry.date)}"</strong>
         " will stay in the log, but will no longer count against any limit."
       </p>
       <Field label="What was wrong with it" name="reason" autocomplete="off" required autofocus/>

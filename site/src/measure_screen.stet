@@ -5,13 +5,14 @@ import time { Date }
 import extra/data_table
 import ../../share/values { written }
 import ../../src/measure_limits { LimitInUse }
-import ../../src/measures { LogEntry, Wording }
+import ../../src/measures { LogEntry }
+import ../../src/records { Measure }
 import ./chart { Chart }
 import ./gaps { gap_after }
 import ./layout { Shell }
 import ./measure_forms { CorrectDialog, RecordDialog, WithdrawDialog }
+import ./phrases
 import ./stage_badge { StageBadge }
-import ./wording
 
 view MeasureScreen(id: Int) at "/measures/{id}" in Shell {
   live measure = await Server.measures.one(id)
@@ -50,7 +51,7 @@ view MeasureScreen(id: Int) at "/measures/{id}" in Shell {
   if @is_correcting {
     <CorrectDialog
       id={id}
-      saved={Wording { name: @measure.name, unit: @measure.unit }}
+      saved={Measure { name: @measure.name, unit: @measure.unit }}
       on.close={@is_correcting = false}
     />
   }
@@ -61,7 +62,7 @@ view LimitRow(limit: LimitInUse, today: Date) {
     <div>
       <a href="/decisions/{limit.decision_id}">{limit.title}</a>
       <small>
-        "Vote again if {wording.limit(limit.named)}."
+        "Vote again if {phrases.limit(limit.named)}."
         if limit.crossing is some(crossing) {
           " Crossed on {locale.date(crossing.date)}."
         } else if gap_after(limit.named.condition, limit.latest, today) is some(reason) {

@@ -6,7 +6,7 @@ import extra/data_table
 import ../../src/measures { ListedMeasure }
 import ./layout { Shell }
 import ./measure_forms { NewMeasureDialog, RecordDialog }
-import ./wording
+import ./phrases
 
 view MeasuresScreen() at "/measures" in Shell {
   live rows = await Server.measures.list()
@@ -34,7 +34,7 @@ view MeasuresScreen() at "/measures" in Shell {
     view cell(row, field) {
       match field {
         "name" => <a href="/measures/{row.id}">{row.name}</a>
-        "latest.value" => if row.latest is some(it) { "{wording.amount(it.value, row.unit)}" }
+        "latest.value" => if row.latest is some(it) { "{phrases.amount(it.value, row.unit)}" }
         "latest.date" => if row.latest is some(it) {
           "{locale.date(it.date)}"
         } else {

@@ -12,9 +12,9 @@ import ./gaps { gap_in }
 import ./layout { Shell }
 import ./limits_section { ReopenOffer }
 import ./measure_forms { RecordDialog }
+import ./phrases
 import ./stage_badge { StageBadge }
 import ./watch_card { WatchCard }
-import ./wording
 import ../../src/measures
 
 view OverviewScreen() at "/" in Shell {
@@ -129,7 +129,7 @@ view Reopenable(
   <div class="reopenable">
     <hgroup>
       <h3><a href="/decisions/{decision.id}">{decision.title}</a></h3>
-      <p>{wording.who_may_reopen(decision.watchlist.dissenter_ids, team)}</p>
+      <p>{phrases.who_may_reopen(decision.watchlist.dissenter_ids, team)}</p>
     </hgroup>
     <div class="watches">
       for watch in decision.watchlist.watches key (watch.vote, watch.dissenter_id) {

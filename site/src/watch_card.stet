@@ -5,7 +5,7 @@ import time { Date }
 import ../../src/watchlists { Watch }
 import ./chart { Chart }
 import ./gaps { gap_in }
-import ./wording
+import ./phrases
 
 // `above` is drawn at the top, and `children` beside the button that records a measurement. The
 // screen draws that button's dialog, since what a teammate does can take this card away.
@@ -24,7 +24,7 @@ pub view WatchCard(
     above()
     <hgroup>
       <h3><a href="/measures/{@named.condition.measure_id}">{@named.measure}</a></h3>
-      <p><Icon name={icons.lock}/>"{watch.dissenter}'s condition: {wording.limit(@named)}"</p>
+      <p><Icon name={icons.lock}/>"{watch.dissenter}'s condition: {phrases.limit(@named)}"</p>
     </hgroup>
     <Chart
       points={watch.points}
@@ -48,23 +48,23 @@ view Summary(watch: Watch, adopted_on: Date, today: Date) {
 
   <div class="summary">
     if watch.crossing is some(crossing) {
-      <p class="status danger">"Crossed: {wording.measurement(crossing, unit)}"</p>
+      <p class="status danger">"Crossed: {phrases.measurement(crossing, unit)}"</p>
       if watch.latest is some(latest) and latest != crossing {
-        <p class="muted">"Latest: {wording.in_detail(latest, unit)}"</p>
+        <p class="muted">"Latest: {phrases.in_detail(latest, unit)}"</p>
       }
     } else if gap_in(watch, today) is some(reason) {
       <p class="status warning">"Needs measuring: {reason}"</p>
       <p class="muted">
         match watch.latest {
-          some(latest) => "Latest: {wording.in_detail(latest, unit)}"
+          some(latest) => "Latest: {phrases.in_detail(latest, unit)}"
           none => "Nothing measured after {locale.date(adopted_on)}"
         }
       </p>
     } else if watch.latest is some(latest) {
       if latest.value == watch.named.condition.threshold {
-        <p class="status warning">"At the limit: {wording.in_detail(latest, unit)}"</p>
+        <p class="status warning">"At the limit: {phrases.in_detail(latest, unit)}"</p>
       } else {
-        <p class="status success">"Holding: {wording.in_detail(latest, unit)}"</p>
+        <p class="status success">"Holding: {phrases.in_detail(latest, unit)}"</p>
       }
     }
   </div>
