@@ -4,5 +4,5 @@
 .stances > label:has(:checked) { border-color: var(--primary); background: var(--accent) }
 
 .comparison { display: grid; grid-template-columns: auto 1fr; gap: 0.5rem }
-.comparison input { width: 100%; min-width: 3rem }
+.comparison :global(input) { width: 100%; min-width: 3rem }
 .link { margin-top: 0.375rem }

@@ -1,16 +1,13 @@
 // The form in which someone votes, and a dissenter says what would change their mind.
 import calls { Seen }
 import editing { Draft }
-import time { Date }
-import ../../share/conditions { Condition, Direction, Kind, measure_has_changed }
-import ../../share/points { Point }
-import ../../share/totals { totals_of }
-import ../../share/values { Value, written }
+import ../../share/conditions { Condition, measure_has_changed }
 import ../../src/measures { ListedMeasure }
 import ../../src/records { Choice, Measure }
 import ../../src/votes { Question }
-import ./chart { Chart }
+import ./limit_field { LimitField, respell }
 import ./measure_forms { NewMeasureDialog }
+import ./preview { Preview }
 
 // Shows the form until they've voted, and after that if they ask to change their vote.
 pub view YourVote(question: Question, saved: Choice?, choices: List<ListedMeasure>) {
@@ -36,7 +33,7 @@ pub view YourVote(question: Question, saved: Choice?, choices: List<ListedMeasur
 
 view BallotForm(question: Question, saved: Choice?, choices: List<ListedMeasure>, on.close) {
   live asked = calls.deciding_on(question)
-  var draft = Draft.of(saved).preset((edit new) => write_limit(edit new, saved))
+  var draft = Draft.of(saved).preset((edit new) => respell(edit new.condition.threshold))
   live chosen = choices.first_where(it => @draft.condition.measure_id.value() == it.id)
   var is_adding_measure = false
 
@@ -130,12 +127,6 @@ fn wording_of(measure: ListedMeasure) -> Measure {
   Measure { name: measure.name, unit: measure.unit }
 }
 
-// A field would show a limit of 5 as 5.000, which a Dane reads as five thousand.
-fn write_limit(edit draft: Draft<Choice?>, saved: Choice?) {
-  condition = saved?.condition else return
-  editing.enter(edit draft.condition.threshold, written(condition.threshold))
-}
-
 view ConditionFields(
   edit condition: Draft<Condition?>,
   choices: List<ListedMeasure>,
@@ -224,61 +215,4 @@ view MeasureField(edit id: Draft<Int>, choices: List<ListedMeasure>, seen: Liste
 fn option_for(measure: ListedMeasure, seen: ListedMeasure?) -> Text {
   worded = if seen is some(it) and it.id == measure.id { it } else { measure }
   "{measure.id} {worded.name.size} {worded.name} {worded.unit}"
-}
-
-// If the saved limit changes meanwhile, as from another tab, the form would quote 8 as "8.000", and
-// "Use theirs" would put that in the field.
-view LimitField(edit limit: Draft<Value>, unit: Str) {
-  var typed = ""
-
-  task rewrite {
-    restart on @limit
-
-    value = @limit.value() else return
-    if @limit.text() != @typed and @limit.text() != written(value) {
-      editing.enter(edit @limit, written(value))
-    }
-  }
-
-  <div>
-    <span class="input">
-      <input
-        aria-label="Limit"
-        value={edit @limit}
-        on.input={@typed = @limit.text()}
-        autocomplete="off"
-        required
-      />
-      <span class="muted unit">{unit}</span>
-    </span>
-    // A message that goes here quotes nothing. One about a bad entry has to go to the field itself.
-    if @limit.value() is not none { <span form-part={edit @limit}></span> }
-  </div>
-}
-
-// Recent figures or totals help a dissenter to choose a limit that means something.
-view Preview(measure_id: Int, kind: Kind, direction: Direction?, limit: Condition?) {
-  live measure = Server.measures.one(measure_id)
-
-  if @measure is some(measure) {
-    <Chart
-      points={recent(measure.points, kind)}
-      unit={measure.unit}
-      limit={limit}
-      direction={direction}
-      is_small={true}
-    />
-  }
-}
-
-// The preview has no adoption to cut a period short.
-const long_ago = Date.of(0, 1, 1) else panic("that's a date")
-
-fn recent(figures: [Point], kind: Kind) -> List<Point> {
-  points = match kind {
-    :single => copy figures
-    :total(days) => totals_of(figures, days, after: long_ago)
-  }
-
-  copy points[max(0, points.size - 12)..]
 }
