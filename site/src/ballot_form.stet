@@ -1,13 +1,14 @@
 // The form in which someone votes, and a dissenter says what would change their mind.
-import calls { Seen }
+import calls
 import editing { Draft }
-import ../../share/conditions { Condition, measure_has_changed }
+import ../../share/conditions { Condition }
 import ../../src/measures { ListedMeasure }
-import ../../src/records { Choice, Measure }
+import ../../src/records { Choice }
 import ../../src/votes { Question }
 import ./limit_field { LimitField, respell }
 import ./measure_forms { NewMeasureDialog }
 import ./preview { Preview }
+import ./seen_measure { MeasureField, seen_measure }
 
 // Shows the form until they've voted, and after that if they ask to change their vote.
 pub view YourVote(question: Question, saved: Choice?, choices: List<ListedMeasure>) {
@@ -35,23 +36,8 @@ view BallotForm(question: Question, saved: Choice?, choices: List<ListedMeasure>
   live asked = calls.deciding_on(question)
   var draft = Draft.of(saved).preset((edit new) => respell(edit new.condition.threshold))
   live chosen = choices.first_where(it => @draft.condition.measure_id.value() == it.id)
+  live seen = seen_measure(@chosen)  // the name and unit that a condition is cast in
   var is_adding_measure = false
-
-  // The chosen measure as it was when they chose it, or when they were last told to look again.
-  // `calls.deciding_on` would miss a correction that came with the answer to a save.
-  var seen: ListedMeasure? = none
-  var is_told = false
-
-  // On a slow network, they may be told of a correction before their screen has it.
-  task note_what_is_seen {
-    restart on @chosen, @is_told
-
-    measure = @chosen else return
-    if measure.id != @seen?.id or (@is_told and wording_of(measure) != @seen.map(wording_of)) {
-      @seen = measure
-      @is_told = false
-    }
-  }
 
   <form
     class="card"
@@ -59,10 +45,8 @@ view BallotForm(question: Question, saved: Choice?, choices: List<ListedMeasure>
     edits={edit @draft}
     key={question.vote}
     on.submit={
-      // allow(unchecked-edit): a refresh alone doesn't change `seen`.
-      measure = Seen.of(@seen.map(wording_of))
-      await Server.votes.cast(@asked.seen, form, measure: measure) catch error {
-        @is_told = error.message == measure_has_changed
+      await Server.votes.cast(@asked.seen, form, measure: @seen.to_send) catch error {
+        @seen.note_refusal(error)
         fail error
       }
 
@@ -123,15 +107,11 @@ view BallotForm(question: Question, saved: Choice?, choices: List<ListedMeasure>
   }
 }
 
-fn wording_of(measure: ListedMeasure) -> Measure {
-  Measure { name: measure.name, unit: measure.unit }
-}
-
 view ConditionFields(
   edit condition: Draft<Condition?>,
   choices: List<ListedMeasure>,
   chosen: ListedMeasure?,
-  seen: ListedMeasure?,
+  seen: seen_measure,
   on.new_measure,
 ) {
   <div>
@@ -178,41 +158,4 @@ view ConditionFields(
       limit={@condition.value() else none}
     />
   }
-}
-
-// After Back or a reload, the page puts each field's value back. So an option's value has the
-// wording that was seen. If that has been corrected, no option fits, and the condition is entered
-// afresh.
-view MeasureField(edit id: Draft<Int>, choices: List<ListedMeasure>, seen: ListedMeasure?) {
-  live drafted = choices.first_where(it => @id.value() == it.id).map(it => option_for(it, seen))
-  var option = @drafted else ""
-
-  task show_draft {
-    restart on @drafted
-
-    @option = @drafted else ""
-  }
-
-  // The page wouldn't put back a value whose own handler edits the draft.
-  task edit_draft {
-    restart on @option
-
-    if @option != (@drafted else "") { editing.enter(edit @id, @option.cut(' ').0) }
-  }
-
-  <label>
-    "Vote again if"
-    <select value={edit @option} form-part={edit @id} required>
-      <option value="">"Choose a measure"</option>
-      for measure in choices {
-        <option value={option_for(measure, seen)}>{measure.name}</option>
-      }
-    </select>
-  </label>
-}
-
-// The name's size says where it ends and the unit begins.
-fn option_for(measure: ListedMeasure, seen: ListedMeasure?) -> Text {
-  worded = if seen is some(it) and it.id == measure.id { it } else { measure }
-  "{measure.id} {worded.name.size} {worded.name} {worded.unit}"
 }
