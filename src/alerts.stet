@@ -30,6 +30,8 @@ Alerts is jobs.Queue {
   Value = Alert
 }
 
+// ## Queuing
+
 // Call this in the change that adds or withdraws a measurement, with the limits on its measure as
 // they were before. A decision that could already be reopened isn't announced again.
 pub fn announce_crossings(
@@ -88,23 +90,6 @@ fn queue(edit tx: Tx, recipient_id: Text, decision_id: Int) {
   Alerts {}.add(edit tx, alert.owner(), alert)
 }
 
-// Earlier releases queued alerts under their recipient alone, and could leave several for a
-// decision.
-fn refile(edit tx: Tx, recipient_id: Text) {
-  claim before queue(_, recipient, decision_id) {
-    any first_under(_, _) returned some(job) {
-      job.value == Alert { recipient_id: recipient, decision_id }
-    }
-  }
-
-  while first_under(tx, recipient_id) is some(job) {
-    Alerts {}.cancel(edit tx, job)
-    queue(edit tx, job.value.recipient_id, job.value.decision_id)
-  }
-}
-
-fn first_under(tx: Tx, owner: Str) -> jobs.Job<Alert>? { Alerts {}.first_for(tx, owner) }
-
 // It's a set, so that a decision with two crossed limits is announced once.
 fn newly_reopenable(earlier: [LimitInUse], latest: [LimitInUse]) -> Set<Int> {
   claim every id: Int {
@@ -121,6 +106,8 @@ fn newly_reopenable(earlier: [LimitInUse], latest: [LimitInUse]) -> Set<Int> {
 fn was_reopenable(earlier: [LimitInUse], id: Int) -> Bool {
   earlier.any(it => it.decision_id == id and it.stage is :reopenable)
 }
+
+// ## Sending
 
 fn in_words(news: News) -> Text {
   News { title, measure, limit, crossing } = news
@@ -166,17 +153,39 @@ fn send(mailer: Mailer, site_url: Href, job: jobs.Job<Alert>) {
 
   // A mailbox hides a second mail with the same key, so a try with other news needs another key.
   key = "{job.idempotency_key} {message.text}"
-  jobs.require_sent(
-    mail.try_send_smtp_if(mailer.relay, key, message, () => is_still_due(job, news))
-  )
+  sent = mail.try_send_smtp_if(mailer.relay, key, message, () => {
+    // This runs at the last moment, and in a change, since only that can look in the queue.
+    database.change(rules.no_caller(), (edit db, edit tx) => {
+      upgrade_old_alerts(edit tx, alert.recipient_id)
+      is_still_due(db, tx, job, news)
+    })
+  })
+
+  jobs.require_sent(sent)
 }
 
 // A slow relay gives a figure time to be withdrawn, or another alert time to take this one's place.
-// So this is asked at the last moment, and in a change, since only that can look in the queue.
-fn is_still_due(job: jobs.Job<Alert>, news: News) -> Bool {
-  database.change(rules.no_caller(), (edit db, edit tx) => {
-    refile(edit tx, job.value.recipient_id)
-    first_under(tx, job.value.owner())?.idempotency_key == job.idempotency_key
-      and db.still_crosses(job.value.decision_id, news)
-  })
+fn is_still_due(db: State, tx: Tx, job: jobs.Job<Alert>, news: News) -> Bool {
+  first_under(tx, job.value.owner())?.idempotency_key == job.idempotency_key
+    and db.still_crosses(job.value.decision_id, news)
+}
+
+fn first_under(tx: Tx, owner: Str) -> jobs.Job<Alert>? { Alerts {}.first_for(tx, owner) }
+
+// ## Alerts that earlier releases left
+
+// Those releases queued alerts under their recipient alone, and could leave several for a decision.
+// This queues each again as it would be today, which leaves one for each decision. If the alert
+// that's being sent is an old one, it's then no longer due, and its replacement is sent instead.
+fn upgrade_old_alerts(edit tx: Tx, recipient_id: Text) {
+  claim before queue(_, recipient, decision_id) {
+    any first_under(_, _) returned some(job) {
+      job.value == Alert { recipient_id: recipient, decision_id }
+    }
+  }
+
+  while first_under(tx, recipient_id) is some(job) {
+    Alerts {}.cancel(edit tx, job)
+    queue(edit tx, job.value.recipient_id, job.value.decision_id)
+  }
 }

@@ -17,7 +17,7 @@ import ./routes
 import ./state { database }
 
 // Those functions' claims say who is mailed and when, so nothing else may queue an alert.
-claim never uses alerts.queue except [alerts.announce_crossings, alerts.refile]
+claim never uses alerts.queue except [alerts.announce_crossings, alerts.upgrade_old_alerts]
 
 // These read the team's tables with nobody signed in.
 claim never uses state.State.news_of except [alerts.send_all]
