@@ -8,7 +8,7 @@ import ../share/values { Value, written }
 import ./account { name_of }
 import ./alerts
 import ./calendar
-import ./measure_limits { LimitInUse, limits_in_use }
+import ./measure_limits { LimitInUse, days_totaled, limits_in_use }
 import ./records { Measure, MeasureName, Measurement, Remark, Unit }
 import ./state { BallotKey, State }
 
@@ -193,15 +193,13 @@ export mutation withdraw(
     }
   }
 
-  // A single figure can't, and going through the limits is slow on a large measure.
-  if measure_limits.days_totaled(user, db, measure_id).is_empty() {
-    db.withdraw(tx, measure_id, id, reason)
-    proof db.only_its_limits_cross(old db, measure_id)
-    return
-  }
-
-  earlier = limits_in_use(user, db, measure_id)
+  // A withdrawal can't make a limit on single figures cross. So unless a limit on this measure is
+  // on totals, there's nothing to announce, and the slow search of its limits is skipped.
+  has_totals = not days_totaled(user, db, measure_id).is_empty()
+  earlier = if has_totals { limits_in_use(user, db, measure_id) } else { [] }
   db.withdraw(tx, measure_id, id, reason)
   proof db.only_its_limits_cross(old db, measure_id)
-  alerts.announce_crossings(user, db, edit tx, measure_id, earlier)
+  if has_totals {
+    alerts.announce_crossings(user, db, edit tx, measure_id, earlier)
+  }
 }
