@@ -14,7 +14,9 @@ pub fn State.news_of(self, id: Int) -> News? {
   :adopted(day) = decision.status else return none
   accepted = @limits.all().under(id).to_list()
   prove every (key, limit) in accepted { key.0 == id and @limit_at(key) == limit.condition }
-  for (_, Limit { condition: limit }) in accepted {
+  for at, (_, Limit { condition: limit }) in accepted {
+    invariant every (_, done) in accepted[..at] { not @is_crossed(done.condition, day) }
+
     crossing = limit.latest_crossing(day, @find_points(limit, day)) else continue
     measure = @measures.get(limit.measure_id) else panic("a limit's measure exists")
     return News { title: decision.proposal.title, measure, limit, crossing }
