@@ -1,7 +1,5 @@
 // What follows from the rule for reopening, as meanings.stet defines it. None of this is ever run.
-import server/members { Members }
-import ./records { Grounds }
-import ./state { BallotKey, State, is_on_team }
+part of state
 
 // "May be reopened" and the mail go by `is_reopenable`, so neither misses a decision that the
 // server would let someone reopen. `true_cards_offer_rightly` is only about the button.

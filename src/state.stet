@@ -8,6 +8,7 @@ part lookups/namesakes
 part lookups/news
 part lookups/voting
 part meanings
+part reopening_lemmas
 part rules
 part rules/limit_rules
 part rules/measure_rules
