@@ -6,8 +6,8 @@
 - Everyone on the team sees every decision, ballot, limit and measurement, and whose it is. Only
   leads and admins see email addresses.
 - An engineer proposes, votes, adds measures and types in measurements, always in their own name.
-  A lead also closes votes, corrects measures, and invites or disables engineers. An admin also
-  gives out roles.
+  Only a lead also closes votes, corrects measures, and invites or disables engineers. An admin can
+  do all that a lead can, and only they give out roles.
 - No two people have the same name, and no two measures do.
 
 ### Voting

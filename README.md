@@ -34,13 +34,13 @@ The brief's three rules are proved for every change that the server can make, an
 These are proved as well.
 
 - The other rules in src/rules.stet always hold. For example, only a lead or an admin closes a vote, adoption takes more votes for than against, and only a dissenter reopens unless they're all disabled.
-- The server accepts a valid ballot, adoption, figure, withdrawal, correction or reopening, and saves it as it was sent. src/meanings.stet says which are valid.
+- The server accepts any valid ballot, adoption, figure, withdrawal, correction or reopening from a screen that's up to date. src/meanings.stet says which are valid. A ballot, a figure or a correction is saved as it was sent, and the conditions that the lead accepts become the limits.
 - The server says that a decision may be reopened exactly when the saved figures make it so. Its answers offer Reopen to just those whom it would let reopen, and count the votes rightly.
 - When a figure or a withdrawal makes a decision one that may be reopened, a mail is queued for each dissenter. What's looked up for that mail is a true crossing.
 
 The proofs trust Stet's store to read rows rightly and to save changes one at a time, and its server library to say who is calling, what their role is and who is disabled. They don't cover a request that panics or is turned away first, as for a full disk, or whether rows that another release saved obeyed the rules. Except for a correction, they don't show that a request saves nothing besides what was sent.
 
-Everything else is only tested. That includes all that the page draws and sends, who may see what, accounts and invitations, the words and the delivery of mail, which day it is in Denmark and which names count as the same. The tests also lose replies, crash the server, race pairs of calls in a few orders, and compare long random stories with a plain model of the rules. Chromium is the only real browser that they try.
+Take anything else as only tested. That includes all that the page draws and sends, who may see what, accounts and invitations, the words and the delivery of mail, which day it is in Denmark and which names count as the same. The tests also lose replies, crash the server, race pairs of calls in a few orders, and compare long random stories with a plain model of the rules. Chromium is the only real browser that they try.
 
 ## Known limits
 There are two known bugs.
